@@ -1,0 +1,95 @@
+// Decides one minute of one truck, from the records that cover it.
+import ./categories { Leaf, Party, Role }
+import ./spans { Span }
+
+pub type Source = dispatch | workshop | blasts
+
+// What one source says that a truck was doing. `source` and `line` are only kept as evidence.
+pub data Record { span: Span, category: Leaf, source: Source = :dispatch, line: Size = 0 }
+
+pub data Verdict {
+  category: Leaf,
+  downtime: Party?,    // who answers for it, or none if the truck was available
+  is_breakdown: Bool,  // the truck was down with a fault, whether or not the repair had to wait
+  evidence: Record?,   // the record that gave the category, or none if there was none
+}
+
+// Returns the best-ranked record of those whose role counts. A tie goes to the first.
+fn best(records: [Record], counts: pure fn(Role) -> Bool) -> Record? {
+  claim if result is some(chosen) { records.has(chosen) and counts(chosen.category.role) }
+  claim every record in records {
+    if counts(record.category.role) {
+      result is some(chosen) and chosen.category.rank <= record.category.rank
+    }
+  }
+
+  var found: Record? = none
+  for record in records {
+    if not counts(record.category.role) { continue }
+    if found is some(leader) and leader.category.rank <= record.category.rank { continue }
+    found = record
+  }
+
+  found
+}
+
+// The best rank decides, except that the contractor is never given a minute that the mine held up.
+fn deciding_record(records: [Record]) -> Record? {
+  leader = try best(records, _ => true)
+  if leader.category.role.downtime != :contractor { return leader }
+  best(records, role => role.is_waiting_on_mine()) else leader
+}
+
+// A blast stops every truck, and so says nothing of whether one is fit. The other records do.
+fn downtime(deciding: Role, records: [Record]) -> Party? {
+  if deciding != :mine_stop { return deciding.downtime }
+  beneath = try best(records, role => role != :mine_stop)
+  if beneath.category.role.downtime is none { none } else { :mine }
+}
+
+// Looks beneath any waits for why the truck is stopped. So a breakdown that the workshop puts down
+// to an accident isn't a fault, but one that's waiting for a crane is.
+fn has_fault(records: [Record]) -> Bool {
+  cause = best(records, role => role is not :mine_stop | :mine_wait | :contractor_wait)
+  cause is some(record) and record.category.role == :repair
+}
+
+pub fn judge(records: [Record], unrecorded: Leaf) -> Verdict {
+  // Waiting caused by the mine never counts against the contractor, whatever the ranks.
+  claim if is_held_up(records) { result.downtime != :contractor }
+
+  // He's only charged for a category of his own, which one of the records gives.
+  claim if result.downtime == :contractor {
+    result.category.role is :repair | :service | :contractor_wait
+      and any record in records { record.category == result.category }
+  }
+
+  // Otherwise the best rank decides, and he's charged whenever that's a category of his own.
+  claim if records.size > 0 and not is_held_up(records) {
+    (any record in records { record.category == result.category })
+      and (every record in records { result.category.rank <= record.category.rank })
+      and (result.downtime == :contractor)
+        == (result.category.role is :repair | :service | :contractor_wait)
+  }
+
+  claim if records.size == 0 { result.category == unrecorded and result.downtime is none }
+
+  record = deciding_record(records) else return Verdict {
+    category: unrecorded,
+    downtime: none,
+    is_breakdown: false,
+    evidence: none,
+  }
+
+  party = downtime(record.category.role, records)
+  Verdict {
+    category: record.category,
+    downtime: party,
+    is_breakdown: party is not none and has_fault(records),
+    evidence: record,
+  }
+}
+
+pub spec fn is_held_up(records: [Record]) -> Bool {
+  any record in records { record.category.role is :mine_wait | :mine_stop }
+}
