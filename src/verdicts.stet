@@ -58,16 +58,18 @@ pub fn judge(records: [Record], unrecorded: Leaf) -> Verdict {
   // Waiting caused by the mine never counts against the contractor, whatever the ranks.
   claim if is_held_up(records) { result.downtime != :contractor }
 
-  // He's only charged for a category of his own, which one of the records gives.
+  // He's only charged for a category of his own, and the category is one that a record gives.
   claim if result.downtime == :contractor {
     result.category.role is :repair | :service | :contractor_wait
-      and any record in records { record.category == result.category }
   }
 
-  // Otherwise the best rank decides, and he's charged whenever that's a category of his own.
+  claim if records.size > 0 {
+    any record in records { record.category == result.category }
+  }
+
+  // With no such wait, the best rank decides, and he's charged whenever that category is his.
   claim if records.size > 0 and not is_held_up(records) {
-    (any record in records { record.category == result.category })
-      and (every record in records { result.category.rank <= record.category.rank })
+    (every record in records { result.category.rank <= record.category.rank })
       and (result.downtime == :contractor)
         == (result.category.role is :repair | :service | :contractor_wait)
   }
@@ -92,4 +94,25 @@ pub fn judge(records: [Record], unrecorded: Leaf) -> Verdict {
 
 pub spec fn is_held_up(records: [Record]) -> Bool {
   any record in records { record.category.role is :mine_wait | :mine_stop }
+}
+
+// What `judge` claims, for one minute of a truck that has these records in all.
+pub spec fn is_fair(verdict: Verdict, records: [Record], minute: Int, unrecorded: Leaf) -> Bool {
+  is_charged = verdict.downtime == :contractor
+  is_contractors = verdict.category.role is :repair | :service | :contractor_wait
+  is_recorded = any record in records {
+    record.span.has(minute) and record.category == verdict.category
+  }
+
+  if any record in records {
+    record.span.has(minute) and record.category.role is :mine_wait | :mine_stop
+  } {
+    is_recorded and not is_charged
+  } else if any record in records { record.span.has(minute) } {
+    is_recorded and is_charged == is_contractors and every record in records {
+      if record.span.has(minute) { verdict.category.rank <= record.category.rank }
+    }
+  } else {
+    verdict.category == unrecorded and verdict.downtime is none
+  }
 }

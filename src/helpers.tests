@@ -1,0 +1,75 @@
+// A sample tree, generated records and a slow model of the rules, for the other tests.
+import ./categories { Definition, Party, Role, Tree }
+import ./spans { Span }
+import ./verdicts { Record }
+
+// Has a leaf for each role, named after it. Those in `first` get the best ranks, in that order.
+pub fn tree_ranking(first: [Role] = []) -> Tree {
+  var ranking = List<Role>()
+  for role in first { ranking.push_unique(role) }
+  for role in Role.all.reversed() { ranking.push_unique(role) }
+
+  var definitions: List<Definition> = [
+    Definition { code: "up" },
+    Definition { code: "down" },
+    Definition { code: "waits", parent: "down" },
+  ]
+  for role in Role.all {
+    parent: Text? = match role {
+      :unrecorded => none
+      :working | :standby => "up"
+      :mine_stop | :mine_wait | :contractor_wait => "waits"
+      :repair | :service | :damage => "down"
+    }
+
+    definitions.push(Definition { code: role.name, parent, rank: ranking.find(role), role })
+  }
+
+  Tree(definitions) catch _ { panic("the sample tree is valid") }
+}
+
+pub fn record(tree: Tree, role: Role, start: Int, end: Int) -> Record {
+  category = tree.leaf(role.name) else panic("each role has a leaf")
+  Record { span: Span { start, end }, category }
+}
+
+// With so few minutes to choose from, generated records often overlap and touch.
+pub const last_minute = 40
+pub type Early = Int where 0 <= it <= last_minute
+pub data Sketch { role: Role, one_end: Early, other_end: Early }
+
+pub fn records_of(tree: Tree, sketches: [Sketch]) -> List<Record> {
+  sketches.map(
+    sketch => record(
+      tree,
+      sketch.role,
+      min(sketch.one_end, sketch.other_end),
+      max(sketch.one_end, sketch.other_end),
+    )
+  )
+}
+
+pub data ModelMinute { role: Role, downtime: Party?, is_breakdown: Bool }
+
+// The rules as NOTES.md and README.md give them, for one minute.
+pub fn model_minute(records: [Record], minute: Int) -> ModelMinute {
+  roles = records
+    .filter(record => record.span.start <= minute and minute < record.span.end)
+    .sorted_by(record => record.category.rank)
+    .map(record => record.category.role)
+  contractors: List<Role> = [:repair, :service, :contractor_wait]
+  holds = roles.filter(role => role is :mine_wait | :mine_stop)
+
+  var role = roles.first() else Role.unrecorded
+  if contractors.has(role) and holds.size > 0 { role = holds[0] }
+
+  without_blasts = roles.filter(other => other != :mine_stop).first() else Role.unrecorded
+  condition = if role == :mine_stop { without_blasts } else { role }
+  is_down = contractors.has(condition) or condition is :mine_wait | :damage
+  causes = roles.filter(other => other != :contractor_wait and not holds.has(other))
+  ModelMinute {
+    role,
+    downtime: if contractors.has(role) { :contractor } else if is_down { :mine } else { none },
+    is_breakdown: is_down and causes.first() == Role.repair,
+  }
+}

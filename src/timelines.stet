@@ -1,0 +1,118 @@
+// Resolves one truck's overlapping records into a single history.
+import ./categories { Leaf }
+import ./spans { Minute, Span }
+import ./verdicts { Record, Verdict }
+
+// Consecutive minutes that have the same verdict.
+pub data Stretch { span: Span, verdict: Verdict }
+
+// A timeline covers all of time and knows nothing of shifts or months, so the way that a report
+// cuts it up can't change what happened.
+pub type Timeline { pub readonly stretches: List<Stretch> }
+  claim tiles(@stretches, spans.earliest, spans.latest)
+
+// The stretches run from `start` to `end`, with no gap and no overlap.
+pub spec fn tiles(stretches: [Stretch], start: Int, end: Int) -> Bool {
+  if stretches.size == 0 { return start == end }
+  stretches[0].span.start == start
+    and stretches[stretches.size - 1].span.end == end
+    and (every stretch in stretches { stretch.span.start < stretch.span.end })
+    and every at in 1..stretches.size { stretches[at - 1].span.end == stretches[at].span.start }
+}
+
+// The records may come in any order.
+pub fn Timeline.new(take records: List<Record>, unrecorded: Leaf) -> Timeline {
+  claim every stretch in result.stretches { is_judged_fairly(stretch, old records, unrecorded) }
+
+  records.sort_by_int(record => record.span.start)
+  Timeline { stretches: sweep(records, unrecorded) }
+}
+
+pub spec fn is_judged_fairly(stretch: Stretch, records: [Record], unrecorded: Leaf) -> Bool {
+  every minute in stretch.span.start..stretch.span.end {
+    verdicts.is_fair(stretch.verdict, records, minute, unrecorded)
+  }
+}
+
+// Steps from each minute at which a record starts or ends to the next, and judges what's between.
+fn sweep(records: [Record], unrecorded: Leaf) -> List<Stretch> {
+  proved require records.sorted((a, b) => a.span.start < b.span.start)
+  claim tiles(result, spans.earliest, spans.latest)
+  claim every stretch in result { is_judged_fairly(stretch, records, unrecorded) }
+
+  var stretches = List<Stretch>(), active = List<Record>()
+  var started: Size = 0, now: Minute = spans.earliest
+  while now < spans.latest {
+    invariant tiles(stretches, spans.earliest, now)
+    invariant every stretch in stretches { is_judged_fairly(stretch, records, unrecorded) }
+    invariant is_tracking(active, records, started, now)
+
+    while started < records.size and records[started].span.start <= now {
+      invariant is_tracking(active, records, started, now)
+
+      active.push(records[started])
+      started += 1
+    }
+
+    active.retain(record => record.span.end > now)
+    span = Span { start: now, end: next_change(active, records[started..]) }
+    stretch = Stretch { span, verdict: verdicts.judge(active, unrecorded) }
+    prove every record in active { records.has(record) and record.span.start <= now }
+    prove every record in active { span.end <= record.span.end }
+    prove every record in records {
+      active.has(record) or record.span.end <= now or span.end <= record.span.start
+    }
+
+    prove is_judged_fairly(stretch, records, unrecorded)
+    stretches.push(stretch)
+    now = span.end
+  }
+
+  stretches
+}
+
+// `active` has only records that have begun, and all of the first `started` that haven't ended.
+spec fn is_tracking(active: [Record], records: [Record], started: Int, now: Int) -> Bool {
+  0 <= started <= records.size
+    and (every record in active { records.has(record) and record.span.start <= now })
+    and every at in 0..started { records[at].span.end <= now or active.has(records[at]) }
+}
+
+fn next_change(active: [Record], upcoming: [Record]) -> Minute {
+  claim every record in active { result <= record.span.end }
+  claim if upcoming.size > 0 { result <= upcoming[0].span.start }
+  claim result == spans.latest
+    or (upcoming.size > 0 and result == upcoming[0].span.start)
+    or any record in active { result == record.span.end }
+
+  var change: Minute = if upcoming.first() is some(next) { next.span.start } else { spans.latest }
+  for record in active { change = min(change, record.span.end) }
+  change
+}
+
+// Returns the part of the history that's in `span`, with the stretches at its ends cut to fit.
+pub fn Timeline.during(self, span: Span) -> List<Stretch> {
+  claim tiles(result, span.start, span.end)
+  claim result.sum(piece => piece.span.end - piece.span.start) == span.end - span.start
+  claim every piece in result {
+    any stretch in @stretches { is_part_of(piece, stretch) }
+  }
+
+  var pieces = List<Stretch>(), now = span.start
+  var at = @stretches.partition_point(stretch => stretch.span.end <= span.start)
+  while now < span.end {
+    stretch = @stretches[at]
+    end = min(stretch.span.end, span.end)
+    pieces.push(Stretch { ..stretch, span: Span { start: now, end } })
+    now = end
+    at += 1
+  }
+
+  pieces
+}
+
+pub spec fn is_part_of(piece: Stretch, whole: Stretch) -> Bool {
+  piece.verdict == whole.verdict
+    and whole.span.start <= piece.span.start
+    and piece.span.end <= whole.span.end
+}
