@@ -73,3 +73,15 @@ pub fn model_minute(records: [Record], minute: Int) -> ModelMinute {
     is_breakdown: is_down and causes.first() == Role.repair,
   }
 }
+
+// Looks back from each minute of breakdown for the last time that the truck worked or was broken.
+pub fn model_failures(records: [Record], span: Span) -> Int {
+  minutes = List.filled_by(span.end, minute => model_minute(records, minute))
+  var count = 0
+  for at in span.start..span.end {
+    before = minutes[..at].last_where(minute => minute.is_breakdown or minute.role == :working)
+    if minutes[at].is_breakdown and before?.is_breakdown != true { count += 1 }
+  }
+
+  count
+}
