@@ -85,6 +85,10 @@ pub fn Tree.new(definitions: [Definition]) -> Tree {
 // Returns none for a parent, as well as for an unknown code.
 pub fn Tree.leaf(self, code: Str) -> Leaf? { try @leaves.get(code) }
 
+pub fn Tree.has(self, leaf: Leaf) -> Bool {
+  leaf.position < @categories.size and @categories[leaf.position].leaf == leaf
+}
+
 fn check_codes(definitions: [Definition]) {
   var codes = Set<Text>()
   for definition in definitions {
