@@ -1,0 +1,124 @@
+// The figures for one truck or a whole fleet, over any span of time.
+import ./categories { Tree }
+import ./failures { Failures }
+import ./spans { Span }
+import ./timelines { Stretch, Timeline }
+import ./totals
+import ./verdicts { Record }
+
+pub type Truck { pub readonly name: Text, pub readonly timeline: Timeline, failures: Failures }
+
+// Pass the records from before the time that you'll report on too, or a breakdown that was already
+// under way will look like a new one. Their categories have to come from `tree`.
+pub fn Truck.new(name: Str, take records: List<Record>, tree: Tree) -> Truck {
+  claim every stretch in result.timeline.stretches {
+    timelines.is_judged_fairly(stretch, old records, tree.unrecorded)
+  }
+
+  timeline = Timeline(records, tree.unrecorded)
+  failures = Failures(timeline)
+  Truck { name, timeline, failures }
+}
+
+// All but `failures` are in minutes.
+pub data Account {
+  elapsed: Int,
+  by_category: List<Int>,  // in the order of the tree's `categories`, parents included
+  working: Int,
+  waiting: Int,
+  broken: Int,
+  // Downtime is in three parts, and only the first counts against the contractor.
+  contractor_downtime: Int,
+  mine_waiting: Int,  // the truck was down, and the mine held the work up
+  mine_damage: Int,
+  failures: Int,
+}
+
+pub fn Account.new(tree: Tree, trucks: [Truck], span: Span) -> Account {
+  claim result.elapsed == trucks.size * span.minutes()
+  claim totals.adds_up(tree.categories, result.by_category, result.elapsed)
+  claim result.working + result.waiting + result.broken == result.elapsed
+  claim result.contractor_downtime
+    == trucks.sum(truck => charged_minutes(truck.timeline.during(span)))
+
+  var stretches = List<Stretch>()
+  for done, truck in trucks {
+    invariant stretches.sum(stretch => stretch.span.minutes()) == done * span.minutes()
+    invariant charged_minutes(stretches)
+      == trucks[..done].sum(earlier => charged_minutes(earlier.timeline.during(span)))
+
+    stretches.append(truck.timeline.during(span))
+  }
+
+  tally(tree, stretches, trucks.sum(truck => truck.failures.count(span)))
+}
+
+spec fn charged_minutes(stretches: [Stretch]) -> Int {
+  stretches.sum(stretch => if stretch.verdict.downtime == :contractor {
+    stretch.span.minutes()
+  } else {
+    0
+  })
+}
+
+fn tally(tree: Tree, stretches: [Stretch], failure_count: Int) -> Account {
+  claim result.elapsed == stretches.sum(stretch => stretch.span.minutes())
+  claim totals.adds_up(tree.categories, result.by_category, result.elapsed)
+  claim result.working + result.waiting + result.broken == result.elapsed
+  claim result.contractor_downtime == charged_minutes(stretches)
+
+  var elapsed = 0, working = 0, waiting = 0, broken = 0
+  var contractor_downtime = 0, mine_waiting = 0, mine_damage = 0
+  for stretch in stretches {
+    minutes = stretch.span.minutes()
+    state = stretch.verdict.category.role.state
+    elapsed += minutes
+    match state {
+      :working => working += minutes
+      :waiting => waiting += minutes
+      :broken => broken += minutes
+    }
+
+    match stretch.verdict.downtime {
+      some(:contractor) => contractor_downtime += minutes
+      some(:mine) => if state == :broken { mine_damage += minutes } else { mine_waiting += minutes }
+      none => {}
+    }
+  }
+
+  Account {
+    elapsed,
+    by_category: totals.by_category(tree, stretches),
+    working,
+    waiting,
+    broken,
+    contractor_downtime,
+    mine_waiting,
+    mine_damage,
+    failures: failure_count,
+  }
+}
+
+// A percentage or a number of hours. Each figure is none if it would divide by zero.
+pub type Figure = Decimal(2)
+
+// The minutes in which a truck was fit to work.
+pub fn Account.available(self) -> Int {
+  @elapsed - @contractor_downtime - @mine_waiting - @mine_damage
+}
+
+// The figure that the contract is paid on.
+pub fn Account.contract_availability(self) -> Figure? {
+  ratio(100 * (@elapsed - @contractor_downtime), @elapsed)
+}
+
+pub fn Account.physical_availability(self) -> Figure? { ratio(100 * @available(), @elapsed) }
+
+pub fn Account.use_of_availability(self) -> Figure? { ratio(100 * @working, @available()) }
+
+pub fn Account.hours_between_failures(self) -> Figure? { ratio(@working, 60 * @failures) }
+
+fn ratio(part: Int, whole: Int) -> Figure? {
+  if whole == 0 { return none }
+  Figure.from_ratio(part, whole, :half_up) else panic("a figure is far smaller than an Int")
+}

@@ -1,0 +1,77 @@
+import ./categories { Role }
+import ./helpers { Early, Sketch, record }
+
+const shift = Span { start: 0, end: 720 }
+
+test "a shift with a breakdown, a wait for the crane and a blast" {
+  tree = helpers.tree_ranking()
+  records = [
+    record(tree, :working, 0, 700),
+    record(tree, :repair, 100, 280),
+    record(tree, :mine_wait, 130, 190),
+    record(tree, :mine_stop, 270, 300),  // The first 10 minutes hold up the repair.
+    record(tree, :damage, 600, 620),
+  ]
+  account = Account(tree, [Truck("T1", records, tree)], shift)
+
+  expect (account.working, account.waiting, account.broken) == (480, 110, 130)
+  expect (account.contractor_downtime, account.mine_waiting, account.mine_damage) == (110, 70, 20)
+  expect account.contract_availability() == 84.72  // 610 of 720
+  expect account.physical_availability() == 72.22  // 520 of 720
+  expect account.use_of_availability() == 92.31    // 480 of 520
+  expect account.hours_between_failures() == 8.00
+}
+
+test "a figure that would divide by zero is absent" {
+  tree = helpers.tree_ranking()
+  down = Account(tree, [Truck("T1", [record(tree, :repair, -5, 800)], tree)], shift)
+  expect down.contract_availability() == 0.00
+  expect down.use_of_availability() is none and down.hours_between_failures() is none
+  expect Account(tree, [], shift).contract_availability() is none
+}
+
+test "a fleet's account matches the model" (
+  ranks: List<Role>,
+  fleet: List<List<Sketch>>,
+  start: Early,
+) {
+  tree = helpers.tree_ranking(ranks)
+  span = Span { start, end: helpers.last_minute }
+  histories = fleet.map(sketches => helpers.records_of(tree, sketches))
+  account = Account(tree, histories.map(records => Truck("T", records, tree)), span)
+
+  minutes = histories.flat_map(
+    records => List.filled_by(
+      span.minutes(),
+      offset => helpers.model_minute(records, start + offset),
+    )
+  )
+  expect account.elapsed == minutes.size
+  expect account.working == minutes.count(minute => minute.role == :working)
+  expect account.broken == minutes.count(minute => minute.role is :repair | :service | :damage)
+  expect account.waiting == minutes.size - account.working - account.broken
+  expect account.contractor_downtime == minutes.count(minute => minute.downtime == :contractor)
+  expect account.mine_damage == minutes.count(minute => minute.role == :damage)
+  expect account.available() == minutes.count(minute => minute.downtime is none)
+  expect account.failures == histories.sum(records => helpers.model_failures(records, span))
+  for role in Role.all {
+    leaf = tree.leaf(role.name) else panic("each role has a leaf")
+    expect account.by_category[leaf.position] == minutes.count(minute => minute.role == role)
+  }
+}
+
+test "more waiting on the mine never adds to the charge, or to the failures" (
+  ranks: List<Role>,
+  sketches: List<Sketch>,
+  wait: Sketch,
+) {
+  tree = helpers.tree_ranking(ranks)
+  span = Span { start: 0, end: helpers.last_minute }
+  records = helpers.records_of(tree, sketches)
+  extra = helpers.records_of(tree, [Sketch { ..wait, role: each(Role.mine_wait, Role.mine_stop) }])
+  before = Account(tree, [Truck("T", records, tree)], span)
+  after = Account(tree, [Truck("T", records + extra, tree)], span)
+
+  expect after.contractor_downtime <= before.contractor_downtime
+  expect after.failures <= before.failures
+}
