@@ -1,7 +1,11 @@
 // A sample tree, generated records and a slow model of the rules, for the other tests.
+import tzdata
+import zone { Zone }
 import ./categories { Definition, Party, Role, Tree }
 import ./spans { Span }
 import ./verdicts { Record }
+
+pub fn chile() -> Zone { tzdata.load("America/Santiago") else panic("that's a zone") }
 
 // Has a leaf for each role, named after it. Those in `first` get the best ranks, in that order.
 pub fn tree_ranking(first: [Role] = []) -> Tree {
