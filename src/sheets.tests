@@ -1,0 +1,25 @@
+fn read_pairs(text: Str) -> Text {
+  var seen = List<Text>()
+  Sheet { name: "x.csv", text }.each_row(["a", "b"], row => {
+    seen.push("{row.line()} {row.required("a")} {row.optional("b") else "-"}")
+  }) catch e {
+    return "{e}"
+  }
+
+  seen.join(", ")
+}
+
+test "a spreadsheet's habits are accepted" {
+  expect read_pairs("a,b\n1,2\n3,\n") == "2 1 2, 3 3 -"
+  expect read_pairs("\u{feff}B; A ;note\r\n 2,5 ;1;x\r\n;;\r\n\r\n4;3;\r\n") == "2 1 2,5, 5 3 4"
+  expect read_pairs("a;b;;\n1;2;;\n") == "2 1 2"
+  expect read_pairs("a,b\n") == ""
+}
+
+test "a mistake is reported with its place" {
+  expect read_pairs("") == "x.csv: there's no column called a"
+  expect read_pairs("a,c\n") == "x.csv: there's no column called b"
+  expect read_pairs("a,b\n1,2\n ,3\n") == "x.csv:3: the a is blank"
+  expect read_pairs("a,b\n1,2,3\n").starts_with("x.csv:2: ")
+  expect read_pairs("a,b,A\n1,2,3\n").starts_with("x.csv:1: ")
+}

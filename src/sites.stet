@@ -1,0 +1,136 @@
+// Reads a mine's six CSV files, and resolves its trucks' records. README.md gives their columns.
+import zone { Zone }
+import ./accounts { Truck }
+import ./calendars { Calendar, Period }
+import ./categories { Definition, Role, Tree }
+import ./clocks
+import ./sheets { Row, Sheet }
+import ./spans { Minute, Span }
+import ./verdicts { Record, Source }
+
+// The text of each file.
+pub data Files {
+  categories: Str,
+  trucks: Str,
+  shifts: Str,
+  dispatch: Str,
+  workshop: Str,
+  blasts: Str,
+}
+
+pub data Site { tree: Tree, calendar: Calendar, trucks: List<Truck>, local: Zone }
+
+// Times that have no offset are read in `local`.
+pub fn Site.new(files: Files, local: Zone) -> Site {
+  tree = read_tree(Sheet { name: "categories.csv", text: files.categories })
+  calendar = read_calendar(Sheet { name: "shifts.csv", text: files.shifts }, local)
+
+  var fleet = read_fleet(Sheet { name: "trucks.csv", text: files.trucks })
+  read_records(edit fleet, files.workshop, :workshop, tree, local)
+  read_records(edit fleet, files.dispatch, :dispatch, tree, local)
+  read_records(edit fleet, files.blasts, :blasts, tree, local)
+
+  var trucks = List<Truck>()
+  for name, records in take fleet { trucks.push(Truck(name, records, tree)) }
+  Site { tree, calendar, trucks, local }
+}
+
+fn read_tree(sheet: Sheet) -> Tree {
+  var definitions = List<Definition>()
+  sheet.each_row(["category", "parent", "rank", "role"], row => {
+    var definition = Definition { code: row.required("category"), parent: row.optional("parent") }
+    if row.optional("rank") is some(rank) {
+      definition.rank = rank.to_int() else fail row.error("the rank {rank} isn't a whole number")
+    }
+
+    if row.optional("role") is some(role) {
+      definition.role = Role.from_name(role) else fail row.error(
+        "the role {role} isn't one of {Role.all.map(known => "{known}").join(", ")}"
+      )
+    }
+
+    definitions.push(definition)
+  })
+
+  Tree(definitions) catch e { fail sheet.error("{e}") }
+}
+
+fn read_calendar(sheet: Sheet, local: Zone) -> Calendar {
+  var shifts = List<Period>()
+  sheet.each_row(["shift", "start", "end"], row => {
+    shifts.push(Period { name: row.required("shift"), span: read_span(row, local) })
+  })
+
+  Calendar(shifts, local) catch e {
+    fail sheet.error(match e {
+      :no_shifts => "there are no shifts"
+      :empty(shift) => "{describe(shift, local)} has no minutes"
+      :overlap(first, second) => "{describe(first, local)} overlaps {describe(second, local)}"
+    })
+  }
+}
+
+fn describe(shift: Period, local: Zone) -> Text {
+  "{shift.name} of {clocks.show(local, shift.span.start)}"
+}
+
+// Each truck's records, by its name.
+type Fleet = Map<Text, List<Record>>
+
+fn read_fleet(sheet: Sheet) -> Fleet {
+  var fleet: Fleet = Map()
+  sheet.each_row(["truck"], row => {
+    name = row.required("truck")
+    if fleet.has(name) { fail row.error("the truck {name} is listed twice") }
+    fleet[name] = []
+  })
+
+  if fleet.is_empty() { fail sheet.error("there are no trucks") }
+  fleet
+}
+
+fn read_records(edit fleet: Fleet, text: Str, source: Source, tree: Tree, local: Zone) {
+  name = "{source}.csv"
+  Sheet { name, text }.each_row(["truck", "start", "end", "category"], row => {
+    record = read_record(row, source, tree, local)
+    if source == :blasts and row.optional("truck") is none {
+      for _, edit records in fleet { records.push(record) }
+      return
+    }
+
+    truck = row.required("truck")
+    edit records = fleet.get(truck) else fail row.error("the truck {truck} isn't in trucks.csv")
+    records.push(record)
+  })
+}
+
+fn read_record(row: Row, source: Source, tree: Tree, local: Zone) -> Record {
+  code = row.required("category")
+  category = tree.leaf(code) else fail row.error("{code} isn't a leaf of categories.csv")
+
+  // Under another role, a blast could be charged to the contractor, or put fit trucks down.
+  if source == :blasts and category.role != :mine_stop {
+    fail row.error("a blast's category needs the role mine_stop, and {code} has {category.role}")
+  }
+
+  // It takes a word, since a blank that was left by mistake would run to the end of the report.
+  span = if source != :blasts and row.optional("end") == "open" {
+    Span { start: read_time(row, "start", local), end: spans.latest }
+  } else {
+    read_span(row, local)
+  }
+
+  Record { span, category, source, line: row.line() }
+}
+
+fn read_span(row: Row, local: Zone) -> Span {
+  start = read_time(row, "start", local)
+  end = read_time(row, "end", local)
+  if end < start { fail row.error("it ends before it starts") }
+  Span { start, end }
+}
+
+fn read_time(row: Row, column: Str, local: Zone) -> Minute {
+  text = row.required(column)
+  clocks.read(local, text) catch e { fail row.error("the {column} {text} {e.message}") }
+}
