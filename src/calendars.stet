@@ -37,7 +37,7 @@ pub fn Calendar.new(shifts: [Period], local: Zone) -> Calendar {
     if shift.span.start < whole.end { fail ShiftError.overlap(periods[periods.size - 1], shift) }
     if shift.span.start > whole.end {
       periods.push(Period {
-        name: "(no shift)",
+        name: "no shift",
         span: Span { start: whole.end, end: shift.span.start },
       })
     }

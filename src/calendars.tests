@@ -12,7 +12,7 @@ test "a night shift is split between two months, and a gap is a period" {
   night = shift("night", "2026-01-31 20:00", "2026-02-01 08:00")
   day = shift("day", "2026-01-31 08:00", "2026-01-31 19:00")
   calendar = Calendar([night, day], chile())
-  expect lengths(calendar.shifts) == "day 660, (no shift) 60, night 720"
+  expect lengths(calendar.shifts) == "day 660, no shift 60, night 720"
   expect lengths(calendar.months) == "2026-01 960, 2026-02 480"
 }
 

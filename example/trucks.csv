@@ -1,0 +1,3 @@
+truck
+T01
+T02

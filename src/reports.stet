@@ -1,0 +1,93 @@
+// Lays out a site's reports, one period at a time.
+import printf
+import ./accounts { Account, Truck }
+import ./calendars { Period }
+import ./clocks
+import ./sites { Site }
+import ./spans { Span }
+import ./tables { Cell }
+
+pub type Report = summary
+pub type Grouping = shift | month | all
+
+pub data Request { report: Report, grouping: Grouping = :month, is_csv: Bool = false }
+
+// Passes the report on `trucks`, which are some or all of the site's, to `add` in pieces.
+pub fn write<E>(site: Site, trucks: [Truck], request: Request, add: fn(Str) fails E) {
+  require trucks.size > 0
+
+  columns = columns_of(request.report)
+  if request.is_csv {
+    header = ["period", "period_start", "period_end"].map(name => Cell.words(name))
+    add(tables.as_csv([header + columns.map(name => Cell.words(name))]))
+  }
+
+  for at, period in periods(site, request.grouping) {
+    rows = rows_of(request.report, site, trucks, period.span)
+    start = clocks.show(site.local, period.span.start)
+    end = clocks.show(site.local, period.span.end)
+    if request.is_csv {
+      label: List<Cell> = [:words(period.name), :words(start), :words(end)]
+      add(tables.as_csv(rows.map(row => label + row)))
+    } else {
+      if at > 0 { add("\n") }
+      add("{printf.replace_control_chars(period.name)}: {start} to {end}\n")
+      add(tables.aligned(columns, rows))
+    }
+  }
+}
+
+fn periods(site: Site, grouping: Grouping) -> List<Period> {
+  match grouping {
+    :shift => site.calendar.shifts
+    :month => site.calendar.months
+    :all => [Period { name: "all", span: site.calendar.whole }]
+  }
+}
+
+fn columns_of(report: Report) -> List<Text> {
+  match report {
+    :summary => [
+      "truck", "elapsed", "working", "waiting", "broken", "unrecorded", "contractor", "held_up",
+      "damage", "failures", "contract_%", "physical_%", "use_%", "mtbf_h",
+    ]
+  }
+}
+
+fn rows_of(report: Report, site: Site, trucks: [Truck], span: Span) -> List<List<Cell>> {
+  match report {
+    :summary =>
+      accounts_of(site, trucks, span).map(((name, account)) => summary_row(site, name, account))
+  }
+}
+
+// Each truck's account, and then the fleet's. Its figures come from its minutes, and aren't
+// averages.
+fn accounts_of(site: Site, trucks: [Truck], span: Span) -> List<(Text, Account)> {
+  var named = List<(Text, Account)>()
+  for at, truck in trucks {
+    named.push((truck.name, Account(site.tree, trucks[at..at + 1], span)))
+  }
+
+  if trucks.size > 1 { named.push(("all trucks", Account(site.tree, trucks, span))) }
+  named
+}
+
+fn summary_row(site: Site, name: Str, account: Account) -> List<Cell> {
+  [
+    :words(name),
+    :minutes(account.elapsed),
+    :minutes(account.working),
+    :minutes(account.waiting),
+    :minutes(account.broken),
+    :minutes(account.by_category[site.tree.unrecorded.position]),
+    :minutes(account.contractor_downtime),
+    :minutes(account.mine_waiting),
+    :minutes(account.mine_damage),
+    :count(account.failures),
+    :figure(account.contract_availability()),
+    :figure(account.physical_availability()),
+    :figure(account.use_of_availability()),
+    :figure(account.hours_between_failures()),
+  ]
+}
