@@ -9,7 +9,8 @@ import ./sites { Files, Site }
 
 // Accounts for every minute of a mine's haul trucks.
 type Command =
-  | summary(folder: cli.File, Options)  // availability, use and time between failures
+  | summary(folder: cli.File, Options)     // availability, use and time between failures
+  | categories(folder: cli.File, Options)  // the time in each category of the tree
 
 Command is cli.Cli
 
@@ -68,6 +69,7 @@ fn main() -> u8 {
   command = cli.read<Command>("haul-hours") catch e { return cli.report(e) }
   match command {
     :summary(folder, options) => run(:summary, folder.path(), options)
+    :categories(folder, options) => run(:categories, folder.path(), options)
   } catch refusal {
     return match refusal {
       :mistake(message) => complain(1, message)

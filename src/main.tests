@@ -46,6 +46,33 @@ test "the fleet's months, as CSV" with scenarios {
   )
 }
 
+test "the tree separates repairs from waiting for the crane" with scenarios {
+  prints(
+    "categories mine --by all --truck T01",
+    """
+      all: 2026-03-31 08:00-03:00 to 2026-04-01 08:00-03:00
+      truck  category         parent     role              time
+      T01    working                                      14:50
+      T01      hauling        working    working          14:50
+      T01    waiting                                       4:00
+      T01      on_mine        waiting                      3:00
+      T01        blasting     on_mine    mine_stop         0:30
+      T01        crane        on_mine    mine_wait         2:30
+      T01        access       on_mine    mine_wait         0:00
+      T01      parts          waiting    contractor_wait   1:00
+      T01      no_operator    waiting    standby           0:00
+      T01      unrecorded     waiting    unrecorded        0:00
+      T01    broken                                        5:10
+      T01      accident       broken     damage            0:00
+      T01      breakdown      broken                       5:10
+      T01        engine       breakdown  repair            4:50
+      T01        tyres        breakdown  repair            0:00
+      T01        undiagnosed  breakdown  repair            0:20
+      T01      service        broken     service           0:00
+      """,
+  )
+}
+
 test "--zone says whose clocks the times are on" with scenarios {
   with_example(() => {
     expect run_command("summary mine --by all --zone America/Lima").stdout

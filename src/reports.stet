@@ -7,7 +7,7 @@ import ./sites { Site }
 import ./spans { Span }
 import ./tables { Cell }
 
-pub type Report = summary
+pub type Report = summary | categories
 pub type Grouping = shift | month | all
 
 pub data Request { report: Report, grouping: Grouping = :month, is_csv: Bool = false }
@@ -51,6 +51,7 @@ fn columns_of(report: Report) -> List<Text> {
       "truck", "elapsed", "working", "waiting", "broken", "unrecorded", "contractor", "held_up",
       "damage", "failures", "contract_%", "physical_%", "use_%", "mtbf_h",
     ]
+    :categories => ["truck", "category", "parent", "role", "time"]
   }
 }
 
@@ -58,6 +59,8 @@ fn rows_of(report: Report, site: Site, trucks: [Truck], span: Span) -> List<List
   match report {
     :summary =>
       accounts_of(site, trucks, span).map(((name, account)) => summary_row(site, name, account))
+    :categories => accounts_of(site, trucks, span)
+      .flat_map(((name, account)) => category_rows(site, name, account))
   }
 }
 
@@ -90,4 +93,19 @@ fn summary_row(site: Site, name: Str, account: Account) -> List<Cell> {
     :figure(account.use_of_availability()),
     :figure(account.hours_between_failures()),
   ]
+}
+
+fn category_rows(site: Site, name: Str, account: Account) -> List<List<Cell>> {
+  var rows = List<List<Cell>>()
+  for at, category in site.tree.categories {
+    rows.push([
+      :words(name),
+      :nested(category.depth, category.code),
+      :words(if category.parent is some(parent) { site.tree.categories[parent].code } else { "" }),
+      :words(if category.leaf is some(leaf) { leaf.role.name } else { "" }),
+      :minutes(account.by_category[at]),
+    ])
+  }
+
+  rows
 }

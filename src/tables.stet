@@ -3,12 +3,19 @@ import csv
 import unicode
 import ./accounts { Figure }
 
-pub type Cell = words(Text) | minutes(Int) | count(Int) | figure(Figure?)
+// A `nested` cell is indented for a person, and not in CSV.
+pub type Cell =
+  | words(Text)
+  | nested(depth: Size, Text)
+  | minutes(Int)
+  | count(Int)
+  | figure(Figure?)
 
 // Lines the columns up, and shows minutes as hours and minutes, which is just as exact.
 pub fn aligned(columns: [Text], rows: [List<Cell>]) -> Text {
   sample = rows.first() else panic("every period has a row")
-  alignments = sample.map(cell => if cell is :words(_) { unicode.Align.left } else { :right })
+  alignments =
+    sample.map(cell => if cell is :words(_) | :nested(_, _) { unicode.Align.left } else { :right })
 
   var lines: List<List<Text>> = [copy columns]
   for row in rows { lines.push(row.map(cell => cell.for_reading())) }
@@ -23,6 +30,7 @@ pub fn as_csv(rows: [List<Cell>]) -> Text {
 
 fn Cell.for_reading(self) -> Text {
   match self {
+    :nested(depth, text) => "  ".repeat(depth) + text
     :minutes(minutes) => "{minutes / 60}:{(minutes % 60).zero_pad(2)}"
     :figure(none) => "-"
     else => @for_csv()
@@ -31,7 +39,7 @@ fn Cell.for_reading(self) -> Text {
 
 fn Cell.for_csv(self) -> Text {
   match self {
-    :words(text) => text
+    :words(text) | :nested(_, text) => text
     :minutes(number) | :count(number) => "{number}"
     :figure(some(figure)) => "{figure}"
     :figure(none) => ""
