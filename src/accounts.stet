@@ -6,7 +6,11 @@ import ./timelines { Stretch, Timeline }
 import ./totals
 import ./verdicts { Record }
 
-pub type Truck { pub readonly name: Text, pub readonly timeline: Timeline, failures: Failures }
+pub type Truck {
+  pub readonly name: Text,
+  pub readonly timeline: Timeline,
+  pub readonly failures: Failures,
+}
 
 // Pass the records from before the time that you'll report on too, or a breakdown that was already
 // under way will look like a new one. Their categories have to come from `tree`.

@@ -11,6 +11,7 @@ import ./sites { Files, Site }
 type Command =
   | summary(folder: cli.File, Options)     // availability, use and time between failures
   | categories(folder: cli.File, Options)  // the time in each category of the tree
+  | explain(folder: cli.File, Options)     // each stretch of time, and the record that decided it
 
 Command is cli.Cli
 
@@ -70,6 +71,7 @@ fn main() -> u8 {
   match command {
     :summary(folder, options) => run(:summary, folder.path(), options)
     :categories(folder, options) => run(:categories, folder.path(), options)
+    :explain(folder, options) => run(:explain, folder.path(), options)
   } catch refusal {
     return match refusal {
       :mistake(message) => complain(1, message)

@@ -73,6 +73,35 @@ test "the tree separates repairs from waiting for the crane" with scenarios {
   )
 }
 
+test "each stretch names the record that decided it" with scenarios {
+  prints(
+    "explain mine --by all",
+    """
+      all: 2026-03-31 08:00-03:00 to 2026-04-01 08:00-03:00
+      truck  start                   end                     time  category     downtime    failures  evidence
+      T01    2026-03-31 08:00-03:00  2026-03-31 17:00-03:00  9:00  hauling                         0  dispatch.csv:2
+      T01    2026-03-31 17:00-03:00  2026-03-31 17:20-03:00  0:20  undiagnosed  contractor         1  dispatch.csv:3
+      T01    2026-03-31 17:20-03:00  2026-03-31 18:00-03:00  0:40  engine       contractor         0  workshop.csv:2
+      T01    2026-03-31 18:00-03:00  2026-03-31 18:30-03:00  0:30  blasting     mine               0  blasts.csv:2
+      T01    2026-03-31 18:30-03:00  2026-03-31 19:00-03:00  0:30  engine       contractor         0  workshop.csv:2
+      T01    2026-03-31 19:00-03:00  2026-03-31 21:30-03:00  2:30  crane        mine               0  workshop.csv:3
+      T01    2026-03-31 21:30-03:00  2026-03-31 23:30-03:00  2:00  engine       contractor         0  workshop.csv:2
+      T01    2026-03-31 23:30-03:00  2026-04-01 00:30-03:00  1:00  parts        contractor         0  workshop.csv:4
+      T01    2026-04-01 00:30-03:00  2026-04-01 02:10-03:00  1:40  engine       contractor         0  workshop.csv:2
+      T01    2026-04-01 02:10-03:00  2026-04-01 08:00-03:00  5:50  hauling                         0  dispatch.csv:5
+      T02    2026-03-31 08:00-03:00  2026-03-31 10:00-03:00  2:00  hauling                         0  dispatch.csv:6
+      T02    2026-03-31 10:00-03:00  2026-03-31 12:00-03:00  2:00  service      contractor         0  workshop.csv:5
+      T02    2026-03-31 12:00-03:00  2026-03-31 18:00-03:00  6:00  hauling                         0  dispatch.csv:6
+      T02    2026-03-31 18:00-03:00  2026-03-31 18:30-03:00  0:30  blasting                        0  blasts.csv:2
+      T02    2026-03-31 18:30-03:00  2026-03-31 20:00-03:00  1:30  hauling                         0  dispatch.csv:6
+      T02    2026-03-31 20:00-03:00  2026-03-31 20:15-03:00  0:15  unrecorded                      0
+      T02    2026-03-31 20:15-03:00  2026-03-31 21:00-03:00  0:45  no_operator                     0  dispatch.csv:7
+      T02    2026-03-31 21:00-03:00  2026-04-01 06:30-03:00  9:30  hauling                         0  dispatch.csv:8
+      T02    2026-04-01 06:30-03:00  2026-04-01 08:00-03:00  1:30  accident     mine               0  workshop.csv:6
+      """,
+  )
+}
+
 test "--zone says whose clocks the times are on" with scenarios {
   with_example(() => {
     expect run_command("summary mine --by all --zone America/Lima").stdout

@@ -6,8 +6,9 @@ import ./clocks
 import ./sites { Site }
 import ./spans { Span }
 import ./tables { Cell }
+import ./timelines { Stretch }
 
-pub type Report = summary | categories
+pub type Report = summary | categories | explain
 pub type Grouping = shift | month | all
 
 pub data Request { report: Report, grouping: Grouping = :month, is_csv: Bool = false }
@@ -52,6 +53,7 @@ fn columns_of(report: Report) -> List<Text> {
       "damage", "failures", "contract_%", "physical_%", "use_%", "mtbf_h",
     ]
     :categories => ["truck", "category", "parent", "role", "time"]
+    :explain => ["truck", "start", "end", "time", "category", "downtime", "failures", "evidence"]
   }
 }
 
@@ -61,6 +63,7 @@ fn rows_of(report: Report, site: Site, trucks: [Truck], span: Span) -> List<List
       accounts_of(site, trucks, span).map(((name, account)) => summary_row(site, name, account))
     :categories => accounts_of(site, trucks, span)
       .flat_map(((name, account)) => category_rows(site, name, account))
+    :explain => trucks.flat_map(truck => history_rows(site, truck, span))
   }
 }
 
@@ -108,4 +111,39 @@ fn category_rows(site: Site, name: Str, account: Account) -> List<List<Cell>> {
   }
 
   rows
+}
+
+fn history_rows(site: Site, truck: Truck, span: Span) -> List<List<Cell>> {
+  var rows = List<List<Cell>>()
+  for stretch in joined(truck.timeline.during(span)) {
+    verdict = stretch.verdict
+    rows.push([
+      :words(truck.name),
+      :words(clocks.show(site.local, stretch.span.start)),
+      :words(clocks.show(site.local, stretch.span.end)),
+      :minutes(stretch.span.minutes()),
+      :words(site.tree.categories[verdict.category.position].code),
+      :words(if verdict.downtime is some(party) { party.name } else { "" }),
+      :count(truck.failures.count(stretch.span)),
+      :words(
+        if verdict.evidence is some(record) { "{record.source}.csv:{record.line}" } else { "" }
+      ),
+    ])
+  }
+
+  rows
+}
+
+// A timeline is also cut where an overruled record starts or ends, which a reader needn't see.
+fn joined(stretches: [Stretch]) -> List<Stretch> {
+  var runs = List<Stretch>()
+  for stretch in stretches {
+    if edit runs.last() is some(run) and run.verdict == stretch.verdict {
+      run.span = Span { ..run.span, end: stretch.span.end }
+    } else {
+      runs.push(stretch)
+    }
+  }
+
+  runs
 }
