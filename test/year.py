@@ -1,0 +1,117 @@
+#!/usr/bin/env python3
+"""Runs a year of a fleet through the built program, $PROGRAM, and checks its three reports against
+minutes that are painted one record at a time. It writes its files in the working folder.
+
+usage: year.py [TRUCKS]    Each truck has about 50,000 records.
+"""
+import collections
+import csv
+import datetime
+import os
+import random
+import re
+import shutil
+import subprocess
+import sys
+import time
+
+TRUCKS = [f"T{n:03}" for n in range(int(sys.argv[1]) if len(sys.argv) > 1 else 10)]
+MINUTES = 365 * 1440
+NEW_YEAR = datetime.datetime(2026, 1, 1, 3)  # midnight in Santiago, in UTC
+STAMPS = [f"{NEW_YEAR + datetime.timedelta(minutes=m):%Y-%m-%d %H:%M}Z" for m in range(MINUTES + 1)]
+
+# The example's categories, from the worst rank to the best, each with the letter that paints it.
+LETTERS = {"unrecorded": b"u", "hauling": b"h", "no_operator": b"n", "service": b"s",
+           "engine": b"e", "parts": b"p", "crane": b"c", "blasting": b"b"}
+BLASTS = [("blasting", day + 780, day + 810) for day in range(0, MINUTES, 1440)]
+
+
+def make_records(rng):
+    dispatch, workshop, now = [], [], 0
+    while now < MINUTES:
+        end = min(now + rng.randint(1, 20), MINUTES)
+        if rng.random() < 0.99:
+            dispatch.append((rng.choice(["hauling"] * 5 + ["no_operator"]), now, end))
+        now = end
+    for _ in range(150):
+        start, length = rng.randrange(MINUTES - 2000), rng.randint(30, 2000)
+        workshop.append((rng.choice(["engine", "engine", "service"]), start, start + length))
+        workshop.append((rng.choice(["crane", "parts"]), start + length // 3, start + length // 2))
+    return dispatch, workshop
+
+
+def paint(records):
+    minutes = bytearray(b"u" * MINUTES)
+    for category, letter in LETTERS.items():
+        for name, start, end in records:
+            if name == category:
+                minutes[start:end] = letter * (end - start)
+    return minutes
+
+
+def expected_totals(records):
+    minutes = paint(records + BLASTS)
+    totals = {name: minutes.count(letter) for name, letter in LETTERS.items()}
+    totals["contractor"] = totals["service"] + totals["engine"] + totals["parts"]
+    for name, start, end in records:
+        if name == "engine":
+            minutes[start:end] = b"e" * (end - start)
+    totals["failures"] = len(re.findall(b"e[^h]*", minutes))
+    return totals
+
+
+def write_site():
+    rng, expected = random.Random(1), {}
+    os.makedirs("site", exist_ok=True)
+    shutil.copy(os.path.join(os.path.dirname(__file__), "../example/categories.csv"), "site")
+    with open("site/trucks.csv", "w") as trucks, open("site/shifts.csv", "w") as shifts:
+        trucks.write("truck\n" + "\n".join(TRUCKS))
+        shifts.write("shift,start,end\n")
+        shifts.writelines(f"s{m},{STAMPS[m]},{STAMPS[m + 720]}\n" for m in range(0, MINUTES, 720))
+
+    def add(file, truck, records):
+        file.writelines(f"{truck},{STAMPS[a]},{STAMPS[b]},{name}\n" for name, a, b in records)
+
+    with open("site/dispatch.csv", "w") as dispatch, open("site/workshop.csv", "w") as workshop, \
+            open("site/blasts.csv", "w") as blasts:
+        for file in dispatch, workshop, blasts:
+            file.write("truck,start,end,category\n")
+        add(blasts, "", BLASTS)
+        for truck in TRUCKS:
+            dispatched, repaired = make_records(rng)
+            add(dispatch, truck, dispatched)
+            add(workshop, truck, repaired)
+            expected[truck] = expected_totals(dispatched + repaired)
+    return expected
+
+
+def report(*arguments):
+    began = time.monotonic()
+    with open("out.csv", "w") as out:
+        subprocess.run([os.environ["PROGRAM"], *arguments, "site", "--csv"], stdout=out, check=True)
+    print(*arguments, f"took {time.monotonic() - began:.1f} s")
+    with open("out.csv") as out:
+        yield from csv.DictReader(out)
+
+
+def check(found, keys):
+    for truck in TRUCKS:
+        for key in keys:
+            assert found[truck, key] == expected[truck][key], (truck, key, found[truck, key])
+
+
+expected = write_site()
+
+for grouping in "shift", "month", "all":
+    found = collections.Counter()
+    for row in report("summary", "--by", grouping):
+        for key in "elapsed", "contractor", "failures":
+            found[row["truck"], key] += int(row[key])
+    check(found, ["contractor", "failures"])
+    assert found["all trucks", "elapsed"] == len(TRUCKS) * MINUTES
+
+for command, grouping in ("categories", "shift"), ("explain", "month"):
+    found = collections.Counter()
+    for row in report(command, "--by", grouping):
+        found[row["truck"], row["category"]] += int(row["time"])
+    check(found, LETTERS)
