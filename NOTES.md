@@ -18,3 +18,19 @@ The brief doesn't quote the contract. Each of these moves the figure that is pai
 4. Waiting caused by the mine never counts against the contractor.
 5. Where records overlap, the best-ranked one decides, unless that would break rule 4. So the contractor is charged for all of his own downtime that the mine didn't hold up.
 6. A record that can't be understood stops the report. It's never skipped or guessed at.
+
+## Other rules
+- A failure belongs to the shift and month of its first minute of breakdown, even if a wait or a blast takes that minute. One that began before the first shift isn't counted.
+- A breakdown record that's outranked by work, standby, service or damage isn't a failure.
+- A `mine_wait` makes a truck down even when no repair record covers it.
+- Two leaves can't share a rank, and a record can't name a parent category.
+- A truck or a category that isn't listed stops the report. Their names are matched exactly, apart from spaces around them.
+- All six files must be there, even if one has only its header.
+- A blast's category must have the role `mine_stop`, and its end can't be `open`. A blank end is always refused.
+- A record includes its start and not its end. Seconds are dropped from both, so one that starts and ends in the same minute counts for nothing.
+- Elapsed minutes are real ones, so a shift in which the clocks change is an hour longer or shorter. A time that the clocks skipped is refused, apart from the midnight that they jump from.
+- Shifts can't overlap or be empty. Time between two shifts is reported as "no shift", and counts like any other.
+- The first and last months only cover the time that's within the report.
+- If records of the same category overlap, `explain` cites the one that began first. On a tie that's the workshop's, and then the earlier line.
+- The row for "all trucks" is worked out from their minutes, and isn't an average of their figures. It's left out if there's only one truck.
+- Figures are rounded half up to two places. One that would divide by zero is shown as "-", or is blank in CSV.
