@@ -89,6 +89,6 @@ Proved, for any records, any tree that's accepted and any span of time:
 - Minutes of breakdown with no work between them are one failure. Cutting a span in two never counts a failure twice, or loses one. Which minutes are a breakdown, and adding up the trucks' failures, are only tested.
 - The shifts, with any gaps between them, divide up the report's time with nothing left out or counted twice, and so do the months. Where a month begins is only tested.
 
-Tested against a minute-by-minute model, on generated records and ranks: all of the above but the calendar, and which of the remaining downtime is the mine's. Tested by examples: reading the files and the tree, clock changes, the percentages and hours between failures, and the printed reports. test/year.py checks a year of a fleet against a separate count.
+Tested against a minute-by-minute model, on generated records and ranks: each minute's category, which downtime is the contractor's and which the mine's, and the count of failures. Tested by examples: reading the files and the tree, clock changes, the percentages and hours between failures, and the printed reports. test/year.py checks a year of a fleet against a separate count.
 
 Checked on every call: that the categories being added up belong to the tree, and that no sum overflows.

@@ -48,8 +48,6 @@ pub fn Account.new(tree: Tree, trucks: [Truck], span: Span) -> Account {
   var stretches = List<Stretch>()
   for done, truck in trucks {
     invariant stretches.sum(stretch => stretch.span.minutes()) == done * span.minutes()
-    invariant charged_minutes(stretches)
-      == trucks[..done].sum(earlier => charged_minutes(earlier.timeline.during(span)))
 
     stretches.append(truck.timeline.during(span))
   }

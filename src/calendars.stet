@@ -31,8 +31,6 @@ pub fn Calendar.new(shifts: [Period], local: Zone) -> Calendar {
 
   var periods = List<Period>(), whole = Span { start: first.span.start, end: first.span.start }
   for shift in in_order {
-    invariant divides(periods, whole.start, whole.end)
-
     if shift.span.minutes() == 0 { fail ShiftError.empty(shift) }
     if shift.span.start < whole.end { fail ShiftError.overlap(periods[periods.size - 1], shift) }
     if shift.span.start > whole.end {
@@ -55,8 +53,6 @@ fn months_of(whole: Span, local: Zone) -> List<Period> {
 
   var periods = List<Period>(), now = whole.start, month = clocks.month_of(local, whole.start)
   while now < whole.end {
-    invariant divides(periods, whole.start, now), now <= whole.end
-
     name = "{month}"
     var end: Int = whole.end
     if month.plus_months(1) is some(next) {

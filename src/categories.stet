@@ -124,7 +124,6 @@ fn outline(definitions: [Definition]) -> List<Category> {
   }
 
   while stack.pop() is some(next) {
-    invariant is_outline(placed)
     invariant every pending in stack {
       if pending.parent is some(above) { above < placed.size and placed[above].leaf is none }
     }

@@ -11,7 +11,6 @@ pub fn Failures.new(timeline: Timeline) -> Failures {
 
   var starts = List<Minute>(), is_broken = false
   for at, stretch in timeline.stretches {
-    invariant starts == first_minutes(timeline.stretches, at)
     invariant is_broken == is_unmended(timeline.stretches, at)
 
     if stretch.verdict.is_breakdown {

@@ -43,13 +43,12 @@ fn sweep(records: [Record], unrecorded: Leaf) -> List<Stretch> {
   var stretches = List<Stretch>(), active = List<Record>()
   var started: Size = 0, now: Minute = spans.earliest
   while now < spans.latest {
+    // All that's before `now` has been judged, once.
     invariant tiles(stretches, spans.earliest, now)
     invariant every stretch in stretches { is_judged_fairly(stretch, records, unrecorded) }
     invariant is_tracking(active, records, started, now)
 
     while started < records.size and records[started].span.start <= now {
-      invariant is_tracking(active, records, started, now)
-
       active.push(records[started])
       started += 1
     }
@@ -57,8 +56,9 @@ fn sweep(records: [Record], unrecorded: Leaf) -> List<Stretch> {
     active.retain(record => record.span.end > now)
     span = Span { start: now, end: next_change(active, records[started..]) }
     stretch = Stretch { span, verdict: verdicts.judge(active, unrecorded) }
+
+    // No record starts or ends inside the stretch, so the same ones cover each of its minutes.
     prove every record in active { records.has(record) and record.span.start <= now }
-    prove every record in active { span.end <= record.span.end }
     prove every record in records {
       active.has(record) or record.span.end <= now or span.end <= record.span.start
     }

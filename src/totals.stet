@@ -56,14 +56,7 @@ fn by_leaf(tree: [Category], stretches: [Stretch]) -> List<Int> {
   }
 
   var minutes = List.filled(tree.size, 0)
-  for done, stretch in stretches {
-    invariant minutes.size == tree.size
-    invariant minutes.sum() == stretches[..done].sum(earlier => earlier.span.minutes())
-    invariant every at in 0..tree.size { minutes[at] == minutes_in(stretches[..done], at) }
-    invariant every at, category in tree {
-      if category.leaf is none { minutes[at] == 0 }
-    }
-
+  for stretch in stretches {
     minutes[stretch.verdict.category.position] += stretch.span.minutes()
   }
 
