@@ -22,6 +22,17 @@ test "a shift with a breakdown, a wait for the crane and a blast" {
   expect account.hours_between_failures() == 8.00
 }
 
+test "a figure that's exactly halfway is rounded up" {
+  tree = helpers.tree_ranking()
+  records = [record(tree, :working, 0, 725), record(tree, :repair, 725, 800)]
+  account = Account(tree, [Truck("T1", records, tree)], Span { start: 0, end: 800 })
+  expect account.contract_availability() == 90.63  // 90.625
+  expect account.physical_availability() == 90.63
+
+  expect Account { ..account, working: 5, elapsed: 875 }.use_of_availability() == 0.63     // 0.625
+  expect Account { ..account, working: 15, failures: 2 }.hours_between_failures() == 0.13  // 0.125
+}
+
 test "a figure that would divide by zero is absent" {
   tree = helpers.tree_ranking()
   down = Account(tree, [Truck("T1", [record(tree, :repair, -5, 800)], tree)], shift)

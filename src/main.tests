@@ -102,6 +102,63 @@ test "each stretch names the record that decided it" with scenarios {
   )
 }
 
+// Runs a report as CSV, and keeps the named columns of each row.
+fn columns(arguments: Str, names: [Str]) -> List<Text> {
+  lines = run_command("{arguments} --csv").stdout.lines().map(line => Text(line))
+  header = lines[0].split(',').list()
+  positions = names.map(name => header.find(name) else panic("the report has that column"))
+  lines[1..].map(line => {
+    cells = line.split(',').list()
+    positions.map(at => Text(cells[at])).join(" ")
+  })
+}
+
+test "--truck reports on the truck that it names" with scenarios {
+  with_example(() => {
+    expect columns("summary mine --by all --truck T01", ["truck", "contractor"]) == ["T01 370"]
+    expect columns("summary mine --by all --truck T02", ["truck", "contractor"]) == ["T02 120"]
+  })
+}
+
+test "the time between two shifts is printed, with the failure that began in it" with scenarios {
+  with_example(() => {
+    write_file(
+      "mine/shifts.csv",
+      """
+        shift,start,end
+        day,2026-03-31 08:00,2026-03-31 16:00
+        night,2026-03-31 20:00,2026-04-01 08:00
+        """,
+    )
+    expect columns("summary mine --by shift --truck T01", ["period", "elapsed", "failures"])
+      == ["day 480 0", "no shift 240 1", "night 720 0"]
+  })
+}
+
+test "explain cites the record that began first, then the workshop's, then the earlier line"
+    with scenarios {
+  with_example(() => {
+    write_file(
+      "mine/dispatch.csv",
+      """
+        truck,start,end,category
+        T01,2026-03-31 08:00,2026-03-31 11:00,engine
+        """,
+    )
+    write_file(
+      "mine/workshop.csv",
+      """
+        truck,start,end,category
+        T01,2026-03-31 08:30,2026-03-31 18:00,engine
+        T01,2026-03-31 08:00,2026-03-31 09:00,engine
+        T01,2026-03-31 08:00,2026-03-31 10:00,engine
+        """,
+    )
+    expect columns("explain mine --by all --truck T01", ["time", "evidence"])[..4]
+      == ["60 workshop.csv:3", "60 workshop.csv:4", "60 dispatch.csv:2", "420 workshop.csv:2"]
+  })
+}
+
 test "--zone says whose clocks the times are on" with scenarios {
   with_example(() => {
     expect run_command("summary mine --by all --zone America/Lima").stdout

@@ -42,6 +42,20 @@ test "an open record lasts to the end of the report" {
   expect outcome(Files { ..plain(), dispatch, workshop }) == "[60, 60, 0, 660, 0] [0, 0, 0, 0, 720]"
 }
 
+test "a breakdown that was under way before the first shift isn't a new failure" {
+  // The first record ends the day before, so only what the truck did since then tells them apart.
+  workshop = header + """
+    T1,2026-03-01 10:00,2026-03-01 11:00,repair
+    T1,2026-03-02 09:00,2026-03-02 10:00,repair
+    T2,2026-03-01 10:00,2026-03-01 11:00,repair
+    T2,2026-03-02 09:00,2026-03-02 10:00,repair
+    """
+  dispatch = header + "T2,2026-03-01 11:00,2026-03-01 12:00,haul\n"
+  site = Site(Files { ..plain(), dispatch, workshop }, chile())
+  expect site.trucks.map(truck => Account(site.tree, [truck], site.calendar.whole).failures)
+    == [0, 1]
+}
+
 fn workshop_error(row: Str) -> Text { outcome(Files { ..plain(), workshop: header + row }) }
 
 test "a record that can't be understood stops the report" {
