@@ -1,5 +1,6 @@
 // These tests run the real main on a simulated machine, with the files of example/.
 import server/scenarios { CommandResult, run_command, start_command, write_file }
+import ./mines { Mine, Name }
 
 const example = embed "../example/"
 
@@ -156,6 +157,23 @@ test "explain cites the record that began first, then the workshop's, then the e
     )
     expect columns("explain mine --by all --truck T01", ["time", "evidence"])[..4]
       == ["60 workshop.csv:3", "60 workshop.csv:4", "60 dispatch.csv:2", "420 workshop.csv:2"]
+  })
+}
+
+test "every report of a generated mine matches the model" (mine: Mine, chosen: Name?)
+    with scenarios {
+  scenarios.run(main, autostart: false, () => {
+    for (name, lines) in mine.files() { write_file("mine/{name}", lines.join("\n")) }
+    option = if chosen is some(name) { " --truck {name}" } else { "" }
+    trucks = Name.all.filter(name => (chosen else name) == name)
+    for report in Report.all {
+      for grouping in [Grouping.shift, :month, :all] {
+        ran = run_command("{report} mine --csv --by {grouping}{option}")
+        expect (ran.exit_code, ran.stderr) == (0, "")
+        expect ran.stdout.lines()[1..].join("\n")
+          == mine.report(report, grouping, trucks).join("\n")
+      }
+    }
   })
 }
 
