@@ -1,5 +1,6 @@
 // Resolves one truck's overlapping records into a single history.
 import ./categories { Leaf }
+import ./rules
 import ./spans { Minute, Span }
 import ./verdicts { Record, Verdict }
 
@@ -25,12 +26,38 @@ pub fn Timeline.new(take records: List<Record>, unrecorded: Leaf) -> Timeline {
   claim every stretch in result.stretches { is_judged_fairly(stretch, old records, unrecorded) }
 
   records.sort_by_int(record => record.span.start)
-  Timeline { stretches: sweep(records, unrecorded) }
+  stretches = sweep(records, unrecorded)
+  prove every stretch in stretches { is_judged_fairly(stretch, old records, unrecorded) } by {
+    sorting_is_harmless(stretch, records, old records, unrecorded)
+  }
+
+  Timeline { stretches }
+}
+
+proof fn sorting_is_harmless(
+  stretch: Stretch,
+  sorted: [Record],
+  given: [Record],
+  unrecorded: Leaf,
+) {
+  require is_permutation(sorted, given), is_judged_fairly(stretch, sorted, unrecorded)
+  claim is_judged_fairly(stretch, given, unrecorded)
+
+  prove every minute in stretch.span.start..stretch.span.end {
+    rules.is_fair(stretch.verdict, rules.covering(given, minute), unrecorded)
+  } by {
+    rules.order_is_ignored(
+      stretch.verdict,
+      rules.covering(sorted, minute),
+      rules.covering(given, minute),
+      unrecorded,
+    )
+  }
 }
 
 pub spec fn is_judged_fairly(stretch: Stretch, records: [Record], unrecorded: Leaf) -> Bool {
   every minute in stretch.span.start..stretch.span.end {
-    verdicts.is_fair(stretch.verdict, records, minute, unrecorded)
+    rules.is_fair(stretch.verdict, rules.covering(records, minute), unrecorded)
   }
 }
 
@@ -61,6 +88,12 @@ fn sweep(records: [Record], unrecorded: Leaf) -> List<Stretch> {
     prove every record in active { records.has(record) and record.span.start <= now }
     prove every record in records {
       active.has(record) or record.span.end <= now or span.end <= record.span.start
+    }
+
+    prove every minute in span.start..span.end {
+      rules.is_fair(stretch.verdict, rules.covering(records, minute), unrecorded)
+    } by {
+      rules.order_is_ignored(stretch.verdict, active, rules.covering(records, minute), unrecorded)
     }
 
     prove is_judged_fairly(stretch, records, unrecorded)

@@ -1,5 +1,6 @@
 // Decides one minute of one truck, from the records that cover it.
 import ./categories { Leaf, Party, Role }
+import ./rules
 import ./spans { Span }
 
 pub type Source = dispatch | workshop | blasts
@@ -55,8 +56,17 @@ fn has_fault(records: [Record]) -> Bool {
 }
 
 pub fn judge(records: [Record], unrecorded: Leaf) -> Verdict {
+  claim rules.is_fair(result, records, unrecorded)
+
   // Waiting caused by the mine never counts against the contractor, whatever the ranks.
-  claim if is_held_up(records) { result.downtime != :contractor }
+  claim if rules.is_held_up(records) { result.downtime != :contractor }
+
+  // Nor is it booked as his repair. A breakdown that has to wait is the mine's downtime.
+  claim if rules.is_held_up(records) {
+    result.category.role is not :repair | :service | :contractor_wait
+  }
+
+  claim if rules.is_held_up(records) and result.is_breakdown { result.downtime == :mine }
 
   // He's only charged for a category of his own, and the category is one that a record gives.
   claim if result.downtime == :contractor {
@@ -68,7 +78,7 @@ pub fn judge(records: [Record], unrecorded: Leaf) -> Verdict {
   }
 
   // With no such wait, the best rank decides, and he's charged whenever that category is his.
-  claim if records.size > 0 and not is_held_up(records) {
+  claim if records.size > 0 and not rules.is_held_up(records) {
     (every record in records { result.category.rank <= record.category.rank })
       and (result.downtime == :contractor)
         == (result.category.role is :repair | :service | :contractor_wait)
@@ -89,30 +99,5 @@ pub fn judge(records: [Record], unrecorded: Leaf) -> Verdict {
     downtime: party,
     is_breakdown: party is not none and has_fault(records),
     evidence: record,
-  }
-}
-
-pub spec fn is_held_up(records: [Record]) -> Bool {
-  any record in records { record.category.role is :mine_wait | :mine_stop }
-}
-
-// What `judge` claims, for one minute of a truck that has these records in all.
-pub spec fn is_fair(verdict: Verdict, records: [Record], minute: Int, unrecorded: Leaf) -> Bool {
-  is_charged = verdict.downtime == :contractor
-  is_contractors = verdict.category.role is :repair | :service | :contractor_wait
-  is_recorded = any record in records {
-    record.span.has(minute) and record.category == verdict.category
-  }
-
-  if any record in records {
-    record.span.has(minute) and record.category.role is :mine_wait | :mine_stop
-  } {
-    is_recorded and not is_charged
-  } else if any record in records { record.span.has(minute) } {
-    is_recorded and is_charged == is_contractors and every record in records {
-      if record.span.has(minute) { verdict.category.rank <= record.category.rank }
-    }
-  } else {
-    verdict.category == unrecorded and verdict.downtime is none
   }
 }

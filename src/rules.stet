@@ -1,0 +1,106 @@
+// What a minute counts as, in the contract's terms. Only claims use these, and they call none of
+// the code that they judge, so that one slip can't change both.
+import ./categories { Leaf, Role }
+import ./verdicts { Record, Verdict }
+
+pub spec fn is_contractors(role: Role) -> Bool { role is :repair | :service | :contractor_wait }
+
+pub spec fn is_mines_wait(role: Role) -> Bool { role is :mine_wait | :mine_stop }
+
+// Which of a minute's records have a say in a question.
+pub spec type Among = all | mines_waits | all_but_blasts | all_but_waits
+
+spec fn is_among(role: Role, among: Among) -> Bool {
+  match among {
+    :all => true
+    :mines_waits => is_mines_wait(role)
+    :all_but_blasts => role != :mine_stop
+    :all_but_waits => not is_mines_wait(role) and role != :contractor_wait
+  }
+}
+
+// A truck's records of one minute. The rules below are about these.
+pub spec fn covering(records: [Record], minute: Int) -> [Record] {
+  records.filter(record => record.span.start <= minute < record.span.end)
+}
+
+// A record gives this category, and none that has a say gives one with a better rank.
+pub spec fn leads(leaf: Leaf, records: [Record], among: Among) -> Bool {
+  is_among(leaf.role, among)
+    and (any record in records { record.category == leaf })
+    and every record in records {
+      if is_among(record.category.role, among) { leaf.rank <= record.category.rank }
+    }
+}
+
+pub spec fn is_held_up(records: [Record]) -> Bool {
+  any record in records { is_mines_wait(record.category.role) }
+}
+
+// The best-ranked record is one of the contractor's.
+spec fn is_in_his_hands(records: [Record]) -> Bool {
+  any record in records {
+    leads(record.category, records, :all) and is_contractors(record.category.role)
+  }
+}
+
+// The best rank takes a minute, unless it's the contractor's and the mine held him up. Then the
+// best of the mine's waits does.
+pub spec fn takes(leaf: Leaf, records: [Record], unrecorded: Leaf) -> Bool {
+  if records.size == 0 { return leaf == unrecorded }
+  if not is_held_up(records) { return leads(leaf, records, :all) }
+  (leads(leaf, records, :all) and not is_contractors(leaf.role))
+    or (leads(leaf, records, :mines_waits) and is_in_his_hands(records))
+}
+
+// The truck wasn't fit to work. A blast says nothing of that.
+pub spec fn is_down(records: [Record]) -> Bool {
+  any record in records {
+    leads(record.category, records, :all_but_blasts)
+      and record.category.role is :repair | :service | :contractor_wait | :mine_wait | :damage
+  }
+}
+
+// Beneath any waits, the best-ranked record says that the truck had a fault.
+pub spec fn is_breakdown(records: [Record]) -> Bool {
+  any record in records {
+    leads(record.category, records, :all_but_waits) and record.category.role == :repair
+  }
+}
+
+// This holds of any one tree's categories. Without it, the records' order could settle a question.
+pub spec fn has_distinct_ranks(records: [Record]) -> Bool {
+  every one in records {
+    every other in records {
+      if one.category.rank == other.category.rank { one.category == other.category }
+    }
+  }
+}
+
+// The verdict is right for a minute that these records cover.
+pub spec fn is_fair(verdict: Verdict, records: [Record], unrecorded: Leaf) -> Bool {
+  is_recorded = records.size > 0
+  takes(verdict.category, records, unrecorded)
+    and (verdict.downtime == :contractor) == (is_recorded and is_contractors(verdict.category.role))
+    and (verdict.evidence is not none) == is_recorded
+    and (if verdict.evidence is some(cited) {
+      records.has(cited) and cited.category == verdict.category
+    })
+    and if has_distinct_ranks(records) {
+      (verdict.downtime is not none) == is_down(records)
+        and verdict.is_breakdown == is_breakdown(records)
+    }
+}
+
+// Neither the records' order nor a repeated one matters.
+pub proof fn order_is_ignored(
+  verdict: Verdict,
+  some_order: [Record],
+  other: [Record],
+  unrecorded: Leaf,
+) {
+  require every record in some_order { other.has(record) }
+  require every record in other { some_order.has(record) }
+  require is_fair(verdict, some_order, unrecorded)
+  claim is_fair(verdict, other, unrecorded)
+}
