@@ -1,27 +1,35 @@
 // The figures for one truck or a whole fleet, over any span of time.
 import ./categories { Tree }
 import ./failures { Failures }
+import ./rules { History }
 import ./spans { Span }
 import ./timelines { Stretch, Timeline }
 import ./totals
 import ./verdicts { Record }
 
+// `history` is what the truck was made from. It's kept so that claims can speak of its records.
 pub type Truck {
   pub readonly name: Text,
   pub readonly timeline: Timeline,
   pub readonly failures: Failures,
+  pub readonly history: ProofOnly<History>,
 }
-
-// Pass the records from before the time that you'll report on too, or a breakdown that was already
-// under way will look like a new one. Their categories have to come from `tree`.
-pub fn Truck.new(name: Str, take records: List<Record>, tree: Tree) -> Truck {
-  claim every stretch in result.timeline.stretches {
-    timelines.is_judged_fairly(stretch, old records, tree.unrecorded)
+  claim @history.is_from_one_tree()
+  claim every stretch in @timeline.stretches {
+    timelines.is_judged_fairly(stretch, @history.records, @history.unrecorded)
   }
 
+// Pass the records from before the time that you'll report on too, or a breakdown that was already
+// under way will look like a new one.
+pub fn Truck.new(name: Str, take records: List<Record>, tree: Tree) -> Truck {
+  require every record in records { tree.has(record.category) }
+  claim result.name == name
+  claim result.history.records == old records and result.history.unrecorded == tree.unrecorded
+
+  spec history = History { records, unrecorded: tree.unrecorded }
   timeline = Timeline(records, tree.unrecorded)
   failures = Failures(timeline)
-  Truck { name, timeline, failures }
+  Truck { name, timeline, failures, history: proof_only(history) }
 }
 
 // All but `failures` are in minutes.

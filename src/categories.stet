@@ -34,7 +34,18 @@ pub type Tree {
   pub readonly unrecorded: Leaf,
   leaves: Map<Text, Leaf>,
 }
-  claim is_outline(@categories)
+  claim is_outline(@categories), has_distinct_ranks(@categories)
+  claim @unrecorded.role == :unrecorded
+
+spec fn has_distinct_ranks(categories: [Category]) -> Bool {
+  every later in 0..categories.size {
+    every earlier in 0..later {
+      if categories[earlier].leaf is some(one) and categories[later].leaf is some(other) {
+        one.rank != other.rank
+      }
+    }
+  }
+}
 
 // Each category comes after its parent, and no leaf is a parent.
 pub spec fn is_outline(categories: [Category]) -> Bool {
@@ -69,8 +80,8 @@ TreeError is Shown {
 // The definitions may come in any order, and siblings keep theirs.
 pub fn Tree.new(definitions: [Definition]) -> Tree {
   check_codes(definitions)
-  check_ranks(definitions)
   categories = outline(definitions)
+  check_ranks(categories)
 
   var leaves = Map<Text, Leaf>()
   for category in categories {
@@ -103,12 +114,19 @@ fn check_codes(definitions: [Definition]) {
 }
 
 // A shared rank is refused, since the order of two records would then decide who pays.
-fn check_ranks(definitions: [Definition]) {
+fn check_ranks(categories: [Category]) {
+  claim succeeds == has_distinct_ranks(categories)
+
   var holders = Map<Int, Text>()
-  for definition in definitions {
-    rank = definition.rank else continue
-    if holders.get(rank) is some(holder) { fail TreeError.shared_rank(holder, definition.code) }
-    holders[rank] = definition.code
+  for at, category in categories {
+    invariant has_distinct_ranks(categories[..at])
+    invariant every rank: Int {
+      holders.has(rank) == any earlier in 0..at { categories[earlier].leaf?.rank == rank }
+    }
+
+    Leaf { rank, .. } = category.leaf else continue
+    if holders.get(rank) is some(holder) { fail TreeError.shared_rank(holder, category.code) }
+    holders[rank] = category.code
   }
 }
 

@@ -104,3 +104,10 @@ pub proof fn order_is_ignored(
   require is_fair(verdict, some_order, unrecorded)
   claim is_fair(verdict, other, unrecorded)
 }
+
+// All of one truck's records, and the category of the minutes that they leave out.
+pub spec data History { records: List<Record>, unrecorded: Leaf }
+
+pub spec fn History.is_from_one_tree(self) -> Bool {
+  has_distinct_ranks(@records) and @unrecorded.role == :unrecorded
+}
