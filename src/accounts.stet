@@ -1,11 +1,13 @@
 // The figures for one truck or a whole fleet, over any span of time.
-import ./categories { Tree }
+part proofs/accounts
+
+import ./categories { Leaf, Tree }
 import ./failures { Failures }
-import ./rules { History }
+import ./rules { History, Measure }
 import ./spans { Span }
 import ./timelines { Stretch, Timeline }
 import ./totals
-import ./verdicts { Record }
+import ./verdicts { Record, Verdict }
 
 // `history` is what the truck was made from. It's kept so that claims can speak of its records.
 pub type Truck {
@@ -50,32 +52,57 @@ pub fn Account.new(tree: Tree, trucks: [Truck], span: Span) -> Account {
   claim result.elapsed == trucks.size * span.minutes()
   claim totals.adds_up(tree.categories, result.by_category, result.elapsed)
   claim result.working + result.waiting + result.broken == result.elapsed
-  claim result.contractor_downtime
-    == trucks.sum(truck => charged_minutes(truck.timeline.during(span)))
+
+  // Each total is the number of minutes that the rules put there, going by the trucks' records.
+  claim result.working == minutes_of(:working, trucks, span)
+  claim result.waiting == minutes_of(:waiting, trucks, span)
+  claim result.broken == minutes_of(:broken, trucks, span)
+  claim result.contractor_downtime == minutes_of(:contractor_downtime, trucks, span)
+  claim result.mine_waiting == minutes_of(:mine_waiting, trucks, span)
+  claim result.mine_damage == minutes_of(:mine_damage, trucks, span)
+  claim every at, category in tree.categories {
+    if category.leaf is not none {
+      result.by_category[at] == minutes_of(:category(at), trucks, span)
+    }
+  }
 
   var stretches = List<Stretch>()
   for done, truck in trucks {
     invariant stretches.sum(stretch => stretch.span.minutes()) == done * span.minutes()
+    invariant every measure: Measure {
+      booked(measure, stretches) == minutes_of(measure, trucks[..done], span)
+    }
 
-    stretches.append(truck.timeline.during(span))
+    pieces = truck.timeline.during(span)
+    prove every measure: Measure {
+      booked(measure, pieces) == truck.history.minutes(measure, span.start, span.end)
+    } by {
+      span_is_booked_rightly(pieces, truck.history, measure, span.start, span.end)
+    }
+
+    stretches.append(pieces)
   }
 
   tally(tree, stretches, trucks.sum(truck => truck.failures.count(span)))
 }
 
-spec fn charged_minutes(stretches: [Stretch]) -> Int {
-  stretches.sum(stretch => if stretch.verdict.downtime == :contractor {
-    stretch.span.minutes()
-  } else {
-    0
-  })
+pub spec fn minutes_of(measure: Measure, trucks: [Truck], span: Span) -> Int {
+  trucks.sum(truck => truck.history.minutes(measure, span.start, span.end))
 }
 
 fn tally(tree: Tree, stretches: [Stretch], failure_count: Int) -> Account {
   claim result.elapsed == stretches.sum(stretch => stretch.span.minutes())
   claim totals.adds_up(tree.categories, result.by_category, result.elapsed)
   claim result.working + result.waiting + result.broken == result.elapsed
-  claim result.contractor_downtime == charged_minutes(stretches)
+  claim result.working == booked(:working, stretches)
+  claim result.waiting == booked(:waiting, stretches)
+  claim result.broken == booked(:broken, stretches)
+  claim result.contractor_downtime == booked(:contractor_downtime, stretches)
+  claim result.mine_waiting == booked(:mine_waiting, stretches)
+  claim result.mine_damage == booked(:mine_damage, stretches)
+  claim every at, category in tree.categories {
+    if category.leaf is not none { result.by_category[at] == booked(:category(at), stretches) }
+  }
 
   var elapsed = 0, working = 0, waiting = 0, broken = 0
   var contractor_downtime = 0, mine_waiting = 0, mine_damage = 0

@@ -37,11 +37,22 @@ pub spec fn is_held_up(records: [Record]) -> Bool {
   any record in records { is_mines_wait(record.category.role) }
 }
 
+// The best-ranked record has this role.
+pub spec fn is_led_by(role: Role, records: [Record]) -> Bool {
+  any record in records {
+    record.category.role == role and leads(record.category, records, :all)
+  }
+}
+
 // The best-ranked record is one of the contractor's.
-spec fn is_in_his_hands(records: [Record]) -> Bool {
+pub spec fn is_in_his_hands(records: [Record]) -> Bool {
   any record in records {
     leads(record.category, records, :all) and is_contractors(record.category.role)
   }
+}
+
+pub spec fn is_charged(records: [Record]) -> Bool {
+  is_in_his_hands(records) and not is_held_up(records)
 }
 
 // The best rank takes a minute, unless it's the contractor's and the mine held him up. Then the
@@ -105,9 +116,46 @@ pub proof fn order_is_ignored(
   claim is_fair(verdict, other, unrecorded)
 }
 
+// The totals that an account gives in minutes. A category is named by its position in the tree.
+pub spec type Measure =
+  | working
+  | waiting
+  | broken
+  | contractor_downtime
+  | mine_waiting
+  | mine_damage
+  | category(Int)
+
+// A minute that these records cover belongs in this total.
+pub spec fn counts_as(measure: Measure, records: [Record], unrecorded: Leaf) -> Bool {
+  is_working = is_led_by(:working, records)
+  is_damaged = is_led_by(:damage, records)
+  is_being_mended =
+    (is_led_by(:repair, records) or is_led_by(:service, records)) and not is_held_up(records)
+  match measure {
+    :working => is_working
+    :waiting => not (is_working or is_being_mended or is_damaged)
+    :broken => is_being_mended or is_damaged
+    :contractor_downtime => is_charged(records)
+    :mine_waiting => is_down(records) and is_held_up(records) and not is_damaged
+    :mine_damage => is_damaged
+    :category(position) => (records.size == 0 and unrecorded.position == position)
+      or any record in records {
+        record.category.position == position and takes(record.category, records, unrecorded)
+      }
+  }
+}
+
 // All of one truck's records, and the category of the minutes that they leave out.
 pub spec data History { records: List<Record>, unrecorded: Leaf }
 
 pub spec fn History.is_from_one_tree(self) -> Bool {
   has_distinct_ranks(@records) and @unrecorded.role == :unrecorded
+}
+
+pub spec fn History.at(self, minute: Int) -> [Record] { covering(@records, minute) }
+
+// Counts the minutes from `start` to `end` that belong in this total, one at a time.
+pub spec fn History.minutes(self, measure: Measure, start: Int, end: Int) -> Int {
+  range_list(start, end).count(minute => counts_as(measure, @at(minute), @unrecorded))
 }
