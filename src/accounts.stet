@@ -16,7 +16,7 @@ pub type Truck {
   pub readonly failures: Failures,
   pub readonly history: ProofOnly<History>,
 }
-  claim @history.is_from_one_tree()
+  claim @history.is_from_one_tree(), @failures.are_those_of(@timeline)
   claim every stretch in @timeline.stretches {
     timelines.is_judged_fairly(stretch, @history.records, @history.unrecorded)
   }
@@ -66,6 +66,8 @@ pub fn Account.new(tree: Tree, trucks: [Truck], span: Span) -> Account {
     }
   }
 
+  claim result.failures == failures_of(trucks, span)
+
   var stretches = List<Stretch>()
   for done, truck in trucks {
     invariant stretches.sum(stretch => stretch.span.minutes()) == done * span.minutes()
@@ -83,6 +85,12 @@ pub fn Account.new(tree: Tree, trucks: [Truck], span: Span) -> Account {
     stretches.append(pieces)
   }
 
+  prove every truck in trucks {
+    truck.failures.count(span) == truck.history.failures(span.start, span.end)
+  } by {
+    failures.counted_rightly(truck.failures, truck.timeline, truck.history, span)
+  }
+
   tally(tree, stretches, trucks.sum(truck => truck.failures.count(span)))
 }
 
@@ -90,10 +98,15 @@ pub spec fn minutes_of(measure: Measure, trucks: [Truck], span: Span) -> Int {
   trucks.sum(truck => truck.history.minutes(measure, span.start, span.end))
 }
 
+pub spec fn failures_of(trucks: [Truck], span: Span) -> Int {
+  trucks.sum(truck => truck.history.failures(span.start, span.end))
+}
+
 fn tally(tree: Tree, stretches: [Stretch], failure_count: Int) -> Account {
   claim result.elapsed == stretches.sum(stretch => stretch.span.minutes())
   claim totals.adds_up(tree.categories, result.by_category, result.elapsed)
   claim result.working + result.waiting + result.broken == result.elapsed
+  claim result.failures == failure_count
   claim result.working == booked(:working, stretches)
   claim result.waiting == booked(:waiting, stretches)
   claim result.broken == booked(:broken, stretches)

@@ -1,13 +1,17 @@
 // Finds the failures in a truck's history. A breakdown lasts until the truck works again, however
 // many records, waits and unrecorded handovers it's made of.
+part proofs/failures
+
+import ./rules { History }
 import ./spans { Minute, Span }
 import ./timelines { Stretch, Timeline }
+import ./verdicts { Verdict }
 
 // The minutes at which a truck's breakdowns began.
 pub type Failures { pub readonly starts: List<Minute> }
 
 pub fn Failures.new(timeline: Timeline) -> Failures {
-  claim result.starts == first_minutes(timeline.stretches, timeline.stretches.size)
+  claim result.are_those_of(timeline)
 
   var starts = List<Minute>(), is_broken = false
   for at, stretch in timeline.stretches {
@@ -22,6 +26,10 @@ pub fn Failures.new(timeline: Timeline) -> Failures {
   }
 
   Failures { starts }
+}
+
+pub spec fn Failures.are_those_of(self, timeline: Timeline) -> Bool {
+  @starts == first_minutes(timeline.stretches, timeline.stretches.size)
 }
 
 // The start of each breakdown in the first `count` stretches that doesn't continue an earlier one.
@@ -48,4 +56,17 @@ pub proof fn counted_once(failures: Failures, start: Minute, change: Minute, end
   require start <= change <= end
   claim failures.count(Span { start, end: change }) + failures.count(Span { start: change, end })
     == failures.count(Span { start, end })
+}
+
+// The count is the one that the rules give, going by the truck's records.
+pub proof fn counted_rightly(failures: Failures, timeline: Timeline, history: History, span: Span) {
+  require failures.are_those_of(timeline), history.is_from_one_tree()
+  require every stretch in timeline.stretches {
+    timelines.is_judged_fairly(stretch, history.records, history.unrecorded)
+  }
+
+  claim failures.count(span) == history.failures(span.start, span.end)
+
+  verdicts_agree(timeline.stretches, history)
+  found_so_far(timeline.stretches, history, span, timeline.stretches.size)
 }

@@ -1,6 +1,7 @@
 // What a minute counts as, in the contract's terms. Only claims use these, and they call none of
 // the code that they judge, so that one slip can't change both.
 import ./categories { Leaf, Role }
+import ./spans
 import ./verdicts { Record, Verdict }
 
 pub spec fn is_contractors(role: Role) -> Bool { role is :repair | :service | :contractor_wait }
@@ -158,4 +159,24 @@ pub spec fn History.at(self, minute: Int) -> [Record] { covering(@records, minut
 // Counts the minutes from `start` to `end` that belong in this total, one at a time.
 pub spec fn History.minutes(self, measure: Measure, start: Int, end: Int) -> Int {
   range_list(start, end).count(minute => counts_as(measure, @at(minute), @unrecorded))
+}
+
+pub spec fn History.is_breakdown_at(self, minute: Int) -> Bool { is_breakdown(@at(minute)) }
+
+pub spec fn History.is_working_at(self, minute: Int) -> Bool { is_led_by(:working, @at(minute)) }
+
+// The truck broke down before this minute, however long ago, and hasn't worked since.
+pub spec fn History.is_unmended_at(self, minute: Int) -> Bool {
+  any broke in spans.earliest..minute {
+    @is_breakdown_at(broke) and every later in broke + 1..minute { not @is_working_at(later) }
+  }
+}
+
+// A failure is the first minute of a breakdown.
+pub spec fn History.fails_at(self, minute: Int) -> Bool {
+  @is_breakdown_at(minute) and not @is_unmended_at(minute)
+}
+
+pub spec fn History.failures(self, start: Int, end: Int) -> Int {
+  range_list(start, end).count(minute => @fails_at(minute))
 }
