@@ -68,6 +68,10 @@ pub fn Account.new(tree: Tree, trucks: [Truck], span: Span) -> Account {
 
   claim result.failures == failures_of(trucks, span)
 
+  // No figure has a part or a whole that's negative, and no percentage is over 100.
+  claim result.working >= 0 and result.failures >= 0
+  claim 0 <= result.contractor_downtime <= downtime(result) <= result.elapsed - result.working
+
   var stretches = List<Stretch>()
   for done, truck in trucks {
     invariant stretches.sum(stretch => stretch.span.minutes()) == done * span.minutes()
@@ -91,6 +95,7 @@ pub fn Account.new(tree: Tree, trucks: [Truck], span: Span) -> Account {
     failures.counted_rightly(truck.failures, truck.timeline, truck.history, span)
   }
 
+  proof fleet_counts_once(trucks, span)
   tally(tree, stretches, trucks.sum(truck => truck.failures.count(span)))
 }
 
@@ -159,16 +164,45 @@ pub fn Account.available(self) -> Int {
 
 // The figure that the contract is paid on.
 pub fn Account.contract_availability(self) -> Figure? {
+  claim is_ratio(result, 100 * (@elapsed - @contractor_downtime), @elapsed)
+
   ratio(100 * (@elapsed - @contractor_downtime), @elapsed)
 }
 
-pub fn Account.physical_availability(self) -> Figure? { ratio(100 * @available(), @elapsed) }
+pub fn Account.physical_availability(self) -> Figure? {
+  claim is_ratio(result, 100 * (@elapsed - downtime(self)), @elapsed)
 
-pub fn Account.use_of_availability(self) -> Figure? { ratio(100 * @working, @available()) }
+  ratio(100 * @available(), @elapsed)
+}
 
-pub fn Account.hours_between_failures(self) -> Figure? { ratio(@working, 60 * @failures) }
+pub fn Account.use_of_availability(self) -> Figure? {
+  claim is_ratio(result, 100 * @working, @elapsed - downtime(self))
+
+  ratio(100 * @working, @available())
+}
+
+pub fn Account.hours_between_failures(self) -> Figure? {
+  claim is_ratio(result, @working, 60 * @failures)
+
+  ratio(@working, 60 * @failures)
+}
+
+spec fn downtime(account: Account) -> Int {
+  account.contractor_downtime + account.mine_waiting + account.mine_damage
+}
+
+// The figure is the hundredth that's nearest to part ÷ whole, and the higher one if two are.
+pub spec fn is_ratio(figure: Figure?, part: Int, whole: Int) -> Bool {
+  some(rounded) = figure else return whole == 0
+  whole != 0
+    and if part >= 0 and whole > 0 {
+      (2 * rounded.units - 1) * whole <= 200 * part < (2 * rounded.units + 1) * whole
+    }
+}
 
 fn ratio(part: Int, whole: Int) -> Figure? {
+  claim is_ratio(result, part, whole)
+
   if whole == 0 { return none }
   Figure.from_ratio(part, whole, :half_up) else panic("a figure is far smaller than an Int")
 }

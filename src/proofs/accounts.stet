@@ -71,3 +71,45 @@ proof fn span_is_booked_rightly(
     range_list_join(start, last.span.start, end)
   }
 }
+
+spec fn work_and_downtime(history: History, start: Int, end: Int) -> Int {
+  history.minutes(:working, start, end)
+    + history.minutes(:contractor_downtime, start, end)
+    + history.minutes(:mine_waiting, start, end)
+    + history.minutes(:mine_damage, start, end)
+}
+
+// No minute is both work and downtime, or two kinds of downtime.
+proof fn nothing_counts_twice(history: History, start: Int, end: Int) {
+  require history.is_from_one_tree(), start <= end
+  decreases end - start
+  claim work_and_downtime(history, start, end) <= end - start
+
+  if start < end {
+    nothing_counts_twice(history, start, end - 1)
+    minute_counts_once(history.at(end - 1), history.unrecorded)
+  }
+}
+
+proof fn minute_counts_once(records: [Record], unrecorded: Leaf) {
+  require rules.has_distinct_ranks(records)
+  claim Int(rules.counts_as(:working, records, unrecorded))
+      + Int(rules.counts_as(:contractor_downtime, records, unrecorded))
+      + Int(rules.counts_as(:mine_waiting, records, unrecorded))
+      + Int(rules.counts_as(:mine_damage, records, unrecorded))
+    <= 1
+}
+
+proof fn fleet_counts_once(trucks: [Truck], span: Span) {
+  decreases trucks.size
+  claim minutes_of(:working, trucks, span)
+      + minutes_of(:contractor_downtime, trucks, span)
+      + minutes_of(:mine_waiting, trucks, span)
+      + minutes_of(:mine_damage, trucks, span)
+    <= trucks.size * span.minutes()
+
+  if trucks.last() is some(last) {
+    fleet_counts_once(trucks[..trucks.size - 1], span)
+    nothing_counts_twice(last.history, span.start, span.end)
+  }
+}
