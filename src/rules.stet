@@ -154,7 +154,11 @@ pub spec fn History.is_from_one_tree(self) -> Bool {
   has_distinct_ranks(@records) and @unrecorded.role == :unrecorded
 }
 
-pub spec fn History.at(self, minute: Int) -> [Record] { covering(@records, minute) }
+pub spec fn History.at(self, minute: Int) -> [Record] {
+  claim if @is_from_one_tree() { has_distinct_ranks(result) }
+
+  covering(@records, minute)
+}
 
 // Counts the minutes from `start` to `end` that belong in this total, one at a time.
 pub spec fn History.minutes(self, measure: Measure, start: Int, end: Int) -> Int {

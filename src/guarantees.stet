@@ -1,0 +1,65 @@
+// The brief's rules, from a fleet's records to the figures of its account. Most say what harm can't
+// happen, so they'd fail if a rule in rules.stet were itself mistaken.
+part proofs/guarantees
+
+import ./accounts { Account, Truck, failures_of, minutes_of }
+import ./categories { Leaf, Tree }
+import ./rules { History }
+import ./spans { Span }
+import ./verdicts { Record }
+
+// The contractor is paid on the share of the fleet's minutes that the rules don't charge him for.
+pub proof fn paid_on_the_records(tree: Tree, trucks: [Truck], span: Span) {
+  spec elapsed = trucks.size * span.minutes()
+  claim if Account(tree, trucks, span) returns account
+      and account.contract_availability() returns paid {
+    accounts.is_ratio(
+      paid,
+      100 * (elapsed - minutes_of(:contractor_downtime, trucks, span)),
+      elapsed,
+    )
+  }
+}
+
+// `longer` has all the same records, and any others are waits for the mine.
+pub spec fn only_adds_waits(longer: History, history: History) -> Bool {
+  (every record in history.records { longer.records.has(record) })
+    and every record in longer.records {
+      history.records.has(record) or record.category.role is :mine_wait | :mine_stop
+    }
+}
+
+// No wait for the mine lowers the figure that he's paid on or adds a failure, whichever trucks it
+// holds up, whenever it is and however it's ranked.
+pub proof fn waiting_never_costs(tree: Tree, trucks: [Truck], held_up: [Truck], span: Span) {
+  require held_up.size == trucks.size
+  require every at, truck in trucks { only_adds_waits(held_up[at].history, truck.history) }
+  claim if Account(tree, trucks, span) returns was and Account(tree, held_up, span) returns now {
+    now.failures <= was.failures
+      and if was.contract_availability() returns some(paid)
+          and now.contract_availability() returns now_paid {
+            now_paid is some(figure) and figure >= paid
+          }
+  }
+
+  fleet_is_no_worse(trucks, held_up, span)
+}
+
+// If the mine holds up a minute that would have been charged to him, it's booked as waiting and as
+// the mine's downtime, in the category of one of the mine's waits. It's never repair time.
+pub proof fn waiting_is_split_from_repair(history: History, longer: History, minute: Int) {
+  require longer.is_from_one_tree(), only_adds_waits(longer, history)
+  require rules.is_charged(history.at(minute)), rules.is_held_up(longer.at(minute))
+
+  spec records = longer.at(minute)
+  claim rules.counts_as(:waiting, records, longer.unrecorded)
+  claim rules.counts_as(:mine_waiting, records, longer.unrecorded)
+  claim not rules.counts_as(:broken, records, longer.unrecorded)
+  claim not rules.counts_as(:contractor_downtime, records, longer.unrecorded)
+  claim every leaf: Leaf {
+    if rules.takes(leaf, records, longer.unrecorded) { leaf.role is :mine_wait | :mine_stop }
+  }
+
+  minute_gains_waits(history, longer, minute)
+  stays_down(history.at(minute), records)
+}
