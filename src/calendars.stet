@@ -26,6 +26,13 @@ pub type ShiftError = no_shifts | empty(Period) | overlap(Period, Period)
 // The shifts may come in any order. Time between two of them becomes a period of its own, since a
 // truck can be broken then too.
 pub fn Calendar.new(shifts: [Period], local: Zone) -> Calendar {
+  // Each shift is a period just as it was given, and the report is no longer than they need.
+  claim if succeeds {
+    (every shift in shifts { result.shifts.has(shift) })
+      and (any shift in shifts { shift.span.start == result.whole.start })
+      and any shift in shifts { shift.span.end == result.whole.end }
+  }
+
   in_order = shifts.sorted_by(shift => shift.span.start)
   first = in_order.first() else fail ShiftError.no_shifts
 

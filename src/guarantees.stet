@@ -3,8 +3,9 @@
 part proofs/guarantees
 
 import ./accounts { Account, Truck, failures_of, minutes_of }
+import ./calendars { Period }
 import ./categories { Leaf, Tree }
-import ./rules { History }
+import ./rules { History, Measure }
 import ./spans { Span }
 import ./verdicts { Record }
 
@@ -62,4 +63,44 @@ pub proof fn waiting_is_split_from_repair(history: History, longer: History, min
 
   minute_gains_waits(history, longer, minute)
   stays_down(history.at(minute), records)
+}
+
+// A truck can't fail twice without working in between, however many records its breakdown has.
+pub proof fn one_failure_until_it_works(tree: Tree, truck: Truck, span: Span) {
+  require every minute in span.start..span.end { not truck.history.is_working_at(minute) }
+  claim if Account(tree, [truck], span) returns account { account.failures <= 1 }
+
+  fails_once(truck.history, span.start, span.end)
+}
+
+// A truck that works and then breaks down has failed, whatever its repair then waits for.
+pub proof fn no_breakdown_is_missed(tree: Tree, truck: Truck, span: Span, worked: Int, broke: Int) {
+  require span.start <= worked < broke < span.end
+  require truck.history.is_working_at(worked), truck.history.is_breakdown_at(broke)
+  claim if Account(tree, [truck], span) returns account { account.failures >= 1 }
+
+  fails_after_work(truck.history, worked, broke)
+  prove every first in worked..=broke {
+    if truck.history.fails_at(first) { truck.history.failures(span.start, span.end) >= 1 }
+  } by {
+    prove range_list(span.start, span.end)[first - span.start] == first
+  }
+}
+
+// The shifts' failures and minutes add up to the whole report's, and so do the months'. So a
+// breakdown that crosses from one to the next is counted in just one of them.
+pub proof fn periods_add_up(trucks: [Truck], periods: [Period], whole: Span, measure: Measure) {
+  require calendars.divides(periods, whole.start, whole.end)
+  decreases periods.size
+  claim periods.sum(period => period.span.minutes()) == whole.minutes()
+  claim periods.sum(period => failures_of(trucks, period.span)) == failures_of(trucks, whole)
+  claim periods.sum(period => minutes_of(measure, trucks, period.span))
+    == minutes_of(measure, trucks, whole)
+
+  if periods.last() is some(last) {
+    in_order(periods, periods.size - 1)
+    earlier = Span { ..whole, end: last.span.start }
+    periods_add_up(trucks, periods[..periods.size - 1], earlier, measure)
+    fleet_joins(trucks, earlier, last.span, measure)
+  }
 }

@@ -39,6 +39,8 @@ pub fn write<E>(site: Site, trucks: [Truck], request: Request, add: fn(Str) fail
 }
 
 fn periods(site: Site, grouping: Grouping) -> List<Period> {
+  claim calendars.divides(result, site.calendar.whole.start, site.calendar.whole.end)
+
   match grouping {
     :shift => site.calendar.shifts
     :month => site.calendar.months

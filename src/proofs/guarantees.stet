@@ -71,3 +71,58 @@ proof fn has_leader(records: [Record]) {
 
   if records.size > 0 { has_leader(records[..records.size - 1]) }
 }
+
+proof fn fails_once(history: History, start: Int, end: Int) {
+  require spans.earliest <= start <= end
+  require every minute in start..end { not history.is_working_at(minute) }
+  decreases end - start
+  claim history.failures(start, end) <= Int(history.is_unmended_at(end))
+
+  if start < end {
+    fails_once(history, start, end - 1)
+    one_minute_on(history, end - 1)
+  }
+}
+
+proof fn one_minute_on(history: History, minute: Int) {
+  require spans.earliest <= minute
+  claim history.is_unmended_at(minute + 1)
+    == (history.is_breakdown_at(minute)
+      or (history.is_unmended_at(minute) and not history.is_working_at(minute)))
+}
+
+proof fn fails_after_work(history: History, worked: Int, minute: Int) {
+  require history.is_from_one_tree(),
+    spans.earliest <= worked <= minute,
+    history.is_working_at(worked)
+  decreases minute - worked
+  claim if history.is_breakdown_at(minute) or history.is_unmended_at(minute + 1) {
+    any first in worked..=minute { history.fails_at(first) }
+  }
+
+  one_minute_on(history, minute)
+  if worked < minute { fails_after_work(history, worked, minute - 1) }
+}
+
+proof fn in_order(periods: [Period], at: Int) {
+  require 0 <= at < periods.size
+  require every next in 1..periods.size { periods[next - 1].span.end == periods[next].span.start }
+  claim periods[0].span.start <= periods[at].span.start
+
+  if at > 0 { in_order(periods, at - 1) }
+}
+
+proof fn fleet_joins(trucks: [Truck], first: Span, second: Span, measure: Measure) {
+  require first.end == second.start
+  decreases trucks.size
+
+  spec both = Span { start: first.start, end: second.end }
+  claim failures_of(trucks, first) + failures_of(trucks, second) == failures_of(trucks, both)
+  claim minutes_of(measure, trucks, first) + minutes_of(measure, trucks, second)
+    == minutes_of(measure, trucks, both)
+
+  range_list_join(first.start, first.end, second.end)
+  if trucks.size > 0 {
+    fleet_joins(trucks[..trucks.size - 1], first, second, measure)
+  }
+}
