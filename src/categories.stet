@@ -35,7 +35,14 @@ pub type Tree {
   leaves: Map<Text, Leaf>,
 }
   claim is_outline(@categories), has_distinct_ranks(@categories)
-  claim @unrecorded.role == :unrecorded
+  claim @unrecorded.role == :unrecorded and is_placed(@unrecorded, @categories)
+  claim every code, leaf in @leaves {
+    is_placed(leaf, @categories) and @categories[leaf.position].code == code
+  }
+
+spec fn is_placed(leaf: Leaf, categories: [Category]) -> Bool {
+  leaf.position < categories.size and categories[leaf.position].leaf == leaf
+}
 
 spec fn has_distinct_ranks(categories: [Category]) -> Bool {
   every later in 0..categories.size {
@@ -79,22 +86,55 @@ TreeError is Shown {
 
 // The definitions may come in any order, and siblings keep theirs.
 pub fn Tree.new(definitions: [Definition]) -> Tree {
+  claim if succeeds { are_as_defined(result.categories, definitions) }
+  claim if succeeds {
+    every definition in definitions {
+      any category in result.categories { category.code == definition.code }
+    }
+  }
+
   check_codes(definitions)
   categories = outline(definitions)
   check_ranks(categories)
 
   var leaves = Map<Text, Leaf>()
   for category in categories {
+    invariant every code, leaf in leaves {
+      is_placed(leaf, categories) and categories[leaf.position].code == code
+    }
+
     if category.leaf is some(leaf) { leaves[category.code] = leaf }
   }
 
+  prove every leaf in leaves.values() { is_placed(leaf, categories) }
   defaults = leaves.values().filter(leaf => leaf.role == :unrecorded)
   [unrecorded] = defaults else fail TreeError.not_one_unrecorded
   Tree { categories, unrecorded, leaves }
 }
 
+// Each category has the rank, the role and the parent that the user gave it.
+pub spec fn are_as_defined(categories: [Category], definitions: [Definition]) -> Bool {
+  every category in categories {
+    any definition in definitions {
+      definition.code == category.code
+        and definition.rank == category.leaf?.rank
+        and definition.role == category.leaf?.role
+        and is_parent(category.parent, definition, categories)
+    }
+  }
+}
+
+spec fn is_parent(parent: Size?, child: Definition, categories: [Category]) -> Bool {
+  some(at) = parent else return child.parent is none
+  at < categories.size and child.parent == categories[at].code
+}
+
 // Returns none for a parent, as well as for an unknown code.
-pub fn Tree.leaf(self, code: Str) -> Leaf? { try @leaves.get(code) }
+pub fn Tree.leaf(self, code: Str) -> Leaf? {
+  claim if result is some(leaf) { @has(leaf) and @categories[leaf.position].code == code }
+
+  try @leaves.get(code)
+}
 
 pub fn Tree.has(self, leaf: Leaf) -> Bool {
   leaf.position < @categories.size and @categories[leaf.position].leaf == leaf
@@ -134,7 +174,18 @@ fn check_ranks(categories: [Category]) {
 data Pending { definition: Definition, parent: Size?, depth: Size }
 
 fn outline(definitions: [Definition]) -> List<Category> {
-  claim if succeeds { is_outline(result) }
+  claim if succeeds { is_outline(result) and are_as_defined(result, definitions) }
+  claim if succeeds {
+    every at, category in result {
+      if category.leaf is some(leaf) { leaf.position == at }
+    }
+  }
+
+  claim if succeeds {
+    every definition in definitions {
+      any category in result { category.code == definition.code }
+    }
+  }
 
   var placed = List<Category>(), stack = List<Pending>()
   for definition in reverse definitions {
@@ -144,6 +195,15 @@ fn outline(definitions: [Definition]) -> List<Category> {
   while stack.pop() is some(next) {
     invariant every pending in stack {
       if pending.parent is some(above) { above < placed.size and placed[above].leaf is none }
+    }
+
+    invariant are_as_defined(placed, definitions)
+    invariant every at, category in placed {
+      if category.leaf is some(leaf) { leaf.position == at }
+    }
+
+    invariant every pending in stack {
+      definitions.has(pending.definition) and is_parent(pending.parent, pending.definition, placed)
     }
 
     Pending { definition, parent, depth } = next
