@@ -1,3 +1,4 @@
+import tzdata
 import ./helpers { chile }
 
 fn shift(name: Str, start: Str, end: Str) -> Period {
@@ -20,6 +21,13 @@ test "the months in which the clocks change are an hour longer or shorter" {
   months = Calendar([shift("year", "2026-01-01 00:00", "2027-01-01 00:00")], chile()).months
   expect months.size == 12
   expect lengths([months[3], months[5], months[8]]) == "2026-04 43260, 2026-06 43200, 2026-09 43140"
+}
+
+test "an hour that the clocks repeat after a month has begun stays in that month" {
+  // At 00:01 on 1 November 2009, these clocks went back to 23:01 on 31 October.
+  local = tzdata.load("America/St_Johns") else panic("that's a zone")
+  night = shift("night", "2009-10-31 23:30-03:30", "2009-11-01 08:00-03:30")
+  expect lengths(Calendar([night], local).months) == "2009-11 510"
 }
 
 test "a calendar may reach both ends of time" {

@@ -23,3 +23,8 @@ test "the hour that's skipped is refused, but for the midnight that begins it" {
   expect read(chile(), "2026-09-06 00:01") fails :skipped
   expect read_back("2026-09-06 00:00") == "2026-09-06 01:00-03:00"
 }
+
+test "a time after the end of 9999 in UTC is refused" {
+  expect read(chile(), "9999-12-31 23:59Z") == spans.latest - 1
+  expect read(chile(), "9999-12-31 23:59") fails :malformed
+}

@@ -118,6 +118,7 @@ test "--truck reports on the truck that it names" with scenarios {
   with_example(() => {
     expect columns("summary mine --by all --truck T01", ["truck", "contractor"]) == ["T01 370"]
     expect columns("summary mine --by all --truck T02", ["truck", "contractor"]) == ["T02 120"]
+    expect run_command("summary mine --truck {each("T0", "t01", "T011")}").exit_code == 2
   })
 }
 
@@ -200,6 +201,29 @@ test "each exit code" with scenarios {
     write_file("mine/blasts.csv", "truck,start,end,category\n,,,blasting\n")
     expect run_command("summary mine")
       == CommandResult { exit_code: 1, stderr: "haul-hours: blasts.csv:2: the start is blank\n" }
+  })
+}
+
+test "a missing file stops the report, and isn't taken for an empty one" with scenarios {
+  absent = each("categories", "trucks", "shifts", "dispatch", "workshop", "blasts")
+  scenarios.run(main, autostart: false, () => {
+    for (name, bytes) in example {
+      if name != "{absent}.csv" { write_file("mine/{name}", bytes) }
+    }
+
+    expect run_command("summary mine") == CommandResult {
+      exit_code: 2,
+      stderr: "haul-hours: mine/{absent}.csv: no such file or folder\n",
+    }
+  })
+}
+
+test "a name can't send the terminal a command" with scenarios {
+  with_example(() => {
+    write_file("mine/shifts.csv", "shift,start,end\na\u{1b}[2J,2026-03-31 08:00,2026-03-31 20:00\n")
+    write_file("mine/trucks.csv", "truck\nT01\nT02\nb\u{1b}[2J\n")
+    printed = run_command("summary mine --by shift").stdout
+    expect printed.count("[2J") == 2 and not printed.contains("\u{1b}")
   })
 }
 

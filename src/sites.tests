@@ -42,6 +42,11 @@ test "an open record lasts to the end of the report" {
   expect outcome(Files { ..plain(), dispatch, workshop }) == "[60, 60, 0, 660, 0] [0, 0, 0, 0, 720]"
 }
 
+test "an open record doesn't lapse" {
+  expect outcome(Files { ..plain(), workshop: header + "T1,1990-01-01 00:00,open,repair" })
+    == "[720, 720, 0, 0, 0] [0, 0, 0, 0, 720]"
+}
+
 test "a breakdown that was under way before the first shift isn't a new failure" {
   // The first record ends the day before, so only what the truck did since then tells them apart.
   workshop = header + """
@@ -71,6 +76,46 @@ test "a record that can't be understood stops the report" {
     == "workshop.csv:2: the start noon isn't a date and time such as 2026-04-30 20:00"
 }
 
+test "no file's doubtful row is skipped or guessed at" {
+  (row, problem) = each(
+    ("T3,2026-03-02 09:00,2026-03-02 10:00,blast", "the truck T3 isn't in trucks.csv"),
+    ("t1,2026-03-02 09:00,2026-03-02 10:00,blast", "the truck t1 isn't in trucks.csv"),
+    ("T1,2026-03-02 09:00,2026-03-02 10:00,Blast", "Blast isn't a leaf of categories.csv"),
+    ("T1,2026-03-02 09:00,2026-03-02 10:00,", "the category is blank"),
+    ("T1,,2026-03-02 10:00,blast", "the start is blank"),
+    ("T1,2026-03-02 09:00,,blast", "the end is blank"),
+    ("T1,2026-03-02 09:00,2026-03-02 08:59,blast", "it ends before it starts"),
+    (
+      "T1,2026-03-02 09:00,2026-03-02 10:00",
+      "a row has a different number of cells than the header",
+    ),
+    ("T1,2026-03-02 09:00,2026-03-02 10:00,\"blast", "a quote isn't closed"),
+    // These are outside the report, and still aren't passed over.
+    ("T3,2020-03-02 09:00,2020-03-02 10:00,blast", "the truck T3 isn't in trucks.csv"),
+    (
+      "T1,2026-09-06 00:30,2026-09-06 02:00,blast",
+      "the start 2026-09-06 00:30 never happened, as the clocks went forward",
+    ),
+  )
+  good = "T1,2026-03-02 09:00,2026-03-02 10:00,blast\n"
+  text = "{header}{good}{row}\n{good}"
+  expect outcome(Files { ..plain(), dispatch: text }) == "dispatch.csv:3: {problem}"
+  expect outcome(Files { ..plain(), workshop: text }) == "workshop.csv:3: {problem}"
+  expect outcome(Files { ..plain(), blasts: text }) == "blasts.csv:3: {problem}"
+}
+
+test "only a blast may be for all trucks" {
+  expect outcome(Files { ..plain(), dispatch: header + ",2026-03-02 09:00,open,haul" })
+    == "dispatch.csv:2: the truck is blank"
+}
+
+test "a wait for the crane can't be a blast, which would put fit trucks down" {
+  categories = plain().categories + "\ncrane,,5,mine_wait"
+  blasts = header + ",2026-03-02 12:00,2026-03-02 12:30,crane"
+  expect outcome(Files { ..plain(), categories, blasts })
+    == "blasts.csv:2: a blast's category needs the role mine_stop, and crane has mine_wait"
+}
+
 test "a blast has an end, and is the mine's" {
   expect outcome(Files { ..plain(), blasts: header + ",2026-03-02 12:00,open,blast" })
     == "blasts.csv:2: the end open isn't a date and time such as 2026-04-30 20:00"
@@ -94,4 +139,25 @@ test "a mistake in the tree, the trucks or the shifts stops the report" {
   shifts = plain().shifts + "night,2026-03-02 19:00,2026-03-03 08:00"
   expect outcome(Files { ..plain(), shifts })
     == "shifts.csv: day of 2026-03-02 08:00-03:00 overlaps night of 2026-03-02 19:00-03:00"
+}
+
+test "a shift needs an end, and some minutes" {
+  expect outcome(Files { ..plain(), shifts: "shift,start,end\nday,2026-03-02 08:00,open" })
+    == "shifts.csv:2: the end open isn't a date and time such as 2026-04-30 20:00"
+  expect outcome(Files {
+    ..plain(),
+    shifts: "shift,start,end\nday,2026-03-02 08:00,2026-03-02 08:00:59",
+  }) == "shifts.csv: day of 2026-03-02 08:00-03:00 has no minutes"
+}
+
+test "a tree's mistake names the category to mend" {
+  (rows, problem) = each(
+    ("a,,1,repair\na,,2,repair", "the category a is listed twice"),
+    ("a,b,,\nb,a,,", "the parents of a go round in a circle"),
+    ("a,,1,", "a has no children, so it needs a rank and a role"),
+    ("a,,1,\nb,a,1,repair", "a has children, so it can't have a rank or a role"),
+    ("a,,1,repair\nb,,1,working", "a and b have the same rank"),
+    ("a,,1,repair", "exactly one category must have the role unrecorded"),
+  )
+  expect outcome(Files { ..plain(), categories: tree_header + rows }) == "categories.csv: {problem}"
 }

@@ -51,3 +51,5 @@ expect as_csv([[:words("=1+1")]]) == "\"'=1+1\"\n"  // A spreadsheet won't run i
 
 expect aligned(["a", "b", "c"], [[:words("xy"), :minutes(61), :figure(none)]])
   == "a      b  c\nxy  1:01  -\n"
+
+expect Cell.minutes(525_601).for_reading() == "8760:01"

@@ -22,6 +22,12 @@ cp -R "$(dirname "$0")/../example" mine
 expect_exit 0 "$PROGRAM" summary mine --by all --csv
 expect_text out 'all trucks,2880,2030,330,520,15,490,180,90,1,82.99,73.61,95.75,33.83'
 
+# A report that couldn't all be written mustn't look finished.
+if [ -w /dev/full ]; then
+  expect_exit 3 sh -c '"$PROGRAM" summary mine > /dev/full'
+  expect_text err 'the report is incomplete'
+fi
+
 echo 'T07,2026-03-31 08:00,open,engine,OT-1' >> mine/workshop.csv
 expect_exit 1 "$PROGRAM" summary mine
 expect_text err "workshop.csv:7: the truck T07 isn't in trucks.csv"
