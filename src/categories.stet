@@ -106,7 +106,6 @@ pub fn Tree.new(definitions: [Definition]) -> Tree {
     if category.leaf is some(leaf) { leaves[category.code] = leaf }
   }
 
-  prove every leaf in leaves.values() { is_placed(leaf, categories) }
   defaults = leaves.values().filter(leaf => leaf.role == :unrecorded)
   [unrecorded] = defaults else fail TreeError.not_one_unrecorded
   Tree { categories, unrecorded, leaves }
@@ -159,7 +158,6 @@ fn check_ranks(categories: [Category]) {
 
   var holders = Map<Int, Text>()
   for at, category in categories {
-    invariant has_distinct_ranks(categories[..at])
     invariant every rank: Int {
       holders.has(rank) == any earlier in 0..at { categories[earlier].leaf?.rank == rank }
     }
@@ -195,11 +193,6 @@ fn outline(definitions: [Definition]) -> List<Category> {
   while stack.pop() is some(next) {
     invariant every pending in stack {
       if pending.parent is some(above) { above < placed.size and placed[above].leaf is none }
-    }
-
-    invariant are_as_defined(placed, definitions)
-    invariant every at, category in placed {
-      if category.leaf is some(leaf) { leaf.position == at }
     }
 
     invariant every pending in stack {

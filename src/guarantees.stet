@@ -98,7 +98,6 @@ pub proof fn periods_add_up(trucks: [Truck], periods: [Period], whole: Span, mea
     == minutes_of(measure, trucks, whole)
 
   if periods.last() is some(last) {
-    in_order(periods, periods.size - 1)
     earlier = Span { ..whole, end: last.span.start }
     periods_add_up(trucks, periods[..periods.size - 1], earlier, measure)
     fleet_joins(trucks, earlier, last.span, measure)

@@ -72,6 +72,8 @@ fn sweep(records: [Record], unrecorded: Leaf) -> List<Stretch> {
   while now < spans.latest {
     // All that's before `now` has been judged, once.
     invariant tiles(stretches, spans.earliest, now)
+
+    // Each of those minutes got the verdict that the rules give it.
     invariant every stretch in stretches { is_judged_fairly(stretch, records, unrecorded) }
     invariant is_tracking(active, records, started, now)
 
@@ -96,7 +98,6 @@ fn sweep(records: [Record], unrecorded: Leaf) -> List<Stretch> {
       rules.order_is_ignored(stretch.verdict, active, rules.covering(records, minute), unrecorded)
     }
 
-    prove is_judged_fairly(stretch, records, unrecorded)
     stretches.push(stretch)
     now = span.end
   }

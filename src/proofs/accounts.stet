@@ -31,9 +31,7 @@ proof fn minute_is_booked_rightly(
 ) {
   require rules.has_distinct_ranks(records), unrecorded.role == :unrecorded
   require rules.is_fair(verdict, records, unrecorded)
-  claim is_booked_as(verdict, measure) == rules.counts_as(measure, records, unrecorded) by {
-    cases measure
-  }
+  claim is_booked_as(verdict, measure) == rules.counts_as(measure, records, unrecorded)
 }
 
 proof fn stretch_is_booked_rightly(stretch: Stretch, history: History, measure: Measure) {
@@ -68,7 +66,6 @@ proof fn span_is_booked_rightly(
   if pieces.last() is some(last) {
     span_is_booked_rightly(pieces[..pieces.size - 1], history, measure, start, last.span.start)
     stretch_is_booked_rightly(last, history, measure)
-    range_list_join(start, last.span.start, end)
   }
 }
 

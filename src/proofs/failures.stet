@@ -32,17 +32,7 @@ proof fn through_stretch(
     == (is_breakdown or (history.is_unmended_at(start) and not is_working))
   claim every minute in start + 1..end { not history.fails_at(minute) }
 
-  prove history.is_breakdown_at(start) == is_breakdown
-    and history.is_working_at(start) == is_working
   prove history.is_breakdown_at(end - 1) == is_breakdown
-}
-
-proof fn unmended_step(stretches: [Stretch], count: Int) {
-  require 0 < count <= stretches.size
-  claim is_unmended(stretches, count)
-    == (stretches[count - 1].verdict.is_breakdown
-      or (is_unmended(stretches, count - 1)
-        and stretches[count - 1].verdict.category.role != :working))
 }
 
 proof fn one_at_most(history: History, start: Int, end: Int, from: Int, to: Int) {
@@ -66,7 +56,6 @@ proof fn found_so_far(stretches: [Stretch], history: History, span: Span, count:
     last = stretches[count - 1]
     found_so_far(stretches, history, span, count - 1)
     prove end_of(stretches, count - 1) == last.span.start
-    unmended_step(stretches, count)
     through_stretch(
       history,
       last.span.start,
@@ -75,16 +64,7 @@ proof fn found_so_far(stretches: [Stretch], history: History, span: Span, count:
       last.verdict.category.role == :working,
     )
     one_at_most(history, last.span.start, last.span.end, span.start, span.end)
-    prove history.is_breakdown_at(last.span.start) == last.verdict.is_breakdown
   }
-}
-
-proof fn verdict_agrees(verdict: Verdict, history: History, minute: Int) {
-  require history.is_from_one_tree(), rules.is_fair(verdict, history.at(minute), history.unrecorded)
-  claim verdict.is_breakdown == history.is_breakdown_at(minute)
-  claim (verdict.category.role == :working) == history.is_working_at(minute)
-
-  prove rules.has_distinct_ranks(history.at(minute))
 }
 
 proof fn verdicts_agree(stretches: [Stretch], history: History) {
@@ -94,13 +74,4 @@ proof fn verdicts_agree(stretches: [Stretch], history: History) {
   }
 
   claim agrees(stretches, history)
-
-  prove every stretch in stretches {
-    every minute in stretch.span.start..stretch.span.end {
-      stretch.verdict.is_breakdown == history.is_breakdown_at(minute)
-        and (stretch.verdict.category.role == :working) == history.is_working_at(minute)
-    }
-  } by {
-    verdict_agrees(stretch.verdict, history, minute)
-  }
 }

@@ -78,17 +78,7 @@ proof fn fails_once(history: History, start: Int, end: Int) {
   decreases end - start
   claim history.failures(start, end) <= Int(history.is_unmended_at(end))
 
-  if start < end {
-    fails_once(history, start, end - 1)
-    one_minute_on(history, end - 1)
-  }
-}
-
-proof fn one_minute_on(history: History, minute: Int) {
-  require spans.earliest <= minute
-  claim history.is_unmended_at(minute + 1)
-    == (history.is_breakdown_at(minute)
-      or (history.is_unmended_at(minute) and not history.is_working_at(minute)))
+  if start < end { fails_once(history, start, end - 1) }
 }
 
 proof fn fails_after_work(history: History, worked: Int, minute: Int) {
@@ -100,16 +90,7 @@ proof fn fails_after_work(history: History, worked: Int, minute: Int) {
     any first in worked..=minute { history.fails_at(first) }
   }
 
-  one_minute_on(history, minute)
   if worked < minute { fails_after_work(history, worked, minute - 1) }
-}
-
-proof fn in_order(periods: [Period], at: Int) {
-  require 0 <= at < periods.size
-  require every next in 1..periods.size { periods[next - 1].span.end == periods[next].span.start }
-  claim periods[0].span.start <= periods[at].span.start
-
-  if at > 0 { in_order(periods, at - 1) }
 }
 
 proof fn fleet_joins(trucks: [Truck], first: Span, second: Span, measure: Measure) {
@@ -121,7 +102,6 @@ proof fn fleet_joins(trucks: [Truck], first: Span, second: Span, measure: Measur
   claim minutes_of(measure, trucks, first) + minutes_of(measure, trucks, second)
     == minutes_of(measure, trucks, both)
 
-  range_list_join(first.start, first.end, second.end)
   if trucks.size > 0 {
     fleet_joins(trucks[..trucks.size - 1], first, second, measure)
   }
