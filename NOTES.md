@@ -24,11 +24,13 @@ The brief doesn't quote the contract. Each of these moves the figure that is pai
 - A breakdown record that's outranked by work, standby, service or damage isn't a failure.
 - A `mine_wait` makes a truck down even when no repair record covers it.
 - Two leaves can't share a rank, and a record can't name a parent category.
+- A record may name the `unrecorded` category, and is then ranked like any other.
 - A truck or a category that isn't listed stops the report. Their names are matched exactly, apart from spaces around them.
 - All six files must be there, even if one has only its header.
 - A blast's category must have the role `mine_stop`, and its end can't be `open`. A blank end is always refused.
 - A record includes its start and not its end. Seconds are dropped from both, so one that starts and ends in the same minute counts for nothing.
 - Elapsed minutes are real ones, so a shift in which the clocks change is an hour longer or shorter. A time that the clocks skipped is refused, apart from the midnight that they jump from.
+- A time after the end of 9999 in UTC is refused. In Chile that includes 9999-12-31 23:59, which some systems write for "no end", so write `open`.
 - Shifts can't overlap or be empty. Time between two shifts is reported as "no shift", and counts like any other.
 - The first and last months only cover the time that's within the report.
 - If records of the same category overlap, `explain` cites the one that began first. On a tie that's the workshop's, and then the earlier line.

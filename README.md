@@ -82,13 +82,22 @@ test "half an hour of a two-hour repair was spent waiting for the crane" {
 `sites.Site` reads the text of the six files into a tree, a calendar and trucks, and `reports.write` lays out the reports.
 
 ## What's proved, and what's tested
-Proved, for any records, any tree that's accepted and any span of time:
-- Each minute of a truck has exactly one category. The top categories add up exactly to the elapsed minutes, and so do working, waiting and broken.
-- Each parent category equals its children.
-- A minute that a `mine_wait` or `mine_stop` record covers is never charged to the contractor. Any other recorded minute takes the best-ranked record's category, and is charged exactly if that's a repair, a service or his own wait. An unrecorded minute isn't charged. His downtime is the sum of the charged minutes.
-- Minutes of breakdown with no work between them are one failure. Cutting a span in two never counts a failure twice, or loses one. Which minutes are a breakdown, and adding up the trucks' failures, are only tested.
-- The shifts, with any gaps between them, divide up the report's time with nothing left out or counted twice, and so do the months. Where a month begins is only tested.
+The proofs begin at a tree's definitions and each truck's list of records, and end at an `Account` and its figures. They hold for any tree that's accepted, any records of it and any span of time. [src/rules.stet](src/rules.stet) says what each minute counts as, and [src/guarantees.stet](src/guarantees.stet) has the promises that follow.
 
-Tested against a minute-by-minute model, on generated records and ranks: each minute's category, which downtime is the contractor's and which the mine's, and the count of failures. Tested by examples: reading the files and the tree, clock changes, the percentages and hours between failures, and the printed reports. test/year.py checks a year of a fleet against a separate count.
+Proved:
+- **The time adds up.** The top categories add up exactly to the elapsed minutes, and so do working, waiting and broken. Each parent equals its children.
+- **Each minute is in the right place.** It takes the best-ranked record's category, unless that's the contractor's and a `mine_wait` or `mine_stop` covers the minute too. Then the best-ranked of those takes it. A minute with no record is unrecorded. Each leaf's time, working, waiting, broken and the three kinds of downtime are exact counts of the trucks' minutes.
+- **Waiting for the mine never counts against the contractor.** He's charged for a minute exactly if its best-ranked record is a repair, a service or his own wait, and no wait for the mine covers it. If one does, that minute is waiting and `held_up`, and never repair time. Adding waits for the mine, at any time and of any rank, never lowers `contract_%` or adds a failure.
+- **A breakdown is one failure.** A minute is a breakdown if its best-ranked record, leaving out blasts and both parties' waits, is a repair. `failures` counts those that are a truck's first, or its first since a minute that counted as working. So a truck can't fail twice without working, and one that works and then breaks down has failed.
+- **The four figures** follow the formulas above, rounded half up. Each is absent only if it would divide by zero.
+- **The periods add up.** The shifts with the gaps between them divide up the time from the first shift to the last, and so do the months. Their minutes and failures add up to the whole report's, so a breakdown that crosses them is counted once.
+- **The tree is as it was defined.** Each category has its own rank, role and parent, none is left out, and no two leaves share a rank.
 
-Checked on every call: that the categories being added up belong to the tree, and that no sum overflows.
+The proofs don't say that a valid tree or list of shifts is accepted, or that a call doesn't panic. Nor can they say that the rules are your contract's.
+
+Only tested:
+- Reading the six files, giving each truck all of its records, `--truck`, and printing the reports. Every report in CSV is compared with a minute-by-minute model on generated mines, and test/year.py checks a year of a fleet against a separate count.
+- Which record `explain` cites, when several of the winning category cover a minute.
+- By examples: that a doubtful row or a missing file stops the report, that a breakdown from before the first shift isn't a new failure, clock changes, where a month begins, the text layout and the exit codes.
+
+Checked on every call, with a panic if it's false: that a truck's records and the categories being added up belong to the tree, and that no sum overflows.

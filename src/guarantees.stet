@@ -1,5 +1,5 @@
-// The brief's rules, from a fleet's records to the figures of its account. Most say what harm can't
-// happen, so they'd fail if a rule in rules.stet were itself mistaken.
+// The brief's promises, from a fleet's records to the figures of its account. Where rules.stet says
+// what the answer is, these say what harm can't come of it.
 part proofs/guarantees
 
 import ./accounts { Account, Truck, failures_of, minutes_of }
