@@ -61,6 +61,34 @@ test "a breakdown that was under way before the first shift isn't a new failure"
     == [0, 1]
 }
 
+test "records that are cut at 11:59:59 and go on at 12:00:00 leave no gap" {
+  dispatch = header + "T1,2026-03-02 08:00,2026-03-02 20:00,haul"
+  workshop = header + """
+    T1,2026-03-02 11:00:00,2026-03-02 11:59:59,repair
+    T1,2026-03-02 12:00:00,2026-03-02 12:59:59,repair
+    T2,2026-03-02 11:00:00,2026-03-02 13:00:00,repair
+    """
+  blasts = header + """
+    T2,2026-03-02 11:00:00,2026-03-02 11:59:59,blast
+    T2,2026-03-02 12:00:00,2026-03-02 12:59:59,blast
+    """
+  site = Site(Files { ..plain(), dispatch, workshop, blasts }, chile())
+  accounts = site.trucks.map(truck => Account(site.tree, [truck], site.calendar.whole))
+  expect accounts.map(account => (account.failures, account.contractor_downtime))
+    == [(1, 120), (1, 0)]
+}
+
+test "shifts that end at 19:59:59 and begin at 20:00:00 leave no gap" {
+  shifts = """
+    shift,start,end
+    day,2026-03-02 08:00:00,2026-03-02 19:59:59
+    night,2026-03-02 20:00:00,2026-03-03 07:59:59
+    """
+  expect Site(Files { ..plain(), shifts }, chile()).calendar.shifts
+      .map(shift => shift.span.minutes())
+    == [720, 720]
+}
+
 fn workshop_error(row: Str) -> Text { outcome(Files { ..plain(), workshop: header + row }) }
 
 test "a record that can't be understood stops the report" {
