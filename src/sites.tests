@@ -89,6 +89,35 @@ test "shifts that end at 19:59:59 and begin at 20:00:00 leave no gap" {
     == [720, 720]
 }
 
+// Counted from 08:00.
+type Second = Int where 0 <= it <= 240
+
+fn clock(second: Second) -> Text {
+  "2026-03-02 08:{(second / 60).zero_pad(2)}:{(second % 60).zero_pad(2)}"
+}
+
+test "a record has each minute that it covers most of, and none that it doesn't touch" (
+  one: Second,
+  other: Second,
+) {
+  (start, end) = (min(one, other), max(one, other))
+  row = header + "T1,{clock(start)},{clock(end)},blast"
+  files = each(
+    Files { ..plain(), dispatch: row },
+    Files { ..plain(), workshop: row },
+    Files { ..plain(), blasts: row },
+  )
+  site = Site(files, chile())
+  for at in 0..5 {
+    minute = site.calendar.whole.start + at
+    account = Account(site.tree, site.trucks[..1], Span { start: minute, end: minute + 1 })
+    is_recorded = account.by_category[site.tree.unrecorded.position] == 0
+    seconds_covered = min(end, 60 * at + 60) - max(start, 60 * at)
+    if seconds_covered > 30 { expect is_recorded }
+    if seconds_covered <= 0 { expect not is_recorded }
+  }
+}
+
 fn workshop_error(row: Str) -> Text { outcome(Files { ..plain(), workshop: header + row }) }
 
 test "a record that can't be understood stops the report" {
