@@ -9,8 +9,8 @@ pub table TimeError | message: Str {
   skipped           | "never happened, as the clocks went forward"
 }
 
-// Reads an ISO 8601 time, which is local unless it has an offset. Seconds are dropped from starts
-// and ends alike, so records that touch still do.
+// Reads an ISO 8601 time, which is local unless it has an offset. Starts and ends are rounded
+// alike, so records that touch still do, and so does one that ends at 19:59:59 with one at 20:00.
 pub fn read(local: Zone, text: Str) -> Minute {
   // A date alone could mean either end of that day.
   if not text.contains(":") { fail TimeError.malformed }
@@ -24,7 +24,7 @@ pub fn read(local: Zone, text: Str) -> Minute {
     :skipped(_, _) => fail TimeError.skipped
   }
 
-  Minute.of(minute_of(moment)) else fail TimeError.malformed
+  Minute.of(nearest_minute(moment)) else fail TimeError.malformed
 }
 
 // Includes the offset, so that the hour which happens twice can be told apart.
@@ -37,9 +37,9 @@ pub fn month_of(local: Zone, minute: Minute) -> time.YearMonth {
 }
 
 pub fn start_of(local: Zone, month: time.YearMonth) -> Int {
-  minute_of(local.start_of_day(month.first_day()))
+  nearest_minute(local.start_of_day(month.first_day()))
 }
 
-fn minute_of(moment: Moment) -> Int { moment.ms().floor_div(60_000) }
+fn nearest_minute(moment: Moment) -> Int { (moment.ms() + 30_000).floor_div(60_000) }
 
 fn moment_of(minute: Minute) -> Moment { Moment.from_ms(minute * 60_000) }

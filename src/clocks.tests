@@ -5,7 +5,8 @@ fn read_back(text: Str) -> Text { show(chile(), read(chile(), text)) }
 test "a time is local unless it has an offset" {
   expect read(chile(), "1970-01-01T00:01Z") == 1
   expect read_back("2026-01-15 08:00") == "2026-01-15 08:00-03:00"
-  expect read_back("2026-07-15T08:00:59") == "2026-07-15 08:00-04:00"
+  expect read_back("2026-07-15T08:00:29") == "2026-07-15 08:00-04:00"
+  expect read_back("2026-07-15T08:00:{each(30, 59)}") == "2026-07-15 08:01-04:00"
   expect read_back("2026-07-15 12:00Z") == "2026-07-15 08:00-04:00"
   expect read_back("2026-07-15 24:00") == "2026-07-16 00:00-04:00"
   expect read(
@@ -21,7 +22,7 @@ test "the hour that happens twice needs an offset" {
 
 test "the hour that's skipped is refused, but for the midnight that begins it" {
   expect read(chile(), "2026-09-06 00:01") fails :skipped
-  expect read_back("2026-09-06 00:00") == "2026-09-06 01:00-03:00"
+  expect read_back(each("2026-09-06 00:00", "2026-09-05 23:59:59")) == "2026-09-06 01:00-03:00"
 }
 
 test "a time after the end of 9999 in UTC is refused" {

@@ -203,7 +203,7 @@ test "a shift needs an end, and some minutes" {
     == "shifts.csv:2: the end open isn't a date and time such as 2026-04-30 20:00"
   expect outcome(Files {
     ..plain(),
-    shifts: "shift,start,end\nday,2026-03-02 08:00,2026-03-02 08:00:59",
+    shifts: "shift,start,end\nday,2026-03-02 08:00,2026-03-02 08:00:29",
   }) == "shifts.csv: day of 2026-03-02 08:00-03:00 has no minutes"
 }
 
