@@ -198,6 +198,16 @@ test "a mistake in the tree, the trucks or the shifts stops the report" {
     == "shifts.csv: day of 2026-03-02 08:00-03:00 overlaps night of 2026-03-02 19:00-03:00"
 }
 
+test "a space that isn't ASCII doesn't make a second truck" {
+  space = each("\u{a0}", "\u{202f}", "\u{3000}")
+  expect outcome(Files { ..plain(), trucks: "truck\nT1\nT2\nT2{space}" })
+    == "trucks.csv:4: the truck T2 is listed twice"
+
+  workshop =
+    "truck{space},start,end,category\n{space}T2,2026-03-02 19:00{space},open{space},repair{space}"
+  expect outcome(Files { ..plain(), workshop }) == "[0, 0, 0, 0, 720] [60, 60, 0, 0, 660]"
+}
+
 test "a shift needs an end, and some minutes" {
   expect outcome(Files { ..plain(), shifts: "shift,start,end\nday,2026-03-02 08:00,open" })
     == "shifts.csv:2: the end open isn't a date and time such as 2026-04-30 20:00"
