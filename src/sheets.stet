@@ -1,5 +1,6 @@
 // Reads the rows of a CSV file by column name, and says where anything is wrong.
 import csv
+import unicode
 
 pub data InputError { file: Text, line: Size?, problem: Text }
 
@@ -24,7 +25,7 @@ pub fn Sheet.each_row(self, columns: [Str], visit: fn(Row) fails InputError) {
   (header, _) = @text.trim_start().cut('\n')
   {
     var reader = csv.named_reader(@text, csv.guess_separator(header))
-    reader.rename_columns(name => name.trim().lower_ascii())
+    reader.rename_columns(name => unicode.trim(name).lower_ascii())
     for column in columns {
       if not reader.names.any(name => name == column) {
         fail @error("there's no column called {column}")
@@ -48,7 +49,7 @@ pub fn Row.error(self, problem: Str) -> InputError {
 // Returns none for a blank cell.
 pub fn Row.optional(self, column: Str) -> Str? {
   cell = @reader.get(column) else panic("each_row was told of this column")
-  if cell.is_blank() { none } else { cell.trim() }
+  if cell.is_blank() { none } else { unicode.trim(cell) }
 }
 
 pub fn Row.required(self, column: Str) -> Str {
