@@ -208,6 +208,11 @@ test "a space that isn't ASCII doesn't make a second truck" {
   expect outcome(Files { ..plain(), workshop }) == "[0, 0, 0, 0, 720] [60, 60, 0, 0, 660]"
 }
 
+test "the header of a second list isn't taken for a truck" {
+  expect outcome(Files { ..plain(), trucks: "truck\nT1\ntruck\nT2" })
+    == "trucks.csv:3: the header is repeated"
+}
+
 test "a shift needs an end, and some minutes" {
   expect outcome(Files { ..plain(), shifts: "shift,start,end\nday,2026-03-02 08:00,open" })
     == "shifts.csv:2: the end open isn't a date and time such as 2026-04-30 20:00"
