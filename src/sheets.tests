@@ -23,3 +23,15 @@ test "a mistake is reported with its place" {
   expect read_pairs("a,b\n1,2,3\n").starts_with("x.csv:2: ")
   expect read_pairs("a,b,A\n1,2,3\n").starts_with("x.csv:1: ")
 }
+
+test "a second file's header is never read as a row" {
+  columns: List<Str> = each(["truck"], ["truck", "start"])
+  separator = each(",", ";")
+  second = each("truck,start,kind", "\u{feff}truck,start,kind", " Truck ,START,other")
+  text = "truck,start,kind\nT1,start,truck\n{second}\nT2,1,truck".replace(",", separator)
+  expect Sheet { name: "x.csv", text }.each_row(columns, _ => {}) fails InputError {
+    line: 3,
+    problem: "the header is repeated",
+    ..,
+  }
+}
