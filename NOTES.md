@@ -26,7 +26,7 @@ The brief doesn't quote the contract. Each of these moves the figure that is pai
 - Two leaves can't share a rank, and a record can't name a parent category.
 - A record may name the `unrecorded` category, and is then ranked like any other.
 - A truck or a category that isn't listed stops the report. Their names are matched exactly, apart from spaces around them.
-- All six files must be there, even if one has only its header.
+- All six files must be there, even if one has only its header. A header that comes again, as when two files are joined, stops the report.
 - A blast's category must have the role `mine_stop`, and its end can't be `open`. A blank end is always refused.
 - A record includes its start and not its end. Both are rounded to the nearest minute, with 30 seconds going up, and so are a shift's. So 19:59:59 is 20:00, and a record whose times round to the same minute counts for nothing. An end of 19:59 with no seconds leaves a minute's gap before 20:00.
 - Elapsed minutes are real ones, so a shift in which the clocks change is an hour longer or shorter. A time that the clocks skipped is refused, apart from the midnight that they jump from.

@@ -33,11 +33,24 @@ pub fn Sheet.each_row(self, columns: [Str], visit: fn(Row) fails InputError) {
     }
 
     while reader.next() {
-      if not reader.row.all(cell => cell.is_blank()) { visit(Row { file: @name, reader }) }
+      if reader.row.all(cell => cell.is_blank()) { continue }
+      row = Row { file: @name, reader }
+
+      // Two lists of trucks that were joined would otherwise gain one that's called "truck".
+      if columns.all(column => is_heading(row.optional(column) else "", column)) {
+        fail row.error("the header is repeated")
+      }
+
+      visit(row)
     }
   } catch csv.ParseError(e) {
     fail InputError { file: @name, line: e.line, problem: "{e.kind.message()}" }
   }
+}
+
+// A file's first heading may still have its byte-order mark.
+fn is_heading(cell: Str, column: Str) -> Bool {
+  unicode.trim(cell.trim_prefix("\u{feff}")).equals_no_case_ascii(column)
 }
 
 pub fn Row.line(self) -> Size { @reader.line }
