@@ -16,6 +16,19 @@ test "a spreadsheet's habits are accepted" {
   expect read_pairs("a,b\n") == ""
 }
 
+test "columns that aren't read may share a name" {
+  expect read_pairs("a,note,b,Note\n1,x,2,y\n") == "2 1 2"
+}
+
+test "a heading that isn't read doesn't hide the separator" {
+  (text, expected) = each(
+    ("a;b;\"work\norder\"\n1;2;x\n", "3 1 2"),
+    ("a;b;make, model, year, size\n1;2;x\n", "2 1 2"),
+    ("\u{feff}\r\na;b\r\n1;2\r\n", "3 1 2"),
+  )
+  expect read_pairs(text) == expected
+}
+
 test "a mistake is reported with its place" {
   expect read_pairs("") == "x.csv: there's no column called a"
   expect read_pairs("a,c\n") == "x.csv: there's no column called b"
