@@ -48,3 +48,41 @@ test "a second file's header is never read as a row" {
     ..,
   }
 }
+
+// A heading or a cell is made of these.
+table Piece | text: Str {
+  word      | "note"
+  comma     | ","
+  semicolon | ";"
+  tab       | "\t"
+  bar       | "|"
+  quote     | "\""
+  new_line  | "\n"
+}
+
+data Column { heading: List<Piece>, cell: List<Piece> }
+
+fn spelled(pieces: [Piece]) -> Text { pieces.map(piece => piece.text).join("") }
+
+test "other columns change nothing, whatever they hold" (
+  before: List<Column>,
+  after: List<Column>,
+) {
+  separator: csv.Separator = each(',', ';', '\t', '|')
+  var writer = csv.Writer.for_programs(separator)
+  writer.write_row(
+    before.map(other => spelled(other.heading))
+      + ["a", "b"]
+      + after.map(other => spelled(other.heading))
+  )
+  writer.write_row(
+    before.map(other => spelled(other.cell)) + ["1", "2"] + after.map(other => spelled(other.cell))
+  )
+
+  var seen = List<Text>()
+  Sheet { name: "x.csv", text: writer.take_text() }.each_row(["a", "b"], row => {
+    seen.push("{row.required("a")} {row.required("b")}")
+  })
+
+  expect seen == ["1 2"]
+}
