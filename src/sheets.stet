@@ -2,6 +2,8 @@
 import csv
 import unicode
 
+const separators: List<csv.Separator> = [',', ';', '\t', '|']
+
 pub data InputError { file: Text, line: Size?, problem: Text }
 
 pub InputError is Shown {
@@ -12,32 +14,33 @@ pub InputError is Shown {
 
 pub data Sheet { name: Str, text: Str }
 
-pub type Row { file: Str, reader: read csv.Reader }
+// `positions` says where each of `columns` is in the file.
+pub type Row { file: Str, reader: read csv.Reader, columns: [Str], positions: [Size] }
 
 pub fn Sheet.error(self, problem: Str) -> InputError {
   InputError { file: @name, line: none, problem }
 }
 
-// The header must have all of `columns`, so that a misspelled one isn't taken for blank cells.
-// Other columns are ignored.
+// The header must have each of `columns` once, so that a misspelled one isn't taken for blank
+// cells. Other columns are ignored.
 pub fn Sheet.each_row(self, columns: [Str], visit: fn(Row) fails InputError) {
-  // A spreadsheet in Chile saves with semicolons.
-  (header, _) = @text.trim_start().cut('\n')
+  // A spreadsheet in Chile saves with semicolons. The guess only chooses which mistake is reported.
+  separator = separators.first_where(candidate => @has_columns(columns, candidate))
+    else csv.guess_separator(@text)
   {
-    var reader = csv.named_reader(@text, csv.guess_separator(header))
-    reader.rename_columns(name => unicode.trim(name).lower_ascii())
-    for column in columns {
-      if not reader.names.any(name => name == column) {
-        fail @error("there's no column called {column}")
-      }
-    }
-
+    var reader = csv.reader(@text, separator)
+    header = if reader.next() { copy reader.row } else { [] }
+    positions = columns.map(column => @position_of(column, header, reader.line))
     while reader.next() {
+      row = Row { file: @name, reader, columns, positions }
+      if reader.row.size != header.size {
+        fail row.error("a row has a different number of cells than the header")
+      }
+
       if reader.row.all(cell => cell.is_blank()) { continue }
-      row = Row { file: @name, reader }
 
       // Two lists of trucks that were joined would otherwise gain one that's called "truck".
-      if columns.all(column => is_heading(row.optional(column) else "", column)) {
+      if columns.all(column => is_heading(row.cell(column), column)) {
         fail row.error("the header is repeated")
       }
 
@@ -46,6 +49,22 @@ pub fn Sheet.each_row(self, columns: [Str], visit: fn(Row) fails InputError) {
   } catch csv.ParseError(e) {
     fail InputError { file: @name, line: e.line, problem: "{e.kind.message()}" }
   }
+}
+
+fn Sheet.has_columns(self, columns: [Str], separator: csv.Separator) -> Bool {
+  var reader = csv.reader(@text, separator)
+  has_header = reader.next() catch _ { return false }
+  has_header and columns.all(column => reader.row.any(cell => is_heading(cell, column)))
+}
+
+fn Sheet.position_of(self, column: Str, header: [Text], line: Size) -> Size {
+  at = header.find_where(cell => is_heading(cell, column))
+    else fail @error("there's no column called {column}")
+  if header[at + 1..].any(cell => is_heading(cell, column)) {
+    fail InputError { file: @name, line, problem: "two columns are called {column}" }
+  }
+
+  at
 }
 
 // A file's first heading may still have its byte-order mark.
@@ -59,9 +78,14 @@ pub fn Row.error(self, problem: Str) -> InputError {
   InputError { file: @file, line: @line(), problem }
 }
 
+fn Row.cell(self, column: Str) -> Str {
+  at = @columns.find(column) else panic("each_row was told of this column")
+  @reader.row[@positions[at]]
+}
+
 // Returns none for a blank cell.
 pub fn Row.optional(self, column: Str) -> Str? {
-  cell = @reader.get(column) else panic("each_row was told of this column")
+  cell = @cell(column)
   if cell.is_blank() { none } else { unicode.trim(cell) }
 }
 
