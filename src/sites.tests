@@ -133,6 +133,12 @@ test "a record that can't be understood stops the report" {
     == "workshop.csv:2: the start noon isn't a date and time such as 2026-04-30 20:00"
 }
 
+test "a stand-in for no end is refused with what to write instead" {
+  expect workshop_error("T1,2026-03-02 09:00,9999-12-31 23:59,repair")
+    == "workshop.csv:2: the end 9999-12-31 23:59 is outside the years 0 to 9999 in UTC."
+      + " A dispatch or workshop record that has no end should say open"
+}
+
 test "no file's doubtful row is skipped or guessed at" {
   (row, problem) = each(
     ("T3,2026-03-02 09:00,2026-03-02 10:00,blast", "the truck T3 isn't in trucks.csv"),
