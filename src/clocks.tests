@@ -29,3 +29,9 @@ test "a time after the end of 9999 in UTC is refused" {
   expect read(chile(), "9999-12-31 23:59Z") == spans.latest - 1
   expect read(chile(), "9999-12-31 23:59") fails :malformed
 }
+
+test "a time that's written properly is never called malformed" {
+  date = each("0000-01-01", "2026-04-04", "2026-09-06", "9999-12-31")
+  text = "{date} {each("00:00", "00:30", "23:30", "23:59:59")}{each("", "Z", "-03:00", "+14:00")}"
+  _ = read(chile(), text) catch e { expect e != :malformed }
+}
