@@ -7,6 +7,7 @@ pub table TimeError | message: Str {
   malformed         | "isn't a date and time such as 2026-04-30 20:00"
   repeated          | "happened twice, as the clocks went back, so add its offset, such as -03:00"
   skipped           | "never happened, as the clocks went forward"
+  out_of_range      | "is outside the years 0 to 9999 in UTC. A dispatch or workshop record that has no end should say open"
 }
 
 // Reads an ISO 8601 time, which is local unless it has an offset. Starts and ends are rounded
@@ -24,7 +25,7 @@ pub fn read(local: Zone, text: Str) -> Minute {
     :skipped(_, _) => fail TimeError.skipped
   }
 
-  Minute.of(nearest_minute(moment)) else fail TimeError.malformed
+  Minute.of(nearest_minute(moment)) else fail TimeError.out_of_range
 }
 
 // Includes the offset, so that the hour which happens twice can be told apart.

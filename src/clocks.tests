@@ -27,7 +27,7 @@ test "the hour that's skipped is refused, but for the midnight that begins it" {
 
 test "a time after the end of 9999 in UTC is refused" {
   expect read(chile(), "9999-12-31 23:59Z") == spans.latest - 1
-  expect read(chile(), "9999-12-31 23:59") fails :malformed
+  expect read(chile(), "9999-12-31 23:59") fails :out_of_range
 }
 
 test "a time that's written properly is never called malformed" {
