@@ -1,0 +1,36 @@
+#!/bin/sh
+# Adds the library to a new project, as README.md says to, and runs README.md's example there with
+# a test that reads the six files. It runs in an empty folder.
+set -eu
+
+project=$(cd "$(dirname "$0")/.." && pwd)
+stet new caller tool empty
+cd caller
+stet add "$project" mine/haul_hours
+cp -R "$project/example" example
+sed -n '/^```stet$/,/^```$/p' "$project/README.md" | grep -v '^```' > src/readme.stet
+cat > src/files.stet <<'END'
+import tzdata
+import mine/haul_hours { Files, Request, Site }
+
+const files = Files {
+  categories: embed "../example/categories.csv",
+  trucks: embed "../example/trucks.csv",
+  shifts: embed "../example/shifts.csv",
+  dispatch: embed "../example/dispatch.csv",
+  workshop: embed "../example/workshop.csv",
+  blasts: embed "../example/blasts.csv",
+}
+
+test "a caller gets the command's report, and its refusals" {
+  local = tzdata.load("America/Santiago") else panic("that's a zone")
+  site = Site(files, local)
+  request = Request { report: :summary, grouping: :all, is_csv: true }
+  var report = ""
+  haul_hours.write_report(site, site.trucks, request, text => report.add(text))
+  expect report.contains("all trucks,2880,2030,330,520,15,490,180,90,1,82.99,73.61,95.75,33.83")
+  expect Site(Files { ..files, trucks: "" }, local) fails haul_hours.InputError { .. }
+}
+END
+stet test src/readme.stet
+stet test src/files.stet
