@@ -52,13 +52,10 @@ Write times as `2026-03-31 20:00`. In the hour that happens twice when the clock
 A `mine_stop` or a `mine_wait` takes a minute from any of the contractor's categories, even one with a better rank.
 
 ## The library
-Only src/main.stet touches files. From a module in src/:
+Add it to another Stet project with `stet add THIS_FOLDER mine/haul_hours`. [haul_hours.stet](haul_hours.stet) lists what you can use, none of which touches files.
 
 ```stet
-import ./accounts { Account, Truck }
-import ./categories { Definition, Tree }
-import ./spans { Span }
-import ./verdicts { Record }
+import mine/haul_hours { Account, Definition, Record, Span, Tree, Truck }
 
 test "half an hour of a two-hour repair was spent waiting for the crane" {
   tree = Tree([
@@ -79,7 +76,7 @@ test "half an hour of a two-hour repair was spent waiting for the crane" {
 }
 ```
 
-`sites.Site` reads the text of the six files into a tree, a calendar and trucks, and `reports.write` lays out the reports.
+`Site` reads the text of the six files into a tree, a calendar and trucks, and `write_report` lays out the reports.
 
 ## What's proved, and what's tested
 The proofs begin at a tree's definitions and each truck's list of records, and end at an `Account` and its figures. They hold for any tree that's accepted, any records of it and any span of time. [src/rules.stet](src/rules.stet) says what each minute counts as, and [src/guarantees.stet](src/guarantees.stet) has the promises that follow.

@@ -25,7 +25,7 @@ pub type ShiftError = no_shifts | empty(Period) | overlap(Period, Period)
 
 // The shifts may come in any order. Time between two of them becomes a period of its own, since a
 // truck can be broken then too.
-pub fn Calendar.new(shifts: [Period], local: Zone) -> Calendar {
+pub fn Calendar.new(shifts: [Period], local: Zone) -> Calendar fails ShiftError {
   // Each shift is a period just as it was given, and the report is no longer than they need.
   claim if succeeds {
     (every shift in shifts { result.shifts.has(shift) })

@@ -85,7 +85,7 @@ TreeError is Shown {
 }
 
 // The definitions may come in any order, and siblings keep theirs.
-pub fn Tree.new(definitions: [Definition]) -> Tree {
+pub fn Tree.new(definitions: [Definition]) -> Tree fails TreeError {
   claim if succeeds { are_as_defined(result.categories, definitions) }
   claim if succeeds {
     every definition in definitions {

@@ -21,7 +21,7 @@ pub data Files {
 pub data Site { tree: Tree, calendar: Calendar, trucks: List<Truck>, local: Zone }
 
 // Times that have no offset are read in `local`.
-pub fn Site.new(files: Files, local: Zone) -> Site {
+pub fn Site.new(files: Files, local: Zone) -> Site fails sheets.InputError {
   tree = read_tree(Sheet { name: "categories.csv", text: files.categories })
   calendar = read_calendar(Sheet { name: "shifts.csv", text: files.shifts }, local)
 

@@ -13,17 +13,16 @@ cat > src/files.stet <<'END'
 import tzdata
 import mine/haul_hours { Files, Request, Site }
 
-const files = Files {
-  categories: embed "../example/categories.csv",
-  trucks: embed "../example/trucks.csv",
-  shifts: embed "../example/shifts.csv",
-  dispatch: embed "../example/dispatch.csv",
-  workshop: embed "../example/workshop.csv",
-  blasts: embed "../example/blasts.csv",
-}
+const categories: Str = embed "../example/categories.csv"
+const trucks: Str = embed "../example/trucks.csv"
+const shifts: Str = embed "../example/shifts.csv"
+const dispatch: Str = embed "../example/dispatch.csv"
+const workshop: Str = embed "../example/workshop.csv"
+const blasts: Str = embed "../example/blasts.csv"
 
 test "a caller gets the command's report, and its refusals" {
   local = tzdata.load("America/Santiago") else panic("that's a zone")
+  files = Files { categories, trucks, shifts, dispatch, workshop, blasts }
   site = Site(files, local)
   request = Request { report: :summary, grouping: :all, is_csv: true }
   var report = ""
