@@ -6,10 +6,12 @@ The brief doesn't quote the contract. Each of these moves the figure that is pai
 1. **What is the contract's formula?** Here it's (elapsed − the contractor's downtime) ÷ elapsed. Some contracts also take the mine's downtime out of the divisor. That lowers the figure whenever the mine keeps a truck waiting, so it would break rule 4.
 2. **Does a blast stop a repair in the workshop?** Here a blasting stop that names no truck stops every truck, and any repair on it. If the workshop carries on, list the stop once for each truck that it did hold up.
 3. **Which waiting is "caused by the mine"?** The roles `mine_wait` (crane, access) and `mine_stop` (blasting), which excuse the contractor whatever their rank. `standby` (a queue, no operator) is never charged either, but it says that the truck is fit, so where it overlaps a repair the ranks decide which record is believed.
-4. **Does planned service count against the contractor?** Here it does, though it isn't a failure. Damage that the mine did is neither charged nor a failure.
-5. **When is a breakdown over?** Here, when the truck next works. A gap in the records at a shift change doesn't make a second failure, but nor does a second fault on a truck that hasn't worked since the first.
-6. **Whose are the minutes that nobody recorded?** Here they're waiting, available and not charged, in a category of their own. That includes a listed truck's time before it arrives on site.
+4. **Does planned service count against the contractor?** Here it does, though it isn't a failure. Damage that the mine did is neither charged nor a failure, as long as it has the best rank. If `parts` outranks `accident`, the wait for an accident's parts is charged. And if dispatch logs a repair a minute before the workshop's accident begins, that's a failure.
+5. **When is a breakdown over?** Here, when the truck next works. Unrecorded time at a shift change doesn't make a second failure, but nor does a second fault on a truck that hasn't worked since the first. One minute of work is enough, so if dispatch wrongly says hauling all through a repair, a gap between the workshop's records does make a second failure. The alternative is a least time of work, such as 15 minutes.
+6. **Whose are the minutes that nobody recorded?** Here they're waiting, available and not charged, in a category of their own. That includes a listed truck's time before it arrives on site. So a truck with no records is 100% available, and listing a third one raises the example's figure from 82.99 to 88.66. The alternative is to leave such time out of the figure, or to refuse such a truck.
 7. **Where does a month end?** Here at midnight on the mine's clocks, so the last night shift is split between two months.
+8. **Does an `open` record end when the truck works again?** Here it never ends, and outranks whatever it can. One crane wait that was left open in January takes the example's T01 from 74.31 to 100.00, and one open repair takes T02 from 91.67 to 8.33. The alternative is to refuse an open record that later work contradicts.
+9. **Is the time between shifts paid on?** Here it's elapsed time like any other, however long it is. One more shift with last year's date takes the example's figure for `--by all` from 82.99 to 99.95. The alternative is to count only the shifts, or to refuse a long gap.
 
 ## Rules that must always hold
 1. Each minute of each truck is in exactly one category, so a truck's categories add up exactly to the elapsed minutes.
@@ -27,7 +29,8 @@ The brief doesn't quote the contract. Each of these moves the figure that is pai
 - A record may name the `unrecorded` category, and is then ranked like any other.
 - A truck or a category that isn't listed stops the report. Their names are matched exactly, apart from spaces around them.
 - All six files must be there, even if one has only its header. A header that comes again, as when two files are joined, stops the report.
-- A blast's category must have the role `mine_stop`, and its end can't be `open`. A blank end is always refused.
+- Tabs or bars may separate the cells too. A quoted cell may run over several lines, so two lone quotes in a column of notes make the rows from one to the other a single record.
+- A row of blasts.csv must have a category with the role `mine_stop`, and its end can't be `open`. In the other two files, a record of any category may be open. A blank end is always refused.
 - A record includes its start and not its end. Both are rounded to the nearest minute, with 30 seconds going up, and so are a shift's. So 19:59:59 is 20:00, and a record whose times round to the same minute counts for nothing. An end of 19:59 with no seconds leaves a minute's gap before 20:00.
 - Elapsed minutes are real ones, so a shift in which the clocks change is an hour longer or shorter. A time that the clocks skipped is refused, apart from the midnight that they jump from.
 - A time after the end of 9999 in UTC is refused. In Chile that includes 9999-12-31 23:59, which some systems write for "no end", so write `open`.

@@ -22,7 +22,7 @@ Each takes `--by shift`, `month` (the default) or `all`, `--truck NAME`, `--csv`
 | `use_%` | working ÷ available |
 | `mtbf_h` | working hours ÷ failures |
 
-A year of 100 trucks, with five million records, takes about 4 seconds and 1 GB to summarize.
+A year of 100 trucks, with five million records, takes about 4 seconds and 1 GB to summarize. To `explain` all of it with `--by all` takes about 4.5 GB.
 
 ## The files
 The folder has six CSV files in UTF-8, with commas or semicolons. See [example/](example). Rows may come in any order, and other columns are ignored.
@@ -35,7 +35,7 @@ The folder has six CSV files in UTF-8, with commas or semicolons. See [example/]
 | dispatch.csv, workshop.csv | truck, start, end, category | An end may be `open` |
 | blasts.csv | truck, start, end, category | A blank truck means all of them |
 
-Write times as `2026-03-31 20:00`. In the hour that happens twice when the clocks go back, add the offset, as in `2026-04-04 23:30-04:00`. Include each truck's records since it last worked before the first shift, or a breakdown that was already under way will count as a new failure.
+Write times as `2026-03-31 20:00`. Any seconds are rounded to the nearest minute. In the hour that happens twice when the clocks go back, add the offset, as in `2026-04-04 23:30-04:00`. Include each truck's records since it last worked before the first shift, or a breakdown that was already under way will count as a new failure.
 
 | Role | For | Time is | Downtime is |
 |-|-|-|-|
@@ -79,7 +79,7 @@ test "half an hour of a two-hour repair was spent waiting for the crane" {
 `Site` reads the text of the six files into a tree, a calendar and trucks, and `write_report` lays out the reports.
 
 ## What's proved, and what's tested
-The proofs begin at a tree's definitions and each truck's list of records, and end at an `Account` and its figures. They hold for any tree that's accepted, any records of it and any span of time. [src/rules.stet](src/rules.stet) says what each minute counts as, and [src/guarantees.stet](src/guarantees.stet) has the promises that follow.
+The proofs begin at a tree's definitions and each truck's list of records, in whole minutes, and end at an `Account` and its figures. They hold for any tree that's accepted, any records of it and any span of time. [src/rules.stet](src/rules.stet) says what each minute counts as, and [src/guarantees.stet](src/guarantees.stet) has the promises that follow.
 
 Proved:
 - **The time adds up.** The top categories add up exactly to the elapsed minutes, and so do working, waiting and broken. Each parent equals its children.
@@ -93,8 +93,8 @@ Proved:
 The proofs don't say that a valid tree or list of shifts is accepted, or that a call doesn't panic. Nor can they say that the rules are your contract's.
 
 Only tested:
-- Reading the six files, giving each truck all of its records, `--truck`, and printing the reports. Every report in CSV is compared with a minute-by-minute model on generated mines, and test/year.py checks a year of a fleet against a separate count.
+- Reading the six files, rounding their times to minutes, giving each truck all of its records, `--truck`, and printing the reports. Every report in CSV is compared with a minute-by-minute model on generated mines, and test/year.py checks a year of a fleet against a separate count.
 - Which record `explain` cites, when several of the winning category cover a minute.
-- By examples: that a doubtful row or a missing file stops the report, that a breakdown from before the first shift isn't a new failure, clock changes, where a month begins, the text layout and the exit codes.
+- By examples: that a doubtful row or a missing file stops the report, that a breakdown from before the first shift isn't a new failure, clock changes, where a month begins, the text layout, the exit codes, and that another project can use the library.
 
 Checked on every call, with a panic if it's false: that a truck's records and the categories being added up belong to the tree, and that no sum overflows.
