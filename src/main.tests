@@ -178,6 +178,88 @@ test "every report of a generated mine matches the model" (mine: Mine, chosen: N
   })
 }
 
+const headings = "truck,start,end,category\n"
+const all_day = "T01,2026-03-10 08:00,2026-03-11 08:00,hauling\n"
+const day_and_night = """
+  shift,start,end
+  day,2026-03-10 08:00,2026-03-10 20:00
+  night,2026-03-10 20:00,2026-03-11 08:00
+  """
+
+// One truck hauls through a day and a night, and nothing else is recorded.
+fn with_small_mine(scene: fn()) {
+  scenarios.run(main, autostart: false, () => {
+    write_file(
+      "mine/categories.csv",
+      """
+        category,parent,rank,role
+        blasting,,10,mine_stop
+        crane,,11,mine_wait
+        engine,,40,repair
+        no_operator,,80,standby
+        hauling,,90,working
+        unrecorded,,99,unrecorded
+        """,
+    )
+    write_file("mine/trucks.csv", "truck\nT01\n")
+    write_file("mine/shifts.csv", day_and_night)
+    write_file("mine/dispatch.csv", headings + all_day)
+    write_file("mine/workshop.csv", headings)
+    write_file("mine/blasts.csv", headings)
+    scene()
+  })
+}
+
+// Compares the rows of a summary in CSV, from the truck's name on.
+fn summarizes(grouping: Grouping, expected: [Str]) {
+  ran = run_command("summary mine --csv --by {grouping}")
+  expect (ran.exit_code, ran.stderr) == (0, "")
+  expect ran.stdout.lines()[1..].map(line => line.split(',').list()[3..].join(",")).join("\n")
+    == expected.join("\n")
+}
+
+// No report is printed, whichever one is asked for.
+fn refuses(message: Str) {
+  for report in Report.all {
+    for option in ["", " --truck T01"] {
+      expect run_command("{report} mine{option}")
+        == CommandResult { exit_code: 1, stderr: "haul-hours: {message}\n" }
+    }
+  }
+}
+
+test "a crane wait that was left open is refused, since the truck has hauled" with scenarios {
+  with_small_mine(() => {
+    write_file(
+      "mine/workshop.csv",
+      headings + """
+        T01,2026-01-15 10:00,open,crane
+        T01,2026-03-10 12:00,2026-03-10 18:00,engine
+        """,
+    )
+    refuses(
+      "workshop.csv:2: this record is open, but T01 starts work after it at dispatch.csv:2,"
+        + " so write its end"
+    )
+  })
+}
+
+test "a repair may be open if no work starts after it within the report" with scenarios {
+  with_small_mine(() => {
+    write_file(
+      "mine/dispatch.csv",
+      headings + """
+        T01,2026-03-10 08:00,2026-03-11 02:00,hauling
+        T01,2026-03-11 02:00,2026-03-11 02:05,hauling
+        T01,2026-03-11 04:00,2026-03-11 05:00,no_operator
+        T01,2026-03-11 08:00,2026-03-11 12:00,hauling
+        """,
+    )
+    write_file("mine/workshop.csv", headings + "T01,2026-03-11 02:00,open,engine")
+    summarizes(:all, ["T01,1440,1080,0,360,0,360,0,0,1,75.00,75.00,100.00,18.00"])
+  })
+}
+
 test "--zone says whose clocks the times are on" with scenarios {
   with_example(() => {
     expect run_command("summary mine --by all --zone America/Lima").stdout
