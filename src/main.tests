@@ -161,10 +161,34 @@ test "explain cites the record that began first, then the workshop's, then the e
   })
 }
 
-test "every report of a generated mine matches the model" (mine: Mine, chosen: Name?)
-    with scenarios {
+fn write_mine(mine: Mine) {
+  for (name, lines) in mine.files() { write_file("mine/{name}", lines.join("\n")) }
+}
+
+test "a generated mine is refused exactly if its records have a slip" (
+  mine: Mine,
+  report: Report,
+  chosen: Name?,
+) with scenarios {
   scenarios.run(main, autostart: false, () => {
-    for (name, lines) in mine.files() { write_file("mine/{name}", lines.join("\n")) }
+    write_mine(mine)
+    option = if chosen is some(name) { " --truck {name}" } else { "" }
+    ran = run_command("{report} mine{option}")
+    slips = mine.slips()
+    if slips.is_empty() {
+      expect (ran.exit_code, ran.stderr) == (0, "")
+    } else {
+      expect (ran.exit_code, ran.stdout) == (1, "")
+      expect slips.any(slip => ran.stderr == "haul-hours: {slip}\n")
+    }
+  })
+}
+
+test "every report of a generated mine matches the model" (drawn: Mine, chosen: Name?)
+    with scenarios {
+  mine = drawn.mended()
+  scenarios.run(main, autostart: false, () => {
+    write_mine(mine)
     option = if chosen is some(name) { " --truck {name}" } else { "" }
     trucks = Name.all.filter(name => (chosen else name) == name)
     for report in Report.all {

@@ -42,11 +42,15 @@ fn Mine.shifts_and_gaps(self) -> List<Period> {
   periods
 }
 
-fn Mine.periods(self, grouping: Grouping) -> List<Period> {
+fn Mine.whole(self) -> Span {
   shifts = @shifts_and_gaps()
-  whole = Span { start: shifts[0].span.start, end: shifts[shifts.size - 1].span.end }
+  Span { start: shifts[0].span.start, end: shifts[shifts.size - 1].span.end }
+}
+
+fn Mine.periods(self, grouping: Grouping) -> List<Period> {
+  whole = @whole()
   match grouping {
-    :shift => shifts
+    :shift => @shifts_and_gaps()
     :month => [
       Period { name: "2026-03", span: Span { ..whole, end: midnight } },
       Period { name: "2026-04", span: Span { ..whole, start: midnight } },
@@ -77,6 +81,43 @@ fn Mine.records(self, tree: Tree, truck: Name) -> List<Record> {
     .flat_map(source => @rows(tree, source))
     .filter(row => (row.truck else truck) == truck)
     .map(row => row.record)
+}
+
+// The truck's records of work that begin after this minute, and before the report ends.
+fn Mine.work_after(self, truck: Name, minute: Int) -> List<Record> {
+  @records(helpers.tree_ranking(@ranks), truck)
+    .filter(record => record.category.role == :working and record.span.minutes() > 0)
+    .filter(record => minute < record.span.start and record.span.start < @whole().end)
+}
+
+// A message for each slip in the records. The program may give any one of them.
+pub fn Mine.slips(self) -> List<Text> {
+  var messages = List<Text>()
+  for truck in Name.all {
+    records = @records(helpers.tree_ranking(@ranks), truck)
+    for open in records.filter(record => record.span.end == spans.latest) {
+      for work in @work_after(truck, open.span.start) {
+        messages.push(
+          "{open.source}.csv:{open.line}: this record is open, but {truck} starts work after it"
+            + " at {work.source}.csv:{work.line}, so write its end"
+        )
+      }
+    }
+  }
+
+  messages
+}
+
+// Does what the messages say to, and leaves the other records as they are.
+pub fn Mine.mended(self) -> Mine {
+  entries = @entries.map(entry => {
+    start = min(entry.sketch.one_end, entry.sketch.other_end)
+    if not entry.is_open or @work_after(entry.truck, start).is_empty() { return entry }
+    sketch = Sketch { ..entry.sketch, one_end: start, other_end: helpers.last_minute }
+    Entry { ..entry, is_open: false, sketch }
+  })
+
+  Mine { ..self, entries }
 }
 
 fn parent_code(tree: Tree, category: Category) -> Text {
