@@ -51,6 +51,11 @@ Write times as `2026-03-31 20:00`. Any seconds are rounded to the nearest minute
 
 A `mine_stop` or a `mine_wait` takes a minute from any of the contractor's categories, even one with a better rank.
 
+## Slips that stop the report
+These are mistakes in the records, so no report is given, even for another truck. If there are several, the message gives one.
+
+- **An open record that work contradicts.** A record of any category can't be `open` if the same truck has a `working` record that starts after it starts, and before the report ends. That goes by rounded times, whatever the ranks, and ignores a record with no minutes. Write the open record's end.
+
 ## The library
 Add it to another Stet project with `stet add THIS_FOLDER mine/haul_hours`. [haul_hours.stet](haul_hours.stet) lists what you can use, none of which touches files.
 

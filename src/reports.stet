@@ -127,9 +127,7 @@ fn history_rows(site: Site, truck: Truck, span: Span) -> List<List<Cell>> {
       :words(site.tree.categories[verdict.category.position].code),
       :words(if verdict.downtime is some(party) { party.name } else { "" }),
       :count(truck.failures.count(stretch.span)),
-      :words(
-        if verdict.evidence is some(record) { "{record.source}.csv:{record.line}" } else { "" }
-      ),
+      :words(if verdict.evidence is some(record) { record.place() } else { "" }),
     ])
   }
 

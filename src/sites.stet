@@ -4,7 +4,8 @@ import ./accounts { Truck }
 import ./calendars { Calendar, Period }
 import ./categories { Definition, Role, Tree }
 import ./clocks
-import ./sheets { Row, Sheet }
+import ./sheets { InputError, Row, Sheet }
+import ./slips { Contradiction }
 import ./spans { Minute, Span }
 import ./verdicts { Record, Source }
 
@@ -21,7 +22,7 @@ pub data Files {
 pub data Site { tree: Tree, calendar: Calendar, trucks: List<Truck>, local: Zone }
 
 // Times that have no offset are read in `local`.
-pub fn Site.new(files: Files, local: Zone) -> Site fails sheets.InputError {
+pub fn Site.new(files: Files, local: Zone) -> Site fails InputError {
   tree = read_tree(Sheet { name: "categories.csv", text: files.categories })
   calendar = read_calendar(Sheet { name: "shifts.csv", text: files.shifts }, local)
 
@@ -31,8 +32,22 @@ pub fn Site.new(files: Files, local: Zone) -> Site fails sheets.InputError {
   read_records(edit fleet, files.blasts, :blasts, tree, local)
 
   var trucks = List<Truck>()
-  for name, records in take fleet { trucks.push(Truck(name, records, tree)) }
+  for name, records in take fleet {
+    check_open_records(name, records, calendar.whole)
+    trucks.push(Truck(name, records, tree))
+  }
+
   Site { tree, calendar, trucks, local }
+}
+
+fn check_open_records(truck: Str, records: [Record], report: Span) {
+  Contradiction { open, work } = slips.contradiction(records, report) else return
+  fail InputError {
+    file: "{open.source}.csv",
+    line: open.line,
+    problem: "this record is open, but {truck} starts work after it at {work.place()},"
+      + " so write its end",
+  }
 }
 
 fn read_tree(sheet: Sheet) -> Tree {
@@ -114,13 +129,14 @@ fn read_record(row: Row, source: Source, tree: Tree, local: Zone) -> Record {
   }
 
   // It takes a word, since a blank that was left by mistake would run to the end of the report.
-  span = if source != :blasts and row.optional("end") == "open" {
+  is_open = source != :blasts and row.optional("end") == "open"
+  span = if is_open {
     Span { start: read_time(row, "start", local), end: spans.latest }
   } else {
     read_span(row, local)
   }
 
-  Record { span, category, source, line: row.line() }
+  Record { span, category, source, line: row.line(), is_open }
 }
 
 fn read_span(row: Row, local: Zone) -> Span {

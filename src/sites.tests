@@ -47,6 +47,38 @@ test "an open record doesn't lapse" {
     == "[720, 720, 0, 0, 0] [0, 0, 0, 0, 720]"
 }
 
+test "work contradicts an open record if it starts later, and before the report ends" {
+  (work, is_refused) = each(
+    ("T1,2026-03-01 10:00:29,2026-03-02 20:00", false),  // This starts in the same minute.
+    ("T1,2026-03-01 10:00:30,2026-03-01 11:00", true),   // This is over before the report begins.
+    ("T1,2026-03-02 09:00,2026-03-02 09:00:29", false),  // This counts for nothing.
+    ("T1,2026-03-02 19:59:29,open", true),
+    ("T1,2026-03-02 19:59:30,open", false),
+    ("T2,2026-03-02 09:00,2026-03-02 10:00", false),
+  )
+  category = each("repair", "blast", "haul", "gaps")
+  dispatch = header + "T1,2026-03-01 10:00,open,{category}"
+  workshop = header + "T2,2026-03-02 08:00,2026-03-02 20:00,gaps\n{work},haul"
+  files = Files { ..plain(), dispatch, workshop }
+  if is_refused {
+    expect outcome(files)
+      == "dispatch.csv:2: this record is open, but T1 starts work after it"
+        + " at workshop.csv:3, so write its end"
+  } else {
+    expect Site(files, chile()) succeeds
+  }
+}
+
+test "a record that has an end isn't open, however late that is" {
+  dispatch = header + """
+    T1,2026-03-02 09:00,2026-03-02 10:00,haul
+    T2,2026-03-02 09:00,2026-03-02 10:00,haul
+    """
+  workshop = header + "T1,2026-03-01 10:00,9999-12-31 23:59:59Z,repair"
+  expect outcome(Files { ..plain(), dispatch, workshop })
+    == "[720, 720, 0, 0, 0] [0, 0, 0, 60, 660]"
+}
+
 test "a breakdown that was under way before the first shift isn't a new failure" {
   // The first record ends the day before, so only what the truck did since then tells them apart.
   workshop = header + """

@@ -5,8 +5,17 @@ import ./spans { Span }
 
 pub type Source = dispatch | workshop | blasts
 
-// What one source says that a truck was doing. `source` and `line` are only kept as evidence.
-pub data Record { span: Span, category: Leaf, source: Source = :dispatch, line: Size = 0 }
+// What one source says that a truck was doing. Only `span` and `category` decide a minute.
+pub data Record {
+  span: Span,
+  category: Leaf,
+  source: Source = :dispatch,
+  line: Size = 0,
+  is_open: Bool = false,  // its file gave no end, so `span` runs to the end of time
+}
+
+// Where it was read from, as in workshop.csv:2.
+pub fn Record.place(self) -> Text { "{@source}.csv:{@line}" }
 
 pub data Verdict {
   category: Leaf,
