@@ -284,6 +284,72 @@ test "a repair may be open if no work starts after it within the report" with sc
   })
 }
 
+const own_up =
+  "If that was a shutdown or lost data, cover it with a record in the category unrecorded"
+
+test "a listed truck that has no record within the report is refused" with scenarios {
+  with_small_mine(() => {
+    write_file("mine/trucks.csv", "truck\nT01\nT03\n")
+    write_file(
+      "mine/dispatch.csv",
+      headings + all_day + "T03,2026-03-09 08:00,2026-03-10 08:00,hauling",
+    )
+    write_file("mine/blasts.csv", headings + ",2026-03-10 18:00,2026-03-10 18:30,blasting")
+    refuses(
+      "trucks.csv: T03 has no dispatch or workshop record from 2026-03-10 08:00-03:00"
+        + " to 2026-03-11 08:00-03:00. {own_up}"
+    )
+  })
+}
+
+const with_later_day = day_and_night + "\nday,2026-03-14 08:00,2026-03-14 20:00"
+
+test "a silence of 72 hours and a minute is refused, though a blast is in it" with scenarios {
+  with_small_mine(() => {
+    write_file("mine/shifts.csv", with_later_day)
+    write_file(
+      "mine/dispatch.csv",
+      headings + all_day + "T01,2026-03-14 08:01,2026-03-14 20:00,hauling",
+    )
+    write_file("mine/blasts.csv", headings + ",2026-03-12 18:00,2026-03-12 18:30,blasting")
+    refuses(
+      "trucks.csv: T01 has no dispatch or workshop record from 2026-03-11 08:00-03:00"
+        + " to 2026-03-14 08:01-03:00. {own_up}"
+    )
+  })
+}
+
+test "a silence of 72 hours is available, and so is a longer one that's owned up to"
+    with scenarios {
+  with_small_mine(() => {
+    write_file("mine/trucks.csv", "truck\nT01\nT03\n")
+    write_file("mine/shifts.csv", with_later_day)
+    write_file(
+      "mine/dispatch.csv",
+      headings + all_day + """
+        T01,2026-03-14 08:00,2026-03-14 20:00,hauling
+        T03,2026-03-10 08:00,2026-03-14 20:00,unrecorded
+        """,
+    )
+    write_file("mine/workshop.csv", headings + "T01,2026-03-10 12:00,2026-03-10 18:00,engine")
+    summarizes(:all, [
+      "T01,6480,1800,4320,360,4320,360,0,0,1,94.44,94.44,29.41,30.00",
+      "T03,6480,0,6480,0,6480,0,0,0,0,100.00,100.00,0.00,",
+      "all trucks,12960,1800,10800,360,10800,360,0,0,1,97.22,97.22,14.29,30.00",
+    ])
+  })
+}
+
+test "a shift with last year's date is refused" with scenarios {
+  with_small_mine(() => {
+    write_file("mine/shifts.csv", day_and_night + "\nday,2025-03-11 08:00,2025-03-11 20:00")
+    refuses(
+      "trucks.csv: T01 has no dispatch or workshop record from 2025-03-11 08:00-03:00"
+        + " to 2026-03-10 08:00-03:00. {own_up}"
+    )
+  })
+}
+
 test "--zone says whose clocks the times are on" with scenarios {
   with_example(() => {
     expect run_command("summary mine --by all --zone America/Lima").stdout
