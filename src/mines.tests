@@ -90,6 +90,14 @@ fn Mine.work_after(self, truck: Name, minute: Int) -> List<Record> {
     .filter(record => minute < record.span.start and record.span.start < @whole().end)
 }
 
+// The report is far shorter than 72 hours, so only a silence that fills it is too long.
+fn Mine.is_silent(self, truck: Name) -> Bool {
+  whole = @whole()
+  records = @records(helpers.tree_ranking(@ranks), truck).filter(record => record.source != :blasts)
+  minutes = List.filled_by(whole.minutes(), at => whole.start + at)
+  not minutes.any(minute => records.any(record => record.span.has(minute)))
+}
+
 // A message for each slip in the records. The program may give any one of them.
 pub fn Mine.slips(self) -> List<Text> {
   var messages = List<Text>()
@@ -103,6 +111,14 @@ pub fn Mine.slips(self) -> List<Text> {
         )
       }
     }
+
+    if @is_silent(truck) {
+      messages.push(
+        "trucks.csv: {truck} has no dispatch or workshop record"
+          + " from {times(@whole()).replace(",", " to ")}. If that was a shutdown or lost data,"
+          + " cover it with a record in the category unrecorded"
+      )
+    }
   }
 
   messages
@@ -110,12 +126,17 @@ pub fn Mine.slips(self) -> List<Text> {
 
 // Does what the messages say to, and leaves the other records as they are.
 pub fn Mine.mended(self) -> Mine {
-  entries = @entries.map(entry => {
+  var entries = @entries.map(entry => {
     start = min(entry.sketch.one_end, entry.sketch.other_end)
     if not entry.is_open or @work_after(entry.truck, start).is_empty() { return entry }
     sketch = Sketch { ..entry.sketch, one_end: start, other_end: helpers.last_minute }
     Entry { ..entry, is_open: false, sketch }
   })
+
+  for truck in Name.all.filter(name => @is_silent(name)) {
+    sketch = Sketch { role: :unrecorded, one_end: midnight, other_end: midnight + 1 }
+    entries.push(Entry { source: :dispatch, truck, is_for_all: false, is_open: false, sketch })
+  }
 
   Mine { ..self, entries }
 }

@@ -150,6 +150,79 @@ test "a record has each minute that it covers most of, and none that it doesn't 
   }
 }
 
+// A time near a whole day after 2026-03-30 08:00, so that gaps are often within a minute of 72
+// hours. The clocks go back on the sixth day.
+data Mark { day: Day, minutes: Nudge }
+type Day = Int where 0 <= it <= 8
+type Nudge = Int where -1 <= it <= 1
+data Marked { source: Source, category: Code, one_end: Mark, other_end: Mark }
+type Code = repair | blast | haul | gaps
+
+fn Mark.minute(self) -> Minute { 29_581_140 + 1440 * @day + @minutes }
+
+fn between(one: Mark, other: Mark) -> Span {
+  Span { start: min(one.minute(), other.minute()), end: max(one.minute(), other.minute()) }
+}
+
+// Paints the report's minutes, and returns each run of bare ones that the rule doesn't allow.
+fn model_silences(recorded: [Span], report: Span) -> List<Span> {
+  var is_heard = List.filled(report.minutes(), false)
+  for span in recorded {
+    for minute in max(span.start, report.start)..min(span.end, report.end) {
+      is_heard[minute - report.start] = true
+    }
+  }
+
+  var silences = List<Span>(), start: Int = report.start
+  for run in is_heard.chunks_by(heard => heard) {
+    if not run[0] and (run.size > 72 * 60 or run.size == report.minutes()) {
+      silences.push(Span { start, end: start + run.size })
+    }
+
+    start += run.size
+  }
+
+  silences
+}
+
+test "a site is refused exactly if a silence is over 72 hours, or fills the report" (
+  rows: List<Marked>,
+  one_end: Mark,
+  other_end: Mark,
+) {
+  local = chile()
+
+  // The report has a minute's shift at each end, and no shift in between.
+  inner = between(one_end, other_end)
+  report = Span { start: inner.start - 1, end: inner.end + 1 }
+  shifts = "shift,start,end\n"
+    + "first,{clocks.show(local, report.start)},{clocks.show(local, inner.start)}\n"
+    + "last,{clocks.show(local, inner.end)},{clocks.show(local, report.end)}"
+
+  var texts = List.filled(Source.all.size, Text(header)), recorded = List<Span>()
+  for row in rows {
+    span = between(row.one_end, row.other_end)
+    category = if row.source == :blasts { Code.blast } else { row.category }
+    times = "{clocks.show(local, span.start)},{clocks.show(local, span.end)}"
+    texts[Int(row.source)].add("T1,{times},{category}\n")
+    if row.source != :blasts { recorded.push(span) }
+  }
+
+  [dispatch, workshop, blasts] = texts else panic("there are three sources")
+  files = Files { ..plain(), trucks: "truck\nT1", shifts, dispatch, workshop, blasts }
+  messages = model_silences(recorded, report).map(silence => {
+    "trucks.csv: T1 has no dispatch or workshop record from {clocks.show(local, silence.start)}"
+      + " to {clocks.show(local, silence.end)}. If that was a shutdown or lost data,"
+      + " cover it with a record in the category gaps"
+  })
+
+  if messages.is_empty() {
+    expect Site(files, local) succeeds
+  } else {
+    expect messages.has(outcome(files))
+  }
+}
+
 fn workshop_error(row: Str) -> Text { outcome(Files { ..plain(), workshop: header + row }) }
 
 test "a record that can't be understood stops the report" {
