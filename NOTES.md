@@ -8,9 +8,7 @@ The brief doesn't quote the contract. Each of these moves the figure that is pai
 3. **Which waiting is "caused by the mine"?** The roles `mine_wait` (crane, access) and `mine_stop` (blasting), which excuse the contractor whatever their rank. `standby` (a queue, no operator) is never charged either, but it says that the truck is fit, so where it overlaps a repair the ranks decide which record is believed.
 4. **Does planned service count against the contractor?** Here it does, though it isn't a failure. Damage that the mine did is neither charged nor a failure, as long as it has the best rank. If `parts` outranks `accident`, the wait for an accident's parts is charged. And if dispatch logs a repair a minute before the workshop's accident begins, that's a failure.
 5. **When is a breakdown over?** Here, when the truck next works. Unrecorded time at a shift change doesn't make a second failure, but nor does a second fault on a truck that hasn't worked since the first. One minute of work is enough, so if dispatch wrongly says hauling all through a repair, a gap between the workshop's records does make a second failure. The alternative is a least time of work, such as 15 minutes.
-6. **Whose are the minutes that nobody recorded?** Here they're waiting, available and not charged, in a category of their own. That includes a listed truck's time before it arrives on site. So a truck with no records is 100% available, and listing a third one raises the example's figure from 82.99 to 88.66. The alternative is to leave such time out of the figure, or to refuse such a truck.
 7. **Where does a month end?** Here at midnight on the mine's clocks, so the last night shift is split between two months.
-9. **Is the time between shifts paid on?** Here it's elapsed time like any other, however long it is. One more shift with last year's date takes the example's figure for `--by all` from 82.99 to 99.95. The alternative is to count only the shifts, or to refuse a long gap.
 
 ## Rules that must always hold
 1. Each minute of each truck is in exactly one category, so a truck's categories add up exactly to the elapsed minutes.
@@ -19,7 +17,7 @@ The brief doesn't quote the contract. Each of these moves the figure that is pai
 4. Waiting caused by the mine never counts against the contractor.
 5. Where records overlap, the best-ranked one decides, unless that would break rule 4. So the contractor is charged for all of his own downtime that the mine didn't hold up.
 6. A record that can't be understood stops the report. It's never skipped or guessed at.
-7. No report is given over an open record that later work contradicts.
+7. No report is given over an open record that later work contradicts, or over a silence that's too long.
 
 ## Other rules
 - A failure belongs to the shift and month of its first minute of breakdown, even if a wait or a blast takes that minute. One that began before the first shift isn't counted.
@@ -31,11 +29,13 @@ The brief doesn't quote the contract. Each of these moves the figure that is pai
 - All six files must be there, even if one has only its header. A header that comes again, as when two files are joined, stops the report.
 - Tabs or bars may separate the cells too. A quoted cell may run over several lines, so two lone quotes in a column of notes make the rows from one to the other a single record.
 - A row of blasts.csv must have a category with the role `mine_stop`, and its end can't be `open`. In the other two files, a record of any category may be open. A blank end is always refused.
+- Minutes that nobody recorded are waiting, available and not charged, in a category of their own, as long as the silence isn't refused. That includes a listed truck's time before it arrives on site.
+- It's the file that decides whether a record breaks a silence, so a `mine_stop` in dispatch.csv does. An open record breaks it to the end of the report, and a record with no minutes doesn't break it.
 - Only the word `open` makes a record open. One with a written end is believed, however late that is.
 - A record includes its start and not its end. Both are rounded to the nearest minute, with 30 seconds going up, and so are a shift's. So 19:59:59 is 20:00, and a record whose times round to the same minute counts for nothing. An end of 19:59 with no seconds leaves a minute's gap before 20:00.
 - Elapsed minutes are real ones, so a shift in which the clocks change is an hour longer or shorter. A time that the clocks skipped is refused, apart from the midnight that they jump from.
 - A time after the end of 9999 in UTC is refused. In Chile that includes 9999-12-31 23:59, which some systems write for "no end", so write `open`.
-- Shifts can't overlap or be empty. Time between two shifts is reported as "no shift", and counts like any other.
+- Shifts can't overlap or be empty. Time between two shifts is reported as "no shift", and is elapsed time like any other.
 - The first and last months only cover the time that's within the report.
 - If records of the same category overlap, `explain` cites the one that began first. On a tie that's the workshop's, and then the earlier line.
 - The row for "all trucks" is worked out from their minutes, and isn't an average of their figures. It's left out if there's only one truck.

@@ -145,6 +145,7 @@ test "explain cites the record that began first, then the workshop's, then the e
       """
         truck,start,end,category
         T01,2026-03-31 08:00,2026-03-31 11:00,engine
+        T02,2026-03-31 08:00,2026-03-31 20:00,hauling
         """,
     )
     write_file(
@@ -340,6 +341,16 @@ test "a silence of 72 hours is available, and so is a longer one that's owned up
   })
 }
 
+test "the last truck's silence stops the report on the first" with scenarios {
+  with_example(() => {
+    write_file("mine/trucks.csv", "truck\nT01\nT02\nT2\n")
+    refuses(
+      "trucks.csv: T2 has no dispatch or workshop record from 2026-03-31 08:00-03:00"
+        + " to 2026-04-01 08:00-03:00. {own_up}"
+    )
+  })
+}
+
 test "a shift with last year's date is refused" with scenarios {
   with_small_mine(() => {
     write_file("mine/shifts.csv", day_and_night + "\nday,2025-03-11 08:00,2025-03-11 20:00")
@@ -394,6 +405,13 @@ test "a name can't send the terminal a command" with scenarios {
   with_example(() => {
     write_file("mine/shifts.csv", "shift,start,end\na\u{1b}[2J,2026-03-31 08:00,2026-03-31 20:00\n")
     write_file("mine/trucks.csv", "truck\nT01\nT02\nb\u{1b}[2J\n")
+    complaint = run_command("summary mine").stderr
+    expect complaint.count("[2J") == 1 and not complaint.contains("\u{1b}")
+
+    write_file(
+      "mine/workshop.csv",
+      "truck,start,end,category\nb\u{1b}[2J,2026-03-31 08:00,open,engine",
+    )
     printed = run_command("summary mine --by shift").stdout
     expect printed.count("[2J") == 2 and not printed.contains("\u{1b}")
   })

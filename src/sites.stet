@@ -34,6 +34,7 @@ pub fn Site.new(files: Files, local: Zone) -> Site fails InputError {
   var trucks = List<Truck>()
   for name, records in take fleet {
     check_open_records(name, records, calendar.whole)
+    check_silences(name, records, calendar.whole, tree, local)
     trucks.push(Truck(name, records, tree))
   }
 
@@ -47,6 +48,17 @@ fn check_open_records(truck: Str, records: [Record], report: Span) {
     line: open.line,
     problem: "this record is open, but {truck} starts work after it at {work.place()},"
       + " so write its end",
+  }
+}
+
+fn check_silences(truck: Str, records: [Record], report: Span, tree: Tree, local: Zone) {
+  Span { start, end } = slips.long_silence(records, report) else return
+  fail InputError {
+    file: "trucks.csv",
+    line: none,
+    problem: "{truck} has no dispatch or workshop record from {clocks.show(local, start)}"
+      + " to {clocks.show(local, end)}. If that was a shutdown or lost data, cover it with"
+      + " a record in the category {tree.categories[tree.unrecorded.position].code}",
   }
 }
 

@@ -4,6 +4,13 @@ import ./helpers { chile }
 const tree_header = "category,parent,rank,role\n"
 const header = "truck,start,end,category\n"
 
+// A truck needs some record. These have the worst rank, and so take no minute from another.
+const owned_up = header + """
+  T1,2026-03-02 08:00,2026-03-02 20:00,gaps
+  T2,2026-03-02 08:00,2026-03-02 20:00,gaps
+
+  """
+
 fn plain() -> Files {
   Files {
     categories: """
@@ -16,7 +23,7 @@ fn plain() -> Files {
       """,
     trucks: "truck\nT1\nT2\n",
     shifts: "shift,start,end\nday,2026-03-02 08:00,2026-03-02 20:00\n",
-    dispatch: header,
+    dispatch: owned_up,
     workshop: header,
     blasts: header,
   }
@@ -37,7 +44,7 @@ test "a blast stops the truck that it names, or else all of them" {
 }
 
 test "an open record lasts to the end of the report" {
-  dispatch = header + "T1,2026-03-01 08:00,open,haul\n"
+  dispatch = owned_up + "T1,2026-03-01 08:00,open,haul\n"
   workshop = header + "T1,2026-03-02 19:00,open,repair\nT2,2026-03-09 10:00,open,repair\n"
   expect outcome(Files { ..plain(), dispatch, workshop }) == "[60, 60, 0, 660, 0] [0, 0, 0, 0, 720]"
 }
@@ -133,11 +140,11 @@ test "a record has each minute that it covers most of, and none that it doesn't 
   other: Second,
 ) {
   (start, end) = (min(one, other), max(one, other))
-  row = header + "T1,{clock(start)},{clock(end)},blast"
+  row = "T1,{clock(start)},{clock(end)},blast"
   files = each(
-    Files { ..plain(), dispatch: row },
-    Files { ..plain(), workshop: row },
-    Files { ..plain(), blasts: row },
+    Files { ..plain(), dispatch: owned_up + row },
+    Files { ..plain(), workshop: header + row },
+    Files { ..plain(), blasts: header + row },
   )
   site = Site(files, chile())
   for at in 0..5 {

@@ -1,6 +1,8 @@
 // Finds the slips in a truck's records that would give a believable figure, though a wrong one.
-import ./spans { Span }
+import ./spans { Minute, Span }
 import ./verdicts { Record }
+
+const max_silent_minutes = 72 * 60
 
 // An open record, and a record of work that shows it to have ended.
 pub data Contradiction { open: Record, work: Record }
@@ -19,4 +21,25 @@ pub fn contradiction(records: [Record], report: Span) -> Contradiction? {
 
 fn earliest(records: [Record], counts: pure fn(Record) -> Bool) -> Record? {
   try records.filter(counts).min_by(record => record.span.start)
+}
+
+// Returns the first silence that's too long, or that fills the report, cut to fit the report.
+pub fn long_silence(records: [Record], report: Span) -> Span? {
+  var heard = records
+    .filter(
+      record => record.source != :blasts
+        and record.span.minutes() > 0
+        and record.span.start < report.end
+    )
+    .map(record => record.span)
+  heard.sort_by_int(span => span.start)
+
+  var since: Minute = report.start
+  for span in heard {
+    if span.start - since > max_silent_minutes { return Span { start: since, end: span.start } }
+    since = max(since, span.end)
+  }
+
+  if since > report.start and report.end - since <= max_silent_minutes { return none }
+  Span { start: since, end: report.end }
 }
