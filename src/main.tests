@@ -361,6 +361,25 @@ test "a shift with last year's date is refused" with scenarios {
   })
 }
 
+test "two ditto marks don't make one record of two" with scenarios {
+  with_small_mine(() => {
+    write_file(
+      "mine/workshop.csv",
+      """
+        truck,start,end,category,note
+        T01,2026-03-10 10:00,2026-03-10 11:00,engine,oil leak
+        T01,2026-03-10 12:00,2026-03-10 13:00,engine,"
+        T01,2026-03-10 14:00,2026-03-10 20:00,engine,"
+
+        """,
+    )
+    refuses(
+      "workshop.csv:3: a lone quote joins this line to a later one."
+        + " If they're ditto marks, write out what they stand for"
+    )
+  })
+}
+
 test "--zone says whose clocks the times are on" with scenarios {
   with_example(() => {
     expect run_command("summary mine --by all --zone America/Lima").stdout
