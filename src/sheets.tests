@@ -37,6 +37,46 @@ test "a mistake is reported with its place" {
   expect read_pairs("a,b,A\n1,2,3\n").starts_with("x.csv:1: ")
 }
 
+const ditto = "a lone quote joins this line to a later one. If they're ditto marks, write out what they stand for"
+
+test "lone quotes that join lines are refused at the first one's line" {
+  (text, line) = each(
+    ("a,b\n1,\"\n2,\"", 2),
+    ("a,b\r\n\r\n1,\"\r\n2,3\r\n4,\"\r\n5,\"\r\n", 3),
+    ("a;n;b\n1;\";2\n3;\";4\n", 2),
+    ("n,a,b\n\",1,2\n\",3,4\n", 2),
+    ("a,b,n\n1,\"x\ny\",\"\n3,4,\"\n", 3),  // The row begins on an earlier line.
+    ("a,b,n\n1,2,\"\n3,\",4\n", 2),         // The joined row has too many cells.
+    ("a,b\n\"\n\",\n", 2),                  // The joined row is blank.
+    ("\u{feff}\",a,b\n\",1,2\n", 1),        // The header is joined to a row.
+  )
+  expect read_pairs(text) == "x.csv:{line}: {ditto}"
+}
+
+test "other quoted cells are read, even over several lines" {
+  note = each(",", "", "x\ny", "\nx", "x,\n", ";\n;", "\"\"\n\"\"", ",\n,\"\"", " \n ")
+  expect read_pairs("a,n,b\n1,\"{note}\",2\n") == "2 1 2"
+}
+
+// Where a row has a ditto mark, if it has one.
+type Ditto = before | between | after
+
+test "ditto marks never lose a row" (marks: List<Ditto?>) {
+  separator = each(",", ";", "\t", "|")
+  line_end = each("\n", "\r\n")
+  rows = marks.map(mark => {
+    notes = Ditto.all.map(place => if mark == place { "\"" } else { "x" })
+    "{notes[0]},1,{notes[1]},2,{notes[2]}{line_end}"
+  })
+
+  outcome = read_pairs("n,a,n,b,n{line_end}{rows.join("")}".replace(",", separator))
+  if marks.find_where(mark => mark is not none) is some(first) {
+    expect outcome.starts_with("x.csv:{first + 2}: ")
+  } else {
+    expect outcome.count("1 2") == marks.size
+  }
+}
+
 test "a second file's header is never read as a row" {
   columns: List<Str> = each(["truck"], ["truck", "start"])
   separator = each(",", ";")
@@ -64,7 +104,27 @@ data Column { heading: List<Piece>, cell: List<Piece> }
 
 fn spelled(pieces: [Piece]) -> Text { pieces.map(piece => piece.text).join("") }
 
-test "other columns change nothing, whatever they hold" (
+// Walks through the text as it's written, and returns the line of the first lone quote that opens
+// a cell which another closes on a later line.
+fn model_ditto_line(text: Str, separator: csv.Separator) -> Int? {
+  padded = "\n{text.replace("\r\n", "\n")}\n".into_bytes()
+  var line = 1, opened_alone_on: Int? = none, quotes = 0
+  for at in 1..padded.size - 1 {
+    if padded[at] == '\n' { line += 1 }
+    if padded[at] != '"' { continue }
+    is_alone = [padded[at - 1], padded[at + 1]].all(side => side == separator or side == '\n')
+    quotes += 1
+    if quotes % 2 == 0 {
+      if is_alone and opened_alone_on is some(first) and first < line { return first }
+    } else if padded[at - 1] != '"' {
+      opened_alone_on = if is_alone { line } else { none }
+    }
+  }
+
+  none
+}
+
+test "other columns change nothing, whatever they hold, unless it looks like ditto marks" (
   before: List<Column>,
   after: List<Column>,
 ) {
@@ -79,10 +139,14 @@ test "other columns change nothing, whatever they hold" (
     before.map(other => spelled(other.cell)) + ["1", "2"] + after.map(other => spelled(other.cell))
   )
 
-  var seen = List<Text>()
-  Sheet { name: "x.csv", text: writer.take_text() }.each_row(["a", "b"], row => {
-    seen.push("{row.required("a")} {row.required("b")}")
-  })
+  text = writer.take_text()
+  sheet = Sheet { name: "x.csv", text }
+  if model_ditto_line(text, separator) is some(line) {
+    expect read_pairs(text) == "x.csv:{line}: {ditto}"
+    return
+  }
 
+  var seen = List<Text>()
+  sheet.each_row(["a", "b"], row => { seen.push("{row.required("a")} {row.required("b")}") })
   expect seen == ["1 2"]
 }
