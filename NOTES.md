@@ -27,7 +27,7 @@ The brief doesn't quote the contract. Each of these moves the figure that is pai
 - A record may name the `unrecorded` category, and is then ranked like any other.
 - A truck or a category that isn't listed stops the report. Their names are matched exactly, apart from spaces around them.
 - All six files must be there, even if one has only its header. A header that comes again, as when two files are joined, stops the report.
-- Tabs or bars may separate the cells too. A quoted cell may run over several lines, so two lone quotes in a column of notes make the rows from one to the other a single record.
+- Tabs or bars may separate the cells too. A quoted cell may run over several lines. A quote only stands alone beside the file's own separator, and a space beside it is text.
 - A row of blasts.csv must have a category with the role `mine_stop`, and its end can't be `open`. In the other two files, a record of any category may be open. A blank end is always refused.
 - Minutes that nobody recorded are waiting, available and not charged, in a category of their own, as long as the silence isn't refused. That includes a listed truck's time before it arrives on site.
 - It's the file that decides whether a record breaks a silence, so a `mine_stop` in dispatch.csv does. An open record breaks it to the end of the report, and a record with no minutes doesn't break it.

@@ -30,8 +30,10 @@ pub fn Sheet.each_row(self, columns: [Str], visit: fn(Row) fails InputError) {
   {
     var reader = csv.reader(@text, separator)
     header = if reader.next() { copy reader.row } else { [] }
+    @check_dittos(header, reader.line, separator)
     positions = columns.map(column => @position_of(column, header, reader.line))
     while reader.next() {
+      @check_dittos(reader.row, reader.line, separator)
       row = Row { file: @name, reader, columns, positions }
       if reader.row.size != header.size {
         fail row.error("a row has a different number of cells than the header")
@@ -49,6 +51,26 @@ pub fn Sheet.each_row(self, columns: [Str], visit: fn(Row) fails InputError) {
   } catch csv.ParseError(e) {
     fail InputError { file: @name, line: e.line, problem: "{e.kind.message()}" }
   }
+}
+
+// Two ditto marks are valid CSV, for one cell that holds all the rows from one to the other.
+fn Sheet.check_dittos(self, cells: [Text], first_line: Size, separator: csv.Separator) {
+  at = cells.find_where(cell => is_between_dittos(cell, separator)) else return
+  fail InputError {
+    file: @name,
+    line: first_line + cells[..at].sum(cell => cell.count("\n")),
+    problem: "a lone quote joins this line to a later one."
+      + " If they're ditto marks, write out what they stand for",
+  }
+}
+
+// A cell with a line break was quoted, so each quote has a separator or a line's edge outside it.
+// It stands alone if it has one on the inside too.
+fn is_between_dittos(cell: Str, separator: csv.Separator) -> Bool {
+  last = cell.bytes.last() else return false
+  (last == separator or last == '\n')
+    and (cell[0] == separator or cell[0] == '\n' or cell.starts_with("\r\n"))
+    and cell.has('\n')
 }
 
 fn Sheet.has_columns(self, columns: [Str], separator: csv.Separator) -> Bool {
