@@ -65,22 +65,25 @@ pub proof fn waiting_is_split_from_repair(history: History, longer: History, min
   stays_down(history.at(minute), records)
 }
 
-// A truck can't fail twice without working in between, however many records its breakdown has.
+// A truck can't fail twice without 15 minutes' work between, however many records its breakdown
+// has.
 pub proof fn one_failure_until_it_works(tree: Tree, truck: Truck, span: Span) {
-  require every minute in span.start..span.end { not truck.history.is_working_at(minute) }
+  require truck.history.worked(span.start, span.end) < 15
   claim if Account(tree, [truck], span) returns account { account.failures <= 1 }
 
   fails_once(truck.history, span.start, span.end)
 }
 
-// A truck that works and then breaks down has failed, whatever its repair then waits for.
-pub proof fn no_breakdown_is_missed(tree: Tree, truck: Truck, span: Span, worked: Int, broke: Int) {
-  require span.start <= worked < broke < span.end
-  require truck.history.is_working_at(worked), truck.history.is_breakdown_at(broke)
+// A truck that does 15 minutes' work while it's `sound`, and then breaks down, has failed, whatever
+// its repair then waits for. The work needn't be in a row, or within `span`.
+pub proof fn no_breakdown_is_missed(tree: Tree, truck: Truck, span: Span, sound: Span, broke: Int) {
+  require span.start <= sound.end <= broke < span.end
+  require every minute in sound.start..sound.end { not truck.history.is_breakdown_at(minute) }
+  require truck.history.worked(sound.start, sound.end) >= 15, truck.history.is_breakdown_at(broke)
   claim if Account(tree, [truck], span) returns account { account.failures >= 1 }
 
-  fails_after_work(truck.history, worked, broke)
-  prove every first in worked..=broke {
+  fails_after_work(truck.history, sound.end, broke)
+  prove every first in sound.end..=broke {
     if truck.history.fails_at(first) { truck.history.failures(span.start, span.end) >= 1 }
   } by {
     prove range_list(span.start, span.end)[first - span.start] == first

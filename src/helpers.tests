@@ -78,13 +78,16 @@ pub fn model_minute(records: [Record], minute: Int) -> ModelMinute {
   }
 }
 
-// Looks back from each minute of breakdown for the last time that the truck worked or was broken.
+// Looks back from each minute of breakdown to the one before, and counts the work in between.
 pub fn model_failures(records: [Record], span: Span) -> Int {
   minutes = List.filled_by(span.end, minute => model_minute(records, minute))
   var count = 0
   for at in span.start..span.end {
-    before = minutes[..at].last_where(minute => minute.is_breakdown or minute.role == :working)
-    if minutes[at].is_breakdown and before?.is_breakdown != true { count += 1 }
+    if not minutes[at].is_breakdown { continue }
+    last = minutes[..at].find_last_where(minute => minute.is_breakdown)
+    is_same =
+      last is some(broke) and minutes[broke..at].count(minute => minute.role == :working) < 15
+    if not is_same { count += 1 }
   }
 
   count

@@ -169,10 +169,14 @@ pub spec fn History.is_breakdown_at(self, minute: Int) -> Bool { is_breakdown(@a
 
 pub spec fn History.is_working_at(self, minute: Int) -> Bool { is_led_by(:working, @at(minute)) }
 
-// The truck broke down before this minute, however long ago, and hasn't worked since.
+pub spec fn History.worked(self, start: Int, end: Int) -> Int {
+  range_list(start, end).count(minute => @is_working_at(minute))
+}
+
+// The truck broke down before this minute, however long ago, and hasn't worked 15 minutes since.
 pub spec fn History.is_unmended_at(self, minute: Int) -> Bool {
   any broke in spans.earliest..minute {
-    @is_breakdown_at(broke) and every later in broke + 1..minute { not @is_working_at(later) }
+    @is_breakdown_at(broke) and @worked(broke + 1, minute) < 15
   }
 }
 

@@ -56,7 +56,8 @@ def expected_totals(records):
     for name, start, end in records:
         if name == "engine":
             minutes[start:end] = b"e" * (end - start)
-    totals["failures"] = len(re.findall(b"e[^h]*", minutes))
+    repairs_and_work = re.sub(b"[^eh]+", b"", minutes)
+    totals["failures"] = len(re.findall(b"e+(?:h{1,14}e+)*", repairs_and_work))
     return totals
 
 
