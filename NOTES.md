@@ -7,14 +7,13 @@ The brief doesn't quote the contract. Each of these moves the figure that is pai
 2. **Does a blast stop a repair in the workshop?** Here a blasting stop that names no truck stops every truck, and any repair on it. If the workshop carries on, list the stop once for each truck that it did hold up.
 3. **Which waiting is "caused by the mine"?** The roles `mine_wait` (crane, access) and `mine_stop` (blasting), which excuse the contractor whatever their rank. `standby` (a queue, no operator) is never charged either, but it says that the truck is fit, so where it overlaps a repair the ranks decide which record is believed.
 4. **Does planned service count against the contractor?** Here it does, though it isn't a failure. Damage that the mine did is neither charged nor a failure, as long as it has the best rank. If `parts` outranks `accident`, the wait for an accident's parts is charged. And if dispatch logs a repair a minute before the workshop's accident begins, that's a failure.
-5. **When is a breakdown over?** Here, when the truck next works. Unrecorded time at a shift change doesn't make a second failure, but nor does a second fault on a truck that hasn't worked since the first. One minute of work is enough, so if dispatch wrongly says hauling all through a repair, a gap between the workshop's records does make a second failure. The alternative is a least time of work, such as 15 minutes.
 7. **Where does a month end?** Here at midnight on the mine's clocks, so the last night shift is split between two months.
 
 ## Rules that must always hold
 1. Each minute of each truck is in exactly one category, so a truck's categories add up exactly to the elapsed minutes.
 2. Each parent category equals its children.
-3. A breakdown that crosses shifts, or months, counts as one failure.
-4. Waiting caused by the mine never counts against the contractor.
+3. A breakdown that crosses shifts, or months, counts as one failure, and no truck fails twice without 15 minutes' work between.
+4. Waiting caused by the mine never counts against the contractor, and never adds a failure.
 5. Where records overlap, the best-ranked one decides, unless that would break rule 4. So the contractor is charged for all of his own downtime that the mine didn't hold up.
 6. A record that can't be understood stops the report. It's never skipped or guessed at.
 7. No report is given over an open record that later work contradicts, or over a silence that's too long.

@@ -35,7 +35,7 @@ The folder has six CSV files in UTF-8, with commas or semicolons. See [example/]
 | dispatch.csv, workshop.csv | truck, start, end, category | An end may be `open` |
 | blasts.csv | truck, start, end, category | A blank truck means all of them |
 
-Write times as `2026-03-31 20:00`. Any seconds are rounded to the nearest minute. In the hour that happens twice when the clocks go back, add the offset, as in `2026-04-04 23:30-04:00`. Include each truck's records since it last worked before the first shift, or a breakdown that was already under way will count as a new failure.
+Write times as `2026-03-31 20:00`. Any seconds are rounded to the nearest minute. In the hour that happens twice when the clocks go back, add the offset, as in `2026-04-04 23:30-04:00`. Include each truck's records back to its last 15 minutes of work before the first shift, or a breakdown that was already under way will count as a new failure.
 
 | Role | For | Time is | Downtime is |
 |-|-|-|-|
@@ -50,6 +50,8 @@ Write times as `2026-03-31 20:00`. Any seconds are rounded to the nearest minute
 | `damage` | an accident or misuse | broken | the mine's |
 
 A `mine_stop` or a `mine_wait` takes a minute from any of the contractor's categories, even one with a better rank.
+
+A breakdown is over only once the truck has had 15 minutes that count as working since its last minute of breakdown. They needn't be in a row, and may come before the first shift. So a repair that's closed at 19:59 and reopened at 20:00 is one failure, but two real faults with less than 15 minutes' work between them also count as one.
 
 ## Slips that stop the report
 These are mistakes in the records, so no report is given, even for another truck. If there are several, the message gives one.
@@ -92,7 +94,7 @@ Proved:
 - **The time adds up.** The top categories add up exactly to the elapsed minutes, and so do working, waiting and broken. Each parent equals its children.
 - **Each minute is in the right place.** It takes the best-ranked record's category, unless that's the contractor's and a `mine_wait` or `mine_stop` covers the minute too. Then the best-ranked of those takes it. A minute with no record is unrecorded. Each leaf's time, working, waiting, broken and the three kinds of downtime are exact counts of the trucks' minutes.
 - **Waiting for the mine never counts against the contractor.** He's charged for a minute exactly if its best-ranked record is a repair, a service or his own wait, and no wait for the mine covers it. If one does, that minute is waiting and `held_up`, and never repair time. Adding waits for the mine, at any time and of any rank, never lowers `contract_%` or adds a failure.
-- **A breakdown is one failure.** A minute is a breakdown if its best-ranked record, leaving out blasts and both parties' waits, is a repair. `failures` counts those that are a truck's first, or its first since a minute that counted as working. So a truck can't fail twice without working, and one that works and then breaks down has failed.
+- **A breakdown is one failure.** A minute is a breakdown if its best-ranked record, leaving out blasts and both parties' waits, is a repair. `failures` counts those that are a truck's first, or that come after at least 15 minutes of work since the one before. So a truck can't fail twice without 15 minutes' work between, and one that works that long with no breakdown, and then has one, has failed.
 - **The four figures** follow the formulas above, rounded half up. Each is absent only if it would divide by zero.
 - **The periods add up.** The shifts with the gaps between them divide up the time from the first shift to the last, and so do the months. Their minutes and failures add up to the whole report's, so a breakdown that crosses them is counted once.
 - **The tree is as it was defined.** Each category has its own rank, role and parent, none is left out, and no two leaves share a rank.

@@ -1,5 +1,5 @@
-// Finds the failures in a truck's history. A breakdown lasts until the truck works again, however
-// many records, waits and unrecorded handovers it's made of.
+// Finds the failures in a truck's history. A breakdown lasts until the truck has worked again for a
+// while, however many records, waits and unrecorded handovers it's made of.
 part proofs/failures
 
 import ./rules { History }
@@ -7,21 +7,24 @@ import ./spans { Minute, Span }
 import ./timelines { Stretch, Timeline }
 import ./verdicts { Verdict }
 
+// A breakdown is over after this much work since its last minute. It needn't be in a row.
+const minutes_to_mend = 15
+
 // The minutes at which a truck's breakdowns began.
 pub type Failures { pub readonly starts: List<Minute> }
 
 pub fn Failures.new(timeline: Timeline) -> Failures {
   claim result.are_those_of(timeline)
 
-  var starts = List<Minute>(), is_broken = false
+  var starts = List<Minute>(), work_needed = 0
   for at, stretch in timeline.stretches {
-    invariant is_broken == is_unmended(timeline.stretches, at)
+    invariant work_needed == work_needed_after(timeline.stretches, at)
 
     if stretch.verdict.is_breakdown {
-      if not is_broken { starts.push(stretch.span.start) }
-      is_broken = true
+      if work_needed == 0 { starts.push(stretch.span.start) }
+      work_needed = minutes_to_mend
     } else if stretch.verdict.category.role == :working {
-      is_broken = false
+      work_needed = max(work_needed - stretch.span.minutes(), 0)
     }
   }
 
@@ -36,16 +39,17 @@ pub spec fn Failures.are_those_of(self, timeline: Timeline) -> Bool {
 spec fn first_minutes(stretches: [Stretch], count: Int) -> [Minute] {
   if not (0 < count <= stretches.size) { return [] }
   last = stretches[count - 1]
-  is_new = last.verdict.is_breakdown and not is_unmended(stretches, count - 1)
+  is_new = last.verdict.is_breakdown and work_needed_after(stretches, count - 1) == 0
   first_minutes(stretches, count - 1) + if is_new { [last.span.start] } else { [] }
 }
 
-// The truck broke down in the first `count` stretches, and hasn't worked since.
-spec fn is_unmended(stretches: [Stretch], count: Int) -> Bool {
-  0 <= count <= stretches.size and any broke in 0..count {
-    stretches[broke].verdict.is_breakdown
-      and every later in broke + 1..count { stretches[later].verdict.category.role != :working }
-  }
+// The minutes of work that it would take to end a breakdown, after the first `count` stretches.
+spec fn work_needed_after(stretches: [Stretch], count: Int) -> Int {
+  if not (0 < count <= stretches.size) { return 0 }
+  last = stretches[count - 1]
+  if last.verdict.is_breakdown { return minutes_to_mend }
+  worked = if last.verdict.category.role == :working { last.span.end - last.span.start } else { 0 }
+  max(work_needed_after(stretches, count - 1) - worked, 0)
 }
 
 // A failure belongs to the span in which it began.

@@ -100,6 +100,19 @@ test "a breakdown that was under way before the first shift isn't a new failure"
     == [0, 1]
 }
 
+test "the work that ends a breakdown may be partly before the first shift" {
+  workshop = header + """
+    T1,2026-03-02 07:00,2026-03-02 07:50,repair
+    T1,2026-03-02 08:04,2026-03-02 10:00,repair
+    T2,2026-03-02 07:00,2026-03-02 07:50,repair
+    T2,2026-03-02 08:05,2026-03-02 10:00,repair
+    """
+  dispatch = header + "T1,2026-03-02 07:00,open,haul\nT2,2026-03-02 07:00,open,haul"
+  site = Site(Files { ..plain(), dispatch, workshop }, chile())
+  expect site.trucks.map(truck => Account(site.tree, [truck], site.calendar.whole).failures)
+    == [0, 1]
+}
+
 test "records that are cut at 11:59:59 and go on at 12:00:00 leave no gap" {
   dispatch = header + "T1,2026-03-02 08:00,2026-03-02 20:00,haul"
   workshop = header + """

@@ -34,6 +34,22 @@ proof fn truck_is_no_worse(history: History, longer: History, start: Int, end: I
 
   prove every minute in start..end {
     if longer.fails_at(minute) { history.fails_at(minute) }
+  } by {
+    stays_unmended(history, longer, minute)
+  }
+}
+
+// A wait can only take work away, so it never ends a breakdown sooner.
+proof fn stays_unmended(history: History, longer: History, end: Int) {
+  require every minute in spans.earliest..end {
+    (if longer.is_working_at(minute) { history.is_working_at(minute) })
+      and longer.is_breakdown_at(minute) == history.is_breakdown_at(minute)
+  }
+
+  claim if history.is_unmended_at(end) { longer.is_unmended_at(end) }
+
+  prove every broke in spans.earliest..end {
+    longer.worked(broke + 1, end) <= history.worked(broke + 1, end)
   }
 }
 
@@ -73,24 +89,49 @@ proof fn has_leader(records: [Record]) {
 }
 
 proof fn fails_once(history: History, start: Int, end: Int) {
-  require spans.earliest <= start <= end
-  require every minute in start..end { not history.is_working_at(minute) }
+  require spans.earliest <= start <= end, history.worked(start, end) < 15
   decreases end - start
-  claim history.failures(start, end) <= Int(history.is_unmended_at(end))
+  claim history.failures(start, end)
+    <= Int(any broke in start..end { history.is_breakdown_at(broke) })
 
-  if start < end { fails_once(history, start, end - 1) }
+  if start < end {
+    fails_once(history, start, end - 1)
+    prove every broke in start..end - 1 {
+      history.worked(broke + 1, end - 1) <= history.worked(start, end - 1)
+    } by {
+      work_joins(history, start, broke + 1, end - 1)
+    }
+  }
 }
 
-proof fn fails_after_work(history: History, worked: Int, minute: Int) {
-  require history.is_from_one_tree(),
-    spans.earliest <= worked <= minute,
-    history.is_working_at(worked)
-  decreases minute - worked
+proof fn work_joins(history: History, start: Int, middle: Int, end: Int) {
+  require start <= middle <= end
+  claim history.worked(start, end) == history.worked(start, middle) + history.worked(middle, end)
+}
+
+proof fn work_mends(history: History, sound: Span) {
+  require every minute in sound.start..sound.end { not history.is_breakdown_at(minute) }
+  require history.worked(sound.start, sound.end) >= 15
+  claim not history.is_unmended_at(sound.end)
+
+  prove every broke in spans.earliest..sound.start {
+    history.worked(broke + 1, sound.end) >= 15
+  } by {
+    work_joins(history, broke + 1, sound.start, sound.end)
+  }
+}
+
+proof fn fails_after_mending(history: History, mended: Int, minute: Int) {
+  require spans.earliest <= mended <= minute, not history.is_unmended_at(mended)
+  decreases minute - mended
   claim if history.is_breakdown_at(minute) or history.is_unmended_at(minute + 1) {
-    any first in worked..=minute { history.fails_at(first) }
+    any first in mended..=minute { history.fails_at(first) }
   }
 
-  if worked < minute { fails_after_work(history, worked, minute - 1) }
+  if mended < minute { fails_after_mending(history, mended, minute - 1) }
+  prove every broke in spans.earliest..minute {
+    history.worked(broke + 1, minute) <= history.worked(broke + 1, minute + 1)
+  }
 }
 
 proof fn fleet_joins(trucks: [Truck], first: Span, second: Span, measure: Measure) {
