@@ -88,7 +88,7 @@ test "half an hour of a two-hour repair was spent waiting for the crane" {
 `Site` reads the text of the six files into a tree, a calendar and trucks, and `write_report` lays out the reports.
 
 ## What's proved, and what's tested
-The proofs begin at a tree's definitions and each truck's list of records, in whole minutes, and end at an `Account` and its figures. They hold for any tree that's accepted, any records of it and any span of time. [src/rules.stet](src/rules.stet) says what each minute counts as, and [src/guarantees.stet](src/guarantees.stet) has the promises that follow.
+The proofs begin at a tree's definitions and each truck's list of records, in whole minutes, and end at an `Account` and its figures. They hold for any tree that's accepted, any records of it and any span of time. [src/rules.stet](src/rules.stet) says what each minute counts as and what a slip is, and [src/guarantees.stet](src/guarantees.stet) has the promises that follow.
 
 Proved:
 - **The time adds up.** The top categories add up exactly to the elapsed minutes, and so do working, waiting and broken. Each parent equals its children.
@@ -98,12 +98,14 @@ Proved:
 - **The four figures** follow the formulas above, rounded half up. Each is absent only if it would divide by zero.
 - **The periods add up.** The shifts with the gaps between them divide up the time from the first shift to the last, and so do the months. Their minutes and failures add up to the whole report's, so a breakdown that crosses them is counted once.
 - **The tree is as it was defined.** Each category has its own rank, role and parent, none is left out, and no two leaves share a rank.
+- **A slip stops the report.** No truck of a `Site` that was read from the files has an open record that later work contradicts, or a silence that's too long. The two searches for them find one only if it's there.
 
-The proofs don't say that a valid tree or list of shifts is accepted, or that a call doesn't panic. Nor can they say that the rules are your contract's.
+The proofs don't say that a valid tree, list of shifts or set of files is accepted, or that a call doesn't panic. Nor can they say that the rules are your contract's.
 
 Only tested:
-- Reading the six files, rounding their times to minutes, giving each truck all of its records, `--truck`, and printing the reports. Every report in CSV is compared with a minute-by-minute model on generated mines, and test/year.py checks a year of a fleet against a separate count.
+- Reading the six files, refusing ditto marks, seeing which records are open, rounding their times to minutes, giving each truck all of its records, `--truck`, and printing the reports. Every report in CSV is compared with a minute-by-minute model on generated mines, and test/year.py checks a year of a fleet against a separate count.
+- That a slip's message names the right records or the whole silence, and that the command then prints no report.
 - Which record `explain` cites, when several of the winning category cover a minute.
 - By examples: that a doubtful row or a missing file stops the report, that a breakdown from before the first shift isn't a new failure, clock changes, where a month begins, the text layout, the exit codes, and that another project can use the library.
 
-Checked on every call, with a panic if it's false: that a truck's records and the categories being added up belong to the tree, and that no sum overflows.
+Checked on every call, with a panic if it's false: that a truck's records and the categories being added up belong to the tree, that the report has some minutes, and that no sum overflows.

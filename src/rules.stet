@@ -1,7 +1,7 @@
-// What a minute counts as, in the contract's terms. Only claims use these, and they call none of
-// the code that they judge, so that one slip can't change both.
+// What a minute counts as, and which records are refused, in the contract's terms. Only claims use
+// these, and they call none of the code that they judge, so that one slip can't change both.
 import ./categories { Leaf, Role }
-import ./spans
+import ./spans { Span }
 import ./verdicts { Record, Verdict }
 
 pub spec fn is_contractors(role: Role) -> Bool { role is :repair | :service | :contractor_wait }
@@ -115,6 +115,39 @@ pub proof fn order_is_ignored(
   require every record in other { some_order.has(record) }
   require is_fair(verdict, some_order, unrecorded)
   claim is_fair(verdict, other, unrecorded)
+}
+
+// The truck started work after an open record started, and before the report ends.
+pub spec fn contradicts(work: Record, open: Record, report: Span) -> Bool {
+  open.is_open
+    and work.category.role == :working
+    and work.span.start < work.span.end
+    and open.span.start < work.span.start < report.end
+}
+
+pub spec fn has_contradiction(records: [Record], report: Span) -> Bool {
+  any open in records {
+    any work in records { contradicts(work, open, report) }
+  }
+}
+
+// No dispatch or workshop record has a minute from `start` to `end`.
+pub spec fn is_silent(records: [Record], start: Int, end: Int) -> Bool {
+  every record in records {
+    record.source == :blasts or min(record.span.end, end) <= max(record.span.start, start)
+  }
+}
+
+pub spec fn is_long_silence(records: [Record], start: Int, end: Int, report: Span) -> Bool {
+  report.start <= start <= end <= report.end
+    and is_silent(records, start, end)
+    and (end - start > 72 * 60 or (start == report.start and end == report.end))
+}
+
+pub spec fn has_long_silence(records: [Record], report: Span) -> Bool {
+  any start in report.start..=report.end {
+    any end in start..=report.end { is_long_silence(records, start, end, report) }
+  }
 }
 
 // The totals that an account gives in minutes. A category is named by its position in the tree.

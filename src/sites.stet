@@ -4,6 +4,7 @@ import ./accounts { Truck }
 import ./calendars { Calendar, Period }
 import ./categories { Definition, Role, Tree }
 import ./clocks
+import ./rules
 import ./sheets { InputError, Row, Sheet }
 import ./slips { Contradiction }
 import ./spans { Minute, Span }
@@ -23,6 +24,14 @@ pub data Site { tree: Tree, calendar: Calendar, trucks: List<Truck>, local: Zone
 
 // Times that have no offset are read in `local`.
 pub fn Site.new(files: Files, local: Zone) -> Site fails InputError {
+  // No report is given over a contradicted open record, or a silence that's too long.
+  claim if succeeds {
+    every truck in result.trucks {
+      not rules.has_contradiction(truck.history.records, result.calendar.whole)
+        and not rules.has_long_silence(truck.history.records, result.calendar.whole)
+    }
+  }
+
   tree = read_tree(Sheet { name: "categories.csv", text: files.categories })
   calendar = read_calendar(Sheet { name: "shifts.csv", text: files.shifts }, local)
 
