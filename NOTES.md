@@ -1,13 +1,8 @@
 # Notes
 
 ## Open questions about the spec
-The brief doesn't quote the contract. Each of these moves the figure that is paid, so check them against it.
-
-1. **What is the contract's formula?** Here it's (elapsed − the contractor's downtime) ÷ elapsed. Some contracts also take the mine's downtime out of the divisor. That lowers the figure whenever the mine keeps a truck waiting, so it would break rule 4.
-2. **Does a blast stop a repair in the workshop?** Here a blasting stop that names no truck stops every truck, and any repair on it. If the workshop carries on, list the stop once for each truck that it did hold up.
-3. **Which waiting is "caused by the mine"?** The roles `mine_wait` (crane, access) and `mine_stop` (blasting), which excuse the contractor whatever their rank. `standby` (a queue, no operator) is never charged either, but it says that the truck is fit, so where it overlaps a repair the ranks decide which record is believed.
-4. **Does planned service count against the contractor?** Here it does, though it isn't a failure. Damage that the mine did is neither charged nor a failure, as long as it has the best rank. If `parts` outranks `accident`, the wait for an accident's parts is charged. And if dispatch logs a repair a minute before the workshop's accident begins, that's a failure.
-7. **Where does a month end?** Here at midnight on the mine's clocks, so the last night shift is split between two months.
+1. **Should a ditto mark be refused when some other quote closes it?** Only a pair of lone quotes is. A ditto mark with a space after it, or one that's closed by an inch mark as in `hose 2"`, is still an ordinary quoted cell, and the rows up to the closing quote are lost with no message. The alternative is to refuse a cell that has a whole row inside it.
+2. **Should work also contradict a record whose end is mistyped?** Only the word `open` makes a record open. A crane wait that ends in the wrong year is believed, and moves the figure just as an open one would. The alternative is a limit on how long one record may outrank work.
 
 ## Rules that must always hold
 1. Each minute of each truck is in exactly one category, so a truck's categories add up exactly to the elapsed minutes.
@@ -19,6 +14,11 @@ The brief doesn't quote the contract. Each of these moves the figure that is pai
 7. No report is given over an open record that later work contradicts, or over a silence that's too long.
 
 ## Other rules
+- The mine's downtime stays in the divisor of the paid figure, which is (elapsed − the contractor's downtime) ÷ elapsed.
+- A blast that names no truck stops the workshop too. If the workshop carries on, list the stop once for each truck that it did hold up.
+- The mine's waiting is the roles `mine_wait` and `mine_stop`. `standby` is never charged either, but it says that the truck is fit, so where it overlaps a repair the ranks decide.
+- Planned service is charged, though it isn't a failure. The ranks decide between damage and the contractor's waits, so if `parts` outranks `accident`, the wait for an accident's parts is charged. A repair that's logged a minute before an accident begins is a breakdown.
+- A month ends at midnight on the mine's clocks, so the last night shift is split between two months.
 - A failure belongs to the shift and month of its first minute of breakdown, even if a wait or a blast takes that minute. One that began before the first shift isn't counted.
 - A breakdown record that's outranked by work, standby, service or damage isn't a failure.
 - A `mine_wait` makes a truck down even when no repair record covers it.
@@ -30,7 +30,6 @@ The brief doesn't quote the contract. Each of these moves the figure that is pai
 - A row of blasts.csv must have a category with the role `mine_stop`, and its end can't be `open`. In the other two files, a record of any category may be open. A blank end is always refused.
 - Minutes that nobody recorded are waiting, available and not charged, in a category of their own, as long as the silence isn't refused. That includes a listed truck's time before it arrives on site.
 - It's the file that decides whether a record breaks a silence, so a `mine_stop` in dispatch.csv does. An open record breaks it to the end of the report, and a record with no minutes doesn't break it.
-- Only the word `open` makes a record open. One with a written end is believed, however late that is.
 - A record includes its start and not its end. Both are rounded to the nearest minute, with 30 seconds going up, and so are a shift's. So 19:59:59 is 20:00, and a record whose times round to the same minute counts for nothing. An end of 19:59 with no seconds leaves a minute's gap before 20:00.
 - Elapsed minutes are real ones, so a shift in which the clocks change is an hour longer or shorter. A time that the clocks skipped is refused, apart from the midnight that they jump from.
 - A time after the end of 9999 in UTC is refused. In Chile that includes 9999-12-31 23:59, which some systems write for "no end", so write `open`.

@@ -1,6 +1,6 @@
 # Haul Truck Hours Accounted
 
-Sorts every minute of a mine fleet's time into working, waiting and broken, and decides which downtime counts against the maintenance contractor. It's a library, with a small command that drives it. [NOTES.md](NOTES.md) begins with the choices that you should check against your contract.
+Sorts every minute of a mine fleet's time into working, waiting and broken, and decides which downtime counts against the maintenance contractor. It's a library, with a small command that drives it. [NOTES.md](NOTES.md) has the open questions, and the rules that aren't given here.
 
 ## The command
 
