@@ -82,7 +82,6 @@ pub proof fn no_breakdown_is_missed(tree: Tree, truck: Truck, span: Span, sound:
   require truck.history.worked(sound.start, sound.end) >= 15, truck.history.is_breakdown_at(broke)
   claim if Account(tree, [truck], span) returns account { account.failures >= 1 }
 
-  work_mends(truck.history, sound)
   fails_after_mending(truck.history, sound.end, broke)
   prove every first in sound.end..=broke {
     if truck.history.fails_at(first) { truck.history.failures(span.start, span.end) >= 1 }

@@ -44,8 +44,6 @@ proof fn through_minute(history: History, minute: Int, needed: Int) {
     history.worked(broke + 1, minute + 1)
       == history.worked(broke + 1, minute) + Int(history.is_working_at(minute))
   }
-
-  prove history.worked(minute + 1, minute + 1) == 0
 }
 
 // Within a stretch, only the first minute can begin a failure.
@@ -104,7 +102,6 @@ proof fn found_so_far(stretches: [Stretch], history: History, span: Span, count:
   if count > 0 {
     last = stretches[count - 1]
     found_so_far(stretches, history, span, count - 1)
-    prove end_of(stretches, count - 1) == last.span.start
     through_stretch(
       history,
       last.span.start,

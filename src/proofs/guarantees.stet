@@ -34,22 +34,6 @@ proof fn truck_is_no_worse(history: History, longer: History, start: Int, end: I
 
   prove every minute in start..end {
     if longer.fails_at(minute) { history.fails_at(minute) }
-  } by {
-    stays_unmended(history, longer, minute)
-  }
-}
-
-// A wait can only take work away, so it never ends a breakdown sooner.
-proof fn stays_unmended(history: History, longer: History, end: Int) {
-  require every minute in spans.earliest..end {
-    (if longer.is_working_at(minute) { history.is_working_at(minute) })
-      and longer.is_breakdown_at(minute) == history.is_breakdown_at(minute)
-  }
-
-  claim if history.is_unmended_at(end) { longer.is_unmended_at(end) }
-
-  prove every broke in spans.earliest..end {
-    longer.worked(broke + 1, end) <= history.worked(broke + 1, end)
   }
 }
 
@@ -98,26 +82,7 @@ proof fn fails_once(history: History, start: Int, end: Int) {
     fails_once(history, start, end - 1)
     prove every broke in start..end - 1 {
       history.worked(broke + 1, end - 1) <= history.worked(start, end - 1)
-    } by {
-      work_joins(history, start, broke + 1, end - 1)
     }
-  }
-}
-
-proof fn work_joins(history: History, start: Int, middle: Int, end: Int) {
-  require start <= middle <= end
-  claim history.worked(start, end) == history.worked(start, middle) + history.worked(middle, end)
-}
-
-proof fn work_mends(history: History, sound: Span) {
-  require every minute in sound.start..sound.end { not history.is_breakdown_at(minute) }
-  require history.worked(sound.start, sound.end) >= 15
-  claim not history.is_unmended_at(sound.end)
-
-  prove every broke in spans.earliest..sound.start {
-    history.worked(broke + 1, sound.end) >= 15
-  } by {
-    work_joins(history, broke + 1, sound.start, sound.end)
   }
 }
 
@@ -129,9 +94,6 @@ proof fn fails_after_mending(history: History, mended: Int, minute: Int) {
   }
 
   if mended < minute { fails_after_mending(history, mended, minute - 1) }
-  prove every broke in spans.earliest..minute {
-    history.worked(broke + 1, minute) <= history.worked(broke + 1, minute + 1)
-  }
 }
 
 proof fn fleet_joins(trucks: [Truck], first: Span, second: Span, measure: Measure) {
