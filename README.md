@@ -56,9 +56,9 @@ A breakdown is over only once the truck has had 15 minutes that count as working
 ## Slips that stop the report
 These are mistakes in the records, so no report is given, even for another truck. If there are several, the message gives one.
 
-- **An open record that work contradicts.** A record of any category can't be `open` if the same truck has a `working` record that starts after it starts, and before the report ends. That goes by rounded times, whatever the ranks, and ignores a record with no minutes. Write the open record's end.
+- **An open record that work contradicts.** A record of any category can't be `open` if the same truck has a `working` record that starts after it starts, and before the report ends. That goes by rounded times, whatever the ranks, and ignores a record with no minutes. Write the open record's end. Only the word `open` makes a record open: a written end is believed, so a crane wait that ends in the wrong year moves the figures with no message.
 - **A long silence.** A listed truck can't be without a dispatch or workshop record for more than 72 real hours in a row within the report, or for the whole report. Time between shifts is included, and blasts don't break a silence. A record of any category does, so own up to a shutdown or lost data with one that's `unrecorded`. That time, and any shorter silence, is elapsed and available.
-- **Ditto marks.** In any of the files, a `"` that stands alone, with a separator or a line's edge on each side, can't open a cell that another such quote closes on a later line. The rows in between would be lost. Other quoted cells may run over several lines.
+- **Ditto marks.** In any of the files, a `"` that stands alone, with a separator or a line's edge on each side, can't open a cell that another such quote closes on a later line. The rows in between would be lost. Other quoted cells may run over several lines. Only a pair of lone quotes is refused: a ditto mark that has a space after it, or that's closed by an inch mark as in `hose 2"`, is an ordinary quoted cell, and the rows up to its closing quote are lost with no message.
 
 ## The library
 Add it to another Stet project with `stet add THIS_FOLDER mine/haul_hours`. [haul_hours.stet](haul_hours.stet) lists what you can use, none of which touches files.
