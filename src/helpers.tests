@@ -2,6 +2,7 @@
 import tzdata
 import zone { Zone }
 import ./categories { Definition, Party, Role, Tree }
+import ./contracts { Contract, ServiceHours, Target, Term }
 import ./spans { Span }
 import ./verdicts { Record }
 
@@ -51,6 +52,32 @@ pub fn records_of(tree: Tree, sketches: [Sketch]) -> List<Record> {
       max(sketch.one_end, sketch.other_end),
     )
   )
+}
+
+pub fn term(start: Int, end: Int, target: Target = 90, service_hours: ServiceHours = 0) -> Term {
+  Term { span: Span { start, end }, target, service_hours }
+}
+
+// The terms change at this minute, or lapse.
+pub data Change { at: Early, lapses: Bool, target: Target, service_hours: ServiceHours }
+
+// Each term lasts until the next change, and the last has no end. One more is over before minute 0,
+// so that there's always a row.
+pub fn terms_of(changes: [Change]) -> List<Term> {
+  var in_order = changes.sorted_by(change => change.at), terms: List<Term> = [term(-9, -1)]
+  in_order.dedup_by(change => change.at)
+  for at, change in in_order {
+    end: Int = if in_order.get(at + 1) is some(next) { next.at } else { spans.latest }
+    if not change.lapses {
+      terms.push(term(change.at, end, change.target, change.service_hours))
+    }
+  }
+
+  terms
+}
+
+pub fn contract_of(terms: [Term]) -> Contract {
+  Contract(terms) catch _ { panic("the terms are valid") }
 }
 
 pub data ModelMinute { role: Role, downtime: Party?, is_breakdown: Bool }

@@ -1,6 +1,7 @@
 // What a minute counts as, and which records are refused, in the contract's terms. Only claims use
 // these, and they call none of the code that they judge, so that one slip can't change both.
 import ./categories { Leaf, Role }
+import ./contracts { Contract }
 import ./spans { Span }
 import ./verdicts { Record, Verdict }
 
@@ -115,6 +116,12 @@ pub proof fn order_is_ignored(
   require every record in other { some_order.has(record) }
   require is_fair(verdict, some_order, unrecorded)
   claim is_fair(verdict, other, unrecorded)
+}
+
+// Without a contract, every minute counts.
+pub spec fn is_covered(contract: Contract?, minute: Int) -> Bool {
+  some(signed) = contract else return true
+  any term in signed.terms { term.span.start <= minute < term.span.end }
 }
 
 // The truck started work after an open record started, and before the report ends.

@@ -14,3 +14,9 @@ pub data Span { start: Minute, end: Minute } where start <= end, "it ends before
 pub fn Span.minutes(self) -> Int { @end - @start }
 
 pub fn Span.has(self, minute: Int) -> Bool { @start <= minute < @end }
+
+// Returns the minutes that are in both, or none if there are none.
+pub fn Span.shared_with(self, other: Span) -> Span? {
+  (start, end) = (max(@start, other.start), min(@end, other.end))
+  if start < end { Span { start, end } } else { none }
+}
