@@ -4,6 +4,7 @@ pub module
 import ./src/accounts
 import ./src/calendars
 import ./src/categories
+import ./src/contracts
 import ./src/failures
 import ./src/reports
 import ./src/rules
@@ -29,6 +30,13 @@ pub type Span = spans.Span
 pub type Calendar = calendars.Calendar
 pub type ShiftError = calendars.ShiftError
 pub type Period = calendars.Period
+
+// A truck's contract.
+pub type Contract = contracts.Contract
+pub type ContractError = contracts.ContractError
+pub type Term = contracts.Term
+pub type Target = contracts.Target
+pub type ServiceHours = contracts.ServiceHours
 
 // A truck's records, and what they come to.
 pub type Record = verdicts.Record

@@ -2,6 +2,7 @@
 part proofs/accounts
 
 import ./categories { Leaf, Tree }
+import ./contracts { Contract }
 import ./failures { Failures }
 import ./rules { History, Measure }
 import ./spans { Span }
@@ -9,32 +10,51 @@ import ./timelines { Stretch, Timeline }
 import ./totals
 import ./verdicts { Record, Verdict }
 
+// `timeline` and `failures` cover all of time, and an account keeps what's under `contract`.
 // `history` is what the truck was made from. It's kept so that claims can speak of its records.
 pub type Truck {
   pub readonly name: Text,
   pub readonly timeline: Timeline,
   pub readonly failures: Failures,
+  pub readonly contract: Contract?,
   pub readonly history: ProofOnly<History>,
 }
   claim @history.is_from_one_tree(), @failures.are_those_of(@timeline)
+  claim @history.contract == @contract
   claim every stretch in @timeline.stretches {
     timelines.is_judged_fairly(stretch, @history.records, @history.unrecorded)
   }
 
 // Pass the records from before the time that you'll report on too, or a breakdown that was already
-// under way will look like a new one.
-pub fn Truck.new(name: Str, take records: List<Record>, tree: Tree) -> Truck {
+// under way will look like a new one. Without a contract, every minute counts.
+pub fn Truck.new(
+  name: Str,
+  take records: List<Record>,
+  tree: Tree,
+  contract: Contract? = none,
+) -> Truck {
   require every record in records { tree.has(record.category) }
-  claim result.name == name
+  claim result.name == name and result.contract == contract
   claim result.history.records == old records and result.history.unrecorded == tree.unrecorded
 
-  spec history = History { records, unrecorded: tree.unrecorded }
+  spec history = History { records, unrecorded: tree.unrecorded, contract }
   timeline = Timeline(records, tree.unrecorded)
   failures = Failures(timeline)
-  Truck { name, timeline, failures, history: proof_only(history) }
+  Truck { name, timeline, failures, contract, history: proof_only(history) }
 }
 
-// All but `failures` are in minutes.
+// Returns the part of the truck's history that's in `span` and under contract.
+pub fn Truck.stretches(self, span: Span) -> List<Stretch> {
+  var stretches = List<Stretch>()
+  for part in contracts.covered(@contract, span) { stretches.append(@timeline.during(part)) }
+  stretches
+}
+
+fn Truck.failure_count(self, span: Span) -> Int {
+  contracts.covered(@contract, span).sum(part => @failures.count(part))
+}
+
+// All but `failures` are in minutes, and only those under contract count.
 pub data Account {
   elapsed: Int,
   by_category: List<Int>,  // in the order of the tree's `categories`, parents included
@@ -49,7 +69,11 @@ pub data Account {
 }
 
 pub fn Account.new(tree: Tree, trucks: [Truck], span: Span) -> Account {
-  claim result.elapsed == trucks.size * span.minutes()
+  claim result.elapsed == minutes_of(:elapsed, trucks, span)
+  claim if every truck in trucks { truck.contract is none } {
+    result.elapsed == trucks.size * span.minutes()
+  }
+
   claim totals.adds_up(tree.categories, result.by_category, result.elapsed)
   claim result.working + result.waiting + result.broken == result.elapsed
 
@@ -74,29 +98,15 @@ pub fn Account.new(tree: Tree, trucks: [Truck], span: Span) -> Account {
 
   var stretches = List<Stretch>()
   for done, truck in trucks {
-    invariant stretches.sum(stretch => stretch.span.minutes()) == done * span.minutes()
     invariant every measure: Measure {
       booked(measure, stretches) == minutes_of(measure, trucks[..done], span)
     }
 
-    pieces = truck.timeline.during(span)
-    prove every measure: Measure {
-      booked(measure, pieces) == truck.history.minutes(measure, span.start, span.end)
-    } by {
-      span_is_booked_rightly(pieces, truck.history, measure, span.start, span.end)
-    }
-
-    stretches.append(pieces)
-  }
-
-  prove every truck in trucks {
-    truck.failures.count(span) == truck.history.failures(span.start, span.end)
-  } by {
-    failures.counted_rightly(truck.failures, truck.timeline, truck.history, span)
+    stretches.append(truck.stretches(span))
   }
 
   proof fleet_counts_once(trucks, span)
-  tally(tree, stretches, trucks.sum(truck => truck.failures.count(span)))
+  tally(tree, stretches, trucks.sum(truck => truck.failure_count(span)))
 }
 
 pub spec fn minutes_of(measure: Measure, trucks: [Truck], span: Span) -> Int {

@@ -1,5 +1,5 @@
 import ./categories { Role }
-import ./helpers { Early, Sketch, record }
+import ./helpers { Change, Early, Sketch, record, term }
 
 const shift = Span { start: 0, end: 720 }
 
@@ -85,4 +85,48 @@ test "more waiting on the mine never adds to the charge, or to the failures" (
 
   expect after.contractor_downtime <= before.contractor_downtime
   expect after.failures <= before.failures
+}
+
+test "a breakdown that began outside the contract is charged, but isn't a failure" {
+  tree = helpers.tree_ranking()
+  records = [record(tree, :working, 0, 720), record(tree, :repair, 100, 300)]
+  (start, failures) = each((100, 1), (101, 0))
+  account = Account(tree, [Truck("T1", records, tree, Contract([term(start, 500)]))], shift)
+  expect (account.elapsed, account.contractor_downtime) == (500 - start, 300 - start)
+  expect account.failures == failures
+}
+
+test "work outside the contract ends a breakdown, and a gap in the contract doesn't" {
+  tree = helpers.tree_ranking()
+  (between, failures) = each((Role.working, 2), (Role.standby, 1))
+  records = [
+    record(tree, :repair, 0, 100),
+    record(tree, between, 100, 200),
+    record(tree, :repair, 200, 300),
+  ]
+  truck = Truck("T1", records, tree, Contract([term(0, 100), term(200, 720)]))
+  expect Account(tree, [truck], shift).failures == failures
+}
+
+test "an account has just the minutes under contract" (
+  ranks: List<Role>,
+  sketches: List<Sketch>,
+  changes: List<Change>,
+  start: Early,
+) {
+  tree = helpers.tree_ranking(ranks)
+  records = helpers.records_of(tree, sketches)
+  terms = helpers.terms_of(changes)
+  span = Span { start, end: helpers.last_minute }
+  account = Account(tree, [Truck("T", records, tree, Contract(terms))], span)
+
+  counted = helpers.model_covered(terms, span)
+  expect account.elapsed == counted.size
+  expect account.failures
+    == counted.sum(at => helpers.model_failures(records, Span { start: at, end: at + 1 }))
+  minutes = counted.map(at => helpers.model_minute(records, at))
+  for role in Role.all {
+    leaf = tree.leaf(role.name) else panic("each role has a leaf")
+    expect account.by_category[leaf.position] == minutes.count(minute => minute.role == role)
+  }
 }

@@ -11,7 +11,7 @@ import ./verdicts { Record }
 
 // The contractor is paid on the share of the fleet's minutes that the rules don't charge him for.
 pub proof fn paid_on_the_records(tree: Tree, trucks: [Truck], span: Span) {
-  spec elapsed = trucks.size * span.minutes()
+  spec elapsed = minutes_of(:elapsed, trucks, span)
   claim if Account(tree, trucks, span) returns account
       and account.contract_availability() returns paid {
     accounts.is_ratio(
@@ -22,9 +22,10 @@ pub proof fn paid_on_the_records(tree: Tree, trucks: [Truck], span: Span) {
   }
 }
 
-// `longer` has all the same records, and any others are waits for the mine.
+// `longer` has the same contract and all the same records, and any others are waits for the mine.
 pub spec fn only_adds_waits(longer: History, history: History) -> Bool {
-  (every record in history.records { longer.records.has(record) })
+  longer.contract == history.contract
+    and (every record in history.records { longer.records.has(record) })
     and every record in longer.records {
       history.records.has(record) or record.category.role is :mine_wait | :mine_stop
     }
@@ -75,9 +76,10 @@ pub proof fn one_failure_until_it_works(tree: Tree, truck: Truck, span: Span) {
 }
 
 // A truck that does 15 minutes' work while it's `sound`, and then breaks down, has failed, whatever
-// its repair then waits for. The work needn't be in a row, or within `span`.
+// its repair then waits for. The work needn't be in a row, or within `span`, or under contract.
 pub proof fn no_breakdown_is_missed(tree: Tree, truck: Truck, span: Span, sound: Span, broke: Int) {
   require span.start <= sound.end <= broke < span.end
+  require every minute in sound.end..=broke { truck.history.is_covered_at(minute) }
   require every minute in sound.start..sound.end { not truck.history.is_breakdown_at(minute) }
   require truck.history.worked(sound.start, sound.end) >= 15, truck.history.is_breakdown_at(broke)
   claim if Account(tree, [truck], span) returns account { account.failures >= 1 }

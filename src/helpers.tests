@@ -2,7 +2,7 @@
 import tzdata
 import zone { Zone }
 import ./categories { Definition, Party, Role, Tree }
-import ./contracts { Contract, ServiceHours, Target, Term }
+import ./contracts { ServiceHours, Target, Term }
 import ./spans { Span }
 import ./verdicts { Record }
 
@@ -76,8 +76,11 @@ pub fn terms_of(changes: [Change]) -> List<Term> {
   terms
 }
 
-pub fn contract_of(terms: [Term]) -> Contract {
-  Contract(terms) catch _ { panic("the terms are valid") }
+// The minutes of `span` that are under contract.
+pub fn model_covered(terms: [Term], span: Span) -> List<Int> {
+  List
+    .filled_by(span.minutes(), at => span.start + at)
+    .filter(minute => terms.any(row => row.span.start <= minute and minute < row.span.end))
 }
 
 pub data ModelMinute { role: Role, downtime: Party?, is_breakdown: Bool }

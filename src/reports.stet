@@ -117,7 +117,7 @@ fn category_rows(site: Site, name: Str, account: Account) -> List<List<Cell>> {
 
 fn history_rows(site: Site, truck: Truck, span: Span) -> List<List<Cell>> {
   var rows = List<List<Cell>>()
-  for stretch in joined(truck.timeline.during(span)) {
+  for stretch in joined(truck.stretches(span)) {
     verdict = stretch.verdict
     rows.push([
       :words(truck.name),
@@ -134,11 +134,14 @@ fn history_rows(site: Site, truck: Truck, span: Span) -> List<List<Cell>> {
   rows
 }
 
-// A timeline is also cut where an overruled record starts or ends, which a reader needn't see.
+// A timeline is also cut where an overruled record starts or ends, and where two rows of the
+// contract touch, which a reader needn't see.
 fn joined(stretches: [Stretch]) -> List<Stretch> {
   var runs = List<Stretch>()
   for stretch in stretches {
-    if edit runs.last() is some(run) and run.verdict == stretch.verdict {
+    if edit runs.last() is some(run)
+        and run.verdict == stretch.verdict
+        and run.span.end == stretch.span.start {
       run.span = Span { ..run.span, end: stretch.span.end }
     } else {
       runs.push(stretch)

@@ -159,6 +159,7 @@ pub spec fn has_long_silence(records: [Record], report: Span) -> Bool {
 
 // The totals that an account gives in minutes. A category is named by its position in the tree.
 pub spec type Measure =
+  | elapsed
   | working
   | waiting
   | broken
@@ -174,6 +175,7 @@ pub spec fn counts_as(measure: Measure, records: [Record], unrecorded: Leaf) -> 
   is_being_mended =
     (is_led_by(:repair, records) or is_led_by(:service, records)) and not is_held_up(records)
   match measure {
+    :elapsed => true
     :working => is_working
     :waiting => not (is_working or is_being_mended or is_damaged)
     :broken => is_being_mended or is_damaged
@@ -187,8 +189,8 @@ pub spec fn counts_as(measure: Measure, records: [Record], unrecorded: Leaf) -> 
   }
 }
 
-// All of one truck's records, and the category of the minutes that they leave out.
-pub spec data History { records: List<Record>, unrecorded: Leaf }
+// All of one truck's records, the category of the minutes that they leave out, and its contract.
+pub spec data History { records: List<Record>, unrecorded: Leaf, contract: Contract? }
 
 pub spec fn History.is_from_one_tree(self) -> Bool {
   has_distinct_ranks(@records) and @unrecorded.role == :unrecorded
@@ -200,9 +202,12 @@ pub spec fn History.at(self, minute: Int) -> [Record] {
   covering(@records, minute)
 }
 
-// Counts the minutes from `start` to `end` that belong in this total, one at a time.
+pub spec fn History.is_covered_at(self, minute: Int) -> Bool { is_covered(@contract, minute) }
+
+// Counts the minutes under contract from `start` to `end` that belong in this total, one at a time.
 pub spec fn History.minutes(self, measure: Measure, start: Int, end: Int) -> Int {
-  range_list(start, end).count(minute => counts_as(measure, @at(minute), @unrecorded))
+  range_list(start, end)
+    .count(minute => @is_covered_at(minute) and counts_as(measure, @at(minute), @unrecorded))
 }
 
 pub spec fn History.is_breakdown_at(self, minute: Int) -> Bool { is_breakdown(@at(minute)) }
@@ -220,11 +225,12 @@ pub spec fn History.is_unmended_at(self, minute: Int) -> Bool {
   }
 }
 
-// A failure is the first minute of a breakdown.
+// A failure is the first minute of a breakdown, whether or not the truck is under contract.
 pub spec fn History.fails_at(self, minute: Int) -> Bool {
   @is_breakdown_at(minute) and not @is_unmended_at(minute)
 }
 
+// A failure only counts if its first minute is under contract.
 pub spec fn History.failures(self, start: Int, end: Int) -> Int {
-  range_list(start, end).count(minute => @fails_at(minute))
+  range_list(start, end).count(minute => @is_covered_at(minute) and @fails_at(minute))
 }

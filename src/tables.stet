@@ -13,9 +13,11 @@ pub type Cell =
 
 // Lines the columns up, and shows minutes as hours and minutes, which is just as exact.
 pub fn aligned(columns: [Text], rows: [List<Cell>]) -> Text {
-  sample = rows.first() else panic("every period has a row")
-  alignments =
+  alignments = if rows.first() is some(sample) {
     sample.map(cell => if cell is :words(_) | :nested(_, _) { unicode.Align.left } else { :right })
+  } else {
+    columns.map(_ => unicode.Align.left)
+  }
 
   var lines: List<List<Text>> = [copy columns]
   for row in rows { lines.push(row.map(cell => cell.for_reading())) }
@@ -52,4 +54,5 @@ expect as_csv([[:words("=1+1")]]) == "\"'=1+1\"\n"  // A spreadsheet won't run i
 expect aligned(["a", "b", "c"], [[:words("xy"), :minutes(61), :figure(none)]])
   == "a      b  c\nxy  1:01  -\n"
 
+expect aligned(["a", "b"], []) == "a  b\n"
 expect Cell.minutes(525_601).for_reading() == "8760:01"

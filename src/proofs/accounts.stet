@@ -5,6 +5,7 @@ part of accounts
 spec fn is_booked_as(verdict: Verdict, measure: Measure) -> Bool {
   state = verdict.category.role.state
   match measure {
+    :elapsed => true
     :working => state == :working
     :waiting => state == :waiting
     :broken => state == :broken
