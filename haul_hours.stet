@@ -53,7 +53,7 @@ pub type Figure = accounts.Figure
 pub type History = rules.History
 pub type Measure = rules.Measure
 
-// The six files, and the reports.
+// The files, and the reports.
 pub type Files = sites.Files
 pub type Site = sites.Site
 pub type InputError = sheets.InputError

@@ -1,12 +1,13 @@
 // When one truck is under contract, and on what terms.
+import ./accounts { Figure }
 import ./rules
 import ./spans { Span }
 
 // The availability that the contractor has promised, as a percentage.
-pub type Target = Decimal(2) where 0 <= it <= 100
+pub type Target = Figure where 0 <= it <= 100
 
 // The planned service that's free in a whole calendar month.
-pub type ServiceHours = Decimal(2) where 0 <= it <= 744
+pub type ServiceHours = Figure where 0 <= it <= 744
 
 // One row of the contract. If it has no end, `span` runs to the end of time.
 pub data Term { span: Span, target: Target, service_hours: ServiceHours, line: Size = 0 }

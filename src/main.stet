@@ -35,13 +35,18 @@ fn read_site(folder: Path, zone_name: Str) -> Site {
     dispatch = io.read_text("{folder}/dispatch.csv")
     workshop = io.read_text("{folder}/workshop.csv")
     blasts = io.read_text("{folder}/blasts.csv")
-    Site(Files { categories, trucks, shifts, dispatch, workshop, blasts }, local)
+    contract = read_if_there("{folder}/contract.csv")
+    Site(Files { categories, trucks, shifts, dispatch, workshop, blasts, contract }, local)
   } catch e {
     match e {
       io.Error(reason) => fail Refusal.usage(reason.unquoted())
       sheets.InputError(mistake) => fail Refusal.mistake("{mistake}")
     }
   }
+}
+
+fn read_if_there(path: Path) -> Text? {
+  io.read_text(path) catch io.Error { reason: :missing, .. } { return none }
 }
 
 // Each holds the message for the user.

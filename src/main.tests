@@ -422,6 +422,123 @@ test "14 minutes' work doesn't end a breakdown, even twice, but 8 and then 7 do"
   })
 }
 
+const terms_header = "truck,start,end,target,service_hours\n"
+
+// The contract's cases have these categories, and no workshop records or blasts to begin with.
+fn with_fleet(trucks: [Str], shifts: Str, dispatch: Str, scene: fn()) {
+  scenarios.run(main, autostart: false, () => {
+    write_file(
+      "mine/categories.csv",
+      """
+        category,parent,rank,role
+        blasting,,10,mine_stop
+        crane,,11,mine_wait
+        parts,,30,contractor_wait
+        engine,,40,repair
+        service,,50,service
+        hauling,,90,working
+        unrecorded,,99,unrecorded
+        """,
+    )
+    write_file("mine/trucks.csv", "truck\n" + trucks.join("\n"))
+    write_file("mine/shifts.csv", "shift,start,end\n" + shifts)
+    write_file("mine/dispatch.csv", headings + dispatch)
+    write_file("mine/workshop.csv", headings)
+    write_file("mine/blasts.csv", headings)
+    scene()
+  })
+}
+
+// T01 leaves the contract for two hours of a repair, and T02 joins it in the middle of one.
+fn with_gaps_in_the_contract(scene: fn()) {
+  shifts = "day,2026-06-10 08:00,2026-06-10 20:00\nnight,2026-06-10 20:00,2026-06-11 08:00"
+  dispatch = """
+    T01,2026-06-10 08:00,2026-06-11 08:00,hauling
+    T02,2026-06-10 08:00,2026-06-11 08:00,hauling
+    """
+  with_fleet(["T01", "T02"], shifts, dispatch, () => {
+    write_file(
+      "mine/workshop.csv",
+      headings + """
+        T01,2026-06-10 13:00,2026-06-10 17:00,engine
+        T02,2026-06-10 21:00,2026-06-11 00:00,engine
+        T02,2026-06-11 04:00,2026-06-11 05:00,engine
+        """,
+    )
+    write_file("mine/blasts.csv", headings + ",2026-06-10 18:00,2026-06-10 18:30,blasting")
+    write_file(
+      "mine/contract.csv",
+      terms_header + """
+        T01,2026-01-01 00:00,2026-06-10 14:00,90,24
+        T01,2026-06-10 16:00,open,90,24
+        T02,2026-06-10 22:00,open,90,24
+        """,
+    )
+    scene()
+  })
+}
+
+test "the summary counts only the minutes under contract" with scenarios {
+  with_gaps_in_the_contract(() => summarizes(:shift, [
+    "T01,600,450,30,120,0,120,0,0,1,80.00,80.00,93.75,7.50",
+    "T02,0,0,0,0,0,0,0,0,0,,,,",
+    "all trucks,600,450,30,120,0,120,0,0,1,80.00,80.00,93.75,7.50",
+    "T01,720,720,0,0,0,0,0,0,0,100.00,100.00,100.00,",
+    "T02,600,420,0,180,0,180,0,0,1,70.00,70.00,100.00,7.00",
+    "all trucks,1320,1140,0,180,0,180,0,0,1,86.36,86.36,100.00,19.00",
+  ]))
+}
+
+test "explain leaves out the minutes that aren't under contract" with scenarios {
+  with_gaps_in_the_contract(() => {
+    names: List<Str> = [
+      "truck", "start", "end", "time", "category", "downtime", "failures", "evidence",
+    ]
+    expect columns("explain mine --by all", names) == [
+      "T01 2026-06-10 08:00-04:00 2026-06-10 13:00-04:00 300 hauling  0 dispatch.csv:2",
+      "T01 2026-06-10 13:00-04:00 2026-06-10 14:00-04:00 60 engine contractor 1 workshop.csv:2",
+      "T01 2026-06-10 16:00-04:00 2026-06-10 17:00-04:00 60 engine contractor 0 workshop.csv:2",
+      "T01 2026-06-10 17:00-04:00 2026-06-10 18:00-04:00 60 hauling  0 dispatch.csv:2",
+      "T01 2026-06-10 18:00-04:00 2026-06-10 18:30-04:00 30 blasting  0 blasts.csv:2",
+      "T01 2026-06-10 18:30-04:00 2026-06-11 08:00-04:00 810 hauling  0 dispatch.csv:2",
+      "T02 2026-06-10 22:00-04:00 2026-06-11 00:00-04:00 120 engine contractor 0 workshop.csv:3",
+      "T02 2026-06-11 00:00-04:00 2026-06-11 04:00-04:00 240 hauling  0 dispatch.csv:3",
+      "T02 2026-06-11 04:00-04:00 2026-06-11 05:00-04:00 60 engine contractor 1 workshop.csv:4",
+      "T02 2026-06-11 05:00-04:00 2026-06-11 08:00-04:00 180 hauling  0 dispatch.csv:3",
+    ]
+  })
+}
+
+test "explain has only headings for a shift that's outside the contract" with scenarios {
+  with_gaps_in_the_contract(() => {
+    expect run_command("explain mine --by shift --truck T02").stdout.starts_with("""
+      day: 2026-06-10 08:00-04:00 to 2026-06-10 20:00-04:00
+      truck  start  end  time  category  downtime  failures  evidence
+
+      night:
+      """)
+  })
+}
+
+test "a row that overlaps an open one is refused, though it's after the report" with scenarios {
+  with_small_mine(() => {
+    write_file(
+      "mine/contract.csv",
+      terms_header + "T01,2026-01-01 00:00,open,90,24\nT01,2027-01-01 00:00,2028-01-01 00:00,88,24",
+    )
+    refuses("contract.csv:3: it overlaps T01's row at contract.csv:2")
+  })
+}
+
+test "a contract that can't be read isn't taken for a missing one" with scenarios {
+  with_small_mine(() => {
+    write_file("mine/contract.csv", [0xff])
+    ran = run_command("summary mine")
+    expect (ran.exit_code, ran.stdout) == (2, "")
+    expect ran.stderr.starts_with("haul-hours: mine/contract.csv: ")
+  })
+}
+
 test "--zone says whose clocks the times are on" with scenarios {
   with_example(() => {
     expect run_command("summary mine --by all --zone America/Lima").stdout

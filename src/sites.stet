@@ -1,9 +1,10 @@
-// Reads a mine's six CSV files, and resolves its trucks' records. README.md gives their columns.
+// Reads a mine's CSV files, and resolves its trucks' records. README.md gives their columns.
 import zone { Zone }
-import ./accounts { Truck }
+import ./accounts { Figure, Truck }
 import ./calendars { Calendar, Period }
 import ./categories { Definition, Role, Tree }
 import ./clocks
+import ./contracts { Contract, Term }
 import ./rules
 import ./sheets { InputError, Row, Sheet }
 import ./slips { Contradiction }
@@ -18,6 +19,7 @@ pub data Files {
   dispatch: Str,
   workshop: Str,
   blasts: Str,
+  contract: Str? = none,
 }
 
 pub data Site { tree: Tree, calendar: Calendar, trucks: List<Truck>, local: Zone }
@@ -40,11 +42,17 @@ pub fn Site.new(files: Files, local: Zone) -> Site fails InputError {
   read_records(edit fleet, files.dispatch, :dispatch, tree, local)
   read_records(edit fleet, files.blasts, :blasts, tree, local)
 
+  var contracts_by_truck = Map<Text, Contract>()
+  if files.contract is some(text) {
+    contracts_by_truck = read_contracts(Sheet { name: "contract.csv", text }, fleet.keys(), local)
+  }
+
   var trucks = List<Truck>()
   for name, records in take fleet {
+    contract = contracts_by_truck.swap_remove(name)
     check_open_records(name, records, calendar.whole)
     check_silences(name, records, calendar.whole, tree, local)
-    trucks.push(Truck(name, records, tree))
+    trucks.push(Truck(name, records, tree, contract))
   }
 
   Site { tree, calendar, trucks, local }
@@ -149,15 +157,75 @@ fn read_record(row: Row, source: Source, tree: Tree, local: Zone) -> Record {
     fail row.error("a blast's category needs the role mine_stop, and {code} has {category.role}")
   }
 
-  // It takes a word, since a blank that was left by mistake would run to the end of the report.
-  is_open = source != :blasts and row.optional("end") == "open"
-  span = if is_open {
-    Span { start: read_time(row, "start", local), end: spans.latest }
-  } else {
-    read_span(row, local)
+  is_open = source != :blasts and has_open_end(row)
+  span = if is_open { read_open_span(row, local) } else { read_span(row, local) }
+  Record { span, category, source, line: row.line(), is_open }
+}
+
+// Returns a contract for each of `trucks`.
+fn read_contracts(sheet: Sheet, trucks: [Text], local: Zone) -> Map<Text, Contract> {
+  var rows = Map.of(trucks, truck => (truck, List<Term>()))
+  sheet.each_row(["truck", "start", "end", "target", "service_hours"], row => {
+    truck = row.required("truck")
+    edit terms = rows.get(truck) else fail row.error("the truck {truck} isn't in trucks.csv")
+    terms.push(read_term(row, local))
+  })
+
+  var by_truck = Map<Text, Contract>()
+  for truck, terms in rows {
+    by_truck[truck] = Contract(terms) catch e {
+      fail match e {
+        :no_terms => sheet.error("the truck {truck} has no row")
+        :empty(term) => InputError {
+          file: sheet.name,
+          line: term.line,
+          problem: "it has no minutes",
+        }
+        :overlap(first, second) => InputError {
+          file: sheet.name,
+          line: second.line,
+          problem: "it overlaps {truck}'s row at {sheet.name}:{first.line}",
+        }
+      }
+    }
   }
 
-  Record { span, category, source, line: row.line(), is_open }
+  by_truck
+}
+
+fn read_term(row: Row, local: Zone) -> Term {
+  span = if has_open_end(row) { read_open_span(row, local) } else { read_span(row, local) }
+  target = read_number(row, "target", 100)
+  service_hours = read_number(row, "service_hours", 744)
+  Term { span, target, service_hours, line: row.line() }
+}
+
+fn read_number(row: Row, column: Str, most: Figure) -> Figure {
+  text = row.required(column)
+  number = parse_number(text)
+  if number is some(value) and value <= most { return value }
+  fail row.error(
+    "the {column} {text} isn't a number from 0 to {most.text().without_trailing_zeros()}"
+      + " with at most two decimals"
+  )
+}
+
+// A third decimal is refused even if it's zero, since 1,000 and 1.000 may mean a thousand.
+fn parse_number(text: Str) -> Figure? {
+  with_point = text.replace(",", ".")
+  (whole, decimals) = with_point.cut('.')
+  if not is_digits(whole) { return none }
+  if decimals is some(digits) and not (is_digits(digits) and digits.size <= 2) { return none }
+  Figure.read(with_point)
+}
+
+fn is_digits(text: Str) -> Bool { text.size > 0 and text.bytes.all(byte => byte.is_digit()) }
+
+// It takes a word, since a blank that was left by mistake would run to the end of the report.
+fn has_open_end(row: Row) -> Bool { row.optional("end") == "open" }
+
+fn read_open_span(row: Row, local: Zone) -> Span {
+  Span { start: read_time(row, "start", local), end: spans.latest }
 }
 
 fn read_span(row: Row, local: Zone) -> Span {

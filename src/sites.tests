@@ -1,4 +1,5 @@
 import ./accounts { Account }
+import ./contracts { ServiceHours, Target }
 import ./helpers { chile }
 
 const tree_header = "category,parent,rank,role\n"
@@ -363,4 +364,92 @@ test "a tree's mistake names the category to mend" {
     ("a,,1,repair", "exactly one category must have the role unrecorded"),
   )
   expect outcome(Files { ..plain(), categories: tree_header + rows }) == "categories.csv: {problem}"
+}
+
+const terms_header = "truck,start,end,target,service_hours\n"
+const second_truck = "T2,2026-01-01 00:00,open,90,24\n"
+
+// The rows begin on line 3.
+fn with_terms(rows: Str) -> Text {
+  outcome(Files { ..plain(), contract: terms_header + second_truck + rows })
+}
+
+test "a truck has the minutes of its own rows, rounded like any others" {
+  rows = "T1,2026-03-02 18:59:30,open,90,24\nT1,2026-03-01 00:00,2026-03-02 08:09:59,90,24"
+  expect with_terms(rows) == "[0, 0, 0, 0, 70] [0, 0, 0, 0, 720]"
+}
+
+test "a contract's numbers are read exactly, after a point or a comma" (
+  target: Target,
+  service_hours: ServiceHours,
+) {
+  mark = each(".", ",")
+  numbers = "{target};{service_hours.text().without_trailing_zeros()}".replace(".", mark)
+  contract = (terms_header + second_truck).replace(",", ";") + "T1;2026-01-01 00:00;open;{numbers}"
+  terms = Site(Files { ..plain(), contract }, chile()).trucks[0].contract?.terms else []
+  expect terms.map(term => (term.target, term.service_hours)) == [(target, service_hours)]
+}
+
+test "a contract's numbers may reach their limits, and no further" {
+  always = "T1,2026-01-01 00:00,open"
+  expect with_terms("{always},{each("0,0", "100,744", "\"100,00\",0744.0")}")
+    == "[0, 0, 0, 0, 720] [0, 0, 0, 0, 720]"
+  expect with_terms("{always},100.01,24")
+    == "contract.csv:3: the target 100.01 isn't a number from 0 to 100 with at most two decimals"
+  expect with_terms("{always},90,744.01").starts_with("contract.csv:3: the service_hours 744.01 ")
+}
+
+test "a doubtful number in the contract isn't guessed at" {
+  number = each(
+    "-1",
+    "-0",
+    "+90",
+    "90%",
+    "9e1",
+    "1.e1",
+    "9 0",
+    ".5",
+    "90.",
+    "90.125",
+    "1,000",
+    "1.0,0",
+    "ninety",
+    "99999999999999999999",
+  )
+  expect with_terms("T1,2026-01-01 00:00,open,\"{number}\",24")
+    == "contract.csv:3: the target {number} isn't a number from 0 to 100 with at most two decimals"
+  expect with_terms("T1,2026-01-01 00:00,open,90,\"{number}\"")
+    == "contract.csv:3: the service_hours {number} isn't a number from 0 to 744"
+      + " with at most two decimals"
+}
+
+test "a mistake in the contract is cited, even outside the report" {
+  (row, problem) = each(
+    ("T3,2020-01-01 00:00,2021-01-01 00:00,90,24", "the truck T3 isn't in trucks.csv"),
+    (",2020-01-01 00:00,2021-01-01 00:00,90,24", "the truck is blank"),
+    ("T1,2020-01-01 00:00,,90,24", "the end is blank"),
+    ("T1,2020-01-01 00:00,open,,24", "the target is blank"),
+    ("T1,2020-01-01 00:00,open,90,", "the service_hours is blank"),
+    ("T1,2020-01-01 00:00,2019-01-01 00:00,90,24", "it ends before it starts"),
+    ("T1,2020-01-01 00:00,2020-01-01 00:00:29,90,24", "it has no minutes"),
+    ("T1,9999-12-31 23:59:59Z,open,90,24", "it has no minutes"),
+  )
+  expect with_terms(row) == "contract.csv:3: {problem}"
+}
+
+test "two rows that overlap are both cited" {
+  rows = """
+    T1,2021-01-01 00:00,2022-01-01 00:00,90,24
+    T1,2026-01-01 00:00,open,90,24
+    T1,2020-01-01 00:00,2021-01-01 00:01,90,24
+    """
+  expect with_terms(rows) == "contract.csv:3: it overlaps T1's row at contract.csv:5"
+}
+
+test "a listed truck needs a row, and an empty contract isn't a missing one" {
+  expect with_terms("") == "contract.csv: the truck T1 has no row"
+  expect outcome(Files { ..plain(), contract: terms_header })
+    == "contract.csv: the truck T1 has no row"
+  expect outcome(Files { ..plain(), contract: "" })
+    == "contract.csv: there's no column called truck"
 }
