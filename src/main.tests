@@ -520,6 +520,29 @@ test "explain has only headings for a shift that's outside the contract" with sc
   })
 }
 
+const june = "june,2026-06-01 00:00,2026-07-01 00:00"
+
+test "a silence runs on across two rows of the contract that touch" with scenarios {
+  dispatch = """
+    T01,2026-06-01 00:00,2026-07-01 00:00,hauling
+    T02,2026-06-24 00:01,2026-07-01 00:00,hauling
+    """
+  with_fleet(["T01", "T02"], june, dispatch, () => {
+    write_file(
+      "mine/contract.csv",
+      terms_header + """
+        T01,2026-01-01 00:00,open,90,24
+        T02,2026-06-21 00:00,2026-06-23 00:00,80,0
+        T02,2026-06-23 00:00,open,88,24
+        """,
+    )
+    refuses(
+      "trucks.csv: T02 has no dispatch or workshop record from 2026-06-21 00:00-04:00"
+        + " to 2026-06-24 00:01-04:00 while it's under contract. {own_up}"
+    )
+  })
+}
+
 test "a row that overlaps an open one is refused, though it's after the report" with scenarios {
   with_small_mine(() => {
     write_file(

@@ -1,8 +1,9 @@
-// A generated mine: its six files, and the reports that a slow model expects of them. Its 40
+// A generated mine: its files, and the reports that a slow model expects of them. Its 40
 // minutes begin at 23:40 on the last day of March, so they're in two months.
 import ./calendars { Period }
 import ./categories { Category, Role, Tree }
-import ./helpers { Early, ModelMinute, Sketch }
+import ./contracts { Term }
+import ./helpers { Change, Early, ModelMinute, Sketch }
 import ./reports { Grouping, Report }
 import ./spans { Span }
 import ./verdicts { Record, Source }
@@ -18,7 +19,15 @@ pub data Entry { source: Source, truck: Name, is_for_all: Bool, is_open: Bool, s
 // A period begins here, and is a gap between shifts if it can be.
 pub data Cut { at: Early, is_gap: Bool }
 
-pub data Mine { ranks: List<Role>, entries: List<Entry>, cuts: List<Cut> }
+// A change to one truck's terms, or to every truck's.
+pub data Amendment { truck: Name?, change: Change }
+
+pub data Mine {
+  ranks: List<Role>,
+  entries: List<Entry>,
+  cuts: List<Cut>,
+  contract: List<Amendment>?,
+}
 
 fn clock(minute: Int) -> Text {
   if minute < midnight { return "2026-03-31 23:{40 + minute}" }
@@ -26,6 +35,10 @@ fn clock(minute: Int) -> Text {
 }
 
 fn times(span: Span) -> Text { "{clock(span.start)}-03:00,{clock(span.end)}-03:00" }
+
+fn written(span: Span) -> Text {
+  "{clock(span.start)},{if span.end == spans.latest { "open" } else { clock(span.end) }}"
+}
 
 fn Mine.shifts_and_gaps(self) -> List<Period> {
   var cuts =
@@ -83,6 +96,14 @@ fn Mine.records(self, tree: Tree, truck: Name) -> List<Record> {
     .map(row => row.record)
 }
 
+// Without a contract, one term covers every minute.
+fn Mine.terms(self, truck: Name) -> List<Term> {
+  some(amendments) = @contract else return [helpers.term(0, helpers.last_minute)]
+  helpers.terms_of(amendments.filter(one => (one.truck else truck) == truck).map(one => one.change))
+}
+
+fn Mine.covered(self, truck: Name) -> List<Int> { helpers.model_covered(@terms(truck), @whole()) }
+
 // The truck's records of work that begin after this minute, and before the report ends.
 fn Mine.work_after(self, truck: Name, minute: Int) -> List<Record> {
   @records(helpers.tree_ranking(@ranks), truck)
@@ -90,12 +111,11 @@ fn Mine.work_after(self, truck: Name, minute: Int) -> List<Record> {
     .filter(record => minute < record.span.start and record.span.start < @whole().end)
 }
 
-// The report is far shorter than 72 hours, so only a silence that fills it is too long.
+// The report is far shorter than 72 hours, so only a silence that fills the contract is too long.
 fn Mine.is_silent(self, truck: Name) -> Bool {
-  whole = @whole()
   records = @records(helpers.tree_ranking(@ranks), truck).filter(record => record.source != :blasts)
-  minutes = List.filled_by(whole.minutes(), at => whole.start + at)
-  not minutes.any(minute => records.any(record => record.span.has(minute)))
+  minutes = @covered(truck)
+  minutes.size > 0 and not minutes.any(minute => records.any(record => record.span.has(minute)))
 }
 
 // A message for each slip in the records. The program may give any one of them.
@@ -113,9 +133,12 @@ pub fn Mine.slips(self) -> List<Text> {
     }
 
     if @is_silent(truck) {
+      minutes = @covered(truck)
+      silence = Span { start: minutes[0], end: minutes[minutes.size - 1] + 1 }
+      scope = if @contract is none { "" } else { " while it's under contract" }
       messages.push(
         "trucks.csv: {truck} has no dispatch or workshop record"
-          + " from {times(@whole()).replace(",", " to ")}. If that was a shutdown or lost data,"
+          + " from {times(silence).replace(",", " to ")}{scope}. If that was a shutdown or lost data,"
           + " cover it with a record in the category unrecorded"
       )
     }
@@ -134,7 +157,9 @@ pub fn Mine.mended(self) -> Mine {
   })
 
   for truck in Name.all.filter(name => @is_silent(name)) {
-    sketch = Sketch { role: :unrecorded, one_end: midnight, other_end: midnight + 1 }
+    minutes = @covered(truck)
+    middle = minutes[minutes.size / 2]
+    sketch = Sketch { role: :unrecorded, one_end: middle, other_end: middle + 1 }
     entries.push(Entry { source: :dispatch, truck, is_for_all: false, is_open: false, sketch })
   }
 
@@ -166,20 +191,29 @@ pub fn Mine.files(self) -> List<(Text, List<Text>)> {
   for source in Source.all {
     lines = @rows(tree, source).map(row => {
       Record { span, category, .. } = row.record
-      end = if span.end == spans.latest { "open" } else { clock(span.end) }
-      "{row.truck?.name else ""},{clock(span.start)},{end},{category.role}"
+      "{row.truck?.name else ""},{written(span)},{category.role}"
     })
 
     files.push(("{source}.csv", ["truck,start,end,category"] + lines))
   }
 
+  if @contract is not none {
+    lines = Name.all.flat_map(truck => @terms(truck).map(term => {
+      "{truck},{written(term.span)},{term.target},{term.service_hours}"
+    }))
+
+    files.push(("contract.csv", ["truck,start,end,target,service_hours"] + lines.reversed()))
+  }
+
   files
 }
+
+data History { records: List<Record>, terms: List<Term> }
 
 // The lines of a report in CSV, without its header.
 pub fn Mine.report(self, report: Report, grouping: Grouping, trucks: [Name]) -> List<Text> {
   tree = helpers.tree_ranking(@ranks)
-  histories = trucks.map(truck => @records(tree, truck))
+  histories = trucks.map(truck => History { records: @records(tree, truck), terms: @terms(truck) })
   var groups = List.filled_by(trucks.size, at => ("{trucks[at]}", copy histories[at..at + 1]))
   if trucks.size > 1 and report != :explain { groups.push(("all trucks", histories)) }
 
@@ -201,10 +235,15 @@ pub fn Mine.report(self, report: Report, grouping: Grouping, trucks: [Name]) -> 
   lines
 }
 
-fn minutes_of(histories: [List<Record>], span: Span) -> List<ModelMinute> {
-  histories.flat_map(
-    records => List.filled_by(span.minutes(), at => helpers.model_minute(records, span.start + at))
-  )
+fn minutes_of(histories: [History], span: Span) -> List<ModelMinute> {
+  histories.flat_map(history => {
+    helpers.model_covered(history.terms, span).map(at => helpers.model_minute(history.records, at))
+  })
+}
+
+fn failures_of(history: History, span: Span) -> Int {
+  helpers.model_covered(history.terms, span)
+    .sum(at => helpers.model_failures(history.records, Span { start: at, end: at + 1 }))
 }
 
 fn two_places(part: Int, whole: Int) -> Text {
@@ -213,7 +252,7 @@ fn two_places(part: Int, whole: Int) -> Text {
   "{hundredths / 100}.{(hundredths % 100).zero_pad(2)}"
 }
 
-fn summary_row(histories: [List<Record>], span: Span) -> Text {
+fn summary_row(histories: [History], span: Span) -> Text {
   minutes = minutes_of(histories, span)
   elapsed = minutes.size
   working = minutes.count(minute => minute.role == :working)
@@ -223,7 +262,7 @@ fn summary_row(histories: [List<Record>], span: Span) -> Text {
   held_up = minutes.count(minute => minute.downtime == :mine and minute.role != :damage)
   damage = minutes.count(minute => minute.role == :damage)
   available = minutes.count(minute => minute.downtime is none)
-  failures = histories.sum(records => helpers.model_failures(records, span))
+  failures = histories.sum(history => failures_of(history, span))
   [
     "{elapsed},{working},{elapsed - working - broken},{broken},{unrecorded}",
     "{charged},{held_up},{damage},{failures}",
@@ -239,7 +278,7 @@ fn is_within(tree: Tree, category: Category, code: Str) -> Bool {
     or (category.parent is some(parent) and is_within(tree, tree.categories[parent], code))
 }
 
-fn category_rows(tree: Tree, histories: [List<Record>], span: Span) -> List<Text> {
+fn category_rows(tree: Tree, histories: [History], span: Span) -> List<Text> {
   minutes = minutes_of(histories, span)
   tree.categories.map(category => {
     below = tree.categories.filter(other => is_within(tree, other, category.code))
@@ -248,22 +287,28 @@ fn category_rows(tree: Tree, histories: [List<Record>], span: Span) -> List<Text
   })
 }
 
-fn history_rows(records: [Record], span: Span) -> List<Text> {
+fn history_rows(history: History, span: Span) -> List<Text> {
+  History { records, terms } = history
+  covered = helpers.model_covered(terms, span)
   minutes = List.filled_by(span.minutes(), at => {
     minute = helpers.model_minute(records, span.start + at)
     cited = records
       .filter(record => record.span.has(span.start + at) and record.category.role == minute.role)
       .sorted_by(record => record.span.start)
-    (minute, if cited.first() is some(first) { "{first.source}.csv:{first.line}" } else { "" })
+    evidence = if cited.first() is some(first) { "{first.source}.csv:{first.line}" } else { "" }
+    (minute, evidence, covered.has(span.start + at))
   })
 
   var rows = List<Text>(), start: Int = span.start
-  for at, (minute, evidence) in minutes {
+  for at, (minute, evidence, is_covered) in minutes {
     if minutes.get(at + 1) == minutes[at] { continue }
     run = Span { start, end: span.start + at + 1 }
     party = minute.downtime?.name else ""
     failures = helpers.model_failures(records, run)
-    rows.push("{times(run)},{run.minutes()},{minute.role},{party},{failures},{evidence}")
+    if is_covered {
+      rows.push("{times(run)},{run.minutes()},{minute.role},{party},{failures},{evidence}")
+    }
+
     start = run.end
   }
 

@@ -145,15 +145,31 @@ pub spec fn is_silent(records: [Record], start: Int, end: Int) -> Bool {
   }
 }
 
-pub spec fn is_long_silence(records: [Record], start: Int, end: Int, report: Span) -> Bool {
+// More than 72 hours in a row are within the report, under contract and silent.
+pub spec fn is_long_silence(
+  records: [Record],
+  contract: Contract?,
+  start: Int,
+  end: Int,
+  report: Span,
+) -> Bool {
   report.start <= start <= end <= report.end
+    and end - start > 72 * 60
     and is_silent(records, start, end)
-    and (end - start > 72 * 60 or (start == report.start and end == report.end))
+    and every minute in start..end { is_covered(contract, minute) }
 }
 
-pub spec fn has_long_silence(records: [Record], report: Span) -> Bool {
-  any start in report.start..=report.end {
-    any end in start..=report.end { is_long_silence(records, start, end, report) }
+// The truck has some minutes under contract within the report, and all of them are silent.
+pub spec fn is_never_heard(records: [Record], contract: Contract?, report: Span) -> Bool {
+  (any minute in report.start..report.end { is_covered(contract, minute) })
+    and every minute in report.start..report.end {
+      if is_covered(contract, minute) { is_silent(records, minute, minute + 1) }
+    }
+}
+
+pub spec fn has_long_silence(records: [Record], contract: Contract?, report: Span) -> Bool {
+  is_never_heard(records, contract, report) or any start in report.start..=report.end {
+    any end in start..=report.end { is_long_silence(records, contract, start, end, report) }
   }
 }
 

@@ -30,7 +30,7 @@ pub fn Site.new(files: Files, local: Zone) -> Site fails InputError {
   claim if succeeds {
     every truck in result.trucks {
       not rules.has_contradiction(truck.history.records, result.calendar.whole)
-        and not rules.has_long_silence(truck.history.records, result.calendar.whole)
+        and not rules.has_long_silence(truck.history.records, truck.contract, result.calendar.whole)
     }
   }
 
@@ -51,7 +51,7 @@ pub fn Site.new(files: Files, local: Zone) -> Site fails InputError {
   for name, records in take fleet {
     contract = contracts_by_truck.swap_remove(name)
     check_open_records(name, records, calendar.whole)
-    check_silences(name, records, calendar.whole, tree, local)
+    check_silences(name, records, contract, calendar.whole, tree, local)
     trucks.push(Truck(name, records, tree, contract))
   }
 
@@ -68,14 +68,22 @@ fn check_open_records(truck: Str, records: [Record], report: Span) {
   }
 }
 
-fn check_silences(truck: Str, records: [Record], report: Span, tree: Tree, local: Zone) {
-  Span { start, end } = slips.long_silence(records, report) else return
+fn check_silences(
+  truck: Str,
+  records: [Record],
+  contract: Contract?,
+  report: Span,
+  tree: Tree,
+  local: Zone,
+) {
+  Span { start, end } = slips.long_silence(records, contract, report) else return
+  scope = if contract is none { "" } else { " while it's under contract" }
   fail InputError {
     file: "trucks.csv",
     line: none,
     problem: "{truck} has no dispatch or workshop record from {clocks.show(local, start)}"
-      + " to {clocks.show(local, end)}. If that was a shutdown or lost data, cover it with"
-      + " a record in the category {tree.categories[tree.unrecorded.position].code}",
+      + " to {clocks.show(local, end)}{scope}. If that was a shutdown or lost data,"
+      + " cover it with a record in the category {tree.categories[tree.unrecorded.position].code}",
   }
 }
 

@@ -453,3 +453,73 @@ test "a listed truck needs a row, and an empty contract isn't a missing one" {
   expect outcome(Files { ..plain(), contract: "" })
     == "contract.csv: there's no column called truck"
 }
+
+test "a minute outside the contract breaks a silence, but a record there doesn't answer for one" {
+  shifts = "shift,start,end\nweek,2026-03-02 00:00,2026-03-09 00:00"
+  contract = terms_header + """
+    T1,2026-03-02 00:00,2026-03-05 00:00,90,24
+    T1,2026-03-05 00:01,2026-03-08 00:01,90,24
+    T2,2025-01-01 00:00,2026-03-02 00:00,90,24
+    """
+  files = Files { ..plain(), shifts, contract }
+  expect outcome(Files { ..files, dispatch: header + "T1,2026-03-05 00:00,2026-03-05 00:02,haul" })
+    == "[0, 0, 0, 1, 8639] [0, 0, 0, 0, 0]"
+  expect outcome(Files { ..files, dispatch: header + "T1,2026-03-05 00:00,2026-03-05 00:01,haul" })
+    .starts_with(
+      "trucks.csv: T1 has no dispatch or workshop record from 2026-03-02 00:00-03:00"
+        + " to 2026-03-08 00:01-03:00 while it's under contract."
+    )
+}
+
+test "a site is refused exactly if a silence under contract is over 72 hours, or fills it" (
+  rows: List<(Mark, Mark)>,
+  changes: List<(Mark, Bool)>,
+) {
+  local = chile()
+  report = between(Mark { day: 0, minutes: 0 }, Mark { day: 8, minutes: 0 })
+  shifts =
+    "shift,start,end\nall,{clocks.show(local, report.start)},{clocks.show(local, report.end)}"
+
+  // A row of the contract runs from each change to the next, unless the contract lapses there.
+  var cuts = changes.map(((mark, lapses)) => (mark.minute(), lapses)).sorted_by(cut => cut.0)
+  cuts.dedup_by(cut => cut.0)
+  var contract = terms_header + "T1,2020-01-01 00:00,2021-01-01 00:00,90,24\n"
+  var terms = List<Span>()
+  for at, (start, lapses) in cuts {
+    if lapses { continue }
+    end: Minute = if cuts.get(at + 1) is some(next) { next.0 } else { report.end + 9 }
+    contract.add("T1,{clocks.show(local, start)},{clocks.show(local, end)},90,24\n")
+    terms.push(Span { start, end })
+  }
+
+  recorded = rows.map(((one, other)) => between(one, other))
+  dispatch = header
+    + recorded
+      .map(span => "T1,{clocks.show(local, span.start)},{clocks.show(local, span.end)},haul\n")
+      .join("")
+
+  var covered = List<Int>(), silent = List<Int>(), run = 0, too_long: Span? = none
+  for minute in report.start..report.end {
+    is_covered = terms.any(term => term.has(minute))
+    is_silent = is_covered and not recorded.any(span => span.has(minute))
+    if is_covered { covered.push(minute) }
+    if is_silent { silent.push(minute) }
+    run = if is_silent { run + 1 } else { 0 }
+    if run > 72 * 60 and (too_long?.end else minute) == minute {
+      too_long = Span { start: minute + 1 - run, end: minute + 1 }
+    }
+  }
+
+  if covered.size > 0 and silent == covered {
+    too_long = Span { start: covered[0], end: covered[covered.size - 1] + 1 }
+  }
+
+  files = Files { ..plain(), trucks: "truck\nT1", shifts, dispatch, contract }
+  if too_long is some(silence) {
+    expect outcome(files).contains(
+      " from {clocks.show(local, silence.start)} to {clocks.show(local, silence.end)} while"
+    )
+  } else {
+    expect Site(files, local) succeeds
+  }
+}

@@ -1,4 +1,5 @@
 // Finds the slips in a truck's records that would give a believable figure, though a wrong one.
+import ./contracts { Contract }
 import ./rules
 import ./spans { Minute, Span }
 import ./verdicts { Record }
@@ -32,37 +33,56 @@ fn earliest(records: [Record], counts: pure fn(Record) -> Bool) -> Record? {
   try records.filter(counts).min_by(record => record.span.start)
 }
 
-// Returns the first silence that's too long, or that fills the report, cut to fit the report.
-pub fn long_silence(records: [Record], report: Span) -> Span? {
-  require report.minutes() > 0
+// Returns the first silence under contract that's too long, cut to fit the report. If all of the
+// minutes under contract are silent, it runs from the first of them to the last.
+pub fn long_silence(records: [Record], contract: Contract?, report: Span) -> Span? {
   claim if result is some(found) {
-    rules.is_long_silence(records, found.start, found.end, report)
+    rules.is_long_silence(records, contract, found.start, found.end, report)
+      or rules.is_never_heard(records, contract, report)
   } else {
-    not rules.has_long_silence(records, report)
+    not rules.has_long_silence(records, contract, report)
   }
 
-  var heard = records
+  parts = contracts.covered(contract, report)
+  if parts.is_empty() { return none }
+
+  heard = records
     .filter(
       record => record.source != :blasts
         and record.span.minutes() > 0
         and record.span.start < report.end
     )
     .map(record => record.span)
-  heard.sort_by_int(span => span.start)
+  if not heard.any(span => parts.any(part => span.shared_with(part) is not none)) {
+    return Span { start: parts[0].start, end: parts[parts.size - 1].end }
+  }
+
+  // Time outside the contract breaks a silence, just as a record does.
+  long_gap(heard + gaps_between(parts, report), report)
+}
+
+// Returns the parts of `whole` that `parts` leave out.
+fn gaps_between(parts: [Span], whole: Span) -> List<Span> {
+  var gaps = List<Span>(), since = whole.start
+  for part in parts {
+    if since < part.start { gaps.push(Span { start: since, end: part.start }) }
+    since = part.end
+  }
+
+  if since < whole.end { gaps.push(Span { start: since, end: whole.end }) }
+  gaps
+}
+
+// Returns the first stretch of the report that's too long, and that none of `breaks` is in.
+fn long_gap(take breaks: List<Span>, report: Span) -> Span? {
+  breaks.sort_by_int(span => span.start)
 
   var since: Minute = report.start
-  for at, span in heard {
-    invariant report.start <= since and every done in heard[..at] { done.end <= since }
-    invariant every start: Int {
-      every end: Int {
-        if start < since { not rules.is_long_silence(records, start, end, report) }
-      }
-    }
-
+  for span in breaks {
     if span.start - since > max_silent_minutes { return Span { start: since, end: span.start } }
     since = max(since, span.end)
   }
 
-  if since > report.start and report.end - since <= max_silent_minutes { return none }
+  if report.end - since <= max_silent_minutes { return none }
   Span { start: since, end: report.end }
 }
