@@ -14,6 +14,8 @@ import ./src/spans
 import ./src/timelines
 import ./src/verdicts
 
+pub type MonthMinutes = calendars.MonthMinutes
+
 // The tree of categories.
 pub type Tree = categories.Tree
 pub type TreeError = categories.TreeError

@@ -3,7 +3,11 @@ import zone { Zone }
 import ./clocks
 import ./spans { Span }
 
-pub data Period { name: Text, span: Span }
+pub type MonthMinutes = Int where it > 0
+
+// Only a month has `month_minutes`. They're the whole calendar month's, however little of it is in
+// `span`.
+pub data Period { name: Text, span: Span, month_minutes: MonthMinutes? = none }
 
 // `whole` runs from the start of the first shift to the end of the last.
 pub type Calendar {
@@ -61,6 +65,7 @@ fn months_of(whole: Span, local: Zone) -> List<Period> {
   var periods = List<Period>(), now = whole.start, month = clocks.month_of(local, whole.start)
   while now < whole.end {
     name = "{month}"
+    month_minutes: MonthMinutes = clocks.minutes_in(local, month)
     var end: Int = whole.end
     if month.plus_months(1) is some(next) {
       end = min(end, clocks.start_of(local, next))
@@ -69,7 +74,7 @@ fn months_of(whole: Span, local: Zone) -> List<Period> {
 
     // Where clocks go back across midnight, a month's last hour can come after the next has begun.
     if end <= now { continue }
-    periods.push(Period { name, span: Span { start: now, end } })
+    periods.push(Period { name, span: Span { start: now, end }, month_minutes })
     now = end
   }
 

@@ -41,6 +41,12 @@ pub fn start_of(local: Zone, month: time.YearMonth) -> Int {
   nearest_minute(local.start_of_day(month.first_day()))
 }
 
+// The real minutes of a whole month, which has an hour more or less if the clocks change in it.
+pub fn minutes_in(local: Zone, month: time.YearMonth) -> Int {
+  next = month.plus_months(1) else return 31 * 24 * 60  // December 9999
+  start_of(local, next) - start_of(local, month)
+}
+
 fn nearest_minute(moment: Moment) -> Int { (moment.ms() + 30_000).floor_div(60_000) }
 
 fn moment_of(minute: Minute) -> Moment { Moment.from_ms(minute * 60_000) }
