@@ -11,10 +11,9 @@ import ./src/rules
 import ./src/sheets
 import ./src/sites
 import ./src/spans
+import ./src/statements
 import ./src/timelines
 import ./src/verdicts
-
-pub type MonthMinutes = calendars.MonthMinutes
 
 // The tree of categories.
 pub type Tree = categories.Tree
@@ -32,6 +31,7 @@ pub type Span = spans.Span
 pub type Calendar = calendars.Calendar
 pub type ShiftError = calendars.ShiftError
 pub type Period = calendars.Period
+pub type MonthMinutes = calendars.MonthMinutes
 
 // A truck's contract.
 pub type Contract = contracts.Contract
@@ -49,6 +49,7 @@ pub type Stretch = timelines.Stretch
 pub type Verdict = verdicts.Verdict
 pub type Failures = failures.Failures
 pub type Account = accounts.Account
+pub type Statement = statements.Statement
 pub type Figure = accounts.Figure
 
 // Only for claims.

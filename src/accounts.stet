@@ -65,6 +65,7 @@ pub data Account {
   contractor_downtime: Int,
   mine_waiting: Int,  // the truck was down, and the mine held the work up
   mine_damage: Int,
+  service: Int,  // the part of `contractor_downtime` that was planned maintenance
   failures: Int,
 }
 
@@ -84,6 +85,7 @@ pub fn Account.new(tree: Tree, trucks: [Truck], span: Span) -> Account {
   claim result.contractor_downtime == minutes_of(:contractor_downtime, trucks, span)
   claim result.mine_waiting == minutes_of(:mine_waiting, trucks, span)
   claim result.mine_damage == minutes_of(:mine_damage, trucks, span)
+  claim result.service == minutes_of(:service, trucks, span)
   claim every at, category in tree.categories {
     if category.leaf is not none {
       result.by_category[at] == minutes_of(:category(at), trucks, span)
@@ -128,12 +130,13 @@ fn tally(tree: Tree, stretches: [Stretch], failure_count: Int) -> Account {
   claim result.contractor_downtime == booked(:contractor_downtime, stretches)
   claim result.mine_waiting == booked(:mine_waiting, stretches)
   claim result.mine_damage == booked(:mine_damage, stretches)
+  claim result.service == booked(:service, stretches)
   claim every at, category in tree.categories {
     if category.leaf is not none { result.by_category[at] == booked(:category(at), stretches) }
   }
 
   var elapsed = 0, working = 0, waiting = 0, broken = 0
-  var contractor_downtime = 0, mine_waiting = 0, mine_damage = 0
+  var contractor_downtime = 0, mine_waiting = 0, mine_damage = 0, service = 0
   for stretch in stretches {
     minutes = stretch.span.minutes()
     state = stretch.verdict.category.role.state
@@ -149,6 +152,8 @@ fn tally(tree: Tree, stretches: [Stretch], failure_count: Int) -> Account {
       some(:mine) => if state == :broken { mine_damage += minutes } else { mine_waiting += minutes }
       none => {}
     }
+
+    if stretch.verdict.category.role == :service { service += minutes }
   }
 
   Account {
@@ -160,6 +165,7 @@ fn tally(tree: Tree, stretches: [Stretch], failure_count: Int) -> Account {
     contractor_downtime,
     mine_waiting,
     mine_damage,
+    service,
     failures: failure_count,
   }
 }
@@ -172,7 +178,7 @@ pub fn Account.available(self) -> Int {
   @elapsed - @contractor_downtime - @mine_waiting - @mine_damage
 }
 
-// The figure that the contract is paid on.
+// This charges all service. A statement's paid figure excuses some of it.
 pub fn Account.contract_availability(self) -> Figure? {
   claim is_ratio(result, 100 * (@elapsed - @contractor_downtime), @elapsed)
 
@@ -210,7 +216,7 @@ pub spec fn is_ratio(figure: Figure?, part: Int, whole: Int) -> Bool {
     }
 }
 
-fn ratio(part: Int, whole: Int) -> Figure? {
+pub fn ratio(part: Int, whole: Int) -> Figure? {
   claim is_ratio(result, part, whole)
 
   if whole == 0 { return none }

@@ -63,6 +63,7 @@ test "a fleet's account matches the model" (
   expect account.waiting == minutes.size - account.working - account.broken
   expect account.contractor_downtime == minutes.count(minute => minute.downtime == :contractor)
   expect account.mine_damage == minutes.count(minute => minute.role == :damage)
+  expect account.service == minutes.count(minute => minute.role == :service)
   expect account.available() == minutes.count(minute => minute.downtime is none)
   expect account.failures == histories.sum(records => helpers.model_failures(records, span))
   for role in Role.all {

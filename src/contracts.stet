@@ -12,6 +12,10 @@ pub type ServiceHours = Figure where 0 <= it <= 744
 // One row of the contract. If it has no end, `span` runs to the end of time.
 pub data Term { span: Span, target: Target, service_hours: ServiceHours, line: Size = 0 }
 
+pub fn Term.minutes_in(self, span: Span) -> Int {
+  if @span.shared_with(span) is some(shared) { shared.minutes() } else { 0 }
+}
+
 pub type Contract { pub readonly terms: List<Term> }
   claim every term in @terms { term.span.start < term.span.end }
   claim every later in 0..@terms.size {

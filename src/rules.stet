@@ -1,7 +1,8 @@
 // What a minute counts as, and which records are refused, in the contract's terms. Only claims use
 // these, and they call none of the code that they judge, so that one slip can't change both.
+import ./calendars { Period }
 import ./categories { Leaf, Role }
-import ./contracts { Contract }
+import ./contracts { Contract, Term }
 import ./spans { Span }
 import ./verdicts { Record, Verdict }
 
@@ -182,6 +183,7 @@ pub spec type Measure =
   | contractor_downtime
   | mine_waiting
   | mine_damage
+  | service
   | category(Int)
 
 // A minute that these records cover belongs in this total.
@@ -198,6 +200,7 @@ pub spec fn counts_as(measure: Measure, records: [Record], unrecorded: Leaf) -> 
     :contractor_downtime => is_charged(records)
     :mine_waiting => is_down(records) and is_held_up(records) and not is_damaged
     :mine_damage => is_damaged
+    :service => is_led_by(:service, records) and not is_held_up(records)
     :category(position) => (records.size == 0 and unrecorded.position == position)
       or any record in records {
         record.category.position == position and takes(record.category, records, unrecorded)
@@ -249,4 +252,29 @@ pub spec fn History.fails_at(self, minute: Int) -> Bool {
 // A failure only counts if its first minute is under contract.
 pub spec fn History.failures(self, start: Int, end: Int) -> Int {
   range_list(start, end).count(minute => @is_covered_at(minute) and @fails_at(minute))
+}
+
+pub spec fn History.terms(self) -> [Term] {
+  if @contract is some(signed) { signed.terms } else { [] }
+}
+
+// The minutes of `span` that elapsed under this row of the contract.
+pub spec fn elapsed_under(term: Term, span: Span) -> Int {
+  range_list(span.start, span.end).count(minute => term.span.start <= minute < term.span.end)
+}
+
+// Each row gives its hours × 60 × its elapsed minutes ÷ the whole month's, and their total is
+// rounded down. A Decimal's `units` are hundredths.
+pub spec fn History.allowance(self, month: Period) -> Int {
+  whole = month.month_minutes else return 0
+  60 * @terms().sum(term => term.service_hours.units * elapsed_under(term, month.span))
+    / (100 * whole)
+}
+
+pub spec fn History.excused(self, month: Period) -> Int {
+  min(@minutes(:service, month.span.start, month.span.end), @allowance(month))
+}
+
+pub spec fn History.weighted_target(self, span: Span) -> Int {
+  @terms().sum(term => term.target.units * elapsed_under(term, span))
 }

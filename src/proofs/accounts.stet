@@ -12,6 +12,7 @@ spec fn is_booked_as(verdict: Verdict, measure: Measure) -> Bool {
     :contractor_downtime => verdict.downtime == :contractor
     :mine_waiting => verdict.downtime == :mine and state != :broken
     :mine_damage => verdict.downtime == :mine and state == :broken
+    :service => verdict.category.role == :service
     :category(position) => verdict.category.position == position
   }
 }
