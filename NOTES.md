@@ -43,4 +43,5 @@
 - `statement` says that contract.csv is missing, or that `--by` is wrong, before it looks for mistakes in the records.
 - If records of the same category overlap, `explain` cites the one that began first. On a tie that's the workshop's, and then the earlier line.
 - The row for "all trucks" is worked out from their minutes, and isn't an average of their figures. It's left out if there's only one truck.
+- In CSV, a name that a spreadsheet could run as a formula gets a `'` before it, and its whole row is quoted. A negative margin alone changes neither.
 - Figures are rounded half up to two places. One that would divide by zero is shown as "-", or is blank in CSV.

@@ -64,10 +64,14 @@ pub type Request = reports.Request
 pub type Report = reports.Report
 pub type Grouping = reports.Grouping
 
-// Passes the report on `trucks`, which are some or all of the site's, to `add` in pieces.
+// Passes the report on `trucks`, which are some or all of the site's, to `add` in pieces. A
+// statement is always by month, and needs a contract.
 pub fn write_report<E>(site: Site, trucks: [Truck], request: Request, add: fn(Str) fails E)
     fails E {
   require trucks.size > 0
+  require if request.report == :statement {
+    request.grouping == :month and trucks.all(truck => truck.contract is not none)
+  }
 
   reports.write(site, trucks, request, add)
 }

@@ -12,6 +12,7 @@ type Command =
   | summary(folder: cli.File, Options)     // availability, use and time between failures
   | categories(folder: cli.File, Options)  // the time in each category of the tree
   | explain(folder: cli.File, Options)     // each stretch of time, and the record that decided it
+  | statement(folder: cli.File, Options)   // each month's paid figure and margin, by the contract
 
 Command is cli.Cli
 
@@ -26,7 +27,7 @@ Options is cli.Cli {
   grouping as "--by", truck as "--truck NAME", zone as "--zone NAME"
 }
 
-fn read_site(folder: Path, zone_name: Str) -> Site {
+fn read_site(folder: Path, zone_name: Str, report: Report) -> Site {
   local = tzdata.load(zone_name) else fail Refusal.usage("there's no time zone called {zone_name}")
   {
     categories = io.read_text("{folder}/categories.csv")
@@ -36,10 +37,15 @@ fn read_site(folder: Path, zone_name: Str) -> Site {
     workshop = io.read_text("{folder}/workshop.csv")
     blasts = io.read_text("{folder}/blasts.csv")
     contract = read_if_there("{folder}/contract.csv")
+    if report == :statement and contract is none {
+      fail Refusal.usage("a statement needs the contract's terms, and there's no contract.csv")
+    }
+
     Site(Files { categories, trucks, shifts, dispatch, workshop, blasts, contract }, local)
   } catch e {
     match e {
       io.Error(reason) => fail Refusal.usage(reason.unquoted())
+      Refusal(refusal) => fail refusal
       sheets.InputError(mistake) => fail Refusal.mistake("{mistake}")
     }
   }
@@ -53,7 +59,11 @@ fn read_if_there(path: Path) -> Text? {
 type Refusal = mistake(Text) | usage(Text) | lost_output(Text)
 
 fn run(report: Report, folder: Path, options: Options) {
-  site = read_site(folder, options.zone)
+  if report == :statement and options.grouping != :month {
+    fail Refusal.usage("a statement is always by month, so it can't take --by {options.grouping}")
+  }
+
+  site = read_site(folder, options.zone, report)
   var trucks = site.trucks[..]
   if options.truck is some(name) {
     at = trucks.find_where(truck => truck.name == name)
@@ -77,6 +87,7 @@ fn main() -> u8 {
     :summary(folder, options) => run(:summary, folder.path(), options)
     :categories(folder, options) => run(:categories, folder.path(), options)
     :explain(folder, options) => run(:explain, folder.path(), options)
+    :statement(folder, options) => run(:statement, folder.path(), options)
   } catch refusal {
     return match refusal {
       :mistake(message) => complain(1, message)

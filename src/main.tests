@@ -162,6 +162,9 @@ test "explain cites the record that began first, then the workshop's, then the e
   })
 }
 
+const no_contract =
+  "haul-hours: a statement needs the contract's terms, and there's no contract.csv\n"
+
 fn write_mine(mine: Mine) {
   for (name, lines) in mine.files() { write_file("mine/{name}", lines.join("\n")) }
 }
@@ -176,7 +179,9 @@ test "a generated mine is refused exactly if its records have a slip" (
     option = if chosen is some(name) { " --truck {name}" } else { "" }
     ran = run_command("{report} mine{option}")
     slips = mine.slips()
-    if slips.is_empty() {
+    if report == :statement and mine.contract is none {
+      expect ran == CommandResult { exit_code: 2, stderr: no_contract }
+    } else if slips.is_empty() {
       expect (ran.exit_code, ran.stderr) == (0, "")
     } else {
       expect (ran.exit_code, ran.stdout) == (1, "")
@@ -195,6 +200,11 @@ test "every report of a generated mine matches the model" (drawn: Mine, chosen: 
     for report in Report.all {
       for grouping in [Grouping.shift, :month, :all] {
         ran = run_command("{report} mine --csv --by {grouping}{option}")
+        if report == :statement and (mine.contract is none or grouping != :month) {
+          expect (ran.exit_code, ran.stdout) == (2, "")
+          continue
+        }
+
         expect (ran.exit_code, ran.stderr) == (0, "")
         expect ran.stdout.lines()[1..].join("\n")
           == mine.report(report, grouping, trucks).join("\n")
@@ -244,11 +254,16 @@ fn summarizes(grouping: Grouping, expected: [Str]) {
 }
 
 // No report is printed, whichever one is asked for.
-fn refuses(message: Str) {
+fn refuses(message: Str, has_contract: Bool = false) {
   for report in Report.all {
     for option in ["", " --truck T01"] {
-      expect run_command("{report} mine{option}")
-        == CommandResult { exit_code: 1, stderr: "haul-hours: {message}\n" }
+      expected = if report == :statement and not has_contract {
+        CommandResult { exit_code: 2, stderr: no_contract }
+      } else {
+        CommandResult { exit_code: 1, stderr: "haul-hours: {message}\n" }
+      }
+
+      expect run_command("{report} mine{option}") == expected
     }
   }
 }
@@ -538,7 +553,8 @@ test "a silence runs on across two rows of the contract that touch" with scenari
     )
     refuses(
       "trucks.csv: T02 has no dispatch or workshop record from 2026-06-21 00:00-04:00"
-        + " to 2026-06-24 00:01-04:00 while it's under contract. {own_up}"
+        + " to 2026-06-24 00:01-04:00 while it's under contract. {own_up}",
+      has_contract: true,
     )
   })
 }
@@ -549,7 +565,7 @@ test "a row that overlaps an open one is refused, though it's after the report" 
       "mine/contract.csv",
       terms_header + "T01,2026-01-01 00:00,open,90,24\nT01,2027-01-01 00:00,2028-01-01 00:00,88,24",
     )
-    refuses("contract.csv:3: it overlaps T01's row at contract.csv:2")
+    refuses("contract.csv:3: it overlaps T01's row at contract.csv:2", has_contract: true)
   })
 }
 
@@ -559,6 +575,120 @@ test "a contract that can't be read isn't taken for a missing one" with scenario
     ran = run_command("summary mine")
     expect (ran.exit_code, ran.stdout) == (2, "")
     expect ran.stderr.starts_with("haul-hours: mine/contract.csv: ")
+  })
+}
+
+const statement_header =
+  "period,period_start,period_end,truck,elapsed,contractor,service,allowance,"
+    + "excused,charged,paid_%,target_%,margin,result\n"
+
+test "a statement has a truck that arrives on 21 June, and one that has left" with scenarios {
+  dispatch = """
+    T01,2026-06-01 00:00,2026-07-01 00:00,hauling
+    T02,2026-06-21 00:00,2026-07-01 00:00,hauling
+    """
+  with_fleet(["T01", "T02", "T03"], june, dispatch, () => {
+    write_file(
+      "mine/workshop.csv",
+      headings + """
+        T01,2026-06-05 08:00,2026-06-06 14:00,service
+        T01,2026-06-05 10:00,2026-06-05 12:00,crane
+        T01,2026-06-12 08:00,2026-06-12 18:00,engine
+        T02,2026-06-24 00:00,2026-06-26 00:00,engine
+        """,
+    )
+    write_file(
+      "mine/contract.csv",
+      terms_header + """
+        T01,2026-01-01 00:00,open,90,24
+        T02,2026-06-21 00:00,open,88,24
+        T03,2025-01-01 00:00,2026-06-01 00:00,85,24
+        """,
+    )
+    month = "2026-06,2026-06-01 00:00-04:00,2026-07-01 00:00-04:00"
+    expect run_command("statement mine --csv").stdout == statement_header + """
+      {month},T01,43200,2280,1680,1440,1440,840,98.06,90.00,3480,met
+      {month},T02,14400,2880,0,480,0,2880,80.00,88.00,-1152,missed
+      {month},T03,0,0,0,0,0,0,,,0,
+      {month},all trucks,57600,5160,1680,1920,1440,3720,93.54,89.50,2328,met
+
+      """
+    expect run_command("statement mine --truck T03").stdout.lines()[2]
+      == "T03       0:00        0:00     0:00       0:00     0:00     0:00       -         -    0:00"
+  })
+}
+
+test "a statement follows terms that change, and March's allowance isn't kept for April"
+    with scenarios {
+  span = "2026-03-21 00:00,2026-05-01 00:00"
+  with_fleet(["T01"], "a,{span}", "T01,{span},hauling", () => {
+    write_file(
+      "mine/workshop.csv",
+      headings + """
+        T01,2026-03-31 22:00,2026-04-02 04:00,service
+        T01,2026-04-20 00:00,2026-04-23 00:00,engine
+        T01,2026-04-23 00:00,2026-04-23 06:00,parts
+        """,
+    )
+    write_file(
+      "mine/contract.csv",
+      """
+        truck;start;end;target;service_hours
+        T01;2026-04-11 00:00;open;87,5;25,5
+        T01;2026-01-01 00:00;2026-04-11 00:00;92,25;12
+        """,
+    )
+    expect run_command("statement mine --csv").stdout == statement_header + """
+      2026-03,2026-03-21 00:00-03:00,2026-04-01 00:00-03:00,T01,15840,120,120,255,120,0,100.00,92.25,1227,met
+      2026-04,2026-04-01 00:00-03:00,2026-05-01 00:00-04:00,T01,43260,6360,1680,1259,1259,5101,88.21,89.09,-381,missed
+
+      """
+  })
+}
+
+test "a target is missed by a minute, though the rounded figures are equal" with scenarios {
+  dispatch = """
+    T01,2026-06-01 00:00,2026-07-01 00:00,hauling
+    T02,2026-06-01 00:00,2026-07-01 00:00,hauling
+    """
+  with_fleet(["T01", "T02"], june, dispatch, () => {
+    write_file(
+      "mine/workshop.csv",
+      headings + """
+        T01,2026-06-10 00:00,2026-06-13 00:01,engine
+        T02,2026-06-10 00:00,2026-06-13 00:00,engine
+        T02,2026-06-20 08:00,2026-06-20 16:00,service
+        """,
+    )
+    write_file(
+      "mine/contract.csv",
+      terms_header + "T01,2026-01-01 00:00,open,90,0\nT02,2026-01-01 00:00,open,90,8",
+    )
+    expect run_command("statement mine") == CommandResult {
+      stdout: """
+        2026-06: 2026-06-01 00:00-04:00 to 2026-07-01 00:00-04:00
+        truck       elapsed  contractor  service  allowance  excused  charged  paid_%  target_%  margin  result
+        T01          720:00       72:01     0:00       0:00     0:00    72:01   90.00     90.00   -0:01  missed
+        T02          720:00       80:00     8:00       8:00     8:00    72:00   90.00     90.00    0:00  met
+        all trucks  1440:00      152:01     8:00       8:00     8:00   144:01   90.00     90.00   -0:01  missed
+
+        """,
+    }
+  })
+}
+
+test "a statement needs a contract, and is always by month" with scenarios {
+  with_small_mine(() => {
+    expect run_command("statement mine --csv")
+      == CommandResult { exit_code: 2, stderr: no_contract }
+
+    write_file("mine/contract.csv", terms_header + "T01,2026-01-01 00:00,open,90,24")
+    expect run_command("statement mine --by month").exit_code == 0
+    grouping = each("shift", "all")
+    expect run_command("statement mine --by {grouping}") == CommandResult {
+      exit_code: 2,
+      stderr: "haul-hours: a statement is always by month, so it can't take --by {grouping}\n",
+    }
   })
 }
 

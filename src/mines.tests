@@ -224,6 +224,7 @@ pub fn Mine.report(self, report: Report, grouping: Grouping, trucks: [Name]) -> 
         :summary => [summary_row(group, period.span)]
         :categories => category_rows(tree, group, period.span)
         :explain => history_rows(group[0], period.span)
+        :statement => [statement_row(group, period)]
       }
 
       for row in rows {
@@ -270,6 +271,34 @@ fn summary_row(histories: [History], span: Span) -> Text {
     two_places(100 * available, elapsed),
     two_places(100 * working, available),
     two_places(working, 60 * failures),
+  ].join(",")
+}
+
+// Goes minute by minute, each on the terms of the row that covers it.
+fn statement_row(histories: [History], month: Period) -> Text {
+  // The clocks go back in April.
+  month_minutes = if month.name == "2026-03" { 31 * 1440 } else { 30 * 1440 + 60 }
+  var allowance = 0, excused = 0, targets = List<Int>()
+  for history in histories {
+    terms = helpers.model_covered(history.terms, month.span)
+      .flat_map(minute => history.terms.filter(term => term.span.has(minute)))
+    own = terms.sum(term => term.service_hours.units * 60) / 100 / month_minutes
+    allowance += own
+    excused += min(own, minutes_of([history], month.span).count(minute => minute.role == :service))
+    targets.append(terms.map(term => term.target.units))
+  }
+
+  minutes = minutes_of(histories, month.span)
+  elapsed = minutes.size
+  contractor = minutes.count(minute => minute.downtime == :contractor)
+  service = minutes.count(minute => minute.role == :service)
+  charged = contractor - excused
+  margin = targets.sum(target => 10_000 - target) / 10_000 - charged
+  [
+    "{elapsed},{contractor},{service},{allowance},{excused},{charged}",
+    two_places(100 * (elapsed - charged), elapsed),
+    two_places(targets.sum(), 100 * elapsed),
+    "{margin},{if elapsed == 0 { "" } else if margin >= 0 { "met" } else { "missed" }}",
   ].join(",")
 }
 

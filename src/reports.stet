@@ -5,10 +5,11 @@ import ./calendars { Period }
 import ./clocks
 import ./sites { Site }
 import ./spans { Span }
+import ./statements { Statement }
 import ./tables { Cell }
 import ./timelines { Stretch }
 
-pub type Report = summary | categories | explain
+pub type Report = summary | categories | explain | statement
 pub type Grouping = shift | month | all
 
 pub data Request { report: Report, grouping: Grouping = :month, is_csv: Bool = false }
@@ -16,6 +17,9 @@ pub data Request { report: Report, grouping: Grouping = :month, is_csv: Bool = f
 // Passes the report on `trucks`, which are some or all of the site's, to `add` in pieces.
 pub fn write<E>(site: Site, trucks: [Truck], request: Request, add: fn(Str) fails E) {
   require trucks.size > 0
+  require if request.report == :statement {
+    request.grouping == :month and trucks.all(truck => truck.contract is not none)
+  }
 
   columns = columns_of(request.report)
   if request.is_csv {
@@ -24,7 +28,7 @@ pub fn write<E>(site: Site, trucks: [Truck], request: Request, add: fn(Str) fail
   }
 
   for at, period in periods(site, request.grouping) {
-    rows = rows_of(request.report, site, trucks, period.span)
+    rows = rows_of(request.report, site, trucks, period)
     start = clocks.show(site.local, period.span.start)
     end = clocks.show(site.local, period.span.end)
     if request.is_csv {
@@ -56,29 +60,32 @@ fn columns_of(report: Report) -> List<Text> {
     ]
     :categories => ["truck", "category", "parent", "role", "time"]
     :explain => ["truck", "start", "end", "time", "category", "downtime", "failures", "evidence"]
+    :statement => [
+      "truck", "elapsed", "contractor", "service", "allowance", "excused", "charged", "paid_%",
+      "target_%", "margin", "result",
+    ]
   }
 }
 
-fn rows_of(report: Report, site: Site, trucks: [Truck], span: Span) -> List<List<Cell>> {
+fn rows_of(report: Report, site: Site, trucks: [Truck], period: Period) -> List<List<Cell>> {
+  span = period.span
   match report {
-    :summary =>
-      accounts_of(site, trucks, span).map(((name, account)) => summary_row(site, name, account))
-    :categories => accounts_of(site, trucks, span)
-      .flat_map(((name, account)) => category_rows(site, name, account))
+    :summary => groups_of(trucks)
+      .map(((name, group)) => summary_row(site, name, Account(site.tree, group, span)))
+    :categories => groups_of(trucks)
+      .flat_map(((name, group)) => category_rows(site, name, Account(site.tree, group, span)))
     :explain => trucks.flat_map(truck => history_rows(site, truck, span))
+    :statement => groups_of(trucks)
+      .map(((name, group)) => statement_row(name, Statement(site.tree, group, period)))
   }
 }
 
-// Each truck's account, and then the fleet's. Its figures come from its minutes, and aren't
-// averages.
-fn accounts_of(site: Site, trucks: [Truck], span: Span) -> List<(Text, Account)> {
-  var named = List<(Text, Account)>()
-  for at, truck in trucks {
-    named.push((truck.name, Account(site.tree, trucks[at..at + 1], span)))
-  }
-
-  if trucks.size > 1 { named.push(("all trucks", Account(site.tree, trucks, span))) }
-  named
+// Each truck, and then the fleet. Its figures come from its minutes, and aren't averages.
+fn groups_of(trucks: [Truck]) -> List<(Str, [Truck])> {
+  var groups = List<(Str, [Truck])>()
+  for at in 0..trucks.size { groups.push((trucks[at].name, trucks[at..at + 1])) }
+  if trucks.size > 1 { groups.push(("all trucks", trucks)) }
+  groups
 }
 
 fn summary_row(site: Site, name: Str, account: Account) -> List<Cell> {
@@ -97,6 +104,26 @@ fn summary_row(site: Site, name: Str, account: Account) -> List<Cell> {
     :figure(account.physical_availability()),
     :figure(account.use_of_availability()),
     :figure(account.hours_between_failures()),
+  ]
+}
+
+fn statement_row(name: Str, statement: Statement) -> List<Cell> {
+  [
+    :words(name),
+    :minutes(statement.elapsed),
+    :minutes(statement.contractor_downtime),
+    :minutes(statement.service),
+    :minutes(statement.allowance),
+    :minutes(statement.excused),
+    :minutes(statement.charged()),
+    :figure(statement.paid_availability()),
+    :figure(statement.target()),
+    :minutes(statement.margin()),
+    :words(match statement.is_met() {
+      some(true) => "met"
+      some(false) => "missed"
+      none => ""
+    }),
   ]
 }
 
