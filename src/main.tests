@@ -11,6 +11,16 @@ fn with_example(scene: fn()) {
   })
 }
 
+// Lists a third truck in the example, under contract.
+fn add_truck(name: Str) {
+  write_file("mine/trucks.csv", "truck\nT01\nT02\n{name}\n")
+  for (file, bytes) in example {
+    if file == "contract.csv" {
+      write_file("mine/{file}", concat([bytes, "{name},2026-01-01 00:00,open,90,24\n"]))
+    }
+  }
+}
+
 fn prints(arguments: Str, expected: Str) {
   with_example(() => {
     expect run_command(arguments) == CommandResult { stdout: "{expected}\n" }
@@ -101,6 +111,36 @@ test "each stretch names the record that decided it" with scenarios {
       T02    2026-04-01 06:30-03:00  2026-04-01 08:00-03:00  1:30  accident     mine               0  workshop.csv:6
       """,
   )
+}
+
+test "the example's statement excuses some of T02's service" with scenarios {
+  prints(
+    "statement mine --truck T02",
+    """
+      2026-03: 2026-03-31 08:00-03:00 to 2026-04-01 00:00-03:00
+      truck  elapsed  contractor  service  allowance  excused  charged  paid_%  target_%  margin  result
+      T02      16:00        2:00     2:00       0:30     0:30     1:30   90.63     88.00    0:25  met
+
+      2026-04: 2026-04-01 00:00-03:00 to 2026-04-01 08:00-03:00
+      truck  elapsed  contractor  service  allowance  excused  charged  paid_%  target_%  margin  result
+      T02       8:00        0:00     0:00       0:13     0:00     0:00  100.00     89.50    0:50  met
+      """,
+  )
+}
+
+test "the example's contract leaves its other reports unchanged" with scenarios {
+  with_example(() => {
+    for (name, bytes) in example {
+      if name != "contract.csv" { write_file("bare/{name}", bytes) }
+    }
+
+    for report in [Report.summary, :categories, :explain] {
+      for grouping in [Grouping.shift, :month, :all] {
+        expect run_command("{report} mine --by {grouping}")
+          == run_command("{report} bare --by {grouping}")
+      }
+    }
+  })
 }
 
 // Runs a report as CSV, and keeps the named columns of each row.
@@ -358,10 +398,11 @@ test "a silence of 72 hours is available, and so is a longer one that's owned up
 
 test "the last truck's silence stops the report on the first" with scenarios {
   with_example(() => {
-    write_file("mine/trucks.csv", "truck\nT01\nT02\nT2\n")
+    add_truck("T2")
     refuses(
       "trucks.csv: T2 has no dispatch or workshop record from 2026-03-31 08:00-03:00"
-        + " to 2026-04-01 08:00-03:00. {own_up}"
+        + " to 2026-04-01 08:00-03:00 while it's under contract. {own_up}",
+      has_contract: true,
     )
   })
 }
@@ -735,7 +776,7 @@ test "a missing file stops the report, and isn't taken for an empty one" with sc
 test "a name can't send the terminal a command" with scenarios {
   with_example(() => {
     write_file("mine/shifts.csv", "shift,start,end\na\u{1b}[2J,2026-03-31 08:00,2026-03-31 20:00\n")
-    write_file("mine/trucks.csv", "truck\nT01\nT02\nb\u{1b}[2J\n")
+    add_truck("b\u{1b}[2J")
     complaint = run_command("summary mine").stderr
     expect complaint.count("[2J") == 1 and not complaint.contains("\u{1b}")
 

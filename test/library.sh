@@ -1,6 +1,6 @@
 #!/bin/sh
 # Adds the library to a new project, as README.md says to, and runs README.md's example there with
-# a test that reads the six files. It runs in an empty folder.
+# a test that reads the example's files. It runs in an empty folder.
 set -eu
 
 project=$(cd "$(dirname "$0")/.." && pwd)
@@ -11,7 +11,7 @@ cp -R "$project/example" example
 sed -n '/^```stet$/,/^```$/p' "$project/README.md" | grep -v '^```' > src/readme.stet
 cat > src/files.stet <<'END'
 import tzdata
-import mine/haul_hours { Files, Request, Site }
+import mine/haul_hours { Files, Request, Site, Statement }
 
 const categories: Str = embed "../example/categories.csv"
 const trucks: Str = embed "../example/trucks.csv"
@@ -19,6 +19,7 @@ const shifts: Str = embed "../example/shifts.csv"
 const dispatch: Str = embed "../example/dispatch.csv"
 const workshop: Str = embed "../example/workshop.csv"
 const blasts: Str = embed "../example/blasts.csv"
+const contract: Str = embed "../example/contract.csv"
 
 test "a caller gets the command's report, and its refusals" {
   local = tzdata.load("America/Santiago") else panic("that's a zone")
@@ -29,6 +30,19 @@ test "a caller gets the command's report, and its refusals" {
   haul_hours.write_report(site, site.trucks, request, text => report.add(text))
   expect report.contains("all trucks,2880,2030,330,520,15,490,180,90,1,82.99,73.61,95.75,33.83")
   expect Site(Files { ..files, trucks: "" }, local) fails haul_hours.InputError { .. }
+}
+
+test "a caller gets the command's statement, as figures or as a report" {
+  local = tzdata.load("America/Santiago") else panic("that's a zone")
+  site = Site(Files { categories, trucks, shifts, dispatch, workshop, blasts, contract }, local)
+  march = Statement(site.tree, site.trucks, site.calendar.months[0])
+  expect (march.allowance, march.excused, march.charged(), march.margin()) == (60, 30, 330, -119)
+  expect march.paid_availability() == 82.81 and march.target() == 89.00 and march.is_met() == false
+
+  request = Request { report: :statement, is_csv: true }
+  var report = ""
+  haul_hours.write_report(site, site.trucks, request, text => report.add(text))
+  expect report.contains("all trucks,1920,360,120,60,30,330,82.81,89.00,-119,missed")
 }
 END
 stet test src/readme.stet

@@ -22,6 +22,9 @@ cp -R "$(dirname "$0")/../example" mine
 expect_exit 0 "$PROGRAM" summary mine --by all --csv
 expect_text out 'all trucks,2880,2030,330,520,15,490,180,90,1,82.99,73.61,95.75,33.83'
 
+expect_exit 0 "$PROGRAM" statement mine --csv
+expect_text out 'all trucks,1920,360,120,60,30,330,82.81,89.00,-119,missed'
+
 # A report that couldn't all be written mustn't look finished.
 if [ -w /dev/full ]; then
   expect_exit 3 sh -c '"$PROGRAM" summary mine > /dev/full'
@@ -31,6 +34,10 @@ fi
 echo 'T07,2026-03-31 08:00,open,engine,OT-1' >> mine/workshop.csv
 expect_exit 1 "$PROGRAM" summary mine
 expect_text err "workshop.csv:7: the truck T07 isn't in trucks.csv"
+
+rm mine/contract.csv
+expect_exit 2 "$PROGRAM" statement mine
+expect_text err "there's no contract.csv"
 
 expect_exit 2 "$PROGRAM" summary missing
 expect_text err 'no such file or folder'

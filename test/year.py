@@ -1,12 +1,15 @@
 #!/usr/bin/env python3
-"""Runs a year of a fleet through the built program, $PROGRAM, and checks its three reports against
-minutes that are painted one record at a time. It writes its files in the working folder.
+"""Runs a year of a fleet through the built program, $PROGRAM, and checks its reports against
+minutes that are painted one record at a time, without a contract and then with one. It writes its
+files in the working folder.
 
 usage: year.py [TRUCKS]    Each truck has about 50,000 records.
 """
 import collections
 import csv
 import datetime
+import fractions
+import math
 import os
 import random
 import re
@@ -24,6 +27,10 @@ STAMPS = [f"{NEW_YEAR + datetime.timedelta(minutes=m):%Y-%m-%d %H:%M}Z" for m in
 LETTERS = {"unrecorded": b"u", "hauling": b"h", "no_operator": b"n", "service": b"s",
            "engine": b"e", "parts": b"p", "crane": b"c", "blasting": b"b"}
 BLASTS = [("blasting", day + 780, day + 810) for day in range(0, MINUTES, 1440)]
+
+# Where each month begins. The clocks are an hour further behind UTC from April to September.
+MONTHS = [(datetime.date(2026, month, 1) - NEW_YEAR.date()).days * 1440 + 60 * (5 <= month <= 9)
+          for month in range(1, 13)] + [MINUTES]
 
 
 def make_records(rng):
@@ -52,6 +59,7 @@ def paint(records):
 def expected_totals(records):
     minutes = paint(records + BLASTS)
     totals = {name: minutes.count(letter) for name, letter in LETTERS.items()}
+    totals["painted"] = bytes(minutes)
     totals["contractor"] = totals["service"] + totals["engine"] + totals["parts"]
     for name, start, end in records:
         if name == "engine":
@@ -86,6 +94,34 @@ def write_site():
     return expected
 
 
+def write_contract():
+    """Gives each truck about two rows a day, with some gaps. The numbers are in hundredths."""
+    rng, terms = random.Random(2), {}
+    with open("site/contract.csv", "w") as contract:
+        contract.write("truck,start,end,target,service_hours\n")
+        for truck in TRUCKS:
+            cuts = sorted(rng.sample(range(MINUTES), 800))
+            terms[truck] = [(start, end, rng.randint(7000, 10000), rng.randint(0, 12000))
+                            for start, end in zip(cuts, cuts[1:]) if rng.random() < 0.9]
+            contract.writelines(f"{truck},{STAMPS[a]},{STAMPS[b]},{target / 100},{hours / 100}\n"
+                                for a, b, target, hours in terms[truck])
+    return terms
+
+
+def expected_month(painted, terms, first, last):
+    """Returns the columns from elapsed to charged, and the exact downtime that's permitted."""
+    minutes, allowance, permitted = b"", 0, 0
+    for start, end, target, hours in terms:
+        part = painted[max(start, first):min(end, last)]
+        minutes += part
+        allowance += fractions.Fraction(hours * 60 * len(part), 100 * (last - first))
+        permitted += fractions.Fraction((10000 - target) * len(part), 10000)
+    service, allowance = minutes.count(b"s"), math.floor(allowance)
+    contractor = service + minutes.count(b"e") + minutes.count(b"p")
+    excused = min(service, allowance)
+    return len(minutes), contractor, service, allowance, excused, contractor - excused, permitted
+
+
 def report(*arguments):
     began = time.monotonic()
     with open("out.csv", "w") as out:
@@ -116,3 +152,24 @@ for command, grouping in ("categories", "shift"), ("explain", "month"):
     for row in report(command, "--by", grouping):
         found[row["truck"], row["category"]] += int(row["time"])
     check(found, LETTERS)
+
+terms = write_contract()
+statement = report("statement")
+elapsed = collections.Counter()
+for first, last in zip(MONTHS, MONTHS[1:]):
+    months = {truck: expected_month(expected[truck]["painted"], terms[truck], first, last)
+              for truck in TRUCKS}
+    months["all trucks"] = [sum(column) for column in zip(*months.values())]
+    for truck, (*columns, permitted) in months.items():
+        row = next(statement)
+        keys = "elapsed", "contractor", "service", "allowance", "excused", "charged", "margin"
+        assert row["truck"] == truck, row
+        assert [int(row[key]) for key in keys] == [*columns, math.floor(permitted) - columns[-1]], row
+        elapsed[truck] += columns[0]
+assert next(statement, None) is None
+
+for command, grouping, key in ("summary", "shift", "elapsed"), ("explain", "month", "time"):
+    found = collections.Counter()
+    for row in report(command, "--by", grouping):
+        found[row["truck"]] += int(row[key])
+    assert all(found[truck] == elapsed[truck] for truck in TRUCKS), (command, found)
