@@ -45,13 +45,49 @@ pub fn Truck.new(
 
 // Returns the part of the truck's history that's in `span` and under contract.
 pub fn Truck.stretches(self, span: Span) -> List<Stretch> {
+  claim every measure: Measure {
+    booked(measure, result) == @history.minutes(measure, span.start, span.end)
+  }
+
+  parts = contracts.covered(@contract, span)
   var stretches = List<Stretch>()
-  for part in contracts.covered(@contract, span) { stretches.append(@timeline.during(part)) }
+  for done, part in parts {
+    invariant every measure: Measure {
+      booked(measure, stretches)
+        == parts[..done].sum(earlier => @history.minutes(measure, earlier.start, earlier.end))
+    }
+
+    pieces = @timeline.during(part)
+    prove every measure: Measure {
+      booked(measure, pieces) == @history.minutes(measure, part.start, part.end)
+    } by {
+      span_is_booked_rightly(pieces, @history, measure, part.start, part.end)
+    }
+
+    stretches.append(pieces)
+  }
+
+  prove every measure: Measure {
+    booked(measure, stretches) == @history.minutes(measure, span.start, span.end)
+  } by {
+    parts_add_up(@history, parts, span, measure)
+  }
+
   stretches
 }
 
 fn Truck.failure_count(self, span: Span) -> Int {
-  contracts.covered(@contract, span).sum(part => @failures.count(part))
+  claim result == @history.failures(span.start, span.end)
+
+  parts = contracts.covered(@contract, span)
+  prove every part in parts {
+    @failures.count(part) == @history.failures(part.start, part.end)
+  } by {
+    failures.counted_rightly(@failures, @timeline, @history, part)
+  }
+
+  proof parts_add_up(@history, parts, span, :elapsed)
+  parts.sum(part => @failures.count(part))
 }
 
 // All but `failures` are in minutes, and only those under contract count.
@@ -108,6 +144,7 @@ pub fn Account.new(tree: Tree, trucks: [Truck], span: Span) -> Account {
   }
 
   proof fleet_counts_once(trucks, span)
+  proof all_of_it_elapses(trucks, span)
   tally(tree, stretches, trucks.sum(truck => truck.failure_count(span)))
 }
 
@@ -124,6 +161,7 @@ fn tally(tree: Tree, stretches: [Stretch], failure_count: Int) -> Account {
   claim totals.adds_up(tree.categories, result.by_category, result.elapsed)
   claim result.working + result.waiting + result.broken == result.elapsed
   claim result.failures == failure_count
+  claim result.elapsed == booked(:elapsed, stretches)
   claim result.working == booked(:working, stretches)
   claim result.waiting == booked(:waiting, stretches)
   claim result.broken == booked(:broken, stretches)

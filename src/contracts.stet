@@ -13,7 +13,18 @@ pub type ServiceHours = Figure where 0 <= it <= 744
 pub data Term { span: Span, target: Target, service_hours: ServiceHours, line: Size = 0 }
 
 pub fn Term.minutes_in(self, span: Span) -> Int {
+  claim result == rules.elapsed_under(self, span)
+
+  proof counts_the_overlap(self, span)
   if @span.shared_with(span) is some(shared) { shared.minutes() } else { 0 }
+}
+
+proof fn counts_the_overlap(term: Term, span: Span) {
+  decreases span.end - span.start
+  claim rules.elapsed_under(term, span)
+    == max(min(term.span.end, span.end) - max(term.span.start, span.start), 0)
+
+  if span.start < span.end { counts_the_overlap(term, Span { ..span, end: span.end - 1 }) }
 }
 
 pub type Contract { pub readonly terms: List<Term> }

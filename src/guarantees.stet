@@ -4,12 +4,14 @@ part proofs/guarantees
 
 import ./accounts { Account, Truck, failures_of, minutes_of }
 import ./calendars { Period }
-import ./categories { Leaf, Tree }
+import ./categories { Leaf, Role, Tree }
 import ./rules { History, Measure }
 import ./spans { Span }
+import ./statements { Statement }
 import ./verdicts { Record }
 
-// The contractor is paid on the share of the fleet's minutes that the rules don't charge him for.
+// The summary's figure is the share of the fleet's minutes under contract that the rules don't
+// charge him for.
 pub proof fn paid_on_the_records(tree: Tree, trucks: [Truck], span: Span) {
   spec elapsed = minutes_of(:elapsed, trucks, span)
   claim if Account(tree, trucks, span) returns account
@@ -45,6 +47,91 @@ pub proof fn waiting_never_costs(tree: Tree, trucks: [Truck], held_up: [Truck], 
   }
 
   fleet_is_no_worse(trucks, held_up, span)
+}
+
+// What a statement requires.
+pub spec fn has_terms(trucks: [Truck], month: Period) -> Bool {
+  month.month_minutes is not none and every truck in trucks { truck.contract is not none }
+}
+
+// No wait for the mine shrinks the allowance or uses any of it up, or lowers the paid figure or the
+// margin.
+pub proof fn waiting_never_costs_the_statement(
+  tree: Tree,
+  trucks: [Truck],
+  held_up: [Truck],
+  month: Period,
+) {
+  require has_terms(trucks, month), held_up.size == trucks.size
+  require every at, truck in trucks { only_adds_waits(held_up[at].history, truck.history) }
+  claim if Statement(tree, trucks, month) returns was
+      and Statement(tree, held_up, month) returns now {
+    now.allowance == was.allowance
+      and now.excused <= was.excused
+      and (if was.margin() returns margin and now.margin() returns now_margin {
+        now_margin >= margin
+      })
+      and if was.paid_availability() returns some(paid)
+          and now.paid_availability() returns now_paid {
+            now_paid is some(figure) and figure >= paid
+          }
+  }
+
+  statement_is_no_worse(trucks, held_up, month)
+  fleet_is_within_bounds(trucks, month)
+  fleet_is_within_bounds(held_up, month)
+}
+
+// However large the allowance, he's charged for all of his repairs and his own waits.
+pub proof fn only_service_is_excused(tree: Tree, trucks: [Truck], month: Period) {
+  require has_terms(trucks, month)
+  claim if Statement(tree, trucks, month) returns statement
+      and statement.charged() returns charged {
+    0 <= statement.excused <= statement.allowance
+      and trucks.sum(truck => repairs_and_waits(truck.history, month.span.start, month.span.end))
+        <= charged
+        <= statement.elapsed
+  }
+
+  fleet_is_within_bounds(trucks, month)
+}
+
+// Counts the minutes under contract that a repair or his own wait takes.
+pub spec fn repairs_and_waits(history: History, start: Int, end: Int) -> Int {
+  range_list(start, end).count(
+    minute => history.is_covered_at(minute)
+      and not rules.is_held_up(history.at(minute))
+      and (rules.is_led_by(:repair, history.at(minute))
+        or rules.is_led_by(:contractor_wait, history.at(minute)))
+  )
+}
+
+// However a fleet is split, the same service is excused. So no truck's allowance covers another.
+pub proof fn allowances_are_not_pooled(tree: Tree, trucks: [Truck], at: Size, month: Period) {
+  require has_terms(trucks, month), at <= trucks.size
+  claim if Statement(tree, trucks, month) returns fleet
+      and Statement(tree, trucks[..at], month) returns first
+      and Statement(tree, trucks[at..], month) returns rest {
+    fleet.excused == first.excused + rest.excused
+  }
+}
+
+// No record of another month changes a statement. So service that's done then takes none of this
+// month's allowance, and an allowance that's left over then adds nothing to it.
+pub proof fn other_months_are_ignored(tree: Tree, truck: Truck, other: Truck, month: Period) {
+  require has_terms([truck], month), truck.contract == other.contract
+  require every minute in month.span.start..month.span.end {
+    truck.history.at(minute) == other.history.at(minute)
+  }
+
+  claim if Statement(tree, [truck], month) returns one
+      and Statement(tree, [other], month) returns two {
+    one == two
+  }
+
+  minutes_agree(truck.history, other.history, month.span.start, month.span.end)
+  prove truck.history.allowance(month) == other.history.allowance(month)
+  prove truck.history.weighted_target(month.span) == other.history.weighted_target(month.span)
 }
 
 // If the mine holds up a minute that would have been charged to him, it's booked as waiting and as

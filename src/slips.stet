@@ -1,4 +1,6 @@
 // Finds the slips in a truck's records that would give a believable figure, though a wrong one.
+part proofs/slips
+
 import ./contracts { Contract }
 import ./rules
 import ./spans { Minute, Span }
@@ -46,25 +48,51 @@ pub fn long_silence(records: [Record], contract: Contract?, report: Span) -> Spa
   parts = contracts.covered(contract, report)
   if parts.is_empty() { return none }
 
-  heard = records
+  heard = heard_spans(records, report)
+  if not heard.any(span => parts.any(part => span.shared_with(part) is not none)) {
+    proof nothing_is_heard(records, contract, report, heard, parts)
+    return Span { start: parts[0].start, end: parts[parts.size - 1].end }
+  }
+
+  // Time outside the contract breaks a silence, just as a record does.
+  gaps = gaps_between(parts, report)
+  proof something_is_heard(records, contract, report, heard, parts)
+  prove every start: Int {
+    every end: Int {
+      is_long_gap(heard + gaps, start, end, report)
+        == rules.is_long_silence(records, contract, start, end, report)
+    }
+  } by {
+    gaps_are_silences(records, contract, report, heard, gaps, start, end)
+  }
+
+  long_gap(heard + gaps, report)
+}
+
+fn heard_spans(records: [Record], report: Span) -> List<Span> {
+  claim are_heard(result, records, report)
+
+  records
     .filter(
       record => record.source != :blasts
         and record.span.minutes() > 0
         and record.span.start < report.end
     )
     .map(record => record.span)
-  if not heard.any(span => parts.any(part => span.shared_with(part) is not none)) {
-    return Span { start: parts[0].start, end: parts[parts.size - 1].end }
-  }
-
-  // Time outside the contract breaks a silence, just as a record does.
-  long_gap(heard + gaps_between(parts, report), report)
 }
 
 // Returns the parts of `whole` that `parts` leave out.
 fn gaps_between(parts: [Span], whole: Span) -> List<Span> {
+  proved require contracts.are_parts_of(parts, whole)
+  claim every gap in result { whole.start <= gap.start < gap.end <= whole.end }
+  claim every minute in whole.start..whole.end { is_in(result, minute) == not is_in(parts, minute) }
+
   var gaps = List<Span>(), since = whole.start
-  for part in parts {
+  for at, part in parts {
+    invariant since == if at == 0 { whole.start } else { parts[at - 1].end }
+    invariant every gap in gaps { whole.start <= gap.start < gap.end <= since }
+    invariant every minute in whole.start..since { is_in(gaps, minute) == not is_in(parts, minute) }
+
     if since < part.start { gaps.push(Span { start: since, end: part.start }) }
     since = part.end
   }
@@ -75,10 +103,26 @@ fn gaps_between(parts: [Span], whole: Span) -> List<Span> {
 
 // Returns the first stretch of the report that's too long, and that none of `breaks` is in.
 fn long_gap(take breaks: List<Span>, report: Span) -> Span? {
+  proved require every span in breaks { span.start < span.end and span.start < report.end }
+  claim if result is some(found) {
+    is_long_gap(old breaks, found.start, found.end, report)
+  } else {
+    every start: Int {
+      every end: Int { not is_long_gap(old breaks, start, end, report) }
+    }
+  }
+
   breaks.sort_by_int(span => span.start)
 
   var since: Minute = report.start
-  for span in breaks {
+  for at, span in breaks {
+    invariant report.start <= since and every done in breaks[..at] { done.end <= since }
+    invariant every start: Int {
+      every end: Int {
+        if start < since { not is_long_gap(old breaks, start, end, report) }
+      }
+    }
+
     if span.start - since > max_silent_minutes { return Span { start: since, end: span.start } }
     since = max(since, span.end)
   }

@@ -31,9 +31,15 @@ pub fn Statement.new(tree: Tree, trucks: [Truck], month: Period) -> Statement {
   month_minutes = month.month_minutes else panic("that's required")
   var total = Statement {}
   for at, truck in trucks {
+    invariant total.allowance == trucks[..at].sum(done => done.history.allowance(month))
+    invariant total.excused == trucks[..at].sum(done => done.history.excused(month))
+
     some(contract) = truck.contract else panic("that's required")
     account = Account(tree, trucks[at..at + 1], month.span)
     allowance = allowance_of(contract, month.span, month_minutes)
+    prove allowance == truck.history.allowance(month)
+    prove min(account.service, allowance) == truck.history.excused(month)
+
     total.elapsed += account.elapsed
     total.contractor_downtime += account.contractor_downtime
     total.service += account.service
@@ -55,11 +61,7 @@ fn allowance_of(contract: Contract, span: Span, month_minutes: MonthMinutes) -> 
   60 * shares / (100 * month_minutes)
 }
 
-pub fn Statement.charged(self) -> Int {
-  claim result == @contractor_downtime - @excused
-
-  @contractor_downtime - @excused
-}
+pub fn Statement.charged(self) -> Int { @contractor_downtime - @excused }
 
 // The figure that the contract is paid on.
 pub fn Statement.paid_availability(self) -> Figure? {

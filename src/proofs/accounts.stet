@@ -39,6 +39,7 @@ proof fn minute_is_booked_rightly(
 proof fn stretch_is_booked_rightly(stretch: Stretch, history: History, measure: Measure) {
   require history.is_from_one_tree()
   require timelines.is_judged_fairly(stretch, history.records, history.unrecorded)
+  require every minute in stretch.span.start..stretch.span.end { history.is_covered_at(minute) }
   claim history.minutes(measure, stretch.span.start, stretch.span.end)
     == if is_booked_as(stretch.verdict, measure) { stretch.span.minutes() } else { 0 }
 
@@ -58,6 +59,7 @@ proof fn span_is_booked_rightly(
   end: Int,
 ) {
   require history.is_from_one_tree(), timelines.tiles(pieces, start, end)
+  require every minute in start..end { history.is_covered_at(minute) }
   require every piece in pieces {
     timelines.is_judged_fairly(piece, history.records, history.unrecorded)
   }
@@ -71,6 +73,53 @@ proof fn span_is_booked_rightly(
   }
 }
 
+// Nothing is lost by looking only at parts that have all of the minutes under contract.
+proof fn parts_add_up(history: History, parts: [Span], span: Span, measure: Measure) {
+  require contracts.are_parts_of(parts, span)
+  require every minute in span.start..span.end {
+    if history.is_covered_at(minute) {
+      any part in parts { part.has(minute) }
+    }
+  }
+
+  decreases parts.size
+  claim parts.sum(part => history.minutes(measure, part.start, part.end))
+    == history.minutes(measure, span.start, span.end)
+  claim parts.sum(part => history.failures(part.start, part.end))
+    == history.failures(span.start, span.end)
+
+  if parts.last() is some(last) {
+    parts_add_up(history, parts[..parts.size - 1], Span { ..span, end: last.start }, measure)
+    gap_is_empty(history, last.end, span.end, measure)
+    spans_join(history, span.start, last.start, last.end, measure)
+    spans_join(history, span.start, last.end, span.end, measure)
+  } else {
+    gap_is_empty(history, span.start, span.end, measure)
+  }
+}
+
+proof fn gap_is_empty(history: History, start: Int, end: Int, measure: Measure) {
+  require every minute in start..end { not history.is_covered_at(minute) }
+  claim history.minutes(measure, start, end) == 0 and history.failures(start, end) == 0
+}
+
+proof fn spans_join(history: History, start: Int, middle: Int, end: Int, measure: Measure) {
+  require start <= middle <= end
+  claim history.minutes(measure, start, middle) + history.minutes(measure, middle, end)
+    == history.minutes(measure, start, end)
+  claim history.failures(start, middle) + history.failures(middle, end)
+    == history.failures(start, end)
+}
+
+proof fn all_of_it_elapses(trucks: [Truck], span: Span) {
+  decreases trucks.size
+  claim if every truck in trucks { truck.contract is none } {
+    minutes_of(:elapsed, trucks, span) == trucks.size * span.minutes()
+  }
+
+  if trucks.size > 0 { all_of_it_elapses(trucks[..trucks.size - 1], span) }
+}
+
 spec fn work_and_downtime(history: History, start: Int, end: Int) -> Int {
   history.minutes(:working, start, end)
     + history.minutes(:contractor_downtime, start, end)
@@ -82,7 +131,7 @@ spec fn work_and_downtime(history: History, start: Int, end: Int) -> Int {
 proof fn nothing_counts_twice(history: History, start: Int, end: Int) {
   require history.is_from_one_tree(), start <= end
   decreases end - start
-  claim work_and_downtime(history, start, end) <= end - start
+  claim work_and_downtime(history, start, end) <= history.minutes(:elapsed, start, end)
 
   if start < end {
     nothing_counts_twice(history, start, end - 1)
@@ -105,7 +154,7 @@ proof fn fleet_counts_once(trucks: [Truck], span: Span) {
       + minutes_of(:contractor_downtime, trucks, span)
       + minutes_of(:mine_waiting, trucks, span)
       + minutes_of(:mine_damage, trucks, span)
-    <= trucks.size * span.minutes()
+    <= minutes_of(:elapsed, trucks, span)
 
   if trucks.last() is some(last) {
     fleet_counts_once(trucks[..trucks.size - 1], span)

@@ -82,10 +82,15 @@ proof fn through_stretch(
   }
 }
 
+// Counts the failures from `start` to `end`, under contract or not.
+spec fn begun(history: History, start: Int, end: Int) -> Int {
+  range_list(start, end).count(minute => history.fails_at(minute))
+}
+
 proof fn one_at_most(history: History, start: Int, end: Int, from: Int, to: Int) {
   require start < end, every minute in start + 1..end { not history.fails_at(minute) }
-  claim history.failures(from, min(to, end))
-    == history.failures(from, min(to, start)) + Int(from <= start < to and history.fails_at(start))
+  claim begun(history, from, min(to, end))
+    == begun(history, from, min(to, start)) + Int(from <= start < to and history.fails_at(start))
   decreases end - start
 
   if start + 1 < end { one_at_most(history, start, end - 1, from, to) }
@@ -97,7 +102,7 @@ proof fn found_so_far(stretches: [Stretch], history: History, span: Span, count:
   decreases count
   claim needs(history, end_of(stretches, count), work_needed_after(stretches, count))
   claim first_minutes(stretches, count).count(start => span.has(start))
-    == history.failures(span.start, min(span.end, end_of(stretches, count)))
+    == begun(history, span.start, min(span.end, end_of(stretches, count)))
 
   if count > 0 {
     last = stretches[count - 1]

@@ -23,6 +23,7 @@ proof fn truck_is_no_worse(history: History, longer: History, start: Int, end: I
   claim longer.minutes(:contractor_downtime, start, end)
     <= history.minutes(:contractor_downtime, start, end)
   claim longer.failures(start, end) <= history.failures(start, end)
+  claim longer.minutes(:elapsed, start, end) == history.minutes(:elapsed, start, end)
 
   prove every minute in min(spans.earliest, start)..end {
     (if rules.is_charged(longer.at(minute)) { rules.is_charged(history.at(minute)) })
@@ -44,6 +45,7 @@ proof fn fleet_is_no_worse(trucks: [Truck], held_up: [Truck], span: Span) {
   claim minutes_of(:contractor_downtime, held_up, span)
     <= minutes_of(:contractor_downtime, trucks, span)
   claim failures_of(held_up, span) <= failures_of(trucks, span)
+  claim minutes_of(:elapsed, held_up, span) == minutes_of(:elapsed, trucks, span)
 
   if trucks.size > 0 {
     last = trucks.size - 1
@@ -108,4 +110,127 @@ proof fn fleet_joins(trucks: [Truck], first: Span, second: Span, measure: Measur
   if trucks.size > 0 {
     fleet_joins(trucks[..trucks.size - 1], first, second, measure)
   }
+}
+
+spec fn charged_in(history: History, month: Period) -> Int {
+  history.minutes(:contractor_downtime, month.span.start, month.span.end) - history.excused(month)
+}
+
+proof fn service_is_part_of_downtime(history: History, start: Int, end: Int) {
+  require history.is_from_one_tree(), start <= end
+  decreases end - start
+  claim history.minutes(:contractor_downtime, start, end)
+    == history.minutes(:service, start, end) + repairs_and_waits(history, start, end)
+
+  if start < end {
+    service_is_part_of_downtime(history, start, end - 1)
+    charged_minute_is_one_kind(history.at(end - 1))
+  }
+}
+
+proof fn charged_minute_is_one_kind(records: [Record]) {
+  require rules.has_distinct_ranks(records)
+  claim Int(rules.is_in_his_hands(records))
+    == Int(rules.is_led_by(:service, records))
+      + Int(rules.is_led_by(:repair, records) or rules.is_led_by(:contractor_wait, records))
+}
+
+proof fn allowance_is_not_negative(history: History, month: Period) {
+  claim history.allowance(month) >= 0
+}
+
+proof fn downtime_has_elapsed(history: History, start: Int, end: Int) {
+  claim history.minutes(:contractor_downtime, start, end) <= history.minutes(:elapsed, start, end)
+}
+
+proof fn fleet_is_within_bounds(trucks: [Truck], month: Period) {
+  decreases trucks.size
+
+  spec excused = trucks.sum(truck => truck.history.excused(month))
+  claim 0 <= excused <= trucks.sum(truck => truck.history.allowance(month))
+  claim trucks.sum(truck => repairs_and_waits(truck.history, month.span.start, month.span.end))
+    <= minutes_of(:contractor_downtime, trucks, month.span) - excused
+  claim minutes_of(:contractor_downtime, trucks, month.span)
+    <= minutes_of(:elapsed, trucks, month.span)
+
+  if trucks.last() is some(last) {
+    fleet_is_within_bounds(trucks[..trucks.size - 1], month)
+    service_is_part_of_downtime(last.history, month.span.start, month.span.end)
+    allowance_is_not_negative(last.history, month)
+    downtime_has_elapsed(last.history, month.span.start, month.span.end)
+  }
+}
+
+proof fn minute_keeps_its_kind(history: History, longer: History, minute: Int) {
+  require only_adds_waits(longer, history)
+  claim if not rules.is_held_up(longer.at(minute)) {
+    not rules.is_held_up(history.at(minute)) and every role: Role {
+      rules.is_led_by(role, longer.at(minute)) == rules.is_led_by(role, history.at(minute))
+    }
+  }
+
+  minute_gains_waits(history, longer, minute)
+}
+
+proof fn neither_kind_grows(history: History, longer: History, start: Int, end: Int) {
+  require only_adds_waits(longer, history), start <= end
+  decreases end - start
+  claim longer.minutes(:service, start, end) <= history.minutes(:service, start, end)
+  claim repairs_and_waits(longer, start, end) <= repairs_and_waits(history, start, end)
+
+  if start < end {
+    neither_kind_grows(history, longer, start, end - 1)
+    minute_keeps_its_kind(history, longer, end - 1)
+  }
+}
+
+proof fn month_is_no_worse(history: History, longer: History, month: Period) {
+  require only_adds_waits(longer, history), history.is_from_one_tree(), longer.is_from_one_tree()
+
+  spec span = month.span
+  claim longer.minutes(:elapsed, span.start, span.end)
+    == history.minutes(:elapsed, span.start, span.end)
+  claim longer.weighted_target(span) == history.weighted_target(span)
+  claim longer.allowance(month) == history.allowance(month)
+  claim longer.excused(month) <= history.excused(month)
+  claim charged_in(longer, month) <= charged_in(history, month)
+
+  neither_kind_grows(history, longer, span.start, span.end)
+  service_is_part_of_downtime(history, span.start, span.end)
+  service_is_part_of_downtime(longer, span.start, span.end)
+}
+
+proof fn statement_is_no_worse(trucks: [Truck], held_up: [Truck], month: Period) {
+  require held_up.size == trucks.size
+  require every at, truck in trucks { only_adds_waits(held_up[at].history, truck.history) }
+  decreases trucks.size
+
+  spec excused = trucks.sum(truck => truck.history.excused(month))
+  spec now_excused = held_up.sum(truck => truck.history.excused(month))
+  claim minutes_of(:elapsed, held_up, month.span) == minutes_of(:elapsed, trucks, month.span)
+  claim held_up.sum(truck => truck.history.weighted_target(month.span))
+    == trucks.sum(truck => truck.history.weighted_target(month.span))
+  claim held_up.sum(truck => truck.history.allowance(month))
+    == trucks.sum(truck => truck.history.allowance(month))
+  claim now_excused <= excused
+  claim minutes_of(:contractor_downtime, held_up, month.span) - now_excused
+    <= minutes_of(:contractor_downtime, trucks, month.span) - excused
+
+  if trucks.size > 0 {
+    last = trucks.size - 1
+    statement_is_no_worse(trucks[..last], held_up[..last], month)
+    month_is_no_worse(trucks[last].history, held_up[last].history, month)
+  }
+}
+
+proof fn minutes_agree(one: History, other: History, start: Int, end: Int) {
+  require one.contract == other.contract, start <= end
+  require every minute in start..end { one.at(minute) == other.at(minute) }
+  decreases end - start
+  claim one.minutes(:elapsed, start, end) == other.minutes(:elapsed, start, end)
+  claim one.minutes(:service, start, end) == other.minutes(:service, start, end)
+  claim one.minutes(:contractor_downtime, start, end)
+    == other.minutes(:contractor_downtime, start, end)
+
+  if start < end { minutes_agree(one, other, start, end - 1) }
 }
