@@ -79,7 +79,6 @@ pub proof fn waiting_never_costs_the_statement(
 
   statement_is_no_worse(trucks, held_up, month)
   fleet_is_within_bounds(trucks, month)
-  fleet_is_within_bounds(held_up, month)
 }
 
 // However large the allowance, he's charged for all of his repairs and his own waits.
@@ -130,8 +129,6 @@ pub proof fn other_months_are_ignored(tree: Tree, truck: Truck, other: Truck, mo
   }
 
   minutes_agree(truck.history, other.history, month.span.start, month.span.end)
-  prove truck.history.allowance(month) == other.history.allowance(month)
-  prove truck.history.weighted_target(month.span) == other.history.weighted_target(month.span)
 }
 
 // If the mine holds up a minute that would have been charged to him, it's booked as waiting and as

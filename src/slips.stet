@@ -50,7 +50,6 @@ pub fn long_silence(records: [Record], contract: Contract?, report: Span) -> Spa
 
   heard = heard_spans(records, report)
   if not heard.any(span => parts.any(part => span.shared_with(part) is not none)) {
-    proof nothing_is_heard(records, contract, report, heard, parts)
     return Span { start: parts[0].start, end: parts[parts.size - 1].end }
   }
 
@@ -90,7 +89,6 @@ fn gaps_between(parts: [Span], whole: Span) -> List<Span> {
   var gaps = List<Span>(), since = whole.start
   for at, part in parts {
     invariant since == if at == 0 { whole.start } else { parts[at - 1].end }
-    invariant every gap in gaps { whole.start <= gap.start < gap.end <= since }
     invariant every minute in whole.start..since { is_in(gaps, minute) == not is_in(parts, minute) }
 
     if since < part.start { gaps.push(Span { start: since, end: part.start }) }
@@ -116,6 +114,7 @@ fn long_gap(take breaks: List<Span>, report: Span) -> Span? {
 
   var since: Minute = report.start
   for at, span in breaks {
+    // The breaks so far are all over by `since`, and no long gap begins before it.
     invariant report.start <= since and every done in breaks[..at] { done.end <= since }
     invariant every start: Int {
       every end: Int {

@@ -92,9 +92,6 @@ proof fn parts_add_up(history: History, parts: [Span], span: Span, measure: Meas
     parts_add_up(history, parts[..parts.size - 1], Span { ..span, end: last.start }, measure)
     gap_is_empty(history, last.end, span.end, measure)
     spans_join(history, span.start, last.start, last.end, measure)
-    spans_join(history, span.start, last.end, span.end, measure)
-  } else {
-    gap_is_empty(history, span.start, span.end, measure)
   }
 }
 

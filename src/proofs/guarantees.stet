@@ -135,10 +135,6 @@ proof fn charged_minute_is_one_kind(records: [Record]) {
       + Int(rules.is_led_by(:repair, records) or rules.is_led_by(:contractor_wait, records))
 }
 
-proof fn allowance_is_not_negative(history: History, month: Period) {
-  claim history.allowance(month) >= 0
-}
-
 proof fn downtime_has_elapsed(history: History, start: Int, end: Int) {
   claim history.minutes(:contractor_downtime, start, end) <= history.minutes(:elapsed, start, end)
 }
@@ -156,7 +152,6 @@ proof fn fleet_is_within_bounds(trucks: [Truck], month: Period) {
   if trucks.last() is some(last) {
     fleet_is_within_bounds(trucks[..trucks.size - 1], month)
     service_is_part_of_downtime(last.history, month.span.start, month.span.end)
-    allowance_is_not_negative(last.history, month)
     downtime_has_elapsed(last.history, month.span.start, month.span.end)
   }
 }
@@ -196,6 +191,8 @@ proof fn month_is_no_worse(history: History, longer: History, month: Period) {
   claim charged_in(longer, month) <= charged_in(history, month)
 
   neither_kind_grows(history, longer, span.start, span.end)
+
+  // What's charged is the repairs and waits, and the service beyond the allowance. Neither grows.
   service_is_part_of_downtime(history, span.start, span.end)
   service_is_part_of_downtime(longer, span.start, span.end)
 }

@@ -36,23 +36,6 @@ spec fn overlaps(one: Span, other: Span) -> Bool {
   max(one.start, other.start) < min(one.end, other.end)
 }
 
-proof fn nothing_is_heard(
-  records: [Record],
-  contract: Contract?,
-  report: Span,
-  heard: [Span],
-  parts: [Span],
-) {
-  require are_heard(heard, records, report), are_covered(parts, contract, report), parts.size > 0
-  require every span in heard {
-    every part in parts { not overlaps(span, part) }
-  }
-
-  claim rules.is_never_heard(records, contract, report)
-
-  prove is_in(parts, parts[0].start) and rules.is_covered(contract, parts[0].start)
-}
-
 proof fn something_is_heard(
   records: [Record],
   contract: Contract?,
@@ -100,17 +83,6 @@ proof fn gaps_are_silences(
     == rules.is_long_silence(records, contract, start, end, report)
 
   if rules.is_long_silence(records, contract, start, end, report) {
-    prove every gap in gaps { gap.end <= start or end <= gap.start } by {
-      prove if start < gap.end and gap.start < end {
-        is_in(gaps, max(gap.start, start)) and rules.is_covered(contract, max(gap.start, start))
-      }
-    }
-
-    prove every span in heard { span.end <= start or end <= span.start }
-  }
-
-  if is_long_gap(heard + gaps, start, end, report) {
-    prove every span in heard { span.end <= start or end <= span.start }
     prove every gap in gaps { gap.end <= start or end <= gap.start }
   }
 }
