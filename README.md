@@ -8,13 +8,14 @@ Sorts every minute of a mine fleet's time into working, waiting and broken, and 
     tmp/main summary example --by shift       # availability, use and time between failures
     tmp/main categories example --truck T01   # the time in each category of the tree
     tmp/main explain example                  # each stretch of time, and the record that decided it
+    tmp/main statement example                # each month's paid figure and margin, by the contract
 
-Each takes `--by shift`, `month` (the default) or `all`, `--truck NAME`, `--csv` and `--zone NAME` (America/Santiago by default). Times are hours:minutes, or minutes in CSV. It exits with 1 for a mistake in the records, 2 for a wrong option or a file that can't be read, and 3 if output was lost.
+Each takes `--truck NAME`, `--csv` and `--zone NAME` (America/Santiago by default). The first three take `--by shift`, `month` (the default) or `all`. A statement is always by month, and needs contract.csv. Times are hours:minutes, or minutes in CSV. It exits with 1 for a mistake in the records, 2 for a wrong option or a file that's missing or can't be read, and 3 if output was lost.
 
 | In the summary | Meaning |
 |-|-|
 | `working`, `waiting`, `broken` | These add up to `elapsed`. `unrecorded` is a part of `waiting` |
-| `contractor` | Downtime that counts against the contractor |
+| `contractor` | Downtime that counts against the contractor, with all service |
 | `held_up` | Downtime spent waiting for the mine's crane, access or blasting |
 | `damage` | Downtime for damage that the mine did |
 | `contract_%` | (elapsed − contractor) ÷ elapsed |
@@ -22,10 +23,24 @@ Each takes `--by shift`, `month` (the default) or `all`, `--truck NAME`, `--csv`
 | `use_%` | working ÷ available |
 | `mtbf_h` | working hours ÷ failures |
 
-A year of 100 trucks, with five million records, takes about 4 seconds and 1 GB to summarize. To `explain` all of it with `--by all` takes about 4.5 GB.
+| In the statement | Meaning |
+|-|-|
+| `elapsed`, `contractor` | As in the summary |
+| `service` | The minutes that end up in categories with that role |
+| `allowance` | Each row of the contract gives `service_hours` × 60 × its elapsed minutes ÷ the whole calendar month's real minutes. A truck's rows are added, and then rounded down |
+| `excused` | The lesser of `service` and `allowance` |
+| `charged` | contractor − excused |
+| `paid_%` | (elapsed − charged) ÷ elapsed |
+| `target_%` | The rows' targets, weighted by their elapsed minutes |
+| `margin` | The downtime that the unrounded target permits, rounded down to a minute, less `charged`. It may be negative |
+| `result` | `met` if the margin is zero or more, or else `missed`. It's blank if nothing elapsed |
+
+"All trucks" adds up its trucks' columns as far as `charged`, and works out the last four from the fleet's minutes, rounding once.
+
+A year of 100 trucks, with five million records, takes about 4 seconds and 1 GB for a summary or a statement. To `explain` all of it with `--by all` takes about 4.5 GB.
 
 ## The files
-The folder has six CSV files in UTF-8, with commas or semicolons. See [example/](example). Rows may come in any order, and other columns are ignored.
+The folder has six CSV files, and may have contract.csv too. They're in UTF-8, with commas or semicolons. See [example/](example). Rows may come in any order, and other columns are ignored.
 
 | File | Columns | |
 |-|-|-|
@@ -34,6 +49,7 @@ The folder has six CSV files in UTF-8, with commas or semicolons. See [example/]
 | shifts.csv | shift, start, end | The report runs from the first shift to the last |
 | dispatch.csv, workshop.csv | truck, start, end, category | An end may be `open` |
 | blasts.csv | truck, start, end, category | A blank truck means all of them |
+| contract.csv | truck, start, end, target, service_hours | An end may be `open` |
 
 Write times as `2026-03-31 20:00`. Any seconds are rounded to the nearest minute. In the hour that happens twice when the clocks go back, add the offset, as in `2026-04-04 23:30-04:00`. Include each truck's records back to its last 15 minutes of work before the first shift, or a breakdown that was already under way will count as a new failure.
 
@@ -53,11 +69,17 @@ A `mine_stop` or a `mine_wait` takes a minute from any of the contractor's categ
 
 A breakdown is over only once the truck has had 15 minutes that count as working since its last minute of breakdown. They needn't be in a row, and may come before the first shift. So a repair that's closed at 19:59 and reopened at 20:00 is one failure, but two real faults with less than 15 minutes' work between them also count as one.
 
+## The contract
+Each row of contract.csv puts a truck under contract from its start to its end, and a truck may have several. `target` is a percentage from 0 to 100. `service_hours`, from 0 to 744, is the free service for a whole calendar month. Both have at most two decimals, after a point or a comma.
+
+Every report then counts only each truck's minutes under contract. In a period with none, a truck has no rows in `explain`, and zeros in the other reports. Records outside the contract still tell whether a breakdown is under way, and a failure counts only if its first minute is under contract. Without contract.csv, every minute counts.
+
 ## Slips that stop the report
 These are mistakes in the records, so no report is given, even for another truck. If there are several, the message gives one.
 
 - **An open record that work contradicts.** A record of any category can't be `open` if the same truck has a `working` record that starts after it starts, and before the report ends. That goes by rounded times, whatever the ranks, and ignores a record with no minutes. Write the open record's end. Only the word `open` makes a record open: a written end is believed, so a crane wait that ends in the wrong year moves the figures with no message.
-- **A long silence.** A listed truck can't be without a dispatch or workshop record for more than 72 real hours in a row within the report, or for the whole report. Time between shifts is included, and blasts don't break a silence. A record of any category does, so own up to a shutdown or lost data with one that's `unrecorded`. That time, and any shorter silence, is elapsed and available.
+- **A long silence.** Only minutes under contract, within the report, can be silent. A listed truck can't be without a dispatch or workshop record for more than 72 real hours of them in a row, even across rows of the contract that touch, or for all of them if it has any. Time between shifts is included, and blasts don't break a silence. A record of any category does, so own up to a shutdown or lost data with one that's `unrecorded`. That time, and any shorter silence, is elapsed and available.
+- **A mistake in the contract.** That's a bad number, an unlisted truck, a row with no minutes, two rows of one truck that overlap, or a listed truck with no row.
 - **Ditto marks.** In any of the files, a `"` that stands alone, with a separator or a line's edge on each side, can't open a cell that another such quote closes on a later line. The rows in between would be lost. Other quoted cells may run over several lines. Only a pair of lone quotes is refused: a ditto mark that has a space after it, or that's closed by an inch mark as in `hose 2"`, is an ordinary quoted cell, and the rows up to its closing quote are lost with no message.
 
 ## The library
@@ -85,27 +107,31 @@ test "half an hour of a two-hour repair was spent waiting for the crane" {
 }
 ```
 
-`Site` reads the text of the six files into a tree, a calendar and trucks, and `write_report` lays out the reports.
+To put a truck under contract, pass `Contract(terms)` as `Truck`'s last argument. `Statement(tree, trucks, month)` then gives the statement's figures for one of a `Calendar`'s `months`. `Site` reads the text of the files into a tree, a calendar and trucks, and `write_report` lays out the reports.
 
 ## What's proved, and what's tested
-The proofs begin at a tree's definitions and each truck's list of records, in whole minutes, and end at an `Account` and its figures. They hold for any tree that's accepted, any records of it and any span of time. [src/rules.stet](src/rules.stet) says what each minute counts as and what a slip is, and [src/guarantees.stet](src/guarantees.stet) has the promises that follow.
+The proofs begin at a tree's definitions and each truck's lists of records and terms, in whole minutes, and end at an `Account` or a `Statement` and its figures. They hold for any tree and contract that are accepted, any records of that tree and any span of time. [src/rules.stet](src/rules.stet) says what each minute counts as and what a slip is, and [src/guarantees.stet](src/guarantees.stet) has the promises that follow.
 
 Proved:
-- **The time adds up.** The top categories add up exactly to the elapsed minutes, and so do working, waiting and broken. Each parent equals its children.
-- **Each minute is in the right place.** It takes the best-ranked record's category, unless that's the contractor's and a `mine_wait` or `mine_stop` covers the minute too. Then the best-ranked of those takes it. A minute with no record is unrecorded. Each leaf's time, working, waiting, broken and the three kinds of downtime are exact counts of the trucks' minutes.
-- **Waiting for the mine never counts against the contractor.** He's charged for a minute exactly if its best-ranked record is a repair, a service or his own wait, and no wait for the mine covers it. If one does, that minute is waiting and `held_up`, and never repair time. Adding waits for the mine, at any time and of any rank, never lowers `contract_%` or adds a failure.
-- **A breakdown is one failure.** A minute is a breakdown if its best-ranked record, leaving out blasts and both parties' waits, is a repair. `failures` counts those that are a truck's first, or that come after at least 15 minutes of work since the one before. So a truck can't fail twice without 15 minutes' work between, and one that works that long with no breakdown, and then has one, has failed.
-- **The four figures** follow the formulas above, rounded half up. Each is absent only if it would divide by zero.
+- **The time adds up.** The elapsed minutes are exactly those under contract, or all of them if there's no contract. The top categories add up exactly to those, and so do working, waiting and broken. Each parent equals its children.
+- **Each minute is in the right place.** It takes the best-ranked record's category, unless that's the contractor's and a `mine_wait` or `mine_stop` covers the minute too. Then the best-ranked of those takes it. A minute with no record is unrecorded. Each leaf's time, working, waiting, broken and the three kinds of downtime are exact counts of the trucks' minutes under contract.
+- **Waiting for the mine never counts against the contractor.** `contractor` has a minute under contract exactly if its best-ranked record is a repair, a service or his own wait, and no wait for the mine covers it. If one does, that minute is waiting and `held_up`, and never repair time. Adding waits for the mine, at any time and of any rank, never lowers `contract_%` or adds a failure.
+- **A breakdown is one failure.** A minute is a breakdown if its best-ranked record, leaving out blasts and both parties' waits, is a repair. `failures` counts those under contract that are a truck's first, or that come after at least 15 minutes of work since the one before. So a truck can't fail twice without 15 minutes' work between, and one that works that long with no breakdown, and then has one, has failed if it's under contract from the end of that work.
+- **The summary's four figures** follow the formulas above, rounded half up. Each is absent only if it would divide by zero.
+- **The statement's columns** follow the formulas above, given the whole month's length. A month is `met` exactly if some time elapsed and the unrounded paid figure reaches the unrounded target. The margin is the most that could be added to `charged` with that figure still reaching it.
+- **The allowance excuses only that truck's service in that month.** Every minute under contract that a repair or the contractor's own wait takes is charged. A fleet is excused just what its trucks are, each on its own, and no record of another month changes a statement.
+- **Waiting for the mine never costs the statement.** Adding waits for the mine, at any time and of any rank, leaves the allowance as it was, never uses more of it, and never lowers `paid_%` or the margin.
+- **The contract is as it was given.** It has just the rows that it was given, each has some minutes, and no two overlap.
 - **The periods add up.** The shifts with the gaps between them divide up the time from the first shift to the last, and so do the months. Their minutes and failures add up to the whole report's, so a breakdown that crosses them is counted once.
 - **The tree is as it was defined.** Each category has its own rank, role and parent, none is left out, and no two leaves share a rank.
 - **A slip stops the report.** No truck of a `Site` that was read from the files has an open record that later work contradicts, or a silence that's too long. The two searches for them find one only if it's there.
 
-The proofs don't say that a valid tree, list of shifts or set of files is accepted, or that a call doesn't panic. Nor can they say that the rules are your contract's.
+The proofs don't say that a valid tree, contract, list of shifts or set of files is accepted, or that a call doesn't panic. Nor can they say that the rules are your contract's.
 
 Only tested:
-- Reading the six files, refusing ditto marks, seeing which records are open, rounding their times to minutes, giving each truck all of its records, `--truck`, and printing the reports. Every report in CSV is compared with a minute-by-minute model on generated mines, and test/year.py checks a year of a fleet against a separate count.
+- Reading the files and the contract's numbers, refusing ditto marks, seeing which rows are open, rounding their times to minutes, giving each truck all of its records and terms, `--truck`, and printing the reports. Every report in CSV is compared with a minute-by-minute model on generated mines, and test/year.py checks a year of a fleet against a separate count.
 - That a slip's message names the right records or the whole silence, and that the command then prints no report.
 - Which record `explain` cites, when several of the winning category cover a minute.
-- By examples: that a doubtful row or a missing file stops the report, that a breakdown from before the first shift isn't a new failure, clock changes, where a month begins, the text layout, the exit codes, and that another project can use the library.
+- By examples: that a doubtful row or a missing file stops the report, that a breakdown from before the first shift isn't a new failure, clock changes, where a month begins and how long the whole of it is, the text layout, the exit codes, and that another project can use the library.
 
-Checked on every call, with a panic if it's false: that a truck's records and the categories being added up belong to the tree, that the report has some minutes, and that no sum overflows.
+Checked on every call, with a panic if it's false: that a truck's records and the categories being added up belong to the tree, that a statement is for a month and for trucks that have a contract, and that no sum overflows.
