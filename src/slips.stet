@@ -40,7 +40,8 @@ fn earliest(records: [Record], counts: pure fn(Record) -> Bool) -> Record? {
 pub fn long_silence(records: [Record], contract: Contract?, report: Span) -> Span? {
   claim if result is some(found) {
     rules.is_long_silence(records, contract, found.start, found.end, report)
-      or rules.is_never_heard(records, contract, report)
+      or (rules.is_never_heard(records, contract, report)
+        and spans_the_contract(found, contract, report))
   } else {
     not rules.has_long_silence(records, contract, report)
   }
@@ -50,6 +51,8 @@ pub fn long_silence(records: [Record], contract: Contract?, report: Span) -> Spa
 
   heard = heard_spans(records, report)
   if not heard.any(span => parts.any(part => span.shared_with(part) is not none)) {
+    prove parts[0].has(parts[0].start)
+    prove parts[parts.size - 1].has(parts[parts.size - 1].end - 1)
     return Span { start: parts[0].start, end: parts[parts.size - 1].end }
   }
 
@@ -66,6 +69,16 @@ pub fn long_silence(records: [Record], contract: Contract?, report: Span) -> Spa
   }
 
   long_gap(heard + gaps, report)
+}
+
+// It runs from the report's first minute under contract to its last.
+spec fn spans_the_contract(span: Span, contract: Contract?, report: Span) -> Bool {
+  report.start <= span.start < span.end <= report.end
+    and rules.is_covered(contract, span.start)
+    and rules.is_covered(contract, span.end - 1)
+    and every minute in report.start..report.end {
+      if rules.is_covered(contract, minute) { span.has(minute) }
+    }
 }
 
 fn heard_spans(records: [Record], report: Span) -> List<Span> {
