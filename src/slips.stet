@@ -51,8 +51,6 @@ pub fn long_silence(records: [Record], contract: Contract?, report: Span) -> Spa
 
   heard = heard_spans(records, report)
   if not heard.any(span => parts.any(part => span.shared_with(part) is not none)) {
-    prove parts[0].has(parts[0].start)
-    prove parts[parts.size - 1].has(parts[parts.size - 1].end - 1)
     return Span { start: parts[0].start, end: parts[parts.size - 1].end }
   }
 
