@@ -74,6 +74,8 @@ Each row of contract.csv puts a truck under contract from its start to its end, 
 
 Every report then counts only each truck's minutes under contract. In a period with none, a truck has no rows in `explain`, and zeros in the other reports. Records outside the contract still tell whether a breakdown is under way, and a failure counts only if its first minute is under contract. Without contract.csv, every minute counts.
 
+Minutes that end up as service can be excused, even if a worse-ranked repair covers them. That's because dispatch often logs planned service as `undiagnosed`. So rank `service` below the diagnosed repairs and the wait for parts, and above `undiagnosed`, as the example does. Otherwise a service that's logged over a real repair is free, up to the allowance.
+
 ## Slips that stop the report
 These are mistakes in the records, so no report is given, even for another truck. If there are several, the message gives one.
 
