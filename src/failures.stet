@@ -8,7 +8,7 @@ import ./timelines { Stretch, Timeline }
 import ./verdicts { Verdict }
 
 // A breakdown is over after this much work since its last minute. It needn't be in a row.
-const minutes_to_mend = 15
+pub const minutes_to_mend = 15
 
 // The minutes at which a truck's breakdowns began.
 pub type Failures { pub readonly starts: List<Minute> }

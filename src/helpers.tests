@@ -83,14 +83,54 @@ pub fn model_covered(terms: [Term], span: Span) -> List<Int> {
     .filter(minute => terms.any(row => row.span.start <= minute and minute < row.span.end))
 }
 
-pub data ModelMinute { role: Role, downtime: Party?, is_breakdown: Bool }
+pub data ModelMinute { role: Role, downtime: Party?, is_breakdown: Bool, is_handover: Bool = false }
 
 // The rules as NOTES.md and README.md give them, for one minute.
 pub fn model_minute(records: [Record], minute: Int) -> ModelMinute {
-  roles = records
+  end = model_handover_end(records, minute) else return written_minute(records, minute)
+  role = ranked_roles(records, end)[0]
+  ModelMinute { role, downtime: :contractor, is_breakdown: false, is_handover: true }
+}
+
+// If the minute is in a handover, returns the minute after it. It has to be one without the mine's
+// waits too.
+pub fn model_handover_end(records: [Record], minute: Int) -> Int? {
+  end = try short_gap_end(records, minute)
+  others = records.filter(record => record.category.role is not :mine_wait | :mine_stop)
+  if short_gap_end(others, minute) is none { none } else { end }
+}
+
+// Walks to each end of the gap. No record begins before minute 0.
+fn short_gap_end(records: [Record], minute: Int) -> Int? {
+  if ranked_roles(records, minute).size > 0 { return none }
+  var start = minute, end = minute
+  while end - start <= 60 and ranked_roles(records, end).is_empty() { end += 1 }
+  while end - start <= 60 and ranked_roles(records, start - 1).is_empty() { start -= 1 }
+  if end - start > 60 or ranked_roles(records, end)[0] is not :repair | :contractor_wait {
+    return none
+  }
+
+  var worked = 0
+  for earlier in reverse 0..start {
+    written = written_minute(records, earlier)
+    if written.is_breakdown { return end }
+    if written.role == :working { worked += 1 }
+    if worked == 15 { break }
+  }
+
+  none
+}
+
+fn ranked_roles(records: [Record], minute: Int) -> List<Role> {
+  records
     .filter(record => record.span.start <= minute and minute < record.span.end)
     .sorted_by(record => record.category.rank)
     .map(record => record.category.role)
+}
+
+// What the minute's own records make of it.
+pub fn written_minute(records: [Record], minute: Int) -> ModelMinute {
+  roles = ranked_roles(records, minute)
   contractors: List<Role> = [:repair, :service, :contractor_wait]
   holds = roles.filter(role => role is :mine_wait | :mine_stop)
 
@@ -110,7 +150,7 @@ pub fn model_minute(records: [Record], minute: Int) -> ModelMinute {
 
 // Looks back from each minute of breakdown to the one before, and counts the work in between.
 pub fn model_failures(records: [Record], span: Span) -> Int {
-  minutes = List.filled_by(span.end, minute => model_minute(records, minute))
+  minutes = List.filled_by(span.end, minute => written_minute(records, minute))
   var count = 0
   for at in span.start..span.end {
     if not minutes[at].is_breakdown { continue }

@@ -316,16 +316,24 @@ fn category_rows(tree: Tree, histories: [History], span: Span) -> List<Text> {
   })
 }
 
+fn evidence_for(records: [Record], minute: Int) -> Text {
+  if helpers.model_handover_end(records, minute) is some(next) {
+    return "before {evidence_for(records, next)}"
+  }
+
+  role = helpers.written_minute(records, minute).role
+  cited = records
+    .filter(record => record.span.has(minute) and record.category.role == role)
+    .sorted_by(record => record.span.start)
+  if cited.first() is some(first) { "{first.source}.csv:{first.line}" } else { "" }
+}
+
 fn history_rows(history: History, span: Span) -> List<Text> {
   History { records, terms } = history
   covered = helpers.model_covered(terms, span)
   minutes = List.filled_by(span.minutes(), at => {
     minute = helpers.model_minute(records, span.start + at)
-    cited = records
-      .filter(record => record.span.has(span.start + at) and record.category.role == minute.role)
-      .sorted_by(record => record.span.start)
-    evidence = if cited.first() is some(first) { "{first.source}.csv:{first.line}" } else { "" }
-    (minute, evidence, covered.has(span.start + at))
+    (minute, evidence_for(records, span.start + at), covered.has(span.start + at))
   })
 
   var rows = List<Text>(), start: Int = span.start

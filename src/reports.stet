@@ -8,6 +8,7 @@ import ./spans { Span }
 import ./statements { Statement }
 import ./tables { Cell }
 import ./timelines { Stretch }
+import ./verdicts { Verdict }
 
 pub type Report = summary | categories | explain | statement
 pub type Grouping = shift | month | all
@@ -154,11 +155,16 @@ fn history_rows(site: Site, truck: Truck, span: Span) -> List<List<Cell>> {
       :words(site.tree.categories[verdict.category.position].code),
       :words(if verdict.downtime is some(party) { party.name } else { "" }),
       :count(truck.failures.count(stretch.span)),
-      :words(if verdict.evidence is some(record) { record.place() } else { "" }),
+      :words(citation(verdict)),
     ])
   }
 
   rows
+}
+
+fn citation(verdict: Verdict) -> Text {
+  some(record) = verdict.evidence else return ""
+  if verdict.is_handover { "before {record.place()}" } else { record.place() }
 }
 
 // A timeline is also cut where an overruled record starts or ends, and where two rows of the

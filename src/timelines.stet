@@ -1,5 +1,6 @@
 // Resolves one truck's overlapping records into a single history.
 import ./categories { Leaf }
+import ./handovers { Job }
 import ./rules
 import ./spans { Minute, Span }
 import ./verdicts { Record, Verdict }
@@ -67,7 +68,7 @@ fn sweep(records: [Record], unrecorded: Leaf) -> List<Stretch> {
   claim tiles(result, spans.earliest, spans.latest)
   claim every stretch in result { is_judged_fairly(stretch, records, unrecorded) }
 
-  var stretches = List<Stretch>(), active = List<Record>()
+  var stretches = List<Stretch>(), active = List<Record>(), job = Job()
   var started: Size = 0, now: Minute = spans.earliest
   while now < spans.latest {
     // All that's before `now` has been judged, once.
@@ -84,7 +85,8 @@ fn sweep(records: [Record], unrecorded: Leaf) -> List<Stretch> {
 
     active.retain(record => record.span.end > now)
     span = Span { start: now, end: next_change(active, records[started..]) }
-    stretch = Stretch { span, verdict: verdicts.judge(active, unrecorded) }
+    handover = if active.is_empty() { job.handover(records[started..], unrecorded) } else { none }
+    stretch = Stretch { span, verdict: handover else verdicts.judge(active, unrecorded) }
 
     // No record starts or ends inside the stretch, so the same ones cover each of its minutes.
     prove every record in active { records.has(record) and record.span.start <= now }
@@ -98,6 +100,7 @@ fn sweep(records: [Record], unrecorded: Leaf) -> List<Stretch> {
       rules.order_is_ignored(stretch.verdict, active, rules.covering(records, minute), unrecorded)
     }
 
+    job.advance(span, active, stretch.verdict.is_breakdown)
     stretches.push(stretch)
     now = span.end
   }

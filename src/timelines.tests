@@ -34,15 +34,19 @@ test "each minute matches the model, under any ranks" (ranks: List<Role>, sketch
   var minutes = List<ModelMinute>()
   whole = Span { start: 0, end: helpers.last_minute }
   for piece in Timeline(records, tree.unrecorded).during(whole) {
-    Verdict { category, downtime, is_breakdown, evidence } = piece.verdict
+    Verdict { category, downtime, is_breakdown, evidence, is_handover } = piece.verdict
     minutes.grow_by(piece.span.minutes(), ModelMinute {
       role: category.role,
       downtime,
       is_breakdown,
+      is_handover,
     })
 
     if evidence is some(cited) {
-      expect records.has(cited) and cited.category == category and cited.span.has(piece.span.start)
+      cited_minute = helpers.model_handover_end(records, piece.span.start) else piece.span.start
+      expect records.has(cited) and cited.span.has(cited_minute)
+      expect cited.category.role == helpers.written_minute(records, cited_minute).role
+      expect is_handover or cited.category == category
     }
   }
 

@@ -22,10 +22,12 @@ pub data Verdict {
   downtime: Party?,    // who answers for it, or none if the truck was available
   is_breakdown: Bool,  // the truck was down with a fault, whether or not the repair had to wait
   evidence: Record?,   // the record that gave the category, or none if there was none
+  // No record covers the minute, and `evidence` is what's cited for the minute after the gap.
+  is_handover: Bool = false,
 }
 
 // Returns the best-ranked record of those whose role counts. A tie goes to the first.
-fn best(records: [Record], counts: pure fn(Role) -> Bool) -> Record? {
+pub fn best(records: [Record], counts: pure fn(Role) -> Bool) -> Record? {
   claim if result is some(chosen) { records.has(chosen) and counts(chosen.category.role) }
   claim every record in records {
     if counts(record.category.role) {

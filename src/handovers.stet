@@ -1,0 +1,49 @@
+// Finds the handovers: short gaps in a truck's records, in the middle of a repair.
+import ./categories { Leaf }
+import ./failures { minutes_to_mend }
+import ./spans { Minute, Span }
+import ./verdicts { Record, Verdict }
+
+const max_handover_minutes = 60
+
+// How a truck's repair stands, after its history so far. This looks beneath the mine's waits. If
+// they could shorten a gap or keep a breakdown under way, logging one could cost the contractor.
+pub type Job {
+  work_needed: Int,     // the minutes of work that it would take to end the breakdown
+  quiet_since: Minute,  // when the truck last had a record
+}
+
+pub fn Job.new() -> Job { Job { work_needed: 0, quiet_since: spans.earliest } }
+
+// Moves on through `span`, each minute of which has just these records.
+pub fn Job.advance(edit self, span: Span, records: [Record], is_breakdown: Bool) {
+  leader = verdicts.best(records, role => not role.is_waiting_on_mine()) else return
+  @quiet_since = span.end
+  if is_breakdown {
+    @work_needed = minutes_to_mend
+  } else if leader.category.role == :working {
+    @work_needed = max(@work_needed - span.minutes(), 0)
+  }
+}
+
+// Judges a gap that ends with the first of `upcoming` that has any minutes, or returns none if it
+// isn't a handover. They're in the order of their starts.
+pub fn Job.handover(self, upcoming: [Record], unrecorded: Leaf) -> Verdict? {
+  if @work_needed == 0 { return none }
+
+  deadline = @quiet_since + max_handover_minutes
+  in_time = upcoming[..upcoming.partition_point(record => record.span.start <= deadline)]
+  end = (try in_time.first_where(record => record.span.minutes() > 0)).span.start
+  next = in_time.filter(record => record.span.has(end))
+  leader = try verdicts.best(next, _ => true)
+  if leader.category.role is not :repair | :contractor_wait { return none }
+
+  // Only written records say when a breakdown begins and ends, so that no failure changes.
+  Verdict {
+    category: leader.category,
+    downtime: :contractor,
+    is_breakdown: false,
+    evidence: verdicts.judge(next, unrecorded).evidence,
+    is_handover: true,
+  }
+}
