@@ -1,6 +1,7 @@
-import ./categories { Role }
+import ./accounts { Account, Truck }
+import ./categories { Role, Tree }
 import ./timelines { Timeline }
-import ./helpers
+import ./helpers { ModelMinute }
 
 // Describes each handover, with the role of its evidence. The roles in `first` get the best ranks.
 fn handovers_in(history: [(Role, Int, Int)], first: [Role] = []) -> List<Text> {
@@ -62,4 +63,73 @@ test "the ranks decide whether a repair that's held up takes the job up again" {
   history = [(Role.repair, 0, 10), (:repair, 30, 50), (:mine_wait, 30, 40)]
   expect handovers_in(history, first: [:repair]) == ["10-30 repair before mine_wait"]
   expect handovers_in(history, first: [:mine_wait]).is_empty()
+}
+
+// A record that follows a gap, and is a repair if it has no role. Another may lie over its start.
+data Step { gap: Length, role: Role?, lasts: Length, over: Role?, over_lasts: Length }
+
+// These add up to both limits, and to a minute each side of them.
+table Length | minutes: Int {
+  nothing    | 0
+  one        | 1
+  fourteen   | 14
+  fifteen    | 15
+  half_hour  | 30
+  hour       | 60
+}
+
+const steps_end = 6 * 120
+
+fn records_after(tree: Tree, steps: [Step; 6]) -> List<Record> {
+  var records = List<Record>(), now = 0
+  for step in steps {
+    now += step.gap.minutes
+    records.push(helpers.record(tree, step.role else :repair, now, now + step.lasts.minutes))
+    if step.over is some(role) {
+      records.push(helpers.record(tree, role, now, now + step.over_lasts.minutes))
+    }
+
+    now += step.lasts.minutes
+  }
+
+  records
+}
+
+fn minutes_of(truck: Truck) -> List<ModelMinute> {
+  truck.stretches(Span { start: 0, end: steps_end }).flat_map(stretch => {
+    Verdict { category, downtime, is_breakdown, is_handover, .. } = stretch.verdict
+    minute = ModelMinute { role: category.role, downtime, is_breakdown, is_handover }
+    List.filled(stretch.span.minutes(), minute)
+  })
+}
+
+test "a history with many gaps matches the model, and has the failures of its written records" (
+  ranks: List<Role>,
+  steps: [Step; 6],
+) {
+  tree = helpers.tree_ranking(ranks)
+  records = records_after(tree, steps)
+  truck = Truck("T", records, tree)
+  expect minutes_of(truck) == List.filled_by(steps_end, at => helpers.model_minute(records, at))
+
+  whole = Span { start: 0, end: steps_end }
+  expect Account(tree, [truck], whole).failures == helpers.model_failures(records, whole)
+  for start in truck.failures.starts {
+    expect helpers.model_failures(records, Span { start, end: start + 1 }) == 1
+  }
+}
+
+test "no minute is charged because a wait for the mine was logged" (
+  ranks: List<Role>,
+  steps: [Step; 6],
+) {
+  tree = helpers.tree_ranking(ranks)
+  records = records_after(tree, steps)
+  with_all = minutes_of(Truck("T", records, tree))
+  for wait in records.filter(record => record.category.role is :mine_wait | :mine_stop) {
+    without = minutes_of(Truck("T", records.filter(record => record != wait), tree))
+    for at, minute in with_all {
+      if minute.downtime == :contractor { expect without[at].downtime == :contractor }
+    }
+  }
 }

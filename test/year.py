@@ -44,7 +44,23 @@ def make_records(rng):
         start, length = rng.randrange(MINUTES - 2000), rng.randint(30, 2000)
         workshop.append((rng.choice(["engine", "engine", "service"]), start, start + length))
         workshop.append((rng.choice(["crane", "parts"]), start + length // 3, start + length // 2))
+
+    # Some work orders are closed, and reopened after a gap that may have work or a crane wait in it.
+    gaps = [(start + 10, start + 10 + rng.randint(1, 90))
+            for name, start, _ in workshop if name != "service"]
+    dispatch, workshop = leave_out(gaps, dispatch), leave_out(gaps, workshop)
+    for start, _ in rng.sample(gaps, len(gaps) // 2):
+        dispatch.append((rng.choice(["hauling", "crane"]), start, start + rng.randint(0, 30)))
     return dispatch, workshop
+
+
+def leave_out(gaps, records):
+    kept = bytearray(b"k" * MINUTES)
+    for start, end in gaps:
+        kept[start:end] = b"-" * (end - start)
+    runs = re.compile(b"k+")
+    return [(name, *run.span())
+            for name, start, end in records for run in runs.finditer(kept, start, end)]
 
 
 def paint(records):
@@ -56,11 +72,34 @@ def paint(records):
     return minutes
 
 
+def short_gaps(minutes, repairs):
+    """Returns the gaps in a breakdown that end with a repair or a wait for parts, by their ends."""
+    gaps = {}
+    for gap in re.finditer(b"(?<!u)u{1,60}(?=[ep])", minutes):
+        broke = repairs.rfind(b"e", 0, gap.start())
+        if broke >= 0 and minutes.count(b"h", broke, gap.start()) < 15:
+            gaps[gap.end()] = gap.start()
+    return gaps
+
+
+def paint_with_handovers(records):
+    minutes = paint(records)
+    repairs = paint([record for record in records if record[0] == "engine"])
+    without_waits = paint([record for record in records if record[0] not in ("crane", "blasting")])
+    gaps = short_gaps(minutes, repairs)
+    handovers = gaps.keys() & short_gaps(without_waits, repairs).keys()
+    assert handovers
+    for end in handovers:
+        minutes[gaps[end]:end] = minutes[end:end + 1] * (end - gaps[end])
+    return minutes
+
+
 def expected_totals(records):
-    minutes = paint(records + BLASTS)
+    minutes = paint_with_handovers(records + BLASTS)
     totals = {name: minutes.count(letter) for name, letter in LETTERS.items()}
     totals["painted"] = bytes(minutes)
     totals["contractor"] = totals["service"] + totals["engine"] + totals["parts"]
+    minutes = paint(records + BLASTS)  # Failures go by the written records.
     for name, start, end in records:
         if name == "engine":
             minutes[start:end] = b"e" * (end - start)
