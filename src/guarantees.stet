@@ -95,14 +95,17 @@ pub proof fn only_service_is_excused(tree: Tree, trucks: [Truck], month: Period)
   fleet_is_within_bounds(trucks, month)
 }
 
-// Counts the minutes under contract that a repair or his own wait takes.
+// Counts the minutes under contract that a repair or his own wait takes, handovers included.
 pub spec fn repairs_and_waits(history: History, start: Int, end: Int) -> Int {
-  range_list(start, end).count(
-    minute => history.is_covered_at(minute)
-      and not rules.is_held_up(history.at(minute))
-      and (rules.is_led_by(:repair, history.at(minute))
-        or rules.is_led_by(:contractor_wait, history.at(minute)))
-  )
+  range_list(start, end)
+    .count(minute => history.is_covered_at(minute) and is_repair_or_wait(history, minute))
+}
+
+pub spec fn is_repair_or_wait(history: History, minute: Int) -> Bool {
+  records = history.at(minute)
+  history.is_handover_at(minute)
+    or (not rules.is_held_up(records)
+      and (rules.is_led_by(:repair, records) or rules.is_led_by(:contractor_wait, records)))
 }
 
 // However a fleet is split, the same service is excused. So no truck's allowance covers another.
@@ -115,8 +118,9 @@ pub proof fn allowances_are_not_pooled(tree: Tree, trucks: [Truck], at: Size, mo
   }
 }
 
-// No record of another month changes a statement. So service that's done then takes none of this
-// month's allowance, and an allowance that's left over then adds nothing to it.
+// A record of another month changes a statement only by making or unmaking a handover in this one.
+// Service that's done then takes none of this month's allowance, and an allowance that's left over
+// then adds nothing to it.
 pub proof fn other_months_are_ignored(tree: Tree, truck: Truck, other: Truck, month: Period) {
   require has_terms([truck], month), truck.contract == other.contract
   require every minute in month.span.start..month.span.end {
@@ -125,10 +129,17 @@ pub proof fn other_months_are_ignored(tree: Tree, truck: Truck, other: Truck, mo
 
   claim if Statement(tree, [truck], month) returns one
       and Statement(tree, [other], month) returns two {
-    one == two
+    one == Statement { ..two, contractor_downtime: one.contractor_downtime }
+      and if have_same_handovers(truck.history, other.history, month.span.start, month.span.end) {
+        one == two
+      }
   }
 
   minutes_agree(truck.history, other.history, month.span.start, month.span.end)
+}
+
+pub spec fn have_same_handovers(one: History, other: History, start: Int, end: Int) -> Bool {
+  every minute in start..end { one.is_handover_at(minute) == other.is_handover_at(minute) }
 }
 
 // If the mine holds up a minute that would have been charged to him, it's booked as waiting and as
@@ -138,10 +149,10 @@ pub proof fn waiting_is_split_from_repair(history: History, longer: History, min
   require rules.is_charged(history.at(minute)), rules.is_held_up(longer.at(minute))
 
   spec records = longer.at(minute)
-  claim rules.counts_as(:waiting, records, longer.unrecorded)
-  claim rules.counts_as(:mine_waiting, records, longer.unrecorded)
-  claim not rules.counts_as(:broken, records, longer.unrecorded)
-  claim not rules.counts_as(:contractor_downtime, records, longer.unrecorded)
+  claim longer.counts_at(:waiting, minute)
+  claim longer.counts_at(:mine_waiting, minute)
+  claim not longer.counts_at(:broken, minute)
+  claim not longer.counts_at(:contractor_downtime, minute)
   claim every leaf: Leaf {
     if rules.takes(leaf, records, longer.unrecorded) { leaf.role is :mine_wait | :mine_stop }
   }

@@ -1,6 +1,9 @@
 // Finds the handovers: short gaps in a truck's records, in the middle of a repair.
+part proofs/handovers
+
 import ./categories { Leaf }
 import ./failures { minutes_to_mend }
+import ./rules
 import ./spans { Minute, Span }
 import ./verdicts { Record, Verdict }
 
@@ -17,6 +20,10 @@ pub fn Job.new() -> Job { Job { work_needed: 0, quiet_since: spans.earliest } }
 
 // Moves on through `span`, each minute of which has just these records.
 pub fn Job.advance(edit self, span: Span, records: [Record], is_breakdown: Bool) {
+  claim if rules.has_distinct_ranks(records) and is_breakdown == rules.is_breakdown(records) {
+    @comes_after(old self, span, records)
+  }
+
   leader = verdicts.best(records, role => not role.is_waiting_on_mine()) else return
   @quiet_since = span.end
   if is_breakdown {
@@ -29,12 +36,20 @@ pub fn Job.advance(edit self, span: Span, records: [Record], is_breakdown: Bool)
 // Judges a gap that ends with the first of `upcoming` that has any minutes, or returns none if it
 // isn't a handover. They're in the order of their starts.
 pub fn Job.handover(self, upcoming: [Record], unrecorded: Leaf) -> Verdict? {
+  proved require upcoming.sorted((a, b) => a.span.start < b.span.start)
+
+  spec resumes = rules.next_recorded(upcoming, spans.earliest)
+  claim @is_answer(result, resumes, rules.covering(upcoming, resumes), unrecorded)
+
   if @work_needed == 0 { return none }
 
   deadline = @quiet_since + max_handover_minutes
   in_time = upcoming[..upcoming.partition_point(record => record.span.start <= deadline)]
   end = (try in_time.first_where(record => record.span.minutes() > 0)).span.start
   next = in_time.filter(record => record.span.has(end))
+  prove end == resumes by { gap_ends_at(upcoming, end) }
+  prove are_alike(next, rules.covering(upcoming, end))
+
   leader = try verdicts.best(next, _ => true)
   if leader.category.role is not :repair | :contractor_wait { return none }
 

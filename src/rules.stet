@@ -11,13 +11,14 @@ pub spec fn is_contractors(role: Role) -> Bool { role is :repair | :service | :c
 pub spec fn is_mines_wait(role: Role) -> Bool { role is :mine_wait | :mine_stop }
 
 // Which of a minute's records have a say in a question.
-pub spec type Among = all | mines_waits | all_but_blasts | all_but_waits
+pub spec type Among = all | mines_waits | all_but_blasts | all_but_mines_waits | all_but_waits
 
 spec fn is_among(role: Role, among: Among) -> Bool {
   match among {
     :all => true
     :mines_waits => is_mines_wait(role)
     :all_but_blasts => role != :mine_stop
+    :all_but_mines_waits => not is_mines_wait(role)
     :all_but_waits => not is_mines_wait(role) and role != :contractor_wait
   }
 }
@@ -91,10 +92,11 @@ pub spec fn has_distinct_ranks(records: [Record]) -> Bool {
   }
 }
 
-// The verdict is right for a minute that these records cover.
+// The verdict is right for a minute that these records cover, if it isn't in a handover.
 pub spec fn is_fair(verdict: Verdict, records: [Record], unrecorded: Leaf) -> Bool {
   is_recorded = records.size > 0
   takes(verdict.category, records, unrecorded)
+    and not verdict.is_handover
     and (verdict.downtime == :contractor) == (is_recorded and is_contractors(verdict.category.role))
     and (verdict.evidence is not none) == is_recorded
     and (if verdict.evidence is some(cited) {
@@ -117,6 +119,83 @@ pub proof fn order_is_ignored(
   require every record in other { some_order.has(record) }
   require is_fair(verdict, some_order, unrecorded)
   claim is_fair(verdict, other, unrecorded)
+}
+
+// The truck would be working, but for any waits for the mine.
+pub spec fn is_sent_to_work(records: [Record]) -> Bool {
+  any record in records {
+    leads(record.category, records, :all_but_mines_waits) and record.category.role == :working
+  }
+}
+
+// From here to `is_right_at`, `records` are all of a truck's.
+pub spec fn minutes_sent_to_work(records: [Record], start: Int, end: Int) -> Int {
+  range_list(start, end).count(minute => is_sent_to_work(covering(records, minute)))
+}
+
+// A breakdown is under way at this minute, and would be without the mine's waits.
+pub spec fn is_under_way(records: [Record], minute: Int) -> Bool {
+  any broke in spans.earliest..minute {
+    is_breakdown(covering(records, broke)) and minutes_sent_to_work(records, broke + 1, minute) < 15
+  }
+}
+
+// The first minute from this one on that has a record, or else the end of time.
+pub spec fn next_recorded(records: [Record], minute: Int) -> Int {
+  decreases spans.latest - minute
+  claim result >= minute and (result >= spans.latest or covering(records, result).size > 0)
+  claim result <= max(minute, spans.latest)
+  claim every between in minute..result { covering(records, between).size == 0 }
+
+  if minute >= spans.latest or covering(records, minute).size > 0 { return minute }
+  next_recorded(records, minute + 1)
+}
+
+// Some record of this minute isn't a wait for the mine.
+pub spec fn has_own_record(records: [Record], minute: Int) -> Bool {
+  any record in covering(records, minute) { not is_mines_wait(record.category.role) }
+}
+
+// Nobody recorded this minute of a breakdown, and the job is taken up where the gap ends. The gap
+// is 60 minutes at most, even if the mine's waits are taken as a part of it.
+pub spec fn is_handover(records: [Record], minute: Int) -> Bool {
+  end = next_recorded(records, minute)
+  minute < end
+    and is_under_way(records, minute)
+    and is_taken_up(covering(records, end))
+    and any last in end - 61..minute { has_own_record(records, last) }
+}
+
+pub spec fn is_taken_up(next: [Record]) -> Bool {
+  is_led_by(:repair, next) or is_led_by(:contractor_wait, next)
+}
+
+// The verdict is right for a handover, if `next` are the records of the minute after it.
+pub spec fn is_fair_handover(verdict: Verdict, next: [Record], unrecorded: Leaf) -> Bool {
+  verdict.is_handover
+    and leads(verdict.category, next, :all)
+    and verdict.category.role is :repair | :contractor_wait
+    and verdict.downtime == :contractor
+    and not verdict.is_breakdown
+    and verdict.evidence is some(cited)
+    and next.has(cited)
+    and takes(cited.category, next, unrecorded)
+}
+
+// A minute that has a record is judged by its own records, and is never a handover.
+pub spec fn is_right_at(
+  verdict: Verdict,
+  records: [Record],
+  minute: Int,
+  unrecorded: Leaf,
+) -> Bool {
+  (if has_distinct_ranks(records) { verdict.is_handover == is_handover(records, minute) })
+    and if verdict.is_handover {
+      covering(records, minute).size == 0
+        and is_fair_handover(verdict, covering(records, next_recorded(records, minute)), unrecorded)
+    } else {
+      is_fair(verdict, covering(records, minute), unrecorded)
+    }
 }
 
 // Without a contract, every minute counts.
@@ -186,7 +265,7 @@ pub spec type Measure =
   | service
   | category(Int)
 
-// A minute that these records cover belongs in this total.
+// A minute that these records cover belongs in this total, if it isn't in a handover.
 pub spec fn counts_as(measure: Measure, records: [Record], unrecorded: Leaf) -> Bool {
   is_working = is_led_by(:working, records)
   is_damaged = is_led_by(:damage, records)
@@ -208,6 +287,19 @@ pub spec fn counts_as(measure: Measure, records: [Record], unrecorded: Leaf) -> 
   }
 }
 
+// A handover belongs in this total, if `next` are the records of the minute after it.
+pub spec fn handover_counts_as(measure: Measure, next: [Record]) -> Bool {
+  match measure {
+    :elapsed | :contractor_downtime => true
+    :working | :mine_waiting | :mine_damage | :service => false
+    :waiting => is_led_by(:contractor_wait, next)
+    :broken => is_led_by(:repair, next)
+    :category(position) => any record in next {
+      record.category.position == position and leads(record.category, next, :all)
+    }
+  }
+}
+
 // All of one truck's records, the category of the minutes that they leave out, and its contract.
 pub spec data History { records: List<Record>, unrecorded: Leaf, contract: Contract? }
 
@@ -223,10 +315,19 @@ pub spec fn History.at(self, minute: Int) -> [Record] {
 
 pub spec fn History.is_covered_at(self, minute: Int) -> Bool { is_covered(@contract, minute) }
 
+pub spec fn History.is_handover_at(self, minute: Int) -> Bool { is_handover(@records, minute) }
+
+pub spec fn History.counts_at(self, measure: Measure, minute: Int) -> Bool {
+  if @is_handover_at(minute) {
+    handover_counts_as(measure, @at(next_recorded(@records, minute)))
+  } else {
+    counts_as(measure, @at(minute), @unrecorded)
+  }
+}
+
 // Counts the minutes under contract from `start` to `end` that belong in this total, one at a time.
 pub spec fn History.minutes(self, measure: Measure, start: Int, end: Int) -> Int {
-  range_list(start, end)
-    .count(minute => @is_covered_at(minute) and counts_as(measure, @at(minute), @unrecorded))
+  range_list(start, end).count(minute => @is_covered_at(minute) and @counts_at(measure, minute))
 }
 
 pub spec fn History.is_breakdown_at(self, minute: Int) -> Bool { is_breakdown(@at(minute)) }
@@ -244,7 +345,8 @@ pub spec fn History.is_unmended_at(self, minute: Int) -> Bool {
   }
 }
 
-// A failure is the first minute of a breakdown, whether or not the truck is under contract.
+// A failure is the first minute of a breakdown, whether or not the truck is under contract. Only
+// written records have a say in it, so no handover does.
 pub spec fn History.fails_at(self, minute: Int) -> Bool {
   @is_breakdown_at(minute) and not @is_unmended_at(minute)
 }

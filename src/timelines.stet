@@ -27,46 +27,22 @@ pub fn Timeline.new(take records: List<Record>, unrecorded: Leaf) -> Timeline {
   claim every stretch in result.stretches { is_judged_fairly(stretch, old records, unrecorded) }
 
   records.sort_by_int(record => record.span.start)
-  stretches = sweep(records, unrecorded)
-  prove every stretch in stretches { is_judged_fairly(stretch, old records, unrecorded) } by {
-    sorting_is_harmless(stretch, records, old records, unrecorded)
-  }
-
-  Timeline { stretches }
-}
-
-proof fn sorting_is_harmless(
-  stretch: Stretch,
-  sorted: [Record],
-  given: [Record],
-  unrecorded: Leaf,
-) {
-  require is_permutation(sorted, given), is_judged_fairly(stretch, sorted, unrecorded)
-  claim is_judged_fairly(stretch, given, unrecorded)
-
-  prove every minute in stretch.span.start..stretch.span.end {
-    rules.is_fair(stretch.verdict, rules.covering(given, minute), unrecorded)
-  } by {
-    rules.order_is_ignored(
-      stretch.verdict,
-      rules.covering(sorted, minute),
-      rules.covering(given, minute),
-      unrecorded,
-    )
-  }
+  Timeline { stretches: sweep(records, unrecorded, proof_only(old records)) }
 }
 
 pub spec fn is_judged_fairly(stretch: Stretch, records: [Record], unrecorded: Leaf) -> Bool {
   every minute in stretch.span.start..stretch.span.end {
-    rules.is_fair(stretch.verdict, rules.covering(records, minute), unrecorded)
+    rules.is_right_at(stretch.verdict, records, minute, unrecorded)
   }
 }
 
 // Steps from each minute at which a record starts or ends to the next, and judges what's between.
-fn sweep(records: [Record], unrecorded: Leaf) -> List<Stretch> {
+// `given` has the same records, in the caller's order.
+fn sweep(records: [Record], unrecorded: Leaf, given: ProofOnly<List<Record>>) -> List<Stretch> {
   proved require records.sorted((a, b) => a.span.start < b.span.start)
+  proved require is_permutation(records, given)
   claim tiles(result, spans.earliest, spans.latest)
-  claim every stretch in result { is_judged_fairly(stretch, records, unrecorded) }
+  claim every stretch in result { is_judged_fairly(stretch, given, unrecorded) }
 
   var stretches = List<Stretch>(), active = List<Record>(), job = Job()
   var started: Size = 0, now: Minute = spans.earliest
@@ -75,8 +51,9 @@ fn sweep(records: [Record], unrecorded: Leaf) -> List<Stretch> {
     invariant tiles(stretches, spans.earliest, now)
 
     // Each of those minutes got the verdict that the rules give it.
-    invariant every stretch in stretches { is_judged_fairly(stretch, records, unrecorded) }
+    invariant every stretch in stretches { is_judged_fairly(stretch, given, unrecorded) }
     invariant is_tracking(active, records, started, now)
+    invariant if rules.has_distinct_ranks(given) { job.follows(given, now) }
 
     while started < records.size and records[started].span.start <= now {
       active.push(records[started])
@@ -95,12 +72,33 @@ fn sweep(records: [Record], unrecorded: Leaf) -> List<Stretch> {
     }
 
     prove every minute in span.start..span.end {
-      rules.is_fair(stretch.verdict, rules.covering(records, minute), unrecorded)
-    } by {
-      rules.order_is_ignored(stretch.verdict, active, rules.covering(records, minute), unrecorded)
+      handovers.are_alike(active, rules.covering(given, minute))
     }
 
+    prove if active.is_empty() { handovers.is_gap_before(span, records[started..], given) }
+    prove every minute in span.start..span.end {
+      rules.is_right_at(stretch.verdict, given, minute, unrecorded)
+    } by {
+      if active.is_empty() {
+        handovers.gap_is_judged_rightly(
+          job,
+          handover,
+          span,
+          records[started..],
+          given,
+          minute,
+          unrecorded,
+        )
+      }
+
+      if handover is none {
+        rules.order_is_ignored(stretch.verdict, active, rules.covering(given, minute), unrecorded)
+      }
+    }
+
+    spec before = job
     job.advance(span, active, stretch.verdict.is_breakdown)
+    proof handovers.keeps_following(before, job, given, active, span)
     stretches.push(stretch)
     now = span.end
   }

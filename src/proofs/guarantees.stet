@@ -18,6 +18,53 @@ proof fn minute_is_no_worse(history: History, longer: History, minute: Int) {
   minute_gains_waits(history, longer, minute)
 }
 
+proof fn waits_are_looked_beneath(history: History, longer: History, minute: Int) {
+  require only_adds_waits(longer, history)
+  claim rules.is_sent_to_work(longer.at(minute)) == rules.is_sent_to_work(history.at(minute))
+  claim rules.has_own_record(longer.records, minute)
+    == rules.has_own_record(history.records, minute)
+  claim if rules.is_taken_up(longer.at(minute)) { rules.is_taken_up(history.at(minute)) }
+  claim if history.at(minute).size > 0 { longer.at(minute).size > 0 }
+
+  minute_gains_waits(history, longer, minute)
+}
+
+proof fn is_under_way_alike(history: History, longer: History, minute: Int) {
+  require only_adds_waits(longer, history)
+  claim rules.is_under_way(longer.records, minute) == rules.is_under_way(history.records, minute)
+
+  prove every earlier in spans.earliest..minute {
+    longer.is_breakdown_at(earlier) == history.is_breakdown_at(earlier)
+      and rules.is_sent_to_work(longer.at(earlier)) == rules.is_sent_to_work(history.at(earlier))
+  } by {
+    minute_is_no_worse(history, longer, earlier)
+    waits_are_looked_beneath(history, longer, earlier)
+  }
+
+  prove every broke in spans.earliest..minute {
+    rules.minutes_sent_to_work(longer.records, broke + 1, minute)
+      == rules.minutes_sent_to_work(history.records, broke + 1, minute)
+  }
+}
+
+proof fn waits_make_no_handover(history: History, longer: History, minute: Int) {
+  require only_adds_waits(longer, history)
+  claim if longer.is_handover_at(minute) { history.is_handover_at(minute) }
+
+  if longer.is_handover_at(minute) {
+    spec end = rules.next_recorded(longer.records, minute)
+    is_under_way_alike(history, longer, minute)
+    waits_are_looked_beneath(history, longer, end)
+    waits_are_looked_beneath(history, longer, rules.next_recorded(history.records, minute))
+    prove rules.next_recorded(history.records, minute) == end
+    prove every last in end - 61..minute {
+      rules.has_own_record(longer.records, last) == rules.has_own_record(history.records, last)
+    } by {
+      waits_are_looked_beneath(history, longer, last)
+    }
+  }
+}
+
 proof fn truck_is_no_worse(history: History, longer: History, start: Int, end: Int) {
   require only_adds_waits(longer, history)
   claim longer.minutes(:contractor_downtime, start, end)
@@ -26,11 +73,14 @@ proof fn truck_is_no_worse(history: History, longer: History, start: Int, end: I
   claim longer.minutes(:elapsed, start, end) == history.minutes(:elapsed, start, end)
 
   prove every minute in min(spans.earliest, start)..end {
-    (if rules.is_charged(longer.at(minute)) { rules.is_charged(history.at(minute)) })
+    (if longer.counts_at(:contractor_downtime, minute) {
+      history.counts_at(:contractor_downtime, minute)
+    })
       and (if longer.is_working_at(minute) { history.is_working_at(minute) })
       and longer.is_breakdown_at(minute) == history.is_breakdown_at(minute)
   } by {
     minute_is_no_worse(history, longer, minute)
+    waits_make_no_handover(history, longer, minute)
   }
 
   prove every minute in start..end {
@@ -176,6 +226,7 @@ proof fn neither_kind_grows(history: History, longer: History, start: Int, end: 
   if start < end {
     neither_kind_grows(history, longer, start, end - 1)
     minute_keeps_its_kind(history, longer, end - 1)
+    waits_make_no_handover(history, longer, end - 1)
   }
 }
 
@@ -226,8 +277,9 @@ proof fn minutes_agree(one: History, other: History, start: Int, end: Int) {
   decreases end - start
   claim one.minutes(:elapsed, start, end) == other.minutes(:elapsed, start, end)
   claim one.minutes(:service, start, end) == other.minutes(:service, start, end)
-  claim one.minutes(:contractor_downtime, start, end)
-    == other.minutes(:contractor_downtime, start, end)
+  claim if have_same_handovers(one, other, start, end) {
+    one.minutes(:contractor_downtime, start, end) == other.minutes(:contractor_downtime, start, end)
+  }
 
   if start < end { minutes_agree(one, other, start, end - 1) }
 }
