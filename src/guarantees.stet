@@ -8,6 +8,7 @@ import ./categories { Leaf, Role, Tree }
 import ./rules { History, Measure }
 import ./spans { Span }
 import ./statements { Statement }
+import ./timelines { Stretch }
 import ./verdicts { Record }
 
 // The summary's figure is the share of the fleet's minutes under contract that the rules don't
@@ -184,6 +185,51 @@ pub proof fn no_breakdown_is_missed(tree: Tree, truck: Truck, span: Span, sound:
     if truck.history.fails_at(first) { truck.history.failures(span.start, span.end) >= 1 }
   } by {
     prove range_list(span.start, span.end)[first - span.start] == first
+  }
+}
+
+// The minute is in a gap of 60 minutes or less, which comes while a breakdown is under way and ends
+// where the job is taken up again. Here the mine's waits are records like any others.
+pub spec fn is_in_short_gap(history: History, minute: Int) -> Bool {
+  history.is_unmended_at(minute) and any start in minute - 59..=minute {
+    any end in minute + 1..=start + 60 {
+      history.at(start - 1).size > 0
+        and (every between in start..end { history.at(between).size == 0 })
+        and rules.is_taken_up(history.at(end))
+    }
+  }
+}
+
+// The handovers are exactly the short gaps that would still be such without the mine's waits.
+pub proof fn handovers_are_the_short_gaps(history: History, bare: History, minute: Int) {
+  require only_adds_waits(history, bare)
+  require every record in bare.records { not rules.is_mines_wait(record.category.role) }
+  claim history.is_handover_at(minute)
+    == (is_in_short_gap(history, minute) and is_in_short_gap(bare, minute))
+
+  handover_is_in_short_gap(history, minute)
+  handover_is_in_short_gap(bare, minute)
+  waits_make_no_handover(bare, history, minute)
+  short_gap_is_handover(history, bare, minute)
+}
+
+// A minute that somebody recorded has just the verdict that its own records give it. One that
+// nobody recorded is either unrecorded and not charged, or a handover, which is never a breakdown
+// or work, and so has no say in the failures.
+pub proof fn only_gaps_change(truck: Truck, stretch: Stretch, minute: Int) {
+  require truck.timeline.stretches.has(stretch), stretch.span.has(minute)
+
+  spec verdict = stretch.verdict
+  spec records = truck.history.at(minute)
+  claim if records.size > 0 {
+    rules.is_fair(verdict, records, truck.history.unrecorded)
+  } else if truck.history.is_handover_at(minute) {
+    verdict.category.role is :repair | :contractor_wait
+      and verdict.downtime == :contractor
+      and not verdict.is_breakdown
+      and not truck.history.fails_at(minute)
+  } else {
+    verdict.category == truck.history.unrecorded and verdict.downtime is none
   }
 }
 

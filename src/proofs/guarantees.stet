@@ -283,3 +283,81 @@ proof fn minutes_agree(one: History, other: History, start: Int, end: Int) {
 
   if start < end { minutes_agree(one, other, start, end - 1) }
 }
+
+// The mine's waits can only keep a breakdown under way for longer.
+proof fn under_way_is_unmended(history: History, minute: Int) {
+  claim if rules.is_under_way(history.records, minute) { history.is_unmended_at(minute) }
+
+  prove every broke in spans.earliest..minute {
+    history.worked(broke + 1, minute)
+      <= rules.minutes_sent_to_work(history.records, broke + 1, minute)
+  }
+}
+
+proof fn unmended_is_under_way(bare: History, minute: Int) {
+  require every record in bare.records { not rules.is_mines_wait(record.category.role) }
+  claim if bare.is_unmended_at(minute) { rules.is_under_way(bare.records, minute) }
+
+  prove every earlier in spans.earliest..minute {
+    bare.is_working_at(earlier) == rules.is_sent_to_work(bare.at(earlier))
+  }
+
+  prove every broke in spans.earliest..minute {
+    bare.worked(broke + 1, minute) == rules.minutes_sent_to_work(bare.records, broke + 1, minute)
+  }
+}
+
+// Where the gap that has this minute begins, if it's no earlier than `limit`.
+spec fn gap_start(history: History, minute: Int, limit: Int) -> Int {
+  decreases minute - limit
+  claim min(limit, minute) <= result <= minute
+  claim result <= limit or history.at(result - 1).size > 0
+  claim every between in result..minute { history.at(between).size == 0 }
+
+  if minute <= limit or history.at(minute - 1).size > 0 { return minute }
+  gap_start(history, minute - 1, limit)
+}
+
+proof fn handover_is_in_short_gap(history: History, minute: Int) {
+  claim if history.is_handover_at(minute) { is_in_short_gap(history, minute) }
+
+  under_way_is_unmended(history, minute)
+  if history.is_handover_at(minute) {
+    spec end = rules.next_recorded(history.records, minute)
+    spec start = gap_start(history, minute, end - 61)
+    prove end - 60 <= start and history.at(start - 1).size > 0
+    prove every between in start..end { history.at(between).size == 0 }
+  }
+}
+
+proof fn short_gap_ends(history: History, minute: Int) {
+  require is_in_short_gap(history, minute)
+
+  spec end = rules.next_recorded(history.records, minute)
+  claim minute < end and rules.is_taken_up(history.at(end))
+  claim any last in end - 61..minute { history.at(last).size > 0 }
+}
+
+proof fn short_gap_is_handover(history: History, bare: History, minute: Int) {
+  require only_adds_waits(history, bare)
+  require every record in bare.records { not rules.is_mines_wait(record.category.role) }
+  claim if is_in_short_gap(history, minute) and is_in_short_gap(bare, minute) {
+    history.is_handover_at(minute)
+  }
+
+  if is_in_short_gap(history, minute) and is_in_short_gap(bare, minute) {
+    spec end = rules.next_recorded(history.records, minute)
+    short_gap_ends(history, minute)
+    short_gap_ends(bare, minute)
+    unmended_is_under_way(bare, minute)
+    is_under_way_alike(bare, history, minute)
+    waits_are_looked_beneath(bare, history, end)
+    waits_are_looked_beneath(bare, history, rules.next_recorded(bare.records, minute))
+    prove rules.next_recorded(bare.records, minute) == end
+    prove every last in end - 61..minute {
+      if bare.at(last).size > 0 { rules.has_own_record(history.records, last) }
+    } by {
+      waits_are_looked_beneath(bare, history, last)
+    }
+  }
+}
