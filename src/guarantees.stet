@@ -208,7 +208,6 @@ pub proof fn handovers_are_the_short_gaps(history: History, bare: History, minut
     == (is_in_short_gap(history, minute) and is_in_short_gap(bare, minute))
 
   handover_is_in_short_gap(history, minute)
-  handover_is_in_short_gap(bare, minute)
   waits_make_no_handover(bare, history, minute)
   short_gap_is_handover(history, bare, minute)
 }

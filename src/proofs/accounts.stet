@@ -36,16 +36,6 @@ proof fn minute_is_booked_rightly(
   claim is_booked_as(verdict, measure) == rules.counts_as(measure, records, unrecorded)
 }
 
-proof fn handover_is_booked_rightly(
-  verdict: Verdict,
-  next: [Record],
-  unrecorded: Leaf,
-  measure: Measure,
-) {
-  require rules.has_distinct_ranks(next), rules.is_fair_handover(verdict, next, unrecorded)
-  claim is_booked_as(verdict, measure) == rules.handover_counts_as(measure, next)
-}
-
 proof fn stretch_is_booked_rightly(stretch: Stretch, history: History, measure: Measure) {
   require history.is_from_one_tree()
   require timelines.is_judged_fairly(stretch, history.records, history.unrecorded)
@@ -56,10 +46,7 @@ proof fn stretch_is_booked_rightly(stretch: Stretch, history: History, measure: 
   prove every minute in stretch.span.start..stretch.span.end {
     is_booked_as(stretch.verdict, measure) == history.counts_at(measure, minute)
   } by {
-    if history.is_handover_at(minute) {
-      spec next = history.at(rules.next_recorded(history.records, minute))
-      handover_is_booked_rightly(stretch.verdict, next, history.unrecorded, measure)
-    } else {
+    if not history.is_handover_at(minute) {
       minute_is_booked_rightly(stretch.verdict, history.at(minute), history.unrecorded, measure)
     }
   }

@@ -326,16 +326,7 @@ proof fn handover_is_in_short_gap(history: History, minute: Int) {
     spec end = rules.next_recorded(history.records, minute)
     spec start = gap_start(history, minute, end - 61)
     prove end - 60 <= start and history.at(start - 1).size > 0
-    prove every between in start..end { history.at(between).size == 0 }
   }
-}
-
-proof fn short_gap_ends(history: History, minute: Int) {
-  require is_in_short_gap(history, minute)
-
-  spec end = rules.next_recorded(history.records, minute)
-  claim minute < end and rules.is_taken_up(history.at(end))
-  claim any last in end - 61..minute { history.at(last).size > 0 }
 }
 
 proof fn short_gap_is_handover(history: History, bare: History, minute: Int) {
@@ -347,13 +338,9 @@ proof fn short_gap_is_handover(history: History, bare: History, minute: Int) {
 
   if is_in_short_gap(history, minute) and is_in_short_gap(bare, minute) {
     spec end = rules.next_recorded(history.records, minute)
-    short_gap_ends(history, minute)
-    short_gap_ends(bare, minute)
     unmended_is_under_way(bare, minute)
     is_under_way_alike(bare, history, minute)
-    waits_are_looked_beneath(bare, history, end)
     waits_are_looked_beneath(bare, history, rules.next_recorded(bare.records, minute))
-    prove rules.next_recorded(bare.records, minute) == end
     prove every last in end - 61..minute {
       if bare.at(last).size > 0 { rules.has_own_record(history.records, last) }
     } by {

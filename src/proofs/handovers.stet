@@ -61,12 +61,6 @@ proof fn through_minute(all: [Record], minute: Int, needed: Int) {
   require spans.earliest <= minute, needs(all, minute, needed)
   claim rules.is_under_way(all, minute) == (needed > 0)
   claim needs(all, minute + 1, needed_after(needed, 1, rules.covering(all, minute)))
-
-  prove every broke in spans.earliest..minute {
-    rules.minutes_sent_to_work(all, broke + 1, minute + 1)
-      == rules.minutes_sent_to_work(all, broke + 1, minute)
-        + Int(rules.is_sent_to_work(rules.covering(all, minute)))
-  }
 }
 
 proof fn alike_count_alike(one: [Record], other: [Record]) {
@@ -98,11 +92,6 @@ pub proof fn keeps_following(before: Job, after: Job, all: [Record], active: [Re
   if before.follows(all, span.start) {
     through_span(all, active, span.start, span.end, before.work_needed)
   }
-
-  prove every minute in span.start..span.end {
-    rules.has_own_record(all, minute)
-      == any record in active { not rules.is_mines_wait(record.category.role) }
-  }
 }
 
 // `upcoming` has just the records that are left after a gap, which `span` is a part of.
@@ -130,7 +119,6 @@ proof fn gap_ends_alike(span: Span, upcoming: [Record], all: [Record], minute: I
 
   spec other_end = rules.next_recorded(all, minute)
   prove are_alike(rules.covering(upcoming, other_end), rules.covering(all, other_end))
-  prove end <= spans.latest and other_end <= spans.latest
   prove span.end <= end
   prove are_alike(rules.covering(upcoming, end), rules.covering(all, end))
 }
@@ -149,7 +137,6 @@ proof fn handover_in_gap(job: Job, all: [Record], start: Int, minute: Int) {
       and rules.is_taken_up(rules.covering(all, end)))
 
   if start < minute { through_span(all, [], start, minute, job.work_needed) }
-  through_minute(all, minute, job.work_needed)
 }
 
 proof fn answer_ignores_order(
