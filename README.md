@@ -15,7 +15,7 @@ Each takes `--truck NAME`, `--csv` and `--zone NAME` (America/Santiago by defaul
 | In the summary | Meaning |
 |-|-|
 | `working`, `waiting`, `broken` | These add up to `elapsed`. `unrecorded` is a part of `waiting` |
-| `contractor` | Downtime that counts against the contractor, with all service |
+| `contractor` | Downtime that counts against the contractor, with all service and handovers |
 | `held_up` | Downtime spent waiting for the mine's crane, access or blasting |
 | `damage` | Downtime for damage that the mine did |
 | `contract_%` | (elapsed − contractor) ÷ elapsed |
@@ -51,13 +51,13 @@ The folder has six CSV files, and may have contract.csv too. They're in UTF-8, w
 | blasts.csv | truck, start, end, category | A blank truck means all of them |
 | contract.csv | truck, start, end, target, service_hours | An end may be `open` |
 
-Write times as `2026-03-31 20:00`. Any seconds are rounded to the nearest minute. In the hour that happens twice when the clocks go back, add the offset, as in `2026-04-04 23:30-04:00`. Include each truck's records back to its last 15 minutes of work before the first shift, or a breakdown that was already under way will count as a new failure.
+Write times as `2026-03-31 20:00`. Any seconds are rounded to the nearest minute. In the hour that happens twice when the clocks go back, add the offset, as in `2026-04-04 23:30-04:00`. Include each truck's records back to its last 15 minutes of work before the first shift, or a breakdown that was already under way will count as a new failure. Include those of the hour after the last shift too, or a handover at its end will stay unrecorded.
 
 | Role | For | Time is | Downtime is |
 |-|-|-|-|
 | `working` | hauling | working | |
 | `standby` | a queue, no operator | waiting | |
-| `unrecorded` | minutes that no record covers. Exactly one leaf has this role | waiting | |
+| `unrecorded` | minutes that no record covers, apart from handovers. Exactly one leaf has this role | waiting | |
 | `mine_stop` | blasting | waiting | the mine's, if the truck was down anyway |
 | `mine_wait` | the mine's crane or access | waiting | the mine's |
 | `contractor_wait` | parts or a mechanic | waiting | the contractor's |
@@ -69,10 +69,19 @@ A `mine_stop` or a `mine_wait` takes a minute from any of the contractor's categ
 
 A breakdown is over only once the truck has had 15 minutes that count as working since its last minute of breakdown. They needn't be in a row, and may come before the first shift. So a repair that's closed at 19:59 and reopened at 20:00 is one failure, but two real faults with less than 15 minutes' work between them also count as one.
 
+## Handovers
+A handover is a gap of 60 real minutes or less in a truck's records that comes while a breakdown is under way, and ends where the job is taken up again: the best-ranked record of the next minute has the role `repair` or `contractor_wait`. Its minutes count in that record's category, as the contractor's downtime. So an engine repair that's logged as 17:00–19:45 and 20:15–23:00 is six hours of `engine`. A longer gap stays unrecorded, all of it.
+
+- A gap is measured whole, even where it runs past the edge of a shift, a month, the contract or the report. Only its minutes under contract are counted.
+- Waiting for the mine never costs the contractor, so a gap is a handover only if it would be one without the `mine_wait` and `mine_stop` records too. A blast doesn't make a handover of a longer gap.
+- To leave a gap as it is, cover it with a record in the `unrecorded` category.
+- `explain` gives a handover rows of its own. Their evidence is the record that's cited for the next minute, as in `before workshop.csv:3`. In the library, its `Verdict` has `is_handover` set, and that record as its `evidence`.
+- Failures, and the slips that stop a report, go by the written records alone.
+
 ## The contract
 Each row of contract.csv puts a truck under contract from its start to its end, and a truck may have several. `target` is a percentage from 0 to 100. `service_hours`, from 0 to 744, is the free service for a whole calendar month. Both have at most two decimals, after a point or a comma.
 
-Every report then counts only each truck's minutes under contract. In a period with none, a truck has no rows in `explain`, and zeros in the other reports. Records outside the contract still tell whether a breakdown is under way, and a failure counts only if its first minute is under contract. Without contract.csv, every minute counts.
+Every report then counts only each truck's minutes under contract. In a period with none, a truck has no rows in `explain`, and zeros in the other reports. Records outside the contract still tell whether a breakdown is under way and whether a gap is a handover, and a failure counts only if its first minute is under contract. Without contract.csv, every minute counts.
 
 Minutes that end up as service can be excused, even if a worse-ranked repair covers them. That's because dispatch often logs planned service as `undiagnosed`. So rank `service` below the diagnosed repairs and the wait for parts, and above `undiagnosed`, as the example does. Otherwise a service that's logged over a real repair is free, up to the allowance.
 
@@ -80,7 +89,7 @@ Minutes that end up as service can be excused, even if a worse-ranked repair cov
 These are mistakes in the records, so no report is given, even for another truck. If there are several, the message gives one.
 
 - **An open record that work contradicts.** A record of any category can't be `open` if the same truck has a `working` record that starts after it starts, and before the report ends. That goes by rounded times, whatever the ranks, and ignores a record with no minutes. Write the open record's end. Only the word `open` makes a record open: a written end is believed, so a crane wait that ends in the wrong year moves the figures with no message.
-- **A long silence.** Only minutes under contract, within the report, can be silent. A listed truck can't be without a dispatch or workshop record for more than 72 real hours of them in a row, even across rows of the contract that touch, or for all of them if it has any. Time between shifts is included, and blasts don't break a silence. A record of any category does, so own up to a shutdown or lost data with one that's `unrecorded`. That time, and any shorter silence, is elapsed and available.
+- **A long silence.** Only minutes under contract, within the report, can be silent. A listed truck can't be without a dispatch or workshop record for more than 72 real hours of them in a row, even across rows of the contract that touch, or for all of them if it has any. Time between shifts is included, and blasts don't break a silence. A record of any category does, so own up to a shutdown or lost data with one that's `unrecorded`. That time, and any shorter silence that isn't a handover, is elapsed and available.
 - **A mistake in the contract.** That's a bad number, an unlisted truck, a row with no minutes, two rows of one truck that overlap, or a listed truck with no row.
 - **Ditto marks.** In any of the files, a `"` that stands alone, with a separator or a line's edge on each side, can't open a cell that another such quote closes on a later line. The rows in between would be lost. Other quoted cells may run over several lines. Only a pair of lone quotes is refused: a ditto mark that has a space after it, or that's closed by an inch mark as in `hose 2"`, is an ordinary quoted cell, and the rows up to its closing quote are lost with no message.
 
@@ -116,12 +125,13 @@ The proofs begin at a tree's definitions and each truck's lists of records and t
 
 Proved:
 - **The time adds up.** The elapsed minutes are exactly those under contract, or all of them if there's no contract. The top categories add up exactly to those, and so do working, waiting and broken. Each parent equals its children.
-- **Each minute is in the right place.** It takes the best-ranked record's category, unless that's the contractor's and a `mine_wait` or `mine_stop` covers the minute too. Then the best-ranked of those takes it. A minute with no record is unrecorded. Each leaf's time, working, waiting, broken and the three kinds of downtime are exact counts of the trucks' minutes under contract.
-- **Waiting for the mine never counts against the contractor.** `contractor` has a minute under contract exactly if its best-ranked record is a repair, a service or his own wait, and no wait for the mine covers it. If one does, that minute is waiting and `held_up`, and never repair time. Adding waits for the mine, at any time and of any rank, never lowers `contract_%` or adds a failure.
+- **Each minute is in the right place.** It takes the best-ranked record's category, unless that's the contractor's and a `mine_wait` or `mine_stop` covers the minute too. Then the best-ranked of those takes it. A minute with no record is unrecorded, unless it's in a handover. Each leaf's time, working, waiting, broken and the three kinds of downtime are exact counts of the trucks' minutes under contract.
+- **The handovers are just the gaps described above,** and count as the contractor's downtime, in the category of the next minute's best-ranked record. A minute that has a record is judged by its own records alone. The failures in any span go by the written records, so no handover adds, removes or moves one.
+- **Waiting for the mine never counts against the contractor.** `contractor` has a minute under contract exactly if it's in a handover, or if its best-ranked record is a repair, a service or his own wait and no wait for the mine covers it. If one does cover such a record, that minute is waiting and `held_up`, and never repair time. Adding waits for the mine, at any time and of any rank, never lowers `contract_%` or adds a failure.
 - **A breakdown is one failure.** A minute is a breakdown if its best-ranked record, leaving out blasts and both parties' waits, is a repair. `failures` counts those under contract that are a truck's first, or that come after at least 15 minutes of work since the one before. So a truck can't fail twice without 15 minutes' work between, and one that works that long with no breakdown, and then has one, has failed if it's under contract from the end of that work.
 - **The summary's four figures** follow the formulas above, rounded half up. Each is absent only if it would divide by zero.
 - **The statement's columns** follow the formulas above, given the whole month's length. A month is `met` exactly if some time elapsed and the unrounded paid figure reaches the unrounded target. The margin is the most that could be added to `charged` with that figure still reaching it.
-- **The allowance excuses only that truck's service in that month.** Every minute under contract that a repair or the contractor's own wait takes is charged. A fleet is excused just what its trucks are, each on its own, and no record of another month changes a statement.
+- **The allowance excuses only that truck's service in that month.** Every minute under contract that a repair, a handover or the contractor's own wait takes is charged. A fleet is excused just what its trucks are, each on its own. No record of another month changes the service, the allowance or what's excused, and one changes the rest of a statement only by making or unmaking a handover.
 - **Waiting for the mine never costs the statement.** Adding waits for the mine, at any time and of any rank, leaves the allowance as it was, never uses more of it, and never lowers `paid_%` or the margin.
 - **The contract is as it was given.** It has just the rows that it was given, each has some minutes, and no two overlap.
 - **The periods add up.** The shifts with the gaps between them divide up the time from the first shift to the last, and so do the months. Their minutes and failures add up to the whole report's, so a breakdown that crosses them is counted once.
@@ -133,7 +143,7 @@ The proofs don't say that a valid tree, contract, list of shifts or set of files
 Only tested:
 - Reading the files and the contract's numbers, refusing ditto marks, seeing which rows are open, rounding their times to minutes, giving each truck all of its records and terms, `--truck`, and printing the reports. Every report in CSV is compared with a minute-by-minute model on generated mines, and test/year.py checks a year of a fleet against a separate count.
 - That a slip's message names the right records or the whole silence, and that the command then prints no report.
-- Which record `explain` cites, when several of the winning category cover a minute.
+- Which record `explain` cites, when several of the winning category cover a minute, and that it gives a handover rows of its own.
 - By examples: that a doubtful row or a missing file stops the report, that a breakdown from before the first shift isn't a new failure, clock changes, where a month begins and how long the whole of it is, the text layout, the exit codes, and that another project can use the library.
 
 Checked on every call, with a panic if it's false: that a truck's records and the categories being added up belong to the tree, that a statement is for a month and for trucks that have a contract, and that no sum overflows.
