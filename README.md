@@ -37,7 +37,7 @@ Each takes `--truck NAME`, `--csv` and `--zone NAME` (America/Santiago by defaul
 
 "All trucks" adds up its trucks' columns as far as `charged`, and works out the last four from the fleet's minutes, rounding once.
 
-A year of 100 trucks, with five million records, takes about 4 seconds and 1 GB for a summary or a statement. To `explain` all of it with `--by all` takes about 4.5 GB.
+A year of 100 trucks, with five million records, takes about 4 seconds and 1 GB for a summary or a statement. To `explain` all of it with `--by all` takes about 4.5 GB, or 6 GB in CSV.
 
 ## The files
 The folder has six CSV files, and may have contract.csv too. They're in UTF-8, with commas or semicolons. See [example/](example). Rows may come in any order, and other columns are ignored.
