@@ -121,27 +121,28 @@ test "half an hour of a two-hour repair was spent waiting for the crane" {
 To put a truck under contract, pass `Contract(terms)` as `Truck`'s last argument. `Statement(tree, trucks, month)` then gives the statement's figures for one of a `Calendar`'s `months`. `Site` reads the text of the files into a tree, a calendar and trucks, and `write_report` lays out the reports.
 
 ## What's proved, and what's tested
-The proofs begin at a tree's definitions and each truck's lists of records and terms, in whole minutes, and end at an `Account` or a `Statement` and its figures. They hold for any tree and contract that are accepted, any records of that tree and any span of time. [src/rules.stet](src/rules.stet) says what each minute counts as and what a slip is, and [src/guarantees.stet](src/guarantees.stet) has the promises that follow.
+The proofs start from the categories, records and contract, in whole minutes, and end at the figures of a summary or a statement. They hold for any tree and contract that are accepted, any records and any span of time. Reading the files and printing the figures are only tested. [src/rules.stet](src/rules.stet) says what each minute counts as and what a slip is, and [src/guarantees.stet](src/guarantees.stet) has the promises that follow.
 
 Proved:
 - **The time adds up.** The elapsed minutes are exactly those under contract, or all of them if there's no contract. The top categories add up exactly to those, and so do working, waiting and broken. Each parent equals its children.
-- **Each minute is in the right place.** It takes the best-ranked record's category, unless that's the contractor's and a `mine_wait` or `mine_stop` covers the minute too. Then the best-ranked of those takes it. A minute with no record is unrecorded, unless it's in a handover. Each leaf's time, working, waiting, broken and the three kinds of downtime are exact counts of the trucks' minutes under contract.
+- **Each minute is in the right place.** It takes the best-ranked record's category. If that's the contractor's, and a wait for the mine (a `mine_wait` or `mine_stop`) covers the minute too, the best-ranked such wait takes it instead. A minute with no record is unrecorded, unless it's in a handover. Each leaf's time, working, waiting, broken and the three kinds of downtime are exact counts of the trucks' minutes under contract.
 - **The handovers are just the gaps described above,** and count as the contractor's downtime, in the category of the next minute's best-ranked record. A minute that has a record is judged by its own records alone. The failures in any span go by the written records, so no handover adds, removes or moves one.
-- **Waiting for the mine never counts against the contractor.** `contractor` has a minute under contract exactly if it's in a handover, or if its best-ranked record is a repair, a service or his own wait and no wait for the mine covers it. If one does cover such a record, that minute is waiting and `held_up`, and never repair time. Adding waits for the mine, at any time and of any rank, never lowers `contract_%` or adds a failure.
-- **A breakdown is one failure.** A minute is a breakdown if its best-ranked record, leaving out blasts and both parties' waits, is a repair. `failures` counts those under contract that are a truck's first, or that come after at least 15 minutes of work since the one before. So a truck can't fail twice without 15 minutes' work between, and one that works that long with no breakdown, and then has one, has failed if it's under contract from the end of that work.
-- **The summary's four figures** follow the formulas above, rounded half up. Each is absent only if it would divide by zero.
+- **Waiting for the mine never counts against the contractor.** A minute whose best-ranked record is a repair, a service or his own wait is his downtime, unless a wait for the mine covers it too. Then it's waiting and `held_up`, and never repair time. His only other downtime is the handovers. Adding waits for the mine, at any time and of any rank, never lowers `contract_%` or adds a failure.
+- **A breakdown is one failure.** A minute is a breakdown if its best-ranked record, leaving out blasts and both parties' waits, is a repair. Such a minute is a new failure if it's the truck's first, or if the truck has done 15 minutes' work since its last. `failures` counts all of those that are under contract, and no others. So a truck can't fail twice without 15 minutes' work between.
+- **The summary's four figures** follow the formulas above, rounded half up. They're `contract_%`, `physical_%`, `use_%` and `mtbf_h`, and each is absent only if it would divide by zero.
 - **The statement's columns** follow the formulas above, given the whole month's length. A month is `met` exactly if some time elapsed and the unrounded paid figure reaches the unrounded target. The margin is the most that could be added to `charged` with that figure still reaching it.
-- **The allowance excuses only that truck's service in that month.** Every minute under contract that a repair, a handover or the contractor's own wait takes is charged. A fleet is excused just what its trucks are, each on its own. No record of another month changes the service, the allowance or what's excused, and one changes the rest of a statement only by making or unmaking a handover.
+- **The allowance excuses only that truck's service in that month.** Every minute under contract that a repair, a handover or the contractor's own wait takes is charged. A fleet is excused just what its trucks are, each on its own. A record that's wholly in another month can change a statement only by making or unmaking a handover, and never changes the service, the allowance or what's excused.
 - **Waiting for the mine never costs the statement.** Adding waits for the mine, at any time and of any rank, leaves the allowance as it was, never uses more of it, and never lowers `paid_%` or the margin.
 - **The contract is as it was given.** It has just the rows that it was given, each has some minutes, and no two overlap.
 - **The periods add up.** The shifts with the gaps between them divide up the time from the first shift to the last, and so do the months. Their minutes and failures add up to the whole report's, so a breakdown that crosses them is counted once.
 - **The tree is as it was defined.** Each category has its own rank, role and parent, none is left out, and no two leaves share a rank.
-- **A slip stops the report.** No truck of a `Site` that was read from the files has an open record that later work contradicts, or a silence that's too long. The two searches for them find one only if it's there.
+- **A contradicted open record or a long silence stops the report.** Files that have either are refused, and the checks find neither unless it's there. In the library only `Site` makes these checks, so a `Truck` that you build from your own records gets its figures even with those slips.
 
-The proofs don't say that a valid tree, contract, list of shifts or set of files is accepted, or that a call doesn't panic. Nor can they say that the rules are your contract's.
+The proofs don't say that a valid tree, contract, list of shifts or set of files is accepted, or that a call doesn't panic. Nor can they say that the records are true, or that the rules are your contract's. [REVIEWS.md](REVIEWS.md) lists mistakes in the records that change a figure with no message.
 
 Only tested:
-- Reading the files and the contract's numbers, refusing ditto marks, seeing which rows are open, rounding their times to minutes, giving each truck all of its records and terms, `--truck`, and printing the reports. Every report in CSV is compared with a minute-by-minute model on generated mines, and test/year.py checks a year of a fleet against a separate count.
+- Finding and reading the files, seeing which rows are open, rounding their times to minutes, giving every listed truck all of its records and contract rows, `--truck`, and printing the reports. Every report in CSV is compared with a minute-by-minute model on generated mines, and test/year.py checks a year of a fleet against a separate count.
+- Refusing ditto marks, and a contract with a bad number, an unlisted truck or a truck left out.
 - That a slip's message names the right records or the whole silence, and that the command then prints no report.
 - Which record `explain` cites, when several of the winning category cover a minute, and that it gives a handover rows of its own.
 - By examples: that a doubtful row or a missing file stops the report, that a breakdown from before the first shift isn't a new failure, clock changes, where a month begins and how long the whole of it is, the text layout, the exit codes, and that another project can use the library.
