@@ -3,6 +3,7 @@ import server/scenarios { CommandResult, run_command, start_command, write_file 
 import ./mines { Mine, Name }
 
 const example = embed "../example/"
+const example_tree: Str = embed "../example/categories.csv"
 
 fn with_example(scene: fn()) {
   scenarios.run(main, autostart: false, () => {
@@ -975,6 +976,115 @@ test "a handover doesn't break a silence" with scenarios {
         + " to 2026-06-10 20:10-04:00 while it's under contract. {own_up}",
       has_contract: true,
     )
+  })
+}
+
+// These cases have the example's categories, with the crane at this rank.
+fn with_example_tree(
+  trucks: [Str],
+  shifts: Str,
+  dispatch: Str,
+  workshop: Str,
+  scene: fn(),
+  crane_rank: Int = 11,
+) {
+  with_workshop(trucks, shifts, dispatch, workshop, () => {
+    write_file(
+      "mine/categories.csv",
+      example_tree.replace("crane,on_mine,11", "crane,on_mine,{crane_rank}"),
+    )
+    scene()
+  })
+}
+
+// The truck hauls through June's day and night, apart from 17:00 to 23:00.
+fn hauls_but_for_the_evening(truck: Str) -> Text {
+  "{truck},2026-06-10 08:00,2026-06-10 17:00,hauling\n"
+    + "{truck},2026-06-10 23:00,2026-06-11 08:00,hauling\n"
+}
+
+fn undiagnosed_in_the_evening(truck: Str) -> Text {
+  hauls_but_for_the_evening(truck) + "{truck},2026-06-10 17:00,2026-06-10 23:00,undiagnosed\n"
+}
+
+test "a crane wait that's closed and reopened at the shift change isn't charged" with scenarios {
+  workshop = """
+    T01,2026-06-10 17:00,2026-06-10 19:45,crane
+    T01,2026-06-10 20:15,2026-06-10 23:00,crane
+    """
+  with_example_tree(
+    ["T01"],
+    june_day_and_night,
+    undiagnosed_in_the_evening("T01"),
+    workshop,
+    () => {
+      write_file("mine/contract.csv", terms_header + "T01,2026-01-01 00:00,open,90,0")
+      expect run_command("statement mine --csv") == CommandResult {
+        stdout: statement_header
+          + "2026-06,2026-06-10 08:00-04:00,2026-06-11 08:00-04:00,"
+          + "T01,1440,0,0,0,0,0,100.00,90.00,144,met\n",
+      }
+    },
+  )
+}
+
+test "explain gives a wait's gap rows of its own, and it's no handover" with scenarios {
+  dispatch = hauls_but_for_the_evening("T01")
+  workshop = """
+    T01,2026-06-10 17:00,2026-06-10 19:45,engine
+    T01,2026-06-10 17:00,2026-06-10 19:45,crane
+    T01,2026-06-10 20:15,2026-06-10 23:00,engine
+    T01,2026-06-10 20:15,2026-06-10 23:00,crane
+    """
+  with_example_tree(["T01"], june_day_and_night, dispatch, workshop, crane_rank: 45, () => {
+    day = "day,2026-06-10 08:00-04:00,2026-06-10 20:00-04:00,T01"
+    night = "night,2026-06-10 20:00-04:00,2026-06-11 08:00-04:00,T01"
+    expect run_command("explain mine --by shift --csv") == CommandResult {
+      stdout: """
+        period,period_start,period_end,truck,start,end,time,category,downtime,failures,evidence
+        {day},2026-06-10 08:00-04:00,2026-06-10 17:00-04:00,540,hauling,,0,dispatch.csv:2
+        {day},2026-06-10 17:00-04:00,2026-06-10 19:45-04:00,165,crane,mine,1,workshop.csv:3
+        {day},2026-06-10 19:45-04:00,2026-06-10 20:00-04:00,15,crane,mine,0,before workshop.csv:5
+        {night},2026-06-10 20:00-04:00,2026-06-10 20:15-04:00,15,crane,mine,0,before workshop.csv:5
+        {night},2026-06-10 20:15-04:00,2026-06-10 23:00-04:00,165,crane,mine,0,workshop.csv:5
+        {night},2026-06-10 23:00-04:00,2026-06-11 08:00-04:00,540,hauling,,0,dispatch.csv:3
+
+        """,
+    }
+  })
+}
+
+test "a wait runs through 60 minutes or a blast, but not 61, a repair, work or a change of wait"
+    with scenarios {
+  trucks: List<Str> = ["T01", "T02", "T03", "T04", "T05", "T06"]
+  dispatch = trucks.map(truck => undiagnosed_in_the_evening(truck)).join("")
+    + "T04,2026-06-10 20:00,2026-06-10 20:01,hauling"
+  workshop = """
+    T01,2026-06-10 17:00,2026-06-10 19:30,crane
+    T01,2026-06-10 20:30,2026-06-10 23:00,crane
+    T02,2026-06-10 17:00,2026-06-10 19:30,crane
+    T02,2026-06-10 20:31,2026-06-10 23:00,crane
+    T03,2026-06-10 17:00,2026-06-10 19:45,crane
+    T03,2026-06-10 20:15,2026-06-10 23:00,crane
+    T03,2026-06-10 17:00,2026-06-10 19:46,engine
+    T04,2026-06-10 17:00,2026-06-10 19:45,crane
+    T04,2026-06-10 20:15,2026-06-10 23:00,crane
+    T05,2026-06-10 17:00,2026-06-10 19:45,crane
+    T05,2026-06-10 20:15,2026-06-10 23:00,access
+    T06,2026-06-10 17:00,2026-06-10 19:45,crane
+    T06,2026-06-10 20:15,2026-06-10 23:00,crane
+    """
+  with_example_tree(trucks, june_day_and_night, dispatch, workshop, () => {
+    write_file("mine/blasts.csv", headings + "T06,2026-06-10 19:50,2026-06-10 20:10,blasting")
+    summarizes(:all, [
+      "T01,1440,1080,360,0,0,0,360,0,1,100.00,75.00,100.00,18.00",
+      "T02,1440,1080,299,61,0,61,299,0,1,95.76,75.00,100.00,18.00",
+      "T03,1440,1080,330,30,0,30,330,0,1,97.92,75.00,100.00,18.00",
+      "T04,1440,1080,330,30,0,30,330,0,1,97.92,75.00,100.00,18.00",
+      "T05,1440,1080,330,30,0,30,330,0,1,97.92,75.00,100.00,18.00",
+      "T06,1440,1080,360,0,0,0,360,0,1,100.00,75.00,100.00,18.00",
+      "all trucks,8640,6480,2009,151,0,151,2009,0,6,98.25,75.00,100.00,18.00",
+    ])
   })
 }
 
