@@ -1,7 +1,7 @@
 // A sample tree, generated records and a slow model of the rules, for the other tests.
 import tzdata
 import zone { Zone }
-import ./categories { Definition, Party, Role, Tree }
+import ./categories { Definition, Leaf, Party, Role, Tree }
 import ./contracts { ServiceHours, Target, Term }
 import ./spans { Span }
 import ./verdicts { Record }
@@ -87,9 +87,39 @@ pub data ModelMinute { role: Role, downtime: Party?, is_breakdown: Bool, is_hand
 
 // The rules as NOTES.md and README.md give them, for one minute.
 pub fn model_minute(records: [Record], minute: Int) -> ModelMinute {
-  end = model_handover_end(records, minute) else return written_minute(records, minute)
+  end = model_handover_end(records, minute)
+    else return written_minute(records + model_wait_gaps(records, minute), minute)
   role = ranked_roles(records, end)[0]
   ModelMinute { role, downtime: :contractor, is_breakdown: false, is_handover: true }
+}
+
+// Returns a record to cover each gap that has this minute, and that a wait runs through.
+pub fn model_wait_gaps(records: [Record], minute: Int) -> List<Record> {
+  var waits = List<Leaf>()
+  for record in records {
+    if record.category.role == :mine_wait { waits.push_unique(record.category) }
+  }
+
+  waits.filter_map(category => Record { span: try wait_gap(records, category, minute), category })
+}
+
+// Walks to each end of the gap in the records of this wait.
+fn wait_gap(records: [Record], wait: Leaf, minute: Int) -> Span? {
+  logged = records.filter(record => record.category == wait).map(record => record.span)
+  if logged.any(span => span.has(minute)) { return none }
+  var start = minute, end = minute
+  while end - start <= 60 and not logged.any(span => span.has(end)) { end += 1 }
+  while end - start <= 60 and not logged.any(span => span.has(start - 1)) { start -= 1 }
+  if end - start > 60 { return none }
+
+  for at in start..end {
+    for Record { span, category, source, .. } in records {
+      if not span.has(at) or category.role is :mine_wait | :mine_stop { continue }
+      if category.role == :working or source == :workshop { return none }
+    }
+  }
+
+  Span { start, end }
 }
 
 // If the minute is in a handover, returns the minute after it. It has to be one without the mine's
@@ -97,7 +127,8 @@ pub fn model_minute(records: [Record], minute: Int) -> ModelMinute {
 pub fn model_handover_end(records: [Record], minute: Int) -> Int? {
   end = try short_gap_end(records, minute)
   others = records.filter(record => record.category.role is not :mine_wait | :mine_stop)
-  if short_gap_end(others, minute) is none { none } else { end }
+  if short_gap_end(others, minute) is none { return none }
+  if model_wait_gaps(records, minute).is_empty() { end } else { none }
 }
 
 // Walks to each end of the gap. No record begins before minute 0.

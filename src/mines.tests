@@ -321,7 +321,15 @@ fn evidence_for(records: [Record], minute: Int) -> Text {
     return "before {evidence_for(records, next)}"
   }
 
-  role = helpers.written_minute(records, minute).role
+  role = helpers.model_minute(records, minute).role
+  if role == :mine_wait and helpers.model_wait_gaps(records, minute) is [gap] {
+    return "before {cited_in(records, role, gap.span.end)}"
+  }
+
+  cited_in(records, role, minute)
+}
+
+fn cited_in(records: [Record], role: Role, minute: Int) -> Text {
   cited = records
     .filter(record => record.span.has(minute) and record.category.role == role)
     .sorted_by(record => record.span.start)
