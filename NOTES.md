@@ -1,19 +1,20 @@
 # Notes
 
 ## Open questions about the spec
-1. **Should a gap be a handover when only a wait for the mine makes it one?** It isn't, since logging the wait would then cost the contractor, against rule 4. That happens in two ways. A blast or a crane wait can cut a longer gap down to 60 minutes or less, as in engine to 11:00, crane to 14:00, nothing, and engine from 14:30. Or it can outrank some of the 15 minutes' work that would have ended the breakdown. Such a gap stays unrecorded, unless the workshop writes a record for it. The alternative is to charge it, and give up that part of rule 4.
+None.
 
 ## Rules that must always hold
 1. Each minute that a truck is under contract is in exactly one category, so its categories add up exactly to those minutes, which are its elapsed ones. Without contract.csv, that's every minute. Its shifts and months add up to the whole report, failures included.
 2. Each parent category equals its children.
 3. A breakdown that crosses shifts, or months, counts as one failure, and no truck fails twice without 15 minutes' work between.
-4. Waiting caused by the mine never counts against the contractor, and never adds a failure. It never uses up the allowance, or lowers `paid_%` or the margin.
+4. Waiting caused by the mine never counts against the contractor, and logging another wait never costs him or adds a failure. It never uses up the allowance, or lowers `paid_%` or the margin.
 5. Where records overlap, the best-ranked one decides, unless that would break rule 4. So the contractor is charged for all of his own downtime under contract that the mine didn't hold up, apart from the service that the statement excuses.
 6. A record that can't be understood stops the report. It's never skipped or guessed at.
 7. No report is given over an open record that later work contradicts, or over a silence under contract that's too long.
 8. The allowance excuses only that truck's planned service in that month. It never covers a repair, a wait, another truck or another month.
 9. A handover changes the category only of minutes that nobody recorded.
 10. A handover never adds, removes or moves a failure.
+11. A wait that runs through a gap never takes a minute of work, and never adds, removes or moves a failure.
 
 ## Other rules
 - The mine's downtime stays in the divisor of `contract_%` and `paid_%`, and earns allowance like any other elapsed time.
@@ -32,8 +33,10 @@
 - A row of blasts.csv must have a category with the role `mine_stop`, and its end can't be `open`. In the other two files, a record of any category may be open. A blank end is always refused.
 - Minutes that nobody recorded are waiting, available and not charged, in a category of their own, unless they're a handover or the silence is refused. Without contract.csv, that includes a listed truck's time before it arrives on site.
 - A blast is a record, so it ends a gap. If one falls in the middle of a handover, the minutes before it stay unrecorded, since they don't end where the job is taken up. The blast's own minutes aren't downtime, and only those after it are charged.
+- A gap that only a wait for the mine would make a handover stays unrecorded. The wait may have cut a longer gap down to 60 minutes or less, as in engine to 11:00, crane to 14:00, nothing, and engine from 14:30. Or it may have outranked some of the 15 minutes' work that would have ended the breakdown.
 - If a repair is taken up under a worse-ranked wait for the mine, the gap before it is a handover in the repair's category. Its evidence is the wait, since that's what is cited for the next minute. If the wait has the better rank, there's no handover.
 - A handover isn't a minute of breakdown, so the 15 minutes' work doesn't start again after it. A record with no minutes doesn't end a gap.
+- The two records that a wait runs between may each be dispatch's or the workshop's. Work stops it even if that work is outranked. A record with no minutes doesn't stop it, close it or reopen it. If several records reopen it at once, `explain` cites the workshop's, and then the earlier line.
 - It's the file that decides whether a record breaks a silence, so a `mine_stop` in dispatch.csv does. An open record breaks it to the end of the report, and a record with no minutes doesn't break it. A minute outside the contract breaks it too, so the silences on each side of a gap between two rows aren't added together.
 - An open record that work contradicts is refused even if both are outside the contract.
 - A record includes its start and not its end. Both are rounded to the nearest minute, with 30 seconds going up, and so are a shift's and a contract row's. So 19:59:59 is 20:00, and a record whose times round to the same minute counts for nothing. An end of 19:59 with no seconds leaves a minute's gap before 20:00.

@@ -51,13 +51,13 @@ The folder has six CSV files, and may have contract.csv too. They're in UTF-8, w
 | blasts.csv | truck, start, end, category | A blank truck means all of them |
 | contract.csv | truck, start, end, target, service_hours | An end may be `open` |
 
-Write times as `2026-03-31 20:00`. Any seconds are rounded to the nearest minute. In the hour that happens twice when the clocks go back, add the offset, as in `2026-04-04 23:30-04:00`. Include each truck's records back to its last 15 minutes of work before the first shift, or a breakdown that was already under way will count as a new failure. Include those of the hour after the last shift too, or a handover at its end will stay unrecorded.
+Write times as `2026-03-31 20:00`. Any seconds are rounded to the nearest minute. In the hour that happens twice when the clocks go back, add the offset, as in `2026-04-04 23:30-04:00`. Include each truck's records back to its last 15 minutes of work before the first shift, or a breakdown that was already under way will count as a new failure. Include those of the hour before the first shift and after the last too, or a handover or a wait's gap at the report's edge will be missed.
 
 | Role | For | Time is | Downtime is |
 |-|-|-|-|
 | `working` | hauling | working | |
 | `standby` | a queue, no operator | waiting | |
-| `unrecorded` | minutes that no record covers, apart from handovers. Exactly one leaf has this role | waiting | |
+| `unrecorded` | minutes that no record covers, apart from handovers and the gaps that a wait runs through. Exactly one leaf has this role | waiting | |
 | `mine_stop` | blasting | waiting | the mine's, if the truck was down anyway |
 | `mine_wait` | the mine's crane or access | waiting | the mine's |
 | `contractor_wait` | parts or a mechanic | waiting | the contractor's |
@@ -68,6 +68,14 @@ Write times as `2026-03-31 20:00`. Any seconds are rounded to the nearest minute
 A `mine_stop` or a `mine_wait` takes a minute from any of the contractor's categories, even one with a better rank.
 
 A breakdown is over only once the truck has had 15 minutes that count as working since its last minute of breakdown. They needn't be in a row, and may come before the first shift. So a repair that's closed at 19:59 and reopened at 20:00 is one failure, but two real faults with less than 15 minutes' work between them also count as one.
+
+## Gaps in a wait
+A wait runs through a gap of 60 real minutes or less between two records of one truck in the same `mine_wait` category. It doesn't if any minute of the gap has a `working` record, or a workshop record whose role isn't `mine_wait` or `mine_stop`. Otherwise the gap counts as if a record of that category covered it, so it's no handover. A crane wait that's logged as 17:00–19:45 and 20:15–23:00 is six hours of `crane`, even if dispatch says `undiagnosed` throughout.
+
+- The gap is measured whole, as a handover's is.
+- Where the wait takes those minutes, `explain` gives them rows of their own, and cites the record that reopens it, as in `before workshop.csv:3`. In the library, their `Verdict` has `is_carried` set, and that record as its `evidence`. Give the workshop's records `source: :workshop` there, since a `Record` is dispatch's by default.
+- Failures, and the slips that stop a report, go by the written records alone.
+- **No other role runs through a gap in this way.** If an accident or a service is closed and reopened while dispatch says `undiagnosed`, the gap is a repair. It's charged, it can't be excused, and it can count as a failure. So log an accident or a service without a gap.
 
 ## Handovers
 A handover is a gap of 60 real minutes or less in a truck's records that comes while a breakdown is under way, and ends where the job is taken up again: the best-ranked record of the next minute has the role `repair` or `contractor_wait`. Its minutes count in that record's category, as the contractor's downtime. So an engine repair that's logged as 17:00–19:45 and 20:15–23:00 is six hours of `engine`. A longer gap stays unrecorded, all of it.

@@ -26,8 +26,8 @@ pub type Truck {
   }
 
 // Pass the records from before the time that you'll report on too, or a breakdown that was already
-// under way will look like a new one. Pass those of the hour after it, or a handover at its end
-// will be missed. Without a contract, every minute counts.
+// under way will look like a new one. Pass those of the hour on each side of it, or a handover or
+// a wait's gap at its edge will be missed. Without a contract, every minute counts.
 pub fn Truck.new(
   name: Str,
   take records: List<Record>,

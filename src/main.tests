@@ -1088,6 +1088,36 @@ test "a wait runs through 60 minutes or a blast, but not 61, a repair, work or a
   })
 }
 
+test "a wait's gap is measured whole, across the report's edges and in real minutes"
+    with scenarios {
+  shift = "night,2026-09-05 20:00,2026-09-06 08:00"
+  dispatch = "T01,2026-09-05 17:00,2026-09-06 10:00,undiagnosed"
+  workshop = """
+    T01,2026-09-05 17:00,2026-09-05 19:45,crane
+    T01,2026-09-05 20:15,2026-09-05 23:45,crane
+    T01,2026-09-06 01:45,2026-09-06 07:40,crane
+    T01,2026-09-06 08:41,2026-09-06 10:00,crane
+    """
+  with_example_tree(["T01"], shift, dispatch, workshop, () => {
+    summarizes(:all, ["T01,660,0,640,20,0,20,640,0,0,96.97,0.00,,"])
+  })
+}
+
+test "a wait's gap doesn't break a silence" with scenarios {
+  workshop = """
+    T01,2026-06-10 17:00,2026-06-10 19:45,crane
+    T01,2026-06-10 20:15,2026-06-10 23:00,crane
+    """
+  with_workshop(["T01"], june_day_and_night, "", workshop, () => {
+    write_file("mine/contract.csv", terms_header + "T01,2026-06-10 19:50,2026-06-10 20:10,90,24")
+    refuses(
+      "trucks.csv: T01 has no dispatch or workshop record from 2026-06-10 19:50-04:00"
+        + " to 2026-06-10 20:10-04:00 while it's under contract. {own_up}",
+      has_contract: true,
+    )
+  })
+}
+
 test "--zone says whose clocks the times are on" with scenarios {
   with_example(() => {
     expect run_command("summary mine --by all --zone America/Lima").stdout

@@ -164,7 +164,7 @@ fn history_rows(site: Site, truck: Truck, span: Span) -> List<List<Cell>> {
 
 fn citation(verdict: Verdict) -> Text {
   some(record) = verdict.evidence else return ""
-  if verdict.is_handover { "before {record.place()}" } else { record.place() }
+  if verdict.is_handover or verdict.is_carried { "before {record.place()}" } else { record.place() }
 }
 
 // A timeline is also cut where an overruled record starts or ends, and where two rows of the

@@ -4,6 +4,7 @@ import ./handovers { Job }
 import ./rules
 import ./spans { Minute, Span }
 import ./verdicts { Record, Verdict }
+import ./waits { Waits }
 
 // Consecutive minutes that have the same verdict.
 pub data Stretch { span: Span, verdict: Verdict }
@@ -44,7 +45,7 @@ fn sweep(records: [Record], unrecorded: Leaf, given: ProofOnly<List<Record>>) ->
   claim tiles(result, spans.earliest, spans.latest)
   claim every stretch in result { is_judged_fairly(stretch, given, unrecorded) }
 
-  var stretches = List<Stretch>(), active = List<Record>(), job = Job()
+  var stretches = List<Stretch>(), active = List<Record>(), job = Job(), closed = Waits()
   var started: Size = 0, now: Minute = spans.earliest
   while now < spans.latest {
     // All that's before `now` has been judged, once.
@@ -62,8 +63,10 @@ fn sweep(records: [Record], unrecorded: Leaf, given: ProofOnly<List<Record>>) ->
 
     active.retain(record => record.span.end > now)
     span = Span { start: now, end: next_change(active, records[started..]) }
-    handover = if active.is_empty() { job.handover(records[started..], unrecorded) } else { none }
-    stretch = Stretch { span, verdict: handover else verdicts.judge(active, unrecorded) }
+    reopening = closed.reopening(now, active, records[started..])
+    is_blank = active.is_empty() and reopening.is_empty()
+    handover = if is_blank { job.handover(records[started..], unrecorded) } else { none }
+    stretch = Stretch { span, verdict: handover else waits.judge(active, reopening, unrecorded) }
 
     // No record starts or ends inside the stretch, so the same ones cover each of its minutes.
     prove every record in active { records.has(record) and record.span.start <= now }
@@ -99,6 +102,7 @@ fn sweep(records: [Record], unrecorded: Leaf, given: ProofOnly<List<Record>>) ->
     spec before = job
     job.advance(span, active, stretch.verdict.is_breakdown)
     proof handovers.keeps_following(before, job, given, active, span)
+    closed.advance(span, active)
     stretches.push(stretch)
     now = span.end
   }

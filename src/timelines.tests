@@ -34,7 +34,7 @@ test "each minute matches the model, under any ranks" (ranks: List<Role>, sketch
   var minutes = List<ModelMinute>()
   whole = Span { start: 0, end: helpers.last_minute }
   for piece in Timeline(records, tree.unrecorded).during(whole) {
-    Verdict { category, downtime, is_breakdown, evidence, is_handover } = piece.verdict
+    Verdict { category, downtime, is_breakdown, evidence, is_handover, is_carried } = piece.verdict
     minutes.grow_by(piece.span.minutes(), ModelMinute {
       role: category.role,
       downtime,
@@ -42,7 +42,11 @@ test "each minute matches the model, under any ranks" (ranks: List<Role>, sketch
       is_handover,
     })
 
-    if evidence is some(cited) {
+    if is_carried {
+      [gap] = helpers.model_wait_gaps(records, piece.span.start) else panic("it's in a wait's gap")
+      expect evidence is some(cited) and records.has(cited)
+      expect evidence?.span.start == gap.span.end and evidence?.category == category
+    } else if evidence is some(cited) {
       cited_minute = helpers.model_handover_end(records, piece.span.start) else piece.span.start
       expect records.has(cited) and cited.span.has(cited_minute)
       expect cited.category.role == helpers.written_minute(records, cited_minute).role

@@ -5,7 +5,8 @@ import ./spans { Span }
 
 pub type Source = dispatch | workshop | blasts
 
-// What one source says that a truck was doing. Only `span` and `category` decide a minute.
+// What one source says that a truck was doing. `span` and `category` decide its own minutes, and
+// `source` has a say in whether another's wait runs through them.
 pub data Record {
   span: Span,
   category: Leaf,
@@ -24,6 +25,8 @@ pub data Verdict {
   evidence: Record?,   // the record that gave the category, or none if there was none
   // No record covers the minute, and `evidence` is what's cited for the minute after the gap.
   is_handover: Bool = false,
+  // A wait that runs through a gap took the minute, and `evidence` is the record that reopens it.
+  is_carried: Bool = false,
 }
 
 // Returns the best-ranked record of those whose role counts. A tie goes to the first.

@@ -1,9 +1,52 @@
-import ./categories { Leaf, Role }
+import ./categories { Role }
 import ./failures { Failures }
 import ./helpers
-import ./spans { Span }
 import ./timelines { Timeline }
-import ./verdicts { Record, Source, Verdict }
+import ./verdicts { Source }
+
+// Describes the stretches that a carried wait takes. The waits are logged by the workshop, and
+// dispatch says that the truck is broken throughout.
+fn carried_in(waits: [(Int, Int)], others: [(Source, Role, Int, Int)] = []) -> List<Text> {
+  tree = helpers.tree_ranking()
+  var records: List<Record> = [helpers.record(tree, :repair, 0, 200)]
+  for (start, end) in waits {
+    records.push(Record { ..helpers.record(tree, :mine_wait, start, end), source: :workshop })
+  }
+
+  for (source, role, start, end) in others {
+    records.push(Record { ..helpers.record(tree, role, start, end), source })
+  }
+
+  Timeline(records, tree.unrecorded).stretches
+    .filter(stretch => stretch.verdict.is_carried)
+    .map(stretch => "{stretch.span.start}-{stretch.span.end}")
+}
+
+test "a wait runs through a gap of 60 minutes, and none of a longer one" {
+  expect carried_in([(0, 10), (70, 80)]) == ["10-70"]
+  expect carried_in([(0, 10), (71, 80)]).is_empty()
+  expect carried_in([(0, 10), (70, 71), (131, 140)]) == ["10-70", "71-131"]
+}
+
+test "a minute of work, or of anything but a wait in the workshop, stops it" {
+  (source, role) = (each(Source.dispatch, Source.workshop), each(Role.all))
+  start = each(9, 10, 25, 39, 40)
+  stops = role == :working or (source == :workshop and role is not :mine_wait | :mine_stop)
+  expect carried_in([(0, 10), (40, 50)], [(source, role, start, start + 1)]).is_empty()
+    == (stops and 10 <= start < 40)
+}
+
+test "a record with no minutes neither stops a wait, nor closes or reopens one" {
+  expect carried_in([(0, 10), (40, 50)], [(:workshop, each(Role.all), 20, 20)])
+    == ["10-20", "20-40"]
+  expect carried_in([(0, 10), (40, 40), (71, 80)]).is_empty()
+}
+
+test "no other role runs through a gap" {
+  role = each(Role.all)
+  expect carried_in([], [(:workshop, role, 0, 10), (:workshop, role, 40, 50)]).size
+    == Int(role == :mine_wait)
+}
 
 // A wait that follows a gap. Another record may begin in or near that gap.
 data Step { gap: Length, lasts: Length, is_access: Bool, source: Source, other: Other? }
@@ -66,9 +109,22 @@ test "each minute counts as if a record covered the gaps that a wait runs throug
   records = job.records()
   var covers = minutes_in(whole).flat_map(minute => helpers.model_wait_gaps(records, minute))
   covers.dedup()
-  as_if = job.verdicts(records + covers)
+  as_if = job.verdicts(records + covers.map(cover => Record { ..cover, line: 1 }))
   for minute, verdict in job.verdicts(records) {
-    expect Verdict { ..verdict, evidence: none } == Verdict { ..as_if[minute], evidence: none }
+    expect Verdict { ..verdict, evidence: as_if[minute].evidence, is_carried: false }
+      == as_if[minute]
+
+    // Where such a record would be cited, the first of those that reopen the wait is.
+    expect verdict.is_carried == (as_if[minute].evidence is some(cited) and cited.line == 1)
+    if verdict.is_carried {
+      expect verdict.evidence == records.first_where(record => {
+        record.category == verdict.category
+          and record.span.minutes() > 0
+          and record.span.start == as_if[minute].evidence?.span.end
+      })
+    } else {
+      expect verdict == as_if[minute]
+    }
 
     modeled = helpers.model_minute(records, minute)
     expect (verdict.category.role, verdict.downtime) == (modeled.role, modeled.downtime)

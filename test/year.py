@@ -82,6 +82,18 @@ def short_gaps(minutes, repairs):
     return gaps
 
 
+def wait_gaps(dispatch, workshop):
+    """Returns a record to cover each gap that a crane wait runs through."""
+    marks = bytearray(b"-" * MINUTES)
+    stops = [record for record in dispatch if record[0] == "hauling"] + workshop
+    for mark, records in (b"x", stops), (b"c", [r for r in dispatch + workshop if r[0] == "crane"]):
+        for _, start, end in records:
+            marks[start:end] = mark * (end - start)
+    gaps = [("crane", *gap.span()) for gap in re.finditer(b"(?<=c)-{1,60}(?=c)", marks)]
+    assert gaps
+    return gaps
+
+
 def paint_with_handovers(records):
     minutes = paint(records)
     repairs = paint([record for record in records if record[0] == "engine"])
@@ -94,8 +106,9 @@ def paint_with_handovers(records):
     return minutes
 
 
-def expected_totals(records):
-    minutes = paint_with_handovers(records + BLASTS)
+def expected_totals(dispatch, workshop):
+    records = dispatch + workshop
+    minutes = paint_with_handovers(records + wait_gaps(dispatch, workshop) + BLASTS)
     totals = {name: minutes.count(letter) for name, letter in LETTERS.items()}
     totals["painted"] = bytes(minutes)
     totals["contractor"] = totals["service"] + totals["engine"] + totals["parts"]
@@ -129,7 +142,7 @@ def write_site():
             dispatched, repaired = make_records(rng)
             add(dispatch, truck, dispatched)
             add(workshop, truck, repaired)
-            expected[truck] = expected_totals(dispatched + repaired)
+            expected[truck] = expected_totals(dispatched, repaired)
     return expected
 
 
