@@ -103,7 +103,7 @@ pub spec fn repairs_and_waits(history: History, start: Int, end: Int) -> Int {
 }
 
 pub spec fn is_repair_or_wait(history: History, minute: Int) -> Bool {
-  records = history.at(minute)
+  records = history.counting_at(minute)
   history.is_handover_at(minute)
     or (not rules.is_held_up(records)
       and (rules.is_led_by(:repair, records) or rules.is_led_by(:contractor_wait, records)))
@@ -119,9 +119,9 @@ pub proof fn allowances_are_not_pooled(tree: Tree, trucks: [Truck], at: Size, mo
   }
 }
 
-// A record of another month changes a statement only by making or unmaking a handover in this one.
-// Service that's done then takes none of this month's allowance, and an allowance that's left over
-// then adds nothing to it.
+// A record of another month changes a statement only by making or unmaking a handover or a wait's
+// gap in this one. Service that's done then takes none of this month's allowance, and an allowance
+// that's left over then adds nothing to it.
 pub proof fn other_months_are_ignored(tree: Tree, truck: Truck, other: Truck, month: Period) {
   require has_terms([truck], month), truck.contract == other.contract
   require every minute in month.span.start..month.span.end {
@@ -130,13 +130,25 @@ pub proof fn other_months_are_ignored(tree: Tree, truck: Truck, other: Truck, mo
 
   claim if Statement(tree, [truck], month) returns one
       and Statement(tree, [other], month) returns two {
-    one == Statement { ..two, contractor_downtime: one.contractor_downtime }
-      and if have_same_handovers(truck.history, other.history, month.span.start, month.span.end) {
-        one == two
+    (one.elapsed, one.allowance, one.weighted_target)
+        == (two.elapsed, two.allowance, two.weighted_target)
+      and if have_same_waits(truck.history, other.history, month.span.start, month.span.end) {
+        one == Statement { ..two, contractor_downtime: one.contractor_downtime }
+          and if have_same_handovers(
+            truck.history, other.history, month.span.start, month.span.end,
+          ) {
+            one == two
+          }
       }
   }
 
   minutes_agree(truck.history, other.history, month.span.start, month.span.end)
+}
+
+pub spec fn have_same_waits(one: History, other: History, start: Int, end: Int) -> Bool {
+  every minute in start..end {
+    rules.is_held_up(one.counting_at(minute)) == rules.is_held_up(other.counting_at(minute))
+  }
 }
 
 pub spec fn have_same_handovers(one: History, other: History, start: Int, end: Int) -> Bool {
@@ -147,9 +159,9 @@ pub spec fn have_same_handovers(one: History, other: History, start: Int, end: I
 // the mine's downtime, in the category of one of the mine's waits. It's never repair time.
 pub proof fn waiting_is_split_from_repair(history: History, longer: History, minute: Int) {
   require longer.is_from_one_tree(), only_adds_waits(longer, history)
-  require rules.is_charged(history.at(minute)), rules.is_held_up(longer.at(minute))
+  require rules.is_charged(history.at(minute)), rules.is_held_up(longer.counting_at(minute))
 
-  spec records = longer.at(minute)
+  spec records = longer.counting_at(minute)
   claim longer.counts_at(:waiting, minute)
   claim longer.counts_at(:mine_waiting, minute)
   claim not longer.counts_at(:broken, minute)
@@ -200,26 +212,29 @@ pub spec fn is_in_short_gap(history: History, minute: Int) -> Bool {
   }
 }
 
-// The handovers are exactly the short gaps that would still be such without the mine's waits.
+// The handovers are exactly the short gaps that no wait runs through, and that would still be such
+// without the mine's waits.
 pub proof fn handovers_are_the_short_gaps(history: History, bare: History, minute: Int) {
   require only_adds_waits(history, bare)
   require every record in bare.records { not rules.is_mines_wait(record.category.role) }
   claim history.is_handover_at(minute)
-    == (is_in_short_gap(history, minute) and is_in_short_gap(bare, minute))
+    == (is_in_short_gap(history, minute)
+      and is_in_short_gap(bare, minute)
+      and history.counting_at(minute).size == 0)
 
   handover_is_in_short_gap(history, minute)
   waits_make_no_handover(bare, history, minute)
   short_gap_is_handover(history, bare, minute)
 }
 
-// A minute that somebody recorded has just the verdict that its own records give it. One that
-// nobody recorded is either unrecorded and not charged, or a handover, which is never a breakdown
-// or work, and so has no say in the failures.
+// A minute that somebody recorded, or that a wait runs through, has just the verdict that those
+// records give it. Any other is either unrecorded and not charged, or a handover, which is never a
+// breakdown or work, and so has no say in the failures.
 pub proof fn only_gaps_change(truck: Truck, stretch: Stretch, minute: Int) {
   require truck.timeline.stretches.has(stretch), stretch.span.has(minute)
 
   spec verdict = stretch.verdict
-  spec records = truck.history.at(minute)
+  spec records = truck.history.counting_at(minute)
   claim if records.size > 0 {
     rules.is_fair(verdict, records, truck.history.unrecorded)
   } else if truck.history.is_handover_at(minute) {

@@ -128,7 +128,48 @@ pub spec fn is_sent_to_work(records: [Record]) -> Bool {
   }
 }
 
+pub spec fn stops_a_wait(record: Record) -> Bool {
+  record.category.role == :working
+    or (record.source == :workshop and not is_mines_wait(record.category.role))
+}
+
+// The category that took the minute has no record of it, but one that reopens it later.
+pub spec fn is_carried(taker: Leaf, written: [Record], reopened: [Record]) -> Bool {
+  reopened.size > 0 and every record in written { record.category != taker }
+}
+
 // From here to `is_right_at`, `records` are all of a truck's.
+pub spec fn is_clear(records: [Record], start: Int, end: Int) -> Bool {
+  every record in records {
+    if stops_a_wait(record) { min(record.span.end, end) <= max(record.span.start, start) }
+  }
+}
+
+// The minute is between these two records of one wait, and the wait runs from one to the other.
+pub spec fn is_gap_of_a_wait(last: Record, next: Record, records: [Record], minute: Int) -> Bool {
+  next.category.role == :mine_wait
+    and last.category == next.category
+    and last.span.start < last.span.end <= minute < next.span.start < next.span.end
+    and next.span.start - last.span.end <= 60
+    and is_clear(records, last.span.end, next.span.start)
+}
+
+pub spec fn reopens(next: Record, records: [Record], minute: Int) -> Bool {
+  any last in records { is_gap_of_a_wait(last, next, records, minute) }
+}
+
+// The records that reopen a wait which runs through this minute.
+pub spec fn reopening(records: [Record], minute: Int) -> [Record] {
+  records.filter(next => reopens(next, records, minute))
+}
+
+// A minute is judged as if those covered it too.
+pub spec fn counting(records: [Record], minute: Int) -> [Record] {
+  claim every record in result { records.has(record) }
+
+  covering(records, minute) + reopening(records, minute)
+}
+
 pub spec fn minutes_sent_to_work(records: [Record], start: Int, end: Int) -> Int {
   range_list(start, end).count(minute => is_sent_to_work(covering(records, minute)))
 }
@@ -156,11 +197,13 @@ pub spec fn has_own_record(records: [Record], minute: Int) -> Bool {
   any record in covering(records, minute) { not is_mines_wait(record.category.role) }
 }
 
-// Nobody recorded this minute of a breakdown, and the job is taken up where the gap ends. The gap
-// is 60 minutes at most, even if the mine's waits are taken as a part of it.
+// Nobody recorded this minute of a breakdown, no wait runs through it, and the job is taken up
+// where the gap ends. The gap is 60 minutes at most, even if the mine's waits are taken as a part
+// of it.
 pub spec fn is_handover(records: [Record], minute: Int) -> Bool {
   end = next_recorded(records, minute)
   minute < end
+    and reopening(records, minute).size == 0
     and is_under_way(records, minute)
     and is_taken_up(covering(records, end))
     and any last in end - 61..minute { has_own_record(records, last) }
@@ -173,6 +216,7 @@ pub spec fn is_taken_up(next: [Record]) -> Bool {
 // The verdict is right for a handover, if `next` are the records of the minute after it.
 pub spec fn is_fair_handover(verdict: Verdict, next: [Record], unrecorded: Leaf) -> Bool {
   verdict.is_handover
+    and not verdict.is_carried
     and leads(verdict.category, next, :all)
     and verdict.category.role is :repair | :contractor_wait
     and verdict.downtime == :contractor
@@ -182,7 +226,7 @@ pub spec fn is_fair_handover(verdict: Verdict, next: [Record], unrecorded: Leaf)
     and takes(cited.category, next, unrecorded)
 }
 
-// A minute that has a record is judged by its own records, and is never a handover.
+// A minute that has a record, or that a wait runs through, is never a handover.
 pub spec fn is_right_at(
   verdict: Verdict,
   records: [Record],
@@ -191,11 +235,33 @@ pub spec fn is_right_at(
 ) -> Bool {
   (if has_distinct_ranks(records) { verdict.is_handover == is_handover(records, minute) })
     and if verdict.is_handover {
-      covering(records, minute).size == 0
+      counting(records, minute).size == 0
         and is_fair_handover(verdict, covering(records, next_recorded(records, minute)), unrecorded)
     } else {
-      is_fair(verdict, covering(records, minute), unrecorded)
+      is_fair(verdict, counting(records, minute), unrecorded)
+        and verdict.is_carried
+          == is_carried(verdict.category, covering(records, minute), reopening(records, minute))
     }
+}
+
+// Neither a handover nor a wait that runs through a gap has a say in what's work or a breakdown.
+pub proof fn gaps_change_no_work(
+  verdict: Verdict,
+  records: [Record],
+  minute: Int,
+  unrecorded: Leaf,
+) {
+  require has_distinct_ranks(records), is_right_at(verdict, records, minute, unrecorded)
+
+  spec written = covering(records, minute)
+  claim verdict.is_breakdown == is_breakdown(written)
+  claim if unrecorded.role != :working {
+    (verdict.category.role == :working) == is_led_by(:working, written)
+  }
+
+  prove has_distinct_ranks(counting(records, minute))
+  prove is_breakdown(counting(records, minute)) == is_breakdown(written)
+  prove is_led_by(:working, counting(records, minute)) == is_led_by(:working, written)
 }
 
 // Without a contract, every minute counts.
@@ -307,10 +373,18 @@ pub spec fn History.is_from_one_tree(self) -> Bool {
   has_distinct_ranks(@records) and @unrecorded.role == :unrecorded
 }
 
+// The records that cover this minute.
 pub spec fn History.at(self, minute: Int) -> [Record] {
   claim if @is_from_one_tree() { has_distinct_ranks(result) }
 
   covering(@records, minute)
+}
+
+// Those, and the records of any wait that runs through it.
+pub spec fn History.counting_at(self, minute: Int) -> [Record] {
+  claim if @is_from_one_tree() { has_distinct_ranks(result) }
+
+  counting(@records, minute)
 }
 
 pub spec fn History.is_covered_at(self, minute: Int) -> Bool { is_covered(@contract, minute) }
@@ -321,7 +395,7 @@ pub spec fn History.counts_at(self, measure: Measure, minute: Int) -> Bool {
   if @is_handover_at(minute) {
     handover_counts_as(measure, @at(next_recorded(@records, minute)))
   } else {
-    counts_as(measure, @at(minute), @unrecorded)
+    counts_as(measure, @counting_at(minute), @unrecorded)
   }
 }
 
@@ -346,7 +420,7 @@ pub spec fn History.is_unmended_at(self, minute: Int) -> Bool {
 }
 
 // A failure is the first minute of a breakdown, whether or not the truck is under contract. Only
-// written records have a say in it, so no handover does.
+// written records have a say in it, so no handover does, and nor does a wait's gap.
 pub spec fn History.fails_at(self, minute: Int) -> Bool {
   @is_breakdown_at(minute) and not @is_unmended_at(minute)
 }

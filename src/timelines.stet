@@ -55,6 +55,7 @@ fn sweep(records: [Record], unrecorded: Leaf, given: ProofOnly<List<Record>>) ->
     invariant every stretch in stretches { is_judged_fairly(stretch, given, unrecorded) }
     invariant is_tracking(active, records, started, now)
     invariant if rules.has_distinct_ranks(given) { job.follows(given, now) }
+    invariant closed.follows(given, now)
 
     while started < records.size and records[started].span.start <= now {
       active.push(records[started])
@@ -68,21 +69,22 @@ fn sweep(records: [Record], unrecorded: Leaf, given: ProofOnly<List<Record>>) ->
     handover = if is_blank { job.handover(records[started..], unrecorded) } else { none }
     stretch = Stretch { span, verdict: handover else waits.judge(active, reopening, unrecorded) }
 
-    // No record starts or ends inside the stretch, so the same ones cover each of its minutes.
+    // No record starts or ends inside the stretch, so the same ones count in each of its minutes.
     prove every record in active { records.has(record) and record.span.start <= now }
     prove every record in records {
       active.has(record) or record.span.end <= now or span.end <= record.span.start
     }
 
+    prove waits.is_between(span, active, records[started..], given)
     prove every minute in span.start..span.end {
       handovers.are_alike(active, rules.covering(given, minute))
     }
 
-    prove if active.is_empty() { handovers.is_gap_before(span, records[started..], given) }
     prove every minute in span.start..span.end {
       rules.is_right_at(stretch.verdict, given, minute, unrecorded)
     } by {
-      if active.is_empty() {
+      waits.finds_the_reopening(closed, reopening, span, active, records[started..], given, minute)
+      if is_blank {
         handovers.gap_is_judged_rightly(
           job,
           handover,
@@ -95,14 +97,24 @@ fn sweep(records: [Record], unrecorded: Leaf, given: ProofOnly<List<Record>>) ->
       }
 
       if handover is none {
-        rules.order_is_ignored(stretch.verdict, active, rules.covering(given, minute), unrecorded)
+        waits.is_judged_rightly(stretch.verdict, active, reopening, given, minute, unrecorded)
       }
+    }
+
+    prove if rules.has_distinct_ranks(given) {
+      stretch.verdict.is_breakdown == rules.is_breakdown(active)
+    } by {
+      rules.gaps_change_no_work(stretch.verdict, given, now, unrecorded)
+      handovers.alike_count_alike(active, rules.covering(given, now))
     }
 
     spec before = job
     job.advance(span, active, stretch.verdict.is_breakdown)
     proof handovers.keeps_following(before, job, given, active, span)
+
+    spec closed_before = closed
     closed.advance(span, active)
+    proof waits.keeps_following(closed_before, closed, span, active, records[started..], given)
     stretches.push(stretch)
     now = span.end
   }

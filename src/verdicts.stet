@@ -70,7 +70,7 @@ fn has_fault(records: [Record]) -> Bool {
 }
 
 pub fn judge(records: [Record], unrecorded: Leaf) -> Verdict {
-  claim rules.is_fair(result, records, unrecorded)
+  claim rules.is_fair(result, records, unrecorded) and not result.is_carried
 
   // Waiting caused by the mine never counts against the contractor, whatever the ranks.
   claim if rules.is_held_up(records) { result.downtime != :contractor }

@@ -1,6 +1,10 @@
 // Carries a wait for the mine through a short gap in its records, as when the workshop closes it
 // at the shift change and reopens it.
+part proofs/waits
+
 import ./categories { Leaf }
+import ./handovers
+import ./rules
 import ./spans { Minute, Span }
 import ./verdicts { Record, Verdict }
 
@@ -16,9 +20,16 @@ pub fn Waits.new() -> Waits { Waits { closings: [] } }
 
 // Moves on through `span`, each minute of which has just these records.
 pub fn Waits.advance(edit self, span: Span, records: [Record]) {
+  claim @comes_after(old self, span, records)
+
   if records.any(record => interrupts(record)) { @closings.clear() }
   @closings.retain(closing => span.end - closing.at < max_gap_minutes)
-  for record in records {
+  for at, record in records {
+    invariant every closing: Closing {
+      @closings.has(closing)
+        == (is_kept(closing, old self, span, records) or is_new(closing, span, records[..at]))
+    }
+
     if record.category.role == :mine_wait and record.span.end == span.end {
       @closings.push_unique(Closing { category: record.category, at: span.end })
     }
@@ -28,6 +39,9 @@ pub fn Waits.advance(edit self, span: Span, records: [Record]) {
 // Returns those of `upcoming` that reopen a wait which runs through `now`. They all start after it,
 // and are in the order of their starts. `active` are the records that cover it.
 pub fn Waits.reopening(self, now: Minute, active: [Record], upcoming: [Record]) -> List<Record> {
+  proved require upcoming.sorted((a, b) => a.span.start < b.span.start)
+  claim @is_answer(result, now, active, upcoming)
+
   if @closings.is_empty() or active.any(record => interrupts(record)) { return [] }
 
   soon = upcoming[
@@ -52,6 +66,9 @@ fn interrupts(record: Record) -> Bool {
 // Judges a minute as if the records that reopen a wait covered it too. They come last, so that one
 // is only cited if its category has no record of the minute.
 pub fn judge(active: [Record], reopening: [Record], unrecorded: Leaf) -> Verdict {
+  claim rules.is_fair(result, active + reopening, unrecorded)
+  claim result.is_carried == rules.is_carried(result.category, active, reopening)
+
   if reopening.is_empty() { return verdicts.judge(active, unrecorded) }
   verdict = verdicts.judge(active + reopening, unrecorded)
   Verdict { ..verdict, is_carried: not active.any(record => record.category == verdict.category) }

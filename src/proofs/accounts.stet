@@ -47,7 +47,12 @@ proof fn stretch_is_booked_rightly(stretch: Stretch, history: History, measure: 
     is_booked_as(stretch.verdict, measure) == history.counts_at(measure, minute)
   } by {
     if not history.is_handover_at(minute) {
-      minute_is_booked_rightly(stretch.verdict, history.at(minute), history.unrecorded, measure)
+      minute_is_booked_rightly(
+        stretch.verdict,
+        history.counting_at(minute),
+        history.unrecorded,
+        measure,
+      )
     }
   }
 }
@@ -133,7 +138,7 @@ proof fn nothing_counts_twice(history: History, start: Int, end: Int) {
 
   if start < end {
     nothing_counts_twice(history, start, end - 1)
-    minute_counts_once(history.at(end - 1), history.unrecorded)
+    minute_counts_once(history.counting_at(end - 1), history.unrecorded)
   }
 }
 

@@ -126,4 +126,13 @@ proof fn verdicts_agree(stretches: [Stretch], history: History) {
   }
 
   claim agrees(stretches, history)
+
+  prove every stretch in stretches {
+    every minute in stretch.span.start..stretch.span.end {
+      stretch.verdict.is_breakdown == history.is_breakdown_at(minute)
+        and (stretch.verdict.category.role == :working) == history.is_working_at(minute)
+    }
+  } by {
+    rules.gaps_change_no_work(stretch.verdict, history.records, minute, history.unrecorded)
+  }
 }

@@ -9,12 +9,32 @@ proof fn minute_gains_waits(history: History, longer: History, minute: Int) {
   }
 }
 
+// No added wait stops another from running through a gap.
+proof fn gaps_gain_waits(history: History, longer: History, minute: Int) {
+  require only_adds_waits(longer, history)
+  claim every record in history.counting_at(minute) { longer.counting_at(minute).has(record) }
+  claim every record in longer.counting_at(minute) {
+    history.counting_at(minute).has(record) or rules.is_mines_wait(record.category.role)
+  }
+
+  claim if history.counting_at(minute).size > 0 { longer.counting_at(minute).size > 0 }
+
+  minute_gains_waits(history, longer, minute)
+  prove every next in history.records {
+    if rules.reopens(next, history.records, minute) { rules.reopens(next, longer.records, minute) }
+  }
+}
+
 proof fn minute_is_no_worse(history: History, longer: History, minute: Int) {
   require only_adds_waits(longer, history)
-  claim if rules.is_charged(longer.at(minute)) { rules.is_charged(history.at(minute)) }
+  claim if rules.is_charged(longer.counting_at(minute)) {
+    rules.is_charged(history.counting_at(minute))
+  }
+
   claim if longer.is_working_at(minute) { history.is_working_at(minute) }
   claim longer.is_breakdown_at(minute) == history.is_breakdown_at(minute)
 
+  gaps_gain_waits(history, longer, minute)
   minute_gains_waits(history, longer, minute)
 }
 
@@ -53,6 +73,7 @@ proof fn waits_make_no_handover(history: History, longer: History, minute: Int) 
 
   if longer.is_handover_at(minute) {
     spec end = rules.next_recorded(longer.records, minute)
+    gaps_gain_waits(history, longer, minute)
     is_under_way_alike(history, longer, minute)
     waits_are_looked_beneath(history, longer, end)
     waits_are_looked_beneath(history, longer, rules.next_recorded(history.records, minute))
@@ -174,7 +195,7 @@ proof fn service_is_part_of_downtime(history: History, start: Int, end: Int) {
 
   if start < end {
     service_is_part_of_downtime(history, start, end - 1)
-    charged_minute_is_one_kind(history.at(end - 1))
+    charged_minute_is_one_kind(history.counting_at(end - 1))
   }
 }
 
@@ -208,13 +229,15 @@ proof fn fleet_is_within_bounds(trucks: [Truck], month: Period) {
 
 proof fn minute_keeps_its_kind(history: History, longer: History, minute: Int) {
   require only_adds_waits(longer, history)
-  claim if not rules.is_held_up(longer.at(minute)) {
-    not rules.is_held_up(history.at(minute)) and every role: Role {
-      rules.is_led_by(role, longer.at(minute)) == rules.is_led_by(role, history.at(minute))
-    }
+
+  spec was = history.counting_at(minute)
+  spec now = longer.counting_at(minute)
+  claim if not rules.is_held_up(now) {
+    not rules.is_held_up(was)
+      and every role: Role { rules.is_led_by(role, now) == rules.is_led_by(role, was) }
   }
 
-  minute_gains_waits(history, longer, minute)
+  gaps_gain_waits(history, longer, minute)
 }
 
 proof fn neither_kind_grows(history: History, longer: History, start: Int, end: Int) {
@@ -276,12 +299,24 @@ proof fn minutes_agree(one: History, other: History, start: Int, end: Int) {
   require every minute in start..end { one.at(minute) == other.at(minute) }
   decreases end - start
   claim one.minutes(:elapsed, start, end) == other.minutes(:elapsed, start, end)
-  claim one.minutes(:service, start, end) == other.minutes(:service, start, end)
-  claim if have_same_handovers(one, other, start, end) {
+  claim if have_same_waits(one, other, start, end) {
+    one.minutes(:service, start, end) == other.minutes(:service, start, end)
+  }
+
+  claim if have_same_waits(one, other, start, end) and have_same_handovers(one, other, start, end) {
     one.minutes(:contractor_downtime, start, end) == other.minutes(:contractor_downtime, start, end)
   }
 
-  if start < end { minutes_agree(one, other, start, end - 1) }
+  if start < end {
+    minutes_agree(one, other, start, end - 1)
+    counts_as_written(one, end - 1)
+    counts_as_written(other, end - 1)
+  }
+}
+
+proof fn counts_as_written(history: History, minute: Int) {
+  claim rules.is_held_up(history.counting_at(minute))
+    or history.counting_at(minute) == history.at(minute)
 }
 
 // The mine's waits can only keep a breakdown under way for longer.
@@ -333,7 +368,7 @@ proof fn short_gap_is_handover(history: History, bare: History, minute: Int) {
   require only_adds_waits(history, bare)
   require every record in bare.records { not rules.is_mines_wait(record.category.role) }
   claim if is_in_short_gap(history, minute) and is_in_short_gap(bare, minute) {
-    history.is_handover_at(minute)
+    history.is_handover_at(minute) or history.counting_at(minute).size > 0
   }
 
   if is_in_short_gap(history, minute) and is_in_short_gap(bare, minute) {

@@ -63,7 +63,7 @@ proof fn through_minute(all: [Record], minute: Int, needed: Int) {
   claim needs(all, minute + 1, needed_after(needed, 1, rules.covering(all, minute)))
 }
 
-proof fn alike_count_alike(one: [Record], other: [Record]) {
+pub proof fn alike_count_alike(one: [Record], other: [Record]) {
   require are_alike(one, other)
   claim rules.is_breakdown(one) == rules.is_breakdown(other)
   claim rules.is_sent_to_work(one) == rules.is_sent_to_work(other)
@@ -129,7 +129,7 @@ proof fn handover_in_gap(job: Job, all: [Record], start: Int, minute: Int) {
 
   spec end = rules.next_recorded(all, minute)
 
-  require minute < end
+  require minute < end, rules.reopening(all, minute).size == 0
 
   claim rules.is_handover(all, minute)
     == (job.work_needed != 0
@@ -164,6 +164,7 @@ pub proof fn gap_is_judged_rightly(
   spec end = rules.next_recorded(upcoming, spans.earliest)
 
   require is_gap_before(span, upcoming, all), span.has(minute)
+  require rules.reopening(all, minute).size == 0
   require job.is_answer(answer, end, rules.covering(upcoming, end), unrecorded)
   require if rules.has_distinct_ranks(all) { job.follows(all, span.start) }
 
