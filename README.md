@@ -89,7 +89,7 @@ A handover is a gap of 60 real minutes or less in a truck's records that comes w
 ## The contract
 Each row of contract.csv puts a truck under contract from its start to its end, and a truck may have several. `target` is a percentage from 0 to 100. `service_hours`, from 0 to 744, is the free service for a whole calendar month. Both have at most two decimals, after a point or a comma.
 
-Every report then counts only each truck's minutes under contract. In a period with none, a truck has no rows in `explain`, and zeros in the other reports. Records outside the contract still tell whether a breakdown is under way and whether a gap is a handover, and a failure counts only if its first minute is under contract. Without contract.csv, every minute counts.
+Every report then counts only each truck's minutes under contract. In a period with none, a truck has no rows in `explain`, and zeros in the other reports. Records outside the contract still tell whether a breakdown is under way and whether a gap is a handover or part of a wait, and a failure counts only if its first minute is under contract. Without contract.csv, every minute counts.
 
 Minutes that end up as service can be excused, even if a worse-ranked repair covers them. That's because dispatch often logs planned service as `undiagnosed`. So rank `service` below the diagnosed repairs and the wait for parts, and above `undiagnosed`, as the example does. Otherwise a service that's logged over a real repair is free, up to the allowance.
 
@@ -97,7 +97,7 @@ Minutes that end up as service can be excused, even if a worse-ranked repair cov
 These are mistakes in the records, so no report is given, even for another truck. If there are several, the message gives one.
 
 - **An open record that work contradicts.** A record of any category can't be `open` if the same truck has a `working` record that starts after it starts, and before the report ends. That goes by rounded times, whatever the ranks, and ignores a record with no minutes. Write the open record's end. Only the word `open` makes a record open: a written end is believed, so a crane wait that ends in the wrong year moves the figures with no message.
-- **A long silence.** Only minutes under contract, within the report, can be silent. A listed truck can't be without a dispatch or workshop record for more than 72 real hours of them in a row, even across rows of the contract that touch, or for all of them if it has any. Time between shifts is included, and blasts don't break a silence. A record of any category does, so own up to a shutdown or lost data with one that's `unrecorded`. That time, and any shorter silence that isn't a handover, is elapsed and available.
+- **A long silence.** Only minutes under contract, within the report, can be silent. A listed truck can't be without a dispatch or workshop record for more than 72 real hours of them in a row, even across rows of the contract that touch, or for all of them if it has any. Time between shifts is included, and blasts don't break a silence. A record of any category does, so own up to a shutdown or lost data with one that's `unrecorded`. That time, and any shorter silence that isn't a handover or a wait's gap, is elapsed and available.
 - **A mistake in the contract.** That's a bad number, an unlisted truck, a row with no minutes, two rows of one truck that overlap, or a listed truck with no row.
 - **Ditto marks.** In any of the files, a `"` that stands alone, with a separator or a line's edge on each side, can't open a cell that another such quote closes on a later line. The rows in between would be lost. Other quoted cells may run over several lines. Only a pair of lone quotes is refused: a ditto mark that has a space after it, or that's closed by an inch mark as in `hose 2"`, is an ordinary quoted cell, and the rows up to its closing quote are lost with no message.
 
@@ -133,13 +133,14 @@ The proofs start from the categories, records and contract, in whole minutes, an
 
 Proved:
 - **The time adds up.** The elapsed minutes are exactly those under contract, or all of them if there's no contract. The top categories add up exactly to those, and so do working, waiting and broken. Each parent equals its children.
-- **Each minute is in the right place.** It takes the best-ranked record's category. If that's the contractor's, and a wait for the mine (a `mine_wait` or `mine_stop`) covers the minute too, the best-ranked such wait takes it instead. A minute with no record is unrecorded, unless it's in a handover. Each leaf's time, working, waiting, broken and the three kinds of downtime are exact counts of the trucks' minutes under contract.
-- **The handovers are just the gaps described above,** and count as the contractor's downtime, in the category of the next minute's best-ranked record. A minute that has a record is judged by its own records alone. The failures in any span go by the written records, so no handover adds, removes or moves one.
-- **Waiting for the mine never counts against the contractor.** A minute whose best-ranked record is a repair, a service or his own wait is his downtime, unless a wait for the mine covers it too. Then it's waiting and `held_up`, and never repair time. His only other downtime is the handovers. Adding waits for the mine, at any time and of any rank, never lowers `contract_%` or adds a failure.
+- **Each minute is in the right place.** It takes the best-ranked record's category. If that's the contractor's, and a wait for the mine (a `mine_wait` or `mine_stop`) covers the minute too, the best-ranked such wait takes it instead. A wait that runs through a gap counts as a record of it. A minute with no record is unrecorded, unless it's in a handover. Each leaf's time, working, waiting, broken and the three kinds of downtime are exact counts of the trucks' minutes under contract.
+- **A wait runs through just the gaps described above,** and none of such a gap is charged. It never takes a minute of work, and never adds, removes or moves a failure.
+- **The handovers are just the gaps described above,** and count as the contractor's downtime, in the category of the next minute's best-ranked record. A minute that has a record, or that a wait runs through, is never one. The failures in any span go by the written records, so no handover adds, removes or moves one.
+- **Waiting for the mine never counts against the contractor.** A minute whose best-ranked record is a repair, a service or his own wait is his downtime, unless a wait for the mine covers it or runs through it. Then it's waiting and `held_up`, and never repair time. His only other downtime is the handovers. Adding waits for the mine, at any time and of any rank, never lowers `contract_%` or adds a failure.
 - **A breakdown is one failure.** A minute is a breakdown if its best-ranked record, leaving out blasts and both parties' waits, is a repair. Such a minute is a new failure if it's the truck's first, or if the truck has done 15 minutes' work since its last. `failures` counts all of those that are under contract, and no others. So a truck can't fail twice without 15 minutes' work between.
 - **The summary's four figures** follow the formulas above, rounded half up. They're `contract_%`, `physical_%`, `use_%` and `mtbf_h`, and each is absent only if it would divide by zero.
 - **The statement's columns** follow the formulas above, given the whole month's length. A month is `met` exactly if some time elapsed and the unrounded paid figure reaches the unrounded target. The margin is the most that could be added to `charged` with that figure still reaching it.
-- **The allowance excuses only that truck's service in that month.** Every minute under contract that a repair, a handover or the contractor's own wait takes is charged. A fleet is excused just what its trucks are, each on its own. A record that's wholly in another month can change a statement only by making or unmaking a handover, and never changes the service, the allowance or what's excused.
+- **The allowance excuses only that truck's service in that month.** Every minute under contract that a repair, a handover or the contractor's own wait takes is charged. A fleet is excused just what its trucks are, each on its own. A record that's wholly in another month can change a statement only by making or unmaking a handover or a wait's gap. It never changes the allowance, and only a wait's gap can change the service or what's excused.
 - **Waiting for the mine never costs the statement.** Adding waits for the mine, at any time and of any rank, leaves the allowance as it was, never uses more of it, and never lowers `paid_%` or the margin.
 - **The contract is as it was given.** It has just the rows that it was given, each has some minutes, and no two overlap.
 - **The periods add up.** The shifts with the gaps between them divide up the time from the first shift to the last, and so do the months. Their minutes and failures add up to the whole report's, so a breakdown that crosses them is counted once.
@@ -152,7 +153,7 @@ Only tested:
 - Finding and reading the files, seeing which rows are open, rounding their times to minutes, giving every listed truck all of its records and contract rows, `--truck`, and printing the reports. Every report in CSV is compared with a minute-by-minute model on generated mines, and test/year.py checks a year of a fleet against a separate count.
 - Refusing ditto marks, and a contract with a bad number, an unlisted truck or a truck left out.
 - That a slip's message names the right records or the whole silence, and that the command then prints no report.
-- Which record `explain` cites, when several of the winning category cover a minute, and that it gives a handover rows of its own.
+- Which record `explain` cites, when several of the winning category cover a minute or reopen its wait, and that it gives a handover or a wait's gap rows of its own.
 - By examples: that a doubtful row or a missing file stops the report, that a breakdown from before the first shift isn't a new failure, clock changes, where a month begins and how long the whole of it is, the text layout, the exit codes, and that another project can use the library.
 
 Checked on every call, with a panic if it's false: that a truck's records and the categories being added up belong to the tree, that a statement is for a month and for trucks that have a contract, and that no sum overflows.

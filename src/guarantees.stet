@@ -247,6 +247,49 @@ pub proof fn only_gaps_change(truck: Truck, stretch: Stretch, minute: Int) {
   }
 }
 
+// If a wait is closed and reopened within the hour, and in between the truck has no work and the
+// workshop logs only the mine's waits, none of that gap is charged.
+pub proof fn a_reopened_wait_is_never_charged(
+  tree: Tree,
+  truck: Truck,
+  closed: Record,
+  reopened: Record,
+  gap: Span,
+) {
+  require truck.history.records.has(closed), truck.history.records.has(reopened)
+  require closed.category.role == :mine_wait, reopened.category == closed.category
+  require closed.span.start < closed.span.end, reopened.span.start < reopened.span.end
+  require gap.start == closed.span.end, gap.end == reopened.span.start, gap.end - gap.start <= 60
+  require every minute in gap.start..gap.end {
+    every record in truck.history.at(minute) {
+      record.category.role is :mine_wait | :mine_stop
+        or (record.category.role != :working and record.source != :workshop)
+    }
+  }
+
+  claim if Account(tree, [truck], gap) returns account { account.contractor_downtime == 0 }
+
+  gap_is_clear(truck.history, gap)
+  prove every minute in gap.start..gap.end {
+    not truck.history.counts_at(:contractor_downtime, minute)
+  } by {
+    prove rules.is_gap_of_a_wait(closed, reopened, truck.history.records, minute)
+    prove rules.reopening(truck.history.records, minute).has(reopened)
+  }
+}
+
+// The work and the failures are those of the written records, whatever runs through the gaps.
+pub proof fn gaps_take_no_work(truck: Truck, stretch: Stretch, minute: Int) {
+  require truck.timeline.stretches.has(stretch), stretch.span.has(minute)
+
+  spec history = truck.history
+  claim (stretch.verdict.category.role == :working) == history.is_working_at(minute)
+  claim history.counts_at(:working, minute) == history.is_working_at(minute)
+  claim stretch.verdict.is_breakdown == history.is_breakdown_at(minute)
+
+  rules.gaps_change_no_work(stretch.verdict, history.records, minute, history.unrecorded)
+}
+
 // The shifts' failures and minutes add up to the whole report's, and so do the months'. So a
 // breakdown that crosses from one to the next is counted in just one of them.
 pub proof fn periods_add_up(trucks: [Truck], periods: [Period], whole: Span, measure: Measure) {

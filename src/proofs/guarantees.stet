@@ -383,3 +383,16 @@ proof fn short_gap_is_handover(history: History, bare: History, minute: Int) {
     }
   }
 }
+
+proof fn gap_is_clear(history: History, gap: Span) {
+  require every minute in gap.start..gap.end {
+    every record in history.at(minute) { not rules.stops_a_wait(record) }
+  }
+
+  claim rules.is_clear(history.records, gap.start, gap.end)
+
+  prove every record in history.records {
+    first = max(record.span.start, gap.start)
+    if first < min(record.span.end, gap.end) { history.at(first).has(record) }
+  }
+}
