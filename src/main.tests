@@ -1118,6 +1118,67 @@ test "a wait's gap doesn't break a silence" with scenarios {
   })
 }
 
+const left_open =
+  "this record is open, but it starts more than 24 hours before the report ends, so write its end"
+
+test "a crane wait that's forgotten doesn't clear the rest of the month" with scenarios {
+  dispatch = """
+    T01,2026-06-01 00:00,2026-06-20 00:00,hauling
+    T01,2026-07-02 00:00,2026-07-03 00:00,hauling
+    """
+  workshop = """
+    T01,2026-06-20 00:00,2026-06-25 00:00,engine
+    T01,2026-06-20 01:00,open,crane
+    T01,2026-06-25 00:00,2026-07-02 00:00,tyres
+    """
+  with_example_tree(["T01"], june, dispatch, workshop, () => {
+    write_file("mine/contract.csv", terms_header + "T01,2026-01-01 00:00,open,90,0")
+    refuses("workshop.csv:3: {left_open}", has_contract: true)
+  })
+}
+
+test "open hauling doesn't fill the days after the export" with scenarios {
+  dispatch = "T01,2026-06-01 00:00,2026-06-03 00:00,hauling\nT01,2026-06-05 00:00,open,hauling"
+  with_example_tree(["T01"], june, dispatch, "T01,2026-06-03 00:00,2026-06-05 00:00,engine", () => {
+    write_file("mine/contract.csv", terms_header + "T01,2026-01-01 00:00,open,90,0")
+    refuses("dispatch.csv:3: {left_open}", has_contract: true)
+  })
+}
+
+test "a repair may be open for days, and a wait or hauling for 24 hours" with scenarios {
+  dispatch = """
+    T01,2026-06-01 00:00,2026-06-20 00:00,hauling
+    T02,2026-06-01 00:00,2026-06-30 00:00,hauling
+    T02,2026-06-30 00:00,open,hauling
+    """
+  workshop = "T01,2026-06-20 00:00,open,engine\nT01,2026-06-30 00:00,open,crane"
+  with_example_tree(["T01", "T02"], june, dispatch, workshop, () => {
+    write_file("mine/blasts.csv", "truck,start,end,category,note")
+    write_file(
+      "mine/contract.csv",
+      terms_header + "T01,2026-01-01 00:00,open,90,0\nT02,2026-01-01 00:00,open,90,0",
+    )
+    month = "2026-06,2026-06-01 00:00-04:00,2026-07-01 00:00-04:00"
+    expect run_command("statement mine --csv") == CommandResult {
+      stdout: statement_header + """
+        {month},T01,43200,14400,0,0,0,14400,66.67,90.00,-10080,missed
+        {month},T02,43200,0,0,0,0,0,100.00,90.00,4320,met
+        {month},all trucks,86400,14400,0,0,0,14400,83.33,90.00,-5760,missed
+
+        """,
+    }
+  })
+}
+
+test "an open record's 24 hours are real ones, on the night that the clocks go back"
+    with scenarios {
+  shifts = "day,2026-04-04 07:00,2026-04-04 19:00\nnight,2026-04-04 19:00,2026-04-05 07:00"
+  dispatch = "T01,2026-04-04 07:00,2026-04-04 07:59,hauling"
+  with_example_tree(["T01"], shifts, dispatch, "T01,2026-04-04 07:59,open,accident", () => {
+    refuses("workshop.csv:2: {left_open}")
+  })
+}
+
 test "--zone says whose clocks the times are on" with scenarios {
   with_example(() => {
     expect run_command("summary mine --by all --zone America/Lima").stdout
