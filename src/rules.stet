@@ -284,6 +284,13 @@ pub spec fn has_contradiction(records: [Record], report: Span) -> Bool {
   }
 }
 
+// It would run on for more than 24 hours to the report's end, and isn't the contractor's downtime.
+pub spec fn is_left_open(record: Record, report: Span) -> Bool {
+  record.is_open
+    and not is_contractors(record.category.role)
+    and report.end - record.span.start > 24 * 60
+}
+
 // No dispatch or workshop record has a minute from `start` to `end`.
 pub spec fn is_silent(records: [Record], start: Int, end: Int) -> Bool {
   every record in records {

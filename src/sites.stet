@@ -34,6 +34,15 @@ pub fn Site.new(files: Files, local: Zone) -> Site fails InputError {
     }
   }
 
+  // Nor over a record that was left open. Only one of the contractor's is believed for over a day.
+  claim if succeeds {
+    every truck in result.trucks {
+      every record in truck.history.records {
+        not rules.is_left_open(record, result.calendar.whole)
+      }
+    }
+  }
+
   tree = read_tree(Sheet { name: "categories.csv", text: files.categories })
   calendar = read_calendar(Sheet { name: "shifts.csv", text: files.shifts }, local)
 

@@ -244,6 +244,49 @@ test "a site is refused exactly if a silence is over 72 hours, or fills the repo
   }
 }
 
+// Half a minute is rounded up.
+type Rounding = exact | early | late
+
+test "an open record is believed for 24 hours, or for any length if it's the contractor's" (
+  role: Role,
+  is_workshops: Bool,
+  start: Mark,
+  rounding: Rounding,
+  contract_end: Mark?,
+) {
+  local = chile()
+  report = between(Mark { day: 5, minutes: 0 }, Mark { day: 7, minutes: 0 })
+  (first, last) = (clocks.show(local, report.start), clocks.show(local, report.end))
+  (minute, seconds) = match rounding {
+    :exact => (start.minute(), "00")
+    :early => (start.minute() - 1, "30")
+    :late => (start.minute(), "29")
+  }
+
+  shown = clocks.show(local, minute)
+  row = "T1,{shown[..16]}:{seconds}{shown[16..]},open,{role}"
+  lapses = clocks.show(local, contract_end?.minute() else report.end)
+  contract = "{terms_header}T1,2020-01-01 00:00,{lapses},90,24"
+  idle = header + "T1,{first},{last},standby\n"
+  files = Files {
+    categories: tree_header + Role.all.map(leaf => "{leaf},,{Int(leaf)},{leaf}\n").join(""),
+    trucks: "truck\nT1",
+    shifts: "shift,start,end\nall,{first},{last}",
+    dispatch: if is_workshops { idle } else { idle + row },
+    workshop: if is_workshops { idle + row } else { idle },
+    blasts: header,
+    contract: if contract_end is none { none } else { contract[..] },
+  }
+
+  if role is :repair | :service | :contractor_wait or start.minute() + 1440 >= report.end {
+    expect Site(files, local) succeeds
+  } else {
+    expect outcome(files)
+      == "{if is_workshops { "workshop" } else { "dispatch" }}.csv:3: this record is open, but it"
+        + " starts more than 24 hours before the report ends, so write its end"
+  }
+}
+
 fn workshop_error(row: Str) -> Text { outcome(Files { ..plain(), workshop: header + row }) }
 
 test "a record that can't be understood stops the report" {
