@@ -10,7 +10,7 @@ None.
 4. Waiting caused by the mine never counts against the contractor, and logging another wait never costs him or adds a failure. It never uses up the allowance, or lowers `paid_%` or the margin.
 5. Where records overlap, the best-ranked one decides, unless that would break rule 4. So the contractor is charged for all of his own downtime under contract that the mine didn't hold up, apart from the service that the statement excuses.
 6. A record that can't be understood stops the report. It's never skipped or guessed at.
-7. No report is given over an open record that later work contradicts, or over a silence under contract that's too long.
+7. No report is given over an open record that later work contradicts, over one that starts more than 24 hours before the report ends and isn't the contractor's own downtime, or over a silence under contract that's too long.
 8. The allowance excuses only that truck's planned service in that month. It never covers a repair, a wait, another truck or another month.
 9. A handover changes the category only of minutes that nobody recorded.
 10. A handover never adds, removes or moves a failure.
@@ -38,7 +38,7 @@ None.
 - A handover isn't a minute of breakdown, so the 15 minutes' work doesn't start again after it. A record with no minutes doesn't end a gap.
 - The two records that a wait runs between may each be dispatch's or the workshop's. Work stops it even if that work is outranked. A record with no minutes doesn't stop it, close it or reopen it. If several records reopen it at once, `explain` cites the workshop's, and then the earlier line.
 - It's the file that decides whether a record breaks a silence, so a `mine_stop` in dispatch.csv does. An open record breaks it to the end of the report, and a record with no minutes doesn't break it. A minute outside the contract breaks it too, so the silences on each side of a gap between two rows aren't added together.
-- An open record that work contradicts is refused even if both are outside the contract.
+- An open record that work contradicts is refused even if both are outside the contract. One that's more than 24 hours old is refused even if it's outranked, or if its category is the `unrecorded` one.
 - A record includes its start and not its end. Both are rounded to the nearest minute, with 30 seconds going up, and so are a shift's and a contract row's. So 19:59:59 is 20:00, and a record whose times round to the same minute counts for nothing. An end of 19:59 with no seconds leaves a minute's gap before 20:00.
 - Elapsed minutes are real ones, so a shift in which the clocks change is an hour longer or shorter. A time that the clocks skipped is refused, apart from the midnight that they jump from.
 - A time after the end of 9999 in UTC is refused. In Chile that includes 9999-12-31 23:59, which some systems write for "no end", so write `open`.

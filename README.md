@@ -97,6 +97,7 @@ Minutes that end up as service can be excused, even if a worse-ranked repair cov
 These are mistakes in the records, so no report is given, even for another truck. If there are several, the message gives one.
 
 - **An open record that work contradicts.** A record of any category can't be `open` if the same truck has a `working` record that starts after it starts, and before the report ends. That goes by rounded times, whatever the ranks, and ignores a record with no minutes. Write the open record's end. Only the word `open` makes a record open: a written end is believed, so a crane wait that ends in the wrong year moves the figures with no message.
+- **A record that was left open.** A dispatch or workshop record can't be `open` if it starts more than 24 real hours before the report ends, by rounded times, whatever the contract. Write its end. The contractor's own downtime (`repair`, `service` and `contractor_wait`) may stay open for any length, as may a row of the contract. **A shorter one is believed,** so a wait that's forgotten in the report's last 24 hours still clears them, and open hauling still fills them.
 - **A long silence.** Only minutes under contract, within the report, can be silent. A listed truck can't be without a dispatch or workshop record for more than 72 real hours of them in a row, even across rows of the contract that touch, or for all of them if it has any. Time between shifts is included, and blasts don't break a silence. A record of any category does, so own up to a shutdown or lost data with one that's `unrecorded`. That time, and any shorter silence that isn't a handover or a wait's gap, is elapsed and available.
 - **A mistake in the contract.** That's a bad number, an unlisted truck, a row with no minutes, two rows of one truck that overlap, or a listed truck with no row.
 - **Ditto marks.** In any of the files, a `"` that stands alone, with a separator or a line's edge on each side, can't open a cell that another such quote closes on a later line. The rows in between would be lost. Other quoted cells may run over several lines. Only a pair of lone quotes is refused: a ditto mark that has a space after it, or that's closed by an inch mark as in `hose 2"`, is an ordinary quoted cell, and the rows up to its closing quote are lost with no message.
@@ -145,7 +146,7 @@ Proved:
 - **The contract is as it was given.** It has just the rows that it was given, each has some minutes, and no two overlap.
 - **The periods add up.** The shifts with the gaps between them divide up the time from the first shift to the last, and so do the months. Their minutes and failures add up to the whole report's, so a breakdown that crosses them is counted once.
 - **The tree is as it was defined.** Each category has its own rank, role and parent, none is left out, and no two leaves share a rank.
-- **A contradicted open record or a long silence stops the report.** Files that have either are refused, and the checks find neither unless it's there. In the library only `Site` makes these checks, so a `Truck` that you build from your own records gets its figures even with those slips.
+- **A contradicted open record, one that was left open, or a long silence stops the report.** Files that have any of them are refused, and the checks find none unless it's there. In the library only `Site` makes these checks, so a `Truck` that you build from your own records gets its figures even with those slips.
 
 The proofs don't say that a valid tree, contract, list of shifts or set of files is accepted, or that a call doesn't panic. Nor can they say that the records are true, or that the rules are your contract's. [REVIEWS.md](REVIEWS.md) lists mistakes in the records that change a figure with no message.
 

@@ -68,12 +68,20 @@ pub fn Site.new(files: Files, local: Zone) -> Site fails InputError {
 }
 
 fn check_open_records(truck: Str, records: [Record], report: Span) {
-  Contradiction { open, work } = slips.contradiction(records, report) else return
-  fail InputError {
+  if slips.contradiction(records, report) is some(Contradiction { open, work }) {
+    fail needs_an_end(open, "{truck} starts work after it at {work.place()}")
+  }
+
+  if slips.left_open(records, report) is some(open) {
+    fail needs_an_end(open, "it starts more than 24 hours before the report ends")
+  }
+}
+
+fn needs_an_end(open: Record, reason: Str) -> InputError {
+  InputError {
     file: "{open.source}.csv",
     line: open.line,
-    problem: "this record is open, but {truck} starts work after it at {work.place()},"
-      + " so write its end",
+    problem: "this record is open, but {reason}, so write its end",
   }
 }
 

@@ -45,27 +45,27 @@ test "a blast stops the truck that it names, or else all of them" {
 }
 
 test "an open record lasts to the end of the report" {
-  dispatch = owned_up + "T1,2026-03-01 08:00,open,haul\n"
+  dispatch = owned_up + "T1,2026-03-01 20:00,open,haul\n"
   workshop = header + "T1,2026-03-02 19:00,open,repair\nT2,2026-03-09 10:00,open,repair\n"
   expect outcome(Files { ..plain(), dispatch, workshop }) == "[60, 60, 0, 660, 0] [0, 0, 0, 0, 720]"
 }
 
-test "an open record doesn't lapse" {
+test "an open repair doesn't lapse" {
   expect outcome(Files { ..plain(), workshop: header + "T1,1990-01-01 00:00,open,repair" })
     == "[720, 720, 0, 0, 0] [0, 0, 0, 0, 720]"
 }
 
 test "work contradicts an open record if it starts later, and before the report ends" {
   (work, is_refused) = each(
-    ("T1,2026-03-01 10:00:29,2026-03-02 20:00", false),  // This starts in the same minute.
-    ("T1,2026-03-01 10:00:30,2026-03-01 11:00", true),   // This is over before the report begins.
+    ("T1,2026-03-01 20:00:29,2026-03-02 20:00", false),  // This starts in the same minute.
+    ("T1,2026-03-01 20:00:30,2026-03-01 21:00", true),   // This is over before the report begins.
     ("T1,2026-03-02 09:00,2026-03-02 09:00:29", false),  // This counts for nothing.
     ("T1,2026-03-02 19:59:29,open", true),
     ("T1,2026-03-02 19:59:30,open", false),
     ("T2,2026-03-02 09:00,2026-03-02 10:00", false),
   )
   category = each("repair", "blast", "haul", "gaps")
-  dispatch = header + "T1,2026-03-01 10:00,open,{category}"
+  dispatch = header + "T1,2026-03-01 20:00,open,{category}"
   workshop = header + "T2,2026-03-02 08:00,2026-03-02 20:00,gaps\n{work},haul"
   files = Files { ..plain(), dispatch, workshop }
   if is_refused {
@@ -75,6 +75,17 @@ test "work contradicts an open record if it starts later, and before the report 
   } else {
     expect Site(files, chile()) succeeds
   }
+}
+
+test "later work contradicts an open repair, however long that may stay open" {
+  dispatch = owned_up + "T1,2026-03-02 09:00,2026-03-02 10:00,haul"
+  expect outcome(Files {
+    ..plain(),
+    dispatch,
+    workshop: header + "T1,1990-01-01 00:00,open,repair",
+  })
+    == "workshop.csv:2: this record is open, but T1 starts work after it"
+      + " at dispatch.csv:4, so write its end"
 }
 
 test "a record that has an end isn't open, however late that is" {

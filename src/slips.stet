@@ -6,6 +6,7 @@ import ./rules
 import ./spans { Minute, Span }
 import ./verdicts { Record }
 
+const max_open_minutes = 24 * 60
 const max_silent_minutes = 72 * 60
 
 // An open record, and a record of work that shows it to have ended.
@@ -29,6 +30,22 @@ pub fn contradiction(records: [Record], report: Span) -> Contradiction? {
       and open.span.start < record.span.start < report.end,
   )
   Contradiction { open, work }
+}
+
+// Returns an open record that's too old to believe. The contractor's own downtime may be any age.
+pub fn left_open(records: [Record], report: Span) -> Record? {
+  claim if result is some(found) {
+    records.has(found) and rules.is_left_open(found, report)
+  } else {
+    every record in records { not rules.is_left_open(record, report) }
+  }
+
+  earliest(
+    records,
+    record => record.is_open
+      and record.category.role.downtime != :contractor
+      and report.end - record.span.start > max_open_minutes,
+  )
 }
 
 fn earliest(records: [Record], counts: pure fn(Record) -> Bool) -> Record? {
