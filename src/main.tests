@@ -4,6 +4,7 @@ import ./mines { Mine, Name }
 
 const example = embed "../example/"
 const example_tree: Str = embed "../example/categories.csv"
+const example_workshop: Str = embed "../example/workshop.csv"
 
 fn with_example(scene: fn()) {
   scenarios.run(main, autostart: false, () => {
@@ -1176,6 +1177,20 @@ test "an open record's 24 hours are real ones, on the night that the clocks go b
   dispatch = "T01,2026-04-04 07:00,2026-04-04 07:59,hauling"
   with_example_tree(["T01"], shifts, dispatch, "T01,2026-04-04 07:59,open,accident", () => {
     refuses("workshop.csv:2: {left_open}")
+  })
+}
+
+const on_the_header =
+  "the header has a date in it, and there are no rows. If records are on its line,"
+    + " give each a line of its own"
+
+test "records that are on the header's line don't vanish" with scenarios {
+  pasted = example_workshop.lines().join(" ") + "\n"
+  appended = example_workshop.lines()[..2].join("")
+  workshop = each(pasted, appended)
+  with_example(() => {
+    write_file("mine/workshop.csv", workshop)
+    refuses("workshop.csv:1: {on_the_header}", has_contract: true)
   })
 }
 
