@@ -1,3 +1,5 @@
+import time
+
 fn read_pairs(text: Str) -> Text {
   var seen = List<Text>()
   Sheet { name: "x.csv", text }.each_row(["a", "b"], row => {
@@ -74,6 +76,37 @@ test "ditto marks never lose a row" (marks: List<Ditto?>) {
     expect outcome.starts_with("x.csv:{first + 2}: ")
   } else {
     expect outcome.count("1 2") == marks.size
+  }
+}
+
+// What's left where a line break was lost.
+table Joint | text: Str {
+  nothing   | ""
+  space     | " "
+  separator | ","
+}
+
+data Paste { dates: List<Day>, joint: Joint, has_note: Bool, blank_lines: Few, empty_rows: Few }
+type Day = Int where 0 <= it <= 20_000
+type Few = Int where 0 <= it <= 2
+
+test "rows that are joined to the header are never lost" (paste: Paste, lost: u8) {
+  separator = each(",", ";", "\t", "|")
+  note = if paste.has_note { ",note" } else { "" }
+  rows = paste.dates.map(day => "{time.date(Moment.from_seconds(day * 86_400))} 08:00,x{note}")
+  joined = min(Int(lost), rows.size)
+  header = (["a,b{note}"] + rows[..joined]).join(paste.joint.text)
+  empty_row = ",".repeat(header.count(",")) + "\n"
+  text = "\n".repeat(paste.blank_lines)
+    + "{header}\n{empty_row.repeat(paste.empty_rows)}{rows[joined..].join("\n")}"
+
+  outcome = read_pairs(text.replace(",", separator))
+  if joined == 0 {
+    expect outcome.count(" 08:00 x") == rows.size and not outcome.contains("x.csv")
+  } else if joined == rows.size {
+    expect outcome.starts_with("x.csv:{paste.blank_lines + 1}: ")
+  } else {
+    expect outcome.starts_with("x.csv:")
   }
 }
 
