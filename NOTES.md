@@ -9,7 +9,7 @@ None.
 3. A breakdown that crosses shifts, or months, counts as one failure, and no truck fails twice without 15 minutes' work between.
 4. Waiting caused by the mine never counts against the contractor, and logging another wait never costs him or adds a failure. It never uses up the allowance, or lowers `paid_%` or the margin.
 5. Where records overlap, the best-ranked one decides, unless that would break rule 4. So the contractor is charged for all of his own downtime under contract that the mine didn't hold up, apart from the service that the statement excuses.
-6. A record that can't be understood stops the report. It's never skipped or guessed at.
+6. A record or a contract that can't be read or understood stops the report. It's never skipped or guessed at.
 7. No report is given over an open record that later work contradicts, over one that starts more than 24 hours before the report ends and isn't the contractor's own downtime, or over a silence under contract that's too long.
 8. The allowance excuses only that truck's planned service in that month. It never covers a repair, a wait, another truck or another month.
 9. A handover changes the category only of minutes that nobody recorded.
@@ -29,6 +29,7 @@ None.
 - A record may name the `unrecorded` category, and is then ranked like any other.
 - A truck or a category that isn't listed stops the report. Their names are matched exactly, apart from spaces around them.
 - All the files but contract.csv must be there, even if one has only its header. A contract.csv that's empty or can't be read stops every report, and isn't taken for a missing one. A header that comes again, as when two files are joined, stops the report.
+- A heading has a date in it if it has four digits, two and two with hyphens between, even if there's no such day. A row of blank cells isn't a row.
 - Tabs or bars may separate the cells too. A quoted cell may run over several lines. A quote only stands alone beside the file's own separator, and a space beside it is text.
 - A row of blasts.csv must have a category with the role `mine_stop`, and its end can't be `open`. In the other two files, a record of any category may be open. A blank end is always refused.
 - Minutes that nobody recorded are waiting, available and not charged, in a category of their own, unless they're a handover or the silence is refused. Without contract.csv, that includes a listed truck's time before it arrives on site.

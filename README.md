@@ -100,6 +100,7 @@ These are mistakes in the records, so no report is given, even for another truck
 - **A record that was left open.** A dispatch or workshop record can't be `open` if it starts more than 24 real hours before the report ends, by rounded times, whatever the contract. Write its end. The contractor's own downtime (`repair`, `service` and `contractor_wait`) may stay open for any length, as may a row of the contract. **A shorter one is believed,** so a wait that's forgotten in the report's last 24 hours still clears them, and open hauling still fills them.
 - **A long silence.** Only minutes under contract, within the report, can be silent. A listed truck can't be without a dispatch or workshop record for more than 72 real hours of them in a row, even across rows of the contract that touch, or for all of them if it has any. Time between shifts is included, and blasts don't break a silence. A record of any category does, so own up to a shutdown or lost data with one that's `unrecorded`. That time, and any shorter silence that isn't a handover or a wait's gap, is elapsed and available.
 - **A mistake in the contract.** That's a bad number, an unlisted truck, a row with no minutes, two rows of one truck that overlap, or a listed truck with no row.
+- **Records on the header's line.** Any of the files is refused if it has no rows and a heading contains a date written like `2026-03-31`, as when it has lost its line breaks. Any other header alone is accepted, so records on that line whose dates are written another way are lost with no message. A header with a date is accepted too if rows follow that have as many cells as it does.
 - **Ditto marks.** In any of the files, a `"` that stands alone, with a separator or a line's edge on each side, can't open a cell that another such quote closes on a later line. The rows in between would be lost. Other quoted cells may run over several lines. Only a pair of lone quotes is refused: a ditto mark that has a space after it, or that's closed by an inch mark as in `hose 2"`, is an ordinary quoted cell, and the rows up to its closing quote are lost with no message.
 
 ## The library
@@ -152,7 +153,7 @@ The proofs don't say that a valid tree, contract, list of shifts or set of files
 
 Only tested:
 - Finding and reading the files, seeing which rows are open, rounding their times to minutes, giving every listed truck all of its records and contract rows, `--truck`, and printing the reports. Every report in CSV is compared with a minute-by-minute model on generated mines, and test/year.py checks a year of a fleet against a separate count.
-- Refusing ditto marks, and a contract with a bad number, an unlisted truck or a truck left out.
+- Refusing ditto marks, records on the header's line, and a contract with a bad number, an unlisted truck or a truck left out.
 - That a slip's message names the right records or the whole silence, and that the command then prints no report.
 - Which record `explain` cites, when several of the winning category cover a minute or reopen its wait, and that it gives a handover or a wait's gap rows of its own.
 - By examples: that a doubtful row or a missing file stops the report, that a breakdown from before the first shift isn't a new failure, clock changes, where a month begins and how long the whole of it is, the text layout, the exit codes, and that another project can use the library.

@@ -31,6 +31,15 @@ pub fn Sheet.each_row(self, columns: [Str], visit: fn(Row) fails InputError) {
     var reader = csv.reader(@text, separator)
     header = if reader.next() { copy reader.row } else { [] }
     @check_dittos(header, reader.line, separator)
+    if header.any(heading => has_date(heading)) and not @has_rows(separator) {
+      fail InputError {
+        file: @name,
+        line: reader.line,
+        problem: "the header has a date in it, and there are no rows."
+          + " If records are on its line, give each a line of its own",
+      }
+    }
+
     positions = columns.map(column => @position_of(column, header, reader.line))
     while reader.next() {
       @check_dittos(reader.row, reader.line, separator)
@@ -39,7 +48,7 @@ pub fn Sheet.each_row(self, columns: [Str], visit: fn(Row) fails InputError) {
         fail row.error("a row has a different number of cells than the header")
       }
 
-      if reader.row.all(cell => cell.is_blank()) { continue }
+      if is_blank(reader.row) { continue }
 
       // Two lists of trucks that were joined would otherwise gain one that's called "truck".
       if columns.all(column => is_heading(row.cell(column), column)) {
@@ -51,6 +60,24 @@ pub fn Sheet.each_row(self, columns: [Str], visit: fn(Row) fails InputError) {
   } catch csv.ParseError(e) {
     fail InputError { file: @name, line: e.line, problem: "{e.kind.message()}" }
   }
+}
+
+fn is_blank(cells: [Text]) -> Bool { cells.all(cell => cell.is_blank()) }
+
+fn Sheet.has_rows(self, separator: csv.Separator) -> Bool {
+  var reader = csv.reader(@text, separator)
+  _ = reader.next()
+  while reader.next() {
+    if not is_blank(reader.row) { return true }
+  }
+
+  false
+}
+
+// Only the shape counts, since a record with a mistyped date mustn't be lost either.
+fn has_date(heading: Str) -> Bool {
+  shape = heading.bytes.map(byte => if byte.is_digit() { u8('0') } else { byte })
+  shape.contains("0000-00-00")
 }
 
 // Two ditto marks are valid CSV, for one cell that holds all the rows from one to the other.

@@ -79,6 +79,16 @@ test "ditto marks never lose a row" (marks: List<Ditto?>) {
   }
 }
 
+test "a header alone is refused if a heading has a date in it, and not otherwise" {
+  ending = each("", "\n", "\r\n\r\n", "\n,,\n")
+  dated = each("2026-03-31", "note2026-03-31T17:20", "\"as of\n2026-03-31\"", "2026-31-03")
+  expect read_pairs("a,b,{dated}{ending}").starts_with("x.csv:1: the header has a date in it")
+  expect read_pairs("a,b,{dated}\n1,2,x{ending}").ends_with(" 1 2")
+
+  other = each("note", "2026", "2026-03", "2026-3-31", "31-03-2026", "2026/03/31", "OT-4411")
+  expect read_pairs("a,b,{other}{ending}") == ""
+}
+
 // What's left where a line break was lost.
 table Joint | text: Str {
   nothing   | ""
