@@ -18,6 +18,10 @@ expect_text() {
   grep -qF -- "$2" "$1" || { echo "expected '$2' in $1, but got: $(cat "$1")"; exit 1; }
 }
 
+expect_no_report() {
+  [ ! -s out ] || { echo "expected no report, but got: $(cat out)"; exit 1; }
+}
+
 cp -R "$(dirname "$0")/../example" mine
 expect_exit 0 "$PROGRAM" summary mine --by all --csv
 expect_text out 'all trucks,2880,2030,330,520,15,490,180,90,1,82.99,73.61,95.75,33.83'
@@ -30,6 +34,20 @@ if [ -w /dev/full ]; then
   expect_exit 3 sh -c '"$PROGRAM" summary mine > /dev/full'
   expect_text err 'the report is incomplete'
 fi
+
+# The contract may be a link. If that breaks, it isn't taken for no contract.
+cp -R mine linked
+rm linked/contract.csv
+sed 's/^T01,2026-01-01 00:00/T01,2026-04-01 02:10/' mine/contract.csv > linked/terms.csv
+ln -s terms.csv linked/contract.csv
+expect_exit 0 "$PROGRAM" summary linked --by all --truck T01 --csv
+expect_text out 'T01,350,350,0,0,0,0,0,0,0,100.00,'
+mv linked/terms.csv linked/terms-old.csv
+for report in summary categories explain statement; do
+  expect_exit 2 "$PROGRAM" $report linked
+  expect_no_report
+  expect_text err "contract.csv can't be read"
+done
 
 echo 'T07,2026-03-31 08:00,open,engine,OT-1' >> mine/workshop.csv
 expect_exit 1 "$PROGRAM" summary mine
