@@ -49,6 +49,28 @@ for report in summary categories explain statement; do
   expect_text err "contract.csv can't be read"
 done
 
+# Whatever has a file's name and can't be read stops the report, which says which file it is.
+for name in categories trucks shifts dispatch workshop blasts contract; do
+  for way in folder not_utf8 gone gone/below ../gone second_link trucks.csv/below $name.csv; do
+    rm -rf spoiled
+    cp -R mine spoiled
+    file=spoiled/$name.csv
+    rm "$file"
+    ln -s gone spoiled/second_link
+    case $way in
+      folder) mkdir "$file" ;;
+      not_utf8) printf '\377' > "$file" ;;
+      *) ln -s "$way" "$file" ;;
+    esac
+
+    for report in summary categories explain statement; do
+      expect_exit 2 "$PROGRAM" $report spoiled
+      expect_no_report
+      expect_text err "haul-hours: $file"
+    done
+  done
+done
+
 echo 'T07,2026-03-31 08:00,open,engine,OT-1' >> mine/workshop.csv
 expect_exit 1 "$PROGRAM" summary mine
 expect_text err "workshop.csv:7: the truck T07 isn't in trucks.csv"
