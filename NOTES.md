@@ -28,7 +28,7 @@ None.
 - Two leaves can't share a rank, and a record can't name a parent category.
 - A record may name the `unrecorded` category, and is then ranked like any other.
 - A truck or a category that isn't listed stops the report. Their names are matched exactly, apart from spaces around them.
-- All the files but contract.csv must be there, even if one has only its header. A contract.csv that's empty or can't be read stops every report, and isn't taken for a missing one. A header that comes again, as when two files are joined, stops the report.
+- All the files but contract.csv must be there, even if one has only its header. A contract.csv that's empty, is a broken link or otherwise can't be read stops every report, and isn't taken for a missing one. A file may be a link, but not to somewhere outside the folder. A header that comes again, as when two files are joined, stops the report.
 - A heading has a date in it if it has four digits, two and two with hyphens between, even if there's no such day. A row of blank cells isn't a row.
 - Tabs or bars may separate the cells too. A quoted cell may run over several lines. A quote only stands alone beside the file's own separator, and a space beside it is text.
 - A row of blasts.csv must have a category with the role `mine_stop`, and its end can't be `open`. In the other two files, a record of any category may be open. A blank end is always refused.

@@ -156,6 +156,6 @@ Only tested:
 - Refusing ditto marks, records on the header's line, and a contract with a bad number, an unlisted truck or a truck left out.
 - That a slip's message names the right records or the whole silence, and that the command then prints no report.
 - Which record `explain` cites, when several of the winning category cover a minute or reopen its wait, and that it gives a handover or a wait's gap rows of its own.
-- By examples: that a doubtful row or a missing file stops the report, that a breakdown from before the first shift isn't a new failure, clock changes, where a month begins and how long the whole of it is, the text layout, the exit codes, and that another project can use the library.
+- By examples: that a doubtful row, a missing file or a broken link stops the report, that a breakdown from before the first shift isn't a new failure, clock changes, where a month begins and how long the whole of it is, the text layout, the exit codes, and that another project can use the library.
 
 Checked on every call, with a panic if it's false: that a truck's records and the categories being added up belong to the tree, that a statement is for a month and for trucks that have a contract, and that no sum overflows.

@@ -51,8 +51,15 @@ fn read_site(folder: Path, zone_name: Str, report: Report) -> Site {
   }
 }
 
+// Reading a broken link fails just as reading a missing file does, but the link exists.
 fn read_if_there(path: Path) -> Text? {
-  io.read_text(path) catch io.Error { reason: :missing, .. } { return none }
+  io.read_text(path) catch io.Error { reason: :missing, .. } {
+    if io.exists(path) {
+      fail Refusal.usage("{path} can't be read, since it's a broken link")
+    }
+
+    return none
+  }
 }
 
 // Each holds the message for the user.
