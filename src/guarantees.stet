@@ -273,7 +273,6 @@ pub proof fn a_reopened_wait_is_never_charged(
   prove every minute in gap.start..gap.end {
     not truck.history.counts_at(:contractor_downtime, minute)
   } by {
-    prove rules.is_gap_of_a_wait(closed, reopened, truck.history.records, minute)
     prove rules.reopening(truck.history.records, minute).has(reopened)
   }
 }

@@ -260,7 +260,6 @@ pub proof fn gaps_change_no_work(
   }
 
   prove has_distinct_ranks(counting(records, minute))
-  prove is_breakdown(counting(records, minute)) == is_breakdown(written)
   prove is_led_by(:working, counting(records, minute)) == is_led_by(:working, written)
 }
 

@@ -55,6 +55,8 @@ fn sweep(records: [Record], unrecorded: Leaf, given: ProofOnly<List<Record>>) ->
     invariant every stretch in stretches { is_judged_fairly(stretch, given, unrecorded) }
     invariant is_tracking(active, records, started, now)
     invariant if rules.has_distinct_ranks(given) { job.follows(given, now) }
+
+    // `closed` has just the waits that a later record could still reopen.
     invariant closed.follows(given, now)
 
     while started < records.size and records[started].span.start <= now {
