@@ -74,11 +74,12 @@ A wait runs through a gap of 60 real minutes or less between two records of one 
 
 - The gap is measured whole, as a handover's is.
 - Where the wait takes those minutes, `explain` gives them rows of their own, and cites the record that reopens it, as in `before workshop.csv:3`. In the library, their `Verdict` has `is_carried` set, and that record as its `evidence`. Give the workshop's records `source: :workshop` there, since a `Record` is dispatch's by default.
+- To stop a wait at a gap, cover the gap with a workshop record, such as one in the `unrecorded` category.
 - Failures, and the slips that stop a report, go by the written records alone.
-- **No other role runs through a gap in this way.** If an accident or a service is closed and reopened while dispatch says `undiagnosed`, the gap is a repair. It's charged, it can't be excused, and it can count as a failure. So log an accident or a service without a gap.
+- **No other role runs through a gap in this way.** If an accident or a service is closed and reopened while dispatch says `undiagnosed`, the gap is a repair. It's charged, it can't be excused, and it can count as a failure. With no dispatch record, it's unrecorded. So log an accident or a service without a gap.
 
 ## Handovers
-A handover is a gap of 60 real minutes or less in a truck's records that comes while a breakdown is under way, and ends where the job is taken up again: the best-ranked record of the next minute has the role `repair` or `contractor_wait`. Its minutes count in that record's category, as the contractor's downtime. So an engine repair that's logged as 17:00–19:45 and 20:15–23:00 is six hours of `engine`. A longer gap stays unrecorded, all of it.
+A handover is a gap of 60 real minutes or less in a truck's records that comes while a breakdown is under way, and ends where the job is taken up again: the best-ranked record of the next minute has the role `repair` or `contractor_wait`. Its minutes count in that record's category, as the contractor's downtime. So an engine repair that's logged as 17:00–19:45 and 20:15–23:00 is six hours of `engine`. A longer gap stays unrecorded, all of it, and a gap that a wait runs through is the wait's.
 
 - A gap is measured whole, even where it runs past the edge of a shift, a month, the contract or the report. Only its minutes under contract are counted.
 - Waiting for the mine never costs the contractor, so a gap is a handover only if it would be one without the `mine_wait` and `mine_stop` records too. A blast doesn't make a handover of a longer gap.

@@ -1,4 +1,5 @@
 # Reviews
+Each review describes the code as it was then. Both reviews' bugs have since been fixed. So have the second's first three items for the owner, within the limits that README.md gives: an accident or a service doesn't run through a gap, and a record that's open for 24 hours or less is believed.
 
 ## 2027-01-07, after the handover ticket (417db06)
 One bug was found, in finding contract.csv. None was found in the arithmetic or the handovers.

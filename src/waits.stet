@@ -36,17 +36,18 @@ pub fn Waits.advance(edit self, span: Span, records: [Record]) {
   }
 }
 
-// Returns those of `upcoming` that reopen a wait which runs through `now`. They all start after it,
-// and are in the order of their starts. `active` are the records that cover it.
+// Returns the records that reopen a wait which runs through `now`. `active` cover that minute, and
+// `upcoming` start after it, in the order of their starts.
 pub fn Waits.reopening(self, now: Minute, active: [Record], upcoming: [Record]) -> List<Record> {
   proved require upcoming.sorted((a, b) => a.span.start < b.span.start)
   claim @is_answer(result, now, active, upcoming)
 
   if @closings.is_empty() or active.any(record => interrupts(record)) { return [] }
 
-  soon = upcoming[
-    ..upcoming.partition_point(record => record.span.start <= now + max_gap_minutes)
-  ].filter(record => record.span.minutes() > 0)
+  in_reach = upcoming.partition_point(record => record.span.start <= now + max_gap_minutes)
+  soon = upcoming[..in_reach].filter(record => record.span.minutes() > 0)
+
+  // No wait runs on past the start of a record that interrupts it.
   deadline = soon.first_where(record => interrupts(record))?.span.start else spans.latest
   soon.filter(record => record.span.start <= deadline and @is_reopened_by(record))
 }
