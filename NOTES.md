@@ -7,14 +7,11 @@ None.
 1. Each minute that a truck is under contract is in exactly one category, so its categories add up exactly to those minutes, which are its elapsed ones. Without contract.csv, that's every minute. Its shifts and months add up to the whole report, failures included.
 2. Each parent category equals its children.
 3. A breakdown that crosses shifts, or months, counts as one failure, and no truck fails twice without 15 minutes' work between.
-4. Waiting caused by the mine never counts against the contractor, and logging another wait never costs him or adds a failure. It never uses up the allowance, or lowers `paid_%` or the margin.
-5. Where records overlap, the best-ranked one decides, unless that would break rule 4. So the contractor is charged for all of his own downtime under contract that the mine didn't hold up, apart from the service that the statement excuses.
-6. A record or a contract that can't be read or understood stops the report. It's never skipped or guessed at.
-7. No report is given over an open record that later work contradicts, over one that starts more than 24 hours before the report ends and isn't the contractor's own downtime, or over a silence under contract that's too long.
-8. The allowance excuses only that truck's planned service in that month. It never covers a repair, a wait, another truck or another month.
-9. A handover changes the category only of minutes that nobody recorded.
-10. A handover never adds, removes or moves a failure.
-11. A wait that runs through a gap never takes a minute of work, and never adds, removes or moves a failure.
+4. Waiting caused by the mine never counts against the contractor. Logging another wait never adds to the contractor's downtime or to the failures, uses up the allowance, or lowers `paid_%` or the margin.
+5. Where records overlap, the best-ranked one decides, unless that would break rule 4. So all of the contractor's own downtime under contract is charged, apart from what the mine held up and the service that the statement excuses.
+6. The allowance excuses only that truck's planned service in that month. It never covers a repair, a wait, another truck or another month.
+7. Filling a gap never takes a minute of work, and never adds, removes or moves a failure. That goes for a wait that's carried over the gap and for a handover, which takes only minutes that nobody recorded.
+8. A record or a contract that can't be read or understood stops the report, and is never skipped or guessed at. So does an open record that later work contradicts, one that starts more than 24 hours before the report ends and isn't the contractor's own downtime, and a silence under contract that's too long.
 
 ## Other rules
 - The mine's downtime stays in the divisor of `contract_%` and `paid_%`, and earns allowance like any other elapsed time.
