@@ -1,6 +1,6 @@
 #!/bin/sh
 # Adds the library to a new project, as README.md says to, and runs README.md's example there with
-# a test that reads the example's files. It runs in an empty folder.
+# tests that read the example's files, and a claim of its own. It runs in an empty folder.
 set -eu
 
 project=$(cd "$(dirname "$0")/.." && pwd)
@@ -45,5 +45,26 @@ test "a caller gets the command's statement, as figures or as a report" {
   expect report.contains("all trucks,1920,360,120,60,30,330,82.81,89.00,-119,missed")
 }
 END
+cat > src/claims.stet <<'END'
+import mine/haul_hours { History, Period, Verdict }
+
+// A caller's claims can name any of these, so each has to keep its name and its meaning.
+pub proof fn names_are_kept(history: History, minute: Int, month: Period, verdict: Verdict) {
+  claim history.fails_at(minute)
+    == (history.is_breakdown_at(minute) and not history.is_unmended_at(minute))
+  claim history.worked(minute, minute + 1) == Int(history.is_working_at(minute))
+  claim history.minutes(:working, minute, minute + 1)
+    == Int(history.is_covered_at(minute) and history.counts_at(:working, minute))
+  claim history.failures(minute, minute + 1)
+    == Int(history.is_covered_at(minute) and history.fails_at(minute))
+  claim history.counting_at(minute).size >= history.at(minute).size
+  claim if history.is_handover_at(minute) { history.counting_at(minute).size == 0 }
+  claim if history.is_from_one_tree() { history.unrecorded.role == :unrecorded }
+  claim history.excused(month) <= history.allowance(month)
+  claim if history.terms().size == 0 { history.weighted_target(month.span) == 0 }
+  claim Verdict { ..verdict, is_carried: true, is_handover: false }.is_carried
+}
+END
+stet prove src/claims.stet
 stet test src/readme.stet
 stet test src/files.stet
