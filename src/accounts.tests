@@ -1,5 +1,6 @@
 import ./categories { Role }
 import ./helpers { Change, Early, Sketch, record, term }
+import ./model
 
 const shift = Span { start: 0, end: 720 }
 
@@ -52,10 +53,7 @@ test "a fleet's account matches the model" (
   account = Account(tree, histories.map(records => Truck("T", records, tree)), span)
 
   minutes = histories.flat_map(
-    records => List.filled_by(
-      span.minutes(),
-      offset => helpers.model_minute(records, start + offset),
-    )
+    records => List.filled_by(span.minutes(), offset => model.judge(records, start + offset))
   )
   expect account.elapsed == minutes.size
   expect account.working == minutes.count(minute => minute.role == :working)
@@ -65,7 +63,7 @@ test "a fleet's account matches the model" (
   expect account.mine_damage == minutes.count(minute => minute.role == :damage)
   expect account.service == minutes.count(minute => minute.role == :service)
   expect account.available() == minutes.count(minute => minute.downtime is none)
-  expect account.failures == histories.sum(records => helpers.model_failures(records, span))
+  expect account.failures == histories.sum(records => model.failures(records, span))
   for role in Role.all {
     leaf = tree.leaf(role.name) else panic("each role has a leaf")
     expect account.by_category[leaf.position] == minutes.count(minute => minute.role == role)
@@ -121,11 +119,11 @@ test "an account has just the minutes under contract" (
   span = Span { start, end: helpers.last_minute }
   account = Account(tree, [Truck("T", records, tree, Contract(terms))], span)
 
-  counted = helpers.model_covered(terms, span)
+  counted = model.under_contract(terms, span)
   expect account.elapsed == counted.size
   expect account.failures
-    == counted.sum(at => helpers.model_failures(records, Span { start: at, end: at + 1 }))
-  minutes = counted.map(at => helpers.model_minute(records, at))
+    == counted.sum(at => model.failures(records, Span { start: at, end: at + 1 }))
+  minutes = counted.map(at => model.judge(records, at))
   for role in Role.all {
     leaf = tree.leaf(role.name) else panic("each role has a leaf")
     expect account.by_category[leaf.position] == minutes.count(minute => minute.role == role)

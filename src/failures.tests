@@ -1,5 +1,6 @@
 import ./categories { Role }
 import ./helpers { Early, Sketch }
+import ./model
 import ./verdicts { Record }
 
 fn failures_in(history: [(Role, Int, Int)]) -> Failures {
@@ -43,8 +44,7 @@ test "the count matches the model" (ranks: List<Role>, sketches: List<Sketch>, s
   tree = helpers.tree_ranking(ranks)
   records = helpers.records_of(tree, sketches)
   span = Span { start, end: helpers.last_minute }
-  expect Failures(Timeline(records, tree.unrecorded)).count(span)
-    == helpers.model_failures(records, span)
+  expect Failures(Timeline(records, tree.unrecorded)).count(span) == model.failures(records, span)
 }
 
 // Dispatch says working throughout. After some minutes of that, another record interrupts it.
@@ -64,6 +64,5 @@ test "the count matches the model when work comes in short runs" (
 
   records.push(helpers.record(tree, :working, 0, now))
   span = Span { start: min(start, now), end: now }
-  expect Failures(Timeline(records, tree.unrecorded)).count(span)
-    == helpers.model_failures(records, span)
+  expect Failures(Timeline(records, tree.unrecorded)).count(span) == model.failures(records, span)
 }

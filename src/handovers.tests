@@ -1,7 +1,8 @@
 import ./accounts { Account, Truck }
 import ./categories { Role, Tree }
 import ./timelines { Timeline }
-import ./helpers { ModelMinute }
+import ./helpers
+import ./model { ModelMinute }
 
 // Describes each handover, with the role of its evidence. The roles in `first` get the best ranks.
 fn handovers_in(history: [(Role, Int, Int)], first: [Role] = []) -> List<Text> {
@@ -110,12 +111,12 @@ test "a history with many gaps matches the model, and has the failures of its wr
   tree = helpers.tree_ranking(ranks)
   records = records_after(tree, steps)
   truck = Truck("T", records, tree)
-  expect minutes_of(truck) == List.filled_by(steps_end, at => helpers.model_minute(records, at))
+  expect minutes_of(truck) == List.filled_by(steps_end, at => model.judge(records, at))
 
   whole = Span { start: 0, end: steps_end }
-  expect Account(tree, [truck], whole).failures == helpers.model_failures(records, whole)
+  expect Account(tree, [truck], whole).failures == model.failures(records, whole)
   for start in truck.failures.starts {
-    expect helpers.model_failures(records, Span { start, end: start + 1 }) == 1
+    expect model.failures(records, Span { start, end: start + 1 }) == 1
   }
 }
 

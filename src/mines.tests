@@ -3,7 +3,8 @@
 import ./calendars { Period }
 import ./categories { Category, Role, Tree }
 import ./contracts { Term }
-import ./helpers { Change, Early, ModelMinute, Sketch }
+import ./helpers { Change, Early, Sketch }
+import ./model { ModelMinute }
 import ./reports { Grouping, Report }
 import ./spans { Span }
 import ./verdicts { Record, Source }
@@ -102,7 +103,7 @@ fn Mine.terms(self, truck: Name) -> List<Term> {
   helpers.terms_of(amendments.filter(one => (one.truck else truck) == truck).map(one => one.change))
 }
 
-fn Mine.covered(self, truck: Name) -> List<Int> { helpers.model_covered(@terms(truck), @whole()) }
+fn Mine.covered(self, truck: Name) -> List<Int> { model.under_contract(@terms(truck), @whole()) }
 
 // The truck's records of work that begin after this minute, and before the report ends.
 fn Mine.work_after(self, truck: Name, minute: Int) -> List<Record> {
@@ -238,13 +239,13 @@ pub fn Mine.report(self, report: Report, grouping: Grouping, trucks: [Name]) -> 
 
 fn minutes_of(histories: [History], span: Span) -> List<ModelMinute> {
   histories.flat_map(history => {
-    helpers.model_covered(history.terms, span).map(at => helpers.model_minute(history.records, at))
+    model.under_contract(history.terms, span).map(at => model.judge(history.records, at))
   })
 }
 
 fn failures_of(history: History, span: Span) -> Int {
-  helpers.model_covered(history.terms, span)
-    .sum(at => helpers.model_failures(history.records, Span { start: at, end: at + 1 }))
+  model.under_contract(history.terms, span)
+    .sum(at => model.failures(history.records, Span { start: at, end: at + 1 }))
 }
 
 fn two_places(part: Int, whole: Int) -> Text {
@@ -280,7 +281,7 @@ fn statement_row(histories: [History], month: Period) -> Text {
   month_minutes = if month.name == "2026-03" { 31 * 1440 } else { 30 * 1440 + 60 }
   var allowance = 0, excused = 0, targets = List<Int>()
   for history in histories {
-    terms = helpers.model_covered(history.terms, month.span)
+    terms = model.under_contract(history.terms, month.span)
       .flat_map(minute => history.terms.filter(term => term.span.has(minute)))
     own = terms.sum(term => term.service_hours.units * 60) / 100 / month_minutes
     allowance += own
@@ -317,12 +318,12 @@ fn category_rows(tree: Tree, histories: [History], span: Span) -> List<Text> {
 }
 
 fn evidence_for(records: [Record], minute: Int) -> Text {
-  if helpers.model_handover_end(records, minute) is some(next) {
+  if model.handover_end(records, minute) is some(next) {
     return "before {evidence_for(records, next)}"
   }
 
-  role = helpers.model_minute(records, minute).role
-  if role == :mine_wait and helpers.model_wait_gaps(records, minute) is [gap] {
+  role = model.judge(records, minute).role
+  if role == :mine_wait and model.carried_gaps(records, minute) is [gap] {
     return "before {cited_in(records, role, gap.span.end)}"
   }
 
@@ -338,9 +339,9 @@ fn cited_in(records: [Record], role: Role, minute: Int) -> Text {
 
 fn history_rows(history: History, span: Span) -> List<Text> {
   History { records, terms } = history
-  covered = helpers.model_covered(terms, span)
+  covered = model.under_contract(terms, span)
   minutes = List.filled_by(span.minutes(), at => {
-    minute = helpers.model_minute(records, span.start + at)
+    minute = model.judge(records, span.start + at)
     (minute, evidence_for(records, span.start + at), covered.has(span.start + at))
   })
 
@@ -349,7 +350,7 @@ fn history_rows(history: History, span: Span) -> List<Text> {
     if minutes.get(at + 1) == minutes[at] { continue }
     run = Span { start, end: span.start + at + 1 }
     party = minute.downtime?.name else ""
-    failures = helpers.model_failures(records, run)
+    failures = model.failures(records, run)
     if is_covered {
       rows.push("{times(run)},{run.minutes()},{minute.role},{party},{failures},{evidence}")
     }

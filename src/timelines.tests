@@ -1,5 +1,6 @@
 import ./categories { Role }
-import ./helpers { ModelMinute, Sketch, record }
+import ./helpers { Sketch, record }
+import ./model { ModelMinute }
 
 fn described(pieces: [Stretch]) -> Text {
   pieces
@@ -43,16 +44,16 @@ test "each minute matches the model, under any ranks" (ranks: List<Role>, sketch
     })
 
     if is_carried {
-      [gap] = helpers.model_wait_gaps(records, piece.span.start) else panic("it's in a wait's gap")
+      [gap] = model.carried_gaps(records, piece.span.start) else panic("it's in a wait's gap")
       expect evidence is some(cited) and records.has(cited)
       expect evidence?.span.start == gap.span.end and evidence?.category == category
     } else if evidence is some(cited) {
-      cited_minute = helpers.model_handover_end(records, piece.span.start) else piece.span.start
+      cited_minute = model.handover_end(records, piece.span.start) else piece.span.start
       expect records.has(cited) and cited.span.has(cited_minute)
-      expect cited.category.role == helpers.written_minute(records, cited_minute).role
+      expect cited.category.role == model.judge_as_written(records, cited_minute).role
       expect is_handover or cited.category == category
     }
   }
 
-  expect minutes == List.filled_by(whole.end, minute => helpers.model_minute(records, minute))
+  expect minutes == List.filled_by(whole.end, minute => model.judge(records, minute))
 }

@@ -1,6 +1,7 @@
 import ./categories { Role }
 import ./failures { Failures }
 import ./helpers
+import ./model
 import ./timelines { Timeline }
 import ./verdicts { Source }
 
@@ -107,7 +108,7 @@ fn minutes_in(span: Span) -> List<Int> { List.filled_by(span.minutes(), at => sp
 
 test "each minute counts as if a record covered the gaps that a wait runs through" (job: Job) {
   records = job.records()
-  var covers = minutes_in(whole).flat_map(minute => helpers.model_wait_gaps(records, minute))
+  var covers = minutes_in(whole).flat_map(minute => model.carried_gaps(records, minute))
   covers.dedup()
   as_if = job.verdicts(records + covers.map(cover => Record { ..cover, line: 1 }))
   for minute, verdict in job.verdicts(records) {
@@ -126,7 +127,7 @@ test "each minute counts as if a record covered the gaps that a wait runs throug
       expect verdict == as_if[minute]
     }
 
-    modeled = helpers.model_minute(records, minute)
+    modeled = model.judge(records, minute)
     expect (verdict.category.role, verdict.downtime) == (modeled.role, modeled.downtime)
   }
 }
@@ -158,13 +159,13 @@ test "a wait's gap takes no work, and changes no failure" (job: Job) {
   records = job.records()
   for minute, verdict in job.verdicts(records) {
     expect (verdict.category.role == :working)
-      == (helpers.written_minute(records, minute).role == :working)
+      == (model.judge_as_written(records, minute).role == :working)
   }
 
   starts = Failures(job.timeline(records)).starts
-  expect starts.size == helpers.model_failures(records, whole)
+  expect starts.size == model.failures(records, whole)
   for start in starts {
-    expect helpers.model_failures(records, Span { start, end: start + 1 }) == 1
+    expect model.failures(records, Span { start, end: start + 1 }) == 1
   }
 }
 
