@@ -3,11 +3,7 @@ import ./helpers { Early, Sketch }
 import ./model
 import ./verdicts { Record }
 
-fn failures_in(history: [(Role, Int, Int)]) -> Failures {
-  tree = helpers.tree_ranking()
-  records = history.map(((role, start, end)) => helpers.record(tree, role, start, end))
-  Failures(Timeline(records, tree.unrecorded))
-}
+fn failures_in(history: [(Role, Int, Int)]) -> Failures { helpers.truck_from(history).failures }
 
 test "a breakdown that crosses shifts is one failure, in the shift where it began" {
   // The shift changes at 720. The night crew's record may overlap the day's, touch it or leave a

@@ -1,14 +1,11 @@
 import ./accounts { Account, Truck }
 import ./categories { Role, Tree }
-import ./timelines { Timeline }
 import ./helpers
 import ./model { ModelMinute }
 
 // Describes each handover, with the role of its evidence. The roles in `first` get the best ranks.
 fn handovers_in(history: [(Role, Int, Int)], first: [Role] = []) -> List<Text> {
-  tree = helpers.tree_ranking(first)
-  records = history.map(((role, start, end)) => helpers.record(tree, role, start, end))
-  Timeline(records, tree.unrecorded).stretches.filter_map(stretch => {
+  helpers.truck_from(history, first).timeline.stretches.filter_map(stretch => {
     Verdict { category, evidence, is_handover, .. } = stretch.verdict
     if not is_handover { return none }
     "{stretch.span.start}-{stretch.span.end} {category.role} before {(try evidence).category.role}"

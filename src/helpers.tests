@@ -1,10 +1,11 @@
 // Builds trees, records and contracts for the other tests.
 import tzdata
 import zone { Zone }
+import ./accounts { Truck }
 import ./categories { Definition, Role, Tree }
-import ./contracts { ServiceHours, Target, Term }
+import ./contracts { Contract, ServiceHours, Target, Term }
 import ./spans { Span }
-import ./verdicts { Record }
+import ./verdicts { Record, Source }
 
 pub fn chile() -> Zone { tzdata.load("America/Santiago") else panic("that's a zone") }
 
@@ -33,9 +34,20 @@ pub fn tree_ranking(first: [Role] = []) -> Tree {
   Tree(definitions) catch _ { panic("the sample tree is valid") }
 }
 
-pub fn record(tree: Tree, role: Role, start: Int, end: Int) -> Record {
+pub fn record(tree: Tree, role: Role, start: Int, end: Int, source: Source = :dispatch) -> Record {
   category = tree.leaf(role.name) else panic("each role has a leaf")
-  Record { span: Span { start, end }, category }
+  Record { span: Span { start, end }, category, source }
+}
+
+// Has a record for each role, start and end. The roles in `first` get the best ranks.
+pub fn truck_from(
+  history: [(Role, Int, Int)],
+  first: [Role] = [],
+  contract: Contract? = none,
+) -> Truck {
+  tree = tree_ranking(first)
+  records = history.map(((role, start, end)) => record(tree, role, start, end))
+  Truck("T", records, tree, contract)
 }
 
 // With so few minutes to choose from, generated records often overlap and touch.

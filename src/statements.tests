@@ -1,6 +1,6 @@
 import ./categories { Role }
 import ./contracts { Term }
-import ./helpers { Change, Sketch, record, term }
+import ./helpers { Change, Sketch, term }
 
 // In a month of 6,000 minutes, each hour of free service is a hundredth of the elapsed time.
 fn month_of(minutes: Int) -> Period {
@@ -8,9 +8,7 @@ fn month_of(minutes: Int) -> Period {
 }
 
 fn truck_with(terms: [Term], history: [(Role, Int, Int)]) -> Truck {
-  tree = helpers.tree_ranking()
-  records = history.map(((role, start, end)) => record(tree, role, start, end))
-  Truck("T", records, tree, Contract(terms))
+  helpers.truck_from(history, contract: Contract(terms))
 }
 
 fn statement_of(trucks: [Truck], minutes: Int = 6000) -> Statement {

@@ -11,11 +11,11 @@ fn carried_in(waits: [(Int, Int)], others: [(Source, Role, Int, Int)] = []) -> L
   tree = helpers.tree_ranking()
   var records: List<Record> = [helpers.record(tree, :repair, 0, 200)]
   for (start, end) in waits {
-    records.push(Record { ..helpers.record(tree, :mine_wait, start, end), source: :workshop })
+    records.push(helpers.record(tree, :mine_wait, start, end, :workshop))
   }
 
   for (source, role, start, end) in others {
-    records.push(Record { ..helpers.record(tree, role, start, end), source })
+    records.push(helpers.record(tree, role, start, end, source))
   }
 
   Timeline(records, tree.unrecorded).stretches
@@ -63,13 +63,13 @@ table Length | minutes: Int {
   over_hour  | 61
 }
 
-// Dispatch may have one record beneath it all. Access is a second wait, with the best or worst
-// rank.
-data Job { ranks: List<Role>, is_access_first: Bool, beneath: Role?, steps: [Step; 4] }
+// A truck's log of waits. Dispatch may have one record beneath them all. Access is a second wait,
+// with the best or worst rank.
+data WaitLog { ranks: List<Role>, is_access_first: Bool, beneath: Role?, steps: [Step; 4] }
 
 const whole = Span { start: 0, end: 600 }
 
-fn Job.records(self) -> List<Record> {
+fn WaitLog.records(self) -> List<Record> {
   tree = helpers.tree_ranking(@ranks)
   access = Leaf { position: 99, rank: if @is_access_first { -1 } else { 99 }, role: :mine_wait }
   var records = List<Record>(), now = 1
@@ -80,8 +80,8 @@ fn Job.records(self) -> List<Record> {
   for step in @steps {
     if step.other is some(other) {
       start = now + other.after.minutes - Int(other.is_early)
-      record = helpers.record(tree, other.role, start, start + other.lasts.minutes)
-      records.push(Record { ..record, source: other.source })
+      end = start + other.lasts.minutes
+      records.push(helpers.record(tree, other.role, start, end, other.source))
     }
 
     now += step.gap.minutes
@@ -94,11 +94,11 @@ fn Job.records(self) -> List<Record> {
   records
 }
 
-fn Job.timeline(self, records: [Record]) -> Timeline {
+fn WaitLog.timeline(self, records: [Record]) -> Timeline {
   Timeline(records, helpers.tree_ranking(@ranks).unrecorded)
 }
 
-fn Job.verdicts(self, records: [Record]) -> List<Verdict> {
+fn WaitLog.verdicts(self, records: [Record]) -> List<Verdict> {
   @timeline(records)
     .during(whole)
     .flat_map(piece => List.filled(piece.span.minutes(), piece.verdict))
@@ -106,12 +106,12 @@ fn Job.verdicts(self, records: [Record]) -> List<Verdict> {
 
 fn minutes_in(span: Span) -> List<Int> { List.filled_by(span.minutes(), at => span.start + at) }
 
-test "each minute counts as if a record covered the gaps that a wait runs through" (job: Job) {
-  records = job.records()
+test "each minute counts as if a record covered the gaps that a wait runs through" (log: WaitLog) {
+  records = log.records()
   var covers = minutes_in(whole).flat_map(minute => model.carried_gaps(records, minute))
   covers.dedup()
-  as_if = job.verdicts(records + covers.map(cover => Record { ..cover, line: 1 }))
-  for minute, verdict in job.verdicts(records) {
+  as_if = log.verdicts(records + covers.map(cover => Record { ..cover, line: 1 }))
+  for minute, verdict in log.verdicts(records) {
     expect Verdict { ..verdict, evidence: as_if[minute].evidence, is_carried: false }
       == as_if[minute]
 
@@ -133,47 +133,49 @@ test "each minute counts as if a record covered the gaps that a wait runs throug
 }
 
 test "a wait that's closed and reopened within the hour counts as one that was left to run" (
-  job: Job,
+  log: WaitLog,
   closed: helpers.Early,
   gap: Length,
 ) {
   if gap.minutes > 60 { return }
 
   // The truck doesn't work, and the workshop logs nothing but waits.
-  others = job.records().filter(record => {
+  others = log.records().filter(record => {
     record.category.role != :working
       and (record.source != :workshop or record.category.role is :mine_wait | :mine_stop)
   })
 
-  tree = helpers.tree_ranking(job.ranks)
-  left_to_run = job.verdicts(others + [helpers.record(tree, :mine_wait, -1, whole.end)])
+  tree = helpers.tree_ranking(log.ranks)
+  left_to_run = log.verdicts(others + [helpers.record(tree, :mine_wait, -1, whole.end)])
   first = helpers.record(tree, :mine_wait, -1, closed)
   second = helpers.record(tree, :mine_wait, closed + gap.minutes, whole.end)
-  for minute, verdict in job.verdicts(others + [first, second]) {
+  for minute, verdict in log.verdicts(others + [first, second]) {
     expect verdict.category == left_to_run[minute].category
     expect verdict.downtime == left_to_run[minute].downtime and verdict.downtime != :contractor
   }
 }
 
-test "a wait's gap takes no work, and changes no failure" (job: Job) {
-  records = job.records()
-  for minute, verdict in job.verdicts(records) {
+test "a wait's gap takes no work, and changes no failure" (log: WaitLog) {
+  records = log.records()
+  for minute, verdict in log.verdicts(records) {
     expect (verdict.category.role == :working)
       == (model.judge_as_written(records, minute).role == :working)
   }
 
-  starts = Failures(job.timeline(records)).starts
+  starts = Failures(log.timeline(records)).starts
   expect starts.size == model.failures(records, whole)
   for start in starts {
     expect model.failures(records, Span { start, end: start + 1 }) == 1
   }
 }
 
-test "no minute is charged because a wait was logged, in another's gap or beside it" (job: Job) {
-  records = job.records()
-  with_all = job.verdicts(records)
+test "no minute is charged because a wait was logged, in another's gap or beside it" (
+  log: WaitLog,
+) {
+  records = log.records()
+  with_all = log.verdicts(records)
   for wait in records.filter(record => record.category.role is :mine_wait | :mine_stop) {
-    without = job.verdicts(records.filter(record => record != wait))
+    without = log.verdicts(records.filter(record => record != wait))
     for minute, verdict in with_all {
       if verdict.downtime == :contractor { expect without[minute].downtime == :contractor }
     }
