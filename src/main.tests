@@ -1,5 +1,6 @@
 // These tests run the real main on a simulated machine, with the files of example/.
 import server/scenarios { CommandResult, run_command, start_command, write_file }
+import ./headers
 import ./mines { Mine, Name }
 
 const example = embed "../example/"
@@ -15,7 +16,7 @@ fn with_example(scene: fn()) {
 
 // Lists a third truck in the example, under contract.
 fn add_truck(name: Str) {
-  write_file("mine/trucks.csv", "truck\nT01\nT02\n{name}\n")
+  write_file("mine/trucks.csv", headers.trucks + "T01\nT02\n{name}\n")
   for (file, bytes) in example {
     if file == "contract.csv" {
       write_file("mine/{file}", concat([bytes, "{name},2026-01-01 00:00,open,90,24\n"]))
@@ -208,7 +209,7 @@ const no_contract =
   "haul-hours: a statement needs the contract's terms, and there's no contract.csv\n"
 
 fn write_mine(mine: Mine) {
-  for (name, lines) in mine.files() { write_file("mine/{name}", lines.join("\n")) }
+  for (name, text) in mine.files() { write_file("mine/{name}", text) }
 }
 
 test "a generated mine is refused exactly if its records have a slip" (
@@ -255,7 +256,6 @@ test "every report of a generated mine matches the model" (drawn: Mine, chosen: 
   })
 }
 
-const headings = "truck,start,end,category\n"
 const all_day = "T01,2026-03-10 08:00,2026-03-11 08:00,hauling\n"
 const day_and_night = """
   shift,start,end
@@ -278,11 +278,11 @@ fn with_small_mine(scene: fn()) {
         unrecorded,,99,unrecorded
         """,
     )
-    write_file("mine/trucks.csv", "truck\nT01\n")
+    write_file("mine/trucks.csv", headers.trucks + "T01\n")
     write_file("mine/shifts.csv", day_and_night)
-    write_file("mine/dispatch.csv", headings + all_day)
-    write_file("mine/workshop.csv", headings)
-    write_file("mine/blasts.csv", headings)
+    write_file("mine/dispatch.csv", headers.records + all_day)
+    write_file("mine/workshop.csv", headers.records)
+    write_file("mine/blasts.csv", headers.records)
     scene()
   })
 }
@@ -314,7 +314,7 @@ test "a crane wait that was left open is refused, since the truck has hauled" wi
   with_small_mine(() => {
     write_file(
       "mine/workshop.csv",
-      headings + """
+      headers.records + """
         T01,2026-01-15 10:00,open,crane
         T01,2026-03-10 12:00,2026-03-10 18:00,engine
         """,
@@ -330,14 +330,14 @@ test "a repair may be open if no work starts after it within the report" with sc
   with_small_mine(() => {
     write_file(
       "mine/dispatch.csv",
-      headings + """
+      headers.records + """
         T01,2026-03-10 08:00,2026-03-11 02:00,hauling
         T01,2026-03-11 02:00,2026-03-11 02:05,hauling
         T01,2026-03-11 04:00,2026-03-11 05:00,no_operator
         T01,2026-03-11 08:00,2026-03-11 12:00,hauling
         """,
     )
-    write_file("mine/workshop.csv", headings + "T01,2026-03-11 02:00,open,engine")
+    write_file("mine/workshop.csv", headers.records + "T01,2026-03-11 02:00,open,engine")
     summarizes(:all, ["T01,1440,1080,0,360,0,360,0,0,1,75.00,75.00,100.00,18.00"])
   })
 }
@@ -347,12 +347,12 @@ const own_up =
 
 test "a listed truck that has no record within the report is refused" with scenarios {
   with_small_mine(() => {
-    write_file("mine/trucks.csv", "truck\nT01\nT03\n")
+    write_file("mine/trucks.csv", headers.trucks + "T01\nT03\n")
     write_file(
       "mine/dispatch.csv",
-      headings + all_day + "T03,2026-03-09 08:00,2026-03-10 08:00,hauling",
+      headers.records + all_day + "T03,2026-03-09 08:00,2026-03-10 08:00,hauling",
     )
-    write_file("mine/blasts.csv", headings + ",2026-03-10 18:00,2026-03-10 18:30,blasting")
+    write_file("mine/blasts.csv", headers.records + ",2026-03-10 18:00,2026-03-10 18:30,blasting")
     refuses(
       "trucks.csv: T03 has no dispatch or workshop record from 2026-03-10 08:00-03:00"
         + " to 2026-03-11 08:00-03:00. {own_up}"
@@ -367,9 +367,9 @@ test "a silence of 72 hours and a minute is refused, though a blast is in it" wi
     write_file("mine/shifts.csv", with_later_day)
     write_file(
       "mine/dispatch.csv",
-      headings + all_day + "T01,2026-03-14 08:01,2026-03-14 20:00,hauling",
+      headers.records + all_day + "T01,2026-03-14 08:01,2026-03-14 20:00,hauling",
     )
-    write_file("mine/blasts.csv", headings + ",2026-03-12 18:00,2026-03-12 18:30,blasting")
+    write_file("mine/blasts.csv", headers.records + ",2026-03-12 18:00,2026-03-12 18:30,blasting")
     refuses(
       "trucks.csv: T01 has no dispatch or workshop record from 2026-03-11 08:00-03:00"
         + " to 2026-03-14 08:01-03:00. {own_up}"
@@ -380,16 +380,19 @@ test "a silence of 72 hours and a minute is refused, though a blast is in it" wi
 test "a silence of 72 hours is available, and so is a longer one that's owned up to"
     with scenarios {
   with_small_mine(() => {
-    write_file("mine/trucks.csv", "truck\nT01\nT03\n")
+    write_file("mine/trucks.csv", headers.trucks + "T01\nT03\n")
     write_file("mine/shifts.csv", with_later_day)
     write_file(
       "mine/dispatch.csv",
-      headings + all_day + """
+      headers.records + all_day + """
         T01,2026-03-14 08:00,2026-03-14 20:00,hauling
         T03,2026-03-10 08:00,2026-03-14 20:00,unrecorded
         """,
     )
-    write_file("mine/workshop.csv", headings + "T01,2026-03-10 12:00,2026-03-10 18:00,engine")
+    write_file(
+      "mine/workshop.csv",
+      headers.records + "T01,2026-03-10 12:00,2026-03-10 18:00,engine",
+    )
     summarizes(:all, [
       "T01,6480,1800,4320,360,4320,360,0,0,1,94.44,94.44,29.41,30.00",
       "T03,6480,0,6480,0,6480,0,0,0,0,100.00,100.00,0.00,",
@@ -461,7 +464,7 @@ test "14 minutes' work doesn't end a breakdown, even twice, but 8 and then 7 do"
   with_small_mine(() => {
     write_file(
       "mine/dispatch.csv",
-      headings + """
+      headers.records + """
         T01,2026-03-10 08:00,2026-03-10 13:08,hauling
         T01,2026-03-10 13:08,2026-03-10 13:53,no_operator
         T01,2026-03-10 13:53,2026-03-11 08:00,hauling
@@ -469,7 +472,7 @@ test "14 minutes' work doesn't end a breakdown, even twice, but 8 and then 7 do"
     )
     write_file(
       "mine/workshop.csv",
-      headings + """
+      headers.records + """
         T01,2026-03-10 10:00,2026-03-10 11:00,engine
         T01,2026-03-10 11:14,2026-03-10 12:00,engine
         T01,2026-03-10 12:14,2026-03-10 13:00,engine
@@ -479,8 +482,6 @@ test "14 minutes' work doesn't end a breakdown, even twice, but 8 and then 7 do"
     summarizes(:all, ["T01,1440,1183,45,212,0,212,0,0,2,85.28,85.28,96.34,9.86"])
   })
 }
-
-const terms_header = "truck,start,end,target,service_hours\n"
 
 // The contract's cases have these categories, and no workshop records or blasts to begin with.
 fn with_fleet(trucks: [Str], shifts: Str, dispatch: Str, scene: fn()) {
@@ -498,11 +499,11 @@ fn with_fleet(trucks: [Str], shifts: Str, dispatch: Str, scene: fn()) {
         unrecorded,,99,unrecorded
         """,
     )
-    write_file("mine/trucks.csv", "truck\n" + trucks.join("\n"))
-    write_file("mine/shifts.csv", "shift,start,end\n" + shifts)
-    write_file("mine/dispatch.csv", headings + dispatch)
-    write_file("mine/workshop.csv", headings)
-    write_file("mine/blasts.csv", headings)
+    write_file("mine/trucks.csv", headers.trucks + trucks.join("\n"))
+    write_file("mine/shifts.csv", headers.shifts + shifts)
+    write_file("mine/dispatch.csv", headers.records + dispatch)
+    write_file("mine/workshop.csv", headers.records)
+    write_file("mine/blasts.csv", headers.records)
     scene()
   })
 }
@@ -517,16 +518,16 @@ fn with_gaps_in_the_contract(scene: fn()) {
   with_fleet(["T01", "T02"], shifts, dispatch, () => {
     write_file(
       "mine/workshop.csv",
-      headings + """
+      headers.records + """
         T01,2026-06-10 13:00,2026-06-10 17:00,engine
         T02,2026-06-10 21:00,2026-06-11 00:00,engine
         T02,2026-06-11 04:00,2026-06-11 05:00,engine
         """,
     )
-    write_file("mine/blasts.csv", headings + ",2026-06-10 18:00,2026-06-10 18:30,blasting")
+    write_file("mine/blasts.csv", headers.records + ",2026-06-10 18:00,2026-06-10 18:30,blasting")
     write_file(
       "mine/contract.csv",
-      terms_header + """
+      headers.contract + """
         T01,2026-01-01 00:00,2026-06-10 14:00,90,24
         T01,2026-06-10 16:00,open,90,24
         T02,2026-06-10 22:00,open,90,24
@@ -588,7 +589,7 @@ test "a silence runs on across two rows of the contract that touch" with scenari
   with_fleet(["T01", "T02"], june, dispatch, () => {
     write_file(
       "mine/contract.csv",
-      terms_header + """
+      headers.contract + """
         T01,2026-01-01 00:00,open,90,24
         T02,2026-06-21 00:00,2026-06-23 00:00,80,0
         T02,2026-06-23 00:00,open,88,24
@@ -606,7 +607,8 @@ test "a row that overlaps an open one is refused, though it's after the report" 
   with_small_mine(() => {
     write_file(
       "mine/contract.csv",
-      terms_header + "T01,2026-01-01 00:00,open,90,24\nT01,2027-01-01 00:00,2028-01-01 00:00,88,24",
+      headers.contract
+        + "T01,2026-01-01 00:00,open,90,24\nT01,2027-01-01 00:00,2028-01-01 00:00,88,24",
     )
     refuses("contract.csv:3: it overlaps T01's row at contract.csv:2", has_contract: true)
   })
@@ -633,7 +635,7 @@ test "a statement has a truck that arrives on 21 June, and one that has left" wi
   with_fleet(["T01", "T02", "T03"], june, dispatch, () => {
     write_file(
       "mine/workshop.csv",
-      headings + """
+      headers.records + """
         T01,2026-06-05 08:00,2026-06-06 14:00,service
         T01,2026-06-05 10:00,2026-06-05 12:00,crane
         T01,2026-06-12 08:00,2026-06-12 18:00,engine
@@ -642,7 +644,7 @@ test "a statement has a truck that arrives on 21 June, and one that has left" wi
     )
     write_file(
       "mine/contract.csv",
-      terms_header + """
+      headers.contract + """
         T01,2026-01-01 00:00,open,90,24
         T02,2026-06-21 00:00,open,88,24
         T03,2025-01-01 00:00,2026-06-01 00:00,85,24
@@ -667,7 +669,7 @@ test "a statement follows terms that change, and March's allowance isn't kept fo
   with_fleet(["T01"], "a,{span}", "T01,{span},hauling", () => {
     write_file(
       "mine/workshop.csv",
-      headings + """
+      headers.records + """
         T01,2026-03-31 22:00,2026-04-02 04:00,service
         T01,2026-04-20 00:00,2026-04-23 00:00,engine
         T01,2026-04-23 00:00,2026-04-23 06:00,parts
@@ -697,7 +699,7 @@ test "a target is missed by a minute, though the rounded figures are equal" with
   with_fleet(["T01", "T02"], june, dispatch, () => {
     write_file(
       "mine/workshop.csv",
-      headings + """
+      headers.records + """
         T01,2026-06-10 00:00,2026-06-13 00:01,engine
         T02,2026-06-10 00:00,2026-06-13 00:00,engine
         T02,2026-06-20 08:00,2026-06-20 16:00,service
@@ -705,7 +707,7 @@ test "a target is missed by a minute, though the rounded figures are equal" with
     )
     write_file(
       "mine/contract.csv",
-      terms_header + "T01,2026-01-01 00:00,open,90,0\nT02,2026-01-01 00:00,open,90,8",
+      headers.contract + "T01,2026-01-01 00:00,open,90,0\nT02,2026-01-01 00:00,open,90,8",
     )
     expect run_command("statement mine") == CommandResult {
       stdout: """
@@ -725,7 +727,7 @@ test "a statement needs a contract, and is always by month" with scenarios {
     expect run_command("statement mine --csv")
       == CommandResult { exit_code: 2, stderr: no_contract }
 
-    write_file("mine/contract.csv", terms_header + "T01,2026-01-01 00:00,open,90,24")
+    write_file("mine/contract.csv", headers.contract + "T01,2026-01-01 00:00,open,90,24")
     expect run_command("statement mine --by month").exit_code == 0
     grouping = each("shift", "all")
     expect run_command("statement mine --by {grouping}") == CommandResult {
@@ -753,7 +755,7 @@ fn with_workshop(trucks: [Str], shifts: Str, dispatch: Str, workshop: Str, scene
         unrecorded,,99,unrecorded
         """,
     )
-    write_file("mine/workshop.csv", headings + workshop)
+    write_file("mine/workshop.csv", headers.records + workshop)
     scene()
   })
 }
@@ -919,7 +921,7 @@ test "a gap is measured whole across the edge of a month or of the contract" wit
   with_workshop(["T01", "T02", "T03"], shift, dispatch, workshop, () => {
     write_file(
       "mine/contract.csv",
-      terms_header + """
+      headers.contract + """
         T01,2026-01-01 00:00,open,75,24
         T02,2026-01-01 00:00,open,75,24
         T03,2026-07-01 00:10,open,75,24
@@ -971,7 +973,10 @@ test "a handover doesn't break a silence" with scenarios {
     T01,2026-06-10 20:15,2026-06-10 23:00,engine
     """
   with_workshop(["T01"], june_day_and_night, "", workshop, () => {
-    write_file("mine/contract.csv", terms_header + "T01,2026-06-10 19:50,2026-06-10 20:10,90,24")
+    write_file(
+      "mine/contract.csv",
+      headers.contract + "T01,2026-06-10 19:50,2026-06-10 20:10,90,24",
+    )
     refuses(
       "trucks.csv: T01 has no dispatch or workshop record from 2026-06-10 19:50-04:00"
         + " to 2026-06-10 20:10-04:00 while it's under contract. {own_up}",
@@ -1019,7 +1024,7 @@ test "a crane wait that's closed and reopened at the shift change isn't charged"
     undiagnosed_in_the_evening("T01"),
     workshop,
     () => {
-      write_file("mine/contract.csv", terms_header + "T01,2026-01-01 00:00,open,90,0")
+      write_file("mine/contract.csv", headers.contract + "T01,2026-01-01 00:00,open,90,0")
       expect run_command("statement mine --csv") == CommandResult {
         stdout: statement_header
           + "2026-06,2026-06-10 08:00-04:00,2026-06-11 08:00-04:00,"
@@ -1076,7 +1081,10 @@ test "a wait runs through 60 minutes or a blast, but not 61, a repair, work or a
     T06,2026-06-10 20:15,2026-06-10 23:00,crane
     """
   with_example_tree(trucks, june_day_and_night, dispatch, workshop, () => {
-    write_file("mine/blasts.csv", headings + "T06,2026-06-10 19:50,2026-06-10 20:10,blasting")
+    write_file(
+      "mine/blasts.csv",
+      headers.records + "T06,2026-06-10 19:50,2026-06-10 20:10,blasting",
+    )
     summarizes(:all, [
       "T01,1440,1080,360,0,0,0,360,0,1,100.00,75.00,100.00,18.00",
       "T02,1440,1080,299,61,0,61,299,0,1,95.76,75.00,100.00,18.00",
@@ -1110,7 +1118,10 @@ test "a wait's gap doesn't break a silence" with scenarios {
     T01,2026-06-10 20:15,2026-06-10 23:00,crane
     """
   with_workshop(["T01"], june_day_and_night, "", workshop, () => {
-    write_file("mine/contract.csv", terms_header + "T01,2026-06-10 19:50,2026-06-10 20:10,90,24")
+    write_file(
+      "mine/contract.csv",
+      headers.contract + "T01,2026-06-10 19:50,2026-06-10 20:10,90,24",
+    )
     refuses(
       "trucks.csv: T01 has no dispatch or workshop record from 2026-06-10 19:50-04:00"
         + " to 2026-06-10 20:10-04:00 while it's under contract. {own_up}",
@@ -1133,7 +1144,7 @@ test "a crane wait that's forgotten doesn't clear the rest of the month" with sc
     T01,2026-06-25 00:00,2026-07-02 00:00,tyres
     """
   with_example_tree(["T01"], june, dispatch, workshop, () => {
-    write_file("mine/contract.csv", terms_header + "T01,2026-01-01 00:00,open,90,0")
+    write_file("mine/contract.csv", headers.contract + "T01,2026-01-01 00:00,open,90,0")
     refuses("workshop.csv:3: {left_open}", has_contract: true)
   })
 }
@@ -1141,7 +1152,7 @@ test "a crane wait that's forgotten doesn't clear the rest of the month" with sc
 test "open hauling doesn't fill the days after the export" with scenarios {
   dispatch = "T01,2026-06-01 00:00,2026-06-03 00:00,hauling\nT01,2026-06-05 00:00,open,hauling"
   with_example_tree(["T01"], june, dispatch, "T01,2026-06-03 00:00,2026-06-05 00:00,engine", () => {
-    write_file("mine/contract.csv", terms_header + "T01,2026-01-01 00:00,open,90,0")
+    write_file("mine/contract.csv", headers.contract + "T01,2026-01-01 00:00,open,90,0")
     refuses("dispatch.csv:3: {left_open}", has_contract: true)
   })
 }
@@ -1157,7 +1168,7 @@ test "a repair may be open for days, and a wait or hauling for 24 hours" with sc
     write_file("mine/blasts.csv", "truck,start,end,category,note")
     write_file(
       "mine/contract.csv",
-      terms_header + "T01,2026-01-01 00:00,open,90,0\nT02,2026-01-01 00:00,open,90,0",
+      headers.contract + "T01,2026-01-01 00:00,open,90,0\nT02,2026-01-01 00:00,open,90,0",
     )
     month = "2026-06,2026-06-01 00:00-04:00,2026-07-01 00:00-04:00"
     expect run_command("statement mine --csv") == CommandResult {
@@ -1214,7 +1225,7 @@ test "each exit code" with scenarios {
       stderr: "haul-hours: absent/categories.csv: no such file or folder\n",
     }
 
-    write_file("mine/blasts.csv", "truck,start,end,category\n,,,blasting\n")
+    write_file("mine/blasts.csv", headers.records + ",,,blasting\n")
     expect run_command("summary mine")
       == CommandResult { exit_code: 1, stderr: "haul-hours: blasts.csv:2: the start is blank\n" }
   })
@@ -1236,15 +1247,12 @@ test "a missing file stops the report, and isn't taken for an empty one" with sc
 
 test "a name can't send the terminal a command" with scenarios {
   with_example(() => {
-    write_file("mine/shifts.csv", "shift,start,end\na\u{1b}[2J,2026-03-31 08:00,2026-03-31 20:00\n")
+    write_file("mine/shifts.csv", headers.shifts + "a\u{1b}[2J,2026-03-31 08:00,2026-03-31 20:00\n")
     add_truck("b\u{1b}[2J")
     complaint = run_command("summary mine").stderr
     expect complaint.count("[2J") == 1 and not complaint.contains("\u{1b}")
 
-    write_file(
-      "mine/workshop.csv",
-      "truck,start,end,category\nb\u{1b}[2J,2026-03-31 08:00,open,engine",
-    )
+    write_file("mine/workshop.csv", headers.records + "b\u{1b}[2J,2026-03-31 08:00,open,engine")
     printed = run_command("summary mine --by shift").stdout
     expect printed.count("[2J") == 2 and not printed.contains("\u{1b}")
   })

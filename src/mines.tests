@@ -3,6 +3,7 @@
 import ./calendars { Period }
 import ./categories { Category, Role, Tree }
 import ./contracts { Term }
+import ./headers
 import ./helpers { Change, Early, Sketch }
 import ./model { ModelMinute }
 import ./reports { Grouping, Report }
@@ -171,8 +172,8 @@ fn parent_code(tree: Tree, category: Category) -> Text {
   if category.parent is some(parent) { tree.categories[parent].code } else { "" }
 }
 
-// Each file's name and lines.
-pub fn Mine.files(self) -> List<(Text, List<Text>)> {
+// Each file's name and text.
+pub fn Mine.files(self) -> List<(Text, Text)> {
   tree = helpers.tree_ranking(@ranks)
   definitions = tree.categories.map(category => {
     rank_and_role = if category.leaf is some(leaf) { "{leaf.rank},{leaf.role}" } else { "," }
@@ -184,10 +185,10 @@ pub fn Mine.files(self) -> List<(Text, List<Text>)> {
     .filter(period => period.name != "no shift")
     .map(shift => "{shift.name},{clock(shift.span.start)},{clock(shift.span.end)}")
 
-  var files: List<(Text, List<Text>)> = [
-    ("categories.csv", ["category,parent,rank,role"] + definitions),
-    ("trucks.csv", ["truck"] + Name.all.map(name => "{name}")),
-    ("shifts.csv", ["shift,start,end"] + shifts),
+  var files: List<(Text, Text)> = [
+    ("categories.csv", headers.categories + definitions.join("\n")),
+    ("trucks.csv", headers.trucks + Name.all.map(name => "{name}").join("\n")),
+    ("shifts.csv", headers.shifts + shifts.join("\n")),
   ]
   for source in Source.all {
     lines = @rows(tree, source).map(row => {
@@ -195,7 +196,7 @@ pub fn Mine.files(self) -> List<(Text, List<Text>)> {
       "{row.truck?.name else ""},{written(span)},{category.role}"
     })
 
-    files.push(("{source}.csv", ["truck,start,end,category"] + lines))
+    files.push(("{source}.csv", headers.records + lines.join("\n")))
   }
 
   if @contract is not none {
@@ -203,7 +204,7 @@ pub fn Mine.files(self) -> List<(Text, List<Text>)> {
       "{truck},{written(term.span)},{term.target},{term.service_hours}"
     }))
 
-    files.push(("contract.csv", ["truck,start,end,target,service_hours"] + lines.reversed()))
+    files.push(("contract.csv", headers.contract + lines.reversed().join("\n")))
   }
 
   files

@@ -1,32 +1,33 @@
 import ./accounts { Account }
 import ./contracts { ServiceHours, Target }
+import ./headers
 import ./helpers { chile }
 
-const tree_header = "category,parent,rank,role\n"
-const header = "truck,start,end,category\n"
-
 // A truck needs some record. These have the worst rank, and so take no minute from another.
-const owned_up = header + """
+const owned_up = headers.records + """
   T1,2026-03-02 08:00,2026-03-02 20:00,gaps
   T2,2026-03-02 08:00,2026-03-02 20:00,gaps
 
   """
 
+const small_tree = headers.categories + """
+  down,,,
+  repair,down,1,repair
+  blast,,2,mine_stop
+  haul,,3,working
+  gaps,,4,unrecorded
+  """
+const two_trucks = headers.trucks + "T1\nT2\n"
+const one_shift = headers.shifts + "day,2026-03-02 08:00,2026-03-02 20:00\n"
+
 fn plain() -> Files {
   Files {
-    categories: """
-      category,parent,rank,role
-      down,,,
-      repair,down,1,repair
-      blast,,2,mine_stop
-      haul,,3,working
-      gaps,,4,unrecorded
-      """,
-    trucks: "truck\nT1\nT2\n",
-    shifts: "shift,start,end\nday,2026-03-02 08:00,2026-03-02 20:00\n",
+    categories: small_tree,
+    trucks: two_trucks,
+    shifts: one_shift,
     dispatch: owned_up,
-    workshop: header,
-    blasts: header,
+    workshop: headers.records,
+    blasts: headers.records,
   }
 }
 
@@ -39,19 +40,19 @@ fn outcome(files: Files) -> Text {
 }
 
 test "a blast stops the truck that it names, or else all of them" {
-  blasts = header
+  blasts = headers.records
     + ",2026-03-02 12:00,2026-03-02 12:30,blast\nT2,2026-03-02 12:20,2026-03-02 12:45,blast\n"
   expect outcome(Files { ..plain(), blasts }) == "[0, 0, 30, 0, 690] [0, 0, 45, 0, 675]"
 }
 
 test "an open record lasts to the end of the report" {
   dispatch = owned_up + "T1,2026-03-01 20:00,open,haul\n"
-  workshop = header + "T1,2026-03-02 19:00,open,repair\nT2,2026-03-09 10:00,open,repair\n"
+  workshop = headers.records + "T1,2026-03-02 19:00,open,repair\nT2,2026-03-09 10:00,open,repair\n"
   expect outcome(Files { ..plain(), dispatch, workshop }) == "[60, 60, 0, 660, 0] [0, 0, 0, 0, 720]"
 }
 
 test "an open repair doesn't lapse" {
-  expect outcome(Files { ..plain(), workshop: header + "T1,1990-01-01 00:00,open,repair" })
+  expect outcome(Files { ..plain(), workshop: headers.records + "T1,1990-01-01 00:00,open,repair" })
     == "[720, 720, 0, 0, 0] [0, 0, 0, 0, 720]"
 }
 
@@ -65,8 +66,8 @@ test "work contradicts an open record if it starts later, and before the report 
     ("T2,2026-03-02 09:00,2026-03-02 10:00", false),
   )
   category = each("repair", "blast", "haul", "gaps")
-  dispatch = header + "T1,2026-03-01 20:00,open,{category}"
-  workshop = header + "T2,2026-03-02 08:00,2026-03-02 20:00,gaps\n{work},haul"
+  dispatch = headers.records + "T1,2026-03-01 20:00,open,{category}"
+  workshop = headers.records + "T2,2026-03-02 08:00,2026-03-02 20:00,gaps\n{work},haul"
   files = Files { ..plain(), dispatch, workshop }
   if is_refused {
     expect outcome(files)
@@ -82,57 +83,57 @@ test "later work contradicts an open repair, however long that may stay open" {
   expect outcome(Files {
     ..plain(),
     dispatch,
-    workshop: header + "T1,1990-01-01 00:00,open,repair",
+    workshop: headers.records + "T1,1990-01-01 00:00,open,repair",
   })
     == "workshop.csv:2: this record is open, but T1 starts work after it"
       + " at dispatch.csv:4, so write its end"
 }
 
 test "a record that has an end isn't open, however late that is" {
-  dispatch = header + """
+  dispatch = headers.records + """
     T1,2026-03-02 09:00,2026-03-02 10:00,haul
     T2,2026-03-02 09:00,2026-03-02 10:00,haul
     """
-  workshop = header + "T1,2026-03-01 10:00,9999-12-31 23:59:59Z,repair"
+  workshop = headers.records + "T1,2026-03-01 10:00,9999-12-31 23:59:59Z,repair"
   expect outcome(Files { ..plain(), dispatch, workshop })
     == "[720, 720, 0, 0, 0] [0, 0, 0, 60, 660]"
 }
 
 test "a breakdown that was under way before the first shift isn't a new failure" {
   // The first record ends the day before, so only what the truck did since then tells them apart.
-  workshop = header + """
+  workshop = headers.records + """
     T1,2026-03-01 10:00,2026-03-01 11:00,repair
     T1,2026-03-02 09:00,2026-03-02 10:00,repair
     T2,2026-03-01 10:00,2026-03-01 11:00,repair
     T2,2026-03-02 09:00,2026-03-02 10:00,repair
     """
-  dispatch = header + "T2,2026-03-01 11:00,2026-03-01 12:00,haul\n"
+  dispatch = headers.records + "T2,2026-03-01 11:00,2026-03-01 12:00,haul\n"
   site = Site(Files { ..plain(), dispatch, workshop }, chile())
   expect site.trucks.map(truck => Account(site.tree, [truck], site.calendar.whole).failures)
     == [0, 1]
 }
 
 test "the work that ends a breakdown may be partly before the first shift" {
-  workshop = header + """
+  workshop = headers.records + """
     T1,2026-03-02 07:00,2026-03-02 07:50,repair
     T1,2026-03-02 08:04,2026-03-02 10:00,repair
     T2,2026-03-02 07:00,2026-03-02 07:50,repair
     T2,2026-03-02 08:05,2026-03-02 10:00,repair
     """
-  dispatch = header + "T1,2026-03-02 07:00,open,haul\nT2,2026-03-02 07:00,open,haul"
+  dispatch = headers.records + "T1,2026-03-02 07:00,open,haul\nT2,2026-03-02 07:00,open,haul"
   site = Site(Files { ..plain(), dispatch, workshop }, chile())
   expect site.trucks.map(truck => Account(site.tree, [truck], site.calendar.whole).failures)
     == [0, 1]
 }
 
 test "records that are cut at 11:59:59 and go on at 12:00:00 leave no gap" {
-  dispatch = header + "T1,2026-03-02 08:00,2026-03-02 20:00,haul"
-  workshop = header + """
+  dispatch = headers.records + "T1,2026-03-02 08:00,2026-03-02 20:00,haul"
+  workshop = headers.records + """
     T1,2026-03-02 11:00:00,2026-03-02 11:59:59,repair
     T1,2026-03-02 12:00:00,2026-03-02 12:59:59,repair
     T2,2026-03-02 11:00:00,2026-03-02 13:00:00,repair
     """
-  blasts = header + """
+  blasts = headers.records + """
     T2,2026-03-02 11:00:00,2026-03-02 11:59:59,blast
     T2,2026-03-02 12:00:00,2026-03-02 12:59:59,blast
     """
@@ -143,8 +144,7 @@ test "records that are cut at 11:59:59 and go on at 12:00:00 leave no gap" {
 }
 
 test "shifts that end at 19:59:59 and begin at 20:00:00 leave no gap" {
-  shifts = """
-    shift,start,end
+  shifts = headers.shifts + """
     day,2026-03-02 08:00:00,2026-03-02 19:59:59
     night,2026-03-02 20:00:00,2026-03-03 07:59:59
     """
@@ -168,8 +168,8 @@ test "a record has each minute that it covers most of, and none that it doesn't 
   row = "T1,{clock(start)},{clock(end)},blast"
   files = each(
     Files { ..plain(), dispatch: owned_up + row },
-    Files { ..plain(), workshop: header + row },
-    Files { ..plain(), blasts: header + row },
+    Files { ..plain(), workshop: headers.records + row },
+    Files { ..plain(), blasts: headers.records + row },
   )
   site = Site(files, chile())
   for at in 0..5 {
@@ -227,11 +227,11 @@ test "a site is refused exactly if a silence is over 72 hours, or fills the repo
   // The report has a minute's shift at each end, and no shift in between.
   inner = between(one_end, other_end)
   report = Span { start: inner.start - 1, end: inner.end + 1 }
-  shifts = "shift,start,end\n"
+  shifts = headers.shifts
     + "first,{clocks.show(local, report.start)},{clocks.show(local, inner.start)}\n"
     + "last,{clocks.show(local, inner.end)},{clocks.show(local, report.end)}"
 
-  var texts = List.filled(Source.all.size, Text(header)), recorded = List<Span>()
+  var texts = List.filled(Source.all.size, Text(headers.records)), recorded = List<Span>()
   for row in rows {
     span = between(row.one_end, row.other_end)
     category = if row.source == :blasts { Code.blast } else { row.category }
@@ -241,7 +241,7 @@ test "a site is refused exactly if a silence is over 72 hours, or fills the repo
   }
 
   [dispatch, workshop, blasts] = texts else panic("there are three sources")
-  files = Files { ..plain(), trucks: "truck\nT1", shifts, dispatch, workshop, blasts }
+  files = Files { ..plain(), trucks: headers.trucks + "T1", shifts, dispatch, workshop, blasts }
   messages = model_silences(recorded, report).map(silence => {
     "trucks.csv: T1 has no dispatch or workshop record from {clocks.show(local, silence.start)}"
       + " to {clocks.show(local, silence.end)}. If that was a shutdown or lost data,"
@@ -277,15 +277,15 @@ test "an open record is believed for 24 hours, or for any length if it's the con
   shown = clocks.show(local, minute)
   row = "T1,{shown[..16]}:{seconds}{shown[16..]},open,{role}"
   lapses = clocks.show(local, contract_end?.minute() else report.end)
-  contract = "{terms_header}T1,2020-01-01 00:00,{lapses},90,24"
-  idle = header + "T1,{first},{last},standby\n"
+  contract = "{headers.contract}T1,2020-01-01 00:00,{lapses},90,24"
+  idle = headers.records + "T1,{first},{last},standby\n"
   files = Files {
-    categories: tree_header + Role.all.map(leaf => "{leaf},,{Int(leaf)},{leaf}\n").join(""),
-    trucks: "truck\nT1",
-    shifts: "shift,start,end\nall,{first},{last}",
+    categories: headers.categories + Role.all.map(leaf => "{leaf},,{Int(leaf)},{leaf}\n").join(""),
+    trucks: headers.trucks + "T1",
+    shifts: headers.shifts + "all,{first},{last}",
     dispatch: if is_workshops { idle } else { idle + row },
     workshop: if is_workshops { idle + row } else { idle },
-    blasts: header,
+    blasts: headers.records,
     contract: if contract_end is none { none } else { contract[..] },
   }
 
@@ -298,7 +298,9 @@ test "an open record is believed for 24 hours, or for any length if it's the con
   }
 }
 
-fn workshop_error(row: Str) -> Text { outcome(Files { ..plain(), workshop: header + row }) }
+fn workshop_error(row: Str) -> Text {
+  outcome(Files { ..plain(), workshop: headers.records + row })
+}
 
 test "a record that can't be understood stops the report" {
   expect workshop_error("T3,2026-03-02 09:00,open,repair")
@@ -341,39 +343,41 @@ test "no file's doubtful row is skipped or guessed at" {
     ),
   )
   good = "T1,2026-03-02 09:00,2026-03-02 10:00,blast\n"
-  text = "{header}{good}{row}\n{good}"
+  text = "{headers.records}{good}{row}\n{good}"
   expect outcome(Files { ..plain(), dispatch: text }) == "dispatch.csv:3: {problem}"
   expect outcome(Files { ..plain(), workshop: text }) == "workshop.csv:3: {problem}"
   expect outcome(Files { ..plain(), blasts: text }) == "blasts.csv:3: {problem}"
 }
 
 test "only a blast may be for all trucks" {
-  expect outcome(Files { ..plain(), dispatch: header + ",2026-03-02 09:00,open,haul" })
+  expect outcome(Files { ..plain(), dispatch: headers.records + ",2026-03-02 09:00,open,haul" })
     == "dispatch.csv:2: the truck is blank"
 }
 
 test "a wait for the crane can't be a blast, which would put fit trucks down" {
   categories = plain().categories + "\ncrane,,5,mine_wait"
-  blasts = header + ",2026-03-02 12:00,2026-03-02 12:30,crane"
+  blasts = headers.records + ",2026-03-02 12:00,2026-03-02 12:30,crane"
   expect outcome(Files { ..plain(), categories, blasts })
     == "blasts.csv:2: a blast's category needs the role mine_stop, and crane has mine_wait"
 }
 
 test "a blast has an end, and is the mine's" {
-  expect outcome(Files { ..plain(), blasts: header + ",2026-03-02 12:00,open,blast" })
+  expect outcome(Files { ..plain(), blasts: headers.records + ",2026-03-02 12:00,open,blast" })
     == "blasts.csv:2: the end open isn't a date and time such as 2026-04-30 20:00"
-  expect outcome(Files { ..plain(), blasts: header + ",2026-03-02 12:00,2026-03-02 12:30,repair" })
-    == "blasts.csv:2: a blast's category needs the role mine_stop, and repair has repair"
+  expect outcome(Files {
+    ..plain(),
+    blasts: headers.records + ",2026-03-02 12:00,2026-03-02 12:30,repair",
+  }) == "blasts.csv:2: a blast's category needs the role mine_stop, and repair has repair"
 }
 
 test "a mistake in the tree, the trucks or the shifts stops the report" {
-  expect outcome(Files { ..plain(), categories: tree_header + "a,,first,repair" })
+  expect outcome(Files { ..plain(), categories: headers.categories + "a,,first,repair" })
     == "categories.csv:2: the rank first isn't a whole number"
-  expect outcome(Files { ..plain(), categories: tree_header + "a,,1,idle" })
+  expect outcome(Files { ..plain(), categories: headers.categories + "a,,1,idle" })
     .starts_with("categories.csv:2: the role idle isn't one of working, standby, ")
-  expect outcome(Files { ..plain(), categories: tree_header + "a,b,1,repair" })
+  expect outcome(Files { ..plain(), categories: headers.categories + "a,b,1,repair" })
     == "categories.csv: the parent of a isn't listed"
-  expect outcome(Files { ..plain(), trucks: "truck\nT1\nT1" })
+  expect outcome(Files { ..plain(), trucks: headers.trucks + "T1\nT1" })
     == "trucks.csv:3: the truck T1 is listed twice"
   expect outcome(Files { ..plain(), trucks: "truck" }) == "trucks.csv: there are no trucks"
   expect outcome(Files { ..plain(), shifts: "shift,start,end" })
@@ -386,7 +390,7 @@ test "a mistake in the tree, the trucks or the shifts stops the report" {
 
 test "a space that isn't ASCII doesn't make a second truck" {
   space = each("\u{a0}", "\u{202f}", "\u{3000}")
-  expect outcome(Files { ..plain(), trucks: "truck\nT1\nT2\nT2{space}" })
+  expect outcome(Files { ..plain(), trucks: headers.trucks + "T1\nT2\nT2{space}" })
     == "trucks.csv:4: the truck T2 is listed twice"
 
   workshop =
@@ -395,16 +399,16 @@ test "a space that isn't ASCII doesn't make a second truck" {
 }
 
 test "the header of a second list isn't taken for a truck" {
-  expect outcome(Files { ..plain(), trucks: "truck\nT1\ntruck\nT2" })
+  expect outcome(Files { ..plain(), trucks: headers.trucks + "T1\ntruck\nT2" })
     == "trucks.csv:3: the header is repeated"
 }
 
 test "a shift needs an end, and some minutes" {
-  expect outcome(Files { ..plain(), shifts: "shift,start,end\nday,2026-03-02 08:00,open" })
+  expect outcome(Files { ..plain(), shifts: headers.shifts + "day,2026-03-02 08:00,open" })
     == "shifts.csv:2: the end open isn't a date and time such as 2026-04-30 20:00"
   expect outcome(Files {
     ..plain(),
-    shifts: "shift,start,end\nday,2026-03-02 08:00,2026-03-02 08:00:29",
+    shifts: headers.shifts + "day,2026-03-02 08:00,2026-03-02 08:00:29",
   }) == "shifts.csv: day of 2026-03-02 08:00-03:00 has no minutes"
 }
 
@@ -417,15 +421,15 @@ test "a tree's mistake names the category to mend" {
     ("a,,1,repair\nb,,1,working", "a and b have the same rank"),
     ("a,,1,repair", "exactly one category must have the role unrecorded"),
   )
-  expect outcome(Files { ..plain(), categories: tree_header + rows }) == "categories.csv: {problem}"
+  expect outcome(Files { ..plain(), categories: headers.categories + rows })
+    == "categories.csv: {problem}"
 }
 
-const terms_header = "truck,start,end,target,service_hours\n"
 const second_truck = "T2,2026-01-01 00:00,open,90,24\n"
 
 // The rows begin on line 3.
 fn with_terms(rows: Str) -> Text {
-  outcome(Files { ..plain(), contract: terms_header + second_truck + rows })
+  outcome(Files { ..plain(), contract: headers.contract + second_truck + rows })
 }
 
 test "a truck has the minutes of its own rows, rounded like any others" {
@@ -439,7 +443,8 @@ test "a contract's numbers are read exactly, after a point or a comma" (
 ) {
   mark = each(".", ",")
   numbers = "{target};{service_hours.text().without_trailing_zeros()}".replace(".", mark)
-  contract = (terms_header + second_truck).replace(",", ";") + "T1;2026-01-01 00:00;open;{numbers}"
+  contract =
+    (headers.contract + second_truck).replace(",", ";") + "T1;2026-01-01 00:00;open;{numbers}"
   terms = Site(Files { ..plain(), contract }, chile()).trucks[0].contract?.terms else []
   expect terms.map(term => (term.target, term.service_hours)) == [(target, service_hours)]
 }
@@ -502,23 +507,29 @@ test "two rows that overlap are both cited" {
 
 test "a listed truck needs a row, and an empty contract isn't a missing one" {
   expect with_terms("") == "contract.csv: the truck T1 has no row"
-  expect outcome(Files { ..plain(), contract: terms_header })
+  expect outcome(Files { ..plain(), contract: headers.contract })
     == "contract.csv: the truck T1 has no row"
   expect outcome(Files { ..plain(), contract: "" })
     == "contract.csv: there's no column called truck"
 }
 
 test "a minute outside the contract breaks a silence, but a record there doesn't answer for one" {
-  shifts = "shift,start,end\nweek,2026-03-02 00:00,2026-03-09 00:00"
-  contract = terms_header + """
+  shifts = headers.shifts + "week,2026-03-02 00:00,2026-03-09 00:00"
+  contract = headers.contract + """
     T1,2026-03-02 00:00,2026-03-05 00:00,90,24
     T1,2026-03-05 00:01,2026-03-08 00:01,90,24
     T2,2025-01-01 00:00,2026-03-02 00:00,90,24
     """
   files = Files { ..plain(), shifts, contract }
-  expect outcome(Files { ..files, dispatch: header + "T1,2026-03-05 00:00,2026-03-05 00:02,haul" })
-    == "[0, 0, 0, 1, 8639] [0, 0, 0, 0, 0]"
-  expect outcome(Files { ..files, dispatch: header + "T1,2026-03-05 00:00,2026-03-05 00:01,haul" })
+  expect outcome(Files {
+    ..files,
+    dispatch: headers.records + "T1,2026-03-05 00:00,2026-03-05 00:02,haul",
+  }) == "[0, 0, 0, 1, 8639] [0, 0, 0, 0, 0]"
+
+  expect outcome(Files {
+    ..files,
+    dispatch: headers.records + "T1,2026-03-05 00:00,2026-03-05 00:01,haul",
+  })
     .starts_with(
       "trucks.csv: T1 has no dispatch or workshop record from 2026-03-02 00:00-03:00"
         + " to 2026-03-08 00:01-03:00 while it's under contract."
@@ -532,12 +543,12 @@ test "a site is refused exactly if a silence under contract is over 72 hours, or
   local = chile()
   report = between(Mark { day: 0, minutes: 0 }, Mark { day: 8, minutes: 0 })
   shifts =
-    "shift,start,end\nall,{clocks.show(local, report.start)},{clocks.show(local, report.end)}"
+    headers.shifts + "all,{clocks.show(local, report.start)},{clocks.show(local, report.end)}"
 
   // A row of the contract runs from each change to the next, unless the contract lapses there.
   var cuts = changes.map(((mark, lapses)) => (mark.minute(), lapses)).sorted_by(cut => cut.0)
   cuts.dedup_by(cut => cut.0)
-  var contract = terms_header + "T1,2020-01-01 00:00,2021-01-01 00:00,90,24\n"
+  var contract = headers.contract + "T1,2020-01-01 00:00,2021-01-01 00:00,90,24\n"
   var terms = List<Span>()
   for at, (start, lapses) in cuts {
     if lapses { continue }
@@ -547,7 +558,7 @@ test "a site is refused exactly if a silence under contract is over 72 hours, or
   }
 
   recorded = rows.map(((one, other)) => between(one, other))
-  dispatch = header
+  dispatch = headers.records
     + recorded
       .map(span => "T1,{clocks.show(local, span.start)},{clocks.show(local, span.end)},haul\n")
       .join("")
@@ -568,7 +579,7 @@ test "a site is refused exactly if a silence under contract is over 72 hours, or
     too_long = Span { start: covered[0], end: covered[covered.size - 1] + 1 }
   }
 
-  files = Files { ..plain(), trucks: "truck\nT1", shifts, dispatch, contract }
+  files = Files { ..plain(), trucks: headers.trucks + "T1", shifts, dispatch, contract }
   if too_long is some(silence) {
     expect outcome(files).contains(
       " from {clocks.show(local, silence.start)} to {clocks.show(local, silence.end)} while"
