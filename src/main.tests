@@ -14,6 +14,30 @@ fn with_example(scene: fn()) {
   })
 }
 
+// A mine's files. `categories` is a whole file, and the others are rows without a header.
+data Folder {
+  categories: Text = example_tree,
+  trucks: List<Text> = ["T01"],
+  shifts: Text,
+  dispatch: Text = "",
+  workshop: Text = "",
+  blasts: Text = "",
+  contract: Text? = none,
+}
+
+fn with_folder(folder: Folder, scene: fn()) {
+  scenarios.run(main, autostart: false, () => {
+    write_file("mine/categories.csv", folder.categories)
+    write_file("mine/trucks.csv", headers.trucks + folder.trucks.join("\n"))
+    write_file("mine/shifts.csv", headers.shifts + folder.shifts)
+    write_file("mine/dispatch.csv", headers.records + folder.dispatch)
+    write_file("mine/workshop.csv", headers.records + folder.workshop)
+    write_file("mine/blasts.csv", headers.records + folder.blasts)
+    if folder.contract is some(rows) { write_file("mine/contract.csv", headers.contract + rows) }
+    scene()
+  })
+}
+
 // Lists a third truck in the example, under contract.
 fn add_truck(name: Str) {
   write_file("mine/trucks.csv", headers.trucks + "T01\nT02\n{name}\n")
@@ -257,35 +281,13 @@ test "every report of a generated mine matches the model" (drawn: Mine, chosen: 
 }
 
 const all_day = "T01,2026-03-10 08:00,2026-03-11 08:00,hauling\n"
-const day_and_night = """
-  shift,start,end
+const march_day_and_night = """
   day,2026-03-10 08:00,2026-03-10 20:00
   night,2026-03-10 20:00,2026-03-11 08:00
   """
 
 // One truck hauls through a day and a night, and nothing else is recorded.
-fn with_small_mine(scene: fn()) {
-  scenarios.run(main, autostart: false, () => {
-    write_file(
-      "mine/categories.csv",
-      """
-        category,parent,rank,role
-        blasting,,10,mine_stop
-        crane,,11,mine_wait
-        engine,,40,repair
-        no_operator,,80,standby
-        hauling,,90,working
-        unrecorded,,99,unrecorded
-        """,
-    )
-    write_file("mine/trucks.csv", headers.trucks + "T01\n")
-    write_file("mine/shifts.csv", day_and_night)
-    write_file("mine/dispatch.csv", headers.records + all_day)
-    write_file("mine/workshop.csv", headers.records)
-    write_file("mine/blasts.csv", headers.records)
-    scene()
-  })
-}
+const quiet_day = Folder { shifts: march_day_and_night, dispatch: all_day }
 
 // Compares the rows of a summary in CSV, from the truck's name on.
 fn summarizes(grouping: Grouping, expected: [Str]) {
@@ -311,14 +313,15 @@ fn refuses(message: Str, has_contract: Bool = false) {
 }
 
 test "a crane wait that was left open is refused, since the truck has hauled" with scenarios {
-  with_small_mine(() => {
-    write_file(
-      "mine/workshop.csv",
-      headers.records + """
-        T01,2026-01-15 10:00,open,crane
-        T01,2026-03-10 12:00,2026-03-10 18:00,engine
-        """,
-    )
+  folder = Folder {
+    ..quiet_day,
+    workshop: """
+      T01,2026-01-15 10:00,open,crane
+      T01,2026-03-10 12:00,2026-03-10 18:00,engine
+      """,
+  }
+
+  with_folder(folder, () => {
     refuses(
       "workshop.csv:2: this record is open, but T01 starts work after it at dispatch.csv:2,"
         + " so write its end"
@@ -327,17 +330,18 @@ test "a crane wait that was left open is refused, since the truck has hauled" wi
 }
 
 test "a repair may be open if no work starts after it within the report" with scenarios {
-  with_small_mine(() => {
-    write_file(
-      "mine/dispatch.csv",
-      headers.records + """
-        T01,2026-03-10 08:00,2026-03-11 02:00,hauling
-        T01,2026-03-11 02:00,2026-03-11 02:05,hauling
-        T01,2026-03-11 04:00,2026-03-11 05:00,no_operator
-        T01,2026-03-11 08:00,2026-03-11 12:00,hauling
-        """,
-    )
-    write_file("mine/workshop.csv", headers.records + "T01,2026-03-11 02:00,open,engine")
+  folder = Folder {
+    ..quiet_day,
+    dispatch: """
+      T01,2026-03-10 08:00,2026-03-11 02:00,hauling
+      T01,2026-03-11 02:00,2026-03-11 02:05,hauling
+      T01,2026-03-11 04:00,2026-03-11 05:00,no_operator
+      T01,2026-03-11 08:00,2026-03-11 12:00,hauling
+      """,
+    workshop: "T01,2026-03-11 02:00,open,engine",
+  }
+
+  with_folder(folder, () => {
     summarizes(:all, ["T01,1440,1080,0,360,0,360,0,0,1,75.00,75.00,100.00,18.00"])
   })
 }
@@ -346,13 +350,14 @@ const own_up =
   "If that was a shutdown or lost data, cover it with a record in the category unrecorded"
 
 test "a listed truck that has no record within the report is refused" with scenarios {
-  with_small_mine(() => {
-    write_file("mine/trucks.csv", headers.trucks + "T01\nT03\n")
-    write_file(
-      "mine/dispatch.csv",
-      headers.records + all_day + "T03,2026-03-09 08:00,2026-03-10 08:00,hauling",
-    )
-    write_file("mine/blasts.csv", headers.records + ",2026-03-10 18:00,2026-03-10 18:30,blasting")
+  folder = Folder {
+    ..quiet_day,
+    trucks: ["T01", "T03"],
+    dispatch: all_day + "T03,2026-03-09 08:00,2026-03-10 08:00,hauling",
+    blasts: ",2026-03-10 18:00,2026-03-10 18:30,blasting",
+  }
+
+  with_folder(folder, () => {
     refuses(
       "trucks.csv: T03 has no dispatch or workshop record from 2026-03-10 08:00-03:00"
         + " to 2026-03-11 08:00-03:00. {own_up}"
@@ -360,16 +365,17 @@ test "a listed truck that has no record within the report is refused" with scena
   })
 }
 
-const with_later_day = day_and_night + "\nday,2026-03-14 08:00,2026-03-14 20:00"
+const with_later_day = march_day_and_night + "\nday,2026-03-14 08:00,2026-03-14 20:00"
 
 test "a silence of 72 hours and a minute is refused, though a blast is in it" with scenarios {
-  with_small_mine(() => {
-    write_file("mine/shifts.csv", with_later_day)
-    write_file(
-      "mine/dispatch.csv",
-      headers.records + all_day + "T01,2026-03-14 08:01,2026-03-14 20:00,hauling",
-    )
-    write_file("mine/blasts.csv", headers.records + ",2026-03-12 18:00,2026-03-12 18:30,blasting")
+  folder = Folder {
+    ..quiet_day,
+    shifts: with_later_day,
+    dispatch: all_day + "T01,2026-03-14 08:01,2026-03-14 20:00,hauling",
+    blasts: ",2026-03-12 18:00,2026-03-12 18:30,blasting",
+  }
+
+  with_folder(folder, () => {
     refuses(
       "trucks.csv: T01 has no dispatch or workshop record from 2026-03-11 08:00-03:00"
         + " to 2026-03-14 08:01-03:00. {own_up}"
@@ -379,20 +385,18 @@ test "a silence of 72 hours and a minute is refused, though a blast is in it" wi
 
 test "a silence of 72 hours is available, and so is a longer one that's owned up to"
     with scenarios {
-  with_small_mine(() => {
-    write_file("mine/trucks.csv", headers.trucks + "T01\nT03\n")
-    write_file("mine/shifts.csv", with_later_day)
-    write_file(
-      "mine/dispatch.csv",
-      headers.records + all_day + """
-        T01,2026-03-14 08:00,2026-03-14 20:00,hauling
-        T03,2026-03-10 08:00,2026-03-14 20:00,unrecorded
-        """,
-    )
-    write_file(
-      "mine/workshop.csv",
-      headers.records + "T01,2026-03-10 12:00,2026-03-10 18:00,engine",
-    )
+  folder = Folder {
+    ..quiet_day,
+    trucks: ["T01", "T03"],
+    shifts: with_later_day,
+    dispatch: all_day + """
+      T01,2026-03-14 08:00,2026-03-14 20:00,hauling
+      T03,2026-03-10 08:00,2026-03-14 20:00,unrecorded
+      """,
+    workshop: "T01,2026-03-10 12:00,2026-03-10 18:00,engine",
+  }
+
+  with_folder(folder, () => {
     summarizes(:all, [
       "T01,6480,1800,4320,360,4320,360,0,0,1,94.44,94.44,29.41,30.00",
       "T03,6480,0,6480,0,6480,0,0,0,0,100.00,100.00,0.00,",
@@ -413,8 +417,12 @@ test "the last truck's silence stops the report on the first" with scenarios {
 }
 
 test "a shift with last year's date is refused" with scenarios {
-  with_small_mine(() => {
-    write_file("mine/shifts.csv", day_and_night + "\nday,2025-03-11 08:00,2025-03-11 20:00")
+  folder = Folder {
+    ..quiet_day,
+    shifts: march_day_and_night + "\nday,2025-03-11 08:00,2025-03-11 20:00",
+  }
+
+  with_folder(folder, () => {
     refuses(
       "trucks.csv: T01 has no dispatch or workshop record from 2025-03-11 08:00-03:00"
         + " to 2026-03-10 08:00-03:00. {own_up}"
@@ -423,7 +431,7 @@ test "a shift with last year's date is refused" with scenarios {
 }
 
 test "two ditto marks don't make one record of two" with scenarios {
-  with_small_mine(() => {
+  with_folder(quiet_day, () => {
     write_file(
       "mine/workshop.csv",
       """
@@ -442,7 +450,7 @@ test "two ditto marks don't make one record of two" with scenarios {
 }
 
 test "a repair that's closed at 19:59 and reopened at 20:00 is one failure" with scenarios {
-  with_small_mine(() => {
+  with_folder(quiet_day, () => {
     write_file(
       "mine/workshop.csv",
       """
@@ -461,80 +469,49 @@ test "a repair that's closed at 19:59 and reopened at 20:00 is one failure" with
 }
 
 test "14 minutes' work doesn't end a breakdown, even twice, but 8 and then 7 do" with scenarios {
-  with_small_mine(() => {
-    write_file(
-      "mine/dispatch.csv",
-      headers.records + """
-        T01,2026-03-10 08:00,2026-03-10 13:08,hauling
-        T01,2026-03-10 13:08,2026-03-10 13:53,no_operator
-        T01,2026-03-10 13:53,2026-03-11 08:00,hauling
-        """,
-    )
-    write_file(
-      "mine/workshop.csv",
-      headers.records + """
-        T01,2026-03-10 10:00,2026-03-10 11:00,engine
-        T01,2026-03-10 11:14,2026-03-10 12:00,engine
-        T01,2026-03-10 12:14,2026-03-10 13:00,engine
-        T01,2026-03-10 14:00,2026-03-10 15:00,engine
-        """,
-    )
-    summarizes(:all, ["T01,1440,1183,45,212,0,212,0,0,2,85.28,85.28,96.34,9.86"])
-  })
-}
+  folder = Folder {
+    ..quiet_day,
+    dispatch: """
+      T01,2026-03-10 08:00,2026-03-10 13:08,hauling
+      T01,2026-03-10 13:08,2026-03-10 13:53,no_operator
+      T01,2026-03-10 13:53,2026-03-11 08:00,hauling
+      """,
+    workshop: """
+      T01,2026-03-10 10:00,2026-03-10 11:00,engine
+      T01,2026-03-10 11:14,2026-03-10 12:00,engine
+      T01,2026-03-10 12:14,2026-03-10 13:00,engine
+      T01,2026-03-10 14:00,2026-03-10 15:00,engine
+      """,
+  }
 
-// The contract's cases have these categories, and no workshop records or blasts to begin with.
-fn with_fleet(trucks: [Str], shifts: Str, dispatch: Str, scene: fn()) {
-  scenarios.run(main, autostart: false, () => {
-    write_file(
-      "mine/categories.csv",
-      """
-        category,parent,rank,role
-        blasting,,10,mine_stop
-        crane,,11,mine_wait
-        parts,,30,contractor_wait
-        engine,,40,repair
-        service,,50,service
-        hauling,,90,working
-        unrecorded,,99,unrecorded
-        """,
-    )
-    write_file("mine/trucks.csv", headers.trucks + trucks.join("\n"))
-    write_file("mine/shifts.csv", headers.shifts + shifts)
-    write_file("mine/dispatch.csv", headers.records + dispatch)
-    write_file("mine/workshop.csv", headers.records)
-    write_file("mine/blasts.csv", headers.records)
-    scene()
+  with_folder(folder, () => {
+    summarizes(:all, ["T01,1440,1183,45,212,0,212,0,0,2,85.28,85.28,96.34,9.86"])
   })
 }
 
 // T01 leaves the contract for two hours of a repair, and T02 joins it in the middle of one.
 fn with_gaps_in_the_contract(scene: fn()) {
-  shifts = "day,2026-06-10 08:00,2026-06-10 20:00\nnight,2026-06-10 20:00,2026-06-11 08:00"
-  dispatch = """
-    T01,2026-06-10 08:00,2026-06-11 08:00,hauling
-    T02,2026-06-10 08:00,2026-06-11 08:00,hauling
-    """
-  with_fleet(["T01", "T02"], shifts, dispatch, () => {
-    write_file(
-      "mine/workshop.csv",
-      headers.records + """
-        T01,2026-06-10 13:00,2026-06-10 17:00,engine
-        T02,2026-06-10 21:00,2026-06-11 00:00,engine
-        T02,2026-06-11 04:00,2026-06-11 05:00,engine
-        """,
-    )
-    write_file("mine/blasts.csv", headers.records + ",2026-06-10 18:00,2026-06-10 18:30,blasting")
-    write_file(
-      "mine/contract.csv",
-      headers.contract + """
-        T01,2026-01-01 00:00,2026-06-10 14:00,90,24
-        T01,2026-06-10 16:00,open,90,24
-        T02,2026-06-10 22:00,open,90,24
-        """,
-    )
-    scene()
-  })
+  folder = Folder {
+    trucks: ["T01", "T02"],
+    shifts: "day,2026-06-10 08:00,2026-06-10 20:00\nnight,2026-06-10 20:00,2026-06-11 08:00",
+    dispatch: """
+      T01,2026-06-10 08:00,2026-06-11 08:00,hauling
+      T02,2026-06-10 08:00,2026-06-11 08:00,hauling
+      """,
+    workshop: """
+      T01,2026-06-10 13:00,2026-06-10 17:00,engine
+      T02,2026-06-10 21:00,2026-06-11 00:00,engine
+      T02,2026-06-11 04:00,2026-06-11 05:00,engine
+      """,
+    blasts: ",2026-06-10 18:00,2026-06-10 18:30,blasting",
+    contract: """
+      T01,2026-01-01 00:00,2026-06-10 14:00,90,24
+      T01,2026-06-10 16:00,open,90,24
+      T02,2026-06-10 22:00,open,90,24
+      """,
+  }
+
+  with_folder(folder, () => { scene() })
 }
 
 test "the summary counts only the minutes under contract" with scenarios {
@@ -582,19 +559,21 @@ test "explain has only headings for a shift that's outside the contract" with sc
 const june = "june,2026-06-01 00:00,2026-07-01 00:00"
 
 test "a silence runs on across two rows of the contract that touch" with scenarios {
-  dispatch = """
-    T01,2026-06-01 00:00,2026-07-01 00:00,hauling
-    T02,2026-06-24 00:01,2026-07-01 00:00,hauling
-    """
-  with_fleet(["T01", "T02"], june, dispatch, () => {
-    write_file(
-      "mine/contract.csv",
-      headers.contract + """
-        T01,2026-01-01 00:00,open,90,24
-        T02,2026-06-21 00:00,2026-06-23 00:00,80,0
-        T02,2026-06-23 00:00,open,88,24
-        """,
-    )
+  folder = Folder {
+    trucks: ["T01", "T02"],
+    shifts: june,
+    dispatch: """
+      T01,2026-06-01 00:00,2026-07-01 00:00,hauling
+      T02,2026-06-24 00:01,2026-07-01 00:00,hauling
+      """,
+    contract: """
+      T01,2026-01-01 00:00,open,90,24
+      T02,2026-06-21 00:00,2026-06-23 00:00,80,0
+      T02,2026-06-23 00:00,open,88,24
+      """,
+  }
+
+  with_folder(folder, () => {
     refuses(
       "trucks.csv: T02 has no dispatch or workshop record from 2026-06-21 00:00-04:00"
         + " to 2026-06-24 00:01-04:00 while it's under contract. {own_up}",
@@ -604,18 +583,18 @@ test "a silence runs on across two rows of the contract that touch" with scenari
 }
 
 test "a row that overlaps an open one is refused, though it's after the report" with scenarios {
-  with_small_mine(() => {
-    write_file(
-      "mine/contract.csv",
-      headers.contract
-        + "T01,2026-01-01 00:00,open,90,24\nT01,2027-01-01 00:00,2028-01-01 00:00,88,24",
-    )
+  folder = Folder {
+    ..quiet_day,
+    contract: "T01,2026-01-01 00:00,open,90,24\nT01,2027-01-01 00:00,2028-01-01 00:00,88,24",
+  }
+
+  with_folder(folder, () => {
     refuses("contract.csv:3: it overlaps T01's row at contract.csv:2", has_contract: true)
   })
 }
 
 test "a contract that can't be read isn't taken for a missing one" with scenarios {
-  with_small_mine(() => {
+  with_folder(quiet_day, () => {
     write_file("mine/contract.csv", [0xff])
     ran = run_command("summary mine")
     expect (ran.exit_code, ran.stdout) == (2, "")
@@ -628,28 +607,27 @@ const statement_header =
     + "excused,charged,paid_%,target_%,margin,result\n"
 
 test "a statement has a truck that arrives on 21 June, and one that has left" with scenarios {
-  dispatch = """
-    T01,2026-06-01 00:00,2026-07-01 00:00,hauling
-    T02,2026-06-21 00:00,2026-07-01 00:00,hauling
-    """
-  with_fleet(["T01", "T02", "T03"], june, dispatch, () => {
-    write_file(
-      "mine/workshop.csv",
-      headers.records + """
-        T01,2026-06-05 08:00,2026-06-06 14:00,service
-        T01,2026-06-05 10:00,2026-06-05 12:00,crane
-        T01,2026-06-12 08:00,2026-06-12 18:00,engine
-        T02,2026-06-24 00:00,2026-06-26 00:00,engine
-        """,
-    )
-    write_file(
-      "mine/contract.csv",
-      headers.contract + """
-        T01,2026-01-01 00:00,open,90,24
-        T02,2026-06-21 00:00,open,88,24
-        T03,2025-01-01 00:00,2026-06-01 00:00,85,24
-        """,
-    )
+  folder = Folder {
+    trucks: ["T01", "T02", "T03"],
+    shifts: june,
+    dispatch: """
+      T01,2026-06-01 00:00,2026-07-01 00:00,hauling
+      T02,2026-06-21 00:00,2026-07-01 00:00,hauling
+      """,
+    workshop: """
+      T01,2026-06-05 08:00,2026-06-06 14:00,service
+      T01,2026-06-05 10:00,2026-06-05 12:00,crane
+      T01,2026-06-12 08:00,2026-06-12 18:00,engine
+      T02,2026-06-24 00:00,2026-06-26 00:00,engine
+      """,
+    contract: """
+      T01,2026-01-01 00:00,open,90,24
+      T02,2026-06-21 00:00,open,88,24
+      T03,2025-01-01 00:00,2026-06-01 00:00,85,24
+      """,
+  }
+
+  with_folder(folder, () => {
     month = "2026-06,2026-06-01 00:00-04:00,2026-07-01 00:00-04:00"
     expect run_command("statement mine --csv").stdout == statement_header + """
       {month},T01,43200,2280,1680,1440,1440,840,98.06,90.00,3480,met
@@ -666,15 +644,17 @@ test "a statement has a truck that arrives on 21 June, and one that has left" wi
 test "a statement follows terms that change, and March's allowance isn't kept for April"
     with scenarios {
   span = "2026-03-21 00:00,2026-05-01 00:00"
-  with_fleet(["T01"], "a,{span}", "T01,{span},hauling", () => {
-    write_file(
-      "mine/workshop.csv",
-      headers.records + """
-        T01,2026-03-31 22:00,2026-04-02 04:00,service
-        T01,2026-04-20 00:00,2026-04-23 00:00,engine
-        T01,2026-04-23 00:00,2026-04-23 06:00,parts
-        """,
-    )
+  folder = Folder {
+    shifts: "a,{span}",
+    dispatch: "T01,{span},hauling",
+    workshop: """
+      T01,2026-03-31 22:00,2026-04-02 04:00,service
+      T01,2026-04-20 00:00,2026-04-23 00:00,engine
+      T01,2026-04-23 00:00,2026-04-23 06:00,parts
+      """,
+  }
+
+  with_folder(folder, () => {
     write_file(
       "mine/contract.csv",
       """
@@ -692,23 +672,22 @@ test "a statement follows terms that change, and March's allowance isn't kept fo
 }
 
 test "a target is missed by a minute, though the rounded figures are equal" with scenarios {
-  dispatch = """
-    T01,2026-06-01 00:00,2026-07-01 00:00,hauling
-    T02,2026-06-01 00:00,2026-07-01 00:00,hauling
-    """
-  with_fleet(["T01", "T02"], june, dispatch, () => {
-    write_file(
-      "mine/workshop.csv",
-      headers.records + """
-        T01,2026-06-10 00:00,2026-06-13 00:01,engine
-        T02,2026-06-10 00:00,2026-06-13 00:00,engine
-        T02,2026-06-20 08:00,2026-06-20 16:00,service
-        """,
-    )
-    write_file(
-      "mine/contract.csv",
-      headers.contract + "T01,2026-01-01 00:00,open,90,0\nT02,2026-01-01 00:00,open,90,8",
-    )
+  folder = Folder {
+    trucks: ["T01", "T02"],
+    shifts: june,
+    dispatch: """
+      T01,2026-06-01 00:00,2026-07-01 00:00,hauling
+      T02,2026-06-01 00:00,2026-07-01 00:00,hauling
+      """,
+    workshop: """
+      T01,2026-06-10 00:00,2026-06-13 00:01,engine
+      T02,2026-06-10 00:00,2026-06-13 00:00,engine
+      T02,2026-06-20 08:00,2026-06-20 16:00,service
+      """,
+    contract: "T01,2026-01-01 00:00,open,90,0\nT02,2026-01-01 00:00,open,90,8",
+  }
+
+  with_folder(folder, () => {
     expect run_command("statement mine") == CommandResult {
       stdout: """
         2026-06: 2026-06-01 00:00-04:00 to 2026-07-01 00:00-04:00
@@ -723,7 +702,7 @@ test "a target is missed by a minute, though the rounded figures are equal" with
 }
 
 test "a statement needs a contract, and is always by month" with scenarios {
-  with_small_mine(() => {
+  with_folder(quiet_day, () => {
     expect run_command("statement mine --csv")
       == CommandResult { exit_code: 2, stderr: no_contract }
 
@@ -737,43 +716,24 @@ test "a statement needs a contract, and is always by month" with scenarios {
   })
 }
 
-// The handover's cases have a second kind of repair, and an accident.
-fn with_workshop(trucks: [Str], shifts: Str, dispatch: Str, workshop: Str, scene: fn()) {
-  with_fleet(trucks, shifts, dispatch, () => {
-    write_file(
-      "mine/categories.csv",
-      """
-        category,parent,rank,role
-        blasting,,10,mine_stop
-        crane,,11,mine_wait
-        accident,,20,damage
-        parts,,30,contractor_wait
-        engine,,40,repair
-        tyres,,41,repair
-        service,,50,service
-        hauling,,90,working
-        unrecorded,,99,unrecorded
-        """,
-    )
-    write_file("mine/workshop.csv", headers.records + workshop)
-    scene()
-  })
-}
-
 const june_day = "day,2026-06-10 08:00,2026-06-10 20:00"
 const june_day_and_night = june_day + "\nnight,2026-06-10 20:00,2026-06-11 08:00"
 
 test "a handover that crosses the shifts is charged in both, and the repair is one failure"
     with scenarios {
-  dispatch = """
-    T01,2026-06-10 08:00,2026-06-10 17:00,hauling
-    T01,2026-06-10 23:00,2026-06-11 08:00,hauling
-    """
-  workshop = """
-    T01,2026-06-10 17:00,2026-06-10 19:45,engine
-    T01,2026-06-10 20:15,2026-06-10 23:00,engine
-    """
-  with_workshop(["T01"], june_day_and_night, dispatch, workshop, () => {
+  folder = Folder {
+    shifts: june_day_and_night,
+    dispatch: """
+      T01,2026-06-10 08:00,2026-06-10 17:00,hauling
+      T01,2026-06-10 23:00,2026-06-11 08:00,hauling
+      """,
+    workshop: """
+      T01,2026-06-10 17:00,2026-06-10 19:45,engine
+      T01,2026-06-10 20:15,2026-06-10 23:00,engine
+      """,
+  }
+
+  with_folder(folder, () => {
     summarizes(:shift, [
       "T01,720,540,0,180,0,180,0,0,1,75.00,75.00,100.00,9.00",
       "T01,720,540,0,180,0,180,0,0,0,75.00,75.00,100.00,",
@@ -783,17 +743,21 @@ test "a handover that crosses the shifts is charged in both, and the repair is o
 
 test "explain gives a handover rows of its own, in the category that takes the job up"
     with scenarios {
-  dispatch = """
-    T01,2026-06-10 08:00,2026-06-10 17:00,hauling
-    T01,2026-06-10 23:30,2026-06-11 08:00,hauling
-    """
-  workshop = """
-    T01,2026-06-10 17:00,2026-06-10 19:45,engine
-    T01,2026-06-10 20:15,2026-06-10 21:00,tyres
-    T01,2026-06-10 21:10,2026-06-10 23:00,engine
-    T01,2026-06-10 21:10,2026-06-10 22:00,parts
-    """
-  with_workshop(["T01"], june_day_and_night, dispatch, workshop, () => {
+  folder = Folder {
+    shifts: june_day_and_night,
+    dispatch: """
+      T01,2026-06-10 08:00,2026-06-10 17:00,hauling
+      T01,2026-06-10 23:30,2026-06-11 08:00,hauling
+      """,
+    workshop: """
+      T01,2026-06-10 17:00,2026-06-10 19:45,engine
+      T01,2026-06-10 20:15,2026-06-10 21:00,tyres
+      T01,2026-06-10 21:10,2026-06-10 23:00,engine
+      T01,2026-06-10 21:10,2026-06-10 22:00,parts
+      """,
+  }
+
+  with_folder(folder, () => {
     expect run_command("explain mine --by shift") == CommandResult {
       stdout: """
         day: 2026-06-10 08:00-04:00 to 2026-06-10 20:00-04:00
@@ -818,19 +782,24 @@ test "explain gives a handover rows of its own, in the category that takes the j
 }
 
 test "a gap of 60 minutes is a handover, and one of 61 stays unrecorded" with scenarios {
-  dispatch = """
-    T01,2026-06-10 08:00,2026-06-10 10:00,hauling
-    T01,2026-06-10 14:00,2026-06-10 20:00,hauling
-    T02,2026-06-10 08:00,2026-06-10 10:00,hauling
-    T02,2026-06-10 14:00,2026-06-10 20:00,hauling
-    """
-  workshop = """
-    T01,2026-06-10 10:00,2026-06-10 11:00,engine
-    T01,2026-06-10 12:00,2026-06-10 14:00,engine
-    T02,2026-06-10 10:00,2026-06-10 11:00,engine
-    T02,2026-06-10 12:01,2026-06-10 14:00,engine
-    """
-  with_workshop(["T01", "T02"], june_day, dispatch, workshop, () => {
+  folder = Folder {
+    trucks: ["T01", "T02"],
+    shifts: june_day,
+    dispatch: """
+      T01,2026-06-10 08:00,2026-06-10 10:00,hauling
+      T01,2026-06-10 14:00,2026-06-10 20:00,hauling
+      T02,2026-06-10 08:00,2026-06-10 10:00,hauling
+      T02,2026-06-10 14:00,2026-06-10 20:00,hauling
+      """,
+    workshop: """
+      T01,2026-06-10 10:00,2026-06-10 11:00,engine
+      T01,2026-06-10 12:00,2026-06-10 14:00,engine
+      T02,2026-06-10 10:00,2026-06-10 11:00,engine
+      T02,2026-06-10 12:01,2026-06-10 14:00,engine
+      """,
+  }
+
+  with_folder(folder, () => {
     summarizes(:all, [
       "T01,720,480,0,240,0,240,0,0,1,66.67,66.67,100.00,8.00",
       "T02,720,480,61,179,61,179,0,0,1,75.14,75.14,88.72,8.00",
@@ -840,25 +809,30 @@ test "a gap of 60 minutes is a handover, and one of 61 stays unrecorded" with sc
 }
 
 test "there's no handover after 15 minutes' work, or after a service" with scenarios {
-  dispatch = """
-    T01,2026-06-10 08:00,2026-06-10 09:50,hauling
-    T01,2026-06-10 11:00,2026-06-10 11:14,hauling
-    T01,2026-06-10 13:00,2026-06-10 20:00,hauling
-    T02,2026-06-10 08:00,2026-06-10 09:50,hauling
-    T02,2026-06-10 11:00,2026-06-10 11:15,hauling
-    T02,2026-06-10 13:00,2026-06-10 20:00,hauling
-    T03,2026-06-10 08:00,2026-06-10 10:00,hauling
-    T03,2026-06-10 13:00,2026-06-10 20:00,hauling
-    """
-  workshop = """
-    T01,2026-06-10 10:00,2026-06-10 11:00,engine
-    T01,2026-06-10 11:30,2026-06-10 13:00,engine
-    T02,2026-06-10 10:00,2026-06-10 11:00,engine
-    T02,2026-06-10 11:30,2026-06-10 13:00,engine
-    T03,2026-06-10 10:00,2026-06-10 11:00,service
-    T03,2026-06-10 11:30,2026-06-10 13:00,parts
-    """
-  with_workshop(["T01", "T02", "T03"], june_day, dispatch, workshop, () => {
+  folder = Folder {
+    trucks: ["T01", "T02", "T03"],
+    shifts: june_day,
+    dispatch: """
+      T01,2026-06-10 08:00,2026-06-10 09:50,hauling
+      T01,2026-06-10 11:00,2026-06-10 11:14,hauling
+      T01,2026-06-10 13:00,2026-06-10 20:00,hauling
+      T02,2026-06-10 08:00,2026-06-10 09:50,hauling
+      T02,2026-06-10 11:00,2026-06-10 11:15,hauling
+      T02,2026-06-10 13:00,2026-06-10 20:00,hauling
+      T03,2026-06-10 08:00,2026-06-10 10:00,hauling
+      T03,2026-06-10 13:00,2026-06-10 20:00,hauling
+      """,
+    workshop: """
+      T01,2026-06-10 10:00,2026-06-10 11:00,engine
+      T01,2026-06-10 11:30,2026-06-10 13:00,engine
+      T02,2026-06-10 10:00,2026-06-10 11:00,engine
+      T02,2026-06-10 11:30,2026-06-10 13:00,engine
+      T03,2026-06-10 10:00,2026-06-10 11:00,service
+      T03,2026-06-10 11:30,2026-06-10 13:00,parts
+      """,
+  }
+
+  with_folder(folder, () => {
     summarizes(:all, [
       "T01,720,544,10,166,10,166,0,0,1,76.94,76.94,98.19,9.07",
       "T02,720,545,25,150,25,150,0,0,2,79.17,79.17,95.61,4.54",
@@ -870,19 +844,23 @@ test "there's no handover after 15 minutes' work, or after a service" with scena
 
 test "a gap stays as it is under an unrecorded record, and before a service or an accident"
     with scenarios {
-  dispatch = """
-    T01,2026-06-10 11:00,2026-06-10 11:30,unrecorded
-    T01,2026-06-10 16:00,2026-06-10 20:00,hauling
-    """
-  workshop = """
-    T01,2026-06-10 08:00,2026-06-10 11:00,engine
-    T01,2026-06-10 11:30,2026-06-10 12:00,engine
-    T01,2026-06-10 12:20,2026-06-10 13:00,service
-    T01,2026-06-10 13:20,2026-06-10 14:00,parts
-    T01,2026-06-10 14:20,2026-06-10 16:00,engine
-    T01,2026-06-10 14:20,2026-06-10 15:00,accident
-    """
-  with_workshop(["T01"], june_day, dispatch, workshop, () => {
+  folder = Folder {
+    shifts: june_day,
+    dispatch: """
+      T01,2026-06-10 11:00,2026-06-10 11:30,unrecorded
+      T01,2026-06-10 16:00,2026-06-10 20:00,hauling
+      """,
+    workshop: """
+      T01,2026-06-10 08:00,2026-06-10 11:00,engine
+      T01,2026-06-10 11:30,2026-06-10 12:00,engine
+      T01,2026-06-10 12:20,2026-06-10 13:00,service
+      T01,2026-06-10 13:20,2026-06-10 14:00,parts
+      T01,2026-06-10 14:20,2026-06-10 16:00,engine
+      T01,2026-06-10 14:20,2026-06-10 15:00,accident
+      """,
+  }
+
+  with_folder(folder, () => {
     expect run_command("explain mine --by all --csv") == CommandResult {
       stdout: """
         period,period_start,period_end,truck,start,end,time,category,downtime,failures,evidence
@@ -904,29 +882,30 @@ test "a gap stays as it is under an unrecorded record, and before a service or a
 }
 
 test "a gap is measured whole across the edge of a month or of the contract" with scenarios {
-  shift = "night,2026-06-30 20:00,2026-07-01 08:00"
-  dispatch = """
-    T01,2026-07-01 02:00,2026-07-01 08:00,hauling
-    T02,2026-07-01 02:00,2026-07-01 08:00,hauling
-    T03,2026-07-01 02:00,2026-07-01 08:00,hauling
-    """
-  workshop = """
-    T01,2026-06-30 20:00,2026-06-30 23:40,engine
-    T01,2026-07-01 00:30,2026-07-01 02:00,engine
-    T02,2026-06-30 20:00,2026-06-30 23:20,engine
-    T02,2026-07-01 00:30,2026-07-01 02:00,engine
-    T03,2026-06-30 20:00,2026-06-30 23:40,engine
-    T03,2026-07-01 00:30,2026-07-01 02:00,engine
-    """
-  with_workshop(["T01", "T02", "T03"], shift, dispatch, workshop, () => {
-    write_file(
-      "mine/contract.csv",
-      headers.contract + """
-        T01,2026-01-01 00:00,open,75,24
-        T02,2026-01-01 00:00,open,75,24
-        T03,2026-07-01 00:10,open,75,24
-        """,
-    )
+  folder = Folder {
+    trucks: ["T01", "T02", "T03"],
+    shifts: "night,2026-06-30 20:00,2026-07-01 08:00",
+    dispatch: """
+      T01,2026-07-01 02:00,2026-07-01 08:00,hauling
+      T02,2026-07-01 02:00,2026-07-01 08:00,hauling
+      T03,2026-07-01 02:00,2026-07-01 08:00,hauling
+      """,
+    workshop: """
+      T01,2026-06-30 20:00,2026-06-30 23:40,engine
+      T01,2026-07-01 00:30,2026-07-01 02:00,engine
+      T02,2026-06-30 20:00,2026-06-30 23:20,engine
+      T02,2026-07-01 00:30,2026-07-01 02:00,engine
+      T03,2026-06-30 20:00,2026-06-30 23:40,engine
+      T03,2026-07-01 00:30,2026-07-01 02:00,engine
+      """,
+    contract: """
+      T01,2026-01-01 00:00,open,75,24
+      T02,2026-01-01 00:00,open,75,24
+      T03,2026-07-01 00:10,open,75,24
+      """,
+  }
+
+  with_folder(folder, () => {
     expect run_command("statement mine --csv") == CommandResult {
       stdout: """
         period,period_start,period_end,truck,elapsed,contractor,service,allowance,excused,charged,paid_%,target_%,margin,result
@@ -945,14 +924,17 @@ test "a gap is measured whole across the edge of a month or of the contract" wit
 }
 
 test "a gap is measured whole across the report's edges, and in real minutes" with scenarios {
-  shift = "night,2026-09-05 20:00,2026-09-06 08:00"
-  workshop = """
-    T01,2026-09-05 17:00,2026-09-05 19:45,engine
-    T01,2026-09-05 20:15,2026-09-05 23:45,engine
-    T01,2026-09-06 01:15,2026-09-06 07:40,engine
-    T01,2026-09-06 08:10,2026-09-06 10:00,tyres
-    """
-  with_workshop(["T01"], shift, "", workshop, () => {
+  folder = Folder {
+    shifts: "night,2026-09-05 20:00,2026-09-06 08:00",
+    workshop: """
+      T01,2026-09-05 17:00,2026-09-05 19:45,engine
+      T01,2026-09-05 20:15,2026-09-05 23:45,engine
+      T01,2026-09-06 01:15,2026-09-06 07:40,engine
+      T01,2026-09-06 08:10,2026-09-06 10:00,tyres
+      """,
+  }
+
+  with_folder(folder, () => {
     expect run_command("explain mine --by shift --csv") == CommandResult {
       stdout: """
         period,period_start,period_end,truck,start,end,time,category,downtime,failures,evidence
@@ -968,38 +950,21 @@ test "a gap is measured whole across the report's edges, and in real minutes" wi
 }
 
 test "a handover doesn't break a silence" with scenarios {
-  workshop = """
-    T01,2026-06-10 17:00,2026-06-10 19:45,engine
-    T01,2026-06-10 20:15,2026-06-10 23:00,engine
-    """
-  with_workshop(["T01"], june_day_and_night, "", workshop, () => {
-    write_file(
-      "mine/contract.csv",
-      headers.contract + "T01,2026-06-10 19:50,2026-06-10 20:10,90,24",
-    )
+  folder = Folder {
+    shifts: june_day_and_night,
+    workshop: """
+      T01,2026-06-10 17:00,2026-06-10 19:45,engine
+      T01,2026-06-10 20:15,2026-06-10 23:00,engine
+      """,
+    contract: "T01,2026-06-10 19:50,2026-06-10 20:10,90,24",
+  }
+
+  with_folder(folder, () => {
     refuses(
       "trucks.csv: T01 has no dispatch or workshop record from 2026-06-10 19:50-04:00"
         + " to 2026-06-10 20:10-04:00 while it's under contract. {own_up}",
       has_contract: true,
     )
-  })
-}
-
-// These cases have the example's categories, with the crane at this rank.
-fn with_example_tree(
-  trucks: [Str],
-  shifts: Str,
-  dispatch: Str,
-  workshop: Str,
-  scene: fn(),
-  crane_rank: Int = 11,
-) {
-  with_workshop(trucks, shifts, dispatch, workshop, () => {
-    write_file(
-      "mine/categories.csv",
-      example_tree.replace("crane,on_mine,11", "crane,on_mine,{crane_rank}"),
-    )
-    scene()
   })
 }
 
@@ -1014,35 +979,40 @@ fn undiagnosed_in_the_evening(truck: Str) -> Text {
 }
 
 test "a crane wait that's closed and reopened at the shift change isn't charged" with scenarios {
-  workshop = """
-    T01,2026-06-10 17:00,2026-06-10 19:45,crane
-    T01,2026-06-10 20:15,2026-06-10 23:00,crane
-    """
-  with_example_tree(
-    ["T01"],
-    june_day_and_night,
-    undiagnosed_in_the_evening("T01"),
-    workshop,
-    () => {
-      write_file("mine/contract.csv", headers.contract + "T01,2026-01-01 00:00,open,90,0")
-      expect run_command("statement mine --csv") == CommandResult {
-        stdout: statement_header
-          + "2026-06,2026-06-10 08:00-04:00,2026-06-11 08:00-04:00,"
-          + "T01,1440,0,0,0,0,0,100.00,90.00,144,met\n",
-      }
-    },
-  )
+  folder = Folder {
+    shifts: june_day_and_night,
+    dispatch: undiagnosed_in_the_evening("T01"),
+    workshop: """
+      T01,2026-06-10 17:00,2026-06-10 19:45,crane
+      T01,2026-06-10 20:15,2026-06-10 23:00,crane
+      """,
+    contract: "T01,2026-01-01 00:00,open,90,0",
+  }
+
+  with_folder(folder, () => {
+    expect run_command("statement mine --csv") == CommandResult {
+      stdout: statement_header
+        + "2026-06,2026-06-10 08:00-04:00,2026-06-11 08:00-04:00,"
+        + "T01,1440,0,0,0,0,0,100.00,90.00,144,met\n",
+    }
+  })
 }
 
 test "explain gives a wait's gap rows of its own, and it's no handover" with scenarios {
   dispatch = hauls_but_for_the_evening("T01")
-  workshop = """
-    T01,2026-06-10 17:00,2026-06-10 19:45,engine
-    T01,2026-06-10 17:00,2026-06-10 19:45,crane
-    T01,2026-06-10 20:15,2026-06-10 23:00,engine
-    T01,2026-06-10 20:15,2026-06-10 23:00,crane
-    """
-  with_example_tree(["T01"], june_day_and_night, dispatch, workshop, crane_rank: 45, () => {
+  folder = Folder {
+    categories: example_tree.replace("crane,on_mine,11", "crane,on_mine,45"),
+    shifts: june_day_and_night,
+    dispatch,
+    workshop: """
+      T01,2026-06-10 17:00,2026-06-10 19:45,engine
+      T01,2026-06-10 17:00,2026-06-10 19:45,crane
+      T01,2026-06-10 20:15,2026-06-10 23:00,engine
+      T01,2026-06-10 20:15,2026-06-10 23:00,crane
+      """,
+  }
+
+  with_folder(folder, () => {
     day = "day,2026-06-10 08:00-04:00,2026-06-10 20:00-04:00,T01"
     night = "night,2026-06-10 20:00-04:00,2026-06-11 08:00-04:00,T01"
     expect run_command("explain mine --by shift --csv") == CommandResult {
@@ -1062,29 +1032,32 @@ test "explain gives a wait's gap rows of its own, and it's no handover" with sce
 
 test "a wait runs through 60 minutes or a blast, but not 61, a repair, work or a change of wait"
     with scenarios {
-  trucks: List<Str> = ["T01", "T02", "T03", "T04", "T05", "T06"]
+  trucks: List<Text> = ["T01", "T02", "T03", "T04", "T05", "T06"]
   dispatch = trucks.map(truck => undiagnosed_in_the_evening(truck)).join("")
     + "T04,2026-06-10 20:00,2026-06-10 20:01,hauling"
-  workshop = """
-    T01,2026-06-10 17:00,2026-06-10 19:30,crane
-    T01,2026-06-10 20:30,2026-06-10 23:00,crane
-    T02,2026-06-10 17:00,2026-06-10 19:30,crane
-    T02,2026-06-10 20:31,2026-06-10 23:00,crane
-    T03,2026-06-10 17:00,2026-06-10 19:45,crane
-    T03,2026-06-10 20:15,2026-06-10 23:00,crane
-    T03,2026-06-10 17:00,2026-06-10 19:46,engine
-    T04,2026-06-10 17:00,2026-06-10 19:45,crane
-    T04,2026-06-10 20:15,2026-06-10 23:00,crane
-    T05,2026-06-10 17:00,2026-06-10 19:45,crane
-    T05,2026-06-10 20:15,2026-06-10 23:00,access
-    T06,2026-06-10 17:00,2026-06-10 19:45,crane
-    T06,2026-06-10 20:15,2026-06-10 23:00,crane
-    """
-  with_example_tree(trucks, june_day_and_night, dispatch, workshop, () => {
-    write_file(
-      "mine/blasts.csv",
-      headers.records + "T06,2026-06-10 19:50,2026-06-10 20:10,blasting",
-    )
+  folder = Folder {
+    trucks,
+    shifts: june_day_and_night,
+    dispatch,
+    workshop: """
+      T01,2026-06-10 17:00,2026-06-10 19:30,crane
+      T01,2026-06-10 20:30,2026-06-10 23:00,crane
+      T02,2026-06-10 17:00,2026-06-10 19:30,crane
+      T02,2026-06-10 20:31,2026-06-10 23:00,crane
+      T03,2026-06-10 17:00,2026-06-10 19:45,crane
+      T03,2026-06-10 20:15,2026-06-10 23:00,crane
+      T03,2026-06-10 17:00,2026-06-10 19:46,engine
+      T04,2026-06-10 17:00,2026-06-10 19:45,crane
+      T04,2026-06-10 20:15,2026-06-10 23:00,crane
+      T05,2026-06-10 17:00,2026-06-10 19:45,crane
+      T05,2026-06-10 20:15,2026-06-10 23:00,access
+      T06,2026-06-10 17:00,2026-06-10 19:45,crane
+      T06,2026-06-10 20:15,2026-06-10 23:00,crane
+      """,
+    blasts: "T06,2026-06-10 19:50,2026-06-10 20:10,blasting",
+  }
+
+  with_folder(folder, () => {
     summarizes(:all, [
       "T01,1440,1080,360,0,0,0,360,0,1,100.00,75.00,100.00,18.00",
       "T02,1440,1080,299,61,0,61,299,0,1,95.76,75.00,100.00,18.00",
@@ -1099,29 +1072,33 @@ test "a wait runs through 60 minutes or a blast, but not 61, a repair, work or a
 
 test "a wait's gap is measured whole, across the report's edges and in real minutes"
     with scenarios {
-  shift = "night,2026-09-05 20:00,2026-09-06 08:00"
-  dispatch = "T01,2026-09-05 17:00,2026-09-06 10:00,undiagnosed"
-  workshop = """
-    T01,2026-09-05 17:00,2026-09-05 19:45,crane
-    T01,2026-09-05 20:15,2026-09-05 23:45,crane
-    T01,2026-09-06 01:45,2026-09-06 07:40,crane
-    T01,2026-09-06 08:41,2026-09-06 10:00,crane
-    """
-  with_example_tree(["T01"], shift, dispatch, workshop, () => {
+  folder = Folder {
+    shifts: "night,2026-09-05 20:00,2026-09-06 08:00",
+    dispatch: "T01,2026-09-05 17:00,2026-09-06 10:00,undiagnosed",
+    workshop: """
+      T01,2026-09-05 17:00,2026-09-05 19:45,crane
+      T01,2026-09-05 20:15,2026-09-05 23:45,crane
+      T01,2026-09-06 01:45,2026-09-06 07:40,crane
+      T01,2026-09-06 08:41,2026-09-06 10:00,crane
+      """,
+  }
+
+  with_folder(folder, () => {
     summarizes(:all, ["T01,660,0,640,20,0,20,640,0,0,96.97,0.00,,"])
   })
 }
 
 test "a wait's gap doesn't break a silence" with scenarios {
-  workshop = """
-    T01,2026-06-10 17:00,2026-06-10 19:45,crane
-    T01,2026-06-10 20:15,2026-06-10 23:00,crane
-    """
-  with_workshop(["T01"], june_day_and_night, "", workshop, () => {
-    write_file(
-      "mine/contract.csv",
-      headers.contract + "T01,2026-06-10 19:50,2026-06-10 20:10,90,24",
-    )
+  folder = Folder {
+    shifts: june_day_and_night,
+    workshop: """
+      T01,2026-06-10 17:00,2026-06-10 19:45,crane
+      T01,2026-06-10 20:15,2026-06-10 23:00,crane
+      """,
+    contract: "T01,2026-06-10 19:50,2026-06-10 20:10,90,24",
+  }
+
+  with_folder(folder, () => {
     refuses(
       "trucks.csv: T01 has no dispatch or workshop record from 2026-06-10 19:50-04:00"
         + " to 2026-06-10 20:10-04:00 while it's under contract. {own_up}",
@@ -1134,42 +1111,49 @@ const left_open =
   "this record is open, but it starts more than 24 hours before the report ends, so write its end"
 
 test "a crane wait that's forgotten doesn't clear the rest of the month" with scenarios {
-  dispatch = """
-    T01,2026-06-01 00:00,2026-06-20 00:00,hauling
-    T01,2026-07-02 00:00,2026-07-03 00:00,hauling
-    """
-  workshop = """
-    T01,2026-06-20 00:00,2026-06-25 00:00,engine
-    T01,2026-06-20 01:00,open,crane
-    T01,2026-06-25 00:00,2026-07-02 00:00,tyres
-    """
-  with_example_tree(["T01"], june, dispatch, workshop, () => {
-    write_file("mine/contract.csv", headers.contract + "T01,2026-01-01 00:00,open,90,0")
-    refuses("workshop.csv:3: {left_open}", has_contract: true)
-  })
+  folder = Folder {
+    shifts: june,
+    dispatch: """
+      T01,2026-06-01 00:00,2026-06-20 00:00,hauling
+      T01,2026-07-02 00:00,2026-07-03 00:00,hauling
+      """,
+    workshop: """
+      T01,2026-06-20 00:00,2026-06-25 00:00,engine
+      T01,2026-06-20 01:00,open,crane
+      T01,2026-06-25 00:00,2026-07-02 00:00,tyres
+      """,
+    contract: "T01,2026-01-01 00:00,open,90,0",
+  }
+
+  with_folder(folder, () => { refuses("workshop.csv:3: {left_open}", has_contract: true) })
 }
 
 test "open hauling doesn't fill the days after the export" with scenarios {
-  dispatch = "T01,2026-06-01 00:00,2026-06-03 00:00,hauling\nT01,2026-06-05 00:00,open,hauling"
-  with_example_tree(["T01"], june, dispatch, "T01,2026-06-03 00:00,2026-06-05 00:00,engine", () => {
-    write_file("mine/contract.csv", headers.contract + "T01,2026-01-01 00:00,open,90,0")
-    refuses("dispatch.csv:3: {left_open}", has_contract: true)
-  })
+  folder = Folder {
+    shifts: june,
+    dispatch: "T01,2026-06-01 00:00,2026-06-03 00:00,hauling\nT01,2026-06-05 00:00,open,hauling",
+    workshop: "T01,2026-06-03 00:00,2026-06-05 00:00,engine",
+    contract: "T01,2026-01-01 00:00,open,90,0",
+  }
+
+  with_folder(folder, () => { refuses("dispatch.csv:3: {left_open}", has_contract: true) })
 }
 
 test "a repair may be open for days, and a wait or hauling for 24 hours" with scenarios {
-  dispatch = """
-    T01,2026-06-01 00:00,2026-06-20 00:00,hauling
-    T02,2026-06-01 00:00,2026-06-30 00:00,hauling
-    T02,2026-06-30 00:00,open,hauling
-    """
-  workshop = "T01,2026-06-20 00:00,open,engine\nT01,2026-06-30 00:00,open,crane"
-  with_example_tree(["T01", "T02"], june, dispatch, workshop, () => {
+  folder = Folder {
+    trucks: ["T01", "T02"],
+    shifts: june,
+    dispatch: """
+      T01,2026-06-01 00:00,2026-06-20 00:00,hauling
+      T02,2026-06-01 00:00,2026-06-30 00:00,hauling
+      T02,2026-06-30 00:00,open,hauling
+      """,
+    workshop: "T01,2026-06-20 00:00,open,engine\nT01,2026-06-30 00:00,open,crane",
+    contract: "T01,2026-01-01 00:00,open,90,0\nT02,2026-01-01 00:00,open,90,0",
+  }
+
+  with_folder(folder, () => {
     write_file("mine/blasts.csv", "truck,start,end,category,note")
-    write_file(
-      "mine/contract.csv",
-      headers.contract + "T01,2026-01-01 00:00,open,90,0\nT02,2026-01-01 00:00,open,90,0",
-    )
     month = "2026-06,2026-06-01 00:00-04:00,2026-07-01 00:00-04:00"
     expect run_command("statement mine --csv") == CommandResult {
       stdout: statement_header + """
@@ -1184,11 +1168,13 @@ test "a repair may be open for days, and a wait or hauling for 24 hours" with sc
 
 test "an open record's 24 hours are real ones, on the night that the clocks go back"
     with scenarios {
-  shifts = "day,2026-04-04 07:00,2026-04-04 19:00\nnight,2026-04-04 19:00,2026-04-05 07:00"
-  dispatch = "T01,2026-04-04 07:00,2026-04-04 07:59,hauling"
-  with_example_tree(["T01"], shifts, dispatch, "T01,2026-04-04 07:59,open,accident", () => {
-    refuses("workshop.csv:2: {left_open}")
-  })
+  folder = Folder {
+    shifts: "day,2026-04-04 07:00,2026-04-04 19:00\nnight,2026-04-04 19:00,2026-04-05 07:00",
+    dispatch: "T01,2026-04-04 07:00,2026-04-04 07:59,hauling",
+    workshop: "T01,2026-04-04 07:59,open,accident",
+  }
+
+  with_folder(folder, () => { refuses("workshop.csv:2: {left_open}") })
 }
 
 const on_the_header =
