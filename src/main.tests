@@ -1,52 +1,17 @@
-// These tests run the real main on a simulated machine, with the files of example/.
+// The command's options and exit codes. The tests of its reports are in commands/, by subject. All
+// of them run the real main on a simulated machine.
 import server/scenarios { CommandResult, run_command, start_command, write_file }
+import ./commands/fixtures {
+  Folder, add_truck, all_day, columns, example, example_tree, june, june_day, june_day_and_night,
+  march_day_and_night, no_contract, quiet_day, refuses, statement_header, summarizes, with_example,
+  with_folder,
+}
 import ./headers
 import ./mines { Mine, Name }
 
-const example = embed "../example/"
-const example_tree: Str = embed "../example/categories.csv"
+pub fn on_a_machine(scene: fn()) { scenarios.run(main, autostart: false, scene) }
+
 const example_workshop: Str = embed "../example/workshop.csv"
-
-fn with_example(scene: fn()) {
-  scenarios.run(main, autostart: false, () => {
-    for (name, bytes) in example { write_file("mine/{name}", bytes) }
-    scene()
-  })
-}
-
-// A mine's files. `categories` is a whole file, and the others are rows without a header.
-data Folder {
-  categories: Text = example_tree,
-  trucks: List<Text> = ["T01"],
-  shifts: Text,
-  dispatch: Text = "",
-  workshop: Text = "",
-  blasts: Text = "",
-  contract: Text? = none,
-}
-
-fn with_folder(folder: Folder, scene: fn()) {
-  scenarios.run(main, autostart: false, () => {
-    write_file("mine/categories.csv", folder.categories)
-    write_file("mine/trucks.csv", headers.trucks + folder.trucks.join("\n"))
-    write_file("mine/shifts.csv", headers.shifts + folder.shifts)
-    write_file("mine/dispatch.csv", headers.records + folder.dispatch)
-    write_file("mine/workshop.csv", headers.records + folder.workshop)
-    write_file("mine/blasts.csv", headers.records + folder.blasts)
-    if folder.contract is some(rows) { write_file("mine/contract.csv", headers.contract + rows) }
-    scene()
-  })
-}
-
-// Lists a third truck in the example, under contract.
-fn add_truck(name: Str) {
-  write_file("mine/trucks.csv", headers.trucks + "T01\nT02\n{name}\n")
-  for (file, bytes) in example {
-    if file == "contract.csv" {
-      write_file("mine/{file}", concat([bytes, "{name},2026-01-01 00:00,open,90,24\n"]))
-    }
-  }
-}
 
 fn prints(arguments: Str, expected: Str) {
   with_example(() => {
@@ -170,17 +135,6 @@ test "the example's contract leaves its other reports unchanged" with scenarios 
   })
 }
 
-// Runs a report as CSV, and keeps the named columns of each row.
-fn columns(arguments: Str, names: [Str]) -> List<Text> {
-  lines = run_command("{arguments} --csv").stdout.lines().map(line => Text(line))
-  header = lines[0].split(',').list()
-  positions = names.map(name => header.find(name) else panic("the report has that column"))
-  lines[1..].map(line => {
-    cells = line.split(',').list()
-    positions.map(at => Text(cells[at])).join(" ")
-  })
-}
-
 test "--truck reports on the truck that it names" with scenarios {
   with_example(() => {
     expect columns("summary mine --by all --truck T01", ["truck", "contractor"]) == ["T01 370"]
@@ -229,9 +183,6 @@ test "explain cites the record that began first, then the workshop's, then the e
   })
 }
 
-const no_contract =
-  "haul-hours: a statement needs the contract's terms, and there's no contract.csv\n"
-
 fn write_mine(mine: Mine) {
   for (name, text) in mine.files() { write_file("mine/{name}", text) }
 }
@@ -241,7 +192,7 @@ test "a generated mine is refused exactly if its records have a slip" (
   report: Report,
   chosen: Name?,
 ) with scenarios {
-  scenarios.run(main, autostart: false, () => {
+  on_a_machine(() => {
     write_mine(mine)
     option = if chosen is some(name) { " --truck {name}" } else { "" }
     ran = run_command("{report} mine{option}")
@@ -260,7 +211,7 @@ test "a generated mine is refused exactly if its records have a slip" (
 test "every report of a generated mine matches the model" (drawn: Mine, chosen: Name?)
     with scenarios {
   mine = drawn.mended()
-  scenarios.run(main, autostart: false, () => {
+  on_a_machine(() => {
     write_mine(mine)
     option = if chosen is some(name) { " --truck {name}" } else { "" }
     trucks = Name.all.filter(name => (chosen else name) == name)
@@ -278,38 +229,6 @@ test "every report of a generated mine matches the model" (drawn: Mine, chosen: 
       }
     }
   })
-}
-
-const all_day = "T01,2026-03-10 08:00,2026-03-11 08:00,hauling\n"
-const march_day_and_night = """
-  day,2026-03-10 08:00,2026-03-10 20:00
-  night,2026-03-10 20:00,2026-03-11 08:00
-  """
-
-// One truck hauls through a day and a night, and nothing else is recorded.
-const quiet_day = Folder { shifts: march_day_and_night, dispatch: all_day }
-
-// Compares the rows of a summary in CSV, from the truck's name on.
-fn summarizes(grouping: Grouping, expected: [Str]) {
-  ran = run_command("summary mine --csv --by {grouping}")
-  expect (ran.exit_code, ran.stderr) == (0, "")
-  expect ran.stdout.lines()[1..].map(line => line.split(',').list()[3..].join(",")).join("\n")
-    == expected.join("\n")
-}
-
-// No report is printed, whichever one is asked for.
-fn refuses(message: Str, has_contract: Bool = false) {
-  for report in Report.all {
-    for option in ["", " --truck T01"] {
-      expected = if report == :statement and not has_contract {
-        CommandResult { exit_code: 2, stderr: no_contract }
-      } else {
-        CommandResult { exit_code: 1, stderr: "haul-hours: {message}\n" }
-      }
-
-      expect run_command("{report} mine{option}") == expected
-    }
-  }
 }
 
 test "a crane wait that was left open is refused, since the truck has hauled" with scenarios {
@@ -556,8 +475,6 @@ test "explain has only headings for a shift that's outside the contract" with sc
   })
 }
 
-const june = "june,2026-06-01 00:00,2026-07-01 00:00"
-
 test "a silence runs on across two rows of the contract that touch" with scenarios {
   folder = Folder {
     trucks: ["T01", "T02"],
@@ -601,10 +518,6 @@ test "a contract that can't be read isn't taken for a missing one" with scenario
     expect ran.stderr.starts_with("haul-hours: mine/contract.csv: ")
   })
 }
-
-const statement_header =
-  "period,period_start,period_end,truck,elapsed,contractor,service,allowance,"
-    + "excused,charged,paid_%,target_%,margin,result\n"
 
 test "a statement has a truck that arrives on 21 June, and one that has left" with scenarios {
   folder = Folder {
@@ -715,9 +628,6 @@ test "a statement needs a contract, and is always by month" with scenarios {
     }
   })
 }
-
-const june_day = "day,2026-06-10 08:00,2026-06-10 20:00"
-const june_day_and_night = june_day + "\nnight,2026-06-10 20:00,2026-06-11 08:00"
 
 test "a handover that crosses the shifts is charged in both, and the repair is one failure"
     with scenarios {
@@ -1219,7 +1129,7 @@ test "each exit code" with scenarios {
 
 test "a missing file stops the report, and isn't taken for an empty one" with scenarios {
   absent = each("categories", "trucks", "shifts", "dispatch", "workshop", "blasts")
-  scenarios.run(main, autostart: false, () => {
+  on_a_machine(() => {
     for (name, bytes) in example {
       if name != "{absent}.csv" { write_file("mine/{name}", bytes) }
     }
