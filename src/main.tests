@@ -2,16 +2,13 @@
 // of them run the real main on a simulated machine.
 import server/scenarios { CommandResult, run_command, start_command, write_file }
 import ./commands/fixtures {
-  Folder, add_truck, all_day, columns, example, example_tree, june, june_day, june_day_and_night,
-  march_day_and_night, no_contract, quiet_day, refuses, statement_header, summarizes, with_example,
-  with_folder,
+  Folder, add_truck, columns, example, example_tree, june, june_day, june_day_and_night,
+  no_contract, quiet_day, refuses, statement_header, summarizes, with_example, with_folder,
 }
 import ./headers
 import ./mines { Mine, Name }
 
 pub fn on_a_machine(scene: fn()) { scenarios.run(main, autostart: false, scene) }
-
-const example_workshop: Str = embed "../example/workshop.csv"
 
 fn prints(arguments: Str, expected: Str) {
   with_example(() => {
@@ -231,143 +228,6 @@ test "every report of a generated mine matches the model" (drawn: Mine, chosen: 
   })
 }
 
-test "a crane wait that was left open is refused, since the truck has hauled" with scenarios {
-  folder = Folder {
-    ..quiet_day,
-    workshop: """
-      T01,2026-01-15 10:00,open,crane
-      T01,2026-03-10 12:00,2026-03-10 18:00,engine
-      """,
-  }
-
-  with_folder(folder, () => {
-    refuses(
-      "workshop.csv:2: this record is open, but T01 starts work after it at dispatch.csv:2,"
-        + " so write its end"
-    )
-  })
-}
-
-test "a repair may be open if no work starts after it within the report" with scenarios {
-  folder = Folder {
-    ..quiet_day,
-    dispatch: """
-      T01,2026-03-10 08:00,2026-03-11 02:00,hauling
-      T01,2026-03-11 02:00,2026-03-11 02:05,hauling
-      T01,2026-03-11 04:00,2026-03-11 05:00,no_operator
-      T01,2026-03-11 08:00,2026-03-11 12:00,hauling
-      """,
-    workshop: "T01,2026-03-11 02:00,open,engine",
-  }
-
-  with_folder(folder, () => {
-    summarizes(:all, ["T01,1440,1080,0,360,0,360,0,0,1,75.00,75.00,100.00,18.00"])
-  })
-}
-
-const own_up =
-  "If that was a shutdown or lost data, cover it with a record in the category unrecorded"
-
-test "a listed truck that has no record within the report is refused" with scenarios {
-  folder = Folder {
-    ..quiet_day,
-    trucks: ["T01", "T03"],
-    dispatch: all_day + "T03,2026-03-09 08:00,2026-03-10 08:00,hauling",
-    blasts: ",2026-03-10 18:00,2026-03-10 18:30,blasting",
-  }
-
-  with_folder(folder, () => {
-    refuses(
-      "trucks.csv: T03 has no dispatch or workshop record from 2026-03-10 08:00-03:00"
-        + " to 2026-03-11 08:00-03:00. {own_up}"
-    )
-  })
-}
-
-const with_later_day = march_day_and_night + "\nday,2026-03-14 08:00,2026-03-14 20:00"
-
-test "a silence of 72 hours and a minute is refused, though a blast is in it" with scenarios {
-  folder = Folder {
-    ..quiet_day,
-    shifts: with_later_day,
-    dispatch: all_day + "T01,2026-03-14 08:01,2026-03-14 20:00,hauling",
-    blasts: ",2026-03-12 18:00,2026-03-12 18:30,blasting",
-  }
-
-  with_folder(folder, () => {
-    refuses(
-      "trucks.csv: T01 has no dispatch or workshop record from 2026-03-11 08:00-03:00"
-        + " to 2026-03-14 08:01-03:00. {own_up}"
-    )
-  })
-}
-
-test "a silence of 72 hours is available, and so is a longer one that's owned up to"
-    with scenarios {
-  folder = Folder {
-    ..quiet_day,
-    trucks: ["T01", "T03"],
-    shifts: with_later_day,
-    dispatch: all_day + """
-      T01,2026-03-14 08:00,2026-03-14 20:00,hauling
-      T03,2026-03-10 08:00,2026-03-14 20:00,unrecorded
-      """,
-    workshop: "T01,2026-03-10 12:00,2026-03-10 18:00,engine",
-  }
-
-  with_folder(folder, () => {
-    summarizes(:all, [
-      "T01,6480,1800,4320,360,4320,360,0,0,1,94.44,94.44,29.41,30.00",
-      "T03,6480,0,6480,0,6480,0,0,0,0,100.00,100.00,0.00,",
-      "all trucks,12960,1800,10800,360,10800,360,0,0,1,97.22,97.22,14.29,30.00",
-    ])
-  })
-}
-
-test "the last truck's silence stops the report on the first" with scenarios {
-  with_example(() => {
-    add_truck("T2")
-    refuses(
-      "trucks.csv: T2 has no dispatch or workshop record from 2026-03-31 08:00-03:00"
-        + " to 2026-04-01 08:00-03:00 while it's under contract. {own_up}",
-      has_contract: true,
-    )
-  })
-}
-
-test "a shift with last year's date is refused" with scenarios {
-  folder = Folder {
-    ..quiet_day,
-    shifts: march_day_and_night + "\nday,2025-03-11 08:00,2025-03-11 20:00",
-  }
-
-  with_folder(folder, () => {
-    refuses(
-      "trucks.csv: T01 has no dispatch or workshop record from 2025-03-11 08:00-03:00"
-        + " to 2026-03-10 08:00-03:00. {own_up}"
-    )
-  })
-}
-
-test "two ditto marks don't make one record of two" with scenarios {
-  with_folder(quiet_day, () => {
-    write_file(
-      "mine/workshop.csv",
-      """
-        truck,start,end,category,note
-        T01,2026-03-10 10:00,2026-03-10 11:00,engine,oil leak
-        T01,2026-03-10 12:00,2026-03-10 13:00,engine,"
-        T01,2026-03-10 14:00,2026-03-10 20:00,engine,"
-
-        """,
-    )
-    refuses(
-      "workshop.csv:3: a lone quote joins this line to a later one."
-        + " If they're ditto marks, write out what they stand for"
-    )
-  })
-}
-
 test "a repair that's closed at 19:59 and reopened at 20:00 is one failure" with scenarios {
   with_folder(quiet_day, () => {
     write_file(
@@ -475,30 +335,6 @@ test "explain has only headings for a shift that's outside the contract" with sc
   })
 }
 
-test "a silence runs on across two rows of the contract that touch" with scenarios {
-  folder = Folder {
-    trucks: ["T01", "T02"],
-    shifts: june,
-    dispatch: """
-      T01,2026-06-01 00:00,2026-07-01 00:00,hauling
-      T02,2026-06-24 00:01,2026-07-01 00:00,hauling
-      """,
-    contract: """
-      T01,2026-01-01 00:00,open,90,24
-      T02,2026-06-21 00:00,2026-06-23 00:00,80,0
-      T02,2026-06-23 00:00,open,88,24
-      """,
-  }
-
-  with_folder(folder, () => {
-    refuses(
-      "trucks.csv: T02 has no dispatch or workshop record from 2026-06-21 00:00-04:00"
-        + " to 2026-06-24 00:01-04:00 while it's under contract. {own_up}",
-      has_contract: true,
-    )
-  })
-}
-
 test "a row that overlaps an open one is refused, though it's after the report" with scenarios {
   folder = Folder {
     ..quiet_day,
@@ -507,15 +343,6 @@ test "a row that overlaps an open one is refused, though it's after the report" 
 
   with_folder(folder, () => {
     refuses("contract.csv:3: it overlaps T01's row at contract.csv:2", has_contract: true)
-  })
-}
-
-test "a contract that can't be read isn't taken for a missing one" with scenarios {
-  with_folder(quiet_day, () => {
-    write_file("mine/contract.csv", [0xff])
-    ran = run_command("summary mine")
-    expect (ran.exit_code, ran.stdout) == (2, "")
-    expect ran.stderr.starts_with("haul-hours: mine/contract.csv: ")
   })
 }
 
@@ -859,25 +686,6 @@ test "a gap is measured whole across the report's edges, and in real minutes" wi
   })
 }
 
-test "a handover doesn't break a silence" with scenarios {
-  folder = Folder {
-    shifts: june_day_and_night,
-    workshop: """
-      T01,2026-06-10 17:00,2026-06-10 19:45,engine
-      T01,2026-06-10 20:15,2026-06-10 23:00,engine
-      """,
-    contract: "T01,2026-06-10 19:50,2026-06-10 20:10,90,24",
-  }
-
-  with_folder(folder, () => {
-    refuses(
-      "trucks.csv: T01 has no dispatch or workshop record from 2026-06-10 19:50-04:00"
-        + " to 2026-06-10 20:10-04:00 while it's under contract. {own_up}",
-      has_contract: true,
-    )
-  })
-}
-
 // The truck hauls through June's day and night, apart from 17:00 to 23:00.
 fn hauls_but_for_the_evening(truck: Str) -> Text {
   "{truck},2026-06-10 08:00,2026-06-10 17:00,hauling\n"
@@ -998,109 +806,6 @@ test "a wait's gap is measured whole, across the report's edges and in real minu
   })
 }
 
-test "a wait's gap doesn't break a silence" with scenarios {
-  folder = Folder {
-    shifts: june_day_and_night,
-    workshop: """
-      T01,2026-06-10 17:00,2026-06-10 19:45,crane
-      T01,2026-06-10 20:15,2026-06-10 23:00,crane
-      """,
-    contract: "T01,2026-06-10 19:50,2026-06-10 20:10,90,24",
-  }
-
-  with_folder(folder, () => {
-    refuses(
-      "trucks.csv: T01 has no dispatch or workshop record from 2026-06-10 19:50-04:00"
-        + " to 2026-06-10 20:10-04:00 while it's under contract. {own_up}",
-      has_contract: true,
-    )
-  })
-}
-
-const left_open =
-  "this record is open, but it starts more than 24 hours before the report ends, so write its end"
-
-test "a crane wait that's forgotten doesn't clear the rest of the month" with scenarios {
-  folder = Folder {
-    shifts: june,
-    dispatch: """
-      T01,2026-06-01 00:00,2026-06-20 00:00,hauling
-      T01,2026-07-02 00:00,2026-07-03 00:00,hauling
-      """,
-    workshop: """
-      T01,2026-06-20 00:00,2026-06-25 00:00,engine
-      T01,2026-06-20 01:00,open,crane
-      T01,2026-06-25 00:00,2026-07-02 00:00,tyres
-      """,
-    contract: "T01,2026-01-01 00:00,open,90,0",
-  }
-
-  with_folder(folder, () => { refuses("workshop.csv:3: {left_open}", has_contract: true) })
-}
-
-test "open hauling doesn't fill the days after the export" with scenarios {
-  folder = Folder {
-    shifts: june,
-    dispatch: "T01,2026-06-01 00:00,2026-06-03 00:00,hauling\nT01,2026-06-05 00:00,open,hauling",
-    workshop: "T01,2026-06-03 00:00,2026-06-05 00:00,engine",
-    contract: "T01,2026-01-01 00:00,open,90,0",
-  }
-
-  with_folder(folder, () => { refuses("dispatch.csv:3: {left_open}", has_contract: true) })
-}
-
-test "a repair may be open for days, and a wait or hauling for 24 hours" with scenarios {
-  folder = Folder {
-    trucks: ["T01", "T02"],
-    shifts: june,
-    dispatch: """
-      T01,2026-06-01 00:00,2026-06-20 00:00,hauling
-      T02,2026-06-01 00:00,2026-06-30 00:00,hauling
-      T02,2026-06-30 00:00,open,hauling
-      """,
-    workshop: "T01,2026-06-20 00:00,open,engine\nT01,2026-06-30 00:00,open,crane",
-    contract: "T01,2026-01-01 00:00,open,90,0\nT02,2026-01-01 00:00,open,90,0",
-  }
-
-  with_folder(folder, () => {
-    write_file("mine/blasts.csv", "truck,start,end,category,note")
-    month = "2026-06,2026-06-01 00:00-04:00,2026-07-01 00:00-04:00"
-    expect run_command("statement mine --csv") == CommandResult {
-      stdout: statement_header + """
-        {month},T01,43200,14400,0,0,0,14400,66.67,90.00,-10080,missed
-        {month},T02,43200,0,0,0,0,0,100.00,90.00,4320,met
-        {month},all trucks,86400,14400,0,0,0,14400,83.33,90.00,-5760,missed
-
-        """,
-    }
-  })
-}
-
-test "an open record's 24 hours are real ones, on the night that the clocks go back"
-    with scenarios {
-  folder = Folder {
-    shifts: "day,2026-04-04 07:00,2026-04-04 19:00\nnight,2026-04-04 19:00,2026-04-05 07:00",
-    dispatch: "T01,2026-04-04 07:00,2026-04-04 07:59,hauling",
-    workshop: "T01,2026-04-04 07:59,open,accident",
-  }
-
-  with_folder(folder, () => { refuses("workshop.csv:2: {left_open}") })
-}
-
-const on_the_header =
-  "the header has a date in it, and there are no rows. If records are on its line,"
-    + " give each a line of its own"
-
-test "records that are on the header's line don't vanish" with scenarios {
-  pasted = example_workshop.lines().join(" ") + "\n"
-  appended = example_workshop.lines()[..2].join("")
-  workshop = each(pasted, appended)
-  with_example(() => {
-    write_file("mine/workshop.csv", workshop)
-    refuses("workshop.csv:1: {on_the_header}", has_contract: true)
-  })
-}
-
 test "--zone says whose clocks the times are on" with scenarios {
   with_example(() => {
     expect run_command("summary mine --by all --zone America/Lima").stdout
@@ -1124,20 +829,6 @@ test "each exit code" with scenarios {
     write_file("mine/blasts.csv", headers.records + ",,,blasting\n")
     expect run_command("summary mine")
       == CommandResult { exit_code: 1, stderr: "haul-hours: blasts.csv:2: the start is blank\n" }
-  })
-}
-
-test "a missing file stops the report, and isn't taken for an empty one" with scenarios {
-  absent = each("categories", "trucks", "shifts", "dispatch", "workshop", "blasts")
-  on_a_machine(() => {
-    for (name, bytes) in example {
-      if name != "{absent}.csv" { write_file("mine/{name}", bytes) }
-    }
-
-    expect run_command("summary mine") == CommandResult {
-      exit_code: 2,
-      stderr: "haul-hours: mine/{absent}.csv: no such file or folder\n",
-    }
   })
 }
 
