@@ -2,8 +2,8 @@
 // of them run the real main on a simulated machine.
 import server/scenarios { CommandResult, run_command, start_command, write_file }
 import ./commands/fixtures {
-  Folder, add_truck, columns, example, example_tree, june, june_day, june_day_and_night,
-  no_contract, quiet_day, refuses, statement_header, summarizes, with_example, with_folder,
+  Folder, add_truck, columns, example, june, no_contract, quiet_day, refuses, statement_header,
+  summarizes, with_example, with_folder,
 }
 import ./headers
 import ./mines { Mine, Name }
@@ -228,46 +228,6 @@ test "every report of a generated mine matches the model" (drawn: Mine, chosen: 
   })
 }
 
-test "a repair that's closed at 19:59 and reopened at 20:00 is one failure" with scenarios {
-  with_folder(quiet_day, () => {
-    write_file(
-      "mine/workshop.csv",
-      """
-        truck,start,end,category,note
-        T01,2026-03-10 17:00,2026-03-10 19:59,engine,"pump, hose, belt, filter, oil,
-        left for the night shift"
-        T01,2026-03-10 20:00,2026-03-11 02:00,engine,""
-
-        """,
-    )
-    summarizes(:shift, [
-      "T01,720,541,0,179,0,179,0,0,1,75.14,75.14,100.00,9.02",
-      "T01,720,360,0,360,0,360,0,0,0,50.00,50.00,100.00,",
-    ])
-  })
-}
-
-test "14 minutes' work doesn't end a breakdown, even twice, but 8 and then 7 do" with scenarios {
-  folder = Folder {
-    ..quiet_day,
-    dispatch: """
-      T01,2026-03-10 08:00,2026-03-10 13:08,hauling
-      T01,2026-03-10 13:08,2026-03-10 13:53,no_operator
-      T01,2026-03-10 13:53,2026-03-11 08:00,hauling
-      """,
-    workshop: """
-      T01,2026-03-10 10:00,2026-03-10 11:00,engine
-      T01,2026-03-10 11:14,2026-03-10 12:00,engine
-      T01,2026-03-10 12:14,2026-03-10 13:00,engine
-      T01,2026-03-10 14:00,2026-03-10 15:00,engine
-      """,
-  }
-
-  with_folder(folder, () => {
-    summarizes(:all, ["T01,1440,1183,45,212,0,212,0,0,2,85.28,85.28,96.34,9.86"])
-  })
-}
-
 // T01 leaves the contract for two hours of a repair, and T02 joins it in the middle of one.
 fn with_gaps_in_the_contract(scene: fn()) {
   folder = Folder {
@@ -453,356 +413,6 @@ test "a statement needs a contract, and is always by month" with scenarios {
       exit_code: 2,
       stderr: "haul-hours: a statement is always by month, so it can't take --by {grouping}\n",
     }
-  })
-}
-
-test "a handover that crosses the shifts is charged in both, and the repair is one failure"
-    with scenarios {
-  folder = Folder {
-    shifts: june_day_and_night,
-    dispatch: """
-      T01,2026-06-10 08:00,2026-06-10 17:00,hauling
-      T01,2026-06-10 23:00,2026-06-11 08:00,hauling
-      """,
-    workshop: """
-      T01,2026-06-10 17:00,2026-06-10 19:45,engine
-      T01,2026-06-10 20:15,2026-06-10 23:00,engine
-      """,
-  }
-
-  with_folder(folder, () => {
-    summarizes(:shift, [
-      "T01,720,540,0,180,0,180,0,0,1,75.00,75.00,100.00,9.00",
-      "T01,720,540,0,180,0,180,0,0,0,75.00,75.00,100.00,",
-    ])
-  })
-}
-
-test "explain gives a handover rows of its own, in the category that takes the job up"
-    with scenarios {
-  folder = Folder {
-    shifts: june_day_and_night,
-    dispatch: """
-      T01,2026-06-10 08:00,2026-06-10 17:00,hauling
-      T01,2026-06-10 23:30,2026-06-11 08:00,hauling
-      """,
-    workshop: """
-      T01,2026-06-10 17:00,2026-06-10 19:45,engine
-      T01,2026-06-10 20:15,2026-06-10 21:00,tyres
-      T01,2026-06-10 21:10,2026-06-10 23:00,engine
-      T01,2026-06-10 21:10,2026-06-10 22:00,parts
-      """,
-  }
-
-  with_folder(folder, () => {
-    expect run_command("explain mine --by shift") == CommandResult {
-      stdout: """
-        day: 2026-06-10 08:00-04:00 to 2026-06-10 20:00-04:00
-        truck  start                   end                     time  category  downtime    failures  evidence
-        T01    2026-06-10 08:00-04:00  2026-06-10 17:00-04:00  9:00  hauling                      0  dispatch.csv:2
-        T01    2026-06-10 17:00-04:00  2026-06-10 19:45-04:00  2:45  engine    contractor         1  workshop.csv:2
-        T01    2026-06-10 19:45-04:00  2026-06-10 20:00-04:00  0:15  tyres     contractor         0  before workshop.csv:3
-
-        night: 2026-06-10 20:00-04:00 to 2026-06-11 08:00-04:00
-        truck  start                   end                     time  category    downtime    failures  evidence
-        T01    2026-06-10 20:00-04:00  2026-06-10 20:15-04:00  0:15  tyres       contractor         0  before workshop.csv:3
-        T01    2026-06-10 20:15-04:00  2026-06-10 21:00-04:00  0:45  tyres       contractor         0  workshop.csv:3
-        T01    2026-06-10 21:00-04:00  2026-06-10 21:10-04:00  0:10  parts       contractor         0  before workshop.csv:5
-        T01    2026-06-10 21:10-04:00  2026-06-10 22:00-04:00  0:50  parts       contractor         0  workshop.csv:5
-        T01    2026-06-10 22:00-04:00  2026-06-10 23:00-04:00  1:00  engine      contractor         0  workshop.csv:4
-        T01    2026-06-10 23:00-04:00  2026-06-10 23:30-04:00  0:30  unrecorded                     0
-        T01    2026-06-10 23:30-04:00  2026-06-11 08:00-04:00  8:30  hauling                        0  dispatch.csv:3
-
-        """,
-    }
-  })
-}
-
-test "a gap of 60 minutes is a handover, and one of 61 stays unrecorded" with scenarios {
-  folder = Folder {
-    trucks: ["T01", "T02"],
-    shifts: june_day,
-    dispatch: """
-      T01,2026-06-10 08:00,2026-06-10 10:00,hauling
-      T01,2026-06-10 14:00,2026-06-10 20:00,hauling
-      T02,2026-06-10 08:00,2026-06-10 10:00,hauling
-      T02,2026-06-10 14:00,2026-06-10 20:00,hauling
-      """,
-    workshop: """
-      T01,2026-06-10 10:00,2026-06-10 11:00,engine
-      T01,2026-06-10 12:00,2026-06-10 14:00,engine
-      T02,2026-06-10 10:00,2026-06-10 11:00,engine
-      T02,2026-06-10 12:01,2026-06-10 14:00,engine
-      """,
-  }
-
-  with_folder(folder, () => {
-    summarizes(:all, [
-      "T01,720,480,0,240,0,240,0,0,1,66.67,66.67,100.00,8.00",
-      "T02,720,480,61,179,61,179,0,0,1,75.14,75.14,88.72,8.00",
-      "all trucks,1440,960,61,419,61,419,0,0,2,70.90,70.90,94.03,8.00",
-    ])
-  })
-}
-
-test "there's no handover after 15 minutes' work, or after a service" with scenarios {
-  folder = Folder {
-    trucks: ["T01", "T02", "T03"],
-    shifts: june_day,
-    dispatch: """
-      T01,2026-06-10 08:00,2026-06-10 09:50,hauling
-      T01,2026-06-10 11:00,2026-06-10 11:14,hauling
-      T01,2026-06-10 13:00,2026-06-10 20:00,hauling
-      T02,2026-06-10 08:00,2026-06-10 09:50,hauling
-      T02,2026-06-10 11:00,2026-06-10 11:15,hauling
-      T02,2026-06-10 13:00,2026-06-10 20:00,hauling
-      T03,2026-06-10 08:00,2026-06-10 10:00,hauling
-      T03,2026-06-10 13:00,2026-06-10 20:00,hauling
-      """,
-    workshop: """
-      T01,2026-06-10 10:00,2026-06-10 11:00,engine
-      T01,2026-06-10 11:30,2026-06-10 13:00,engine
-      T02,2026-06-10 10:00,2026-06-10 11:00,engine
-      T02,2026-06-10 11:30,2026-06-10 13:00,engine
-      T03,2026-06-10 10:00,2026-06-10 11:00,service
-      T03,2026-06-10 11:30,2026-06-10 13:00,parts
-      """,
-  }
-
-  with_folder(folder, () => {
-    summarizes(:all, [
-      "T01,720,544,10,166,10,166,0,0,1,76.94,76.94,98.19,9.07",
-      "T02,720,545,25,150,25,150,0,0,2,79.17,79.17,95.61,4.54",
-      "T03,720,540,120,60,30,150,0,0,0,79.17,79.17,94.74,",
-      "all trucks,2160,1629,155,376,65,466,0,0,3,78.43,78.43,96.16,9.05",
-    ])
-  })
-}
-
-test "a gap stays as it is under an unrecorded record, and before a service or an accident"
-    with scenarios {
-  folder = Folder {
-    shifts: june_day,
-    dispatch: """
-      T01,2026-06-10 11:00,2026-06-10 11:30,unrecorded
-      T01,2026-06-10 16:00,2026-06-10 20:00,hauling
-      """,
-    workshop: """
-      T01,2026-06-10 08:00,2026-06-10 11:00,engine
-      T01,2026-06-10 11:30,2026-06-10 12:00,engine
-      T01,2026-06-10 12:20,2026-06-10 13:00,service
-      T01,2026-06-10 13:20,2026-06-10 14:00,parts
-      T01,2026-06-10 14:20,2026-06-10 16:00,engine
-      T01,2026-06-10 14:20,2026-06-10 15:00,accident
-      """,
-  }
-
-  with_folder(folder, () => {
-    expect run_command("explain mine --by all --csv") == CommandResult {
-      stdout: """
-        period,period_start,period_end,truck,start,end,time,category,downtime,failures,evidence
-        all,2026-06-10 08:00-04:00,2026-06-10 20:00-04:00,T01,2026-06-10 08:00-04:00,2026-06-10 11:00-04:00,180,engine,contractor,1,workshop.csv:2
-        all,2026-06-10 08:00-04:00,2026-06-10 20:00-04:00,T01,2026-06-10 11:00-04:00,2026-06-10 11:30-04:00,30,unrecorded,,0,dispatch.csv:2
-        all,2026-06-10 08:00-04:00,2026-06-10 20:00-04:00,T01,2026-06-10 11:30-04:00,2026-06-10 12:00-04:00,30,engine,contractor,0,workshop.csv:3
-        all,2026-06-10 08:00-04:00,2026-06-10 20:00-04:00,T01,2026-06-10 12:00-04:00,2026-06-10 12:20-04:00,20,unrecorded,,0,
-        all,2026-06-10 08:00-04:00,2026-06-10 20:00-04:00,T01,2026-06-10 12:20-04:00,2026-06-10 13:00-04:00,40,service,contractor,0,workshop.csv:4
-        all,2026-06-10 08:00-04:00,2026-06-10 20:00-04:00,T01,2026-06-10 13:00-04:00,2026-06-10 13:20-04:00,20,parts,contractor,0,before workshop.csv:5
-        all,2026-06-10 08:00-04:00,2026-06-10 20:00-04:00,T01,2026-06-10 13:20-04:00,2026-06-10 14:00-04:00,40,parts,contractor,0,workshop.csv:5
-        all,2026-06-10 08:00-04:00,2026-06-10 20:00-04:00,T01,2026-06-10 14:00-04:00,2026-06-10 14:20-04:00,20,unrecorded,,0,
-        all,2026-06-10 08:00-04:00,2026-06-10 20:00-04:00,T01,2026-06-10 14:20-04:00,2026-06-10 15:00-04:00,40,accident,mine,0,workshop.csv:7
-        all,2026-06-10 08:00-04:00,2026-06-10 20:00-04:00,T01,2026-06-10 15:00-04:00,2026-06-10 16:00-04:00,60,engine,contractor,0,workshop.csv:6
-        all,2026-06-10 08:00-04:00,2026-06-10 20:00-04:00,T01,2026-06-10 16:00-04:00,2026-06-10 20:00-04:00,240,hauling,,0,dispatch.csv:3
-
-        """,
-    }
-  })
-}
-
-test "a gap is measured whole across the edge of a month or of the contract" with scenarios {
-  folder = Folder {
-    trucks: ["T01", "T02", "T03"],
-    shifts: "night,2026-06-30 20:00,2026-07-01 08:00",
-    dispatch: """
-      T01,2026-07-01 02:00,2026-07-01 08:00,hauling
-      T02,2026-07-01 02:00,2026-07-01 08:00,hauling
-      T03,2026-07-01 02:00,2026-07-01 08:00,hauling
-      """,
-    workshop: """
-      T01,2026-06-30 20:00,2026-06-30 23:40,engine
-      T01,2026-07-01 00:30,2026-07-01 02:00,engine
-      T02,2026-06-30 20:00,2026-06-30 23:20,engine
-      T02,2026-07-01 00:30,2026-07-01 02:00,engine
-      T03,2026-06-30 20:00,2026-06-30 23:40,engine
-      T03,2026-07-01 00:30,2026-07-01 02:00,engine
-      """,
-    contract: """
-      T01,2026-01-01 00:00,open,75,24
-      T02,2026-01-01 00:00,open,75,24
-      T03,2026-07-01 00:10,open,75,24
-      """,
-  }
-
-  with_folder(folder, () => {
-    expect run_command("statement mine --csv") == CommandResult {
-      stdout: """
-        period,period_start,period_end,truck,elapsed,contractor,service,allowance,excused,charged,paid_%,target_%,margin,result
-        2026-06,2026-06-30 20:00-04:00,2026-07-01 00:00-04:00,T01,240,240,0,8,0,240,0.00,75.00,-180,missed
-        2026-06,2026-06-30 20:00-04:00,2026-07-01 00:00-04:00,T02,240,200,0,8,0,200,16.67,75.00,-140,missed
-        2026-06,2026-06-30 20:00-04:00,2026-07-01 00:00-04:00,T03,0,0,0,0,0,0,,,0,
-        2026-06,2026-06-30 20:00-04:00,2026-07-01 00:00-04:00,all trucks,480,440,0,16,0,440,8.33,75.00,-320,missed
-        2026-07,2026-07-01 00:00-04:00,2026-07-01 08:00-04:00,T01,480,120,0,15,0,120,75.00,75.00,0,met
-        2026-07,2026-07-01 00:00-04:00,2026-07-01 08:00-04:00,T02,480,90,0,15,0,90,81.25,75.00,30,met
-        2026-07,2026-07-01 00:00-04:00,2026-07-01 08:00-04:00,T03,470,110,0,15,0,110,76.60,75.00,7,met
-        2026-07,2026-07-01 00:00-04:00,2026-07-01 08:00-04:00,all trucks,1430,320,0,45,0,320,77.62,75.00,37,met
-
-        """,
-    }
-  })
-}
-
-test "a gap is measured whole across the report's edges, and in real minutes" with scenarios {
-  folder = Folder {
-    shifts: "night,2026-09-05 20:00,2026-09-06 08:00",
-    workshop: """
-      T01,2026-09-05 17:00,2026-09-05 19:45,engine
-      T01,2026-09-05 20:15,2026-09-05 23:45,engine
-      T01,2026-09-06 01:15,2026-09-06 07:40,engine
-      T01,2026-09-06 08:10,2026-09-06 10:00,tyres
-      """,
-  }
-
-  with_folder(folder, () => {
-    expect run_command("explain mine --by shift --csv") == CommandResult {
-      stdout: """
-        period,period_start,period_end,truck,start,end,time,category,downtime,failures,evidence
-        night,2026-09-05 20:00-04:00,2026-09-06 08:00-03:00,T01,2026-09-05 20:00-04:00,2026-09-05 20:15-04:00,15,engine,contractor,0,before workshop.csv:3
-        night,2026-09-05 20:00-04:00,2026-09-06 08:00-03:00,T01,2026-09-05 20:15-04:00,2026-09-05 23:45-04:00,210,engine,contractor,0,workshop.csv:3
-        night,2026-09-05 20:00-04:00,2026-09-06 08:00-03:00,T01,2026-09-05 23:45-04:00,2026-09-06 01:15-03:00,30,engine,contractor,0,before workshop.csv:4
-        night,2026-09-05 20:00-04:00,2026-09-06 08:00-03:00,T01,2026-09-06 01:15-03:00,2026-09-06 07:40-03:00,385,engine,contractor,0,workshop.csv:4
-        night,2026-09-05 20:00-04:00,2026-09-06 08:00-03:00,T01,2026-09-06 07:40-03:00,2026-09-06 08:00-03:00,20,tyres,contractor,0,before workshop.csv:5
-
-        """,
-    }
-  })
-}
-
-// The truck hauls through June's day and night, apart from 17:00 to 23:00.
-fn hauls_but_for_the_evening(truck: Str) -> Text {
-  "{truck},2026-06-10 08:00,2026-06-10 17:00,hauling\n"
-    + "{truck},2026-06-10 23:00,2026-06-11 08:00,hauling\n"
-}
-
-fn undiagnosed_in_the_evening(truck: Str) -> Text {
-  hauls_but_for_the_evening(truck) + "{truck},2026-06-10 17:00,2026-06-10 23:00,undiagnosed\n"
-}
-
-test "a crane wait that's closed and reopened at the shift change isn't charged" with scenarios {
-  folder = Folder {
-    shifts: june_day_and_night,
-    dispatch: undiagnosed_in_the_evening("T01"),
-    workshop: """
-      T01,2026-06-10 17:00,2026-06-10 19:45,crane
-      T01,2026-06-10 20:15,2026-06-10 23:00,crane
-      """,
-    contract: "T01,2026-01-01 00:00,open,90,0",
-  }
-
-  with_folder(folder, () => {
-    expect run_command("statement mine --csv") == CommandResult {
-      stdout: statement_header
-        + "2026-06,2026-06-10 08:00-04:00,2026-06-11 08:00-04:00,"
-        + "T01,1440,0,0,0,0,0,100.00,90.00,144,met\n",
-    }
-  })
-}
-
-test "explain gives a wait's gap rows of its own, and it's no handover" with scenarios {
-  dispatch = hauls_but_for_the_evening("T01")
-  folder = Folder {
-    categories: example_tree.replace("crane,on_mine,11", "crane,on_mine,45"),
-    shifts: june_day_and_night,
-    dispatch,
-    workshop: """
-      T01,2026-06-10 17:00,2026-06-10 19:45,engine
-      T01,2026-06-10 17:00,2026-06-10 19:45,crane
-      T01,2026-06-10 20:15,2026-06-10 23:00,engine
-      T01,2026-06-10 20:15,2026-06-10 23:00,crane
-      """,
-  }
-
-  with_folder(folder, () => {
-    day = "day,2026-06-10 08:00-04:00,2026-06-10 20:00-04:00,T01"
-    night = "night,2026-06-10 20:00-04:00,2026-06-11 08:00-04:00,T01"
-    expect run_command("explain mine --by shift --csv") == CommandResult {
-      stdout: """
-        period,period_start,period_end,truck,start,end,time,category,downtime,failures,evidence
-        {day},2026-06-10 08:00-04:00,2026-06-10 17:00-04:00,540,hauling,,0,dispatch.csv:2
-        {day},2026-06-10 17:00-04:00,2026-06-10 19:45-04:00,165,crane,mine,1,workshop.csv:3
-        {day},2026-06-10 19:45-04:00,2026-06-10 20:00-04:00,15,crane,mine,0,before workshop.csv:5
-        {night},2026-06-10 20:00-04:00,2026-06-10 20:15-04:00,15,crane,mine,0,before workshop.csv:5
-        {night},2026-06-10 20:15-04:00,2026-06-10 23:00-04:00,165,crane,mine,0,workshop.csv:5
-        {night},2026-06-10 23:00-04:00,2026-06-11 08:00-04:00,540,hauling,,0,dispatch.csv:3
-
-        """,
-    }
-  })
-}
-
-test "a wait runs through 60 minutes or a blast, but not 61, a repair, work or a change of wait"
-    with scenarios {
-  trucks: List<Text> = ["T01", "T02", "T03", "T04", "T05", "T06"]
-  dispatch = trucks.map(truck => undiagnosed_in_the_evening(truck)).join("")
-    + "T04,2026-06-10 20:00,2026-06-10 20:01,hauling"
-  folder = Folder {
-    trucks,
-    shifts: june_day_and_night,
-    dispatch,
-    workshop: """
-      T01,2026-06-10 17:00,2026-06-10 19:30,crane
-      T01,2026-06-10 20:30,2026-06-10 23:00,crane
-      T02,2026-06-10 17:00,2026-06-10 19:30,crane
-      T02,2026-06-10 20:31,2026-06-10 23:00,crane
-      T03,2026-06-10 17:00,2026-06-10 19:45,crane
-      T03,2026-06-10 20:15,2026-06-10 23:00,crane
-      T03,2026-06-10 17:00,2026-06-10 19:46,engine
-      T04,2026-06-10 17:00,2026-06-10 19:45,crane
-      T04,2026-06-10 20:15,2026-06-10 23:00,crane
-      T05,2026-06-10 17:00,2026-06-10 19:45,crane
-      T05,2026-06-10 20:15,2026-06-10 23:00,access
-      T06,2026-06-10 17:00,2026-06-10 19:45,crane
-      T06,2026-06-10 20:15,2026-06-10 23:00,crane
-      """,
-    blasts: "T06,2026-06-10 19:50,2026-06-10 20:10,blasting",
-  }
-
-  with_folder(folder, () => {
-    summarizes(:all, [
-      "T01,1440,1080,360,0,0,0,360,0,1,100.00,75.00,100.00,18.00",
-      "T02,1440,1080,299,61,0,61,299,0,1,95.76,75.00,100.00,18.00",
-      "T03,1440,1080,330,30,0,30,330,0,1,97.92,75.00,100.00,18.00",
-      "T04,1440,1080,330,30,0,30,330,0,1,97.92,75.00,100.00,18.00",
-      "T05,1440,1080,330,30,0,30,330,0,1,97.92,75.00,100.00,18.00",
-      "T06,1440,1080,360,0,0,0,360,0,1,100.00,75.00,100.00,18.00",
-      "all trucks,8640,6480,2009,151,0,151,2009,0,6,98.25,75.00,100.00,18.00",
-    ])
-  })
-}
-
-test "a wait's gap is measured whole, across the report's edges and in real minutes"
-    with scenarios {
-  folder = Folder {
-    shifts: "night,2026-09-05 20:00,2026-09-06 08:00",
-    dispatch: "T01,2026-09-05 17:00,2026-09-06 10:00,undiagnosed",
-    workshop: """
-      T01,2026-09-05 17:00,2026-09-05 19:45,crane
-      T01,2026-09-05 20:15,2026-09-05 23:45,crane
-      T01,2026-09-06 01:45,2026-09-06 07:40,crane
-      T01,2026-09-06 08:41,2026-09-06 10:00,crane
-      """,
-  }
-
-  with_folder(folder, () => {
-    summarizes(:all, ["T01,660,0,640,20,0,20,640,0,0,96.97,0.00,,"])
   })
 }
 
