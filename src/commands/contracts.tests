@@ -1,6 +1,6 @@
 // How the contract's rows limit every report.
 import server/scenarios { run_command }
-import ./fixtures { Folder, columns, quiet_day, refuses, summarizes, with_folder }
+import ./fixtures { Folder, columns, june_day, quiet_day, refuses, summarizes, with_folder }
 
 // T01 leaves the contract for two hours of a repair, and T02 joins it in the middle of one.
 fn with_gaps_in_the_contract(scene: fn()) {
@@ -77,5 +77,20 @@ test "a row that overlaps an open one is refused, though it's after the report" 
 
   with_folder(folder, () => {
     refuses("contract.csv:3: it overlaps T01's row at contract.csv:2", has_contract: true)
+  })
+}
+
+test "a row for an unlisted truck is refused, though it's before the report" with scenarios {
+  folder = Folder {
+    shifts: june_day,
+    dispatch: "T01,2026-06-10 08:00,2026-06-10 20:00,hauling",
+    contract: """
+      T01,2026-01-01 00:00,open,90,24
+      T09,2025-01-01 00:00,2025-07-01 00:00,90,24
+      """,
+  }
+
+  with_folder(folder, () => {
+    refuses("contract.csv:3: the truck T09 isn't in trucks.csv", has_contract: true)
   })
 }

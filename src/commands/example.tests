@@ -124,3 +124,31 @@ test "the example's contract leaves its other reports unchanged" with scenarios 
     }
   })
 }
+
+test "the tree has T02's service, its accident and the minutes that nobody recorded"
+    with scenarios {
+  prints(
+    "categories mine --by all --truck T02",
+    """
+      all: 2026-03-31 08:00-03:00 to 2026-04-01 08:00-03:00
+      truck  category         parent     role              time
+      T02    working                                      19:00
+      T02      hauling        working    working          19:00
+      T02    waiting                                       1:30
+      T02      on_mine        waiting                      0:30
+      T02        blasting     on_mine    mine_stop         0:30
+      T02        crane        on_mine    mine_wait         0:00
+      T02        access       on_mine    mine_wait         0:00
+      T02      parts          waiting    contractor_wait   0:00
+      T02      no_operator    waiting    standby           0:45
+      T02      unrecorded     waiting    unrecorded        0:15
+      T02    broken                                        3:30
+      T02      accident       broken     damage            1:30
+      T02      breakdown      broken                       0:00
+      T02        engine       breakdown  repair            0:00
+      T02        tyres        breakdown  repair            0:00
+      T02        undiagnosed  breakdown  repair            0:00
+      T02      service        broken     service           2:00
+      """,
+  )
+}

@@ -231,3 +231,85 @@ test "a gap is measured whole across the report's edges, and in real minutes" wi
     }
   })
 }
+
+test "a blast in 15 minutes' work keeps a breakdown one failure, but makes no handover"
+    with scenarios {
+  folder = Folder {
+    trucks: ["T01", "T02", "T03"],
+    shifts: june_day,
+    dispatch: """
+      T01,2026-06-10 08:00,2026-06-10 10:00,hauling
+      T01,2026-06-10 11:00,2026-06-10 11:15,hauling
+      T01,2026-06-10 13:00,2026-06-10 20:00,hauling
+      T02,2026-06-10 08:00,2026-06-10 10:00,hauling
+      T02,2026-06-10 11:00,2026-06-10 11:15,hauling
+      T02,2026-06-10 13:00,2026-06-10 20:00,hauling
+      T03,2026-06-10 08:00,2026-06-10 10:00,hauling
+      T03,2026-06-10 11:00,2026-06-10 11:14,hauling
+      T03,2026-06-10 13:00,2026-06-10 20:00,hauling
+      """,
+    workshop: """
+      T01,2026-06-10 10:00,2026-06-10 11:00,engine
+      T01,2026-06-10 11:45,2026-06-10 13:00,engine
+      T02,2026-06-10 10:00,2026-06-10 11:00,engine
+      T02,2026-06-10 11:45,2026-06-10 13:00,engine
+      T03,2026-06-10 10:00,2026-06-10 11:00,engine
+      T03,2026-06-10 11:45,2026-06-10 13:00,engine
+      """,
+    blasts: "T01,2026-06-10 11:05,2026-06-10 11:06,blasting",
+  }
+
+  with_folder(folder, () => {
+    all = "all,2026-06-10 08:00-04:00,2026-06-10 20:00-04:00"
+    expect run_command("summary mine --by all --csv") == CommandResult {
+      stdout: """
+        period,period_start,period_end,truck,elapsed,working,waiting,broken,unrecorded,contractor,held_up,damage,failures,contract_%,physical_%,use_%,mtbf_h
+        {all},T01,720,554,31,135,30,135,0,0,1,81.25,81.25,94.70,9.23
+        {all},T02,720,555,30,135,30,135,0,0,2,81.25,81.25,94.87,4.63
+        {all},T03,720,554,0,166,0,166,0,0,1,76.94,76.94,100.00,9.23
+        {all},all trucks,2160,1663,61,436,60,436,0,0,4,79.81,79.81,96.46,6.93
+
+        """,
+    }
+  })
+}
+
+test "a gap is no handover before a blast, or if only a crane wait makes it short" with scenarios {
+  folder = Folder {
+    trucks: ["T01", "T02"],
+    shifts: june_day,
+    dispatch: """
+      T01,2026-06-10 16:00,2026-06-10 20:00,hauling
+      T02,2026-06-10 16:00,2026-06-10 20:00,hauling
+      """,
+    workshop: """
+      T01,2026-06-10 08:00,2026-06-10 12:00,engine
+      T01,2026-06-10 13:00,2026-06-10 16:00,engine
+      T02,2026-06-10 08:00,2026-06-10 11:00,engine
+      T02,2026-06-10 11:00,2026-06-10 14:00,crane
+      T02,2026-06-10 14:30,2026-06-10 16:00,engine
+      """,
+    blasts: "T01,2026-06-10 12:20,2026-06-10 12:40,blasting",
+  }
+
+  with_folder(folder, () => {
+    all = "all,2026-06-10 08:00-04:00,2026-06-10 20:00-04:00"
+    expect run_command("explain mine --by all --csv") == CommandResult {
+      stdout: """
+        period,period_start,period_end,truck,start,end,time,category,downtime,failures,evidence
+        {all},T01,2026-06-10 08:00-04:00,2026-06-10 12:00-04:00,240,engine,contractor,1,workshop.csv:2
+        {all},T01,2026-06-10 12:00-04:00,2026-06-10 12:20-04:00,20,unrecorded,,0,
+        {all},T01,2026-06-10 12:20-04:00,2026-06-10 12:40-04:00,20,blasting,,0,blasts.csv:2
+        {all},T01,2026-06-10 12:40-04:00,2026-06-10 13:00-04:00,20,engine,contractor,0,before workshop.csv:3
+        {all},T01,2026-06-10 13:00-04:00,2026-06-10 16:00-04:00,180,engine,contractor,0,workshop.csv:3
+        {all},T01,2026-06-10 16:00-04:00,2026-06-10 20:00-04:00,240,hauling,,0,dispatch.csv:2
+        {all},T02,2026-06-10 08:00-04:00,2026-06-10 11:00-04:00,180,engine,contractor,1,workshop.csv:4
+        {all},T02,2026-06-10 11:00-04:00,2026-06-10 14:00-04:00,180,crane,mine,0,workshop.csv:5
+        {all},T02,2026-06-10 14:00-04:00,2026-06-10 14:30-04:00,30,unrecorded,,0,
+        {all},T02,2026-06-10 14:30-04:00,2026-06-10 16:00-04:00,90,engine,contractor,0,workshop.csv:6
+        {all},T02,2026-06-10 16:00-04:00,2026-06-10 20:00-04:00,240,hauling,,0,dispatch.csv:3
+
+        """,
+    }
+  })
+}

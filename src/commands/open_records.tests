@@ -1,6 +1,8 @@
 // Which open records the command believes, and which stop the report.
 import server/scenarios { CommandResult, run_command, write_file }
-import ./fixtures { Folder, june, quiet_day, refuses, statement_header, summarizes, with_folder }
+import ./fixtures {
+  Folder, june, june_day, quiet_day, refuses, statement_header, summarizes, with_folder,
+}
 
 const left_open =
   "this record is open, but it starts more than 24 hours before the report ends, so write its end"
@@ -104,4 +106,19 @@ test "an open record's 24 hours are real ones, on the night that the clocks go b
   }
 
   with_folder(folder, () => { refuses("workshop.csv:2: {left_open}") })
+}
+
+test "a blast can't be open" with scenarios {
+  folder = Folder {
+    shifts: june_day,
+    dispatch: "T01,2026-06-10 08:00,2026-06-10 20:00,hauling",
+    blasts: """
+      ,2026-06-10 12:00,2026-06-10 12:30,blasting
+      ,2026-06-10 18:00,open,blasting
+      """,
+  }
+
+  with_folder(folder, () => {
+    refuses("blasts.csv:3: the end open isn't a date and time such as 2026-04-30 20:00")
+  })
 }

@@ -1,7 +1,7 @@
 // The month's statement.
 import server/scenarios { CommandResult, run_command, write_file }
 import ../headers
-import ./fixtures { Folder, june, no_contract, quiet_day, statement_header, with_folder }
+import ./fixtures { Folder, june, june_day, no_contract, quiet_day, statement_header, with_folder }
 
 test "a statement has a truck that arrives on 21 June, and one that has left" with scenarios {
   folder = Folder {
@@ -109,6 +109,38 @@ test "a statement needs a contract, and is always by month" with scenarios {
     expect run_command("statement mine --by {grouping}") == CommandResult {
       exit_code: 2,
       stderr: "haul-hours: a statement is always by month, so it can't take --by {grouping}\n",
+    }
+  })
+}
+
+test "in CSV, a name that could run as a formula is defused, and a negative margin isn't"
+    with scenarios {
+  folder = Folder {
+    trucks: ["=T1", "T02"],
+    shifts: june_day,
+    dispatch: """
+      =T1,2026-06-10 08:00,2026-06-10 20:00,hauling
+      T02,2026-06-10 08:00,2026-06-10 20:00,hauling
+      """,
+    workshop: """
+      =T1,2026-06-10 10:00,2026-06-10 12:00,engine
+      T02,2026-06-10 10:00,2026-06-10 13:00,service
+      """,
+    contract: """
+      =T1,2026-01-01 00:00,open,90,24
+      T02,2026-01-01 00:00,open,90,24
+      """,
+  }
+
+  with_folder(folder, () => {
+    expect run_command("statement mine --csv") == CommandResult {
+      stdout: """
+        period,period_start,period_end,truck,elapsed,contractor,service,allowance,excused,charged,paid_%,target_%,margin,result
+        "2026-06","2026-06-10 08:00-04:00","2026-06-10 20:00-04:00","'=T1","720","120","0","24","0","120","83.33","90.00","-48","missed"
+        2026-06,2026-06-10 08:00-04:00,2026-06-10 20:00-04:00,T02,720,180,180,24,24,156,78.33,90.00,-84,missed
+        2026-06,2026-06-10 08:00-04:00,2026-06-10 20:00-04:00,all trucks,1440,300,180,48,24,276,80.83,90.00,-132,missed
+
+        """,
     }
   })
 }
