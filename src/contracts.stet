@@ -55,7 +55,7 @@ pub fn Contract.new(terms: [Term]) -> Contract fails ContractError {
 pub fn covered(contract: Contract?, span: Span) -> List<Span> {
   claim are_parts_of(result, span)
   claim every minute in span.start..span.end {
-    rules.is_covered(contract, minute) == any part in result { part.has(minute) }
+    rules.is_under_contract(contract, minute) == any part in result { part.has(minute) }
   }
 
   some(signed) = contract else return if span.minutes() > 0 { [span] } else { [] }

@@ -65,7 +65,7 @@ pub proof fn counted_once(failures: Failures, start: Minute, change: Minute, end
 // Under contract, the count is the one that the rules give, going by the truck's records.
 pub proof fn counted_rightly(failures: Failures, timeline: Timeline, history: History, span: Span) {
   require failures.are_those_of(timeline), history.is_from_one_tree()
-  require every minute in span.start..span.end { history.is_covered_at(minute) }
+  require every minute in span.start..span.end { history.is_under_contract_at(minute) }
   require every stretch in timeline.stretches {
     timelines.is_judged_fairly(stretch, history.records, history.unrecorded)
   }

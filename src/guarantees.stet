@@ -99,11 +99,11 @@ pub proof fn only_service_is_excused(tree: Tree, trucks: [Truck], month: Period)
 // Counts the minutes under contract that a repair or his own wait takes, handovers included.
 pub spec fn repairs_and_waits(history: History, start: Int, end: Int) -> Int {
   range_list(start, end)
-    .count(minute => history.is_covered_at(minute) and is_repair_or_wait(history, minute))
+    .count(minute => history.is_under_contract_at(minute) and is_repair_or_wait(history, minute))
 }
 
 pub spec fn is_repair_or_wait(history: History, minute: Int) -> Bool {
-  records = history.counting_at(minute)
+  records = history.in_force_at(minute)
   history.is_handover_at(minute)
     or (not rules.is_held_up(records)
       and (rules.is_led_by(:repair, records) or rules.is_led_by(:contractor_wait, records)))
@@ -147,7 +147,7 @@ pub proof fn other_months_are_ignored(tree: Tree, truck: Truck, other: Truck, mo
 
 pub spec fn have_same_waits(one: History, other: History, start: Int, end: Int) -> Bool {
   every minute in start..end {
-    rules.is_held_up(one.counting_at(minute)) == rules.is_held_up(other.counting_at(minute))
+    rules.is_held_up(one.in_force_at(minute)) == rules.is_held_up(other.in_force_at(minute))
   }
 }
 
@@ -159,13 +159,13 @@ pub spec fn have_same_handovers(one: History, other: History, start: Int, end: I
 // the mine's downtime, in the category of one of the mine's waits. It's never repair time.
 pub proof fn waiting_is_split_from_repair(history: History, longer: History, minute: Int) {
   require longer.is_from_one_tree(), only_adds_waits(longer, history)
-  require rules.is_charged(history.at(minute)), rules.is_held_up(longer.counting_at(minute))
+  require rules.is_charged(history.at(minute)), rules.is_held_up(longer.in_force_at(minute))
 
-  spec records = longer.counting_at(minute)
-  claim longer.counts_at(:waiting, minute)
-  claim longer.counts_at(:mine_waiting, minute)
-  claim not longer.counts_at(:broken, minute)
-  claim not longer.counts_at(:contractor_downtime, minute)
+  spec records = longer.in_force_at(minute)
+  claim longer.adds_to(:waiting, minute)
+  claim longer.adds_to(:mine_waiting, minute)
+  claim not longer.adds_to(:broken, minute)
+  claim not longer.adds_to(:contractor_downtime, minute)
   claim every leaf: Leaf {
     if rules.takes(leaf, records, longer.unrecorded) { leaf.role is :mine_wait | :mine_stop }
   }
@@ -187,7 +187,7 @@ pub proof fn one_failure_until_it_works(tree: Tree, truck: Truck, span: Span) {
 // its repair then waits for. The work needn't be in a row, or within `span`, or under contract.
 pub proof fn no_breakdown_is_missed(tree: Tree, truck: Truck, span: Span, sound: Span, broke: Int) {
   require span.start <= sound.end <= broke < span.end
-  require every minute in sound.end..=broke { truck.history.is_covered_at(minute) }
+  require every minute in sound.end..=broke { truck.history.is_under_contract_at(minute) }
   require every minute in sound.start..sound.end { not truck.history.is_breakdown_at(minute) }
   require truck.history.worked(sound.start, sound.end) >= 15, truck.history.is_breakdown_at(broke)
   claim if Account(tree, [truck], span) returns account { account.failures >= 1 }
@@ -220,7 +220,7 @@ pub proof fn handovers_are_the_short_gaps(history: History, bare: History, minut
   claim history.is_handover_at(minute)
     == (is_in_short_gap(history, minute)
       and is_in_short_gap(bare, minute)
-      and history.counting_at(minute).size == 0)
+      and history.in_force_at(minute).size == 0)
 
   handover_is_in_short_gap(history, minute)
   waits_make_no_handover(bare, history, minute)
@@ -234,7 +234,7 @@ pub proof fn only_gaps_change(truck: Truck, stretch: Stretch, minute: Int) {
   require truck.timeline.stretches.has(stretch), stretch.span.has(minute)
 
   spec verdict = stretch.verdict
-  spec records = truck.history.counting_at(minute)
+  spec records = truck.history.in_force_at(minute)
   claim if records.size > 0 {
     rules.is_fair(verdict, records, truck.history.unrecorded)
   } else if truck.history.is_handover_at(minute) {
@@ -271,7 +271,7 @@ pub proof fn a_reopened_wait_is_never_charged(
 
   gap_is_clear(truck.history, gap)
   prove every minute in gap.start..gap.end {
-    not truck.history.counts_at(:contractor_downtime, minute)
+    not truck.history.adds_to(:contractor_downtime, minute)
   } by {
     prove rules.reopening(truck.history.records, minute).has(reopened)
   }
@@ -283,7 +283,7 @@ pub proof fn gaps_take_no_work(truck: Truck, stretch: Stretch, minute: Int) {
 
   spec history = truck.history
   claim (stretch.verdict.category.role == :working) == history.is_working_at(minute)
-  claim history.counts_at(:working, minute) == history.is_working_at(minute)
+  claim history.adds_to(:working, minute) == history.is_working_at(minute)
   claim stretch.verdict.is_breakdown == history.is_breakdown_at(minute)
 
   rules.gaps_change_no_work(stretch.verdict, history.records, minute, history.unrecorded)

@@ -39,7 +39,7 @@ pub fn Job.handover(self, upcoming: [Record], unrecorded: Leaf) -> Verdict? {
   proved require upcoming.sorted((a, b) => a.span.start < b.span.start)
 
   spec resumes = rules.next_recorded(upcoming, spans.earliest)
-  claim @is_answer(result, resumes, rules.covering(upcoming, resumes), unrecorded)
+  claim @is_answer(result, resumes, rules.written_at(upcoming, resumes), unrecorded)
 
   if @work_needed == 0 { return none }
 
@@ -48,7 +48,7 @@ pub fn Job.handover(self, upcoming: [Record], unrecorded: Leaf) -> Verdict? {
   end = (try in_time.first_where(record => record.span.minutes() > 0)).span.start
   next = in_time.filter(record => record.span.has(end))
   prove end == resumes by { gap_ends_at(upcoming, end) }
-  prove are_alike(next, rules.covering(upcoming, end))
+  prove are_alike(next, rules.written_at(upcoming, end))
 
   leader = try verdicts.best(next, _ => true)
   if leader.category.role is not :repair | :contractor_wait { return none }

@@ -6,7 +6,7 @@
 // are just those that have a say in one minute.
 part rules/minutes, rules/waits, rules/handovers
 part rules/failures, rules/totals, rules/statements, rules/slips
-part proofs/rules
+part rules/former_names, proofs/rules
 
 import ./calendars { Period }
 import ./categories { Leaf, Role }
@@ -15,7 +15,7 @@ import ./spans { Span }
 import ./verdicts { Record, Verdict }
 
 // The records that cover this minute.
-pub spec fn covering(truck_records: [Record], minute: Int) -> [Record] {
+pub spec fn written_at(truck_records: [Record], minute: Int) -> [Record] {
   truck_records.filter(record => record.span.start <= minute < record.span.end)
 }
 
@@ -30,17 +30,17 @@ pub spec fn is_right_at(
     verdict.is_handover == is_handover(truck_records, minute)
   })
     and if verdict.is_handover {
-      counting(truck_records, minute).size == 0
+      in_force_at(truck_records, minute).size == 0
         and is_fair_handover(
           verdict,
-          covering(truck_records, next_recorded(truck_records, minute)),
+          written_at(truck_records, next_recorded(truck_records, minute)),
           unrecorded,
         )
     } else {
-      is_fair(verdict, counting(truck_records, minute), unrecorded)
+      is_fair(verdict, in_force_at(truck_records, minute), unrecorded)
         and verdict.is_carried == is_carried(
           verdict.category,
-          covering(truck_records, minute),
+          written_at(truck_records, minute),
           reopening(truck_records, minute),
         )
     }
@@ -57,14 +57,14 @@ pub spec fn History.is_from_one_tree(self) -> Bool {
 pub spec fn History.at(self, minute: Int) -> [Record] {
   claim if @is_from_one_tree() { has_distinct_ranks(result) }
 
-  covering(@records, minute)
+  written_at(@records, minute)
 }
 
 // Those, and the records of any wait that runs through it.
-pub spec fn History.counting_at(self, minute: Int) -> [Record] {
+pub spec fn History.in_force_at(self, minute: Int) -> [Record] {
   claim if @is_from_one_tree() { has_distinct_ranks(result) }
 
-  counting(@records, minute)
+  in_force_at(@records, minute)
 }
 
 pub spec fn History.is_handover_at(self, minute: Int) -> Bool { is_handover(@records, minute) }

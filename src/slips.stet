@@ -89,10 +89,10 @@ pub fn long_silence(records: [Record], contract: Contract?, report: Span) -> Spa
 // It runs from the report's first minute under contract to its last.
 spec fn spans_the_contract(span: Span, contract: Contract?, report: Span) -> Bool {
   report.start <= span.start < span.end <= report.end
-    and rules.is_covered(contract, span.start)
-    and rules.is_covered(contract, span.end - 1)
+    and rules.is_under_contract(contract, span.start)
+    and rules.is_under_contract(contract, span.end - 1)
     and every minute in report.start..report.end {
-      if rules.is_covered(contract, minute) { span.has(minute) }
+      if rules.is_under_contract(contract, minute) { span.has(minute) }
     }
 }
 

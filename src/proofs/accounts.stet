@@ -33,23 +33,26 @@ proof fn minute_is_booked_rightly(
 ) {
   require rules.has_distinct_ranks(records), unrecorded.role == :unrecorded
   require rules.is_fair(verdict, records, unrecorded)
-  claim is_booked_as(verdict, measure) == rules.counts_as(measure, records, unrecorded)
+  claim is_booked_as(verdict, measure) == rules.minute_adds_to(measure, records, unrecorded)
 }
 
 proof fn stretch_is_booked_rightly(stretch: Stretch, history: History, measure: Measure) {
   require history.is_from_one_tree()
   require timelines.is_judged_fairly(stretch, history.records, history.unrecorded)
-  require every minute in stretch.span.start..stretch.span.end { history.is_covered_at(minute) }
+  require every minute in stretch.span.start..stretch.span.end {
+    history.is_under_contract_at(minute)
+  }
+
   claim history.minutes(measure, stretch.span.start, stretch.span.end)
     == if is_booked_as(stretch.verdict, measure) { stretch.span.minutes() } else { 0 }
 
   prove every minute in stretch.span.start..stretch.span.end {
-    is_booked_as(stretch.verdict, measure) == history.counts_at(measure, minute)
+    is_booked_as(stretch.verdict, measure) == history.adds_to(measure, minute)
   } by {
     if not history.is_handover_at(minute) {
       minute_is_booked_rightly(
         stretch.verdict,
-        history.counting_at(minute),
+        history.in_force_at(minute),
         history.unrecorded,
         measure,
       )
@@ -65,7 +68,7 @@ proof fn span_is_booked_rightly(
   end: Int,
 ) {
   require history.is_from_one_tree(), timelines.tiles(pieces, start, end)
-  require every minute in start..end { history.is_covered_at(minute) }
+  require every minute in start..end { history.is_under_contract_at(minute) }
   require every piece in pieces {
     timelines.is_judged_fairly(piece, history.records, history.unrecorded)
   }
@@ -83,7 +86,7 @@ proof fn span_is_booked_rightly(
 proof fn parts_add_up(history: History, parts: [Span], span: Span, measure: Measure) {
   require contracts.are_parts_of(parts, span)
   require every minute in span.start..span.end {
-    if history.is_covered_at(minute) {
+    if history.is_under_contract_at(minute) {
       any part in parts { part.has(minute) }
     }
   }
@@ -102,7 +105,7 @@ proof fn parts_add_up(history: History, parts: [Span], span: Span, measure: Meas
 }
 
 proof fn gap_is_empty(history: History, start: Int, end: Int, measure: Measure) {
-  require every minute in start..end { not history.is_covered_at(minute) }
+  require every minute in start..end { not history.is_under_contract_at(minute) }
   claim history.minutes(measure, start, end) == 0 and history.failures(start, end) == 0
 }
 
@@ -138,16 +141,16 @@ proof fn nothing_counts_twice(history: History, start: Int, end: Int) {
 
   if start < end {
     nothing_counts_twice(history, start, end - 1)
-    minute_counts_once(history.counting_at(end - 1), history.unrecorded)
+    minute_counts_once(history.in_force_at(end - 1), history.unrecorded)
   }
 }
 
 proof fn minute_counts_once(records: [Record], unrecorded: Leaf) {
   require rules.has_distinct_ranks(records)
-  claim Int(rules.counts_as(:working, records, unrecorded))
-      + Int(rules.counts_as(:contractor_downtime, records, unrecorded))
-      + Int(rules.counts_as(:mine_waiting, records, unrecorded))
-      + Int(rules.counts_as(:mine_damage, records, unrecorded))
+  claim Int(rules.minute_adds_to(:working, records, unrecorded))
+      + Int(rules.minute_adds_to(:contractor_downtime, records, unrecorded))
+      + Int(rules.minute_adds_to(:mine_waiting, records, unrecorded))
+      + Int(rules.minute_adds_to(:mine_damage, records, unrecorded))
     <= 1
 }
 

@@ -12,12 +12,12 @@ proof fn minute_gains_waits(history: History, longer: History, minute: Int) {
 // No added wait stops another from running through a gap.
 proof fn gaps_gain_waits(history: History, longer: History, minute: Int) {
   require only_adds_waits(longer, history)
-  claim every record in history.counting_at(minute) { longer.counting_at(minute).has(record) }
-  claim every record in longer.counting_at(minute) {
-    history.counting_at(minute).has(record) or rules.is_mines_wait(record.category.role)
+  claim every record in history.in_force_at(minute) { longer.in_force_at(minute).has(record) }
+  claim every record in longer.in_force_at(minute) {
+    history.in_force_at(minute).has(record) or rules.is_mines_wait(record.category.role)
   }
 
-  claim if history.counting_at(minute).size > 0 { longer.counting_at(minute).size > 0 }
+  claim if history.in_force_at(minute).size > 0 { longer.in_force_at(minute).size > 0 }
 
   minute_gains_waits(history, longer, minute)
   prove every next in history.records {
@@ -27,8 +27,8 @@ proof fn gaps_gain_waits(history: History, longer: History, minute: Int) {
 
 proof fn minute_is_no_worse(history: History, longer: History, minute: Int) {
   require only_adds_waits(longer, history)
-  claim if rules.is_charged(longer.counting_at(minute)) {
-    rules.is_charged(history.counting_at(minute))
+  claim if rules.is_charged(longer.in_force_at(minute)) {
+    rules.is_charged(history.in_force_at(minute))
   }
 
   claim if longer.is_working_at(minute) { history.is_working_at(minute) }
@@ -94,8 +94,8 @@ proof fn truck_is_no_worse(history: History, longer: History, start: Int, end: I
   claim longer.minutes(:elapsed, start, end) == history.minutes(:elapsed, start, end)
 
   prove every minute in min(spans.earliest, start)..end {
-    (if longer.counts_at(:contractor_downtime, minute) {
-      history.counts_at(:contractor_downtime, minute)
+    (if longer.adds_to(:contractor_downtime, minute) {
+      history.adds_to(:contractor_downtime, minute)
     })
       and (if longer.is_working_at(minute) { history.is_working_at(minute) })
       and longer.is_breakdown_at(minute) == history.is_breakdown_at(minute)
@@ -195,13 +195,13 @@ proof fn service_is_part_of_downtime(history: History, start: Int, end: Int) {
 
   if start < end {
     service_is_part_of_downtime(history, start, end - 1)
-    charged_minute_is_one_kind(history.counting_at(end - 1))
+    charged_minute_is_one_kind(history.in_force_at(end - 1))
   }
 }
 
 proof fn charged_minute_is_one_kind(records: [Record]) {
   require rules.has_distinct_ranks(records)
-  claim Int(rules.is_in_his_hands(records))
+  claim Int(rules.is_led_by_contractor(records))
     == Int(rules.is_led_by(:service, records))
       + Int(rules.is_led_by(:repair, records) or rules.is_led_by(:contractor_wait, records))
 }
@@ -230,8 +230,8 @@ proof fn fleet_is_within_bounds(trucks: [Truck], month: Period) {
 proof fn minute_keeps_its_kind(history: History, longer: History, minute: Int) {
   require only_adds_waits(longer, history)
 
-  spec was = history.counting_at(minute)
-  spec now = longer.counting_at(minute)
+  spec was = history.in_force_at(minute)
+  spec now = longer.in_force_at(minute)
   claim if not rules.is_held_up(now) {
     not rules.is_held_up(was)
       and every role: Role { rules.is_led_by(role, now) == rules.is_led_by(role, was) }
@@ -315,8 +315,8 @@ proof fn minutes_agree(one: History, other: History, start: Int, end: Int) {
 }
 
 proof fn counts_as_written(history: History, minute: Int) {
-  claim rules.is_held_up(history.counting_at(minute))
-    or history.counting_at(minute) == history.at(minute)
+  claim rules.is_held_up(history.in_force_at(minute))
+    or history.in_force_at(minute) == history.at(minute)
 }
 
 // The mine's waits can only keep a breakdown under way for longer.
@@ -368,7 +368,7 @@ proof fn short_gap_is_handover(history: History, bare: History, minute: Int) {
   require only_adds_waits(history, bare)
   require every record in bare.records { not rules.is_mines_wait(record.category.role) }
   claim if is_in_short_gap(history, minute) and is_in_short_gap(bare, minute) {
-    history.is_handover_at(minute) or history.counting_at(minute).size > 0
+    history.is_handover_at(minute) or history.in_force_at(minute).size > 0
   }
 
   if is_in_short_gap(history, minute) and is_in_short_gap(bare, minute) {

@@ -18,13 +18,13 @@ pub spec fn Job.follows(self, all: [Record], now: Int) -> Bool {
 spec fn needs(all: [Record], now: Int, needed: Int) -> Bool {
   0 <= needed <= minutes_to_mend
     and (every broke in spans.earliest..now {
-      if rules.is_breakdown(rules.covering(all, broke)) {
+      if rules.is_breakdown(rules.written_at(all, broke)) {
         rules.minutes_sent_to_work(all, broke + 1, now) + needed >= minutes_to_mend
       }
     })
     and if needed > 0 {
       any broke in spans.earliest..now {
-        rules.is_breakdown(rules.covering(all, broke))
+        rules.is_breakdown(rules.written_at(all, broke))
           and rules.minutes_sent_to_work(all, broke + 1, now) + needed == minutes_to_mend
       }
     }
@@ -60,7 +60,7 @@ pub spec fn Job.is_answer(
 proof fn through_minute(all: [Record], minute: Int, needed: Int) {
   require spans.earliest <= minute, needs(all, minute, needed)
   claim rules.is_under_way(all, minute) == (needed > 0)
-  claim needs(all, minute + 1, needed_after(needed, 1, rules.covering(all, minute)))
+  claim needs(all, minute + 1, needed_after(needed, 1, rules.written_at(all, minute)))
 }
 
 pub proof fn alike_count_alike(one: [Record], other: [Record]) {
@@ -71,12 +71,12 @@ pub proof fn alike_count_alike(one: [Record], other: [Record]) {
 
 proof fn through_span(all: [Record], active: [Record], start: Int, end: Int, needed: Int) {
   require spans.earliest <= start < end, needs(all, start, needed)
-  require every minute in start..end { are_alike(active, rules.covering(all, minute)) }
+  require every minute in start..end { are_alike(active, rules.written_at(all, minute)) }
   decreases end - start
   claim needs(all, end, needed_after(needed, end - start, active))
 
   through_minute(all, start, needed)
-  alike_count_alike(active, rules.covering(all, start))
+  alike_count_alike(active, rules.written_at(all, start))
   if start + 1 < end {
     through_span(all, active, start + 1, end, needed_after(needed, 1, active))
   }
@@ -84,7 +84,7 @@ proof fn through_span(all: [Record], active: [Record], start: Int, end: Int, nee
 
 pub proof fn keeps_following(before: Job, after: Job, all: [Record], active: [Record], span: Span) {
   require span.start < span.end
-  require every minute in span.start..span.end { are_alike(active, rules.covering(all, minute)) }
+  require every minute in span.start..span.end { are_alike(active, rules.written_at(all, minute)) }
   claim if before.follows(all, span.start) and after.comes_after(before, span, active) {
     after.follows(all, span.end)
   }
@@ -101,7 +101,7 @@ pub spec fn is_gap_before(span: Span, upcoming: [Record], all: [Record]) -> Bool
 }
 
 proof fn gap_ends_at(upcoming: [Record], end: Int) {
-  require spans.earliest <= end, rules.covering(upcoming, end).size > 0
+  require spans.earliest <= end, rules.written_at(upcoming, end).size > 0
   require every record in upcoming {
     record.span.start == record.span.end or end <= record.span.start
   }
@@ -114,18 +114,18 @@ proof fn gap_ends_alike(span: Span, upcoming: [Record], all: [Record], minute: I
 
   spec end = rules.next_recorded(upcoming, spans.earliest)
   claim minute < end and rules.next_recorded(all, minute) == end
-  claim are_alike(rules.covering(upcoming, end), rules.covering(all, end))
-  claim every earlier in span.start..=minute { rules.covering(all, earlier).size == 0 }
+  claim are_alike(rules.written_at(upcoming, end), rules.written_at(all, end))
+  claim every earlier in span.start..=minute { rules.written_at(all, earlier).size == 0 }
 
   spec other_end = rules.next_recorded(all, minute)
-  prove are_alike(rules.covering(upcoming, other_end), rules.covering(all, other_end))
+  prove are_alike(rules.written_at(upcoming, other_end), rules.written_at(all, other_end))
   prove span.end <= end
-  prove are_alike(rules.covering(upcoming, end), rules.covering(all, end))
+  prove are_alike(rules.written_at(upcoming, end), rules.written_at(all, end))
 }
 
 proof fn handover_in_gap(job: Job, all: [Record], start: Int, minute: Int) {
   require spans.earliest <= start <= minute, job.follows(all, start)
-  require every earlier in start..=minute { rules.covering(all, earlier).size == 0 }
+  require every earlier in start..=minute { rules.written_at(all, earlier).size == 0 }
 
   spec end = rules.next_recorded(all, minute)
 
@@ -134,7 +134,7 @@ proof fn handover_in_gap(job: Job, all: [Record], start: Int, minute: Int) {
   claim rules.is_handover(all, minute)
     == (job.work_needed != 0
       and end <= job.quiet_since + max_handover_minutes
-      and rules.is_taken_up(rules.covering(all, end)))
+      and rules.is_taken_up(rules.written_at(all, end)))
 
   if start < minute { through_span(all, [], start, minute, job.work_needed) }
 }
@@ -165,7 +165,7 @@ pub proof fn gap_is_judged_rightly(
 
   require is_gap_before(span, upcoming, all), span.has(minute)
   require rules.reopening(all, minute).size == 0
-  require job.is_answer(answer, end, rules.covering(upcoming, end), unrecorded)
+  require job.is_answer(answer, end, rules.written_at(upcoming, end), unrecorded)
   require if rules.has_distinct_ranks(all) { job.follows(all, span.start) }
 
   claim if answer is some(verdict) {
@@ -179,8 +179,8 @@ pub proof fn gap_is_judged_rightly(
     job,
     answer,
     end,
-    rules.covering(upcoming, end),
-    rules.covering(all, end),
+    rules.written_at(upcoming, end),
+    rules.written_at(all, end),
     unrecorded,
   )
   if rules.has_distinct_ranks(all) { handover_in_gap(job, all, span.start, minute) }

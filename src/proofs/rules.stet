@@ -23,12 +23,12 @@ pub proof fn gaps_change_no_work(
 ) {
   require has_distinct_ranks(truck_records), is_right_at(verdict, truck_records, minute, unrecorded)
 
-  spec written = covering(truck_records, minute)
+  spec written = written_at(truck_records, minute)
   claim verdict.is_breakdown == is_breakdown(written)
   claim if unrecorded.role != :working {
     (verdict.category.role == :working) == is_led_by(:working, written)
   }
 
-  prove has_distinct_ranks(counting(truck_records, minute))
-  prove is_led_by(:working, counting(truck_records, minute)) == is_led_by(:working, written)
+  prove has_distinct_ranks(in_force_at(truck_records, minute))
+  prove is_led_by(:working, in_force_at(truck_records, minute)) == is_led_by(:working, written)
 }

@@ -28,7 +28,7 @@ spec fn are_heard(heard: [Span], records: [Record], report: Span) -> Bool {
 
 spec fn are_covered(parts: [Span], contract: Contract?, report: Span) -> Bool {
   contracts.are_parts_of(parts, report) and every minute in report.start..report.end {
-    rules.is_covered(contract, minute) == is_in(parts, minute)
+    rules.is_under_contract(contract, minute) == is_in(parts, minute)
   }
 }
 
@@ -58,7 +58,7 @@ proof fn something_is_heard(
     spec minute = max(span.start, part.start)
     prove if overlaps(span, part) {
       is_in(parts, minute)
-        and rules.is_covered(contract, minute)
+        and rules.is_under_contract(contract, minute)
         and not rules.is_silent(records, minute, minute + 1)
     }
   }
@@ -76,7 +76,7 @@ proof fn gaps_are_silences(
   require are_heard(heard, records, report)
   require every gap in gaps { gap.start < gap.end }
   require every minute in report.start..report.end {
-    is_in(gaps, minute) == not rules.is_covered(contract, minute)
+    is_in(gaps, minute) == not rules.is_under_contract(contract, minute)
   }
 
   claim is_long_gap(heard + gaps, start, end, report)

@@ -142,7 +142,7 @@ pub proof fn is_judged_rightly(
   minute: Int,
   unrecorded: Leaf,
 ) {
-  require handovers.are_alike(active, rules.covering(all, minute))
+  require handovers.are_alike(active, rules.written_at(all, minute))
   require handovers.are_alike(answer, rules.reopening(all, minute))
   require rules.is_fair(verdict, active + answer, unrecorded)
   require verdict.is_carried == rules.is_carried(verdict.category, active, answer)
@@ -152,5 +152,5 @@ pub proof fn is_judged_rightly(
 
   claim rules.is_right_at(verdict, all, minute, unrecorded)
 
-  rules.order_is_ignored(verdict, active + answer, rules.counting(all, minute), unrecorded)
+  rules.order_is_ignored(verdict, active + answer, rules.in_force_at(all, minute), unrecorded)
 }

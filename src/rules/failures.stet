@@ -24,7 +24,7 @@ pub spec fn History.fails_at(self, minute: Int) -> Bool {
 
 // A failure only counts if its first minute is under contract.
 pub spec fn History.failures(self, start: Int, end: Int) -> Int {
-  range_list(start, end).count(minute => @is_covered_at(minute) and @fails_at(minute))
+  range_list(start, end).count(minute => @is_under_contract_at(minute) and @fails_at(minute))
 }
 
 // The truck would be working, but for any waits for the mine.
@@ -36,13 +36,13 @@ pub spec fn is_sent_to_work(minute_records: [Record]) -> Bool {
 }
 
 pub spec fn minutes_sent_to_work(truck_records: [Record], start: Int, end: Int) -> Int {
-  range_list(start, end).count(minute => is_sent_to_work(covering(truck_records, minute)))
+  range_list(start, end).count(minute => is_sent_to_work(written_at(truck_records, minute)))
 }
 
 // A breakdown is under way at this minute, and would be without the mine's waits.
 pub spec fn is_under_way(truck_records: [Record], minute: Int) -> Bool {
   any broke in spans.earliest..minute {
-    is_breakdown(covering(truck_records, broke))
+    is_breakdown(written_at(truck_records, broke))
       and minutes_sent_to_work(truck_records, broke + 1, minute) < 15
   }
 }

@@ -9,7 +9,7 @@ pub spec fn is_handover(truck_records: [Record], minute: Int) -> Bool {
   minute < end
     and reopening(truck_records, minute).size == 0
     and is_under_way(truck_records, minute)
-    and is_taken_up(covering(truck_records, end))
+    and is_taken_up(written_at(truck_records, end))
     and any last in end - 61..minute { has_own_record(truck_records, last) }
 }
 
@@ -33,15 +33,15 @@ pub spec fn is_fair_handover(verdict: Verdict, next: [Record], unrecorded: Leaf)
 // The first minute from this one on that has a record, or else the end of time.
 pub spec fn next_recorded(truck_records: [Record], minute: Int) -> Int {
   decreases spans.latest - minute
-  claim result >= minute and (result >= spans.latest or covering(truck_records, result).size > 0)
+  claim result >= minute and (result >= spans.latest or written_at(truck_records, result).size > 0)
   claim result <= max(minute, spans.latest)
-  claim every between in minute..result { covering(truck_records, between).size == 0 }
+  claim every between in minute..result { written_at(truck_records, between).size == 0 }
 
-  if minute >= spans.latest or covering(truck_records, minute).size > 0 { return minute }
+  if minute >= spans.latest or written_at(truck_records, minute).size > 0 { return minute }
   next_recorded(truck_records, minute + 1)
 }
 
 // Some record of this minute isn't a wait for the mine.
 pub spec fn has_own_record(truck_records: [Record], minute: Int) -> Bool {
-  any record in covering(truck_records, minute) { not is_mines_wait(record.category.role) }
+  any record in written_at(truck_records, minute) { not is_mines_wait(record.category.role) }
 }

@@ -39,23 +39,23 @@ pub spec fn is_held_up(minute_records: [Record]) -> Bool {
 }
 
 // The best-ranked record is one of the contractor's.
-pub spec fn is_in_his_hands(minute_records: [Record]) -> Bool {
+pub spec fn is_led_by_contractor(minute_records: [Record]) -> Bool {
   any record in minute_records {
     leads(record.category, minute_records, :all) and is_contractors(record.category.role)
   }
 }
 
 pub spec fn is_charged(minute_records: [Record]) -> Bool {
-  is_in_his_hands(minute_records) and not is_held_up(minute_records)
+  is_led_by_contractor(minute_records) and not is_held_up(minute_records)
 }
 
-// The best rank takes a minute, unless it's the contractor's and the mine held him up. Then the
-// best of the mine's waits does.
+// The best rank takes a minute, unless it's the contractor's and the mine held the work up. Then
+// the best of the mine's waits does.
 pub spec fn takes(leaf: Leaf, minute_records: [Record], unrecorded: Leaf) -> Bool {
   if minute_records.size == 0 { return leaf == unrecorded }
   if not is_held_up(minute_records) { return leads(leaf, minute_records, :all) }
   (leads(leaf, minute_records, :all) and not is_contractors(leaf.role))
-    or (leads(leaf, minute_records, :mines_waits) and is_in_his_hands(minute_records))
+    or (leads(leaf, minute_records, :mines_waits) and is_led_by_contractor(minute_records))
 }
 
 // The truck wasn't fit to work. A blast says nothing of that.

@@ -40,14 +40,14 @@ pub spec fn is_long_silence(
   report.start <= start <= end <= report.end
     and end - start > 72 * 60
     and is_silent(truck_records, start, end)
-    and every minute in start..end { is_covered(contract, minute) }
+    and every minute in start..end { is_under_contract(contract, minute) }
 }
 
 // The truck has some minutes under contract within the report, and all of them are silent.
 pub spec fn is_never_heard(truck_records: [Record], contract: Contract?, report: Span) -> Bool {
-  (any minute in report.start..report.end { is_covered(contract, minute) })
+  (any minute in report.start..report.end { is_under_contract(contract, minute) })
     and every minute in report.start..report.end {
-      if is_covered(contract, minute) { is_silent(truck_records, minute, minute + 1) }
+      if is_under_contract(contract, minute) { is_silent(truck_records, minute, minute + 1) }
     }
 }
 

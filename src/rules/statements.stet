@@ -2,12 +2,14 @@
 part of rules
 
 // Without a contract, every minute counts.
-pub spec fn is_covered(contract: Contract?, minute: Int) -> Bool {
+pub spec fn is_under_contract(contract: Contract?, minute: Int) -> Bool {
   some(signed) = contract else return true
   any term in signed.terms { term.span.start <= minute < term.span.end }
 }
 
-pub spec fn History.is_covered_at(self, minute: Int) -> Bool { is_covered(@contract, minute) }
+pub spec fn History.is_under_contract_at(self, minute: Int) -> Bool {
+  is_under_contract(@contract, minute)
+}
 
 pub spec fn History.terms(self) -> [Term] {
   if @contract is some(signed) { signed.terms } else { [] }

@@ -14,7 +14,7 @@ pub spec type Measure =
   | category(Int)
 
 // A minute that these records cover belongs in this total, if it isn't in a handover.
-pub spec fn counts_as(measure: Measure, minute_records: [Record], unrecorded: Leaf) -> Bool {
+pub spec fn minute_adds_to(measure: Measure, minute_records: [Record], unrecorded: Leaf) -> Bool {
   is_working = is_led_by(:working, minute_records)
   is_damaged = is_led_by(:damage, minute_records)
   is_being_mended = (is_led_by(:repair, minute_records) or is_led_by(:service, minute_records))
@@ -36,7 +36,7 @@ pub spec fn counts_as(measure: Measure, minute_records: [Record], unrecorded: Le
 }
 
 // A handover belongs in this total, if `next` are the records of the minute after it.
-pub spec fn handover_counts_as(measure: Measure, next: [Record]) -> Bool {
+pub spec fn handover_adds_to(measure: Measure, next: [Record]) -> Bool {
   match measure {
     :elapsed | :contractor_downtime => true
     :working | :mine_waiting | :mine_damage | :service => false
@@ -48,15 +48,16 @@ pub spec fn handover_counts_as(measure: Measure, next: [Record]) -> Bool {
   }
 }
 
-pub spec fn History.counts_at(self, measure: Measure, minute: Int) -> Bool {
+pub spec fn History.adds_to(self, measure: Measure, minute: Int) -> Bool {
   if @is_handover_at(minute) {
-    handover_counts_as(measure, @at(next_recorded(@records, minute)))
+    handover_adds_to(measure, @at(next_recorded(@records, minute)))
   } else {
-    counts_as(measure, @counting_at(minute), @unrecorded)
+    minute_adds_to(measure, @in_force_at(minute), @unrecorded)
   }
 }
 
 // Counts the minutes under contract from `start` to `end` that belong in this total, one at a time.
 pub spec fn History.minutes(self, measure: Measure, start: Int, end: Int) -> Int {
-  range_list(start, end).count(minute => @is_covered_at(minute) and @counts_at(measure, minute))
+  range_list(start, end)
+    .count(minute => @is_under_contract_at(minute) and @adds_to(measure, minute))
 }

@@ -37,10 +37,10 @@ pub spec fn reopening(truck_records: [Record], minute: Int) -> [Record] {
 }
 
 // A minute is judged as if those covered it too.
-pub spec fn counting(truck_records: [Record], minute: Int) -> [Record] {
+pub spec fn in_force_at(truck_records: [Record], minute: Int) -> [Record] {
   claim every record in result { truck_records.has(record) }
 
-  covering(truck_records, minute) + reopening(truck_records, minute)
+  written_at(truck_records, minute) + reopening(truck_records, minute)
 }
 
 // The category that took the minute has no record of it, but one that reopens it later.
