@@ -212,8 +212,8 @@ pub spec fn is_in_short_gap(history: History, minute: Int) -> Bool {
   }
 }
 
-// The handovers are exactly the short gaps that no wait runs through, and that would still be such
-// without the mine's waits.
+// The handovers are exactly the short gaps that no wait is carried over, and that would still be
+// such without the mine's waits.
 pub proof fn handovers_are_the_short_gaps(history: History, bare: History, minute: Int) {
   require only_adds_waits(history, bare)
   require every record in bare.records { not rules.is_mines_wait(record.category.role) }
@@ -227,7 +227,7 @@ pub proof fn handovers_are_the_short_gaps(history: History, bare: History, minut
   short_gap_is_handover(history, bare, minute)
 }
 
-// A minute that somebody recorded, or that a wait runs through, has just the verdict that those
+// A minute that somebody recorded, or that a wait is carried over, has just the verdict that those
 // records give it. Any other is either unrecorded and not charged, or a handover, which is never a
 // breakdown or work, and so has no say in the failures.
 pub proof fn only_gaps_change(truck: Truck, stretch: Stretch, minute: Int) {
@@ -273,11 +273,11 @@ pub proof fn a_reopened_wait_is_never_charged(
   prove every minute in gap.start..gap.end {
     not truck.history.adds_to(:contractor_downtime, minute)
   } by {
-    prove rules.reopening(truck.history.records, minute).has(reopened)
+    prove rules.carried_at(truck.history.records, minute).has(reopened)
   }
 }
 
-// The work and the failures are those of the written records, whatever runs through the gaps.
+// The work and the failures are those of the written records, whatever fills the gaps.
 pub proof fn gaps_take_no_work(truck: Truck, stretch: Stretch, minute: Int) {
   require truck.timeline.stretches.has(stretch), stretch.span.has(minute)
 

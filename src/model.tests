@@ -22,7 +22,7 @@ pub fn judge(records: [Record], minute: Int) -> ModelMinute {
   ModelMinute { role, downtime: :contractor, is_breakdown: false, is_handover: true }
 }
 
-// Returns a record to cover each gap that has this minute, and that a wait runs through.
+// Returns a record to cover each gap that has this minute, and that a wait is carried over.
 pub fn carried_gaps(records: [Record], minute: Int) -> List<Record> {
   var waits = List<Leaf>()
   for record in records {

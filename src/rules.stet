@@ -19,7 +19,7 @@ pub spec fn written_at(truck_records: [Record], minute: Int) -> [Record] {
   truck_records.filter(record => record.span.start <= minute < record.span.end)
 }
 
-// A minute that has a record, or that a wait runs through, is never a handover.
+// A minute that has a record, or that a wait is carried over, is never a handover.
 pub spec fn is_right_at(
   verdict: Verdict,
   truck_records: [Record],
@@ -41,7 +41,7 @@ pub spec fn is_right_at(
         and verdict.is_carried == is_carried(
           verdict.category,
           written_at(truck_records, minute),
-          reopening(truck_records, minute),
+          carried_at(truck_records, minute),
         )
     }
 }
@@ -60,7 +60,7 @@ pub spec fn History.at(self, minute: Int) -> [Record] {
   written_at(@records, minute)
 }
 
-// Those, and the records of any wait that runs through it.
+// Those, and the records of any wait that's carried over it.
 pub spec fn History.in_force_at(self, minute: Int) -> [Record] {
   claim if @is_from_one_tree() { has_distinct_ranks(result) }
 

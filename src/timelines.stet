@@ -66,10 +66,10 @@ fn sweep(records: [Record], unrecorded: Leaf, given: ProofOnly<List<Record>>) ->
 
     active.retain(record => record.span.end > now)
     span = Span { start: now, end: next_change(active, records[started..]) }
-    reopening = closed.reopening(now, active, records[started..])
-    is_blank = active.is_empty() and reopening.is_empty()
+    carried = closed.carried_at(now, active, records[started..])
+    is_blank = active.is_empty() and carried.is_empty()
     handover = if is_blank { job.handover(records[started..], unrecorded) } else { none }
-    stretch = Stretch { span, verdict: handover else waits.judge(active, reopening, unrecorded) }
+    stretch = Stretch { span, verdict: handover else waits.judge(active, carried, unrecorded) }
 
     // No record starts or ends inside the stretch, so the same ones count in each of its minutes.
     prove every record in active { records.has(record) and record.span.start <= now }
@@ -85,7 +85,7 @@ fn sweep(records: [Record], unrecorded: Leaf, given: ProofOnly<List<Record>>) ->
     prove every minute in span.start..span.end {
       rules.is_right_at(stretch.verdict, given, minute, unrecorded)
     } by {
-      waits.finds_the_reopening(closed, reopening, span, active, records[started..], given, minute)
+      waits.finds_the_carried(closed, carried, span, active, records[started..], given, minute)
       if is_blank {
         handovers.gap_is_judged_rightly(
           job,
@@ -99,7 +99,7 @@ fn sweep(records: [Record], unrecorded: Leaf, given: ProofOnly<List<Record>>) ->
       }
 
       if handover is none {
-        waits.is_judged_rightly(stretch.verdict, active, reopening, given, minute, unrecorded)
+        waits.is_judged_rightly(stretch.verdict, active, carried, given, minute, unrecorded)
       }
     }
 

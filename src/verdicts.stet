@@ -6,7 +6,7 @@ import ./spans { Span }
 pub type Source = dispatch | workshop | blasts
 
 // What one source says that a truck was doing. `span` and `category` decide its own minutes, and
-// `source` has a say in whether another's wait runs through them.
+// `source` has a say in whether another's wait is carried over them.
 pub data Record {
   span: Span,
   category: Leaf,
@@ -25,7 +25,7 @@ pub data Verdict {
   evidence: Record?,   // the record that gave the category, or none if there was none
   // No record covers the minute, and `evidence` is what's cited for the minute after the gap.
   is_handover: Bool = false,
-  // A wait that runs through a gap took the minute, and `evidence` is the record that reopens it.
+  // A wait that's carried over a gap took the minute, and `evidence` is its record after the gap.
   is_carried: Bool = false,
 }
 

@@ -1,4 +1,4 @@
-// Carries a wait for the mine through a short gap in its records, as when the workshop closes it
+// Carries a wait for the mine over a short gap in its records, as when the workshop closes it
 // at the shift change and reopens it.
 part proofs/waits
 
@@ -36,9 +36,9 @@ pub fn Waits.advance(edit self, span: Span, records: [Record]) {
   }
 }
 
-// Returns the records that reopen a wait which runs through `now`. `active` cover that minute, and
-// `upcoming` start after it, in the order of their starts.
-pub fn Waits.reopening(self, now: Minute, active: [Record], upcoming: [Record]) -> List<Record> {
+// Returns the next records of the waits that are carried over `now`. `active` cover that minute,
+// and `upcoming` start after it, in the order of their starts.
+pub fn Waits.carried_at(self, now: Minute, active: [Record], upcoming: [Record]) -> List<Record> {
   proved require upcoming.sorted((a, b) => a.span.start < b.span.start)
   claim @is_answer(result, now, active, upcoming)
 
@@ -47,7 +47,7 @@ pub fn Waits.reopening(self, now: Minute, active: [Record], upcoming: [Record]) 
   in_reach = upcoming.partition_point(record => record.span.start <= now + max_gap_minutes)
   soon = upcoming[..in_reach].filter(record => record.span.minutes() > 0)
 
-  // No wait runs on past the start of a record that interrupts it.
+  // No wait is carried past the start of a record that interrupts it.
   deadline = soon.first_where(record => interrupts(record))?.span.start else spans.latest
   soon.filter(record => record.span.start <= deadline and @is_reopened_by(record))
 }
@@ -66,11 +66,11 @@ fn interrupts(record: Record) -> Bool {
 
 // Judges a minute as if the records that reopen a wait covered it too. They come last, so that one
 // is only cited if its category has no record of the minute.
-pub fn judge(active: [Record], reopening: [Record], unrecorded: Leaf) -> Verdict {
-  claim rules.is_fair(result, active + reopening, unrecorded)
-  claim result.is_carried == rules.is_carried(result.category, active, reopening)
+pub fn judge(active: [Record], carried: [Record], unrecorded: Leaf) -> Verdict {
+  claim rules.is_fair(result, active + carried, unrecorded)
+  claim result.is_carried == rules.is_carried(result.category, active, carried)
 
-  if reopening.is_empty() { return verdicts.judge(active, unrecorded) }
-  verdict = verdicts.judge(active + reopening, unrecorded)
+  if carried.is_empty() { return verdicts.judge(active, unrecorded) }
+  verdict = verdicts.judge(active + carried, unrecorded)
   Verdict { ..verdict, is_carried: not active.any(record => record.category == verdict.category) }
 }

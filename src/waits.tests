@@ -23,7 +23,7 @@ fn carried_in(waits: [(Int, Int)], others: [(Source, Role, Int, Int)] = []) -> L
     .map(stretch => "{stretch.span.start}-{stretch.span.end}")
 }
 
-test "a wait runs through a gap of 60 minutes, and none of a longer one" {
+test "a wait is carried over a gap of 60 minutes, and none of a longer one" {
   expect carried_in([(0, 10), (70, 80)]) == ["10-70"]
   expect carried_in([(0, 10), (71, 80)]).is_empty()
   expect carried_in([(0, 10), (70, 71), (131, 140)]) == ["10-70", "71-131"]
@@ -43,7 +43,7 @@ test "a record with no minutes neither stops a wait, nor closes or reopens one" 
   expect carried_in([(0, 10), (40, 40), (71, 80)]).is_empty()
 }
 
-test "no other role runs through a gap" {
+test "no other role is carried over a gap" {
   role = each(Role.all)
   expect carried_in([], [(:workshop, role, 0, 10), (:workshop, role, 40, 50)]).size
     == Int(role == :mine_wait)
@@ -106,7 +106,9 @@ fn WaitLog.verdicts(self, records: [Record]) -> List<Verdict> {
 
 fn minutes_in(span: Span) -> List<Int> { List.filled_by(span.minutes(), at => span.start + at) }
 
-test "each minute counts as if a record covered the gaps that a wait runs through" (log: WaitLog) {
+test "each minute counts as if a record covered the gaps that a wait is carried over" (
+  log: WaitLog,
+) {
   records = log.records()
   var covers = minutes_in(whole).flat_map(minute => model.carried_gaps(records, minute))
   covers.dedup()

@@ -83,7 +83,7 @@ def short_gaps(minutes, repairs):
 
 
 def wait_gaps(dispatch, workshop):
-    """Returns a record to cover each gap that a crane wait runs through."""
+    """Returns a record to cover each gap that a crane wait is carried over."""
     marks = bytearray(b"-" * MINUTES)
     stops = [record for record in dispatch if record[0] == "hauling"] + workshop
     for mark, records in (b"x", stops), (b"c", [r for r in dispatch + workshop if r[0] == "crane"]):

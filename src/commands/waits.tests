@@ -66,7 +66,7 @@ test "explain gives a wait's gap rows of its own, and it's no handover" with sce
   })
 }
 
-test "a wait runs through 60 minutes or a blast, but not 61, a repair, work or a change of wait"
+test "a wait is carried over 60 minutes or a blast, but not 61, a repair, work or a change of wait"
     with scenarios {
   trucks: List<Text> = ["T01", "T02", "T03", "T04", "T05", "T06"]
   dispatch = trucks.map(truck => undiagnosed_in_the_evening(truck)).join("")

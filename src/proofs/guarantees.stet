@@ -9,7 +9,7 @@ proof fn minute_gains_waits(history: History, longer: History, minute: Int) {
   }
 }
 
-// No added wait stops another from running through a gap.
+// No added wait stops another from being carried over a gap.
 proof fn gaps_gain_waits(history: History, longer: History, minute: Int) {
   require only_adds_waits(longer, history)
   claim every record in history.in_force_at(minute) { longer.in_force_at(minute).has(record) }
@@ -21,7 +21,9 @@ proof fn gaps_gain_waits(history: History, longer: History, minute: Int) {
 
   minute_gains_waits(history, longer, minute)
   prove every next in history.records {
-    if rules.reopens(next, history.records, minute) { rules.reopens(next, longer.records, minute) }
+    if rules.is_carried_to(next, history.records, minute) {
+      rules.is_carried_to(next, longer.records, minute)
+    }
   }
 }
 

@@ -129,7 +129,7 @@ proof fn handover_in_gap(job: Job, all: [Record], start: Int, minute: Int) {
 
   spec end = rules.next_recorded(all, minute)
 
-  require minute < end, rules.reopening(all, minute).size == 0
+  require minute < end, rules.carried_at(all, minute).size == 0
 
   claim rules.is_handover(all, minute)
     == (job.work_needed != 0
@@ -164,7 +164,7 @@ pub proof fn gap_is_judged_rightly(
   spec end = rules.next_recorded(upcoming, spans.earliest)
 
   require is_gap_before(span, upcoming, all), span.has(minute)
-  require rules.reopening(all, minute).size == 0
+  require rules.carried_at(all, minute).size == 0
   require job.is_answer(answer, end, rules.written_at(upcoming, end), unrecorded)
   require if rules.has_distinct_ranks(all) { job.follows(all, span.start) }
 

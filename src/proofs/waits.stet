@@ -103,19 +103,19 @@ proof fn expects_rightly(
 ) {
   require is_between(span, active, upcoming, all), span.has(minute)
   require waits.follows(all, span.start), all.has(next)
-  claim rules.reopens(next, all, minute)
+  claim rules.is_carried_to(next, all, minute)
     == (upcoming.has(next) and waits.expects(next, active, upcoming))
-  claim if rules.reopens(next, all, minute) { next.span.start <= span.start + 60 }
+  claim if rules.is_carried_to(next, all, minute) { next.span.start <= span.start + 60 }
 
   prove every last in all {
-    if rules.is_gap_of_a_wait(last, next, all, minute) {
+    if rules.is_in_carried_gap(last, next, all, minute) {
       waits.closings.has(Closing { category: last.category, at: last.span.end })
     }
   }
 }
 
 // The answer is the rules' for each minute of the span.
-pub proof fn finds_the_reopening(
+pub proof fn finds_the_carried(
   waits: Waits,
   answer: [Record],
   span: Span,
@@ -126,9 +126,9 @@ pub proof fn finds_the_reopening(
 ) {
   require is_between(span, active, upcoming, all), span.has(minute)
   require waits.follows(all, span.start), waits.is_answer(answer, span.start, active, upcoming)
-  claim handovers.are_alike(answer, rules.reopening(all, minute))
+  claim handovers.are_alike(answer, rules.carried_at(all, minute))
 
-  prove every next in all { answer.has(next) == rules.reopens(next, all, minute) } by {
+  prove every next in all { answer.has(next) == rules.is_carried_to(next, all, minute) } by {
     expects_rightly(waits, next, span, active, upcoming, all, minute)
   }
 }
@@ -143,7 +143,7 @@ pub proof fn is_judged_rightly(
   unrecorded: Leaf,
 ) {
   require handovers.are_alike(active, rules.written_at(all, minute))
-  require handovers.are_alike(answer, rules.reopening(all, minute))
+  require handovers.are_alike(answer, rules.carried_at(all, minute))
   require rules.is_fair(verdict, active + answer, unrecorded)
   require verdict.is_carried == rules.is_carried(verdict.category, active, answer)
   require if active.size + answer.size == 0 and rules.has_distinct_ranks(all) {

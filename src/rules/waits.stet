@@ -13,8 +13,8 @@ pub spec fn is_clear(truck_records: [Record], start: Int, end: Int) -> Bool {
   }
 }
 
-// The minute is between these two records of one wait, and the wait runs from one to the other.
-pub spec fn is_gap_of_a_wait(
+// The minute is between these two records of one wait, which is carried from one to the other.
+pub spec fn is_in_carried_gap(
   last: Record,
   next: Record,
   truck_records: [Record],
@@ -27,23 +27,23 @@ pub spec fn is_gap_of_a_wait(
     and is_clear(truck_records, last.span.end, next.span.start)
 }
 
-pub spec fn reopens(next: Record, truck_records: [Record], minute: Int) -> Bool {
-  any last in truck_records { is_gap_of_a_wait(last, next, truck_records, minute) }
+pub spec fn is_carried_to(next: Record, truck_records: [Record], minute: Int) -> Bool {
+  any last in truck_records { is_in_carried_gap(last, next, truck_records, minute) }
 }
 
-// The records that reopen a wait which runs through this minute.
-pub spec fn reopening(truck_records: [Record], minute: Int) -> [Record] {
-  truck_records.filter(next => reopens(next, truck_records, minute))
+// The waits that are carried over this minute, each given by its records after the gap.
+pub spec fn carried_at(truck_records: [Record], minute: Int) -> [Record] {
+  truck_records.filter(next => is_carried_to(next, truck_records, minute))
 }
 
-// A minute is judged as if those covered it too.
+// The records that a minute is judged by. A carried wait counts as if it covered the minute.
 pub spec fn in_force_at(truck_records: [Record], minute: Int) -> [Record] {
   claim every record in result { truck_records.has(record) }
 
-  written_at(truck_records, minute) + reopening(truck_records, minute)
+  written_at(truck_records, minute) + carried_at(truck_records, minute)
 }
 
-// The category that took the minute has no record of it, but one that reopens it later.
-pub spec fn is_carried(taker: Leaf, written: [Record], reopened: [Record]) -> Bool {
-  reopened.size > 0 and every record in written { record.category != taker }
+// The category that took the minute has no record of it, but is a wait that's carried over it.
+pub spec fn is_carried(taker: Leaf, written: [Record], carried: [Record]) -> Bool {
+  carried.size > 0 and every record in written { record.category != taker }
 }
