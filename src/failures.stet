@@ -1,14 +1,12 @@
 // Finds the failures in a truck's history. A breakdown lasts until the truck has worked again for a
-// while, however many records, waits and unrecorded handovers it's made of.
+// while, however many records, waits and gaps it's made of.
 part proofs/failures
 
+import ./countdowns { Countdown }
 import ./rules { History }
 import ./spans { Minute, Span }
 import ./timelines { Stretch, Timeline }
 import ./verdicts { Verdict }
-
-// A breakdown is over after this much work since its last minute. It needn't be in a row.
-pub const minutes_to_mend = 15
 
 // The minutes at which a truck's breakdowns began.
 pub type Failures { pub readonly starts: List<Minute> }
@@ -16,16 +14,15 @@ pub type Failures { pub readonly starts: List<Minute> }
 pub fn Failures.new(timeline: Timeline) -> Failures {
   claim result.are_those_of(timeline)
 
-  var starts = List<Minute>(), work_needed = 0
+  var starts = List<Minute>(), countdown = Countdown()
   for at, stretch in timeline.stretches {
-    invariant work_needed == work_needed_after(timeline.stretches, at)
+    invariant countdown.work_needed == work_needed_after(timeline.stretches, at)
 
-    if stretch.verdict.is_breakdown {
-      if work_needed == 0 { starts.push(stretch.span.start) }
-      work_needed = minutes_to_mend
-    } else if stretch.verdict.category.role == :working {
-      work_needed = max(work_needed - stretch.span.minutes(), 0)
-    }
+    Stretch { span, verdict } = stretch
+    if verdict.is_breakdown and countdown.is_mended() { starts.push(span.start) }
+
+    is_booked_as_work = verdict.category.role == :working
+    countdown.advance(span, verdict.is_breakdown, is_booked_as_work)
   }
 
   Failures { starts }
@@ -47,9 +44,12 @@ spec fn first_minutes(stretches: [Stretch], count: Int) -> [Minute] {
 spec fn work_needed_after(stretches: [Stretch], count: Int) -> Int {
   if not (0 < count <= stretches.size) { return 0 }
   last = stretches[count - 1]
-  if last.verdict.is_breakdown { return minutes_to_mend }
-  worked = if last.verdict.category.role == :working { last.span.end - last.span.start } else { 0 }
-  max(work_needed_after(stretches, count - 1) - worked, 0)
+  countdowns.needed_after(
+    work_needed_after(stretches, count - 1),
+    last.span.end - last.span.start,
+    last.verdict.is_breakdown,
+    last.verdict.category.role == :working,
+  )
 }
 
 // A failure belongs to the span in which it began.

@@ -2,7 +2,7 @@
 part proofs/handovers
 
 import ./categories { Leaf }
-import ./failures { minutes_to_mend }
+import ./countdowns { Countdown }
 import ./rules
 import ./spans { Minute, Span }
 import ./verdicts { Record, Verdict }
@@ -12,11 +12,11 @@ const max_handover_minutes = 60
 // How a truck's repair stands, after its history so far. This looks beneath the mine's waits. If
 // they could shorten a gap or keep a breakdown under way, logging one could cost the contractor.
 pub type Job {
-  work_needed: Int,     // the minutes of work that it would take to end the breakdown
+  countdown: Countdown,
   quiet_since: Minute,  // when the truck last had a record
 }
 
-pub fn Job.new() -> Job { Job { work_needed: 0, quiet_since: spans.earliest } }
+pub fn Job.new() -> Job { Job { countdown: Countdown(), quiet_since: spans.earliest } }
 
 // Moves on through `span`, each minute of which has just these records.
 pub fn Job.advance(edit self, span: Span, records: [Record], is_breakdown: Bool) {
@@ -26,11 +26,9 @@ pub fn Job.advance(edit self, span: Span, records: [Record], is_breakdown: Bool)
 
   leader = verdicts.best(records, role => not role.is_waiting_on_mine()) else return
   @quiet_since = span.end
-  if is_breakdown {
-    @work_needed = minutes_to_mend
-  } else if leader.category.role == :working {
-    @work_needed = max(@work_needed - span.minutes(), 0)
-  }
+
+  is_work_beneath_waits = leader.category.role == :working
+  @countdown.advance(span, is_breakdown, is_work_beneath_waits)
 }
 
 // Judges a gap that ends with the first of `upcoming` that has any minutes, or returns none if it
@@ -41,7 +39,7 @@ pub fn Job.handover(self, upcoming: [Record], unrecorded: Leaf) -> Verdict? {
   spec resumes = rules.next_recorded(upcoming, spans.earliest)
   claim @is_answer(result, resumes, rules.written_at(upcoming, resumes), unrecorded)
 
-  if @work_needed == 0 { return none }
+  if @countdown.is_mended() { return none }
 
   deadline = @quiet_since + max_handover_minutes
   in_time = upcoming[..upcoming.partition_point(record => record.span.start <= deadline)]

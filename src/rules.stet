@@ -2,10 +2,10 @@
 // they judge, so that one mistake can't change both.
 //
 // Each part has one subject, and they're listed in the order to read them. This file puts the first
-// three together. Throughout, `truck_records` are all of one truck's records, and `minute_records`
+// four together. Throughout, `truck_records` are all of one truck's records, and `minute_records`
 // are just those that have a say in one minute.
-part rules/minutes, rules/waits, rules/handovers
-part rules/failures, rules/totals, rules/statements, rules/slips
+part rules/minutes, rules/failures, rules/waits, rules/handovers
+part rules/totals, rules/statements, rules/slips
 part rules/former_names, proofs/rules
 
 import ./calendars { Period }

@@ -15,73 +15,6 @@ spec fn end_of(stretches: [Stretch], count: Int) -> Int {
   if 0 < count <= stretches.size { stretches[count - 1].span.end } else { spans.earliest }
 }
 
-// At this minute, it would take exactly `needed` more minutes of work to end every breakdown.
-spec fn needs(history: History, minute: Int, needed: Int) -> Bool {
-  0 <= needed <= minutes_to_mend
-    and (every broke in spans.earliest..minute {
-      if history.is_breakdown_at(broke) {
-        history.worked(broke + 1, minute) + needed >= minutes_to_mend
-      }
-    })
-    and if needed > 0 {
-      any broke in spans.earliest..minute {
-        history.is_breakdown_at(broke)
-          and history.worked(broke + 1, minute) + needed == minutes_to_mend
-      }
-    }
-}
-
-proof fn through_minute(history: History, minute: Int, needed: Int) {
-  require spans.earliest <= minute, needs(history, minute, needed)
-  claim history.is_unmended_at(minute) == (needed > 0)
-  claim if history.is_breakdown_at(minute) {
-    needs(history, minute + 1, minutes_to_mend)
-  } else {
-    needs(history, minute + 1, max(needed - Int(history.is_working_at(minute)), 0))
-  }
-
-  prove every broke in spans.earliest..minute {
-    history.worked(broke + 1, minute + 1)
-      == history.worked(broke + 1, minute) + Int(history.is_working_at(minute))
-  }
-}
-
-// Within a stretch, only the first minute can begin a failure.
-proof fn through_stretch(
-  history: History,
-  start: Int,
-  end: Int,
-  is_breakdown: Bool,
-  is_working: Bool,
-  needed: Int,
-) {
-  require spans.earliest <= start < end, needs(history, start, needed)
-  require every minute in start..end {
-    history.is_breakdown_at(minute) == is_breakdown and history.is_working_at(minute) == is_working
-  }
-
-  decreases end - start
-  claim needs(
-    history,
-    end,
-    if is_breakdown {
-      minutes_to_mend
-    } else if is_working {
-      max(needed - (end - start), 0)
-    } else {
-      needed
-    },
-  )
-  claim history.fails_at(start) == (is_breakdown and needed == 0)
-  claim every minute in start + 1..end { not history.fails_at(minute) }
-
-  through_minute(history, start, needed)
-  if start + 1 < end {
-    next = if is_breakdown { minutes_to_mend } else { max(needed - Int(is_working), 0) }
-    through_stretch(history, start + 1, end, is_breakdown, is_working, next)
-  }
-}
-
 // Counts the failures from `start` to `end`, under contract or not.
 spec fn begun(history: History, start: Int, end: Int) -> Int {
   range_list(start, end).count(minute => history.fails_at(minute))
@@ -100,15 +33,21 @@ proof fn found_so_far(stretches: [Stretch], history: History, span: Span, count:
   require timelines.tiles(stretches, spans.earliest, spans.latest), agrees(stretches, history)
   require 0 <= count <= stretches.size
   decreases count
-  claim needs(history, end_of(stretches, count), work_needed_after(stretches, count))
+  claim countdowns.needs(
+    :as_booked,
+    history.records,
+    end_of(stretches, count),
+    work_needed_after(stretches, count),
+  )
   claim first_minutes(stretches, count).count(start => span.has(start))
     == begun(history, span.start, min(span.end, end_of(stretches, count)))
 
   if count > 0 {
     last = stretches[count - 1]
     found_so_far(stretches, history, span, count - 1)
-    through_stretch(
-      history,
+    countdowns.through_span(
+      :as_booked,
+      history.records,
       last.span.start,
       last.span.end,
       last.verdict.is_breakdown,

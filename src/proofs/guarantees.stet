@@ -42,7 +42,8 @@ proof fn minute_is_no_worse(history: History, longer: History, minute: Int) {
 
 proof fn waits_are_looked_beneath(history: History, longer: History, minute: Int) {
   require only_adds_waits(longer, history)
-  claim rules.is_sent_to_work(longer.at(minute)) == rules.is_sent_to_work(history.at(minute))
+  claim rules.is_work(:beneath_waits, longer.at(minute))
+    == rules.is_work(:beneath_waits, history.at(minute))
   claim rules.has_own_record(longer.records, minute)
     == rules.has_own_record(history.records, minute)
   claim if rules.is_taken_up(longer.at(minute)) { rules.is_taken_up(history.at(minute)) }
@@ -51,21 +52,23 @@ proof fn waits_are_looked_beneath(history: History, longer: History, minute: Int
   minute_gains_waits(history, longer, minute)
 }
 
-proof fn is_under_way_alike(history: History, longer: History, minute: Int) {
+proof fn mends_alike_beneath_waits(history: History, longer: History, minute: Int) {
   require only_adds_waits(longer, history)
-  claim rules.is_under_way(longer.records, minute) == rules.is_under_way(history.records, minute)
+  claim rules.is_unmended(:beneath_waits, longer.records, minute)
+    == rules.is_unmended(:beneath_waits, history.records, minute)
 
   prove every earlier in spans.earliest..minute {
     longer.is_breakdown_at(earlier) == history.is_breakdown_at(earlier)
-      and rules.is_sent_to_work(longer.at(earlier)) == rules.is_sent_to_work(history.at(earlier))
+      and rules.is_work(:beneath_waits, longer.at(earlier))
+        == rules.is_work(:beneath_waits, history.at(earlier))
   } by {
     minute_is_no_worse(history, longer, earlier)
     waits_are_looked_beneath(history, longer, earlier)
   }
 
   prove every broke in spans.earliest..minute {
-    rules.minutes_sent_to_work(longer.records, broke + 1, minute)
-      == rules.minutes_sent_to_work(history.records, broke + 1, minute)
+    rules.minutes_worked(:beneath_waits, longer.records, broke + 1, minute)
+      == rules.minutes_worked(:beneath_waits, history.records, broke + 1, minute)
   }
 }
 
@@ -76,7 +79,7 @@ proof fn waits_make_no_handover(history: History, longer: History, minute: Int) 
   if longer.is_handover_at(minute) {
     spec end = rules.next_recorded(longer.records, minute)
     gaps_gain_waits(history, longer, minute)
-    is_under_way_alike(history, longer, minute)
+    mends_alike_beneath_waits(history, longer, minute)
     waits_are_looked_beneath(history, longer, end)
     waits_are_looked_beneath(history, longer, rules.next_recorded(history.records, minute))
     prove rules.next_recorded(history.records, minute) == end
@@ -88,6 +91,23 @@ proof fn waits_make_no_handover(history: History, longer: History, minute: Int) 
   }
 }
 
+proof fn waits_add_no_failure(history: History, longer: History, minute: Int) {
+  require only_adds_waits(longer, history)
+  claim if longer.fails_at(minute) { history.fails_at(minute) }
+
+  minute_is_no_worse(history, longer, minute)
+  prove every earlier in spans.earliest..minute {
+    (if longer.is_working_at(earlier) { history.is_working_at(earlier) })
+      and longer.is_breakdown_at(earlier) == history.is_breakdown_at(earlier)
+  } by {
+    minute_is_no_worse(history, longer, earlier)
+  }
+
+  prove every broke in spans.earliest..minute {
+    longer.worked(broke + 1, minute) <= history.worked(broke + 1, minute)
+  }
+}
+
 proof fn truck_is_no_worse(history: History, longer: History, start: Int, end: Int) {
   require only_adds_waits(longer, history)
   claim longer.minutes(:contractor_downtime, start, end)
@@ -95,12 +115,10 @@ proof fn truck_is_no_worse(history: History, longer: History, start: Int, end: I
   claim longer.failures(start, end) <= history.failures(start, end)
   claim longer.minutes(:elapsed, start, end) == history.minutes(:elapsed, start, end)
 
-  prove every minute in min(spans.earliest, start)..end {
-    (if longer.adds_to(:contractor_downtime, minute) {
+  prove every minute in start..end {
+    if longer.adds_to(:contractor_downtime, minute) {
       history.adds_to(:contractor_downtime, minute)
-    })
-      and (if longer.is_working_at(minute) { history.is_working_at(minute) })
-      and longer.is_breakdown_at(minute) == history.is_breakdown_at(minute)
+    }
   } by {
     minute_is_no_worse(history, longer, minute)
     waits_make_no_handover(history, longer, minute)
@@ -108,6 +126,8 @@ proof fn truck_is_no_worse(history: History, longer: History, start: Int, end: I
 
   prove every minute in start..end {
     if longer.fails_at(minute) { history.fails_at(minute) }
+  } by {
+    waits_add_no_failure(history, longer, minute)
   }
 }
 
@@ -322,25 +342,28 @@ proof fn counts_as_written(history: History, minute: Int) {
 }
 
 // The mine's waits can only keep a breakdown under way for longer.
-proof fn under_way_is_unmended(history: History, minute: Int) {
-  claim if rules.is_under_way(history.records, minute) { history.is_unmended_at(minute) }
+proof fn waits_only_delay_mending(history: History, minute: Int) {
+  claim if rules.is_unmended(:beneath_waits, history.records, minute) {
+    history.is_unmended_at(minute)
+  }
 
   prove every broke in spans.earliest..minute {
     history.worked(broke + 1, minute)
-      <= rules.minutes_sent_to_work(history.records, broke + 1, minute)
+      <= rules.minutes_worked(:beneath_waits, history.records, broke + 1, minute)
   }
 }
 
-proof fn unmended_is_under_way(bare: History, minute: Int) {
+proof fn no_waits_mend_alike(bare: History, minute: Int) {
   require every record in bare.records { not rules.is_mines_wait(record.category.role) }
-  claim if bare.is_unmended_at(minute) { rules.is_under_way(bare.records, minute) }
+  claim if bare.is_unmended_at(minute) { rules.is_unmended(:beneath_waits, bare.records, minute) }
 
   prove every earlier in spans.earliest..minute {
-    bare.is_working_at(earlier) == rules.is_sent_to_work(bare.at(earlier))
+    bare.is_working_at(earlier) == rules.is_work(:beneath_waits, bare.at(earlier))
   }
 
   prove every broke in spans.earliest..minute {
-    bare.worked(broke + 1, minute) == rules.minutes_sent_to_work(bare.records, broke + 1, minute)
+    bare.worked(broke + 1, minute)
+      == rules.minutes_worked(:beneath_waits, bare.records, broke + 1, minute)
   }
 }
 
@@ -358,7 +381,7 @@ spec fn gap_start(history: History, minute: Int, limit: Int) -> Int {
 proof fn handover_is_in_short_gap(history: History, minute: Int) {
   claim if history.is_handover_at(minute) { is_in_short_gap(history, minute) }
 
-  under_way_is_unmended(history, minute)
+  waits_only_delay_mending(history, minute)
   if history.is_handover_at(minute) {
     spec end = rules.next_recorded(history.records, minute)
     spec start = gap_start(history, minute, end - 61)
@@ -375,8 +398,8 @@ proof fn short_gap_is_handover(history: History, bare: History, minute: Int) {
 
   if is_in_short_gap(history, minute) and is_in_short_gap(bare, minute) {
     spec end = rules.next_recorded(history.records, minute)
-    unmended_is_under_way(bare, minute)
-    is_under_way_alike(bare, history, minute)
+    no_waits_mend_alike(bare, minute)
+    mends_alike_beneath_waits(bare, history, minute)
     waits_are_looked_beneath(bare, history, rules.next_recorded(bare.records, minute))
     prove every last in end - 61..minute {
       if bare.at(last).size > 0 { rules.has_own_record(history.records, last) }

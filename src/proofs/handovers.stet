@@ -7,37 +7,21 @@ pub spec fn are_alike(one: [Record], other: [Record]) -> Bool {
 
 // The job is as all of the truck's records leave it at `now`.
 pub spec fn Job.follows(self, all: [Record], now: Int) -> Bool {
-  needs(all, now, @work_needed)
+  countdowns.needs(:beneath_waits, all, now, @countdown.work_needed)
     and @quiet_since <= now
     and (every minute in @quiet_since..now { not rules.has_own_record(all, minute) })
-    and if @work_needed > 0 { rules.has_own_record(all, @quiet_since - 1) }
-}
-
-// Without the mine's waits, it would take exactly `needed` more minutes of work to end every
-// breakdown.
-spec fn needs(all: [Record], now: Int, needed: Int) -> Bool {
-  0 <= needed <= minutes_to_mend
-    and (every broke in spans.earliest..now {
-      if rules.is_breakdown(rules.written_at(all, broke)) {
-        rules.minutes_sent_to_work(all, broke + 1, now) + needed >= minutes_to_mend
-      }
-    })
-    and if needed > 0 {
-      any broke in spans.earliest..now {
-        rules.is_breakdown(rules.written_at(all, broke))
-          and rules.minutes_sent_to_work(all, broke + 1, now) + needed == minutes_to_mend
-      }
-    }
+    and if @countdown.work_needed > 0 { rules.has_own_record(all, @quiet_since - 1) }
 }
 
 spec fn needed_after(needed: Int, minutes: Int, records: [Record]) -> Int {
-  if rules.is_breakdown(records) { return minutes_to_mend }
-  if rules.is_sent_to_work(records) { max(needed - minutes, 0) } else { needed }
+  is_work = rules.is_work(:beneath_waits, records)
+  countdowns.needed_after(needed, minutes, rules.is_breakdown(records), is_work)
 }
 
 pub spec fn Job.comes_after(self, before: Job, span: Span, records: [Record]) -> Bool {
   is_heard = any record in records { not rules.is_mines_wait(record.category.role) }
-  @work_needed == needed_after(before.work_needed, span.end - span.start, records)
+  @countdown.work_needed
+      == needed_after(before.countdown.work_needed, span.end - span.start, records)
     and @quiet_since == if is_heard { span.end } else { before.quiet_since }
 }
 
@@ -49,7 +33,7 @@ pub spec fn Job.is_answer(
   next: [Record],
   unrecorded: Leaf,
 ) -> Bool {
-  is_in_time = @work_needed != 0 and end <= @quiet_since + max_handover_minutes
+  is_in_time = @countdown.work_needed != 0 and end <= @quiet_since + max_handover_minutes
   if answer is some(verdict) {
     is_in_time and rules.is_fair_handover(verdict, next, unrecorded)
   } else {
@@ -57,29 +41,28 @@ pub spec fn Job.is_answer(
   }
 }
 
-proof fn through_minute(all: [Record], minute: Int, needed: Int) {
-  require spans.earliest <= minute, needs(all, minute, needed)
-  claim rules.is_under_way(all, minute) == (needed > 0)
-  claim needs(all, minute + 1, needed_after(needed, 1, rules.written_at(all, minute)))
-}
-
 pub proof fn alike_count_alike(one: [Record], other: [Record]) {
   require are_alike(one, other)
   claim rules.is_breakdown(one) == rules.is_breakdown(other)
-  claim rules.is_sent_to_work(one) == rules.is_sent_to_work(other)
+  claim rules.is_work(:beneath_waits, one) == rules.is_work(:beneath_waits, other)
 }
 
 proof fn through_span(all: [Record], active: [Record], start: Int, end: Int, needed: Int) {
-  require spans.earliest <= start < end, needs(all, start, needed)
+  require spans.earliest <= start < end, countdowns.needs(:beneath_waits, all, start, needed)
   require every minute in start..end { are_alike(active, rules.written_at(all, minute)) }
-  decreases end - start
-  claim needs(all, end, needed_after(needed, end - start, active))
+  claim countdowns.needs(:beneath_waits, all, end, needed_after(needed, end - start, active))
 
-  through_minute(all, start, needed)
-  alike_count_alike(active, rules.written_at(all, start))
-  if start + 1 < end {
-    through_span(all, active, start + 1, end, needed_after(needed, 1, active))
+  spec is_breakdown = rules.is_breakdown(active)
+  spec is_work = rules.is_work(:beneath_waits, active)
+  prove every minute in start..end {
+    written = rules.written_at(all, minute)
+    rules.is_breakdown(written) == is_breakdown
+      and rules.is_work(:beneath_waits, written) == is_work
+  } by {
+    alike_count_alike(active, rules.written_at(all, minute))
   }
+
+  countdowns.through_span(:beneath_waits, all, start, end, is_breakdown, is_work, needed)
 }
 
 pub proof fn keeps_following(before: Job, after: Job, all: [Record], active: [Record], span: Span) {
@@ -90,7 +73,7 @@ pub proof fn keeps_following(before: Job, after: Job, all: [Record], active: [Re
   }
 
   if before.follows(all, span.start) {
-    through_span(all, active, span.start, span.end, before.work_needed)
+    through_span(all, active, span.start, span.end, before.countdown.work_needed)
   }
 }
 
@@ -132,11 +115,13 @@ proof fn handover_in_gap(job: Job, all: [Record], start: Int, minute: Int) {
   require minute < end, rules.carried_at(all, minute).size == 0
 
   claim rules.is_handover(all, minute)
-    == (job.work_needed != 0
+    == (job.countdown.work_needed != 0
       and end <= job.quiet_since + max_handover_minutes
       and rules.is_taken_up(rules.written_at(all, end)))
 
-  if start < minute { through_span(all, [], start, minute, job.work_needed) }
+  if start < minute {
+    through_span(all, [], start, minute, job.countdown.work_needed)
+  }
 }
 
 proof fn answer_ignores_order(

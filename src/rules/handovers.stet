@@ -8,7 +8,7 @@ pub spec fn is_handover(truck_records: [Record], minute: Int) -> Bool {
   end = next_recorded(truck_records, minute)
   minute < end
     and carried_at(truck_records, minute).size == 0
-    and is_under_way(truck_records, minute)
+    and is_unmended(:beneath_waits, truck_records, minute)
     and is_taken_up(written_at(truck_records, end))
     and any last in end - 61..minute { has_own_record(truck_records, last) }
 }
