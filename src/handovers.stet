@@ -46,7 +46,7 @@ pub fn Job.handover(self, upcoming: [Record], unrecorded: Leaf) -> Verdict? {
   end = (try in_time.first_where(record => record.span.minutes() > 0)).span.start
   next = in_time.filter(record => record.span.has(end))
   prove end == resumes by { gap_ends_at(upcoming, end) }
-  prove are_alike(next, rules.written_at(upcoming, end))
+  prove rules.are_alike(next, rules.written_at(upcoming, end))
 
   leader = try verdicts.best(next, _ => true)
   if leader.category.role is not :repair | :contractor_wait { return none }

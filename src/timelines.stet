@@ -79,7 +79,7 @@ fn sweep(records: [Record], unrecorded: Leaf, given: ProofOnly<List<Record>>) ->
 
     prove waits.is_between(span, active, records[started..], given)
     prove every minute in span.start..span.end {
-      handovers.are_alike(active, rules.written_at(given, minute))
+      rules.are_alike(active, rules.written_at(given, minute))
     }
 
     prove every minute in span.start..span.end {
@@ -107,7 +107,7 @@ fn sweep(records: [Record], unrecorded: Leaf, given: ProofOnly<List<Record>>) ->
       stretch.verdict.is_breakdown == rules.is_breakdown(active)
     } by {
       rules.gaps_change_no_work(stretch.verdict, given, now, unrecorded)
-      handovers.alike_count_alike(active, rules.written_at(given, now))
+      rules.alike_count_alike(active, rules.written_at(given, now))
     }
 
     spec before = job

@@ -1,10 +1,6 @@
 // Why following a job through stretches finds the same handovers as the rules do, minute by minute.
 part of handovers
 
-pub spec fn are_alike(one: [Record], other: [Record]) -> Bool {
-  (every record in one { other.has(record) }) and every record in other { one.has(record) }
-}
-
 // The job is as all of the truck's records leave it at `now`.
 pub spec fn Job.follows(self, all: [Record], now: Int) -> Bool {
   countdowns.needs(:beneath_waits, all, now, @countdown.work_needed)
@@ -41,15 +37,9 @@ pub spec fn Job.is_answer(
   }
 }
 
-pub proof fn alike_count_alike(one: [Record], other: [Record]) {
-  require are_alike(one, other)
-  claim rules.is_breakdown(one) == rules.is_breakdown(other)
-  claim rules.is_work(:beneath_waits, one) == rules.is_work(:beneath_waits, other)
-}
-
 proof fn through_span(all: [Record], active: [Record], start: Int, end: Int, needed: Int) {
   require spans.earliest <= start < end, countdowns.needs(:beneath_waits, all, start, needed)
-  require every minute in start..end { are_alike(active, rules.written_at(all, minute)) }
+  require every minute in start..end { rules.are_alike(active, rules.written_at(all, minute)) }
   claim countdowns.needs(:beneath_waits, all, end, needed_after(needed, end - start, active))
 
   spec is_breakdown = rules.is_breakdown(active)
@@ -59,7 +49,7 @@ proof fn through_span(all: [Record], active: [Record], start: Int, end: Int, nee
     rules.is_breakdown(written) == is_breakdown
       and rules.is_work(:beneath_waits, written) == is_work
   } by {
-    alike_count_alike(active, rules.written_at(all, minute))
+    rules.alike_count_alike(active, rules.written_at(all, minute))
   }
 
   countdowns.through_span(:beneath_waits, all, start, end, is_breakdown, is_work, needed)
@@ -67,7 +57,10 @@ proof fn through_span(all: [Record], active: [Record], start: Int, end: Int, nee
 
 pub proof fn keeps_following(before: Job, after: Job, all: [Record], active: [Record], span: Span) {
   require span.start < span.end
-  require every minute in span.start..span.end { are_alike(active, rules.written_at(all, minute)) }
+  require every minute in span.start..span.end {
+    rules.are_alike(active, rules.written_at(all, minute))
+  }
+
   claim if before.follows(all, span.start) and after.comes_after(before, span, active) {
     after.follows(all, span.end)
   }
@@ -97,13 +90,13 @@ proof fn gap_ends_alike(span: Span, upcoming: [Record], all: [Record], minute: I
 
   spec end = rules.next_recorded(upcoming, spans.earliest)
   claim minute < end and rules.next_recorded(all, minute) == end
-  claim are_alike(rules.written_at(upcoming, end), rules.written_at(all, end))
+  claim rules.are_alike(rules.written_at(upcoming, end), rules.written_at(all, end))
   claim every earlier in span.start..=minute { rules.written_at(all, earlier).size == 0 }
 
   spec other_end = rules.next_recorded(all, minute)
-  prove are_alike(rules.written_at(upcoming, other_end), rules.written_at(all, other_end))
+  prove rules.are_alike(rules.written_at(upcoming, other_end), rules.written_at(all, other_end))
   prove span.end <= end
-  prove are_alike(rules.written_at(upcoming, end), rules.written_at(all, end))
+  prove rules.are_alike(rules.written_at(upcoming, end), rules.written_at(all, end))
 }
 
 proof fn handover_in_gap(job: Job, all: [Record], start: Int, minute: Int) {
@@ -132,7 +125,7 @@ proof fn answer_ignores_order(
   other: [Record],
   unrecorded: Leaf,
 ) {
-  require are_alike(one, other), job.is_answer(answer, end, one, unrecorded)
+  require rules.are_alike(one, other), job.is_answer(answer, end, one, unrecorded)
   claim job.is_answer(answer, end, other, unrecorded)
 }
 

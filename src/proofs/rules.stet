@@ -1,6 +1,17 @@
 // What follows from the rules alone, for any module's proofs to use.
 part of rules
 
+// They have the same records, perhaps in another order or with some repeated.
+pub spec fn are_alike(one: [Record], other: [Record]) -> Bool {
+  (every record in one { other.has(record) }) and every record in other { one.has(record) }
+}
+
+pub proof fn alike_count_alike(one: [Record], other: [Record]) {
+  require are_alike(one, other)
+  claim is_breakdown(one) == is_breakdown(other)
+  claim is_work(:beneath_waits, one) == is_work(:beneath_waits, other)
+}
+
 // Neither the records' order nor a repeated one matters.
 pub proof fn order_is_ignored(
   verdict: Verdict,
@@ -8,9 +19,7 @@ pub proof fn order_is_ignored(
   other: [Record],
   unrecorded: Leaf,
 ) {
-  require every record in some_order { other.has(record) }
-  require every record in other { some_order.has(record) }
-  require is_fair(verdict, some_order, unrecorded)
+  require are_alike(some_order, other), is_fair(verdict, some_order, unrecorded)
   claim is_fair(verdict, other, unrecorded)
 }
 

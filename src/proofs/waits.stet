@@ -126,7 +126,7 @@ pub proof fn finds_the_carried(
 ) {
   require is_between(span, active, upcoming, all), span.has(minute)
   require waits.follows(all, span.start), waits.is_answer(answer, span.start, active, upcoming)
-  claim handovers.are_alike(answer, rules.carried_at(all, minute))
+  claim rules.are_alike(answer, rules.carried_at(all, minute))
 
   prove every next in all { answer.has(next) == rules.is_carried_to(next, all, minute) } by {
     expects_rightly(waits, next, span, active, upcoming, all, minute)
@@ -142,8 +142,8 @@ pub proof fn is_judged_rightly(
   minute: Int,
   unrecorded: Leaf,
 ) {
-  require handovers.are_alike(active, rules.written_at(all, minute))
-  require handovers.are_alike(answer, rules.carried_at(all, minute))
+  require rules.are_alike(active, rules.written_at(all, minute))
+  require rules.are_alike(answer, rules.carried_at(all, minute))
   require rules.is_fair(verdict, active + answer, unrecorded)
   require verdict.is_carried == rules.is_carried(verdict.category, active, answer)
   require if active.size + answer.size == 0 and rules.has_distinct_ranks(all) {
