@@ -6,6 +6,7 @@ import ./countdowns { Countdown }
 import ./rules
 import ./spans { Minute, Span }
 import ./verdicts { Record, Verdict }
+import ./windows { Window }
 
 const max_handover_minutes = 60
 
@@ -18,29 +19,40 @@ pub type Job {
 
 pub fn Job.new() -> Job { Job { countdown: Countdown(), quiet_since: spans.earliest } }
 
-// Moves on through `span`, each minute of which has just these records.
-pub fn Job.advance(edit self, span: Span, records: [Record], is_breakdown: Bool) {
-  claim if rules.has_distinct_ranks(records) and is_breakdown == rules.is_breakdown(records) {
-    @comes_after(old self, span, records)
+pub fn Job.advance(edit self, window: Window, is_breakdown: Bool) {
+  proved require window.span.start < window.span.end
+  proved require @follows(window.truck_records, window.span.start)
+  proved require if rules.has_distinct_ranks(window.truck_records) {
+    is_breakdown == rules.is_breakdown(window.active)
   }
 
-  leader = verdicts.best(records, role => not role.is_waiting_on_mine()) else return
-  @quiet_since = span.end
+  claim @follows(window.truck_records, window.span.end) by {
+    keeps_following(old self, self, window)
+  }
+
+  leader = verdicts.best(window.active, role => not role.is_waiting_on_mine()) else return
+  @quiet_since = window.span.end
 
   is_work_beneath_waits = leader.category.role == :working
-  @countdown.advance(span, is_breakdown, is_work_beneath_waits)
+  @countdown.advance(window.span, is_breakdown, is_work_beneath_waits)
 }
 
-// Judges a gap that ends with the first of `upcoming` that has any minutes, or returns none if it
-// isn't a handover. They're in the order of their starts.
-pub fn Job.handover(self, upcoming: [Record], unrecorded: Leaf) -> Verdict? {
-  proved require upcoming.sorted((a, b) => a.span.start < b.span.start)
+// Judges a window that has no records, or returns none if it isn't in a handover. Its gap ends with
+// the first upcoming record that has any minutes.
+pub fn Job.handover(self, window: Window, unrecorded: Leaf) -> Verdict? {
+  proved require window.active.size == 0, @follows(window.truck_records, window.span.start)
 
-  spec resumes = rules.next_recorded(upcoming, spans.earliest)
-  claim @is_answer(result, resumes, rules.written_at(upcoming, resumes), unrecorded)
+  spec resumes = rules.next_recorded(window.upcoming, spans.earliest)
+  claim @is_answer(result, resumes, rules.written_at(window.upcoming, resumes), unrecorded)
+  claim every minute in window.span.start..window.span.end {
+    is_right_answer(result, window.truck_records, minute, unrecorded)
+  } by {
+    gap_is_judged_rightly(self, result, window, minute, unrecorded)
+  }
 
   if @countdown.is_mended() { return none }
 
+  upcoming = window.upcoming
   deadline = @quiet_since + max_handover_minutes
   in_time = upcoming[..upcoming.partition_point(record => record.span.start <= deadline)]
   end = (try in_time.first_where(record => record.span.minutes() > 0)).span.start

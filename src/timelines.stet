@@ -1,10 +1,13 @@
 // Resolves one truck's overlapping records into a single history.
+part proofs/timelines
+
 import ./categories { Leaf }
 import ./handovers { Job }
 import ./rules
 import ./spans { Minute, Span }
 import ./verdicts { Record, Verdict }
 import ./waits { Waits }
+import ./windows { Window }
 
 // Consecutive minutes that have the same verdict.
 pub data Stretch { span: Span, verdict: Verdict }
@@ -23,12 +26,13 @@ pub spec fn tiles(stretches: [Stretch], start: Int, end: Int) -> Bool {
     and every at in 1..stretches.size { stretches[at - 1].span.end == stretches[at].span.start }
 }
 
-// The records may come in any order.
+// The records may come in any order. Of those in one category that start together, the first is the
+// one that's cited, since the sort is stable.
 pub fn Timeline.new(take records: List<Record>, unrecorded: Leaf) -> Timeline {
   claim every stretch in result.stretches { is_judged_fairly(stretch, old records, unrecorded) }
 
   records.sort_by_int(record => record.span.start)
-  Timeline { stretches: sweep(records, unrecorded, proof_only(old records)) }
+  Timeline { stretches: sweep(Window(records, proof_only(old records)), unrecorded) }
 }
 
 pub spec fn is_judged_fairly(stretch: Stretch, records: [Record], unrecorded: Leaf) -> Bool {
@@ -37,110 +41,53 @@ pub spec fn is_judged_fairly(stretch: Stretch, records: [Record], unrecorded: Le
   }
 }
 
-// Steps from each minute at which a record starts or ends to the next, and judges what's between.
-// `given` has the same records, in the caller's order.
-fn sweep(records: [Record], unrecorded: Leaf, given: ProofOnly<List<Record>>) -> List<Stretch> {
-  proved require records.sorted((a, b) => a.span.start < b.span.start)
-  proved require is_permutation(records, given)
+// Judges each window in turn, to the end of time. What a gap counts as depends on what came before
+// it, which `closed` and `job` remember.
+fn sweep(take window: Window, unrecorded: Leaf) -> List<Stretch> {
+  proved require window.span.end == spans.earliest
+
+  spec truck_records = old window.truck_records
   claim tiles(result, spans.earliest, spans.latest)
-  claim every stretch in result { is_judged_fairly(stretch, given, unrecorded) }
+  claim every stretch in result { is_judged_fairly(stretch, truck_records, unrecorded) }
 
-  var stretches = List<Stretch>(), active = List<Record>(), job = Job(), closed = Waits()
-  var started: Size = 0, now: Minute = spans.earliest
-  while now < spans.latest {
-    // All that's before `now` has been judged, once.
-    invariant tiles(stretches, spans.earliest, now)
+  var stretches = List<Stretch>(), closed = Waits(), job = Job()
+  while window.span.end < spans.latest {
+    invariant tiles(stretches, spans.earliest, window.span.end)
+    invariant every stretch in stretches { is_judged_fairly(stretch, truck_records, unrecorded) }
+    invariant closed.follows(truck_records, window.span.end)
+    invariant job.follows(truck_records, window.span.end)
+    invariant window.truck_records == truck_records
 
-    // Each of those minutes got the verdict that the rules give it.
-    invariant every stretch in stretches { is_judged_fairly(stretch, given, unrecorded) }
-    invariant is_tracking(active, records, started, now)
-    invariant if rules.has_distinct_ranks(given) { job.follows(given, now) }
-
-    // `closed` has just the waits that a later record could still reopen.
-    invariant closed.follows(given, now)
-
-    while started < records.size and records[started].span.start <= now {
-      active.push(records[started])
-      started += 1
-    }
-
-    active.retain(record => record.span.end > now)
-    span = Span { start: now, end: next_change(active, records[started..]) }
-    carried = closed.carried_at(now, active, records[started..])
-    is_blank = active.is_empty() and carried.is_empty()
-    handover = if is_blank { job.handover(records[started..], unrecorded) } else { none }
-    stretch = Stretch { span, verdict: handover else waits.judge(active, carried, unrecorded) }
-
-    // No record starts or ends inside the stretch, so the same ones count in each of its minutes.
-    prove every record in active { records.has(record) and record.span.start <= now }
-    prove every record in records {
-      active.has(record) or record.span.end <= now or span.end <= record.span.start
-    }
-
-    prove waits.is_between(span, active, records[started..], given)
-    prove every minute in span.start..span.end {
-      rules.are_alike(active, rules.written_at(given, minute))
-    }
-
-    prove every minute in span.start..span.end {
-      rules.is_right_at(stretch.verdict, given, minute, unrecorded)
-    } by {
-      waits.finds_the_carried(closed, carried, span, active, records[started..], given, minute)
-      if is_blank {
-        handovers.gap_is_judged_rightly(
-          job,
-          handover,
-          span,
-          records[started..],
-          given,
-          minute,
-          unrecorded,
-        )
-      }
-
-      if handover is none {
-        waits.is_judged_rightly(stretch.verdict, active, carried, given, minute, unrecorded)
-      }
-    }
-
-    prove if rules.has_distinct_ranks(given) {
-      stretch.verdict.is_breakdown == rules.is_breakdown(active)
-    } by {
-      rules.gaps_change_no_work(stretch.verdict, given, now, unrecorded)
-      rules.alike_count_alike(active, rules.written_at(given, now))
-    }
-
-    spec before = job
-    job.advance(span, active, stretch.verdict.is_breakdown)
-    proof handovers.keeps_following(before, job, given, active, span)
-
-    spec closed_before = closed
-    closed.advance(span, active)
-    proof waits.keeps_following(closed_before, closed, span, active, records[started..], given)
-    stretches.push(stretch)
-    now = span.end
+    window.advance()
+    verdict = decide(window, closed, job, unrecorded)
+    stretches.push(Stretch { span: window.span, verdict })
+    proof breakdown_is_written(verdict, window, unrecorded)
+    closed.advance(window)
+    job.advance(window, verdict.is_breakdown)
   }
 
   stretches
 }
 
-// `active` has only records that have begun, and all of the first `started` that haven't ended.
-spec fn is_tracking(active: [Record], records: [Record], started: Int, now: Int) -> Bool {
-  0 <= started <= records.size
-    and (every record in active { records.has(record) and record.span.start <= now })
-    and every at in 0..started { records[at].span.end <= now or active.has(records[at]) }
-}
+// A carried wait comes before a handover, which takes only minutes that nothing else has a say in.
+fn decide(window: Window, closed: Waits, job: Job, unrecorded: Leaf) -> Verdict {
+  proved require closed.follows(window.truck_records, window.span.start)
+  proved require job.follows(window.truck_records, window.span.start)
+  claim every minute in window.span.start..window.span.end {
+    rules.is_right_at(result, window.truck_records, minute, unrecorded)
+  } by {
+    if not result.is_handover {
+      fair_is_right(result, window, closed.carried_over(window), minute, unrecorded)
+    }
+  }
 
-fn next_change(active: [Record], upcoming: [Record]) -> Minute {
-  claim every record in active { result <= record.span.end }
-  claim if upcoming.size > 0 { result <= upcoming[0].span.start }
-  claim result == spans.latest
-    or (upcoming.size > 0 and result == upcoming[0].span.start)
-    or any record in active { result == record.span.end }
+  carried = closed.carried_over(window)
+  if not carried.is_empty() { return waits.judge_gap(window.active, carried, unrecorded) }
+  if window.active.is_empty() and job.handover(window, unrecorded) is some(handover) {
+    return handover
+  }
 
-  var change: Minute = if upcoming.first() is some(next) { next.span.start } else { spans.latest }
-  for record in active { change = min(change, record.span.end) }
-  change
+  verdicts.judge(window.active, unrecorded)
 }
 
 // Returns the part of the history that's in `span`, with the stretches at its ends cut to fit.

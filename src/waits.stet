@@ -7,6 +7,7 @@ import ./handovers
 import ./rules
 import ./spans { Minute, Span }
 import ./verdicts { Record, Verdict }
+import ./windows { Window }
 
 const max_gap_minutes = 60
 
@@ -18,10 +19,15 @@ pub type Waits { closings: List<Closing> }
 
 pub fn Waits.new() -> Waits { Waits { closings: [] } }
 
-// Moves on through `span`, each minute of which has just these records.
-pub fn Waits.advance(edit self, span: Span, records: [Record]) {
-  claim @comes_after(old self, span, records)
+pub fn Waits.advance(edit self, window: Window) {
+  proved require window.span.start < window.span.end
+  proved require @follows(window.truck_records, window.span.start)
+  claim @follows(window.truck_records, window.span.end) by {
+    keeps_following(old self, self, window)
+  }
 
+  span = window.span
+  records = window.active
   if records.any(record => interrupts(record)) { @closings.clear() }
   @closings.retain(closing => span.end - closing.at < max_gap_minutes)
   for at, record in records {
@@ -36,16 +42,20 @@ pub fn Waits.advance(edit self, span: Span, records: [Record]) {
   }
 }
 
-// Returns the next records of the waits that are carried over `now`. `active` cover that minute,
-// and `upcoming` start after it, in the order of their starts.
-pub fn Waits.carried_at(self, now: Minute, active: [Record], upcoming: [Record]) -> List<Record> {
-  proved require upcoming.sorted((a, b) => a.span.start < b.span.start)
-  claim @is_answer(result, now, active, upcoming)
+// Returns the waits that are carried over the window, each as its records after the gap.
+pub fn Waits.carried_over(self, window: Window) -> List<Record> {
+  proved require @follows(window.truck_records, window.span.start)
+  claim every minute in window.span.start..window.span.end {
+    rules.are_alike(result, rules.carried_at(window.truck_records, minute))
+  } by {
+    finds_the_carried(self, result, window, minute)
+  }
 
-  if @closings.is_empty() or active.any(record => interrupts(record)) { return [] }
+  if @closings.is_empty() or window.active.any(record => interrupts(record)) { return [] }
 
-  in_reach = upcoming.partition_point(record => record.span.start <= now + max_gap_minutes)
-  soon = upcoming[..in_reach].filter(record => record.span.minutes() > 0)
+  horizon = window.span.start + max_gap_minutes
+  in_reach = window.upcoming.partition_point(record => record.span.start <= horizon)
+  soon = window.upcoming[..in_reach].filter(record => record.span.minutes() > 0)
 
   // No wait is carried past the start of a record that interrupts it.
   deadline = soon.first_where(record => interrupts(record))?.span.start else spans.latest
@@ -64,13 +74,13 @@ fn interrupts(record: Record) -> Bool {
     or (record.source == :workshop and not record.category.role.is_waiting_on_mine())
 }
 
-// Judges a minute as if the records that reopen a wait covered it too. They come last, so that one
-// is only cited if its category has no record of the minute.
-pub fn judge(active: [Record], carried: [Record], unrecorded: Leaf) -> Verdict {
+// Judges a minute as if the carried waits covered it too. They come last, so that one is only cited
+// if its category has no record of the minute.
+pub fn judge_gap(active: [Record], carried: [Record], unrecorded: Leaf) -> Verdict {
+  proved require carried.size > 0
   claim rules.is_fair(result, active + carried, unrecorded)
   claim result.is_carried == rules.is_carried(result.category, active, carried)
 
-  if carried.is_empty() { return verdicts.judge(active, unrecorded) }
   verdict = verdicts.judge(active + carried, unrecorded)
   Verdict { ..verdict, is_carried: not active.any(record => record.category == verdict.category) }
 }

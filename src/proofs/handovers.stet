@@ -1,12 +1,14 @@
-// Why following a job through stretches finds the same handovers as the rules do, minute by minute.
+// Why following a job through windows finds the same handovers as the rules do, minute by minute.
 part of handovers
 
-// The job is as all of the truck's records leave it at `now`.
-pub spec fn Job.follows(self, all: [Record], now: Int) -> Bool {
-  countdowns.needs(:beneath_waits, all, now, @countdown.work_needed)
+// The job is as the truck's records leave it at `now`. If two categories share a rank, the rules
+// don't say how that is.
+pub spec fn Job.follows(self, truck_records: [Record], now: Int) -> Bool {
+  if not rules.has_distinct_ranks(truck_records) { return true }
+  countdowns.needs(:beneath_waits, truck_records, now, @countdown.work_needed)
     and @quiet_since <= now
-    and (every minute in @quiet_since..now { not rules.has_own_record(all, minute) })
-    and if @countdown.work_needed > 0 { rules.has_own_record(all, @quiet_since - 1) }
+    and (every minute in @quiet_since..now { not rules.has_own_record(truck_records, minute) })
+    and if @countdown.work_needed > 0 { rules.has_own_record(truck_records, @quiet_since - 1) }
 }
 
 spec fn needed_after(needed: Int, minutes: Int, records: [Record]) -> Int {
@@ -14,7 +16,7 @@ spec fn needed_after(needed: Int, minutes: Int, records: [Record]) -> Int {
   countdowns.needed_after(needed, minutes, rules.is_breakdown(records), is_work)
 }
 
-pub spec fn Job.comes_after(self, before: Job, span: Span, records: [Record]) -> Bool {
+spec fn Job.comes_after(self, before: Job, span: Span, records: [Record]) -> Bool {
   is_heard = any record in records { not rules.is_mines_wait(record.category.role) }
   @countdown.work_needed
       == needed_after(before.countdown.work_needed, span.end - span.start, records)
@@ -37,43 +39,54 @@ pub spec fn Job.is_answer(
   }
 }
 
-proof fn through_span(all: [Record], active: [Record], start: Int, end: Int, needed: Int) {
-  require spans.earliest <= start < end, countdowns.needs(:beneath_waits, all, start, needed)
-  require every minute in start..end { rules.are_alike(active, rules.written_at(all, minute)) }
-  claim countdowns.needs(:beneath_waits, all, end, needed_after(needed, end - start, active))
+proof fn through_span(
+  truck_records: [Record],
+  active: [Record],
+  start: Int,
+  end: Int,
+  needed: Int,
+) {
+  require spans.earliest <= start < end,
+    countdowns.needs(:beneath_waits, truck_records, start, needed)
+  require every minute in start..end {
+    rules.are_alike(active, rules.written_at(truck_records, minute))
+  }
+
+  claim countdowns.needs(
+    :beneath_waits,
+    truck_records,
+    end,
+    needed_after(needed, end - start, active),
+  )
 
   spec is_breakdown = rules.is_breakdown(active)
   spec is_work = rules.is_work(:beneath_waits, active)
   prove every minute in start..end {
-    written = rules.written_at(all, minute)
+    written = rules.written_at(truck_records, minute)
     rules.is_breakdown(written) == is_breakdown
       and rules.is_work(:beneath_waits, written) == is_work
   } by {
-    rules.alike_count_alike(active, rules.written_at(all, minute))
+    rules.alike_count_alike(active, rules.written_at(truck_records, minute))
   }
 
-  countdowns.through_span(:beneath_waits, all, start, end, is_breakdown, is_work, needed)
+  countdowns.through_span(:beneath_waits, truck_records, start, end, is_breakdown, is_work, needed)
 }
 
-pub proof fn keeps_following(before: Job, after: Job, all: [Record], active: [Record], span: Span) {
-  require span.start < span.end
-  require every minute in span.start..span.end {
-    rules.are_alike(active, rules.written_at(all, minute))
+proof fn keeps_following(before: Job, after: Job, window: Window) {
+  spec truck_records = window.truck_records
+  spec span = window.span
+
+  require span.start < span.end, before.follows(truck_records, span.start)
+  require if rules.has_distinct_ranks(truck_records) {
+    after.comes_after(before, span, window.active)
   }
 
-  claim if before.follows(all, span.start) and after.comes_after(before, span, active) {
-    after.follows(all, span.end)
-  }
+  claim after.follows(truck_records, span.end)
 
-  if before.follows(all, span.start) {
-    through_span(all, active, span.start, span.end, before.countdown.work_needed)
+  if rules.has_distinct_ranks(truck_records) {
+    windows.active_are_written(window)
+    through_span(truck_records, window.active, span.start, span.end, before.countdown.work_needed)
   }
-}
-
-// `upcoming` has just the records that are left after a gap, which `span` is a part of.
-pub spec fn is_gap_before(span: Span, upcoming: [Record], all: [Record]) -> Bool {
-  (every record in upcoming { all.has(record) and span.end <= record.span.start })
-    and every record in all { upcoming.has(record) or record.span.end <= span.start }
 }
 
 proof fn gap_ends_at(upcoming: [Record], end: Int) {
@@ -85,35 +98,43 @@ proof fn gap_ends_at(upcoming: [Record], end: Int) {
   claim rules.next_recorded(upcoming, spans.earliest) == end
 }
 
-proof fn gap_ends_alike(span: Span, upcoming: [Record], all: [Record], minute: Int) {
-  require is_gap_before(span, upcoming, all), span.has(minute)
+proof fn gap_ends_alike(window: Window, minute: Int) {
+  require window.active.size == 0, window.span.has(minute)
 
+  spec truck_records = window.truck_records
+  spec upcoming = window.upcoming
   spec end = rules.next_recorded(upcoming, spans.earliest)
-  claim minute < end and rules.next_recorded(all, minute) == end
-  claim rules.are_alike(rules.written_at(upcoming, end), rules.written_at(all, end))
-  claim every earlier in span.start..=minute { rules.written_at(all, earlier).size == 0 }
+  claim minute < end and rules.next_recorded(truck_records, minute) == end
+  claim rules.are_alike(rules.written_at(upcoming, end), rules.written_at(truck_records, end))
+  claim every earlier in window.span.start..=minute {
+    rules.written_at(truck_records, earlier).size == 0
+  }
 
-  spec other_end = rules.next_recorded(all, minute)
-  prove rules.are_alike(rules.written_at(upcoming, other_end), rules.written_at(all, other_end))
-  prove span.end <= end
-  prove rules.are_alike(rules.written_at(upcoming, end), rules.written_at(all, end))
+  spec other_end = rules.next_recorded(truck_records, minute)
+  prove rules.are_alike(
+    rules.written_at(upcoming, other_end),
+    rules.written_at(truck_records, other_end),
+  )
+  prove window.span.end <= end
+  prove rules.are_alike(rules.written_at(upcoming, end), rules.written_at(truck_records, end))
 }
 
-proof fn handover_in_gap(job: Job, all: [Record], start: Int, minute: Int) {
-  require spans.earliest <= start <= minute, job.follows(all, start)
-  require every earlier in start..=minute { rules.written_at(all, earlier).size == 0 }
+proof fn handover_in_gap(job: Job, truck_records: [Record], start: Int, minute: Int) {
+  require spans.earliest <= start <= minute
+  require rules.has_distinct_ranks(truck_records), job.follows(truck_records, start)
+  require every earlier in start..=minute { rules.written_at(truck_records, earlier).size == 0 }
 
-  spec end = rules.next_recorded(all, minute)
+  spec end = rules.next_recorded(truck_records, minute)
 
-  require minute < end, rules.carried_at(all, minute).size == 0
+  require minute < end, rules.carried_at(truck_records, minute).size == 0
 
-  claim rules.is_handover(all, minute)
+  claim rules.is_handover(truck_records, minute)
     == (job.countdown.work_needed != 0
       and end <= job.quiet_since + max_handover_minutes
-      and rules.is_taken_up(rules.written_at(all, end)))
+      and rules.is_taken_up(rules.written_at(truck_records, end)))
 
   if start < minute {
-    through_span(all, [], start, minute, job.countdown.work_needed)
+    through_span(truck_records, [], start, minute, job.countdown.work_needed)
   }
 }
 
@@ -129,37 +150,41 @@ proof fn answer_ignores_order(
   claim job.is_answer(answer, end, other, unrecorded)
 }
 
-// The job's answer is the rules' for each minute of the gap.
-pub proof fn gap_is_judged_rightly(
+// Unless a wait is carried over the minute, this is its handover, or none if it isn't in one.
+pub spec fn is_right_answer(
+  answer: Verdict?,
+  truck_records: [Record],
+  minute: Int,
+  unrecorded: Leaf,
+) -> Bool {
+  if rules.carried_at(truck_records, minute).size > 0 { return true }
+  if answer is some(verdict) {
+    verdict.is_handover and rules.is_right_at(verdict, truck_records, minute, unrecorded)
+  } else {
+    if rules.has_distinct_ranks(truck_records) { not rules.is_handover(truck_records, minute) }
+  }
+}
+
+proof fn gap_is_judged_rightly(
   job: Job,
   answer: Verdict?,
-  span: Span,
-  upcoming: [Record],
-  all: [Record],
+  window: Window,
   minute: Int,
   unrecorded: Leaf,
 ) {
-  spec end = rules.next_recorded(upcoming, spans.earliest)
+  spec truck_records = window.truck_records
+  spec end = rules.next_recorded(window.upcoming, spans.earliest)
+  spec next = rules.written_at(window.upcoming, end)
 
-  require is_gap_before(span, upcoming, all), span.has(minute)
-  require rules.carried_at(all, minute).size == 0
-  require job.is_answer(answer, end, rules.written_at(upcoming, end), unrecorded)
-  require if rules.has_distinct_ranks(all) { job.follows(all, span.start) }
+  require window.active.size == 0, window.span.has(minute)
+  require job.follows(truck_records, window.span.start),
+    job.is_answer(answer, end, next, unrecorded)
 
-  claim if answer is some(verdict) {
-    rules.is_right_at(verdict, all, minute, unrecorded)
-  } else {
-    if rules.has_distinct_ranks(all) { not rules.is_handover(all, minute) }
+  claim is_right_answer(answer, truck_records, minute, unrecorded)
+
+  gap_ends_alike(window, minute)
+  answer_ignores_order(job, answer, end, next, rules.written_at(truck_records, end), unrecorded)
+  if rules.has_distinct_ranks(truck_records) and rules.carried_at(truck_records, minute).size == 0 {
+    handover_in_gap(job, truck_records, window.span.start, minute)
   }
-
-  gap_ends_alike(span, upcoming, all, minute)
-  answer_ignores_order(
-    job,
-    answer,
-    end,
-    rules.written_at(upcoming, end),
-    rules.written_at(all, end),
-    unrecorded,
-  )
-  if rules.has_distinct_ranks(all) { handover_in_gap(job, all, span.start, minute) }
 }
