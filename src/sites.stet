@@ -201,16 +201,9 @@ fn read_contracts(sheet: Sheet, trucks: [Text], local: Zone) -> Map<Text, Contra
     by_truck[truck] = Contract(terms) catch e {
       fail match e {
         :no_terms => sheet.error("the truck {truck} has no row")
-        :empty(term) => InputError {
-          file: sheet.name,
-          line: term.line,
-          problem: "it has no minutes",
-        }
-        :overlap(first, second) => InputError {
-          file: sheet.name,
-          line: second.line,
-          problem: "it overlaps {truck}'s row at {sheet.name}:{first.line}",
-        }
+        :empty(term) => sheet.error_at(term.line, "it has no minutes")
+        :overlap(first, second) =>
+          sheet.error_at(second.line, "it overlaps {truck}'s row at {sheet.name}:{first.line}")
       }
     }
   }
