@@ -2,7 +2,7 @@
 import zone { Zone }
 import ./accounts { Figure, Truck }
 import ./calendars { Calendar, Period }
-import ./categories { Definition, Role, Tree }
+import ./categories { Definition, Leaf, Role, Tree }
 import ./clocks
 import ./contracts { Contract, Term }
 import ./rules
@@ -47,9 +47,12 @@ pub fn Site.new(files: Files, local: Zone) -> Site fails InputError {
   calendar = read_calendar(Sheet { name: "shifts.csv", text: files.shifts }, local)
 
   var fleet = read_fleet(Sheet { name: "trucks.csv", text: files.trucks })
+
+  // The order settles a tie. If two records of one category start together, `explain` cites the one
+  // that was read first, and that has to be the workshop's.
   read_records(edit fleet, files.workshop, :workshop, tree, local)
   read_records(edit fleet, files.dispatch, :dispatch, tree, local)
-  read_records(edit fleet, files.blasts, :blasts, tree, local)
+  read_blasts(edit fleet, files.blasts, tree, local)
 
   var contracts_by_truck = Map<Text, Contract>()
   if files.contract is some(text) {
@@ -158,41 +161,55 @@ fn read_fleet(sheet: Sheet) -> Fleet {
   fleet
 }
 
+// Returns the list of the truck that the row names. `by_truck` has one for each that's listed.
+fn list_for<T>(edit by_truck: Map<Text, List<T>>, row: Row) -> edit List<T> fails InputError {
+  truck = row.required("truck")
+  edit list = by_truck.get(truck) else fail row.error("the truck {truck} isn't in trucks.csv")
+  list
+}
+
+const record_columns: List<Str> = ["truck", "start", "end", "category"]
+
+// Reads dispatch's records or the workshop's.
 fn read_records(edit fleet: Fleet, text: Str, source: Source, tree: Tree, local: Zone) {
   name = "{source}.csv"
-  Sheet { name, text }.each_row(["truck", "start", "end", "category"], row => {
-    record = read_record(row, source, tree, local)
-    if source == :blasts and row.optional("truck") is none {
-      for _, edit records in fleet { records.push(record) }
-      return
-    }
-
-    truck = row.required("truck")
-    edit records = fleet.get(truck) else fail row.error("the truck {truck} isn't in trucks.csv")
-    records.push(record)
+  Sheet { name, text }.each_row(record_columns, row => {
+    category = read_category(row, tree)
+    (span, is_open) = read_span_or_open(row, local)
+    list_for(edit fleet, row).push(Record { span, category, source, line: row.line(), is_open })
   })
 }
 
-fn read_record(row: Row, source: Source, tree: Tree, local: Zone) -> Record {
+// Unlike other records, a blast must be a mine_stop, can't be open, and may be for every truck.
+fn read_blasts(edit fleet: Fleet, text: Str, tree: Tree, local: Zone) {
+  Sheet { name: "blasts.csv", text }.each_row(record_columns, row => {
+    category = read_category(row, tree)
+
+    // Under another role, a blast could be charged to the contractor, or put fit trucks down.
+    if category.role != :mine_stop {
+      code = row.required("category")
+      fail row.error("a blast's category needs the role mine_stop, and {code} has {category.role}")
+    }
+
+    blast = Record { span: read_span(row, local), category, source: :blasts, line: row.line() }
+    if row.optional("truck") is none {
+      for _, edit records in fleet { records.push(blast) }
+    } else {
+      list_for(edit fleet, row).push(blast)
+    }
+  })
+}
+
+fn read_category(row: Row, tree: Tree) -> Leaf {
   code = row.required("category")
-  category = tree.leaf(code) else fail row.error("{code} isn't a leaf of categories.csv")
-
-  // Under another role, a blast could be charged to the contractor, or put fit trucks down.
-  if source == :blasts and category.role != :mine_stop {
-    fail row.error("a blast's category needs the role mine_stop, and {code} has {category.role}")
-  }
-
-  is_open = source != :blasts and has_open_end(row)
-  span = if is_open { read_open_span(row, local) } else { read_span(row, local) }
-  Record { span, category, source, line: row.line(), is_open }
+  tree.leaf(code) else fail row.error("{code} isn't a leaf of categories.csv")
 }
 
 // Returns a contract for each of `trucks`.
 fn read_contracts(sheet: Sheet, trucks: [Text], local: Zone) -> Map<Text, Contract> {
   var rows = Map.of(trucks, truck => (truck, List<Term>()))
   sheet.each_row(["truck", "start", "end", "target", "service_hours"], row => {
-    truck = row.required("truck")
-    edit terms = rows.get(truck) else fail row.error("the truck {truck} isn't in trucks.csv")
+    edit terms = list_for(edit rows, row)
     terms.push(read_term(row, local))
   })
 
@@ -212,7 +229,7 @@ fn read_contracts(sheet: Sheet, trucks: [Text], local: Zone) -> Map<Text, Contra
 }
 
 fn read_term(row: Row, local: Zone) -> Term {
-  span = if has_open_end(row) { read_open_span(row, local) } else { read_span(row, local) }
+  (span, _) = read_span_or_open(row, local)
   target = read_number(row, "target", 100)
   service_hours = read_number(row, "service_hours", 744)
   Term { span, target, service_hours, line: row.line() }
@@ -239,11 +256,11 @@ fn parse_number(text: Str) -> Figure? {
 
 fn is_digits(text: Str) -> Bool { text.size > 0 and text.bytes.all(byte => byte.is_digit()) }
 
-// It takes a word, since a blank that was left by mistake would run to the end of the report.
-fn has_open_end(row: Row) -> Bool { row.optional("end") == "open" }
-
-fn read_open_span(row: Row, local: Zone) -> Span {
-  Span { start: read_time(row, "start", local), end: spans.latest }
+// Also says whether the end is open, and then the span runs to the end of time. That takes a word,
+// since a blank that was left by mistake would run to the end of the report.
+fn read_span_or_open(row: Row, local: Zone) -> (Span, Bool) {
+  if row.optional("end") != "open" { return (read_span(row, local), false) }
+  (Span { start: read_time(row, "start", local), end: spans.latest }, true)
 }
 
 fn read_span(row: Row, local: Zone) -> Span {
