@@ -9,16 +9,16 @@ import ./rules { History, Measure }
 import ./spans { Span }
 import ./statements { Statement }
 import ./timelines { Stretch }
-import ./verdicts { Record }
+import ./verdicts { Record, Verdict }
 
-// The summary's figure is the share of the fleet's minutes under contract that the rules don't
-// charge him for.
-pub proof fn paid_on_the_records(tree: Tree, trucks: [Truck], span: Span) {
+// The summary's `contract_%` is the share of the fleet's minutes under contract that aren't the
+// contractor's downtime. It excuses no service, and so isn't the figure that's paid on.
+pub proof fn contract_availability_follows_the_records(tree: Tree, trucks: [Truck], span: Span) {
   spec elapsed = minutes_of(:elapsed, trucks, span)
   claim if Account(tree, trucks, span) returns account
-      and account.contract_availability() returns paid {
+      and account.contract_availability() returns figure {
     accounts.is_ratio(
-      paid,
+      figure,
       100 * (elapsed - minutes_of(:contractor_downtime, trucks, span)),
       elapsed,
     )
@@ -34,16 +34,21 @@ pub spec fn only_adds_waits(longer: History, history: History) -> Bool {
     }
 }
 
-// No wait for the mine lowers the figure that he's paid on or adds a failure, whichever trucks it
+// No wait for the mine lowers the summary's `contract_%` or adds a failure, whichever trucks it
 // holds up, whenever it is and however it's ranked.
-pub proof fn waiting_never_costs(tree: Tree, trucks: [Truck], held_up: [Truck], span: Span) {
+pub proof fn waiting_never_costs_the_summary(
+  tree: Tree,
+  trucks: [Truck],
+  held_up: [Truck],
+  span: Span,
+) {
   require held_up.size == trucks.size
   require every at, truck in trucks { only_adds_waits(held_up[at].history, truck.history) }
   claim if Account(tree, trucks, span) returns was and Account(tree, held_up, span) returns now {
     now.failures <= was.failures
-      and if was.contract_availability() returns some(paid)
-          and now.contract_availability() returns now_paid {
-            now_paid is some(figure) and figure >= paid
+      and if was.contract_availability() returns some(before)
+          and now.contract_availability() returns after {
+            after is some(figure) and figure >= before
           }
   }
 
@@ -55,7 +60,7 @@ pub spec fn has_terms(trucks: [Truck], month: Period) -> Bool {
   month.month_minutes is not none and every truck in trucks { truck.contract is not none }
 }
 
-// No wait for the mine shrinks the allowance or uses any of it up, or lowers the paid figure or the
+// No wait for the mine shrinks the allowance or uses any of it up, or lowers `paid_%` or the
 // margin.
 pub proof fn waiting_never_costs_the_statement(
   tree: Tree,
@@ -82,7 +87,7 @@ pub proof fn waiting_never_costs_the_statement(
   fleet_is_within_bounds(trucks, month)
 }
 
-// However large the allowance, he's charged for all of his repairs and his own waits.
+// However large the allowance, all of the contractor's repairs and own waits are charged.
 pub proof fn only_service_is_excused(tree: Tree, trucks: [Truck], month: Period) {
   require has_terms(trucks, month)
   claim if Statement(tree, trucks, month) returns statement
@@ -96,7 +101,7 @@ pub proof fn only_service_is_excused(tree: Tree, trucks: [Truck], month: Period)
   fleet_is_within_bounds(trucks, month)
 }
 
-// Counts the minutes under contract that a repair or his own wait takes, handovers included.
+// Counts the minutes under contract that a repair, a handover or the contractor's own wait takes.
 pub spec fn repairs_and_waits(history: History, start: Int, end: Int) -> Int {
   range_list(start, end)
     .count(minute => history.is_under_contract_at(minute) and is_repair_or_wait(history, minute))
@@ -155,8 +160,39 @@ pub spec fn have_same_handovers(one: History, other: History, start: Int, end: I
   every minute in start..end { one.is_handover_at(minute) == other.is_handover_at(minute) }
 }
 
-// If the mine holds up a minute that would have been charged to him, it's booked as waiting and as
-// the mine's downtime, in the category of one of the mine's waits. It's never repair time.
+// What `rules.is_fair` means for the contractor, in a minute that has these records.
+pub proof fn a_fair_verdict_charges_rightly(verdict: Verdict, records: [Record], unrecorded: Leaf) {
+  require rules.is_fair(verdict, records, unrecorded)
+
+  // Waiting caused by the mine never counts against the contractor, whatever the ranks.
+  claim if rules.is_held_up(records) { verdict.downtime != :contractor }
+
+  // Nor is it booked in one of the contractor's categories.
+  claim if rules.is_held_up(records) {
+    verdict.category.role is not :repair | :service | :contractor_wait
+  }
+
+  // Only those categories are charged, and the category is one that a record gives.
+  claim if verdict.downtime == :contractor {
+    verdict.category.role is :repair | :service | :contractor_wait
+  }
+
+  claim if records.size > 0 {
+    any record in records { record.category == verdict.category }
+  }
+
+  // With no such wait, the best rank decides, and is charged whenever it's the contractor's.
+  claim if records.size > 0 and not rules.is_held_up(records) {
+    (every record in records { verdict.category.rank <= record.category.rank })
+      and (verdict.downtime == :contractor)
+        == (verdict.category.role is :repair | :service | :contractor_wait)
+  }
+
+  claim if records.size == 0 { verdict.category == unrecorded and verdict.downtime is none }
+}
+
+// If the mine holds up a minute that would have been charged, it's booked as waiting and as the
+// mine's downtime, in the category of one of the mine's waits. It's never repair time.
 pub proof fn waiting_is_split_from_repair(history: History, longer: History, minute: Int) {
   require longer.is_from_one_tree(), only_adds_waits(longer, history)
   require rules.is_charged(history.at(minute)), rules.is_held_up(longer.in_force_at(minute))

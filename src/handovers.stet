@@ -10,8 +10,9 @@ import ./windows { Window }
 
 const max_handover_minutes = 60
 
-// How a truck's repair stands, after its history so far. This looks beneath the mine's waits. If
-// they could shorten a gap or keep a breakdown under way, logging one could cost the contractor.
+// How a truck's repair stands, after its history so far. Unlike the count of failures, this looks
+// beneath the mine's waits. If they could shorten a gap or keep a breakdown unmended, logging one
+// could cost the contractor.
 pub type Job {
   countdown: Countdown,
   quiet_since: Minute,  // when the truck last had a record

@@ -72,33 +72,10 @@ fn has_fault(records: [Record]) -> Bool {
 pub fn judge(records: [Record], unrecorded: Leaf) -> Verdict {
   claim rules.is_fair(result, records, unrecorded) and not result.is_carried
 
-  // Waiting caused by the mine never counts against the contractor, whatever the ranks.
-  claim if rules.is_held_up(records) { result.downtime != :contractor }
-
-  // Nor is it booked as his repair. A breakdown that has to wait is the mine's downtime.
-  claim if rules.is_held_up(records) {
-    result.category.role is not :repair | :service | :contractor_wait
-  }
-
+  // A breakdown that has to wait is the mine's downtime. This adds just the case of two categories
+  // that share a rank, which `is_fair` leaves open. What else follows from `is_fair` is in
+  // `guarantees.a_fair_verdict_charges_rightly`.
   claim if rules.is_held_up(records) and result.is_breakdown { result.downtime == :mine }
-
-  // He's only charged for a category of his own, and the category is one that a record gives.
-  claim if result.downtime == :contractor {
-    result.category.role is :repair | :service | :contractor_wait
-  }
-
-  claim if records.size > 0 {
-    any record in records { record.category == result.category }
-  }
-
-  // With no such wait, the best rank decides, and he's charged whenever that category is his.
-  claim if records.size > 0 and not rules.is_held_up(records) {
-    (every record in records { result.category.rank <= record.category.rank })
-      and (result.downtime == :contractor)
-        == (result.category.role is :repair | :service | :contractor_wait)
-  }
-
-  claim if records.size == 0 { result.category == unrecorded and result.downtime is none }
 
   record = deciding_record(records) else return Verdict {
     category: unrecorded,
