@@ -38,10 +38,13 @@ pub fn Job.advance(edit self, window: Window, is_breakdown: Bool) {
   @countdown.advance(window.span, is_breakdown, is_work_beneath_waits)
 }
 
-// Judges a window that has no records, or returns none if it isn't in a handover. Its gap ends with
-// the first upcoming record that has any minutes.
+// Judges a window that has no record or carried wait, or returns none if it isn't in a handover.
+// Its gap ends with the first upcoming record that has any minutes.
 pub fn Job.handover(self, window: Window, unrecorded: Leaf) -> Verdict? {
   proved require window.active.size == 0, @follows(window.truck_records, window.span.start)
+  proved require every minute in window.span.start..window.span.end {
+    rules.carried_at(window.truck_records, minute).size == 0
+  }
 
   spec resumes = rules.next_recorded(window.upcoming, spans.earliest)
   claim @is_answer(result, resumes, rules.written_at(window.upcoming, resumes), unrecorded)

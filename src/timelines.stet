@@ -69,25 +69,26 @@ fn sweep(take window: Window, unrecorded: Leaf) -> List<Stretch> {
   stretches
 }
 
-// A carried wait comes before a handover, which takes only minutes that nothing else has a say in.
+// A window goes by its records and any carried waits. If it has neither, it may be in a handover.
 fn decide(window: Window, closed: Waits, job: Job, unrecorded: Leaf) -> Verdict {
   proved require closed.follows(window.truck_records, window.span.start)
   proved require job.follows(window.truck_records, window.span.start)
   claim every minute in window.span.start..window.span.end {
     rules.is_right_at(result, window.truck_records, minute, unrecorded)
-  } by {
-    if not result.is_handover {
-      fair_is_right(result, window, closed.carried_over(window), minute, unrecorded)
-    }
   }
 
   carried = closed.carried_over(window)
-  if not carried.is_empty() { return waits.judge_gap(window.active, carried, unrecorded) }
-  if window.active.is_empty() and job.handover(window, unrecorded) is some(handover) {
-    return handover
+  is_blank = window.active.is_empty() and carried.is_empty()
+  if is_blank and job.handover(window, unrecorded) is some(handover) { return handover }
+
+  verdict = if carried.is_empty() {
+    verdicts.judge(window.active, unrecorded)
+  } else {
+    waits.judge_gap(window.active, carried, unrecorded)
   }
 
-  verdicts.judge(window.active, unrecorded)
+  proof fair_is_right(verdict, window, carried, unrecorded)
+  verdict
 }
 
 // Returns the part of the history that's in `span`, with the stretches at its ends cut to fit.

@@ -6,7 +6,31 @@ spec fn is_right_for(verdict: Verdict, window: Window, unrecorded: Leaf) -> Bool
 }
 
 // Outside a handover, it's enough to judge the window's records and the carried waits together.
-proof fn fair_is_right(
+proof fn fair_is_right(verdict: Verdict, window: Window, carried: [Record], unrecorded: Leaf) {
+  spec truck_records = window.truck_records
+
+  require rules.is_fair(verdict, window.active + carried, unrecorded)
+  require verdict.is_carried == rules.is_carried(verdict.category, window.active, carried)
+  require every minute in window.span.start..window.span.end {
+    rules.are_alike(carried, rules.carried_at(truck_records, minute))
+  }
+
+  require if window.active.size + carried.size == 0 and rules.has_distinct_ranks(truck_records) {
+    every minute in window.span.start..window.span.end {
+      not rules.is_handover(truck_records, minute)
+    }
+  }
+
+  claim is_right_for(verdict, window, unrecorded)
+
+  prove every minute in window.span.start..window.span.end {
+    rules.is_right_at(verdict, truck_records, minute, unrecorded)
+  } by {
+    fair_is_right_at(verdict, window, carried, minute, unrecorded)
+  }
+}
+
+proof fn fair_is_right_at(
   verdict: Verdict,
   window: Window,
   carried: [Record],
