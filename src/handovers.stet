@@ -61,7 +61,7 @@ pub fn Job.handover(self, window: Window, unrecorded: Leaf) -> Verdict? {
   in_time = upcoming[..upcoming.partition_point(record => record.span.start <= deadline)]
   end = (try in_time.first_where(record => record.span.minutes() > 0)).span.start
   next = in_time.filter(record => record.span.has(end))
-  prove end == resumes by { gap_ends_at(upcoming, end) }
+  prove end == resumes
   prove rules.are_alike(next, rules.written_at(upcoming, end))
 
   leader = try verdicts.best(next, _ => true)

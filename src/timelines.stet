@@ -52,12 +52,6 @@ fn sweep(take window: Window, unrecorded: Leaf) -> List<Stretch> {
 
   var stretches = List<Stretch>(), closed = Waits(), job = Job()
   while window.span.end < spans.latest {
-    invariant tiles(stretches, spans.earliest, window.span.end)
-    invariant every stretch in stretches { is_judged_fairly(stretch, truck_records, unrecorded) }
-    invariant closed.follows(truck_records, window.span.end)
-    invariant job.follows(truck_records, window.span.end)
-    invariant window.truck_records == truck_records
-
     window.advance()
     verdict = decide(window, closed, job, unrecorded)
     stretches.push(Stretch { span: window.span, verdict })

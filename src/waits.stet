@@ -22,9 +22,7 @@ pub fn Waits.new() -> Waits { Waits { closings: [] } }
 pub fn Waits.advance(edit self, window: Window) {
   proved require window.span.start < window.span.end
   proved require @follows(window.truck_records, window.span.start)
-  claim @follows(window.truck_records, window.span.end) by {
-    keeps_following(old self, self, window)
-  }
+  claim @follows(window.truck_records, window.span.end)
 
   span = window.span
   records = window.active

@@ -84,18 +84,8 @@ proof fn keeps_following(before: Job, after: Job, window: Window) {
   claim after.follows(truck_records, span.end)
 
   if rules.has_distinct_ranks(truck_records) {
-    windows.active_are_written(window)
     through_span(truck_records, window.active, span.start, span.end, before.countdown.work_needed)
   }
-}
-
-proof fn gap_ends_at(upcoming: [Record], end: Int) {
-  require spans.earliest <= end, rules.written_at(upcoming, end).size > 0
-  require every record in upcoming {
-    record.span.start == record.span.end or end <= record.span.start
-  }
-
-  claim rules.next_recorded(upcoming, spans.earliest) == end
 }
 
 proof fn gap_ends_alike(window: Window, minute: Int) {

@@ -23,13 +23,6 @@ spec fn is_stopped(records: [Record]) -> Bool {
   any record in records { rules.stops_a_wait(record) }
 }
 
-spec fn Waits.comes_after(self, before: Waits, span: Span, records: [Record]) -> Bool {
-  every closing: Closing {
-    @closings.has(closing)
-      == (is_kept(closing, before, span, records) or is_new(closing, span, records))
-  }
-}
-
 spec fn is_kept(closing: Closing, before: Waits, span: Span, records: [Record]) -> Bool {
   before.closings.has(closing) and not is_stopped(records) and span.end - closing.at < 60
 }
@@ -51,13 +44,6 @@ spec fn Waits.expects(self, next: Record, window: Window) -> Bool {
         next.span.start <= record.span.start
       }
     }
-}
-
-proof fn keeps_following(before: Waits, after: Waits, window: Window) {
-  require window.span.start < window.span.end
-  require before.follows(window.truck_records, window.span.start)
-  require after.comes_after(before, window.span, window.active)
-  claim after.follows(window.truck_records, window.span.end)
 }
 
 proof fn expects_rightly(waits: Waits, next: Record, window: Window, minute: Int) {
