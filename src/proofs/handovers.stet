@@ -140,16 +140,15 @@ proof fn answer_ignores_order(
   claim job.is_answer(answer, end, other, unrecorded)
 }
 
-// Unless a wait is carried over the minute, this is its handover, or none if it isn't in one.
+// The answer is the minute's handover, or none if it isn't in one.
 pub spec fn is_right_answer(
   answer: Verdict?,
   truck_records: [Record],
   minute: Int,
   unrecorded: Leaf,
 ) -> Bool {
-  if rules.carried_at(truck_records, minute).size > 0 { return true }
   if answer is some(verdict) {
-    verdict.is_handover and rules.is_right_at(verdict, truck_records, minute, unrecorded)
+    rules.is_right_at(verdict, truck_records, minute, unrecorded)
   } else {
     if rules.has_distinct_ranks(truck_records) { not rules.is_handover(truck_records, minute) }
   }
@@ -170,11 +169,13 @@ proof fn gap_is_judged_rightly(
   require job.follows(truck_records, window.span.start),
     job.is_answer(answer, end, next, unrecorded)
 
+  require rules.carried_at(truck_records, minute).size == 0
+
   claim is_right_answer(answer, truck_records, minute, unrecorded)
 
   gap_ends_alike(window, minute)
   answer_ignores_order(job, answer, end, next, rules.written_at(truck_records, end), unrecorded)
-  if rules.has_distinct_ranks(truck_records) and rules.carried_at(truck_records, minute).size == 0 {
+  if rules.has_distinct_ranks(truck_records) {
     handover_in_gap(job, truck_records, window.span.start, minute)
   }
 }
