@@ -15,7 +15,7 @@ const max_handover_minutes = 60
 // could cost the contractor.
 pub type Job {
   countdown: Countdown,
-  quiet_since: Minute,  // when the truck last had a record
+  quiet_since: Minute,  // when the truck last had a record, other than a wait for the mine
 }
 
 pub fn Job.new() -> Job { Job { countdown: Countdown(), quiet_since: spans.earliest } }

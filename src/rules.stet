@@ -26,23 +26,18 @@ pub spec fn is_right_at(
   minute: Int,
   unrecorded: Leaf,
 ) -> Bool {
+  written = written_at(truck_records, minute)
+  carried = carried_at(truck_records, minute)
+  in_force = in_force_at(truck_records, minute)
+  next = written_at(truck_records, next_recorded(truck_records, minute))
   (if has_distinct_ranks(truck_records) {
     verdict.is_handover == is_handover(truck_records, minute)
   })
     and if verdict.is_handover {
-      in_force_at(truck_records, minute).size == 0
-        and is_fair_handover(
-          verdict,
-          written_at(truck_records, next_recorded(truck_records, minute)),
-          unrecorded,
-        )
+      in_force.size == 0 and is_fair_handover(verdict, next, unrecorded)
     } else {
-      is_fair(verdict, in_force_at(truck_records, minute), unrecorded)
-        and verdict.is_carried == is_carried(
-          verdict.category,
-          written_at(truck_records, minute),
-          carried_at(truck_records, minute),
-        )
+      is_fair(verdict, in_force, unrecorded)
+        and verdict.is_carried == is_carried(verdict.category, written, carried)
     }
 }
 

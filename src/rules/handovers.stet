@@ -1,7 +1,7 @@
 // When a gap in the middle of a repair is a handover, and so is charged to the contractor.
 part of rules
 
-// Nobody recorded this minute of a breakdown, no wait runs through it, and the job is taken up
+// Nobody recorded this minute of a breakdown, no wait is carried over it, and the job is taken up
 // where the gap ends. The gap is 60 minutes at most, even if the mine's waits are taken as a part
 // of it.
 pub spec fn is_handover(truck_records: [Record], minute: Int) -> Bool {
