@@ -341,7 +341,7 @@ proof fn counts_as_written(history: History, minute: Int) {
     or history.in_force_at(minute) == history.at(minute)
 }
 
-// The mine's waits can only keep a breakdown under way for longer.
+// The mine's waits can only keep a breakdown unmended for longer.
 proof fn waits_only_delay_mending(history: History, minute: Int) {
   claim if rules.is_unmended(:beneath_waits, history.records, minute) {
     history.is_unmended_at(minute)

@@ -23,7 +23,7 @@ pub proof fn order_is_ignored(
   claim is_fair(verdict, other, unrecorded)
 }
 
-// Neither a handover nor a wait that runs through a gap has a say in what's work or a breakdown.
+// Neither a handover nor a carried wait has a say in what's work or a breakdown.
 pub proof fn gaps_change_no_work(
   verdict: Verdict,
   truck_records: [Record],
